@@ -1,0 +1,105 @@
+import ./protocol { ReplyKind }
+
+// A session, with its own time and reservation.
+type Bench { session: Session, now: MonotonicTime, reserved: Number = 1000 }
+
+fn Bench.new() -> Bench {
+  settings = Settings { user: "ops", interval: 5s, max_backoff: 8s, max_unanswered: 2 }
+  now = Clock.monotonic()
+  Bench { session: Session.new(settings, Sequence.resume(100), now), now }
+}
+
+fn Bench.play(edit self, event: Event) -> List<Action> { @session.step(event, @now, @reserved) }
+
+fn Bench.wait(edit self, time: Duration) -> List<Action> {
+  @now += time
+  @play(:time_passed)
+}
+
+fn Bench.reply(edit self, kind: ReplyKind, number: Number) -> List<Action> {
+  @play(:replied(Reply { kind, number }))
+}
+
+// Returns how long it was until the session asked for a connection.
+fn Bench.wait_for_connect(edit self) -> Duration {
+  began = @now
+  while not @wait(@session.wake_time() - @now).has(:connect) {}
+  @now - began
+}
+
+fn logged_in() -> Bench {
+  var bench = Bench.new()
+  expect bench.wait(0s) == [:connect]
+  expect bench.play(:connected) == [:send(:login("ops", 101))]
+  expect bench.reply(:welcome, 101) == [:logged_in]
+  bench
+}
+
+test "a heartbeat is good only if its own number comes back before the next is due" {
+  var bench = logged_in()
+  expect bench.wait(4s) == []
+  expect bench.wait(1s) == [:send(:heartbeat(102))]
+  _ = bench.reply(:heartbeat, 102)
+  expect bench.wait(5s) == [:judge(:good), :send(:heartbeat(103))]
+  expect bench.wait(5s) == [:judge(:missed), :send(:heartbeat(104))]
+  _ = bench.reply(:heartbeat, 103)
+  expect bench.wait(5s) == [:judge(:missed), :hang_up]
+  expect bench.session.trouble == "the feed went silent"
+}
+
+test "heartbeats are missed while there's no session" {
+  var bench = Bench.new()
+  expect bench.wait(0s) == [:connect]
+  expect bench.wait(5s) == []
+  expect bench.wait(5s) == [:judge(:missed)]
+  expect bench.wait(5s) == [:judge(:missed)]
+}
+
+test "time that the watchdog itself loses isn't held against the feed" {
+  var bench = logged_in()
+  _ = bench.wait(5s)
+  _ = bench.reply(:heartbeat, 102)
+  expect bench.wait(1h) == [:judge(:good), :send(:heartbeat(103))]
+  expect bench.wait(4s) == []
+}
+
+test "the backoff doubles up to its limit, and only an answered heartbeat resets it" {
+  var bench = logged_in()
+  for delay in [2s, 4s, 8s, 8s] {
+    expect bench.play(:lost("dropped")) == [:hang_up]
+    expect bench.wait_for_connect() == delay
+    _ = bench.play(:connected)
+    expect bench.reply(:welcome, bench.session.numbers.highest) == [:logged_in]
+  }
+
+  expect bench.session.attempts == 5
+  _ = bench.wait(5s)
+  _ = bench.reply(:heartbeat, bench.session.numbers.highest)
+  _ = bench.play(:lost("dropped"))
+  expect bench.wait_for_connect() == 1s and bench.session.attempts == 1
+}
+
+test "a login that gets no answer is given up after ten seconds" {
+  var bench = Bench.new()
+  _ = bench.wait(0s)
+  _ = bench.play(:connected)
+  expect bench.wait(9s) == []
+  expect bench.wait(1s) == [:hang_up]
+  expect bench.play(:lost("closed")) == []
+  expect bench.session.trouble == "the feed didn't answer the login"
+}
+
+test "after a rejection, the next login is above the feed's number" {
+  var bench = logged_in()
+  expect bench.reply(:reject("too low"), 700) == [:hang_up]
+  _ = bench.wait_for_connect()
+  expect bench.play(:connected) == [:send(:login("ops", 701))]
+}
+
+test "nothing is sent once the reserved numbers have run out" {
+  var bench = logged_in()
+  bench.reserved = 101
+  expect bench.wait(5s) == [:hang_up]
+  _ = bench.wait_for_connect()
+  expect bench.play(:connected) == [:hang_up]
+}
