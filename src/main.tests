@@ -1,10 +1,58 @@
-// These tests run the real main on a simulated machine.
-import server/scenarios { run_command }
+// These tests run the real main on a simulated machine, beside a fake feed.
+import server/scenarios { HostProcess, run_command, start_command, wait }
+import ./fake_feed { Feed, Mood }
 
-test "a threshold has to be at least 1" with scenarios {
-  scenarios.run(main, autostart: false, () => {
-    expect run_command("--down-after 1 --up-after 1").exit_code == 0
-    expect run_command("--down-after 0").exit_code == 2
-    expect run_command("--up-after 0").exit_code == 2
+with scenarios, Feed = fake_feed.new_feed()
+
+fn scene(story: fn()) {
+  scenarios.run(main, autostart: false, beside: fake_feed.serve, story)
+}
+
+fn arguments(extra: Str = "") -> Text { "--feed 127.0.0.1:7000 --user ops {extra}" }
+
+fn start_watchdog(extra: Str = "") -> HostProcess { start_command(arguments(extra)) }
+
+fn feed_is(mood: Mood, time: Duration) {
+  Feed.set_mood(mood)
+  wait(time)
+}
+
+test "a healthy feed keeps one session, and a signal ends it" {
+  scene(() => {
+    watchdog = start_watchdog()
+    feed_is(each(:healthy, :chatty), 1m)
+    expect Feed.login_numbers() == [1] and watchdog.stderr() == "logged in\n"
+    watchdog.signal(:term)
+    expect watchdog.wait_for_exit(1s) == 0
+  })
+}
+
+test "a feed that fails is down after three heartbeats, and up after three more" {
+  scene(() => {
+    watchdog = start_watchdog()
+    feed_is(:healthy, 12s)
+    feed_is(each(:silent, :dropping), 17s)
+    expect not watchdog.stderr().contains("down")
+    wait(2s)
+    expect watchdog.stderr().count("down") == 1
+    feed_is(:healthy, 10s)
+    expect not watchdog.stderr().contains("up since")
+    wait(30s)
+    expect watchdog.stderr().count("up since") == 1
+  })
+}
+
+test "a feed that can't be reached from the start is down" {
+  scene(() => {
+    watchdog = start_command("--feed 127.0.0.1:7001 --user ops")
+    wait(1m)
+    expect watchdog.stderr().count("down") == 1
+  })
+}
+
+test "a wrong option is refused" {
+  scene(() => {
+    wrong = each("--down-after 0", "--up-after 0", "--interval 0s", "--max-backoff 0s")
+    expect run_command(arguments(wrong)).exit_code == 2
   })
 }

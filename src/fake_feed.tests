@@ -1,0 +1,61 @@
+// A feed for the scenes, which checks the rule about sequence numbers at every login.
+import net
+import streams
+import tasks
+
+pub type Mood =
+  | healthy
+  | chatty    // It sends other lines too, and splits its replies in two.
+  | silent    // It reads, and never answers.
+  | dropping  // It accepts a login, and closes the connection at the first heartbeat.
+
+pub type FeedState { mood: Mood = :healthy, acknowledged: Int = 0, logins: List<Int> = [] }
+
+pub shared port Feed = FeedState { set_mood, mood_now, login_numbers, answer }
+
+pub fn new_feed() -> FeedState { FeedState {} }
+
+fn FeedState.set_mood(edit self, mood: Mood) { @mood = mood }
+fn FeedState.mood_now(self) -> Mood { @mood }
+fn FeedState.login_numbers(self) -> List<Int> { @logins }
+
+// Returns what to send, or none to close the connection.
+fn FeedState.answer(edit self, line: Str) -> Text? {
+  words = line.words().list()
+  number = words.last()?.to_int() else panic("a request ends with a number")
+  is_login = words[0] == "LOGIN"
+  expect line == if is_login { "LOGIN ops {number}" } else { "HEARTBEAT {number}" }
+  if is_login {
+    expect number > @acknowledged
+    @logins.push(number)
+  }
+
+  if @mood is :silent { return "" }
+  if @mood is :dropping and not is_login { return none }
+  @acknowledged = max(@acknowledged, number)
+  if is_login { "WELCOME {number}\r\n" } else { "HEARTBEAT {number}\n" }
+}
+
+pub fn serve() {
+  listener = net.listen("127.0.0.1", 7000) catch e { panic("the feed can't listen: {e}") }
+  tasks.workers(
+    () => listener.next_client(),
+    client => {
+      talk(client) catch _ {}
+    },
+  )
+}
+
+fn talk(client: net.Conn) {
+  var lines = streams.LineReader.new(100)
+  while client.next_line(edit lines) {
+    reply = Feed.answer(lines.line().utf8_lossy()) else return
+    if Feed.mood_now() is :chatty {
+      client.add("QUOTE ACME 12.5\n{"x".repeat(10_000)}\n\n{reply[..4]}")
+      _ = tasks.sleep(100ms)
+      client.add(reply[4..])
+    } else {
+      client.add(reply)
+    }
+  }
+}

@@ -1,0 +1,147 @@
+// The event loop that holds the feed's connection and the session's timers.
+import conns { Conns }
+import net
+import queue
+import settings
+import streams
+import tasks
+import ./detector { Beat, Detector, Thresholds }
+import ./protocol
+import ./sequence { Sequence }
+import ./session { Action, Event, Session }
+
+pub data Settings { feed: settings.Peer, session: session.Settings, thresholds: Thresholds }
+
+// No reply is this long, so a longer line is skipped like any other that isn't a reply.
+const max_line_bytes = 4096
+
+// The session has its own timers.
+const connection_limits = conns.Limits {
+  max_unsent_bytes: 64 << 10,
+  max_connections: 1,
+  idle_timeout: forever,
+  write_timeout: forever,
+}
+
+const feed_key = 0
+
+// Connecting can take many seconds, so another task does it, and the timers keep running.
+type Dial = wanted
+type Dialed = connected(net.Conn) | failed(reason: Text)
+
+shared port Dials = queue.Queue<Dial> { handle }
+shared port DialResults = queue.Queue<Dialed> { handle }
+
+fn dials(take request: queue.Request<Dial>) -> queue.Response<Dial> { Dials.handle(request) }
+
+fn dial_results(take request: queue.Request<Dialed>) -> queue.Response<Dialed> {
+  DialResults.handle(request)
+}
+
+type Watch {
+  interval: Duration,
+  session: Session,
+  detector: Detector,
+  connections: Conns<Int> = Conns.new(connection_limits),
+  lines: streams.LineReader = streams.LineReader.new(max_line_bytes),
+}
+
+// Runs until it's canceled.
+pub fn run(config: Settings) {
+  with Dials = queue.Queue<Dial>.new(1), DialResults = queue.Queue<Dialed>.new(1) {
+    tasks.cancel_when(() => run_loop(config), () => run_dialer(config.feed))
+  }
+}
+
+fn run_dialer(feed: settings.Peer) {
+  while queue.pop(dials) is :ok(_) { _ = queue.put(dial_results, dial(feed)) }
+}
+
+fn dial(feed: settings.Peer) -> Dialed {
+  connection = net.connect(feed.host, feed.port) catch e { return :failed("{e}") }
+  Net.keep_open(connection)
+  :connected(connection)
+}
+
+fn run_loop(config: Settings) {
+  var watch = Watch {
+    interval: config.session.interval,
+    session: Session.new(config.session, Sequence.resume(0), Clock.monotonic()),
+    detector: Detector.new(config.thresholds, is_down: false),
+  }
+
+  loop {
+    time_left = watch.session.wake_time() - Clock.monotonic()
+    (_, dialed) = tasks.race(
+      () => tasks.limit_waits(time_left, () => watch.connections.wait()),
+      () => queue.pop(dial_results),
+    )
+
+    if tasks.is_canceled() { return }
+
+    // What has arrived comes before the timers, so that an answer that's waiting isn't missed.
+    watch.read_connection()
+    if take dialed is :ok(result) { watch.finish_dial(result) }
+    watch.handle(:time_passed)
+  }
+}
+
+fn Watch.finish_dial(edit self, take dialed: Dialed) {
+  match take dialed {
+    :connected(connection) => {
+      if not @connections.add(feed_key, take connection) { panic("the last connection is open") }
+      @lines = streams.LineReader.new(max_line_bytes)
+      @handle(:connected)
+    }
+    :failed(reason) => @handle(:lost(reason))
+  }
+}
+
+fn Watch.read_connection(edit self) {
+  while @connections.next() is some(event) {
+    match take event {
+      :data(_, bytes) => @read_replies(bytes)
+      :closed(_, :aborted) | :writable(_) | :accepted(_, _) => {}
+      :read_closed(_) => @handle(:lost("the feed closed the connection"))
+      :closed(_, _) => @handle(:lost("the connection to the feed broke"))
+    }
+  }
+}
+
+fn Watch.read_replies(edit self, take bytes: List<u8>) {
+  loop {
+    has_line = @lines.next_from_buffer(edit bytes, ended: false) catch streams.LineTooLong(_) {
+      continue
+    }
+
+    if not has_line { return }
+    if protocol.parse_reply(@lines.line()) is some(reply) { @handle(:replied(reply)) }
+  }
+}
+
+fn Watch.handle(edit self, event: Event) {
+  for action in @session.step(event, Clock.monotonic(), protocol.max_number) { @perform(action) }
+}
+
+fn Watch.perform(edit self, action: Action) {
+  match action {
+    :connect => if not queue.try_put(dials, :wanted) { panic("a dial is already waiting") }
+
+    // A request that can't be sent gets no answer, which the session's timers notice.
+    :send(request) => _ = @connections.send(feed_key, request.line())
+    :hang_up => {
+      Log.line("no session: {@session.trouble}")
+      @connections.abort(feed_key)
+    }
+    :logged_in => Log.line("logged in")
+    :judge(beat) => @judge(beat)
+  }
+}
+
+fn Watch.judge(edit self, beat: Beat) {
+  match @detector.record(beat, due: Clock.now() - @interval) {
+    some(:went_down(since)) => Log.line("the feed has been down since {since}")
+    some(:came_up(since)) => Log.line("the feed has been up since {since}")
+    none => {}
+  }
+}
