@@ -1,0 +1,16 @@
+test "comments, blank lines and repeats are left out" {
+  expect parse("# This week\r\n ann@ops.test \r\n\nbo@ops.test\nAnn@OPS.test")
+    == ["ann@ops.test", "bo@ops.test"]
+}
+
+fn problem(text: Str) -> Text {
+  _ = parse(text) catch e { return "{e}" }
+  "none"
+}
+
+test problem {
+  ""                          => "it lists nobody"
+  "# ann@ops.test\n"          => "it lists nobody"
+  "ann@ops.test\nbo\n"        => "line 2 isn't a mail address"
+  "ann@ops.test, bo@ops.test" => "line 1 isn't a mail address"
+}
