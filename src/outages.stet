@@ -1,0 +1,155 @@
+// The outages that are still going on or still owe a mail, and which mail is next.
+//
+// Mails go out strictly in order, so the last one that anybody got tells how the feed is now.
+import ./on_call { Address, People, add_person }
+
+pub data Outage {
+  id: Text,
+  began: Moment,
+  missed: Int,  // how many missed heartbeats it took to declare it
+  cause: Text,
+  attempts: Int,  // connections tried since the last good heartbeat before it
+  ended: Moment? = none,
+
+  // Whom the relay has accepted the alert for, and whom it asked us to try again for.
+  alerted: List<Address> = [],
+  alert_deferred: List<Address> = [],
+  recovery_deferred: List<Address> = [],
+}
+
+pub type Kind = alert | recovery(ended: Moment)
+pub data Letter { kind: Kind, outage: Outage, to: List<Address> }
+
+pub type Delivery =
+  // Anyone who is in neither list was refused for good.
+  | answered(accepted: List<Address>, deferred: List<Address>)
+  | unavailable  // Nothing was sent, and no other mail would have done better.
+  | in_doubt     // The mail was handed over, and the relay didn't say what became of it.
+
+// The oldest is first.
+pub type Outages { pub readonly list: List<Outage> = [] }
+  // No outage is forgotten until its alert has been accepted.
+  claim every method {
+    every earlier in old @list {
+      earlier.alerted.size > 0 or any later in @list { later.id == earlier.id }
+    }
+  }
+
+pub fn Outages.new() -> Outages { Outages {} }
+
+pub fn Outages.is_ongoing(self) -> Bool { @list.last() is some(outage) and outage.ended is none }
+
+pub fn Outages.begin(edit self, take outage: Outage) {
+  require not @is_ongoing()
+  claim @list == old @list + [outage]
+
+  @list.push(outage)
+}
+
+pub fn Outages.count_attempt(edit self) {
+  if @is_ongoing() { @list[@list.size - 1].attempts += 1 }
+}
+
+pub fn Outages.end(edit self, at: Moment) {
+  require @is_ongoing()
+  claim not @is_ongoing()
+
+  @list[@list.size - 1].ended = at
+}
+
+// Returns the next mail to send, which has to be settled before another is taken.
+//
+// Taking a recovery mail removes its outage. If that's saved before the mail is sent, no crash can
+// make it go twice. An alert stays until it's settled, so no crash can lose it.
+pub fn Outages.take_letter(edit self, on_call: People) -> Letter? {
+  // An outage that nobody has heard of is announced to whoever is on call.
+  claim if (old @list).first() is some(oldest) and oldest.alerted.is_empty() {
+    result == Letter { kind: :alert, outage: oldest, to: on_call }
+  }
+
+  // After that, its alert only goes to people who haven't had it.
+  claim if result is some(letter) and letter.kind is :alert {
+    every person in letter.to { not letter.outage.alerted.has(person) }
+  }
+
+  // A recovery mail is for an outage that has ended and been announced, and is only taken once.
+  claim if result is some(letter) and letter.kind is :recovery(ended) {
+    letter.outage.alerted.size > 0
+      and letter.outage.ended == ended
+      and old @list == [letter.outage] + @list
+  } else {
+    @list == old @list
+  }
+
+  // Every such outage has its recovery mail taken.
+  claim if (old @list).first() is some(oldest) and oldest.alerted.size > 0 {
+    (oldest.ended is not none) == (result is some(letter) and letter.kind is :recovery(_))
+  }
+
+  outage = copy try @list.first()
+  if outage.alerted.is_empty() { return Letter { kind: :alert, outage, to: on_call } }
+  if outage.ended is some(ended) {
+    _ = @list.remove(0)
+    return Letter { kind: :recovery(ended), to: outage.recovery_recipients(on_call), outage }
+  }
+
+  to = outage.alert_deferred.filter(person => not outage.alerted.has(person))
+  if to.is_empty() { none } else { Letter { kind: :alert, outage, to } }
+}
+
+fn Outage.recovery_recipients(self, on_call: People) -> List<Address> {
+  if not @recovery_deferred.is_empty() { return @recovery_deferred }
+  var people = copy @alerted
+  for person in on_call { add_person(edit people, person) }
+  people
+}
+
+// Records what became of a letter. Returns false if it has to be tried again.
+pub fn Outages.settle(edit self, letter: Letter, delivery: Delivery) -> Bool {
+  require letter.kind is :recovery(_) or @list.first()?.id == letter.outage.id
+
+  // An alert counts as sent to just those whom the relay accepted it for.
+  claim if letter.kind is :alert {
+    if delivery is :answered(accepted, _) {
+      @list.size == old @list.size and @list[0].alerted == old @list[0].alerted + accepted
+    } else {
+      @list == old @list
+    }
+  }
+
+  // A recovery mail is only tried again for people who certainly didn't get it.
+  claim if letter.kind is :recovery(_) and @list != old @list {
+    match delivery {
+      :answered(_, deferred) => deferred.size > 0 and @list[0].recovery_deferred == deferred
+      :unavailable => @list[0] == letter.outage
+      :in_doubt => false
+    }
+  }
+
+  match letter.kind {
+    :alert => @settle_alert(delivery)
+    :recovery(_) => @settle_recovery(letter.outage, delivery)
+  }
+}
+
+fn Outages.settle_alert(edit self, delivery: Delivery) -> Bool {
+  :answered(accepted, deferred) = delivery else return false
+  edit outage = @list[0]
+  outage.alerted += accepted
+  outage.alert_deferred = deferred
+  not outage.alerted.is_empty() and deferred.is_empty()
+}
+
+fn Outages.settle_recovery(edit self, outage: Outage, delivery: Delivery) -> Bool {
+  match delivery {
+    :unavailable => @list.insert(0, outage)
+    :in_doubt => return true
+    :answered(_, deferred) => {
+      // One full mailbox mustn't hold up everyone's next alert.
+      if deferred.is_empty() or not @list.is_empty() { return true }
+      @list.insert(0, Outage { ..outage, recovery_deferred: deferred })
+    }
+  }
+
+  false
+}

@@ -1,0 +1,87 @@
+const ann: Address = "ann@ops.test"
+const bo: Address = "bo@ops.test"
+
+fn Outages.add(edit self, id: Str) {
+  @begin(Outage { id, began: Moment.epoch(), missed: 3, cause: "silence", attempts: 1 })
+}
+
+fn Outages.recover(edit self) { @end(Moment.epoch() + 1m) }
+
+// Takes the next letter and settles it, by default as accepted for everyone.
+fn Outages.post(edit self, on_call: People, delivery: Delivery? = none) -> Text {
+  letter = @take_letter(on_call) else return "nothing"
+  _ = @settle(letter, delivery else :answered(letter.to, []))
+  kind = if letter.kind is :alert { "alert" } else { "recovery" }
+  "{kind} {letter.outage.id} to {letter.to.map(person => copy person.cut('@').0).join(" ")}"
+}
+
+fn during_outage() -> Outages {
+  var outages = Outages.new()
+  outages.add("A")
+  outages
+}
+
+fn after_outage() -> Outages {
+  var outages = during_outage()
+  expect outages.post([ann, bo]) == "alert A to ann bo"
+  outages.recover()
+  outages
+}
+
+test "mails that had to wait go out in order, once each" {
+  var outages = during_outage()
+  outages.recover()
+  outages.add("B")
+  for mail in ["alert A to ann", "recovery A to ann", "alert B to ann"] {
+    expect outages.post([ann], :unavailable) == mail
+    expect outages.post([ann]) == mail
+  }
+
+  expect outages.post([ann]) == "nothing" and outages.is_ongoing()
+}
+
+test "an alert is tried until the relay accepts it for somebody" {
+  var outages = during_outage()
+  outages.recover()
+  delivery: Delivery = each(:unavailable, :in_doubt, :answered([], []), :answered([], [ann]))
+  expect outages.post([ann], delivery) == "alert A to ann"
+  expect outages.post([bo]) == "alert A to bo"
+}
+
+test "a deferred alert is tried again for just that person, until the outage ends" {
+  var outages = during_outage()
+  _ = outages.post([ann, bo], :answered([ann], [bo]))
+  expect outages.post([ann, bo], :answered([], [bo])) == "alert A to bo"
+  outages.recover()
+  expect outages.post([ann]) == "recovery A to ann"
+}
+
+test "after a handover, both people hear of the recovery" {
+  var outages = during_outage()
+  _ = outages.post([ann])
+  expect outages.post([bo]) == "nothing"
+  outages.recover()
+  expect outages.post([bo]) == "recovery A to ann bo"
+}
+
+test "a recovery mail that may have arrived, or was refused, isn't sent again" {
+  var outages = after_outage()
+  _ = outages.post([ann], each(:in_doubt, :answered([], [])))
+  expect outages.list == []
+}
+
+test "a deferred recovery mail is tried again, but gives way to the next alert" {
+  var outages = after_outage()
+  _ = outages.post([ann], :answered([ann], [bo]))
+  outages.add("B")
+  expect outages.post([ann], :answered([], [bo])) == "recovery A to bo"
+  expect outages.post([ann]) == "alert B to ann"
+}
+
+test "only attempts during an outage are counted" {
+  var outages = during_outage()
+  outages.count_attempt()
+  outages.recover()
+  outages.count_attempt()
+  expect outages.list[0].attempts == 2
+}
