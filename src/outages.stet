@@ -1,6 +1,7 @@
 // The outages that are still going on or still owe a mail, and which mail is next.
 //
 // Mails go out strictly in order, so the last one that anybody got tells how the feed is now.
+import json { Json }
 import ./on_call { Address, People, add_person }
 
 pub data Outage {
@@ -34,6 +35,8 @@ pub type Outages { pub readonly list: List<Outage> = [] }
       earlier.alerted.size > 0 or any later in @list { later.id == earlier.id }
     }
   }
+
+pub Outages is Json
 
 pub fn Outages.new() -> Outages { Outages {} }
 

@@ -5,10 +5,13 @@ import queue
 import settings
 import streams
 import tasks
+import uuid
 import ./detector { Beat, Detector, Thresholds }
+import ./outages { Outage }
 import ./protocol
 import ./sequence { Sequence }
 import ./session { Action, Event, Session }
+import ./store { Store }
 
 pub data Settings { feed: settings.Peer, session: session.Settings, thresholds: Thresholds }
 
@@ -47,9 +50,9 @@ type Watch {
 }
 
 // Runs until it's canceled.
-pub fn run(config: Settings) {
+pub fn run(config: Settings, numbers: Sequence) {
   with Dials = queue.Queue<Dial>.new(1), DialResults = queue.Queue<Dialed>.new(1) {
-    tasks.cancel_when(() => run_loop(config), () => run_dialer(config.feed))
+    tasks.cancel_when(() => run_loop(config, numbers), () => run_dialer(config.feed))
   }
 }
 
@@ -63,11 +66,11 @@ fn dial(feed: settings.Peer) -> Dialed {
   :connected(connection)
 }
 
-fn run_loop(config: Settings) {
+fn run_loop(config: Settings, numbers: Sequence) {
   var watch = Watch {
     interval: config.session.interval,
-    session: Session.new(config.session, Sequence.resume(0), Clock.monotonic()),
-    detector: Detector.new(config.thresholds, is_down: false),
+    session: Session.new(config.session, numbers, Clock.monotonic()),
+    detector: Detector.new(config.thresholds, is_down: Store.outages().is_ongoing()),
   }
 
   loop {
@@ -120,12 +123,17 @@ fn Watch.read_replies(edit self, take bytes: List<u8>) {
 }
 
 fn Watch.handle(edit self, event: Event) {
-  for action in @session.step(event, Clock.monotonic(), protocol.max_number) { @perform(action) }
+  actions = @session.step(event, Clock.monotonic(), Store.reserved_on_disk())
+  Store.reserve_ahead_of(@session.numbers)
+  for action in actions { @perform(action) }
 }
 
 fn Watch.perform(edit self, action: Action) {
   match action {
-    :connect => if not queue.try_put(dials, :wanted) { panic("a dial is already waiting") }
+    :connect => {
+      store.change_outages(outages => outages.count_attempt())
+      if not queue.try_put(dials, :wanted) { panic("a dial is already waiting") }
+    }
 
     // A request that can't be sent gets no answer, which the session's timers notice.
     :send(request) => _ = @connections.send(feed_key, request.line())
@@ -140,8 +148,22 @@ fn Watch.perform(edit self, action: Action) {
 
 fn Watch.judge(edit self, beat: Beat) {
   match @detector.record(beat, due: Clock.now() - @interval) {
-    some(:went_down(since)) => Log.line("the feed has been down since {since}")
-    some(:came_up(since)) => Log.line("the feed has been up since {since}")
+    some(:went_down(since)) => {
+      Log.line("the feed has been down since {since}")
+      outage = Outage {
+        id: "{uuid.v4(Random.bytes(16))}",
+        began: since,
+        missed: @detector.thresholds.down_after,
+        cause: @session.trouble,
+        attempts: @session.attempts,
+      }
+
+      store.change_outages(outages => outages.begin(outage))
+    }
+    some(:came_up(since)) => {
+      Log.line("the feed has been up since {since}")
+      store.change_outages(outages => outages.end(since))
+    }
     none => {}
   }
 }

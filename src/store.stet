@@ -1,0 +1,112 @@
+// What has to outlast a restart. Changes are made in memory, and one task saves them, so a slow or
+// full disk holds up only those who choose to wait for it.
+import error
+import io
+import json { Json }
+import tasks
+import ./outages { Outages }
+import ./protocol { Number }
+import ./sequence { Sequence }
+
+const retry_delay = 5s
+const news = tasks.Notify.new()
+
+data State { reserved: Number, outages: Outages }
+State is Json { is_saved = true }
+
+pub type Memory {
+  state: State,
+  version: Int = 1,
+  saved_version: Int = 0,
+  saved_reservation: Number,
+}
+
+pub shared port Store = Memory {
+  outages,
+  set_outages,
+  reserved_on_disk,
+  reserve_ahead_of,
+  snapshot,
+  mark_saved,
+  latest_version,
+  has_saved,
+}
+
+fn Memory.outages(self) -> Outages { @state.outages }
+
+fn Memory.set_outages(edit self, take outages: Outages) {
+  if outages == @state.outages { return }
+  @state.outages = outages
+  @note_change()
+}
+
+fn Memory.reserved_on_disk(self) -> Number { @saved_reservation }
+
+fn Memory.reserve_ahead_of(edit self, numbers: Sequence) {
+  claim @state.reserved >= old @state.reserved and @state.reserved >= numbers.highest
+
+  reserved = numbers.reservation(@state.reserved)
+  if reserved == @state.reserved { return }
+  @state.reserved = reserved
+  @note_change()
+}
+
+fn Memory.note_change(edit self) {
+  @version += 1
+  news.wake_all()
+}
+
+fn Memory.snapshot(self) -> (Int, State) { (@version, @state) }
+
+fn Memory.mark_saved(edit self, version: Int, reserved: Number) {
+  @saved_version = version
+  @saved_reservation = reserved
+  news.wake_all()
+}
+
+fn Memory.latest_version(self) -> Int { @version }
+fn Memory.has_saved(self, version: Int) -> Bool { @saved_version >= version }
+
+pub fn empty() -> Memory {
+  Memory { state: State { reserved: 0, outages: Outages.new() }, saved_reservation: 0 }
+}
+
+// A damaged file is an error, since starting afresh would reuse sequence numbers.
+pub fn load(file: Path) -> Memory {
+  contents = io.read(file) catch io.Error { reason: :missing, .. } { return empty() }
+  state = json.decode_saved<State>(contents) catch e {
+    fail error.other("{file.display()} is damaged: {e}")
+  }
+
+  Memory { saved_reservation: state.reserved, state }
+}
+
+// `change` can't wait, so no other task's change is overwritten.
+pub fn change_outages<R>(change: nonblocking fn(edit Outages) -> R) -> R {
+  var outages = Store.outages()
+  answer = change(edit outages)
+  Store.set_outages(outages)
+  answer
+}
+
+// Don't call this while `keep_saved` runs, or an older state could be saved over a newer one.
+pub fn save(file: Path) {
+  // Nothing counts as saved until it's on the disk.
+  claim before Store.mark_saved(_, _) { io.save returned _ }
+
+  (version, state) = Store.snapshot()
+  if Store.has_saved(version) { return }
+  io.save(file, json.encode(state) + "\n")
+  Store.mark_saved(version, state.reserved)
+}
+
+// Saves each change, until it's canceled.
+pub fn keep_saved(file: Path) {
+  while news.wait_until(forever, () => not Store.has_saved(Store.latest_version())) {
+    save(file) catch e {
+      if tasks.is_canceled() { return }
+      Log.line("couldn't save the state: {e}")
+      if tasks.sleep(retry_delay) is not :woke { return }
+    }
+  }
+}
