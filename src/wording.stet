@@ -1,0 +1,46 @@
+// What the mails say.
+import time
+import ./outages { Letter }
+
+pub fn subject(letter: Letter, feed: Str) -> Text {
+  match letter.kind {
+    :alert => "Feed DOWN: {feed}"
+    :recovery(_) => "Feed recovered: {feed}"
+  }
+}
+
+// An alert only has facts that don't change, since it may be sent again under the same Message-ID.
+pub fn body(letter: Letter, feed: Str) -> Text {
+  outage = letter.outage
+  match letter.kind {
+    :alert => """
+      The feed at {feed} is down, after {outage.missed.with_noun("missed heartbeat", "missed heartbeats")} in a row.
+
+      Down since: {clock_time(outage.began)}
+      Last problem: {outage.cause}
+
+      The watchdog keeps reconnecting, and will write again when the feed recovers.
+
+      """
+    :recovery(ended) => """
+      The feed at {feed} has recovered.
+
+      Down since: {clock_time(outage.began)}
+      Up since: {clock_time(ended)}
+      Outage length: {length(ended - outage.began)}
+      Reconnect attempts: {outage.attempts}
+
+      """
+  }
+}
+
+fn clock_time(moment: Moment) -> Text {
+  at = time.time_of_day(moment)
+  "{time.date(moment)} {at.hour.zero_pad(2)}:{at.minute.zero_pad(2)}:{at.second.zero_pad(2)} UTC"
+}
+
+fn length(outage: Duration) -> Text {
+  if outage < 0s { return "unknown, because the clock was set back" }
+  step = if outage < 1s { 1ms } else { 1s }
+  time.format_duration((outage + step / 2).round_down(step))
+}
