@@ -1,0 +1,82 @@
+import fake_net
+import streams
+import ./outages { Outage }
+
+with fake_net
+
+const ann: Address = "ann@ops.test"
+const bo: Address = "bo@ops.test"
+
+fn test_relay() -> SmtpRelay {
+  SmtpRelay {
+    peer: settings.parse_peer("127.0.0.1:25") else panic("it's an address"),
+    sender: "watchdog@ops.test",
+    host_name: "ops.test",
+    feed_name: "feed:7000",
+  }
+}
+
+fn alert() -> Letter {
+  outage = Outage { id: "outage-1", began: Moment.epoch(), missed: 3, cause: "none", attempts: 1 }
+  Letter { kind: :alert, outage, to: [ann, bo] }
+}
+
+// Gives each reply in turn, the first as a greeting, and then hangs up. A reply of "stall" is never
+// given. Returns the lines that it was sent.
+fn play_relay(listener: net.Conn, replies: Str) -> List<Text> {
+  :ok(client) = listener.next_client() else return []
+  var lines = streams.LineReader.new(1000), heard = List<Text>()
+  for reply in replies.words() {
+    if reply == "stall" { _ = tasks.sleep(1h) }
+    client.add("{reply} said the relay\r\n") catch _ { break }
+    while (client.next_line(edit lines) catch _ { false }) {
+      heard.push(lines.line().utf8_lossy())
+      if reply != "354" or lines.line() == "." { break }
+    }
+  }
+
+  heard
+}
+
+fn exchange(replies: Str, relay: SmtpRelay = test_relay()) -> (Delivery, List<Text>) {
+  listener = net.listen("127.0.0.1", 25)
+  tasks.all(() => relay.deliver(alert()), () => play_relay(listener, replies))
+}
+
+fn delivery(replies: Str) -> Delivery { exchange(replies).0 }
+
+// The replies are to the connection, EHLO, MAIL, two RCPTs, DATA and the message.
+test delivery {
+  "220 250 250 250 250 354 250"   => :answered([ann, bo], [])
+  "220 250 250 250 450 354 250"   => :answered([ann], [bo])
+  "220 250 250 550 250 354 250"   => :answered([bo], [])
+  "220 250 250 550 450"           => :answered([], [bo])
+  "220 250 250 250 550 451"       => :answered([], [ann])
+  "220 250 250 250 250 354 451"   => :answered([], [ann, bo])
+  "220 250 250 250 250 354 554"   => :answered([], [])
+  "220 250 250 250 250 354"       => :in_doubt
+  "220 250 250 250 250 354 stall" => :in_doubt
+  "220 250 250 250 250 354 what"  => :in_doubt
+  "220 250 250 250 250"           => :unavailable
+  "220 250 530"                   => :unavailable
+  "421"                           => :unavailable
+  "stall"                         => :unavailable
+  "what"                          => :unavailable
+}
+
+test "a relay that isn't listening is unavailable" {
+  expect test_relay().deliver(alert()) == :unavailable
+}
+
+test "the mail names its sender and recipients, and its Message-ID comes from the outage" {
+  (_, heard) = exchange("220 250 250 250 250 354 250")
+  expect heard[..5] == [
+    "EHLO ops.test",
+    "MAIL FROM:<watchdog@ops.test>",
+    "RCPT TO:<ann@ops.test>",
+    "RCPT TO:<bo@ops.test>",
+    "DATA",
+  ]
+  expect heard.has("Message-ID: <outage-1-alert@ops.test>")
+  expect heard.has("Subject: Feed DOWN: feed:7000") and heard.last() == "QUIT"
+}
