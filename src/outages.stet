@@ -60,11 +60,22 @@ pub fn Outages.end(edit self, at: Moment) {
   @list[@list.size - 1].ended = at
 }
 
+pub fn Outages.has_letter(self) -> Bool {
+  @list.first() is some(outage)
+    and (outage.alerted.is_empty() or outage.ended is not none or outage.still_to_alert().size > 0)
+}
+
+fn Outage.still_to_alert(self) -> List<Address> {
+  @alert_deferred.filter(person => not @alerted.has(person))
+}
+
 // Returns the next mail to send, which has to be settled before another is taken.
 //
 // Taking a recovery mail removes its outage. If that's saved before the mail is sent, no crash can
 // make it go twice. An alert stays until it's settled, so no crash can lose it.
 pub fn Outages.take_letter(edit self, on_call: People) -> Letter? {
+  claim (result is not none) == (old self).has_letter()
+
   // An outage that nobody has heard of is announced to whoever is on call.
   claim if (old @list).first() is some(oldest) and oldest.alerted.is_empty() {
     result == Letter { kind: :alert, outage: oldest, to: on_call }
@@ -96,7 +107,7 @@ pub fn Outages.take_letter(edit self, on_call: People) -> Letter? {
     return Letter { kind: :recovery(ended), to: outage.recovery_recipients(on_call), outage }
   }
 
-  to = outage.alert_deferred.filter(person => not outage.alerted.has(person))
+  to = outage.still_to_alert()
   if to.is_empty() { none } else { Letter { kind: :alert, outage, to } }
 }
 

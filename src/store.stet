@@ -110,3 +110,12 @@ pub fn keep_saved(file: Path) {
     }
   }
 }
+
+// Returns true once every change that has been made so far is on the disk.
+pub fn wait_until_saved(timeout: Duration) -> Bool {
+  version = Store.latest_version()
+  news.wait_until(timeout, () => Store.has_saved(version))
+}
+
+// Returns false if the task is canceled.
+pub fn wait_for_letter() -> Bool { news.wait_until(forever, () => Store.outages().has_letter()) }

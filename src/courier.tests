@@ -1,0 +1,101 @@
+import io
+import sim
+import system { Disks, FakeDisk }
+import ./on_call { Address }
+import ./outages { Outage }
+
+// It accepts everything, and `answer_next` or a simulation adds the trouble.
+shared type FakeRelay { mails: List<Text> = [] }
+
+FakeRelay is Relay {
+  fn send(edit self, letter: Letter) -> Relay.send {
+    kind = if letter.kind is :alert { "alert" } else { "recovery" }
+    @mails.push("{kind} {letter.outage.id} to {letter.to.join(" ")}")
+    :done(:answered(letter.to, []))
+  }
+}
+
+with Relay = FakeRelay {},
+  Store = store.empty(),
+  Fs, Disk, Disks, FileInfo, FileControl = FakeDisk.new()
+
+const ann: Address = "ann@ops.test"
+
+// Runs the courier, and the task that saves the state, while the story plays.
+fn with_courier(story: fn()) {
+  Fs.files["on-call"] = copy ann.bytes
+  tasks.cancel_when(story, () => {
+    _ = tasks.all(() => run("on-call", [ann]), () => store.keep_saved("state.json"))
+  })
+}
+
+fn go_down(id: Str, then_wait: Duration) {
+  outage = Outage { id, began: Clock.now(), missed: 3, cause: "silence", attempts: 1 }
+  store.change_outages(outages => outages.begin(outage))
+  _ = tasks.sleep(then_wait)
+}
+
+fn come_up(then_wait: Duration) {
+  now = Clock.now()
+  store.change_outages(outages => outages.end(now))
+  _ = tasks.sleep(then_wait)
+}
+
+fn expect_each_recovery_after_its_alert() {
+  expect before Relay.send(letter) {
+    letter.kind is :alert
+      or any Relay.send(earlier) returned :done(:answered(accepted, _)) {
+        earlier.kind is :alert and earlier.outage.id == letter.outage.id and accepted.size > 0
+      }
+  }
+}
+
+test "an outage that ends while the relay fails still has its alert sent first" {
+  for _ in 0..4 {
+    Relay.send.answer_next(each(:done(:unavailable), :done(:in_doubt), :done(:answered([], []))))
+  }
+
+  with_courier(() => {
+    go_down("A", then_wait: 1s)
+    come_up(then_wait: 1s)
+    go_down("B", then_wait: 1s)
+    come_up(then_wait: 10m)
+  })
+
+  expect_each_recovery_after_its_alert()
+  expect Relay.mails
+    == ["alert A to {ann}", "recovery A to {ann}", "alert B to {ann}", "recovery B to {ann}"]
+}
+
+test "whatever is lost or late, each outage is announced, and its recovery at most once after" {
+  with_courier(() => {
+    simulate(() => {
+      go_down("A", then_wait: 1s)
+      come_up(then_wait: 1s)
+      go_down("B", then_wait: 1m)
+      come_up(then_wait: 1m)
+    })
+
+    _ = tasks.sleep(3h)
+  })
+
+  expect_each_recovery_after_its_alert()
+  for id in ["A", "B"] {
+    expect Relay.mails.has("alert {id} to {ann}")
+    expect Relay.mails.count(mail => mail.starts_with("recovery {id}")) <= 1
+  }
+}
+
+test "the on-call file is read for each mail, and a broken one leaves the last list in force" {
+  with_courier(() => {
+    io.save("on-call", "bo@ops.test")
+    go_down("A", then_wait: 1m)
+    io.save("on-call", each("", "cy"))
+    come_up(then_wait: 1m)
+    io.remove("on-call")
+    go_down("B", then_wait: 1m)
+  })
+
+  expect Relay.mails
+    == ["alert A to bo@ops.test", "recovery A to bo@ops.test", "alert B to bo@ops.test"]
+}
