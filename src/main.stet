@@ -6,17 +6,23 @@ import io
 import settings
 import sockets
 import tasks
+import ./courier
 import ./detector { RunLength, Thresholds }
+import ./on_call
 import ./protocol
+import ./relay { Relay, SmtpRelay }
 import ./sequence { Sequence }
 import ./session
 import ./store { Store }
 import ./watch
 
-// Watches a feed's heartbeats.
+// Watches a feed's heartbeats, and mails whoever is on call about each outage.
 data Options {
   feed: settings.Peer,        // the feed to watch
   user: protocol.User,        // who to log in to the feed as
+  on_call: cli.File,          // the addresses to mail, one on each line
+  from: on_call.Address,      // the address that the mails come from
+  relay: settings.Peer,       // the SMTP relay
   state: cli.File,            // where to keep what has to outlast a restart
   interval: Period = 5s,      // the time between heartbeats
   down_after: RunLength = 3,  // how many missed heartbeats in a row begin an outage
@@ -27,6 +33,9 @@ data Options {
 Options is cli.Cli {
   feed as "--feed HOST:PORT"
   user as "--user NAME"
+  on_call as "--on-call FILE"
+  from as "--from ADDRESS"
+  relay as "--relay HOST:PORT"
   state as "--state FOLDER"
 }
 
@@ -48,7 +57,19 @@ fn Options.watch_settings(self) -> watch.Settings {
   }
 }
 
+fn Options.smtp_relay(self) -> SmtpRelay {
+  SmtpRelay {
+    peer: @relay,
+    sender: @from,
+    host_name: relay.own_host_name(),
+    feed_name: "{@feed.host}:{@feed.port}",
+  }
+}
+
 fn run(options: Options) {
+  on_call_file = options.on_call.path()
+  people = on_call.read(on_call_file) catch e { fail error.other("can't tell who is on call: {e}") }
+
   folder = options.state.path()
   io.make_folders(folder)
 
@@ -58,7 +79,7 @@ fn run(options: Options) {
   }
 
   state_file: Path = "{folder}/state.json"
-  with Store = store.load(state_file) {
+  with Store = store.load(state_file), Relay = options.smtp_relay() {
     numbers = Sequence.resume(Store.reserved_on_disk())
     Store.reserve_ahead_of(numbers)
     store.save(state_file)
@@ -68,10 +89,12 @@ fn run(options: Options) {
       grace,
       () => tasks.all(
         () => watch.run(options.watch_settings(), numbers),
+        () => courier.run(on_call_file, people),
         () => store.keep_saved(state_file),
       ),
     )
 
+    // The courier may have settled a mail after the signal.
     store.save(state_file)
   }
 }

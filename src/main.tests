@@ -1,18 +1,35 @@
 // These tests run the real main on a simulated machine, beside a fake feed.
 import server/scenarios {
-  CommandResult, HostProcess, power_loss, read_file, run_command, start_command, wait, write_file,
+  Checkpoint, CommandResult, HostProcess, OutgoingCall, mail_relay_address, power_loss, read_file,
+  run_command, set_disk_fault, set_peer, start_command, wait, write_file,
 }
 import ./fake_feed { Feed, Mood }
 
 with scenarios, Feed = fake_feed.new_feed()
 
 fn scene(story: fn()) {
-  scenarios.run(main, autostart: false, beside: fake_feed.serve, story)
+  files: [(Str, [u8])] = [("on-call", "ann@ops.test\n")]
+  scenarios.run(main, autostart: false, files: files, beside: fake_feed.serve, story)
 }
 
-fn arguments(extra: Str = "") -> Text { "--feed 127.0.0.1:7000 --user ops --state state {extra}" }
+fn arguments(extra: Str = "") -> Text {
+  mail = "--on-call on-call --from watchdog@ops.test --relay {mail_relay_address("relay")}"
+  "--feed 127.0.0.1:7000 --user ops --state state {mail} {extra}"
+}
 
 fn start_watchdog(extra: Str = "") -> HostProcess { start_command(arguments(extra)) }
+
+// What has reached the relay so far.
+fn mails(to: Str = "ann@ops.test") -> List<OutgoingCall> {
+  Checkpoint {}.outgoing_calls("MAIL {to}")
+}
+
+fn subjects(to: Str = "ann@ops.test") -> List<Text> {
+  mails(to).map(mail => mail.header("subject"))
+}
+
+const alert: Text = "Feed DOWN: 127.0.0.1:7000"
+const recovery: Text = "Feed recovered: 127.0.0.1:7000"
 
 fn feed_is(mood: Mood, time: Duration) {
   Feed.set_mood(mood)
@@ -23,7 +40,7 @@ test "a healthy feed keeps one session, and a signal ends it" {
   scene(() => {
     watchdog = start_watchdog()
     feed_is(each(:healthy, :chatty), 1m)
-    expect Feed.login_numbers() == [1] and watchdog.stderr() == "logged in\n"
+    expect Feed.login_numbers() == [1] and watchdog.stderr() == "logged in\n" and subjects() == []
     watchdog.signal(:term)
     expect watchdog.wait_for_exit(1s) == 0
   })
@@ -34,21 +51,21 @@ test "a feed that fails is down after three heartbeats, and up after three more"
     watchdog = start_watchdog()
     feed_is(:healthy, 12s)
     feed_is(each(:silent, :dropping), 17s)
-    expect not watchdog.stderr().contains("down")
+    expect not watchdog.stderr().contains("down") and subjects() == []
     wait(2s)
-    expect watchdog.stderr().count("down") == 1
+    expect watchdog.stderr().count("down") == 1 and subjects() == [alert]
     feed_is(:healthy, 10s)
-    expect not watchdog.stderr().contains("up since")
+    expect not watchdog.stderr().contains("up since") and subjects() == [alert]
     wait(30s)
-    expect watchdog.stderr().count("up since") == 1
+    expect watchdog.stderr().count("up since") == 1 and subjects() == [alert, recovery]
   })
 }
 
 test "a feed that can't be reached from the start is down" {
   scene(() => {
-    watchdog = start_command("--feed 127.0.0.1:7001 --user ops --state state")
+    watchdog = start_command(arguments().replace("7000", "7001"))
     wait(1m)
-    expect watchdog.stderr().count("down") == 1
+    expect watchdog.stderr().count("down") == 1 and subjects() == ["Feed DOWN: 127.0.0.1:7001"]
   })
 }
 
@@ -88,6 +105,7 @@ test "an outage goes on across a restart" {
     wait(30s)
     feed_is(:healthy, 1m)
     expect not watchdog.stderr().contains("down") and watchdog.stderr().count("up since") == 1
+    expect subjects() == [alert, recovery]
   })
 }
 
@@ -106,5 +124,98 @@ test "a damaged state is reported and left alone" {
     outcome = run_command(arguments())
     expect outcome.exit_code == 1 and outcome.stderr.contains(`"state/state.json" is damaged`)
     expect read_file("state/state.json") == "\{" and Feed.login_numbers() == []
+  })
+}
+
+test "a flapping session gives one alert, and one recovery mail when it settles" {
+  scene(() => {
+    _ = start_watchdog("--max-backoff 1s")
+    feed_is(:dropping, 30s)
+    for _ in 0..10 {
+      feed_is(:healthy, 10s)
+      feed_is(:dropping, 20s)
+    }
+
+    expect subjects() == [alert] and Feed.login_numbers().size > 30
+    feed_is(:healthy, 30s)
+    expect subjects() == [alert, recovery]
+  })
+}
+
+test "short drops give no mail" {
+  scene(() => {
+    _ = start_watchdog("--max-backoff 1s")
+    for _ in 0..10 {
+      feed_is(:healthy, 5s)
+      feed_is(:dropping, 10s)
+    }
+
+    expect subjects() == [] and Feed.login_numbers().size > 10
+  })
+}
+
+test "the recovery mail has the outage's length, and counts every reconnect" {
+  scene(() => {
+    _ = start_watchdog("--max-backoff 1s")
+    feed_is(:healthy, 12s)
+    feed_is(:dropping, 2m)
+    feed_is(:healthy, 1m)
+    expect mails()[1].body.contains("Outage length: 2m0s")
+    expect mails()[1].body.contains("Reconnect attempts: 24")
+      and Feed.login_numbers().size == 1 + 24
+  })
+}
+
+test "mails wait for the relay, even across a restart, and the heartbeats don't" {
+  scene(() => {
+    watchdog = start_watchdog()
+    set_peer("relay", :down)
+    feed_is(:silent, 30s)
+    feed_is(:healthy, 2m)
+    expect watchdog.stderr().count("up since") == 1
+    watchdog.signal(:term)
+    expect watchdog.wait_for_exit(1s) == 0
+
+    set_peer("relay", :ok)
+    _ = start_watchdog()
+    wait(1m)
+    expect subjects() == [alert, recovery]
+  })
+}
+
+test "a shutdown waits for a slow relay, so the alert isn't sent again" {
+  scene(() => {
+    watchdog = start_watchdog()
+    set_peer("relay", :slow(15s))
+    feed_is(:silent, 25s)
+    watchdog.signal(:term)
+    expect watchdog.wait_for_exit(20s) == 0
+    _ = start_watchdog()
+    wait(1m)
+    expect subjects() == [alert]
+  })
+}
+
+test "a full disk holds back the recovery mail, but not the alert" {
+  scene(() => {
+    _ = start_watchdog()
+    wait(1s)
+    set_disk_fault(:full)
+    feed_is(:silent, 30s)
+    feed_is(:healthy, 2m)
+    expect subjects() == [alert]
+    set_disk_fault(:ok)
+    wait(1m)
+    expect subjects() == [alert, recovery]
+  })
+}
+
+test "it won't start with nobody on call" {
+  scene(() => {
+    write_file("on-call", "# nobody\n")
+    expect run_command(arguments()) == CommandResult {
+      exit_code: 1,
+      stderr: "feedwatch: can't tell who is on call: it lists nobody\n",
+    }
   })
 }

@@ -4,6 +4,7 @@ import net
 import settings
 import smtp
 import tasks
+import unix
 import ./on_call { Address }
 import ./outages { Delivery, Letter }
 import ./wording
@@ -21,6 +22,15 @@ pub data SmtpRelay { peer: settings.Peer, sender: Address, host_name: Text, feed
 
 pub SmtpRelay is Relay {
   fn send(self, letter: Letter) -> Relay.send { :done(@deliver(letter)) }
+}
+
+// The name to greet the relay with. A machine's name isn't always one that SMTP allows.
+pub fn own_host_name() -> Text {
+  if Process.host_name() is :ok(name) and Address.of("postmaster@{name}") is not none {
+    return name
+  }
+
+  "localhost"
 }
 
 // One connection to the relay.
