@@ -18,17 +18,21 @@ import ./watch
 
 // Watches a feed's heartbeats, and mails whoever is on call about each outage.
 data Options {
-  feed: settings.Peer,        // the feed to watch
-  user: protocol.User,        // who to log in to the feed as
-  on_call: cli.File,          // the addresses to mail, one on each line
-  from: on_call.Address,      // the address that the mails come from
-  relay: settings.Peer,       // the SMTP relay
-  state: cli.File,            // where to keep what has to outlast a restart
-  interval: Period = 5s,      // the time between heartbeats
-  down_after: RunLength = 3,  // how many missed heartbeats in a row begin an outage
-  up_after: RunLength = 3,    // how many good heartbeats in a row end it
-  max_backoff: Period = 30s,  // the longest wait before a reconnect
+  feed: settings.Peer,                    // the feed to watch
+  user: protocol.User,                    // who to log in to the feed as
+  on_call: cli.File,                      // the addresses to mail, one on each line
+  from: on_call.Address,                  // the address that the mails come from
+  relay: settings.Peer,                   // the SMTP relay
+  relay_tls: relay.Security = :starttls,  // how to encrypt the connection to it
+  relay_user: Text?,                      // who to sign in to it as, with RELAY_PASSWORD
+  state: cli.File,                        // where to keep what has to outlast a restart
+  interval: Period = 5s,                  // the time between heartbeats
+  down_after: RunLength = 3,              // how many missed heartbeats in a row begin an outage
+  up_after: RunLength = 3,                // how many good heartbeats in a row end it
+  max_backoff: Period = 30s,              // the longest wait before a reconnect
 }
+  where relay_user is none or relay_tls is not :off,
+    "--relay-user needs TLS, to protect the password"
 
 Options is cli.Cli {
   feed as "--feed HOST:PORT"
@@ -36,6 +40,8 @@ Options is cli.Cli {
   on_call as "--on-call FILE"
   from as "--from ADDRESS"
   relay as "--relay HOST:PORT"
+  relay_tls as "--relay-tls"
+  relay_user as "--relay-user NAME"
   state as "--state FOLDER"
 }
 
@@ -57,9 +63,18 @@ fn Options.watch_settings(self) -> watch.Settings {
   }
 }
 
+fn Options.relay_account(self) -> relay.Account? {
+  user = try @relay_user
+  password =
+    settings.secret("RELAY_PASSWORD") else fail error.other("--relay-user needs RELAY_PASSWORD")
+  relay.Account { user, password }
+}
+
 fn Options.smtp_relay(self) -> SmtpRelay {
   SmtpRelay {
     peer: @relay,
+    security: @relay_tls,
+    account: @relay_account(),
     sender: @from,
     host_name: relay.own_host_name(),
     feed_name: "{@feed.host}:{@feed.port}",
@@ -67,6 +82,7 @@ fn Options.smtp_relay(self) -> SmtpRelay {
 }
 
 fn run(options: Options) {
+  smtp_relay = options.smtp_relay()
   on_call_file = options.on_call.path()
   people = on_call.read(on_call_file) catch e { fail error.other("can't tell who is on call: {e}") }
 
@@ -79,7 +95,7 @@ fn run(options: Options) {
   }
 
   state_file: Path = "{folder}/state.json"
-  with Store = store.load(state_file), Relay = options.smtp_relay() {
+  with Store = store.load(state_file), Relay = smtp_relay {
     numbers = Sequence.resume(Store.reserved_on_disk())
     Store.reserve_ahead_of(numbers)
     store.save(state_file)

@@ -1,7 +1,8 @@
 // These tests run the real main on a simulated machine, beside a fake feed.
 import server/scenarios {
-  Checkpoint, CommandResult, HostProcess, OutgoingCall, mail_relay_address, power_loss, read_file,
-  run_command, set_disk_fault, set_peer, start_command, wait, write_file,
+  Checkpoint, CommandResult, HostProcess, OutgoingCall, count_writes_containing, mail_relay_address,
+  power_loss, read_file, run_command, set_certificate_problem, set_disk_fault, set_peer,
+  start_command, wait, write_file,
 }
 import ./fake_feed { Feed, Mood }
 
@@ -217,5 +218,29 @@ test "it won't start with nobody on call" {
       exit_code: 1,
       stderr: "feedwatch: can't tell who is on call: it lists nobody\n",
     }
+  })
+}
+
+test "the relay's password goes over TLS, and never to the log or the disk" {
+  scene(() => {
+    watchdog = start_command("RELAY_PASSWORD=hunter2 {arguments("--relay-user ops")}")
+    feed_is(:silent, 30s)
+    expect subjects() == [alert]
+    expect not watchdog.stderr().contains("hunter2") and count_writes_containing("hunter2") == 0
+
+    expect run_command(arguments("--relay-user ops --relay-tls off")).exit_code == 2
+    expect run_command(arguments("--relay-user ops")).stderr.contains("needs RELAY_PASSWORD")
+  })
+}
+
+test "the alert waits while the relay's certificate isn't trusted" {
+  scene(() => {
+    watchdog = start_watchdog()
+    set_certificate_problem("relay", :wrong_host)
+    feed_is(:silent, 30s)
+    expect subjects() == [] and watchdog.stderr().contains("TLS failed")
+    set_certificate_problem("relay", none)
+    wait(1m)
+    expect subjects() == [alert]
   })
 }

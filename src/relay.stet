@@ -4,6 +4,7 @@ import net
 import settings
 import smtp
 import tasks
+import tls
 import unix
 import ./on_call { Address }
 import ./outages { Delivery, Letter }
@@ -18,7 +19,17 @@ pub port Relay {
   send(letter: Letter) within 15m -> done(Delivery)
 }
 
-pub data SmtpRelay { peer: settings.Peer, sender: Address, host_name: Text, feed_name: Text }
+pub type Security = starttls | implicit | off
+pub data Account { user: Text, password: settings.Secret }
+
+pub data SmtpRelay {
+  peer: settings.Peer,
+  security: Security,
+  account: Account?,
+  sender: Address,
+  host_name: Text,
+  feed_name: Text,
+}
 
 pub SmtpRelay is Relay {
   fn send(self, letter: Letter) -> Relay.send { :done(@deliver(letter)) }
@@ -81,13 +92,40 @@ fn SmtpRelay.mail(self, letter: Letter) -> smtp.Mail {
 
 // Goes as far as the relay asking for the message, or refusing it.
 fn SmtpRelay.send_envelope(self, to: [Address]) -> (Exchange, smtp.Step) {
-  options = smtp.Options { start_tls: :never }
+  options = smtp.Options {
+    start_tls: if @security is :off { :never } else { :required },
+    implicit_tls: @security is :implicit,
+    sign_in: if @account is none { :never } else { :password },
+  }
+
   client = smtp.Client.new(@host_name, smtp_address(@sender), to.map(smtp_address), options)
     else fail error.other("{@host_name} isn't a valid host name")
 
   var exchange = Exchange { connection: net.connect(@peer.host, @peer.port), client }
-  step = exchange.next_step(:need_input)
-  (exchange, step)
+  if @security is :implicit { @secure(exchange.connection) }
+
+  var step = smtp.Step.need_input
+  loop {
+    step = match exchange.next_step(step) {
+      :start_tls => {
+        @secure(exchange.connection)
+        exchange.client.confirm_tls(edit exchange.output)
+      }
+      :sign_in => {
+        account = @account else panic("the client only signs in if there's an account")
+        exchange.client.sign_in(account.user, account.password.expose(), edit exchange.output)
+      }
+      last => return (exchange, last)
+    }
+  }
+}
+
+fn SmtpRelay.secure(self, connection: net.Conn) {
+  match Tls.connect(connection, @peer.host, [], trust: none, identity: none) {
+    :secured => {}
+    :refused(problem) => fail error.other("TLS failed: {problem.message()}")
+    :timed_out | :canceled | :malformed => fail error.other("TLS didn't finish")
+  }
 }
 
 fn Exchange.send_body(edit self, message: Str) -> smtp.Step {

@@ -7,9 +7,11 @@ with fake_net
 const ann: Address = "ann@ops.test"
 const bo: Address = "bo@ops.test"
 
-fn test_relay() -> SmtpRelay {
+fn test_relay(security: Security) -> SmtpRelay {
   SmtpRelay {
     peer: settings.parse_peer("127.0.0.1:25") else panic("it's an address"),
+    security,
+    account: none,
     sender: "watchdog@ops.test",
     host_name: "ops.test",
     feed_name: "feed:7000",
@@ -38,7 +40,8 @@ fn play_relay(listener: net.Conn, replies: Str) -> List<Text> {
   heard
 }
 
-fn exchange(replies: Str, relay: SmtpRelay = test_relay()) -> (Delivery, List<Text>) {
+fn exchange(replies: Str, security: Security = :off) -> (Delivery, List<Text>) {
+  relay = test_relay(security)
   listener = net.listen("127.0.0.1", 25)
   tasks.all(() => relay.deliver(alert()), () => play_relay(listener, replies))
 }
@@ -65,7 +68,12 @@ test delivery {
 }
 
 test "a relay that isn't listening is unavailable" {
-  expect test_relay().deliver(alert()) == :unavailable
+  expect test_relay(:off).deliver(alert()) == :unavailable
+}
+
+test "nothing is sent to a relay that doesn't offer the TLS that was asked for" {
+  (outcome, heard) = exchange("220 250 250 250 250 354 250", :starttls)
+  expect outcome == :unavailable and heard == ["EHLO ops.test", "QUIT"]
 }
 
 test "the mail names its sender and recipients, and its Message-ID comes from the outage" {
