@@ -2,6 +2,7 @@
 
 ## Open questions
 - **What if the relay never confirms a mail?** If the connection or the watchdog dies just as a mail is handed over, SMTP can't tell whether it arrived, so "exactly one" can't be kept. A lost alert is worse than a repeated one, so an alert is sent again, with the same Message-ID. A recovery mail is "at most one", so it isn't sent again.
+- **What if the disk is full or failing?** The alert is sent anyway, so a restart before the disk works again can announce that outage a second time. The recovery mail waits for the disk.
 - **Who is on call?** The spec names no rota. The watchdog reads a file of addresses before each mail, and the team keeps that file up to date.
 - **Who gets the recovery mail after a handover?** Those who got the alert, and whoever is on call by then. So a person can get the recovery mail for an alert that went to a colleague.
 - **What are the protocol's lines?** The spec gives none, so README.md defines them.

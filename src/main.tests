@@ -1,8 +1,9 @@
 // These tests run the real main on a simulated machine, beside a fake feed.
+import sim
 import server/scenarios {
-  Checkpoint, CommandResult, HostProcess, OutgoingCall, count_writes_containing, mail_relay_address,
-  power_loss, read_file, run_command, set_certificate_problem, set_disk_fault, set_peer,
-  start_command, wait, write_file,
+  Checkpoint, CommandResult, HostProcess, OutgoingCall, becomes_true, count_writes_containing,
+  mail_relay_address, main_host, power_loss, read_file, run_command, set_certificate_problem,
+  set_disk_fault, set_peer, start_command, wait, write_file,
 }
 import ./fake_feed { Feed, Mood }
 
@@ -28,6 +29,8 @@ fn mails(to: Str = "ann@ops.test") -> List<OutgoingCall> {
 fn subjects(to: Str = "ann@ops.test") -> List<Text> {
   mails(to).map(mail => mail.header("subject"))
 }
+
+fn message_ids() -> List<Text> { mails().map(mail => mail.header("message-id")) }
 
 const alert: Text = "Feed DOWN: 127.0.0.1:7000"
 const recovery: Text = "Feed recovered: 127.0.0.1:7000"
@@ -242,5 +245,65 @@ test "the alert waits while the relay's certificate isn't trusted" {
     set_certificate_problem("relay", none)
     wait(1m)
     expect subjects() == [alert]
+  })
+}
+
+// A crash just as the relay takes an alert makes the watchdog send it again (see NOTES.md), so this
+// counts alerts by their Message-ID. The fake feed checks each login's number throughout.
+test "whatever fails, an outage has one alert, and then at most one recovery mail" {
+  set_time_limit(120s)
+  scene(() => {
+    main_host().start_service(arguments("--down-after 2 --up-after 2 --max-backoff 1s"))
+    feed_is(:healthy, 6s)
+    simulate(() => feed_is(:dropping, 20s))
+    expect becomes_true(15m, () => mails().size > 0)
+    wait(1m)
+    expect subjects().all(subject => subject == alert)
+
+    // An alert doesn't wait for a failing disk, so a crash just then forgets the outage.
+    is_unsaved = Checkpoint {}.was_logged("couldn't save the state")
+    expect Set.of(message_ids()).size <= if is_unsaved { 2 } else { 1 }
+
+    Feed.set_mood(:healthy)
+    expect becomes_true(15m, () => subjects().has(recovery))
+    wait(1m)
+    expect subjects().count(subject => subject == recovery) == 1 and subjects().last() == recovery
+  })
+}
+
+fn recover_with_faults(except: [sim.FaultKind]) {
+  main_host().start_service(arguments("--down-after 2 --up-after 2 --max-backoff 1s"))
+  feed_is(:dropping, 20s)
+  simulate(except: except, () => feed_is(:healthy, 20s))
+  wait(2m)
+}
+
+test "crashes and a bad disk as the feed recovers don't repeat a mail" {
+  set_time_limit(120s)
+  scene(() => {
+    recover_with_faults(except: [
+      :lost_request,
+      :lost_reply,
+      :late_request,
+      :slow,
+      :outage,
+      :silence,
+    ])
+    expect subjects() == [alert] or subjects() == [alert, recovery]
+  })
+}
+
+// A fault in the network can cause a second outage, so this follows each one by its Message-ID.
+test "whatever fails as the feed recovers, a recovery mail comes once, straight after its alert" {
+  set_time_limit(120s)
+  scene(() => {
+    recover_with_faults(except: [])
+    ids = message_ids()
+    expect ids.count(id => id == ids[0]) == 1
+    for index, id in ids {
+      if not id.contains("-recovery@") { continue }
+      expect ids.count(other => other == id) == 1
+      expect ids.get(index - 1) == id.replace("-recovery@", "-alert@")
+    }
   })
 }
