@@ -1,0 +1,98 @@
+#!/usr/bin/env python3
+"""Runs the built program, $PROGRAM, with real sockets, TLS, files and signals."""
+import atexit
+import os
+import signal
+import ssl
+import subprocess
+import time
+from pathlib import Path
+
+from peers import Feed, Relay
+
+port = int(os.environ["PORT"])
+alert, recovery = f"Feed DOWN: 127.0.0.1:{port}", f"Feed recovered: 127.0.0.1:{port}"
+
+
+def wait_for(what, test):
+    deadline = time.monotonic() + 30
+    while not test():
+        assert time.monotonic() < deadline, f"still waiting for {what}"
+        time.sleep(0.02)
+
+
+def wait_for_heartbeats(count):
+    goal = feed.heartbeats + count
+    wait_for("heartbeats", lambda: feed.heartbeats >= goal)
+
+
+def expect_mails(relay, subjects):
+    wait_for(subjects, lambda: len(relay.mails) >= len(subjects))
+    assert [mail["subject"] for mail in relay.mails] == subjects, relay.mails
+
+
+def start(relay_port, *extra):
+    options = f"""--feed 127.0.0.1:{port} --user ops --state state --on-call on-call
+        --from watchdog@ops.test --relay localhost:{relay_port} --relay-user mailer
+        --interval 200ms --down-after 5 --up-after 4 --max-backoff 100ms""".split()
+    variables = {**os.environ, "RELAY_PASSWORD": "hunter2", "SSL_CERT_FILE": "relay.pem"}
+    process = subprocess.Popen([os.environ["PROGRAM"], *options, *extra], env=variables)
+    atexit.register(process.kill)
+    return process
+
+
+subprocess.run(
+    """openssl req -x509 -newkey rsa:2048 -nodes -keyout relay.key -out relay.pem -subj /CN=localhost
+    -addext subjectAltName=DNS:localhost -addext basicConstraints=critical,CA:FALSE""".split(),
+    check=True,
+    capture_output=True,
+)
+tls = ssl.SSLContext(ssl.PROTOCOL_TLS_SERVER)
+tls.load_cert_chain("relay.pem", "relay.key")
+Path("on-call").write_text("ann@ops.test\n")
+relay, implicit_relay = Relay(port + 1, tls), Relay(port + 2, tls, implicit=True)
+
+# The feed remembers an earlier watchdog, whose state has been lost. One rejection puts that right.
+feed = Feed(port, acknowledged=5_000_000)
+watchdog = start(port + 1)
+wait_for_heartbeats(3)
+assert start(port + 1).wait(10) == 1, "a second copy started"
+
+# A watchdog that was frozen doesn't blame the feed.
+watchdog.send_signal(signal.SIGSTOP)
+time.sleep(2)
+watchdog.send_signal(signal.SIGCONT)
+wait_for_heartbeats(6)
+expect_mails(relay, [])
+
+# A session that flaps, with a kill -9 in the middle, is one outage.
+feed.mood = "silent"
+expect_mails(relay, [alert])
+wait_for("the save", lambda: "ann@ops.test" in Path("state/state.json").read_text())
+for flap in range(4):
+    feed.mood = "healthy"
+    wait_for_heartbeats(1)
+    feed.mood = "dropping"
+    time.sleep(0.6)
+    if flap == 1:
+        watchdog.kill()
+        watchdog.wait()
+        watchdog = start(port + 1)
+
+feed.mood = "healthy"
+expect_mails(relay, [alert, recovery])
+assert "Reconnect attempts: " in relay.mails[1].get_content()
+assert relay.sign_ins == [b"\0mailer\0hunter2"] * 2
+watchdog.terminate()
+assert watchdog.wait(10) == 0
+
+# A flood of other lines, some of them huge, keeps out neither the timers nor the mail.
+watchdog = start(port + 2, "--relay-tls", "implicit")
+wait_for_heartbeats(2)
+feed.mood = "flooding"
+expect_mails(implicit_relay, [alert])
+feed.mood = "healthy"
+expect_mails(implicit_relay, [alert, recovery])
+watchdog.send_signal(signal.SIGINT)
+assert watchdog.wait(10) == 0
+assert feed.rejections == 1, "a login reused a number"
