@@ -14,3 +14,17 @@
 4. Each outage gets at most one recovery mail, and it comes after the alert.
 5. A login never uses a sequence number lower than the last one that the feed acknowledged, even after a restart.
 6. Trouble with the mail never holds up the heartbeats.
+
+## Other rules that a user would notice
+- The first heartbeat is due one interval after startup. A feed that's down from the start is an outage like any other.
+- A login has 10 seconds to be answered. A session is given up after `--down-after` unanswered heartbeats in a row.
+- Only an answered heartbeat resets the backoff, and a login alone doesn't.
+- An outage lasts from the first missed heartbeat of its run to the first good one of the run that ends it, by the wall clock, including any time that the watchdog wasn't running.
+- Its reconnect attempts are all the connections that were tried from the last good heartbeat before it until it ended, including those that worked.
+- Sequence numbers jump by up to a million at a restart. If the state is lost, the feed's `REJECT` tells the watchdog where to go on from.
+- Mails go out in order, and are tried again at least every 30 seconds while the relay is down. An outage that's over by then still gets both.
+- An alert that the relay never confirmed is sent again after 30 seconds, and then at doubling waits of up to an hour.
+- An alert is tried until the relay accepts it for at least one person. An address that it defers is tried again until the next mail is due, and one that it refuses for good is logged.
+- A crash while a recovery mail is being sent loses that mail. A signal doesn't, and waits up to 30 seconds for the relay to confirm a mail.
+- If the on-call file becomes unreadable, invalid or empty, the last good list is used.
+- The watchdog won't start if the on-call file is bad, if the state is damaged or can't be saved, or if another one is using the state.
