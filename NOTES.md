@@ -22,9 +22,10 @@
 - An outage lasts from the first missed heartbeat of its run to the first good one of the run that ends it, by the wall clock, including any time that the watchdog wasn't running.
 - Its reconnect attempts are all the connections that were tried from the last good heartbeat before it until it ended, including those that worked.
 - Sequence numbers jump by up to a million at a restart. If the state is lost, the feed's `REJECT` tells the watchdog where to go on from.
-- Mails go out in order, and are tried again at least every 30 seconds while the relay is down. An outage that's over by then still gets both.
+- Mails go out in order, and are tried again after waits of up to 30 seconds while the relay is down. An outage that's over by then still gets both.
 - An alert that the relay never confirmed is sent again after 30 seconds, and then at doubling waits of up to an hour.
 - An alert is tried until the relay accepts it for at least one person. An address that it defers is tried again until the next mail is due, and one that it refuses for good is logged.
 - A crash while a recovery mail is being sent loses that mail. A signal doesn't, and waits up to 30 seconds for the relay to confirm a mail.
+- A recovery mail that the relay defers, or that's waiting for the disk, is dropped once another outage begins, so that it can't hold up that alert.
 - If the on-call file becomes unreadable, invalid or empty, the last good list is used.
 - The watchdog won't start if the on-call file is bad, if the state is damaged or can't be saved, or if another one is using the state.

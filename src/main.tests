@@ -200,6 +200,30 @@ test "a shutdown waits for a slow relay, so the alert isn't sent again" {
   })
 }
 
+test "the heartbeats go on while the relay is slow to answer" {
+  scene(() => {
+    watchdog = start_watchdog()
+    set_peer("relay", :slow(5m))
+    feed_is(:dropping, 30s)
+    feed_is(:healthy, 2m)
+    log = watchdog.stderr()
+    expect log.count("down since") == 1 and log.count("up since") == 1
+    expect not log.contains("sent the alert")
+  })
+}
+
+test "a recovery mail that's waiting for the disk gives way to the next alert" {
+  scene(() => {
+    _ = start_watchdog()
+    wait(1s)
+    set_disk_fault(:full)
+    feed_is(:silent, 30s)
+    feed_is(:healthy, 1m)
+    feed_is(:silent, 2m)
+    expect subjects() == [alert, alert] and message_ids()[0] != message_ids()[1]
+  })
+}
+
 test "a full disk holds back the recovery mail, but not the alert" {
   scene(() => {
     _ = start_watchdog()

@@ -79,20 +79,32 @@ for flap in range(4):
         watchdog.wait()
         watchdog = start(port + 1)
 
+# The rota hands over by renaming a new file into place.
+Path("next").write_text("bo@ops.test\n")
+os.replace("next", "on-call")
 feed.mood = "healthy"
 expect_mails(relay, [alert, recovery])
+assert [mail["to"] for mail in relay.mails] == ["ann@ops.test", "ann@ops.test, bo@ops.test"]
 assert "Reconnect attempts: " in relay.mails[1].get_content()
 assert relay.sign_ins == [b"\0mailer\0hunter2"] * 2
 watchdog.terminate()
 assert watchdog.wait(10) == 0
 
 # A flood of other lines, some of them huge, keeps out neither the timers nor the mail.
+# This time the rota hands over by pointing a link at another file.
+Path("week-1").write_text("cy@ops.test\n")
+Path("week-2").write_text("di@ops.test\n")
+os.remove("on-call")
+os.symlink("week-1", "on-call")
 watchdog = start(port + 2, "--relay-tls", "implicit")
 wait_for_heartbeats(2)
+os.remove("on-call")
+os.symlink("week-2", "on-call")
 feed.mood = "flooding"
 expect_mails(implicit_relay, [alert])
 feed.mood = "healthy"
 expect_mails(implicit_relay, [alert, recovery])
+assert implicit_relay.mails[0]["to"] == "di@ops.test"
 watchdog.send_signal(signal.SIGINT)
 assert watchdog.wait(10) == 0
 assert feed.rejections == 1, "a login reused a number"
