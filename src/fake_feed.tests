@@ -8,6 +8,9 @@ pub type Mood =
   | chatty    // It sends other lines too, and splits its replies in two.
   | silent    // It reads, and never answers.
   | dropping  // It accepts a login, and closes the connection at the first heartbeat.
+  | cut_off   // The same, but it first sends half of the answer.
+  | curt      // The same, but it first sends the whole answer.
+  | slow      // It takes two seconds to answer a heartbeat.
 
 pub type FeedState { mood: Mood = :healthy, acknowledged: Int = 0, logins: List<Int> = [] }
 
@@ -50,12 +53,20 @@ fn talk(client: net.Conn) {
   var lines = streams.LineReader.new(100)
   while client.next_line(edit lines) {
     reply = Feed.answer(lines.line().utf8_lossy()) else return
-    if Feed.mood_now() is :chatty {
-      client.add("QUOTE ACME 12.5\n{"x".repeat(10_000)}\n\n{reply[..4]}")
-      _ = tasks.sleep(100ms)
-      client.add(reply[4..])
-    } else {
-      client.add(reply)
+    is_heartbeat = reply.starts_with("HEARTBEAT")
+    match Feed.mood_now() {
+      :chatty => {
+        client.add("QUOTE ACME 12.5\n{"x".repeat(10_000)}\n\n{reply[..4]}")
+        _ = tasks.sleep(100ms)
+        client.add(reply[4..])
+      }
+      :cut_off if is_heartbeat => return client.add(reply[..4])
+      :curt if is_heartbeat => return client.add(reply)
+      :slow if is_heartbeat => {
+        _ = tasks.sleep(2s)
+        client.add(reply)
+      }
+      else => client.add(reply)
     }
   }
 }

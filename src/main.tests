@@ -1,9 +1,9 @@
 // These tests run the real main on a simulated machine, beside a fake feed.
 import sim
 import server/scenarios {
-  Checkpoint, CommandResult, HostProcess, OutgoingCall, becomes_true, count_writes_containing,
-  mail_relay_address, main_host, power_loss, read_file, run_command, set_certificate_problem,
-  set_disk_fault, set_peer, start_command, wait, write_file,
+  Checkpoint, CommandResult, HostProcess, OutgoingCall, becomes_true, checkpoint, move_clock,
+  count_writes_containing, mail_relay_address, main_host, power_loss, read_file, run_command,
+  set_certificate_problem, set_disk_fault, set_peer, start_command, wait, write_file,
 }
 import ./fake_feed { Feed, Mood }
 
@@ -40,6 +40,10 @@ fn feed_is(mood: Mood, time: Duration) {
   wait(time)
 }
 
+const noon = Moment.from_seconds(1_803_902_400)  // on 2027-03-01
+
+fn start_clock_at_noon() { move_clock(noon - Moment.from_ms(checkpoint().at)) }
+
 test "a healthy feed keeps one session, and a signal ends it" {
   scene(() => {
     watchdog = start_watchdog()
@@ -62,6 +66,66 @@ test "a feed that fails is down after three heartbeats, and up after three more"
     expect not watchdog.stderr().contains("up since") and subjects() == [alert]
     wait(30s)
     expect watchdog.stderr().count("up since") == 1 and subjects() == [alert, recovery]
+  })
+}
+
+// Heartbeats fall due every five seconds, and each is judged as the next one does.
+test "--down-after begins an outage, and --up-after ends it" {
+  (down_after, up_after) = each((2, 5), (5, 2))
+  scene(() => {
+    _ = start_watchdog("--down-after {down_after} --up-after {up_after} --max-backoff 1s")
+    wait(1s)
+    feed_is(:dropping, 5s * down_after)
+    expect subjects() == []
+    wait(5s)
+    expect subjects() == [alert]
+    expect mails()[0].body.contains("after {down_after} missed heartbeats")
+    feed_is(:healthy, 5s * up_after)
+    expect subjects() == [alert]
+    wait(5s)
+    expect subjects() == [alert, recovery]
+  })
+}
+
+test "a silent session is given up after --down-after heartbeats" {
+  (down_after, up_after) = each((2, 5), (5, 2))
+  scene(() => {
+    watchdog = start_watchdog("--down-after {down_after} --up-after {up_after}")
+    wait(1s)
+    feed_is(:silent, 5s * down_after)
+    expect not watchdog.stderr().contains("no session")
+    wait(5s)
+    expect watchdog.stderr().contains(`no session: "the feed went silent"`)
+  })
+}
+
+test "a heartbeat that's answered just before a drop is good" {
+  scene(() => {
+    _ = start_watchdog("--down-after 1")
+    feed_is(:curt, 32s)
+    expect subjects() == [] and Feed.login_numbers().size == 7
+  })
+}
+
+test "an answer that came while the watchdog was frozen is good" {
+  scene(() => {
+    watchdog = start_watchdog("--down-after 1")
+    feed_is(:slow, 6s)
+    watchdog.signal(:stop)
+    wait(1m)
+    watchdog.signal(:cont)
+    wait(20s)
+    expect subjects() == [] and watchdog.stderr() == "logged in\n"
+  })
+}
+
+test "half a line from a dropped connection doesn't spoil the next one" {
+  scene(() => {
+    watchdog = start_watchdog("--down-after 2")
+    feed_is(:cut_off, 8s)
+    expect watchdog.stderr().count("logged in") == 2
+    feed_is(:healthy, 1m)
+    expect subjects() == [] and Feed.login_numbers().size == 2
   })
 }
 
@@ -167,6 +231,18 @@ test "the recovery mail has the outage's length, and counts every reconnect" {
     expect mails()[1].body.contains("Outage length: 2m0s")
     expect mails()[1].body.contains("Reconnect attempts: 24")
       and Feed.login_numbers().size == 1 + 24
+  })
+}
+
+test "the mails date an outage from its first missed heartbeat to the first good one after it" {
+  scene(() => {
+    start_clock_at_noon()
+    _ = start_watchdog("--max-backoff 1s")
+    feed_is(:healthy, 12s)
+    feed_is(:dropping, 30s)
+    feed_is(:healthy, 1m)
+    expect mails().all(mail => mail.body.contains("Down since: 2027-03-01 12:00:15 UTC"))
+    expect mails()[1].body.contains("Up since: 2027-03-01 12:00:45 UTC")
   })
 }
 

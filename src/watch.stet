@@ -101,6 +101,9 @@ fn Watch.finish_dial(edit self, take dialed: Dialed) {
 }
 
 fn Watch.read_connection(edit self) {
+  // If this process was held up, the last wait may have timed out without seeing what came
+  // meanwhile. So this looks once more, without waiting.
+  tasks.limit_waits(0s, () => @connections.wait())
   while @connections.next() is some(event) {
     match take event {
       :data(_, bytes) => @read_replies(bytes)
