@@ -40,6 +40,12 @@ fn feed_is(mood: Mood, time: Duration) {
   wait(time)
 }
 
+fn freeze(watchdog: HostProcess, time: Duration) {
+  watchdog.signal(:stop)
+  wait(time)
+  watchdog.signal(:cont)
+}
+
 const noon = Moment.from_seconds(1_803_902_400)  // on 2027-03-01
 
 fn start_clock_at_noon() { move_clock(noon - Moment.from_ms(checkpoint().at)) }
@@ -111,9 +117,7 @@ test "an answer that came while the watchdog was frozen is good" {
   scene(() => {
     watchdog = start_watchdog("--down-after 1")
     feed_is(:slow, 6s)
-    watchdog.signal(:stop)
-    wait(1m)
-    watchdog.signal(:cont)
+    freeze(watchdog, 1m)
     wait(20s)
     expect subjects() == [] and watchdog.stderr() == "logged in\n"
   })
@@ -231,6 +235,18 @@ test "the recovery mail has the outage's length, and counts every reconnect" {
     expect mails()[1].body.contains("Outage length: 2m0s")
     expect mails()[1].body.contains("Reconnect attempts: 24")
       and Feed.login_numbers().size == 1 + 24
+  })
+}
+
+test "a reconnect that falls due just as an outage begins is counted once" {
+  scene(() => {
+    watchdog = start_watchdog("--down-after 1")
+    feed_is(:healthy, 7s)
+    feed_is(:dropping, 3500ms)
+    freeze(watchdog, 10s)
+    feed_is(:healthy, 1m)
+    expect Feed.login_numbers().size == 1 + 1
+    expect mails()[1].body.contains("Reconnect attempts: 1\n")
   })
 }
 

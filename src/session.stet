@@ -77,7 +77,8 @@ pub fn Session.step(edit self, event: Event, now: MonotonicTime, reserved: Numbe
   }
 
   match event {
-    :time_passed => @check_heartbeat(now, reserved) + @check_phase(now)
+    // An outage begins with `attempts`, so a :connect after its verdict would be counted again.
+    :time_passed => @check_phase(now) + @check_heartbeat(now, reserved)
     :connected => @log_in(now, reserved)
     :replied(reply) => @receive(reply, now)
 
