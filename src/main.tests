@@ -135,9 +135,11 @@ test "half a line from a dropped connection doesn't spoil the next one" {
 
 test "a feed that can't be reached from the start is down" {
   scene(() => {
+    start_clock_at_noon()
     watchdog = start_command(arguments().replace("7000", "7001"))
     wait(1m)
     expect watchdog.stderr().count("down") == 1 and subjects() == ["Feed DOWN: 127.0.0.1:7001"]
+    expect mails()[0].body.contains("Down since: 2027-03-01 12:00:05 UTC")
   })
 }
 
@@ -259,6 +261,18 @@ test "the mails date an outage from its first missed heartbeat to the first good
     feed_is(:healthy, 1m)
     expect mails().all(mail => mail.body.contains("Down since: 2027-03-01 12:00:15 UTC"))
     expect mails()[1].body.contains("Up since: 2027-03-01 12:00:45 UTC")
+  })
+}
+
+test "a freeze doesn't move the date of the heartbeat that was missed before it" {
+  scene(() => {
+    start_clock_at_noon()
+    watchdog = start_watchdog("--down-after 1")
+    feed_is(:healthy, 7s)
+    feed_is(:silent, 5s)
+    freeze(watchdog, 5m)
+    wait(1s)
+    expect mails()[0].body.contains("Down since: 2027-03-01 12:00:10 UTC")
   })
 }
 

@@ -42,7 +42,7 @@ fn dial_results(take request: queue.Request<Dialed>) -> queue.Response<Dialed> {
 }
 
 type Watch {
-  interval: Duration,
+  heartbeat_due: Moment,  // when the heartbeat that's judged next fell due, by the wall clock
   session: Session,
   detector: Detector,
   connections: Conns<Int> = Conns.new(connection_limits),
@@ -68,7 +68,7 @@ fn dial(feed: settings.Peer) -> Dialed {
 
 fn run_loop(config: Settings, numbers: Sequence) {
   var watch = Watch {
-    interval: config.session.interval,
+    heartbeat_due: Clock.now() + config.session.interval,
     session: Session.new(config.session, numbers, Clock.monotonic()),
     detector: Detector.new(config.thresholds, is_down: Store.outages().is_ongoing()),
   }
@@ -150,7 +150,9 @@ fn Watch.perform(edit self, action: Action) {
 }
 
 fn Watch.judge(edit self, beat: Beat) {
-  match @detector.record(beat, due: Clock.now() - @interval) {
+  // The next heartbeat falls due as this one is judged.
+  due = replace(edit @heartbeat_due, Clock.now())
+  match @detector.record(beat, due) {
     some(:went_down(since)) => {
       Log.line("the feed has been down since {since}")
       outage = Outage {
