@@ -15,6 +15,7 @@ pub fn run(on_call_file: Path, first_on_call: People) {
   var people = copy first_on_call, failures = 0, doubts = 0
   while store.wait_for_letter() {
     people = on_call.read(on_call_file) catch e {
+      if tasks.is_canceled() { return }
       Log.line("couldn't read who is on call, so using the last list: {e}")
       people
     }

@@ -344,6 +344,22 @@ test "a full disk holds back the recovery mail, but not the alert" {
   })
 }
 
+test "a mount that hangs under the on-call file or the state stops neither heartbeats nor the alert" {
+  path = each("on-call", "state")
+  scene(() => {
+    watchdog = start_watchdog()
+    wait(1s)
+    set_disk_fault(:stalled(path))
+    feed_is(:dropping, 40s)
+    expect subjects() == [alert]
+    feed_is(:healthy, 1m)
+    expect watchdog.stderr().count("up since") == 1
+    set_disk_fault(:ok)
+    wait(1m)
+    expect subjects() == [alert, recovery]
+  })
+}
+
 test "it won't start with nobody on call" {
   scene(() => {
     write_file("on-call", "# nobody\n")

@@ -1,12 +1,19 @@
 // The file that says who is on call: one address on each line, with blank lines and # comments.
+import cores
 import error
 import io
 import smtp
+import tasks
 
 pub type Address = Text where smtp.Address.parse(it) is not none, "must be a mail address"
 pub type People = List<Address> where it.size > 0
 
-pub fn read(file: Path) -> People { parse(io.read_text(file)) }
+const read_timeout = 5s
+
+// A plain read on a mount that has hung would stop every task, and no alert would go out.
+pub fn read(file: Path) -> People {
+  parse(tasks.limit_waits(read_timeout, () => cores.without_blocking(() => io.read_text(file))))
+}
 
 fn parse(text: Str) -> People {
   var people = List<Address>()

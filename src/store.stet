@@ -1,5 +1,6 @@
 // What has to outlast a restart. Changes are made in memory, and one task saves them, so a slow or
 // full disk holds up only those who choose to wait for it.
+import cores
 import error
 import io
 import json { Json }
@@ -96,7 +97,11 @@ pub fn save(file: Path) {
 
   (version, state) = Store.snapshot()
   if Store.has_saved(version) { return }
-  io.save(file, json.encode(state) + "\n")
+  contents = json.encode(state) + "\n"
+
+  // A mount that hangs holds up only this task. The save is never abandoned, or it could land
+  // later, on top of a newer one.
+  tasks.uncanceled(forever, () => cores.without_blocking(() => io.save(file, contents)))
   Store.mark_saved(version, state.reserved)
 }
 

@@ -105,6 +105,15 @@ expect_mails(implicit_relay, [alert])
 feed.mood = "healthy"
 expect_mails(implicit_relay, [alert, recovery])
 assert implicit_relay.mails[0]["to"] == "di@ops.test"
+
+# A read of the on-call file that never returns holds up neither the alert nor the heartbeats.
+os.remove("week-2")
+os.mkfifo("week-2")
+feed.mood = "silent"
+expect_mails(implicit_relay, [alert, recovery, alert])
+assert implicit_relay.mails[2]["to"] == "di@ops.test"
+feed.mood = "healthy"
+wait_for_heartbeats(10)
 watchdog.send_signal(signal.SIGINT)
 assert watchdog.wait(10) == 0
 assert feed.rejections == 1, "a login reused a number"
