@@ -2,6 +2,8 @@
 //
 // Heartbeats fall due at a steady pace whether or not there's a session, so a feed that can't be
 // reached misses them just as a silent one does.
+part proofs/onlooker
+
 import backoff
 import ./detector { Beat, RunLength }
 import ./protocol { Number, Reply, Request, User }
@@ -64,11 +66,11 @@ pub fn Session.wake_time(self) -> MonotonicTime {
 
 // `reserved` is the highest sequence number that's reserved on disk.
 pub fn Session.step(edit self, event: Event, now: MonotonicTime, reserved: Number) -> List<Action> {
-  // No acknowledgement is overlooked or forgotten, and a login is above them all.
+  // No acknowledgement is overlooked or forgotten, and each line is above them all.
   claim if event is :replied(reply) { @numbers.highest >= reply.number }
   claim @numbers.highest >= old @numbers.highest
   claim every action in result {
-    if action is :send(:login(_, number)) { number > old @numbers.highest }
+    if action is :send(:login(_, number) | :heartbeat(number)) { number > old @numbers.highest }
   }
 
   // Only reserved numbers are sent, so the next run starts above whatever the feed has seen.
@@ -165,4 +167,8 @@ fn Session.hang_up(edit self, reason: Str, now: MonotonicTime) -> List<Action> {
   @unanswered = 0
   if @heartbeat is :awaited(_) { @heartbeat = :no_session }
   [:hang_up]
+}
+
+pub spec fn verdicts(actions: [Action]) -> [Beat] {
+  actions.flat_map(action => if action is :judge(beat) { [beat] } else { [] })
 }

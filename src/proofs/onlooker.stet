@@ -1,0 +1,121 @@
+// Follows a session through any series of events. The program never runs this.
+//
+// An onlooker's notes come only from the events and the actions, and never from the session's own
+// fields. So the claims on `Onlooker.step` hold for all that a session is given from its start.
+part of session
+
+pub type Onlooker {
+  session: Session,
+  settings: Settings,
+
+  // The highest number that an earlier run reserved, or that has gone either way since.
+  highest: Number,
+
+  next_due: MonotonicTime,
+  has_fallen_due: Bool = false,
+  is_logged_in: Bool = false,
+
+  // The latest heartbeat's number while an answer could still come, and whether one has.
+  sent: Number? = none,
+  is_answered: Bool = false,
+
+  // How many heartbeats in a row this connection has left unanswered.
+  silent_run: Int = 0,
+}
+  claim @session.settings == @settings and @session.numbers.highest == @highest
+  claim @session.next_heartbeat == @next_due and @session.unanswered == @silent_run
+  claim (@session.phase is :live) == @is_logged_in
+  claim match @session.heartbeat {
+    :not_due_yet => not @has_fallen_due and not @is_answered and @sent is none
+    :no_session => @has_fallen_due and not @is_answered and @sent is none
+    :awaited(number) => @has_fallen_due and not @is_answered and @sent == number
+    :answered => @has_fallen_due and @is_answered and @sent is none
+  }
+
+pub fn Onlooker.new(settings: Settings, reserved: Number, now: MonotonicTime) -> Onlooker {
+  session = Session.new(settings, Sequence.resume(reserved), now)
+  Onlooker { session, settings, highest: reserved, next_due: now + settings.interval }
+}
+
+fn Onlooker.is_due(self, event: Event, now: MonotonicTime) -> Bool {
+  event is :time_passed and now >= @next_due
+}
+
+pub fn Onlooker.step(
+  edit self,
+  event: Event,
+  now: MonotonicTime,
+  reserved: Number,
+) -> List<Action> {
+  // Each line's number is above all that were sent or acknowledged before it.
+  claim result.count(action => action is :send(_)) <= 1
+  claim every action in result {
+    if action is :send(:login(_, number) | :heartbeat(number)) {
+      old @highest < number and number == @highest
+    }
+  }
+
+  // Each connection is sent a login, unless no number is left.
+  claim result.any(action => action is :send(:login(_, _)))
+    == (event is :connected and old @highest < reserved)
+
+  // Each heartbeat is judged once, as the next falls due. It's good just if its own number came
+  // back by then, before its connection ended.
+  claim verdicts(result)
+    == if (old self).is_due(event, now) and old @has_fallen_due {
+      [if old @is_answered { Beat.good } else { Beat.missed }]
+    } else {
+      []
+    }
+
+  // The session asks to be woken for it.
+  claim @session.wake_time() <= @next_due
+
+  // A feed that's logged in is sent each heartbeat, unless it has gone silent or no number is left.
+  claim result.any(action => action is :send(:heartbeat(_)))
+    == ((old self).is_due(event, now)
+      and old @is_logged_in
+      and old @highest < reserved
+      and old @silent_run + (if old @sent is none { 0 } else { 1 }) < @settings.max_unanswered)
+
+  is_due = @is_due(event, now)
+  actions = @session.step(event, now, reserved)
+  if is_due {
+    if @sent is not none { @silent_run += 1 }
+    @next_due = now + @settings.interval
+    @has_fallen_due = true
+    @sent = none
+    @is_answered = false
+  }
+
+  if event is :replied(reply) {
+    @highest = max(@highest, reply.number)
+    if reply.kind is :heartbeat and @sent == reply.number {
+      @sent = none
+      @is_answered = true
+      @silent_run = 0
+    }
+  }
+
+  if actions.first_where(action => action is :send(_)) is some(:send(request)) {
+    match request {
+      :login(_, number) => {
+        @highest = number
+        @is_logged_in = false
+      }
+      :heartbeat(number) => {
+        @highest = number
+        @sent = number
+      }
+    }
+  }
+
+  if actions.has(:logged_in) { @is_logged_in = true }
+  if actions.has(:hang_up) {
+    @is_logged_in = false
+    @sent = none
+    @silent_run = 0
+  }
+
+  actions
+}
