@@ -16,7 +16,7 @@ pub type Detector {
   run: Int = 0,
   run_began: Moment = Moment.epoch(),
 
-  history: ProofOnly<List<Beat>> = proof_only([]),
+  pub readonly history: ProofOnly<List<Beat>> = proof_only([]),
 }
   claim 0 <= @run < if @is_down { @thresholds.up_after } else { @thresholds.down_after }
   claim ends_with_run(@history, contrary_beat(@is_down), @run)

@@ -7,12 +7,12 @@ import settings
 import sockets
 import tasks
 import ./courier
-import ./detector { RunLength, Thresholds }
+import ./detector { Detector, RunLength, Thresholds }
 import ./on_call
 import ./protocol
 import ./relay { Relay, SmtpRelay }
 import ./sequence { Sequence }
-import ./session
+import ./session { Session }
 import ./store { Store }
 import ./watch
 
@@ -82,6 +82,15 @@ fn Options.smtp_relay(self) -> SmtpRelay {
 }
 
 fn run(options: Options) {
+  // Each option reaches the rule that it's for.
+  claim before Detector.new(thresholds, _) {
+    thresholds.down_after == options.down_after and thresholds.up_after == options.up_after
+  }
+
+  claim before Session.new(given, _, _) {
+    given.interval == options.interval and given.max_unanswered == options.down_after
+  }
+
   smtp_relay = options.smtp_relay()
   on_call_file = options.on_call.path()
   people = on_call.read(on_call_file) catch e { fail error.other("can't tell who is on call: {e}") }

@@ -7,7 +7,7 @@ import streams
 import tasks
 import uuid
 import ./detector { Beat, Detector, Thresholds }
-import ./outages { Outage }
+import ./outages { Outage, Outages }
 import ./protocol
 import ./sequence { Sequence }
 import ./session { Action, Event, Session }
@@ -67,6 +67,16 @@ fn dial(feed: settings.Peer) -> Dialed {
 }
 
 fn run_loop(config: Settings, numbers: Sequence) {
+  // Each event reaches the session, and each verdict the detector, by just one way.
+  claim never uses Session.step except [Watch.handle]
+  claim never uses Detector.record except [Watch.handle]
+
+  // What has arrived comes before the timers, so that an answer that's waiting isn't missed.
+  claim before Watch.handle(_, event) {
+    event is not :time_passed
+      or Watch.read_connection.calls.size > Watch.handle(event: :time_passed).calls.size
+  }
+
   var watch = Watch {
     heartbeat_due: Clock.now() + config.session.interval,
     session: Session.new(config.session, numbers, Clock.monotonic()),
@@ -82,7 +92,6 @@ fn run_loop(config: Settings, numbers: Sequence) {
 
     if tasks.is_canceled() { return }
 
-    // What has arrived comes before the timers, so that an answer that's waiting isn't missed.
     watch.read_connection()
     if take dialed is :ok(result) { watch.finish_dial(result) }
     watch.handle(:time_passed)
@@ -126,6 +135,16 @@ fn Watch.read_replies(edit self, take bytes: List<u8>) {
 }
 
 fn Watch.handle(edit self, event: Event) {
+  // The session may only use numbers whose reservation is on the disk.
+  claim before Session.step(_, given, _, reserved) {
+    given == event and last Store.reserved_on_disk returned reserved
+  }
+
+  // The detector is fed the session's verdicts, each once, and nothing else.
+  claim Session.step.calls.size == 1
+  claim last Session.step returned actions
+    and @detector.history == old @detector.history + session.verdicts(actions)
+
   actions = @session.step(event, Clock.monotonic(), Store.reserved_on_disk())
   Store.reserve_ahead_of(@session.numbers)
   for action in actions { @perform(action) }
@@ -150,6 +169,18 @@ fn Watch.perform(edit self, action: Action) {
 }
 
 fn Watch.judge(edit self, beat: Beat) {
+  // An outage is begun or ended just when the detector says so, and with its date.
+  claim before Outages.begin(_, outage) {
+    last Detector.record returned some(:went_down(since)) and outage.began == since
+  }
+
+  claim before Outages.end(_, at) {
+    last Detector.record returned some(:came_up(since)) and at == since
+  }
+
+  claim after Detector.record returned some(:went_down(_)) { Outages.begin called }
+  claim after Detector.record returned some(:came_up(_)) { Outages.end called }
+
   // The next heartbeat falls due as this one is judged.
   due = replace(edit @heartbeat_due, Clock.now())
   match @detector.record(beat, due) {
