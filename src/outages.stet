@@ -1,6 +1,8 @@
 // The outages that are still going on or still owe a mail, and which mail is next.
 //
 // Mails go out strictly in order, so the last one that anybody got tells how the feed is now.
+part proofs/story
+
 import json { Json }
 import ./on_call { Address, People, add_person }
 
@@ -26,6 +28,17 @@ pub type Delivery =
   | answered(accepted: List<Address>, deferred: List<Address>)
   | unavailable  // Nothing was sent, and no other mail would have done better.
   | in_doubt     // The mail was handed over, and the relay didn't say what became of it.
+
+// Whether the delivery only names people in `to`, and nobody as both accepted and deferred.
+pub fn Delivery.fits(self, to: [Address]) -> Bool {
+  :answered(accepted, deferred) = self else return true
+  accepted.all(person => to.has(person))
+    and deferred.all(person => to.has(person) and not accepted.has(person))
+}
+
+pub fn Delivery.reached_nobody(self) -> Bool {
+  self is :unavailable or (self is :answered(accepted, _) and accepted.is_empty())
+}
 
 // The oldest is first.
 pub type Outages { pub readonly list: List<Outage> = [] }
@@ -112,6 +125,12 @@ pub fn Outages.take_letter(edit self, on_call: People) -> Letter? {
 }
 
 fn Outage.recovery_recipients(self, on_call: People) -> List<Address> {
+  claim if @recovery_deferred.size > 0 {
+    result == @recovery_deferred
+  } else {
+    every person in @alerted { result.has(person) }
+  }
+
   if not @recovery_deferred.is_empty() { return @recovery_deferred }
   var people = copy @alerted
   for person in on_call { add_person(edit people, person) }

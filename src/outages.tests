@@ -85,3 +85,26 @@ test "only attempts during an outage are counted" {
   outages.count_attempt()
   expect outages.list[0].attempts == 2
 }
+
+fn Story.mail_ann(edit self) {
+  @take_letter([ann])
+  @save()
+  @send(:answered([ann], []))
+  @settle()
+}
+
+// A story in which no mail was counted would keep its claims too.
+test "a story counts both mails, and an alert is repeated only by a crash before its save" {
+  is_saved = each(true, false)
+  var story = Story.new("A", ann)
+  story.begin(during_outage().list[0])
+  story.mail_ann()
+  if is_saved { story.save() }
+  story.crash()
+  story.mail_ann()
+  story.end(Moment.epoch())
+  story.mail_ann()
+  story.crash()
+  story.mail_ann()
+  expect story.alerts == (if is_saved { 1 } else { 2 }) and story.recoveries == 1
+}
