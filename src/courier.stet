@@ -2,7 +2,7 @@
 import backoff
 import tasks
 import ./on_call { People }
-import ./outages { Delivery, Letter }
+import ./outages { Delivery, Letter, Outages }
 import ./relay { Relay }
 import ./store { Store }
 
@@ -12,6 +12,19 @@ const recovery_save_timeout = 30s
 
 // Runs until it's canceled. `first_on_call` is what the file said at startup.
 pub fn run(on_call_file: Path, first_on_call: People) {
+  // Each letter is taken, tried once and settled with what became of it, as proofs/story.stet has
+  // it.
+  claim before Outages.take_letter(_, _) {
+    Outages.take_letter.calls.size == Outages.settle.calls.size
+  }
+
+  claim before send(letter) {
+    last Outages.take_letter returned some(letter) and send.calls.size == Outages.settle.calls.size
+  }
+
+  claim before Outages.settle(_, letter, delivery) { last send(letter) returned delivery }
+  claim never uses Relay except [send]
+
   var people = copy first_on_call, failures = 0, doubts = 0
   while store.wait_for_letter() {
     people = on_call.read(on_call_file) catch e {
@@ -44,6 +57,17 @@ pub fn run(on_call_file: Path, first_on_call: People) {
 
 fn send(letter: Letter) -> Delivery {
   claim Relay.send.calls.size <= 1
+  claim before Relay.send(given) { given == letter }
+
+  // Only the relay can say that a mail arrived, or that one which it was given didn't.
+  claim if Relay.send never called { result.reached_nobody() and result.fits(letter.to) }
+  claim every Relay.send(_) returned answer {
+    if answer is :done(outcome) | :cut_short(:done(outcome)) {
+      result == outcome
+    } else {
+      result is :in_doubt
+    }
+  }
 
   // Otherwise a restart could send the recovery mail again.
   claim before Relay.send(_) {

@@ -47,7 +47,19 @@ pub fn own_host_name() -> Text {
 // One connection to the relay.
 type Exchange { connection: net.Conn, client: smtp.Client, output: List<u8> = [] }
 
+spec fn has_no_repeats(to: [Address]) -> Bool {
+  every later in 0..to.size {
+    every earlier in 0..later { to[earlier] != to[later] }
+  }
+}
+
 fn SmtpRelay.deliver(self, letter: Letter) -> Delivery {
+  claim if has_no_repeats(letter.to) { result.fits(letter.to) }
+
+  // A mail that was handed over and not confirmed may have arrived.
+  claim Exchange.send_body.calls.size <= 1
+  claim if Exchange.send_body failed { result is :in_doubt }
+
   var message = ""
   var (exchange, step) = {
     @mail(letter).write(Clock.now(), message_id(letter), edit message)
@@ -157,6 +169,11 @@ fn read_outcome(
   to: [Address],
   is_handed_over: Bool,
 ) -> Delivery {
+  claim if has_no_repeats(to) { result.fits(to) }
+
+  // Nobody counts as having a mail that the relay didn't confirm.
+  claim if result is :answered(accepted, _) and accepted.size > 0 { step is :sent | :partly_sent }
+
   for refusal in client.refusals {
     Log.line("the relay refused {to[refusal.index]}: {refusal.raw_code} {refusal.text}")
   }
@@ -170,6 +187,12 @@ fn read_outcome(
 
   var accepted = List<Address>(), deferred = List<Address>()
   for index, person in to {
+    invariant every other in accepted { to[..index].has(other) and step is :sent | :partly_sent }
+    invariant every other in deferred { to[..index].has(other) }
+    invariant if has_no_repeats(to) {
+      every other in deferred { not accepted.has(other) }
+    }
+
     match client.recipient_status(index) {
       :refused(_, code) => if is_temporary(code) { deferred.push(person) }
       :accepted if step is :sent | :partly_sent => accepted.push(person)

@@ -95,6 +95,13 @@ pub fn save(file: Path) {
   // Nothing counts as saved until it's on the disk.
   claim before Store.mark_saved(_, _) { io.save returned _ }
 
+  // What counts is what was written, and not what has changed meanwhile.
+  claim Store.snapshot.calls.size == 1
+  claim before io.save(_, _) { Store.snapshot returned _ }
+  claim before Store.mark_saved(version, reserved) {
+    last Store.snapshot returned (seen, state) and version == seen and reserved == state.reserved
+  }
+
   (version, state) = Store.snapshot()
   if Store.has_saved(version) { return }
   contents = json.encode(state) + "\n"
