@@ -12,13 +12,19 @@ pub type Mood =
   | curt      // The same, but it first sends the whole answer.
   | slow      // It takes two seconds to answer a heartbeat.
 
-pub type FeedState { mood: Mood = :healthy, acknowledged: Int = 0, logins: List<Int> = [] }
+pub type FeedState {
+  mood: Mood = :healthy,
+  acknowledged: Int = 0,
+  logins: List<Int> = [],
+  remembered: Int = 0,  // a number from before the watchdog's state was lost
+}
 
-pub shared port Feed = FeedState { set_mood, mood_now, login_numbers, answer }
+pub shared port Feed = FeedState { set_mood, remember, mood_now, login_numbers, answer }
 
 pub fn new_feed() -> FeedState { FeedState {} }
 
 fn FeedState.set_mood(edit self, mood: Mood) { @mood = mood }
+fn FeedState.remember(edit self, number: Int) { @remembered = number }
 fn FeedState.mood_now(self) -> Mood { @mood }
 fn FeedState.login_numbers(self) -> List<Int> { @logins }
 
@@ -31,6 +37,11 @@ fn FeedState.answer(edit self, line: Str) -> Text? {
   if is_login {
     expect number > @acknowledged
     @logins.push(number)
+  }
+
+  if number <= @remembered {
+    @acknowledged = @remembered
+    return "REJECT {@remembered} number too low\n"
   }
 
   if @mood is :silent { return "" }

@@ -170,6 +170,54 @@ test "a login after a restart is above every number that the feed acknowledged" 
 
 type Stop = term | kill | power
 
+test "a feed that's ahead rejects one login, and its number is remembered across a restart" {
+  scene(() => {
+    Feed.remember(5_000_000)
+    watchdog = start_watchdog()
+    wait(3s)
+    expect watchdog.stderr().contains("the feed rejected the session: number too low")
+    power_loss()
+    _ = start_watchdog()
+    wait(1m)
+    expect Feed.login_numbers() == [1, 5_000_001, 6_000_001] and subjects() == []
+  })
+}
+
+test "no number is used until its reservation is on the disk, and the alert says so" {
+  scene(() => {
+    _ = start_watchdog()
+    wait(1s)
+    set_disk_fault(:full)
+    Feed.remember(5_000_000)
+    wait(1m)
+    expect Feed.login_numbers() == [1] and subjects() == [alert]
+    expect mails()[0].body.contains("Last problem: the watchdog couldn't reserve a sequence number")
+    set_disk_fault(:ok)
+    wait(2m)
+    expect Feed.login_numbers() == [1, 5_000_001] and subjects() == [alert, recovery]
+  })
+}
+
+// The fake feed checks each login's number.
+test "whatever fails as the watchdog restarts, no login reuses a number" {
+  set_time_limit(120s)
+  scene(() => {
+    main_host().start_service(arguments())
+    wait(6s)
+    simulate(() => {
+      main_host().kill()
+      main_host().start()
+      wait(1s)
+    })
+
+    wait(1m)
+    main_host().power_loss()
+    main_host().start()
+    wait(1s)
+    expect Feed.login_numbers().last() is some(number) and number > 2_000_000
+  })
+}
+
 test "an outage goes on across a restart" {
   scene(() => {
     _ = start_watchdog()

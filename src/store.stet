@@ -21,6 +21,13 @@ pub type Memory {
   saved_version: Int = 0,
   saved_reservation: Number,
 }
+  // A change is never taken for one that has been saved, and only a save says what's on the disk.
+  claim every method {
+    if @state != old @state { @version > old @version }
+  }
+  claim every method except [mark_saved] {
+    @saved_version == old @saved_version and @saved_reservation == old @saved_reservation
+  }
 
 pub shared port Store = Memory {
   outages,
@@ -60,6 +67,8 @@ fn Memory.note_change(edit self) {
 fn Memory.snapshot(self) -> (Int, State) { (@version, @state) }
 
 fn Memory.mark_saved(edit self, version: Int, reserved: Number) {
+  claim @saved_version == version and @saved_reservation == reserved
+
   @saved_version = version
   @saved_reservation = reserved
   news.wake_all()
@@ -74,6 +83,14 @@ pub fn empty() -> Memory {
 
 // A damaged file is an error, since starting afresh would reuse sequence numbers.
 pub fn load(file: Path) -> Memory {
+  // Only a missing file gives a fresh start.
+  claim if succeeds {
+    io.read failed io.Error { reason: :missing, .. }
+      or (last json.decode_saved<State> returned state
+        and result.state == state
+        and result.saved_reservation == state.reserved)
+  }
+
   contents = io.read(file) catch io.Error { reason: :missing, .. } { return empty() }
   state = json.decode_saved<State>(contents) catch e {
     fail error.other("{file.display()} is damaged: {e}")
