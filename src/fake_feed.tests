@@ -5,12 +5,14 @@ import tasks
 
 pub type Mood =
   | healthy
-  | chatty    // It sends other lines too, and splits its replies in two.
-  | silent    // It reads, and never answers.
-  | dropping  // It accepts a login, and closes the connection at the first heartbeat.
-  | cut_off   // The same, but it first sends half of the answer.
-  | curt      // The same, but it first sends the whole answer.
-  | slow      // It takes two seconds to answer a heartbeat.
+  | chatty     // It sends other lines too, and splits its replies in two.
+  | silent     // It reads, and never answers.
+  | dropping   // It accepts a login, and closes the connection at the first heartbeat.
+  | cut_off    // The same, but it first sends half of the answer.
+  | curt       // The same, but it first sends the whole answer.
+  | resetting  // It resets the connection at the first heartbeat.
+  | bunched    // It sends a huge line and a stale answer just ahead of each reply, in one write.
+  | slow       // It takes two seconds to answer a heartbeat.
 
 pub type FeedState {
   mood: Mood = :healthy,
@@ -73,6 +75,9 @@ fn talk(client: net.Conn) {
       }
       :cut_off if is_heartbeat => return client.add(reply[..4])
       :curt if is_heartbeat => return client.add(reply)
+      :resetting if is_heartbeat => return net.reset(client)
+      :bunched =>
+        client.add("{"x".repeat(5000)}REJECT 0 the end of a huge line\nHEARTBEAT 0\n{reply}")
       :slow if is_heartbeat => {
         _ = tasks.sleep(2s)
         client.add(reply)

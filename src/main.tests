@@ -53,9 +53,9 @@ fn start_clock_at_noon() { move_clock(noon - Moment.from_ms(checkpoint().at)) }
 test "a healthy feed keeps one session, and a signal ends it" {
   scene(() => {
     watchdog = start_watchdog()
-    feed_is(each(:healthy, :chatty), 1m)
+    feed_is(each(:healthy, :chatty, :bunched), 1m)
     expect Feed.login_numbers() == [1] and watchdog.stderr() == "logged in\n" and subjects() == []
-    watchdog.signal(:term)
+    watchdog.signal(each(:term, :int, :hup))
     expect watchdog.wait_for_exit(1s) == 0
   })
 }
@@ -130,6 +130,28 @@ test "half a line from a dropped connection doesn't spoil the next one" {
     expect watchdog.stderr().count("logged in") == 2
     feed_is(:healthy, 1m)
     expect subjects() == [] and Feed.login_numbers().size == 2
+  })
+}
+
+test "a connection that's reset is replaced without waiting for missed heartbeats" {
+  scene(() => {
+    watchdog = start_watchdog()
+    feed_is(:resetting, 8s)
+    expect watchdog.stderr().contains("the connection to the feed broke")
+    expect Feed.login_numbers().size == 2
+  })
+}
+
+// The waits are 2s, 4s, 8s and 16s.
+test "the wait before a reconnect stops growing at 30s" {
+  scene(() => {
+    watchdog = start_command(arguments().replace("7000", "7001"))
+    wait(31s)
+    expect watchdog.stderr().count("no session") == 5
+    wait(28s)
+    expect watchdog.stderr().count("no session") == 5
+    wait(2s)
+    expect watchdog.stderr().count("no session") == 6
   })
 }
 

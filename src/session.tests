@@ -96,6 +96,15 @@ test "after a rejection, the next login is above the feed's number" {
   expect bench.play(:connected) == [:send(:login("ops", 701))]
 }
 
+test "a rejected login ends the session, and a welcome after that doesn't revive it" {
+  var bench = Bench.new()
+  _ = bench.wait(0s)
+  _ = bench.play(:connected)
+  expect bench.reply(:reject("unknown user"), 0) == [:hang_up]
+  expect bench.reply(:welcome, 101) == []
+  expect bench.wait_for_connect() == 2s
+}
+
 test "nothing is sent once the reserved numbers have run out" {
   var bench = logged_in()
   bench.reserved = 101
