@@ -99,3 +99,60 @@ test "the on-call file is read for each mail, and a broken one leaves the last l
   expect Relay.mails
     == ["alert A to bo@ops.test", "recovery A to bo@ops.test", "alert B to bo@ops.test"]
 }
+
+// Waits until the relay has had this many more calls, and returns the seconds before each.
+fn waits_between_tries(count: Int) -> List<Int> {
+  var waits = List<Int>()
+  for _ in 0..count {
+    calls = Relay.send.calls.size
+    var seconds = 0
+    while Relay.send.calls.size == calls {
+      _ = tasks.sleep(1s)
+      seconds += 1
+    }
+
+    waits.push(seconds)
+  }
+
+  waits
+}
+
+test "a mail that didn't go is tried again within 30 seconds, and the next mail starts afresh" {
+  trouble: Delivery = each(:unavailable, :answered([], [ann]))
+  with_courier(() => {
+    for _ in 0..7 { Relay.send.answer_next(:done(trouble)) }
+    go_down("A", then_wait: 500ms)
+    expect waits_between_tries(7) == [1, 2, 4, 8, 16, 30, 30]
+    Relay.send.answer_next(:done(trouble))
+    come_up(then_wait: 500ms)
+    expect waits_between_tries(1) == [1]
+  })
+
+  expect Relay.mails == ["alert A to {ann}", "recovery A to {ann}"]
+}
+
+test "an alert in doubt is sent again at doubling waits, from 30 seconds up to an hour" {
+  with_courier(() => {
+    for _ in 0..8 { Relay.send.answer_next(:done(:in_doubt)) }
+    go_down("A", then_wait: 500ms)
+    expect waits_between_tries(8) == [30, 60, 120, 240, 480, 960, 1920, 3600]
+    come_up(then_wait: 1s)
+    Relay.send.answer_next(:done(:in_doubt))
+    go_down("B", then_wait: 500ms)
+    expect waits_between_tries(1) == [30]
+  })
+}
+
+test "an address that's deferred is tried again after a wait, without those who have the alert" {
+  bo: Address = "bo@ops.test"
+  cy: Address = "cy@ops.test"
+  with_courier(() => {
+    io.save("on-call", "{ann}\n{bo}\n{cy}")
+    Relay.send.answer_next(:done(:answered([ann, bo], [cy])))
+    go_down("A", then_wait: 500ms)
+    expect Relay.mails == []
+    _ = tasks.sleep(1m)
+  })
+
+  expect Relay.mails == ["alert A to {cy}"]
+}

@@ -86,6 +86,18 @@ test "only attempts during an outage are counted" {
   expect outages.list[0].attempts == 2
 }
 
+test "attempts go to the outage that's going on, and not to one whose mails are waiting" {
+  var outages = after_outage()
+  outages.add("B")
+  outages.count_attempt()
+  expect outages.list.map(outage => outage.attempts) == [1, 2]
+}
+
+test "a new spelling in the on-call file doesn't double a recovery mail" {
+  var outages = after_outage()
+  expect outages.post(["Ann@OPS.test"]) == "recovery A to ann bo"
+}
+
 fn Story.mail_ann(edit self) {
   @take_letter([ann])
   @save()

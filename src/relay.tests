@@ -24,12 +24,17 @@ fn alert() -> Letter {
 }
 
 // Gives each reply in turn, the first as a greeting, and then hangs up. A reply of "stall" is never
-// given. Returns the lines that it was sent.
+// given, and "pause" holds up the next one for nine minutes. Returns the lines that it was sent.
 fn play_relay(listener: net.Conn, replies: Str) -> List<Text> {
   :ok(client) = listener.next_client() else return []
   var lines = streams.LineReader.new(1000), heard = List<Text>()
   for reply in replies.words() {
     if reply == "stall" { _ = tasks.sleep(1h) }
+    if reply == "pause" {
+      _ = tasks.sleep(9m)
+      continue
+    }
+
     client.add("{reply} said the relay\r\n") catch _ { break }
     while (client.next_line(edit lines) catch _ { false }) {
       heard.push(lines.line().utf8_lossy())
@@ -50,21 +55,22 @@ fn delivery(replies: Str) -> Delivery { exchange(replies).0 }
 
 // The replies are to the connection, EHLO, MAIL, two RCPTs, DATA and the message.
 test delivery {
-  "220 250 250 250 250 354 250"   => :answered([ann, bo], [])
-  "220 250 250 250 450 354 250"   => :answered([ann], [bo])
-  "220 250 250 550 250 354 250"   => :answered([bo], [])
-  "220 250 250 550 450"           => :answered([], [bo])
-  "220 250 250 250 550 451"       => :answered([], [ann])
-  "220 250 250 250 250 354 451"   => :answered([], [ann, bo])
-  "220 250 250 250 250 354 554"   => :answered([], [])
-  "220 250 250 250 250 354"       => :in_doubt
-  "220 250 250 250 250 354 stall" => :in_doubt
-  "220 250 250 250 250 354 what"  => :in_doubt
-  "220 250 250 250 250"           => :unavailable
-  "220 250 530"                   => :unavailable
-  "421"                           => :unavailable
-  "stall"                         => :unavailable
-  "what"                          => :unavailable
+  "220 250 250 250 250 354 250"       => :answered([ann, bo], [])
+  "220 250 250 250 450 354 250"       => :answered([ann], [bo])
+  "220 250 250 550 250 354 250"       => :answered([bo], [])
+  "220 250 250 550 450"               => :answered([], [bo])
+  "220 250 250 250 550 451"           => :answered([], [ann])
+  "220 250 250 250 250 354 451"       => :answered([], [ann, bo])
+  "220 250 250 250 250 354 554"       => :answered([], [])
+  "220 250 250 250 250 354 pause 250" => :answered([ann, bo], [])
+  "220 250 250 250 250 354"           => :in_doubt
+  "220 250 250 250 250 354 stall"     => :in_doubt
+  "220 250 250 250 250 354 what"      => :in_doubt
+  "220 250 250 250 250"               => :unavailable
+  "220 250 530"                       => :unavailable
+  "421"                               => :unavailable
+  "stall"                             => :unavailable
+  "what"                              => :unavailable
 }
 
 test "a relay that isn't listening is unavailable" {
