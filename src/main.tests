@@ -366,13 +366,75 @@ test "mails wait for the relay, even across a restart, and the heartbeats don't"
 test "a shutdown waits for a slow relay, so the alert isn't sent again" {
   scene(() => {
     watchdog = start_watchdog()
-    set_peer("relay", :slow(15s))
+    set_peer("relay", :slow(each(15s, 33s)))
     feed_is(:silent, 25s)
     watchdog.signal(:term)
-    expect watchdog.wait_for_exit(20s) == 0
+    expect watchdog.wait_for_exit(30s) == 0
     _ = start_watchdog()
     wait(1m)
     expect subjects() == [alert]
+  })
+}
+
+test "a signal doesn't lose a recovery mail that's waiting for the disk" {
+  scene(() => {
+    watchdog = start_watchdog()
+    feed_is(:dropping, 30s)
+    set_disk_fault(:slow(4s))
+    Feed.set_mood(:healthy)
+    expect becomes_true(2m, () => watchdog.stderr().contains("up since"))
+    watchdog.signal(:term)
+    expect watchdog.wait_for_exit(30s) == 0 and subjects() == [alert]
+    set_disk_fault(:ok)
+    _ = start_watchdog()
+    wait(1m)
+    expect subjects() == [alert, recovery]
+  })
+}
+
+test "a signal doesn't lose a recovery mail that's waiting for the relay" {
+  scene(() => {
+    watchdog = start_watchdog()
+    feed_is(:dropping, 30s)
+    set_peer("relay", :down)
+    feed_is(:healthy, 1m)
+    watchdog.signal(:term)
+    expect watchdog.wait_for_exit(1s) == 0 and subjects() == [alert]
+    set_peer("relay", :ok)
+    _ = start_watchdog()
+    wait(1m)
+    expect subjects() == [alert, recovery]
+  })
+}
+
+test "a signal waits for a save that has hung, and then saves the alert that went meanwhile" {
+  scene(() => {
+    watchdog = start_watchdog()
+    wait(1s)
+    set_disk_fault(:stalled("state"))
+    feed_is(:silent, 30s)
+    watchdog.signal(:term)
+    wait(10s)
+    set_disk_fault(:ok)
+    expect watchdog.wait_for_exit(1s) == 0
+    _ = start_watchdog()
+    wait(1m)
+    expect subjects() == [alert]
+  })
+}
+
+test "an alert waits for a slow disk, so a power cut just after it doesn't begin a new outage" {
+  scene(() => {
+    _ = start_watchdog()
+    wait(1s)
+    set_disk_fault(:slow(2s))
+    Feed.set_mood(:silent)
+    expect becomes_true(1m, () => subjects() == [alert])
+    power_loss()
+    set_disk_fault(:ok)
+    _ = start_watchdog()
+    wait(1m)
+    expect Set.of(message_ids()).size == 1
   })
 }
 

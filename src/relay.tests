@@ -77,6 +77,17 @@ test "a relay that isn't listening is unavailable" {
   expect test_relay(:off).deliver(alert()) == :unavailable
 }
 
+test "a mail that's canceled before the relay asks for it can be sent again" {
+  relay = test_relay(:off)
+  listener = net.listen("127.0.0.1", 25)
+  (outcome, _) = tasks.all(
+    () => tasks.race(() => relay.deliver(alert()), () => tasks.sleep(1s)).0,
+    () => play_relay(listener, "220 250 250 250 250 stall"),
+  )
+
+  expect outcome == :unavailable
+}
+
 test "nothing is sent to a relay that doesn't offer the TLS that was asked for" {
   (outcome, heard) = exchange("220 250 250 250 250 354 250", :starttls)
   expect outcome == :unavailable and heard == ["EHLO ops.test", "QUIT"]
