@@ -585,3 +585,60 @@ test "whatever fails as the feed recovers, a recovery mail comes once, straight 
     }
   })
 }
+
+// What the feed does with one heartbeat.
+table Turn        | mood: Mood | is_good: Bool | needs_reconnect: Bool {
+  answer          | :healthy   | true          | false
+  answer_slowly   | :slow      | true          | false
+  answer_and_drop | :curt      | true          | true
+  drop            | :dropping  | false         | true
+  answer_in_part  | :cut_off   | false         | true
+  reset           | :resetting | false         | true
+}
+
+type Turns = List<Turn> where it.size <= 30
+type ShortRun = Int where 1 <= it <= 3
+
+// The lines of the mails that these turns call for, worked out from SPEC.md and NOTES.md.
+fn model_mails(turns: [Turn], down_after: Int, up_after: Int) -> List<Text> {
+  var lines = List<Text>(), down_since: Int? = none
+  for end in 1..=turns.size {
+    needed = if down_since is none { down_after } else { up_after }
+    if end < needed { continue }
+    first = end - needed
+    match down_since {
+      none => if turns[first..end].all(turn => not turn.is_good) {
+        lines.push("Down since: {turn_time(first)}")
+        down_since = first
+      }
+      some(began) => if turns[first..end].all(turn => turn.is_good) {
+        reconnects = turns[max(began - 1, 0)..end].count(turn => turn.needs_reconnect)
+        lines.push("Down since: {turn_time(began)}")
+        lines.push("Up since: {turn_time(first)}")
+        lines.push("Reconnect attempts: {reconnects + if began == 0 { 1 } else { 0 }}")
+        down_since = none
+      }
+    }
+  }
+
+  lines
+}
+
+fn turn_time(index: Int) -> Text {
+  seconds = 5 * (index + 1)
+  "2027-03-01 12:{(seconds / 60).zero_pad(2)}:{(seconds % 60).zero_pad(2)} UTC"
+}
+
+test "the mails agree with a plain model" (turns: Turns, down_after: ShortRun, up_after: ShortRun) {
+  set_time_limit(120s)
+  scene(() => {
+    start_clock_at_noon()
+    _ = start_watchdog("--down-after {down_after} --up-after {up_after} --max-backoff 1s")
+    wait(4s)
+    for turn in turns { feed_is(turn.mood, 5s) }
+    feed_is(:healthy, 2s)
+    lines = mails().flat_map(mail => mail.body.lines().map(line => copy line))
+    expect lines.filter(line => line.contains(" since: ") or line.contains(" attempts: "))
+      == model_mails(turns, down_after, up_after)
+  })
+}
