@@ -181,6 +181,9 @@ fn Watch.judge(edit self, beat: Beat) {
   claim after Detector.record returned some(:went_down(_)) { Outages.begin called }
   claim after Detector.record returned some(:came_up(_)) { Outages.end called }
 
+  // A new outage owes both of its mails.
+  claim before Outages.begin(_, outage) { outage.ended is none and outage.alerted.is_empty() }
+
   // The next heartbeat falls due as this one is judged.
   due = replace(edit @heartbeat_due, Clock.now())
   match @detector.record(beat, due) {
