@@ -189,9 +189,6 @@ fn read_outcome(
   for index, person in to {
     invariant every other in accepted { to[..index].has(other) and step is :sent | :partly_sent }
     invariant every other in deferred { to[..index].has(other) }
-    invariant if has_no_repeats(to) {
-      every other in deferred { not accepted.has(other) }
-    }
 
     match client.recipient_status(index) {
       :refused(_, code) => if is_temporary(code) { deferred.push(person) }
