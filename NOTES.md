@@ -3,6 +3,7 @@
 ## Open questions
 - **What if the relay never confirms a mail?** If the connection or the watchdog dies just as a mail is handed over, SMTP can't tell whether it arrived, so "exactly one" can't be kept. A lost alert is worse than a repeated one, so an alert is sent again, with the same Message-ID. A recovery mail is "at most one", so it isn't sent again.
 - **What if the disk is full or failing?** The alert is sent anyway, so a restart before the disk works again can announce that outage a second time. The recovery mail waits for the disk.
+- **What if the feed acknowledges a number that the watchdog never reserved?** That happens after the state is lost. The watchdog saves the number before it logs in above it, but if it dies before that save, its next login is too low, and the feed has to reject it once more.
 - **Who is on call?** The spec names no rota. The watchdog reads a file of addresses before each mail, and the team keeps that file up to date.
 - **Who gets the recovery mail after a handover?** Those who got the alert, and whoever is on call by then. So a person can get the recovery mail for an alert that went to a colleague.
 - **What are the protocol's lines?** The spec gives none, so README.md defines them.
@@ -13,11 +14,12 @@
 3. Each outage gets exactly one alert mail, even if the relay is down for a while or the watchdog restarts.
 4. Each outage gets at most one recovery mail, and it comes after the alert.
 5. A login never uses a sequence number lower than the last one that the feed acknowledged, even after a restart.
-6. Trouble with the mail never holds up the heartbeats.
+6. Trouble with the mail or the on-call file never holds up the heartbeats.
 
 ## Other rules that a user would notice
 - The first heartbeat is due one interval after startup. A feed that's down from the start is an outage like any other.
 - A login has 10 seconds to be answered. A session is given up after `--down-after` unanswered heartbeats in a row.
+- If the watchdog is frozen, only the heartbeat that was under way is judged for that time. An answer that came meanwhile counts, unless it's behind more than about 64 KB of other lines.
 - Only an answered heartbeat resets the backoff, and a login alone doesn't.
 - An outage lasts from the first missed heartbeat of its run to the first good one of the run that ends it, by the wall clock, including any time that the watchdog wasn't running.
 - Its reconnect attempts are all the connections that were tried from the last good heartbeat before it until it ended, including those that worked.

@@ -36,11 +36,28 @@ Lines go over TCP, and end with LF or CR LF. `N` is a sequence number below 10^1
 Other lines from the feed are ignored. A heartbeat is good if its answer comes before the next one is due. Otherwise it's missed, and so is one that falls due while there's no session.
 
 ## What's proved
+**Heartbeats**
+- Whatever events the session is given, each heartbeat that falls due is judged once, as the next one does. It's good exactly when its own answer was read by then, on the connection that sent it. A session that's logged in sends each heartbeat, unless it's being given up as silent or has no number left.
+- The detector is fed those verdicts and nothing else, with the thresholds from the command line.
 - An outage begins exactly when the configured number of heartbeats in a row were missed, and ends exactly when the configured number in a row were good.
-- A login's number is above that of every reply that the session has been given. No login or heartbeat goes above the reservation that the session is given.
-- An outage isn't dropped until the relay is recorded as having accepted its alert for somebody, and the alert isn't chosen again for an address that's recorded as having it.
-- A recovery mail is only chosen for an outage that has ended and whose alert was accepted. It's only put back for another try if the relay was unavailable or deferred it.
 
-The rest is only tested: judging each heartbeat, the backoff, reading the feed's lines and the relay's replies, the mails' wording, keeping these rules across a restart, and the code that joins the parts. The tests run the whole program under simulated crashes, power cuts, disk faults and network faults, and the built program with real sockets, TLS and signals. That an outage never begins during another is checked at run time.
+Turning bytes into replies, waking on time, reading an answer that's waiting, and when a session logs in or hangs up are only tested.
 
-An alert can arrive twice if its confirmation is lost, or if the watchdog restarts while its disk is failing. NOTES.md says why.
+**Sequence numbers**
+- Within one run, each line that the session sends has a higher number than every earlier line and every reply, and none is above the reservation that the store reports as saved.
+- A save only counts once it has succeeded, and only for the state that it began with. Only a missing state file gives a fresh start.
+
+That a restart goes on from above that reservation is only tested.
+
+**Mails.** One proof follows an outage through the list of outages, with saves, crashes, other outages and the relay's answers in any order:
+- The relay accepts its alert for each address at most once, and once more for each crash that comes before that acceptance is saved. The alert stays owed until it's accepted for somebody, unless a crash comes before the outage itself is saved.
+- Each address gets at most one recovery mail, counting any that wasn't confirmed. It comes only after the outage has ended and its alert was accepted for somebody, and no alert follows it.
+
+That proof is about a model of the tasks and the disk, which runs the real list's code. The real courier is proved to try each letter that it takes once, to settle it with the relay's answer, and to hold a recovery mail until the store says that the state is saved. The proof assumes that the store is right to say so, that outages have different ids, and that no letter lists an address twice. Those are only tested, and so are reading the relay's replies and that an owed mail is actually sent.
+
+## What's only tested
+Besides the jobs named above: the backoff, the waits between tries of a mail, the mails' times, counts and wording, the on-call file, shutting down, and that trouble with the mail or the disk doesn't hold up the heartbeats. The tests run the whole program against a plain model, and under simulated crashes, power cuts, freezes, disk faults and network faults. A script runs the built program with real sockets, TLS and signals.
+
+That an outage never begins during another, and only ends while it's going on, is checked at run time.
+
+An alert can arrive twice if its confirmation is lost, if the watchdog dies before it has saved that confirmation, or if it restarts while its disk is failing. NOTES.md says why.
