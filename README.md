@@ -41,7 +41,7 @@ Other lines from the feed are ignored. A heartbeat is good if its answer comes b
 - The detector is fed those verdicts and nothing else, with the thresholds from the command line.
 - An outage begins exactly when the configured number of heartbeats in a row were missed, and ends exactly when the configured number in a row were good.
 
-Turning bytes into replies, waking on time, reading an answer that's waiting, and when a session logs in or hangs up are only tested.
+Writing the session's lines, turning bytes into replies, waking on time, reading an answer that's waiting, and when a session logs in or hangs up are only tested.
 
 **Sequence numbers**
 - Within one run, each line that the session sends has a higher number than every earlier line and every reply, and none is above the reservation that the store reports as saved.
@@ -50,10 +50,10 @@ Turning bytes into replies, waking on time, reading an answer that's waiting, an
 That a restart goes on from above that reservation is only tested.
 
 **Mails.** One proof follows an outage through the list of outages, with saves, crashes, other outages and the relay's answers in any order:
-- The relay accepts its alert for each address at most once, and once more for each crash that comes before that acceptance is saved. The alert stays owed until it's accepted for somebody, unless a crash comes before the outage itself is saved.
-- Each address gets at most one recovery mail, counting any that wasn't confirmed. It comes only after the outage has ended and its alert was accepted for somebody, and no alert follows it.
+- The relay confirms its alert for each address at most once, and once more for each crash that comes before that confirmation is saved. Tries that it never confirmed aren't counted. The alert stays owed until it's confirmed for somebody, unless a crash comes before the outage itself is saved.
+- Each address gets at most one recovery mail, counting any that wasn't confirmed. It comes only after the outage has ended and its alert was confirmed for somebody, and no alert follows it.
 
-That proof is about a model of the tasks and the disk, which runs the real list's code. The real courier is proved to try each letter that it takes once, to settle it with the relay's answer, and to hold a recovery mail until the store says that the state is saved. The proof assumes that the store is right to say so, that outages have different ids, and that no letter lists an address twice. Those are only tested, and so are reading the relay's replies and that an owed mail is actually sent.
+That proof is about a model of the tasks and the disk, which runs the real list's code. The real courier is proved to try each letter that it takes at most once, to settle it with the relay's answer, and to hold a recovery mail until the store says that the state is saved. The proof assumes that the store is right to say so, that outages have different ids, and that no letter lists an address twice. Those are only tested, and so are reading the relay's replies and that an owed mail is actually sent.
 
 ## What's only tested
 Besides the jobs named above: the backoff, the waits between tries of a mail, the mails' times, counts and wording, the on-call file, shutting down, and that trouble with the mail or the disk doesn't hold up the heartbeats. The tests run the whole program against a plain model, and under simulated crashes, power cuts, freezes, disk faults and network faults. A script runs the built program with real sockets, TLS and signals.
