@@ -1,0 +1,57 @@
+#!/usr/bin/env python3
+"""Freezes the built program, $PROGRAM, while a busy feed answers each heartbeat in time.
+
+A simulated freeze only comes while the program waits, and a simulated socket only holds 64 KB.
+"""
+import atexit
+import os
+import signal
+import socket
+import subprocess
+import time
+from pathlib import Path
+
+from peers import Relay
+
+port = int(os.environ["PORT"])
+interval = 1
+quote = b"QUOTE ACME 12.5\n"
+
+listener, relay = socket.create_server(("127.0.0.1", port)), Relay(port + 1)
+listener.settimeout(30)
+Path("on-call").write_text("ann@ops.test\n")
+options = f"""--feed 127.0.0.1:{port} --user ops --state state --on-call on-call
+    --from watchdog@ops.test --relay 127.0.0.1:{port + 1} --relay-tls off
+    --interval {interval}s --down-after 1""".split()
+watchdog = subprocess.Popen([os.environ["PROGRAM"], *options])
+atexit.register(watchdog.kill)
+
+feed = listener.accept()[0]
+feed.settimeout(30)
+feed.setsockopt(socket.IPPROTO_TCP, socket.TCP_NODELAY, 1)
+requests = feed.makefile("rb")
+feed.sendall(b"WELCOME %s\n" % requests.readline().split()[-1])
+
+
+def next_heartbeat(after):
+    # With --down-after 1, a missed heartbeat ends the session.
+    try:
+        line = requests.readline()
+    except ConnectionResetError:
+        line = b""
+    assert line.startswith(b"HEARTBEAT "), f"an answer counted as missed, after {after}"
+    return line
+
+
+def answer_during_freeze(heartbeat, backlog):
+    watchdog.send_signal(signal.SIGSTOP)
+    os.waitpid(watchdog.pid, os.WUNTRACED)
+    feed.sendall(quote * (backlog // len(quote)) + heartbeat)
+    time.sleep(interval * 1.1)
+    watchdog.send_signal(signal.SIGCONT)
+
+
+heartbeat = next_heartbeat("the login")
+answer_during_freeze(heartbeat, 100_000)
+heartbeat = next_heartbeat("a freeze with 100 KB ahead of the answer")
+assert relay.mails == []
