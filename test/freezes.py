@@ -15,7 +15,6 @@ from peers import Relay
 
 port = int(os.environ["PORT"])
 interval = 1
-quote = b"QUOTE ACME 12.5\n"
 
 listener, relay = socket.create_server(("127.0.0.1", port)), Relay(port + 1)
 listener.settimeout(30)
@@ -43,15 +42,26 @@ def next_heartbeat(after):
     return line
 
 
-def answer_during_freeze(heartbeat, backlog):
-    watchdog.send_signal(signal.SIGSTOP)
-    os.waitpid(watchdog.pid, os.WUNTRACED)
-    feed.sendall(quote * (backlog // len(quote)) + heartbeat)
-    time.sleep(interval * 1.1)
-    watchdog.send_signal(signal.SIGCONT)
+def quotes(size):
+    return b"QUOTE ACME 12.5\n" * (size // 16)
 
 
 heartbeat = next_heartbeat("the login")
-answer_during_freeze(heartbeat, 100_000)
-heartbeat = next_heartbeat("a freeze with 100 KB ahead of the answer")
+
+# The freeze comes as the watchdog waits, or a little way into a burst of other lines, and the
+# answer then arrives behind a backlog.
+for burst_microseconds in [None, 40, 80, 160, 320]:
+    for backlog in [0, 100_000]:
+        if burst_microseconds:
+            feed.sendall(b"Q\n" * 15_000)
+            until = time.perf_counter() + burst_microseconds / 1e6
+            while time.perf_counter() < until:
+                pass
+        watchdog.send_signal(signal.SIGSTOP)
+        os.waitpid(watchdog.pid, os.WUNTRACED)
+        feed.sendall(quotes(backlog) + heartbeat)
+        time.sleep(interval * 1.1)
+        watchdog.send_signal(signal.SIGCONT)
+        heartbeat = next_heartbeat(f"a freeze with {burst_microseconds=} and {backlog=}")
+
 assert relay.mails == []
