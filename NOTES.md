@@ -19,7 +19,7 @@
 ## Other rules that a user would notice
 - The first heartbeat is due one interval after startup. A feed that's down from the start is an outage like any other.
 - A login has 10 seconds to be answered. A session is given up after `--down-after` unanswered heartbeats in a row.
-- If the watchdog is frozen, only the heartbeat that was under way is judged for that time. An answer that came meanwhile counts, unless it's behind more than about 64 KB of other lines.
+- If the watchdog is frozen, only the heartbeat that was under way is judged for that time. An answer that reached its machine meanwhile counts.
 - Only an answered heartbeat resets the backoff, and a login alone doesn't.
 - An outage lasts from the first missed heartbeat of its run to the first good one of the run that ends it, by the wall clock, including any time that the watchdog wasn't running.
 - Its reconnect attempts are all the connections that were tried from the last good heartbeat before it until it ended, including those that worked.

@@ -28,6 +28,9 @@ const connection_limits = conns.Limits {
 
 const feed_key = 0
 
+// A read takes up to 64 KB, and Linux lets a socket hold up to 32 MB.
+const max_catch_up_reads = 512
+
 // Connecting can take many seconds, so another task does it, and the timers keep running.
 type Dial = wanted
 type Dialed = connected(net.Conn) | failed(reason: Text)
@@ -74,7 +77,13 @@ fn run_loop(config: Settings, numbers: Sequence) {
   // What has arrived comes before the timers, so that an answer that's waiting isn't missed.
   claim before Watch.handle(_, event) {
     event is not :time_passed
-      or Watch.read_connection.calls.size > Watch.handle(event: :time_passed).calls.size
+      or Watch.catch_up.calls.size > Watch.handle(event: :time_passed).calls.size
+  }
+
+  claim before Watch.catch_up(_) {
+    last Session.wake_time returned deadline
+      and last Clock.monotonic returned now
+      and now >= deadline
   }
 
   var watch = Watch {
@@ -92,9 +101,14 @@ fn run_loop(config: Settings, numbers: Sequence) {
 
     if tasks.is_canceled() { return }
 
-    watch.read_connection()
+    _ = watch.read_connection()
     if take dialed is :ok(result) { watch.finish_dial(result) }
-    watch.handle(:time_passed)
+
+    // The clock is read first, so that no deadline can pass unseen after the last read.
+    if Clock.monotonic() >= watch.session.wake_time() {
+      watch.catch_up()
+      watch.handle(:time_passed)
+    }
   }
 }
 
@@ -109,11 +123,22 @@ fn Watch.finish_dial(edit self, take dialed: Dialed) {
   }
 }
 
-fn Watch.read_connection(edit self) {
-  // If this process was held up, the last wait may have timed out without seeing what came
-  // meanwhile. So this looks once more, without waiting.
-  tasks.limit_waits(0s, () => @connections.wait())
+// Reads all that has arrived, which is a lot if this process was held up. The limit keeps a flood
+// from holding off the timers.
+fn Watch.catch_up(edit self) {
+  claim Watch.handle(event: :time_passed) never called
+
+  for _ in 0..max_catch_up_reads {
+    tasks.limit_waits(0s, () => @connections.wait())
+    if not @read_connection() { return }
+  }
+}
+
+// Handles what the last wait found, and returns whether that was anything.
+fn Watch.read_connection(edit self) -> Bool {
+  var found = false
   while @connections.next() is some(event) {
+    found = true
     match take event {
       :data(_, bytes) => @read_replies(bytes)
       :closed(_, :aborted) | :writable(_) | :accepted(_, _) => {}
@@ -121,6 +146,8 @@ fn Watch.read_connection(edit self) {
       :closed(_, _) => @handle(:lost("the connection to the feed broke"))
     }
   }
+
+  found
 }
 
 fn Watch.read_replies(edit self, take bytes: List<u8>) {

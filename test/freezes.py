@@ -49,9 +49,9 @@ def quotes(size):
 heartbeat = next_heartbeat("the login")
 
 # The freeze comes as the watchdog waits, or a little way into a burst of other lines, and the
-# answer then arrives behind a backlog.
+# answer then arrives behind a backlog. Together they fit in a new socket's 128 KB.
 for burst_microseconds in [None, 40, 80, 160, 320]:
-    for backlog in [0, 100_000]:
+    for backlog in [0, 80_000]:
         if burst_microseconds:
             feed.sendall(b"Q\n" * 15_000)
             until = time.perf_counter() + burst_microseconds / 1e6
