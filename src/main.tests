@@ -492,6 +492,18 @@ test "a mount that hangs under the on-call file or the state stops neither heart
   })
 }
 
+test "a handover from before the on-call file was lost still counts" {
+  scene(() => {
+    _ = start_watchdog()
+    wait(1m)
+    write_file("on-call", "bo@ops.test\n")
+    wait(10m)
+    set_disk_fault(:stalled("on-call"))
+    feed_is(:silent, 1m)
+    expect subjects("bo@ops.test") == [alert] and subjects() == []
+  })
+}
+
 test "it won't start with nobody on call" {
   scene(() => {
     write_file("on-call", "# nobody\n")
