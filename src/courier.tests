@@ -100,6 +100,35 @@ test "the on-call file is read for each mail, and a broken one leaves the last l
     == ["alert A to bo@ops.test", "recovery A to bo@ops.test", "alert B to bo@ops.test"]
 }
 
+type RotaEvent = hand_over(week: u8) | empty_file | typo | remove_file | outage
+type RotaEvents = List<RotaEvent> where it.size <= 12
+
+test "each mail goes to the last good list, however the file has changed" (events: RotaEvents) {
+  var expected = List<Text>(), on_call = "{ann}"
+  with_courier(() => {
+    for index, event in events {
+      match event {
+        :hand_over(week) => {
+          on_call = "week-{week}@ops.test"
+          io.save("on-call", on_call)
+        }
+        :empty_file => io.save("on-call", "")
+        :typo => io.save("on-call", "cy@ops.test\ndi")
+        :remove_file => io.remove("on-call")
+        :outage => {
+          go_down("{index}", then_wait: 1s)
+          come_up(then_wait: 1s)
+          expected += ["alert {index} to {on_call}", "recovery {index} to {on_call}"]
+        }
+      }
+
+      _ = tasks.sleep(61s)
+    }
+  })
+
+  expect Relay.mails == expected
+}
+
 // Waits until the relay has had this many more calls, and returns the seconds before each.
 fn waits_between_tries(count: Int) -> List<Int> {
   var waits = List<Int>()
