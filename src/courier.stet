@@ -1,7 +1,7 @@
 // Sends the mails that outages owe, one at a time, and tries again until each is settled.
 import backoff
 import tasks
-import ./on_call { People }
+import ./on_call { Rota }
 import ./outages { Delivery, Letter, Outages }
 import ./relay { Relay }
 import ./store { Store }
@@ -10,8 +10,8 @@ import ./store { Store }
 const alert_save_timeout = 5s
 const recovery_save_timeout = 30s
 
-// Runs until it's canceled. `first_on_call` is what the file said at startup.
-pub fn run(on_call_file: Path, first_on_call: People) {
+// Runs until it's canceled.
+pub fn run(take rota: Rota) {
   // Each letter is taken, tried once and settled with what became of it, as proofs/story.stet has
   // it.
   claim before Outages.take_letter(_, _) {
@@ -25,15 +25,15 @@ pub fn run(on_call_file: Path, first_on_call: People) {
   claim before Outages.settle(_, letter, delivery) { last send(letter) returned delivery }
   claim never uses Relay except [send]
 
-  var people = copy first_on_call, failures = 0, doubts = 0
-  while store.wait_for_letter() {
-    people = on_call.read(on_call_file) catch e {
-      if tasks.is_canceled() { return }
-      Log.line("couldn't read who is on call, so using the last list: {e}")
-      people
-    }
+  var failures = 0, doubts = 0
+  loop {
+    // The file is read between mails too, since it may be unusable by the time of the next one.
+    store.wait_for_letter(rota.time_to_next_check)
+    rota.refresh()
+    if tasks.is_canceled() { return }
+    if not Store.outages().has_letter() { continue }
 
-    letter = store.change_outages(outages => outages.take_letter(people))
+    letter = store.change_outages(outages => outages.take_letter(rota.people))
       else panic("only this task takes letters")
     delivery = send(letter)
     if store.change_outages(outages => outages.settle(letter, delivery)) {

@@ -24,8 +24,9 @@ const ann: Address = "ann@ops.test"
 // Runs the courier, and the task that saves the state, while the story plays.
 fn with_courier(story: fn()) {
   Fs.files["on-call"] = copy ann.bytes
+  rota = Rota.load("on-call")
   tasks.cancel_when(story, () => {
-    _ = tasks.all(() => run("on-call", [ann]), () => store.keep_saved("state.json"))
+    _ = tasks.all(() => run(rota), () => store.keep_saved("state.json"))
   })
 }
 

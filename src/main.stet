@@ -92,8 +92,9 @@ fn run(options: Options) {
   }
 
   smtp_relay = options.smtp_relay()
-  on_call_file = options.on_call.path()
-  people = on_call.read(on_call_file) catch e { fail error.other("can't tell who is on call: {e}") }
+  rota = on_call.Rota.load(options.on_call.path()) catch e {
+    fail error.other("can't tell who is on call: {e}")
+  }
 
   folder = options.state.path()
   io.make_folders(folder)
@@ -114,7 +115,7 @@ fn run(options: Options) {
       grace,
       () => tasks.all(
         () => watch.run(options.watch_settings(), numbers),
-        () => courier.run(on_call_file, people),
+        () => courier.run(rota),
         () => store.keep_saved(state_file),
       ),
     )

@@ -504,6 +504,19 @@ test "a handover from before the on-call file was lost still counts" {
   })
 }
 
+test "between mails, a bad on-call file is reported each minute, and one that hangs each hour" {
+  scene(() => {
+    watchdog = start_watchdog("--interval 1m")
+    wait(1s)
+    write_file("on-call", "bo\n")
+    wait(2m)
+    expect watchdog.stderr().count("line 1 isn't a mail address") == 2
+    set_disk_fault(:stalled("on-call"))
+    wait(70m)
+    expect watchdog.stderr().count("gave up waiting for the disk") == 2
+  })
+}
+
 test "it won't start with nobody on call" {
   scene(() => {
     write_file("on-call", "# nobody\n")

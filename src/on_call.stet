@@ -9,9 +9,32 @@ pub type Address = Text where smtp.Address.parse(it) is not none, "must be a mai
 pub type People = List<Address> where it.size > 0
 
 const read_timeout = 5s
+const check_interval = 1m
+
+// A read that's given up keeps a thread until the disk answers, so those have to be rare.
+const check_interval_after_hang = 1h
+
+// The last good list, which stays in force while the file can't be used.
+pub type Rota {
+  file: Path,
+  pub readonly people: People,
+  pub readonly time_to_next_check: Duration = check_interval,
+}
+
+pub fn Rota.load(file: Path) -> Rota { Rota { file, people: read(file) } }
+
+pub fn Rota.refresh(edit self) {
+  @time_to_next_check = check_interval
+  @people = read(@file) catch e {
+    if tasks.is_canceled() { return }
+    if e is cores.Interrupted(_) { @time_to_next_check = check_interval_after_hang }
+    Log.line("couldn't read who is on call, so using the last list: {e}")
+    return
+  }
+}
 
 // A plain read on a mount that has hung would stop every task, and no alert would go out.
-pub fn read(file: Path) -> People {
+fn read(file: Path) -> People {
   parse(tasks.limit_waits(read_timeout, () => cores.without_blocking(() => io.read_text(file))))
 }
 

@@ -146,5 +146,7 @@ pub fn wait_until_saved(timeout: Duration) -> Bool {
   news.wait_until(timeout, () => Store.has_saved(version))
 }
 
-// Returns false if the task is canceled.
-pub fn wait_for_letter() -> Bool { news.wait_until(forever, () => Store.outages().has_letter()) }
+// Waits until a mail is owed, the time is up or the task is canceled.
+pub fn wait_for_letter(timeout: Duration) {
+  _ = news.wait_until(timeout, () => Store.outages().has_letter())
+}
