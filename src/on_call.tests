@@ -3,6 +3,10 @@ test "comments, blank lines and repeats are left out" {
     == ["ann@ops.test", "bo@ops.test"]
 }
 
+test "a comment can follow an address" {
+  expect parse("bo@ops.test # primary\n") == ["bo@ops.test"]
+}
+
 fn problem(text: Str) -> Text {
   _ = parse(text) catch e { return "{e}" }
   "none"
