@@ -13,7 +13,7 @@ Build it with `stet release -o out/feedwatch`, and ship the whole of out/. This 
 | Option | Default | |
 |-|-|-|
 | `--feed HOST:PORT`, `--user NAME` | | The feed, and who to log in as |
-| `--on-call FILE` | | One address on each line, with `#` for comments. It's read every minute and before each mail, so a handover needs no restart |
+| `--on-call FILE` | | One address on each line. A `#` at the start of a line, or after a space, begins a comment. The file is read every minute and before each mail, so a handover needs no restart |
 | `--from ADDRESS`, `--relay HOST:PORT` | | The mails' sender, and the SMTP relay |
 | `--relay-tls` | `starttls` | Or `implicit` for port 465, or `off`. For a private CA, set `SSL_CERT_FILE` |
 | `--relay-user NAME` | none | Signs in to the relay, with the password in `RELAY_PASSWORD` |

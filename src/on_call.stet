@@ -35,19 +35,28 @@ pub fn Rota.refresh(edit self) {
 
 // A plain read on a mount that has hung would stop every task, and no alert would go out.
 fn read(file: Path) -> People {
-  parse(tasks.limit_waits(read_timeout, () => cores.without_blocking(() => io.read_text(file))))
+  contents = tasks.limit_waits(read_timeout, () => cores.without_blocking(() => io.read(file)))
+
+  // An address is ASCII, so it doesn't matter how the comments are encoded.
+  parse(contents.utf8_lossy())
 }
 
 fn parse(text: Str) -> People {
   var people = List<Address>()
   for index, line in text.lines() {
-    entry = line.trim()
-    if entry.is_empty() or entry.starts_with("#") { continue }
+    entry = without_comment(line)
+    if entry.is_empty() { continue }
     address = Address.of(entry) else fail error.other("line {index + 1} isn't a mail address")
     add_person(edit people, address)
   }
 
   People.of(people) else fail error.other("it lists nobody")
+}
+
+// A comment begins a word, since an address may have a # in it.
+fn without_comment(line: Str) -> Text {
+  words = line.words().list()
+  words[..words.find_where(word => word.starts_with("#")) else words.size].join(" ")
 }
 
 // Leaves out a second spelling of an address, or its owner would get each mail twice.

@@ -7,6 +7,11 @@ test "comments, blank lines and repeats are left out" {
     == ["ann@ops.test", "bo@ops.test"]
 }
 
+test "a byte-order mark isn't part of the first address" {
+  Fs.files["on-call"] = concat([[0xef, 0xbb, 0xbf], "bo@ops.test\r\n"])
+  expect read("on-call") == ["bo@ops.test"]
+}
+
 test "a comment can follow an address" {
   expect parse("bo@ops.test # primary\n") == ["bo@ops.test"]
 }
