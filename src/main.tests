@@ -476,6 +476,20 @@ test "a full disk holds back the recovery mail, but not the alert" {
   })
 }
 
+test "a recovery mail that had to wait also goes to whoever is on call by then" {
+  scene(() => {
+    _ = start_watchdog()
+    feed_is(:silent, 30s)
+    set_disk_fault(:full)
+    feed_is(:healthy, 5m)
+    write_file("on-call", "bo@ops.test\n")
+    wait(5m)
+    set_disk_fault(:ok)
+    wait(2m)
+    expect subjects() == [alert, recovery] and subjects("bo@ops.test") == [recovery]
+  })
+}
+
 test "a mount that hangs under the on-call file or the state stops neither heartbeats nor the alert" {
   path = each("on-call", "state")
   scene(() => {
