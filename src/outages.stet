@@ -128,7 +128,8 @@ fn Outage.recovery_recipients(self, on_call: People) -> List<Address> {
   claim if @recovery_deferred.size > 0 {
     result == @recovery_deferred
   } else {
-    every person in @alerted { result.has(person) }
+    (every person in @alerted { result.has(person) })
+      and every person in on_call { result.any(other => other.equals_no_case_ascii(person)) }
   }
 
   if not @recovery_deferred.is_empty() { return @recovery_deferred }
@@ -153,10 +154,16 @@ pub fn Outages.settle(edit self, letter: Letter, delivery: Delivery) -> Bool {
   // A recovery mail is only tried again for people who certainly didn't get it.
   claim if letter.kind is :recovery(_) and @list != old @list {
     match delivery {
-      :answered(_, deferred) => deferred.size > 0 and @list[0].recovery_deferred == deferred
-      :unavailable => @list[0] == letter.outage
+      :answered(accepted, deferred) =>
+        deferred.size > 0 and (if accepted.size > 0 { @list[0].recovery_deferred == deferred })
+      :unavailable => true
       :in_doubt => false
     }
+  }
+
+  // A try that reached nobody leaves no trace, so it can't keep anybody from the next one.
+  claim if letter.kind is :recovery(_) and @list != old @list and delivery.reached_nobody() {
+    @list[0] == letter.outage
   }
 
   match letter.kind {
