@@ -184,10 +184,11 @@ fn Outages.settle_recovery(edit self, outage: Outage, delivery: Delivery) -> Boo
   match delivery {
     :unavailable => @list.insert(0, outage)
     :in_doubt => return true
-    :answered(_, deferred) => {
+    :answered(accepted, deferred) => {
       // One full mailbox mustn't hold up everyone's next alert.
       if deferred.is_empty() or not @list.is_empty() { return true }
-      @list.insert(0, Outage { ..outage, recovery_deferred: deferred })
+      @list.insert(0, outage)
+      if not accepted.is_empty() { @list[0].recovery_deferred = deferred }
     }
   }
 

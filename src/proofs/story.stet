@@ -195,6 +195,9 @@ spec fn Story.could_settle(self, letter: Letter, delivery: Delivery) -> Bool {
   if letter.outage.id == @id {
     match delivery {
       :answered(accepted, deferred) => (if accepted.size > 0 { @is_announced })
+        and (if accepted.size == 0 and letter.kind is :recovery(_) {
+          @spares_person(letter.outage)
+        })
         and (if @recoveries > 0 { not deferred.has(@person) })
       :unavailable => @spares_person(letter.outage)
       :in_doubt => true
