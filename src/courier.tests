@@ -4,14 +4,19 @@ import system { Disks, FakeDisk }
 import ./on_call { Address }
 import ./outages { Outage }
 
-// It accepts everything, and `answer_next` or a simulation adds the trouble.
-shared type FakeRelay { mails: List<Text> = [] }
+// It accepts everyone that it isn't deferring, and `answer_next` or a simulation adds other
+// trouble.
+shared type FakeRelay { mails: List<Text> = [], deferring: List<Address> = [] }
 
 FakeRelay is Relay {
   fn send(edit self, letter: Letter) -> Relay.send {
     kind = if letter.kind is :alert { "alert" } else { "recovery" }
-    @mails.push("{kind} {letter.outage.id} to {letter.to.join(" ")}")
-    :done(:answered(letter.to, []))
+    accepted = letter.to.filter(person => not @deferring.has(person))
+    if not accepted.is_empty() {
+      @mails.push("{kind} {letter.outage.id} to {accepted.join(" ")}")
+    }
+
+    :done(:answered(accepted, letter.to.filter(person => @deferring.has(person))))
   }
 }
 
@@ -20,6 +25,8 @@ with Relay = FakeRelay {},
   Fs, Disk, Disks, FileInfo, FileControl = FakeDisk.new()
 
 const ann: Address = "ann@ops.test"
+const bo: Address = "bo@ops.test"
+const cy: Address = "cy@ops.test"
 
 // Runs the courier, and the task that saves the state, while the story plays.
 fn with_courier(story: fn()) {
@@ -174,8 +181,6 @@ test "an alert in doubt is sent again at doubling waits, from 30 seconds up to a
 }
 
 test "an address that's deferred is tried again after a wait, without those who have the alert" {
-  bo: Address = "bo@ops.test"
-  cy: Address = "cy@ops.test"
   with_courier(() => {
     io.save("on-call", "{ann}\n{bo}\n{cy}")
     Relay.send.answer_next(:done(:answered([ann, bo], [cy])))
@@ -185,4 +190,18 @@ test "an address that's deferred is tried again after a wait, without those who 
   })
 
   expect Relay.mails == ["alert A to {cy}"]
+}
+
+test "someone who is deferred until after the outage gets the alert before the recovery mail" {
+  with_courier(() => {
+    io.save("on-call", "{ann}\n{bo}")
+    Relay.deferring = [bo]
+    go_down("A", then_wait: 1m)
+    come_up(then_wait: 1m)
+    expect Relay.mails == ["alert A to {ann}", "recovery A to {ann}"]
+    Relay.deferring = []
+    _ = tasks.sleep(1m)
+  })
+
+  expect Relay.mails[2..] == ["alert A to {bo}", "recovery A to {bo}"]
 }
