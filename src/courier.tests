@@ -205,3 +205,48 @@ test "someone who is deferred until after the outage gets the alert before the r
 
   expect Relay.mails[2..] == ["alert A to {bo}", "recovery A to {bo}"]
 }
+
+// The relay defers some people for a while, at the start of which the feed may go down or come up.
+type Spell { defers: [Bool; 3], flips_feed: Bool, seconds: u8 }
+type Spells = List<Spell> where it.size <= 8
+
+test "whoever is deferred, each person's alert comes first, and neither mail twice" (
+  spells: Spells,
+) {
+  team = [ann, bo, cy]
+  var outages = 0
+  with_courier(() => {
+    io.save("on-call", team.join("\n"))
+    for spell in spells {
+      Relay.deferring = []
+      for index, person in team {
+        if spell.defers[index] { Relay.deferring.push(person) }
+      }
+
+      if spell.flips_feed and Store.outages().is_ongoing() {
+        come_up(then_wait: 0s)
+      } else if spell.flips_feed {
+        outages += 1
+        go_down("{outages}", then_wait: 0s)
+      }
+
+      _ = tasks.sleep(1s * Int(spell.seconds))
+    }
+
+    if Store.outages().is_ongoing() { come_up(then_wait: 1m) }
+    Relay.deferring = []
+    _ = tasks.sleep(5m)
+  })
+
+  for id in 1..=outages {
+    expect Relay.mails.any(mail => mail.starts_with("alert {id} "))
+    for person in team {
+      mails = Relay.mails.filter(mail => mail.contains(" {id} to ") and mail.contains(person))
+      kinds = mails.map(mail => copy mail.cut(' ').0)
+
+      // Only a later outage can take the place of mails that a person is still owed.
+      expect kinds == ["alert", "recovery"]
+        or (id < outages and (kinds == ["alert"] or kinds == []))
+    }
+  }
+}

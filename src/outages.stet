@@ -108,6 +108,13 @@ pub fn Outages.take_letter(edit self, on_call: People) -> Letter? {
     @list == old @list
   }
 
+  // It goes to nobody who is still waiting for the alert.
+  claim if result is some(letter) and letter.kind is :recovery(_) {
+    every person in letter.to {
+      letter.outage.alerted.has(person) or not letter.outage.alert_deferred.has(person)
+    }
+  }
+
   // Every such outage has its recovery mail taken.
   claim if (old @list).first() is some(oldest) and oldest.alerted.size > 0 {
     (oldest.ended is not none) == (result is some(letter) and letter.kind is :recovery(_))
