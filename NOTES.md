@@ -26,7 +26,8 @@
 - Sequence numbers jump by up to a million at a restart. If the state is lost, the feed's `REJECT` tells the watchdog where to go on from.
 - Mails go out in order, and are tried again after waits of up to 30 seconds while the relay is down. An outage that's over by then still gets both.
 - An alert that the relay never confirmed is sent again after 30 seconds, and then at doubling waits of up to an hour.
-- An alert is tried until the relay accepts it for at least one person. An address that it defers is tried again until the next mail is due, and one that it refuses for good is logged.
+- An alert is tried until the relay accepts it for at least one person. An address that it refuses for good is logged.
+- Someone whose alert the relay defers gets it later, and only then the recovery mail. The others' recovery mail doesn't wait for that. Once another outage has begun, their first failed try is their last.
 - A crash while a recovery mail is being sent loses that mail. A signal doesn't, and waits up to 30 seconds for the relay to confirm a mail.
 - A recovery mail that the relay defers, or that's waiting for the disk, is dropped once another outage begins, so that it can't hold up that alert.
 - If the on-call file becomes unreadable, invalid or empty, or takes over 5 seconds to read, that's logged and the last good list is used. After a read that hangs, the next is in an hour, or before the next mail.

@@ -51,7 +51,7 @@ That a restart goes on from above that reservation is only tested.
 
 **Mails.** One proof follows an outage through the list of outages, with saves, crashes, other outages and the relay's answers in any order:
 - The relay confirms its alert for each address at most once, and once more for each crash that comes before that confirmation is saved. Tries that it never confirmed aren't counted. The alert stays owed until it's confirmed for somebody, unless a crash comes before the outage itself is saved.
-- Each address gets at most one recovery mail, counting any that wasn't confirmed. It comes only after the outage has ended and its alert was confirmed for somebody, and no alert follows it.
+- Each address gets at most one recovery mail, counting any that wasn't confirmed. It comes only after the outage has ended and its alert was confirmed for somebody, and no alert to that address follows it. It doesn't go to an address that the relay deferred on the alert's latest try.
 
 That proof is about a model of the tasks and the disk, which runs the real list's code. The real courier is proved to try each letter that it takes at most once, to settle it with the relay's answer, and to hold a recovery mail until the store says that the state is saved. The proof assumes that the store is right to say so, that outages have different ids, and that no letter lists an address twice. Those are only tested, and so are reading the relay's replies and that an owed mail is actually sent.
 

@@ -17,6 +17,8 @@ pub data Outage {
   // Whom the relay has accepted the alert for, and whom it asked us to try again for.
   alerted: List<Address> = [],
   alert_deferred: List<Address> = [],
+
+  // Who is still owed the recovery mail, once it has gone out to the others.
   recovery_deferred: List<Address> = [],
 }
 
@@ -39,6 +41,13 @@ pub fn Delivery.fits(self, to: [Address]) -> Bool {
 pub fn Delivery.reached_nobody(self) -> Bool {
   self is :unavailable or (self is :answered(accepted, _) and accepted.is_empty())
 }
+
+fn Delivery.deferred(self) -> List<Address> {
+  if self is :answered(_, deferred) { deferred } else { [] }
+}
+
+// Whether nobody has the mail, and it's worth trying again.
+fn Delivery.is_put_off(self) -> Bool { @reached_nobody() and self != :answered([], []) }
 
 // The oldest is first.
 pub type Outages { pub readonly list: List<Outage> = [] }
@@ -115,20 +124,27 @@ pub fn Outages.take_letter(edit self, on_call: People) -> Letter? {
     }
   }
 
-  // Every such outage has its recovery mail taken.
+  // Every such outage has its recovery mail taken, unless only those people are still owed it.
   claim if (old @list).first() is some(oldest) and oldest.alerted.size > 0 {
-    (oldest.ended is not none) == (result is some(letter) and letter.kind is :recovery(_))
+    (result is some(letter) and letter.kind is :recovery(_))
+      == (oldest.ended is not none
+        and (oldest.recovery_deferred.is_empty()
+          or any person in oldest.recovery_deferred { not oldest.still_to_alert().has(person) }))
   }
 
   outage = copy try @list.first()
   if outage.alerted.is_empty() { return Letter { kind: :alert, outage, to: on_call } }
+  waiting = outage.still_to_alert()
   if outage.ended is some(ended) {
-    _ = @list.remove(0)
-    return Letter { kind: :recovery(ended), to: outage.recovery_recipients(on_call), outage }
+    to = outage.recovery_recipients(on_call).filter(person => not waiting.has(person))
+    prove outage.recovery_deferred.size > 0 or to.has(outage.alerted[0])
+    if not to.is_empty() {
+      _ = @list.remove(0)
+      return Letter { kind: :recovery(ended), outage, to }
+    }
   }
 
-  to = outage.still_to_alert()
-  if to.is_empty() { none } else { Letter { kind: :alert, outage, to } }
+  if waiting.is_empty() { none } else { Letter { kind: :alert, outage, to: waiting } }
 }
 
 fn Outage.recovery_recipients(self, on_call: People) -> List<Address> {
@@ -140,7 +156,9 @@ fn Outage.recovery_recipients(self, on_call: People) -> List<Address> {
   }
 
   if not @recovery_deferred.is_empty() { return @recovery_deferred }
-  var people = copy @alerted
+
+  // Those who are waiting keep the spelling that their alert has, so that they can be left out.
+  var people = @alerted + @still_to_alert()
   for person in on_call { add_person(edit people, person) }
   people
 }
@@ -149,27 +167,35 @@ fn Outage.recovery_recipients(self, on_call: People) -> List<Address> {
 pub fn Outages.settle(edit self, letter: Letter, delivery: Delivery) -> Bool {
   require letter.kind is :recovery(_) or @list.first()?.id == letter.outage.id
 
-  // An alert counts as sent to just those whom the relay accepted it for.
+  // An alert counts as sent to just those whom the relay accepted it for, and stays owed to those
+  // whom it deferred.
   claim if letter.kind is :alert {
-    if delivery is :answered(accepted, _) {
-      @list.size == old @list.size and @list[0].alerted == old @list[0].alerted + accepted
+    if (old self).gives_way(delivery) {
+      old @list == [old @list[0]] + @list and old @list[0].alerted.size > 0
+    } else if delivery is :answered(accepted, deferred) {
+      @list.size == old @list.size
+        and @list[0].alerted == old @list[0].alerted + accepted
+        and @list[0].alert_deferred == deferred
     } else {
       @list == old @list
     }
   }
 
-  // A recovery mail is only tried again for people who certainly didn't get it.
-  claim if letter.kind is :recovery(_) and @list != old @list {
-    match delivery {
-      :answered(accepted, deferred) =>
-        deferred.size > 0 and (if accepted.size > 0 { @list[0].recovery_deferred == deferred })
-      :unavailable => true
-      :in_doubt => false
+  // No other outage's alert is dropped, or counted as sent.
+  claim every index, earlier in old @list {
+    if earlier.alerted.size == 0 and (index > 0 or letter.kind is :recovery(_)) {
+      @list.get(index + @list.size - old @list.size) == earlier
     }
   }
 
-  // A try that reached nobody leaves no trace, so it can't keep anybody from the next one.
-  claim if letter.kind is :recovery(_) and @list != old @list and delivery.reached_nobody() {
+  // A recovery mail is only tried again for people who certainly didn't get it.
+  claim if letter.kind is :recovery(_) and @list != old @list and not delivery.is_put_off() {
+    @list[0].recovery_deferred.size > 0
+      and @list[0].recovery_deferred == delivery.deferred() + letter.outage.still_to_alert()
+  }
+
+  // A try that's put off leaves no trace, so it can't keep anybody from the next one.
+  claim if letter.kind is :recovery(_) and @list != old @list and delivery.is_put_off() {
     @list[0] == letter.outage
   }
 
@@ -179,7 +205,21 @@ pub fn Outages.settle(edit self, letter: Letter, delivery: Delivery) -> Bool {
   }
 }
 
+// Whether a failed alert is given up. Once the others have had the recovery mail, those who were
+// deferred mustn't hold up the next outage's alert.
+fn Outages.gives_way(self, delivery: Delivery) -> Bool {
+  @list.size > 1
+    and not @list[0].alerted.is_empty()
+    and not @list[0].recovery_deferred.is_empty()
+    and (delivery is :in_doubt or delivery.reached_nobody())
+}
+
 fn Outages.settle_alert(edit self, delivery: Delivery) -> Bool {
+  if @gives_way(delivery) {
+    _ = @list.remove(0)
+    return true
+  }
+
   :answered(accepted, deferred) = delivery else return false
   edit outage = @list[0]
   outage.alerted += accepted
@@ -188,16 +228,14 @@ fn Outages.settle_alert(edit self, delivery: Delivery) -> Bool {
 }
 
 fn Outages.settle_recovery(edit self, outage: Outage, delivery: Delivery) -> Bool {
-  match delivery {
-    :unavailable => @list.insert(0, outage)
-    :in_doubt => return true
-    :answered(accepted, deferred) => {
-      // One full mailbox mustn't hold up everyone's next alert.
-      if deferred.is_empty() or not @list.is_empty() { return true }
-      @list.insert(0, outage)
-      if not accepted.is_empty() { @list[0].recovery_deferred = deferred }
-    }
+  still_owed = delivery.deferred() + outage.still_to_alert()
+
+  // One full mailbox mustn't hold up everyone's next alert.
+  if delivery is not :unavailable and (still_owed.is_empty() or not @list.is_empty()) {
+    return true
   }
 
+  @list.insert(0, outage)
+  if not delivery.is_put_off() { @list[0].recovery_deferred = still_owed }
   false
 }

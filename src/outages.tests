@@ -48,12 +48,38 @@ test "an alert is tried until the relay accepts it for somebody" {
   expect outages.post([bo]) == "alert A to bo"
 }
 
-test "a deferred alert is tried again for just that person, until the outage ends" {
+test "a deferred alert is tried again for just that person, without holding up the recovery mail" {
   var outages = during_outage()
   _ = outages.post([ann, bo], :answered([ann], [bo]))
   expect outages.post([ann, bo], :answered([], [bo])) == "alert A to bo"
   outages.recover()
   expect outages.post([ann]) == "recovery A to ann"
+}
+
+fn with_bo_deferred() -> Outages {
+  var outages = during_outage()
+  _ = outages.post([ann, bo], :answered([ann], [bo]))
+  outages.recover()
+  outages
+}
+
+test "whatever becomes of the others' recovery mail, a deferred person still gets both mails" {
+  var outages = with_bo_deferred()
+  on_call: People = [ann, each(bo, "Bo@OPS.test")]
+  delivery: Delivery = each(:answered([ann], []), :answered([], []), :in_doubt)
+  expect outages.post(on_call, delivery) == "recovery A to ann"
+  for mail in ["alert A to bo", "recovery A to bo", "nothing"] {
+    expect outages.post(on_call) == mail
+  }
+}
+
+test "an alert that's only owed to a deferred person gives way to the next alert" {
+  var outages = with_bo_deferred()
+  _ = outages.post([ann, bo])
+  outages.add("B")
+  delivery: Delivery = each(:answered([], [bo]), :answered([], []), :in_doubt, :unavailable)
+  expect outages.post([ann, bo], delivery) == "alert A to bo"
+  expect outages.post([ann, bo]) == "alert B to ann bo"
 }
 
 test "after a handover, both people hear of the recovery" {

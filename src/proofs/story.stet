@@ -86,11 +86,12 @@ pub fn Story.send(edit self, delivery: Delivery) {
     delivery.fits(letter.to) and (letter.kind is :alert or is_saved or delivery.reached_nobody())
   }
 
-  // No alert follows the recovery mail.
+  // No alert follows the person's recovery mail.
   claim if old @courier is :holding(letter, _)
       and letter.kind is :alert
-      and letter.outage.id == @id {
-    not @is_closed
+      and letter.outage.id == @id
+      and letter.to.has(@person) {
+    @recoveries == 0
   }
 
   :holding(letter, _) = copy @courier else return
@@ -160,18 +161,25 @@ spec fn Story.is_true_of(self, outage: Outage, version: Version) -> Bool {
     and (if @is_closed { outage.alerted.size > 0 and outage.ended is not none })
 }
 
-// Whether the outage's next recovery mail would leave the person out, if they may have had one.
+// Whether the outage's next mails would leave the person out, if they may have had its recovery
+// mail.
 spec fn Story.spares_person(self, outage: Outage) -> Bool {
   if @recoveries > 0 {
-    outage.recovery_deferred.size > 0 and not outage.recovery_deferred.has(@person)
+    outage.recovery_deferred.size > 0
+      and not outage.recovery_deferred.has(@person)
+      and not @awaits_alert(outage)
   }
+}
+
+spec fn Story.awaits_alert(self, outage: Outage) -> Bool {
+  outage.alert_deferred.has(@person) and not outage.alerted.has(@person)
 }
 
 spec fn Story.could_hold(self, letter: Letter) -> Bool {
   match letter.kind {
     :alert => @memory.outages.list.first()?.id == letter.outage.id
       and if letter.outage.id == @id {
-        not @is_closed and (if @memory.knows_alert { not letter.to.has(@person) })
+        if @memory.knows_alert or @recoveries > 0 { not letter.to.has(@person) }
       }
     :recovery(_) => if letter.outage.id == @id {
       @has_begun
@@ -179,6 +187,7 @@ spec fn Story.could_hold(self, letter: Letter) -> Bool {
         and @is_true_of(letter.outage, @memory)
         and letter.outage.alerted.size > 0
         and letter.outage.ended is not none
+        and (if letter.to.has(@person) or @recoveries > 0 { not @awaits_alert(letter.outage) })
     }
   }
 }
@@ -193,14 +202,10 @@ spec fn Story.could_send(self, letter: Letter, is_saved: Bool) -> Bool {
 
 spec fn Story.could_settle(self, letter: Letter, delivery: Delivery) -> Bool {
   if letter.outage.id == @id {
-    match delivery {
-      :answered(accepted, deferred) => (if accepted.size > 0 { @is_announced })
-        and (if accepted.size == 0 and letter.kind is :recovery(_) {
-          @spares_person(letter.outage)
-        })
-        and (if @recoveries > 0 { not deferred.has(@person) })
-      :unavailable => @spares_person(letter.outage)
-      :in_doubt => true
-    }
+    (if letter.kind is :recovery(_) and delivery.reached_nobody() { @spares_person(letter.outage) })
+      and if delivery is :answered(accepted, deferred) {
+        (if accepted.size > 0 { @is_announced })
+          and (if @recoveries > 0 { not deferred.has(@person) })
+      }
   }
 }
