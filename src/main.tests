@@ -423,6 +423,17 @@ test "a signal waits for a save that has hung, and then saves the alert that wen
   })
 }
 
+test "a signal stops the watchdog within 30 seconds, even if its last save hangs" {
+  scene(() => {
+    watchdog = start_watchdog()
+    set_peer("relay", :slow(20s))
+    feed_is(:silent, 25s)
+    set_disk_fault(:stalled("state"))
+    watchdog.signal(:term)
+    expect watchdog.wait_for_exit(31s) is not none
+  })
+}
+
 test "an alert waits for a slow disk, so a power cut just after it doesn't begin a new outage" {
   scene(() => {
     _ = start_watchdog()
