@@ -1,9 +1,9 @@
 // These tests run the real main on a simulated machine, beside a fake feed.
 import sim
 import server/scenarios {
-  Checkpoint, CommandResult, HostProcess, OutgoingCall, becomes_true, checkpoint, move_clock,
-  count_writes_containing, mail_relay_address, main_host, power_loss, read_file, run_command,
-  set_certificate_problem, set_disk_fault, set_peer, start_command, wait, write_file,
+  Checkpoint, CommandResult, DiskFault, HostProcess, OutgoingCall, becomes_true, checkpoint,
+  move_clock, count_writes_containing, mail_relay_address, main_host, power_loss, read_file,
+  run_command, set_certificate_problem, set_disk_fault, set_peer, start_command, wait, write_file,
 }
 import ./fake_feed { Feed, Mood }
 
@@ -431,6 +431,28 @@ test "a signal stops the watchdog within 30 seconds, even if its last save hangs
     set_disk_fault(:stalled("state"))
     watchdog.signal(:term)
     expect watchdog.wait_for_exit(31s) is not none
+  })
+}
+
+// 143 is the code of a program that SIGTERM has ended.
+test "whatever a signal interrupts, the watchdog is gone in 30 seconds, and its code says how" {
+  scene(() => {
+    watchdog = start_watchdog()
+    is_recovering = each(false, true)
+    if is_recovering { feed_is(:dropping, 30s) }
+    relay_time = each(20s, 5m)
+    set_peer("relay", :slow(relay_time))
+    Feed.set_mood(if is_recovering { :healthy } else { :dropping })
+    news = if is_recovering { "up since" } else { "down since" }
+    expect becomes_true(1m, () => watchdog.stderr().contains(news))
+    wait(1s)
+
+    // A recovery mail that's accepted leaves nothing to save.
+    (disk, code_after_save) = each<(DiskFault, Int)>((:ok, 0), (:full, 1), (:stalled("state"), 143))
+    set_disk_fault(disk)
+    watchdog.signal(:term)
+    code = if relay_time > 30s { 143 } else if is_recovering { 0 } else { code_after_save }
+    expect watchdog.wait_for_exit(31s) == code
   })
 }
 
