@@ -31,5 +31,5 @@
 - A crash while a recovery mail is being sent loses that mail. A signal doesn't, and waits up to 30 seconds for the relay to confirm a mail.
 - A recovery mail that the relay defers, or that's waiting for the disk, is dropped once another outage begins, so that it can't hold up that alert.
 - If the on-call file becomes unreadable, invalid or empty, or takes over 5 seconds to read, that's logged and the last good list is used. After a read that hangs, the next is in an hour, or before the next mail.
-- A disk that hangs under the state counts as one that's failing. A signal waits up to 30 seconds for a save that's under way.
+- A disk that hangs under the state counts as one that's failing. A signal waits up to 30 seconds for the state to be saved.
 - The watchdog won't start if the on-call file is bad, if the state is damaged or can't be saved, or if another one is using the state.

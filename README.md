@@ -22,7 +22,7 @@ Build it with `stet release -o out/feedwatch`, and ship the whole of out/. This 
 | `--down-after`, `--up-after` | `3`, `3` | How many missed heartbeats begin an outage, and how many good ones end it |
 | `--max-backoff` | `30s` | The wait before a reconnect starts at 1s, and doubles up to this |
 
-It stays in the foreground and logs to standard error, which suits a systemd service. SIGTERM, SIGINT or SIGHUP stops it with exit code 0. It exits with 2 for a wrong option, and with 1 if it can't start or can't save its state on the way out.
+It stays in the foreground and logs to standard error, which suits a systemd service. SIGTERM, SIGINT or SIGHUP stops it with exit code 0, unless the relay or the disk keeps it waiting for 30 seconds, when the signal itself ends it. It exits with 2 for a wrong option, and with 1 if it can't start or can't save its state on the way out.
 
 ## The protocol
 Lines go over TCP, and end with LF or CR LF. `N` is a sequence number below 10^18. Each line that the watchdog sends has a higher one than the last, though there may be gaps.

@@ -110,19 +110,25 @@ fn run(options: Options) {
     Store.reserve_ahead_of(numbers)
     store.save(state_file)
 
-    _ = sockets.until_signal(
-      [:int, :term, :hup],
-      grace,
-      () => tasks.all(
+    (problem, _) = sockets.until_signal([:int, :term, :hup], grace, () => {
+      _ = tasks.all(
         () => watch.run(options.watch_settings(), numbers),
         () => courier.run(rota),
         () => store.keep_saved(state_file),
-      ),
-    )
+      )
 
-    // The courier may have settled a mail after the signal.
-    store.save(state_file)
+      save_last_changes(state_file)
+    })
+
+    if problem is some(e) { fail e }
   }
+}
+
+// The courier may have settled a mail after the signal. This returns its failure, since failing
+// would end the program by the signal, and not with its own exit code.
+fn save_last_changes(state_file: Path) -> error.Error? {
+  store.save(state_file) catch e { return error.other("{e}") }
+  none
 }
 
 fn main() -> u8 {

@@ -423,6 +423,7 @@ test "a signal waits for a save that has hung, and then saves the alert that wen
   })
 }
 
+// 143 is the code of a program that SIGTERM has ended.
 test "a signal stops the watchdog within 30 seconds, even if its last save hangs" {
   scene(() => {
     watchdog = start_watchdog()
@@ -430,11 +431,10 @@ test "a signal stops the watchdog within 30 seconds, even if its last save hangs
     feed_is(:silent, 25s)
     set_disk_fault(:stalled("state"))
     watchdog.signal(:term)
-    expect watchdog.wait_for_exit(31s) is not none
+    expect watchdog.wait_for_exit(31s) == 143
   })
 }
 
-// 143 is the code of a program that SIGTERM has ended.
 test "whatever a signal interrupts, the watchdog is gone in 30 seconds, and its code says how" {
   scene(() => {
     watchdog = start_watchdog()
@@ -449,7 +449,7 @@ test "whatever a signal interrupts, the watchdog is gone in 30 seconds, and its 
 
     // A recovery mail that's accepted leaves nothing to save.
     (disk, code_after_save) = each<(DiskFault, Int)>((:ok, 0), (:full, 1), (:stalled("state"), 143))
-    set_disk_fault(disk)
+    set_disk_fault(disk, optional: true)
     watchdog.signal(:term)
     code = if relay_time > 30s { 143 } else if is_recovering { 0 } else { code_after_save }
     expect watchdog.wait_for_exit(31s) == code
