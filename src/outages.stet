@@ -79,6 +79,9 @@ pub fn Outages.end(edit self, at: Moment) {
   require @is_ongoing()
   claim not @is_ongoing()
 
+  // It still owes whatever it did.
+  claim @list.last() == Outage { ..(old @list)[old @list.size - 1], ended: at }
+
   @list[@list.size - 1].ended = at
 }
 
@@ -191,7 +194,10 @@ pub fn Outages.settle(edit self, letter: Letter, delivery: Delivery) -> Bool {
   // A recovery mail is only tried again for people who certainly didn't get it.
   claim if letter.kind is :recovery(_) and @list != old @list and not delivery.is_put_off() {
     @list[0].recovery_deferred.size > 0
-      and @list[0].recovery_deferred == delivery.deferred() + letter.outage.still_to_alert()
+      and @list[0] == Outage {
+        ..letter.outage,
+        recovery_deferred: delivery.deferred() + letter.outage.still_to_alert(),
+      }
   }
 
   // A try that's put off leaves no trace, so it can't keep anybody from the next one.
