@@ -1,18 +1,22 @@
 # Notes
 
 ## Open questions
+- **Should one mail that can't be sent hold up the rest?** Mails go out in order. So if the relay refuses one alert for good, as a content filter might, no later outage is announced, even after a restart. One that it never confirms holds them up too, by up to an hour after it's mended. The alternative is to let a later alert go first.
 - **What if the relay never confirms a mail?** If the connection or the watchdog dies just as a mail is handed over, SMTP can't tell whether it arrived, so "exactly one" can't be kept. A lost alert is worse than a repeated one, so an alert is sent again, with the same Message-ID. A recovery mail is "at most one", so it isn't sent again.
-- **What if the disk is full or failing?** The alert is sent anyway, so a restart before the disk works again can announce that outage a second time. The recovery mail waits for the disk.
+- **What if the disk is full or failing?** The alert is sent anyway, so a restart before the disk works again can announce that outage a second time. The recovery mail waits for the disk. A watchdog that can't save at startup doesn't start, so nothing is watched.
+- **Must it keep watching while its log or its disk is stuck?** It stops altogether, with no alert, while standard error is full and nobody reads it, or if the disk hangs just as a save renames its file. Only a check from outside would notice.
 - **What if the feed acknowledges a number that the watchdog never reserved?** That happens after the state is lost. The watchdog saves the number before it logs in above it, but if it dies before that save, its next login is too low, and the feed has to reject it once more.
-- **Who is on call?** The spec names no rota. The watchdog reads a file of addresses before each mail, and the team keeps that file up to date.
-- **Who gets the recovery mail after a handover?** Those who got the alert, and whoever is on call by then. So a person can get the recovery mail for an alert that went to a colleague.
+- **Is every number from the feed to be believed?** A `WELCOME` or `HEARTBEAT` with a number that was never sent moves the watchdog's numbers above it. If that's the highest possible number, it can't log in again until its state is deleted. The alternative is to believe only `REJECT`.
+- **Should a heartbeat be judged at all after a freeze?** It is. If the feed sent more meanwhile than the socket holds, which may be only 128 KB, the answer is held back and counts as missed. With `--down-after 1`, that's an alert.
+- **Who is on call?** The spec names no rota. The watchdog reads a file of addresses, and the team keeps that file up to date. One bad line makes it ignore the whole file, and only the log says so.
+- **Who gets the recovery mail after a handover?** Those who got the alert, and whoever is on call by then. So a person who came on call during the outage, or whose alert the relay refused for good, can get the recovery mail alone.
 - **What are the protocol's lines?** The spec gives none, so README.md defines them.
 
 ## Rules that must always hold
 1. Nobody is alerted until the configured number of heartbeats in a row have been missed, and then an outage always begins.
 2. An outage isn't over until the configured number of heartbeats in a row have been good, however much the session flaps.
 3. Each outage gets exactly one alert mail, even if the relay is down for a while or the watchdog restarts.
-4. Each outage gets at most one recovery mail, and it comes after the alert.
+4. Each outage gets at most one recovery mail, and it comes after the alert, even for someone whose alert was deferred.
 5. A login never uses a sequence number lower than the last one that the feed acknowledged, even after a restart.
 6. Trouble with the mail or the on-call file never holds up the heartbeats.
 
@@ -20,7 +24,8 @@
 - The first heartbeat is due one interval after startup. A feed that's down from the start is an outage like any other.
 - A login has 10 seconds to be answered. A session is given up after `--down-after` unanswered heartbeats in a row.
 - If the watchdog is frozen, only the heartbeat that was under way is judged for that time. An answer that reached its machine meanwhile counts.
-- Only an answered heartbeat resets the backoff, and a login alone doesn't.
+- A restart counts heartbeats in a row afresh, though an outage goes on.
+- Only an answered heartbeat resets the backoff, and a login alone doesn't. The connection at startup counts as a try, so if it fails, the first wait is 2 seconds.
 - An outage lasts from the first missed heartbeat of its run to the first good one of the run that ends it, by the wall clock, including any time that the watchdog wasn't running.
 - Its reconnect attempts are all the connections that were tried from the last good heartbeat before it until it ended, including those that worked.
 - Sequence numbers jump by up to a million at a restart. If the state is lost, the feed's `REJECT` tells the watchdog where to go on from.
@@ -28,8 +33,8 @@
 - An alert that the relay never confirmed is sent again after 30 seconds, and then at doubling waits of up to an hour.
 - An alert is tried until the relay accepts it for at least one person. An address that it refuses for good is logged.
 - Someone whose alert the relay defers gets it later, and only then the recovery mail. The others' recovery mail doesn't wait for that. Once another outage has begun, their first failed try is their last.
-- A crash while a recovery mail is being sent loses that mail. A signal doesn't, and waits up to 30 seconds for the relay to confirm a mail.
+- A crash while a recovery mail is being tried loses that mail, and any that the outage still owed to deferred people. A signal doesn't, and waits up to 30 seconds for the relay to confirm a mail.
 - A recovery mail that the relay defers, or that's waiting for the disk, is dropped once another outage begins, so that it can't hold up that alert.
 - If the on-call file becomes unreadable, invalid or empty, or takes over 5 seconds to read, that's logged and the last good list is used. After a read that hangs, the next is in an hour, or before the next mail.
 - A disk that hangs under the state counts as one that's failing. A signal waits up to 30 seconds for the state to be saved.
-- The watchdog won't start if the on-call file is bad, if the state is damaged or can't be saved, or if another one is using the state.
+- The watchdog won't start if the on-call file is bad, if the state is damaged or can't be saved, or if another one is using the state. It can't tell that if the `lock` file there has been deleted.

@@ -39,9 +39,9 @@ Other lines from the feed are ignored. A heartbeat is good if its answer comes b
 **Heartbeats**
 - Whatever events the session is given, each heartbeat that falls due is judged once, as the next one does. It's good exactly when its own answer was read by then, on the connection that sent it. A session that's logged in sends each heartbeat, unless it's being given up as silent or has no number left.
 - The detector is fed those verdicts and nothing else, with the thresholds from the command line.
-- An outage begins exactly when the configured number of heartbeats in a row were missed, and ends exactly when the configured number in a row were good.
+- Within one run, an outage begins exactly when the configured number of heartbeats in a row were missed, and ends exactly when the configured number in a row were good.
 
-Writing the session's lines, turning bytes into replies, waking on time, reading an answer that's waiting, and when a session logs in or hangs up are only tested.
+Writing the session's lines, turning bytes into replies, waking on time, reading an answer that's waiting, when a session logs in or hangs up, and carrying an outage across a restart are only tested.
 
 **Sequence numbers**
 - Within one run, each line that the session sends has a higher number than every earlier line and every reply, and none is above the reservation that the store reports as saved.
@@ -53,10 +53,10 @@ That a restart goes on from above that reservation is only tested.
 - The relay confirms its alert for each address at most once, and once more for each crash that comes before that confirmation is saved. Tries that it never confirmed aren't counted. The alert stays owed until it's confirmed for somebody, unless a crash comes before the outage itself is saved.
 - Each address gets at most one recovery mail, counting any that wasn't confirmed. It comes only after the outage has ended and its alert was confirmed for somebody, and no alert to that address follows it. It doesn't go to an address that the relay deferred on the alert's latest try.
 
-That proof is about a model of the tasks and the disk, which runs the real list's code. The real courier is proved to try each letter that it takes at most once, to settle it with the relay's answer, and to hold a recovery mail until the store says that the state is saved. The proof assumes that the store is right to say so, that outages have different ids, and that no letter lists an address twice. Those are only tested, and so are reading the relay's replies and that an owed mail is actually sent.
+That proof is about a model of the tasks and the disk, which runs the real list's code. The real courier is proved to try each letter that it takes at most once, to settle it with the relay's answer, and to hold a recovery mail until the store says that the state is saved. The proof assumes that the store keeps each change and is right to say that it's saved, that outages have different ids, and that no letter lists an address twice. Those are only tested, and so are reading the relay's replies and that an owed mail is actually sent.
 
 ## What's only tested
-Besides the jobs named above: the backoff, the waits between tries of a mail, the mails' times, counts and wording, the on-call file, shutting down, and that trouble with the mail or the disk doesn't hold up the heartbeats. The tests run the whole program against a plain model, and under simulated crashes, power cuts, freezes, disk faults and network faults. A script runs the built program with real sockets, TLS and signals.
+Besides the jobs named above: the backoff, the waits between tries of a mail, the mails' times, counts and wording, the on-call file, shutting down, and that trouble with the mail or the disk doesn't hold up the heartbeats. The tests run the whole program against a plain model, and under simulated crashes, power cuts, freezes, disk faults and network faults. Scripts run the built program with real sockets, TLS, signals and freezes.
 
 That an outage never begins during another, and only ends while it's going on, is checked at run time.
 
