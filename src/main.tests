@@ -6,8 +6,9 @@ import server/scenarios {
   run_command, set_certificate_problem, set_disk_fault, set_peer, start_command, wait, write_file,
 }
 import ./fake_feed { Feed, Mood }
+import ./fake_relay { FakeRelay }
 
-with scenarios, Feed = fake_feed.new_feed()
+with scenarios, Feed = fake_feed.new_feed(), FakeRelay = fake_relay.new_relay()
 
 fn scene(story: fn()) {
   files: [(Str, [u8])] = [("on-call", "ann@ops.test\n")]
@@ -595,6 +596,81 @@ test "the alert waits while the relay's certificate isn't trusted" {
     set_certificate_problem("relay", none)
     wait(1m)
     expect subjects() == [alert]
+  })
+}
+
+const ann = "ann@ops.test"
+const bo = "bo@ops.test"
+
+// These scenes have a relay that can refuse or defer some mails, and take the rest.
+fn relay_scene(story: fn()) {
+  files: [(Str, [u8])] = [("on-call", "{ann}\n")]
+  scenarios.run(main, autostart: false, files: files, beside: serve_feed_and_relay, story)
+}
+
+fn serve_feed_and_relay() {
+  _ = tasks.all(() => fake_feed.serve(), () => fake_relay.serve())
+}
+
+fn start_with_fake_relay() -> HostProcess {
+  mail = "--on-call on-call --from watchdog@ops.test --relay 127.0.0.1:2525 --relay-tls off"
+  pace = "--down-after 1 --up-after 1 --max-backoff 1s"
+  start_command("--feed 127.0.0.1:7000 --user ops --state state {mail} {pace}")
+}
+
+// Returns within half a second of when the watchdog notices.
+fn feed_turns(watchdog: HostProcess, mood: Mood, news: Str) {
+  count = watchdog.stderr().count(news)
+  Feed.set_mood(mood)
+  while watchdog.stderr().count(news) == count { wait(250ms) }
+  wait(250ms)
+}
+
+fn begin_outage(watchdog: HostProcess) { feed_turns(watchdog, :dropping, "down since") }
+fn end_outage(watchdog: HostProcess) { feed_turns(watchdog, :healthy, "up since") }
+
+// The relay answers the next try as it would now, but only once `meanwhile` is over.
+fn during_next_try(meanwhile: fn()) {
+  held = FakeRelay.held_replies()
+  FakeRelay.hold_replies(true)
+  expect becomes_true(1m, () => FakeRelay.held_replies() > held)
+  meanwhile()
+  FakeRelay.hold_replies(false)
+}
+
+test "those who got the alert get the recovery mail, though someone else's alert gives way" {
+  relay_scene(() => {
+    write_file("on-call", "{ann}\n{bo}\n")
+    FakeRelay.answer_address(bo, 450)
+    watchdog = start_with_fake_relay()
+    begin_outage(watchdog)
+    during_next_try(() => {
+      end_outage(watchdog)
+      begin_outage(watchdog)
+      FakeRelay.answer_address(bo, 250)
+    })
+
+    wait(2m)
+    expect FakeRelay.inbox(ann) == ["alert 1", "recovery 1", "alert 2"]
+    expect FakeRelay.inbox(bo) == ["alert 2"]
+  })
+}
+
+test "a deferred person whose alert is accepted gets the recovery mail, though another outage began" {
+  relay_scene(() => {
+    write_file("on-call", "{ann}\n{bo}\n")
+    FakeRelay.answer_address(bo, 450)
+    watchdog = start_with_fake_relay()
+    begin_outage(watchdog)
+    end_outage(watchdog)
+    wait(1m)
+    expect FakeRelay.inbox(ann) == ["alert 1", "recovery 1"] and FakeRelay.inbox(bo) == []
+    FakeRelay.answer_address(bo, 250)
+    during_next_try(() => begin_outage(watchdog))
+    wait(2m)
+    for person in [ann, bo] {
+      expect FakeRelay.inbox(person) == ["alert 1", "recovery 1", "alert 2"]
+    }
   })
 }
 

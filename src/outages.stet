@@ -184,6 +184,19 @@ pub fn Outages.settle(edit self, letter: Letter, delivery: Delivery) -> Bool {
     }
   }
 
+  // Whatever becomes of someone else's alert, those who have it are still owed the recovery mail.
+  claim if letter.kind is :alert and old @list[0].recovery_deferred.is_empty() {
+    @list.first()?.id == letter.outage.id
+      and every person in old @list[0].alerted { @list[0].alerted.has(person) }
+  }
+
+  // So is anyone who has just been given it.
+  claim if letter.kind is :alert and delivery is :answered(accepted, _) and accepted.size > 0 {
+    @list.first()?.id == letter.outage.id
+      and @list[0].recovery_deferred == old @list[0].recovery_deferred
+      and every person in accepted { @list[0].alerted.has(person) }
+  }
+
   // No other outage's alert is dropped, or counted as sent.
   claim every index, earlier in old @list {
     if earlier.alerted.size == 0 and (index > 0 or letter.kind is :recovery(_)) {

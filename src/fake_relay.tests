@@ -1,0 +1,129 @@
+// An SMTP relay for the scenes, which can treat one person or one alert worse than the rest.
+import net
+import streams
+import tasks
+
+// What the relay does once it has been sent a message.
+pub type Answer = accept | defer | refuse | hang_up
+
+data Message {
+  id: Text,
+  is_alert: Bool,
+  down_since: Text,
+  to: List<Text>,
+  answer: Answer,
+  at: MonotonicTime,
+}
+
+pub type RelayState {
+  address_codes: Map<Text, Int> = Map(),
+  first_alert: Answer = :accept,
+  is_holding: Bool = false,
+  held: Int = 0,
+  messages: List<Message> = [],
+}
+
+pub shared port FakeRelay = RelayState {
+  answer_address,
+  answer_first_alert,
+  hold_replies,
+  held_replies,
+  inbox,
+  first_alert_tries,
+  address_code,
+  must_hold,
+  receive,
+}
+
+pub fn new_relay() -> RelayState { RelayState {} }
+
+fn RelayState.answer_address(edit self, address: Str, code: Int) { @address_codes[address] = code }
+fn RelayState.answer_first_alert(edit self, answer: Answer) { @first_alert = answer }
+
+// While this is on, a try stays under way.
+fn RelayState.hold_replies(edit self, is_holding: Bool) { @is_holding = is_holding }
+fn RelayState.held_replies(self) -> Int { @held }
+
+// What has reached a person, confirmed or not, such as "alert 2" for the second outage's.
+fn RelayState.inbox(self, address: Str) -> List<Text> {
+  dates = Set.of(@messages.map(message => message.down_since)).keys()
+  arrived =
+    @messages.filter(message => message.answer is :accept | :hang_up and message.to.has(address))
+  arrived.map(message => {
+    kind = if message.is_alert { "alert" } else { "recovery" }
+    "{kind} {dates.count(date => date <= message.down_since)}"
+  })
+}
+
+// When the relay was sent the first message's Message-ID.
+fn RelayState.first_alert_tries(self) -> List<MonotonicTime> {
+  @messages.filter(message => message.id == @messages[0].id).map(message => message.at)
+}
+
+fn RelayState.address_code(self, address: Str) -> Int { @address_codes.get(address) else 250 }
+
+fn RelayState.must_hold(edit self) -> Bool {
+  if @is_holding { @held += 1 }
+  @is_holding
+}
+
+fn RelayState.receive(edit self, to: List<Text>, text: Str, at: MonotonicTime) -> Answer {
+  id = field(text, "Message-ID: ")
+  down_since = field(text, "Down since: ")
+  is_alert = field(text, "Subject: ").contains("DOWN")
+
+  // A mail that's sent again keeps its Message-ID, and no other mail has it.
+  for earlier in @messages {
+    expect (earlier.id == id) == (earlier.down_since == down_since and earlier.is_alert == is_alert)
+  }
+
+  answer = if @messages.is_empty() or @messages[0].id == id { @first_alert } else { :accept }
+  @messages.push(Message { id, is_alert, down_since, to, answer, at })
+  answer
+}
+
+fn field(text: Str, label: Str) -> Text {
+  line =
+    text.lines().first_where(line => line.starts_with(label)) else panic("a mail has its fields")
+  copy line.trim_prefix(label)
+}
+
+pub fn serve() {
+  listener = net.listen("127.0.0.1", 2525) catch e { panic("the relay can't listen: {e}") }
+  tasks.workers(
+    () => listener.next_client(),
+    client => {
+      talk(client) catch _ {}
+    },
+  )
+}
+
+fn talk(client: net.Conn) {
+  var lines = streams.LineReader.new(1000), to = List<Text>()
+  client.add("220 relay\r\n")
+  while client.next_line(edit lines) {
+    command = lines.line().utf8_lossy()
+    var code = 250
+    if command.strip_prefix("RCPT TO:<") is some(rest) {
+      address = rest.trim_suffix(">")
+      code = FakeRelay.address_code(address)
+      if code == 250 { to.push(address) }
+      while FakeRelay.must_hold() and tasks.sleep(100ms) is :woke {}
+    } else if command == "DATA" {
+      client.add("354 go on\r\n")
+      var text = ""
+      while client.next_line(edit lines) and lines.line() != "." {
+        text.add("{lines.line().utf8_lossy()}\n")
+      }
+
+      code = match FakeRelay.receive(to, text, Clock.monotonic()) {
+        :accept => 250
+        :defer => 451
+        :refuse => 554
+        :hang_up => return
+      }
+    }
+
+    client.add("{code} said the relay\r\n")
+  }
+}
