@@ -19,14 +19,25 @@ pub type FeedState {
   acknowledged: Int = 0,
   logins: List<Int> = [],
   remembered: Int = 0,  // a number from before the watchdog's state was lost
+  extra: Text = "",     // lines to send after the next answer
 }
 
-pub shared port Feed = FeedState { set_mood, remember, mood_now, login_numbers, answer }
+pub shared port Feed = FeedState {
+  set_mood,
+  remember,
+  add_to_next_answer,
+  mood_now,
+  login_numbers,
+  last_acknowledged,
+  answer,
+}
 
 pub fn new_feed() -> FeedState { FeedState {} }
 
 fn FeedState.set_mood(edit self, mood: Mood) { @mood = mood }
 fn FeedState.remember(edit self, number: Int) { @remembered = number }
+fn FeedState.add_to_next_answer(edit self, lines: Str) { @extra = lines }
+fn FeedState.last_acknowledged(self) -> Int { @acknowledged }
 fn FeedState.mood_now(self) -> Mood { @mood }
 fn FeedState.login_numbers(self) -> List<Int> { @logins }
 
@@ -49,7 +60,8 @@ fn FeedState.answer(edit self, line: Str) -> Text? {
   if @mood is :silent { return "" }
   if @mood is :dropping and not is_login { return none }
   @acknowledged = max(@acknowledged, number)
-  if is_login { "WELCOME {number}\r\n" } else { "HEARTBEAT {number}\n" }
+  reply = if is_login { "WELCOME {number}\r\n" } else { "HEARTBEAT {number}\n" }
+  reply + replace(edit @extra, "")
 }
 
 pub fn serve() {

@@ -206,6 +206,37 @@ test "a feed that's ahead rejects one login, and its number is remembered across
   })
 }
 
+fn send_after_heartbeat_5(lines: Str) {
+  wait(16s)
+  Feed.add_to_next_answer(lines)
+  wait(5s)
+  expect Feed.last_acknowledged() == 5
+}
+
+test "a number that was never sent acknowledges nothing, even after a restart" {
+  scene(() => {
+    watchdog = start_watchdog()
+    send_after_heartbeat_5("HEARTBEAT 999999999999999999\nWELCOME 999999999999999999\n")
+    wait(5s)
+    expect Feed.last_acknowledged() == 6 and Feed.login_numbers() == [1]
+    wait(1m)
+    watchdog.signal(:term)
+    expect watchdog.wait_for_exit(1s) == 0
+    _ = start_watchdog()
+    wait(1m)
+    expect Feed.login_numbers() == [1, 1_000_001] and subjects() == []
+  })
+}
+
+test "a rejection is believed, though its number was never sent" {
+  scene(() => {
+    _ = start_watchdog()
+    send_after_heartbeat_5("REJECT 7000000 too low\n")
+    wait(5s)
+    expect Feed.login_numbers() == [1, 7_000_001]
+  })
+}
+
 test "no number is used until its reservation is on the disk, and the alert says so" {
   scene(() => {
     _ = start_watchdog()
