@@ -10,6 +10,7 @@ pub type Onlooker {
 
   // The highest number that an earlier run reserved, or that has gone either way since.
   highest: Number,
+  last_sent: Number = 0,
 
   next_due: MonotonicTime,
   has_fallen_due: Bool = false,
@@ -25,6 +26,8 @@ pub type Onlooker {
   claim @session.settings == @settings and @session.numbers.highest == @highest
   claim @session.next_heartbeat == @next_due and @session.unanswered == @silent_run
   claim (@session.phase is :live) == @is_logged_in
+  claim if @session.phase is :logging_in(_) { @last_sent == @highest }
+  claim @last_sent <= @highest and if @sent is some(number) { number == @last_sent }
   claim match @session.heartbeat {
     :not_due_yet => not @has_fallen_due and not @is_answered and @sent is none
     :no_session => @has_fallen_due and not @is_answered and @sent is none
@@ -53,6 +56,12 @@ pub fn Onlooker.step(
     if action is :send(:login(_, number) | :heartbeat(number)) {
       old @highest < number and number == @highest
     }
+  }
+
+  // Only a rejection can speak of a number that's above all those sent. Any other line that does is
+  // ignored.
+  claim if event is :replied(reply) and reply.kind is not :reject(_) {
+    if reply.number > old @last_sent { result == [] and @session == old @session }
   }
 
   // Each connection is sent a login, unless no number is left.
@@ -101,10 +110,12 @@ pub fn Onlooker.step(
     match request {
       :login(_, number) => {
         @highest = number
+        @last_sent = number
         @is_logged_in = false
       }
       :heartbeat(number) => {
         @highest = number
+        @last_sent = number
         @sent = number
       }
     }
