@@ -6,7 +6,6 @@
 - **What if the disk is full or failing?** The alert is sent anyway, so a restart before the disk works again can announce that outage a second time. The recovery mail waits for the disk. A watchdog that can't save at startup doesn't start, so nothing is watched.
 - **Must it keep watching while its log or its disk is stuck?** It stops altogether, with no alert, while standard error is full and nobody reads it, or if the disk hangs just as a save renames its file. Only a check from outside would notice.
 - **What if the feed acknowledges a number that the watchdog never reserved?** That happens after the state is lost. The watchdog saves the number before it logs in above it, but if it dies before that save, its next login is too low, and the feed has to reject it once more.
-- **Is every number from the feed to be believed?** A `WELCOME` or `HEARTBEAT` with a number that was never sent moves the watchdog's numbers above it. If that's the highest possible number, it can't log in again until its state is deleted. The alternative is to believe only `REJECT`.
 - **Should a heartbeat be judged at all after a freeze?** It is. If the feed sent more meanwhile than the socket holds, which may be only 128 KB, the answer is held back and counts as missed. With `--down-after 1`, that's an alert.
 - **Who is on call?** The spec names no rota. The watchdog reads a file of addresses, and the team keeps that file up to date. One bad line makes it ignore the whole file, and only the log says so.
 - **Who gets the recovery mail after a handover?** Those who got the alert, and whoever is on call by then. So a person who came on call during the outage, or whose alert the relay refused for good, can get the recovery mail alone.

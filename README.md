@@ -33,7 +33,7 @@ Lines go over TCP, and end with LF or CR LF. `N` is a sequence number below 10^1
 | `HEARTBEAT N` | `HEARTBEAT N` |
 | either | `REJECT N REASON`, which ends the session. `N` is the last number that it acknowledged, or 0 |
 
-Other lines from the feed are ignored. A heartbeat is good if its answer comes before the next one is due. Otherwise it's missed, and so is one that falls due while there's no session.
+Other lines from the feed are ignored, and so is a `WELCOME` or `HEARTBEAT` whose number is above every one that the watchdog has sent. Any `REJECT` is believed. A heartbeat is good if its answer comes before the next one is due. Otherwise it's missed, and so is one that falls due while there's no session.
 
 ## What's proved
 **Heartbeats**
@@ -44,7 +44,8 @@ Other lines from the feed are ignored. A heartbeat is good if its answer comes b
 Writing the session's lines, turning bytes into replies, waking on time, reading an answer that's waiting, when a session logs in or hangs up, and carrying an outage across a restart are only tested.
 
 **Sequence numbers**
-- Within one run, each line that the session sends has a higher number than every earlier line and every reply, and none is above the reservation that the store reports as saved.
+- Within one run, each line that the session sends has a higher number than every earlier line and every `REJECT`, and none is above the reservation that the store reports as saved.
+- A `WELCOME` or `HEARTBEAT` whose number is above all that this run has sent changes nothing in the session.
 - A save only counts once it has succeeded, and only for the state that it began with. Only a missing state file gives a fresh start.
 
 That a restart goes on from above that reservation is only tested.

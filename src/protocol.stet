@@ -9,7 +9,6 @@ pub type User = Text where is_word(it), "must be printable ASCII with no spaces"
 
 pub type Request = login(User, Number) | heartbeat(Number)
 
-// Every reply has a number that the feed acknowledges.
 pub data Reply { kind: ReplyKind, number: Number }
 pub type ReplyKind = welcome | heartbeat | reject(reason: Text)
 

@@ -67,7 +67,10 @@ pub fn Session.wake_time(self) -> MonotonicTime {
 // `reserved` is the highest sequence number that's reserved on disk.
 pub fn Session.step(edit self, event: Event, now: MonotonicTime, reserved: Number) -> List<Action> {
   // No acknowledgement is overlooked or forgotten, and each line is above them all.
-  claim if event is :replied(reply) { @numbers.highest >= reply.number }
+  claim if event is :replied(reply) and reply.kind is :reject(_) {
+    @numbers.highest >= reply.number
+  }
+
   claim @numbers.highest >= old @numbers.highest
   claim every action in result {
     if action is :send(:login(_, number) | :heartbeat(number)) { number > old @numbers.highest }
@@ -141,9 +144,11 @@ fn Session.log_in(edit self, now: MonotonicTime, reserved: Number) -> List<Actio
 }
 
 fn Session.receive(edit self, reply: Reply, now: MonotonicTime) -> List<Action> {
-  @numbers.acknowledge(reply.number)
+  // Any other reply either repeats a number that was sent, or acknowledges nothing.
+  if reply.kind is :reject(_) { @numbers.acknowledge(reply.number) }
+
   match reply.kind {
-    :welcome if @phase is :logging_in(_) => {
+    :welcome if @phase is :logging_in(_) and reply.number <= @numbers.highest => {
       @phase = :live
       [:logged_in]
     }

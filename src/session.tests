@@ -96,6 +96,15 @@ test "after a rejection, the next login is above the feed's number" {
   expect bench.play(:connected) == [:send(:login("ops", 701))]
 }
 
+test "a welcome with a number that was never sent isn't a login" {
+  var bench = Bench.new()
+  _ = bench.wait(0s)
+  expect bench.play(:connected) == [:send(:login("ops", 101))]
+  expect bench.reply(:welcome, 102) == []
+  expect bench.reply(:welcome, 101) == [:logged_in]
+  expect bench.wait(5s) == [:send(:heartbeat(102))]
+}
+
 test "a rejected login ends the session, and a welcome after that doesn't revive it" {
   var bench = Bench.new()
   _ = bench.wait(0s)

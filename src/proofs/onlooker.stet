@@ -8,7 +8,7 @@ pub type Onlooker {
   session: Session,
   settings: Settings,
 
-  // The highest number that an earlier run reserved, or that has gone either way since.
+  // The highest number that an earlier run reserved, or that was sent or acknowledged since.
   highest: Number,
   last_sent: Number = 0,
 
@@ -27,7 +27,7 @@ pub type Onlooker {
   claim @session.next_heartbeat == @next_due and @session.unanswered == @silent_run
   claim (@session.phase is :live) == @is_logged_in
   claim if @session.phase is :logging_in(_) { @last_sent == @highest }
-  claim @last_sent <= @highest and if @sent is some(number) { number == @last_sent }
+  claim @last_sent <= @highest and if @sent is some(number) { number <= @last_sent }
   claim match @session.heartbeat {
     :not_due_yet => not @has_fallen_due and not @is_answered and @sent is none
     :no_session => @has_fallen_due and not @is_answered and @sent is none
@@ -98,7 +98,10 @@ pub fn Onlooker.step(
   }
 
   if event is :replied(reply) {
-    @highest = max(@highest, reply.number)
+    if reply.kind is :reject(_) or reply.number <= @last_sent {
+      @highest = max(@highest, reply.number)
+    }
+
     if reply.kind is :heartbeat and @sent == reply.number {
       @sent = none
       @is_answered = true
