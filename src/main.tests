@@ -3,7 +3,8 @@ import sim
 import server/scenarios {
   Checkpoint, CommandResult, DiskFault, HostProcess, OutgoingCall, becomes_true, checkpoint,
   move_clock, count_writes_containing, mail_relay_address, main_host, power_loss, read_file,
-  run_command, set_certificate_problem, set_disk_fault, set_peer, start_command, wait, write_file,
+  remove_file, run_command, set_certificate_problem, set_disk_fault, set_peer, start_command, wait,
+  write_file,
 }
 import ./fake_feed { Feed, Mood }
 import ./fake_relay { FakeRelay }
@@ -31,7 +32,9 @@ fn subjects(to: Str = "ann@ops.test") -> List<Text> {
   mails(to).map(mail => mail.header("subject"))
 }
 
-fn message_ids() -> List<Text> { mails().map(mail => mail.header("message-id")) }
+fn message_ids(to: Str = "ann@ops.test") -> List<Text> {
+  mails(to).map(mail => mail.header("message-id"))
+}
 
 const alert: Text = "Feed DOWN: 127.0.0.1:7000"
 const recovery: Text = "Feed recovered: 127.0.0.1:7000"
@@ -593,6 +596,40 @@ test "between mails, a bad on-call file is reported each minute, and one that ha
     set_disk_fault(:stalled("on-call"))
     wait(70m)
     expect watchdog.stderr().count("gave up waiting for the disk") == 2
+  })
+}
+
+test "a bad line in the on-call file hides neither the new shift nor the old one" {
+  scene(() => {
+    watchdog = start_watchdog()
+    wait(1s)
+    for text in [
+      "bo@ops.test\ncy at ops.test\n",
+      "di@ops.test\ncy at ops.test\n",
+      "",
+      "cy@ops.test",
+    ] {
+      if text == "" { remove_file("on-call") } else { write_file("on-call", text) }
+      feed_is(:dropping, 30s)
+      feed_is(:healthy, 1m)
+    }
+
+    ids = message_ids()
+    expect subjects() == [alert, recovery, alert, recovery, alert, recovery]
+    expect message_ids("bo@ops.test") == ids[..2] and message_ids("di@ops.test") == ids[2..]
+    expect subjects("cy@ops.test") == [alert, recovery]
+    expect not message_ids("cy@ops.test").any(id => ids.has(id))
+    expect watchdog.stderr().contains("line 2 isn't a mail address")
+  })
+}
+
+test "it won't start with a bad line in the on-call file" {
+  scene(() => {
+    write_file("on-call", "bo@ops.test\ncy at ops.test\n")
+    expect run_command(arguments()) == CommandResult {
+      exit_code: 1,
+      stderr: "feedwatch: can't tell who is on call: line 2 isn't a mail address\n",
+    }
   })
 }
 
