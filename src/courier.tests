@@ -108,26 +108,33 @@ test "the on-call file is read for each mail, and a broken one leaves the last l
     == ["alert A to bo@ops.test", "recovery A to bo@ops.test", "alert B to bo@ops.test"]
 }
 
-type RotaEvent = hand_over(week: u8) | empty_file | typo | remove_file | outage
-type RotaEvents = List<RotaEvent> where it.size <= 12
+// What the on-call file holds for a minute, at the start of which there may be an outage.
+type Shift { listed: [Bool; 3], typo_at: u8?, is_removed: Bool, has_outage: Bool }
+type Shifts = List<Shift> where it.size <= 12
 
-test "each mail goes to the last good list, however the file has changed" (events: RotaEvents) {
-  var expected = List<Text>(), on_call = "{ann}"
+test "each mail goes to the last good list, and to the good addresses of a later file" (
+  shifts: Shifts,
+) {
+  var expected = List<Text>(), last_good: List<Text> = [ann], latest = List<Text>()
   with_courier(() => {
-    for index, event in events {
-      match event {
-        :hand_over(week) => {
-          on_call = "week-{week}@ops.test"
-          io.save("on-call", on_call)
-        }
-        :empty_file => io.save("on-call", "")
-        :typo => io.save("on-call", "cy@ops.test\ndi")
-        :remove_file => io.remove("on-call")
-        :outage => {
-          go_down("{index}", then_wait: 1s)
-          come_up(then_wait: 1s)
-          expected += ["alert {index} to {on_call}", "recovery {index} to {on_call}"]
-        }
+    for index, shift in shifts {
+      var lines = List<Text>()
+      for seat, person in [ann, bo, cy] {
+        if shift.listed[seat] { lines.push(person) }
+      }
+
+      if not shift.is_removed and not lines.is_empty() {
+        latest = lines
+        if shift.typo_at is none { last_good = lines }
+      }
+
+      if shift.typo_at is some(at) { lines.insert(Int(at) % (lines.size + 1), "di at ops.test") }
+      if shift.is_removed { io.remove("on-call") } else { io.save("on-call", lines.join("\n")) }
+      if shift.has_outage {
+        go_down("{index}", then_wait: 1s)
+        come_up(then_wait: 1s)
+        on_call = Set.of(last_good + latest).keys().join(" ")
+        expected += ["alert {index} to {on_call}", "recovery {index} to {on_call}"]
       }
 
       _ = tasks.sleep(61s)
