@@ -7,7 +7,7 @@
 - **Must it keep watching while its log or its disk is stuck?** It stops altogether, with no alert, while standard error is full and nobody reads it, or if the disk hangs just as a save renames its file. Only a check from outside would notice.
 - **What if the feed acknowledges a number that the watchdog never reserved?** That happens after the state is lost. The watchdog saves the number before it logs in above it, but if it dies before that save, its next login is too low, and the feed has to reject it once more.
 - **Should a heartbeat be judged at all after a freeze?** It is. If the feed sent more meanwhile than the socket holds, which may be only 128 KB, the answer is held back and counts as missed. With `--down-after 1`, that's an alert.
-- **Who is on call?** The spec names no rota. The watchdog reads a file of addresses, and the team keeps that file up to date. One bad line makes it ignore the whole file, and only the log says so.
+- **Who is on call?** The spec names no rota. The watchdog reads a file of addresses, and the team keeps that file up to date.
 - **Who gets the recovery mail after a handover?** Those who got the alert, and whoever is on call by then. So a person who came on call during the outage, or whose alert the relay refused for good, can get the recovery mail alone.
 - **What are the protocol's lines?** The spec gives none, so README.md defines them.
 
@@ -34,6 +34,7 @@
 - Someone whose alert the relay defers gets it later, and only then the recovery mail. The others' recovery mail doesn't wait for that. Once another outage has begun, their first failed try is their last.
 - A crash while a recovery mail is being tried loses that mail, and any that the outage still owed to deferred people. A signal doesn't, and waits up to 30 seconds for the relay to confirm a mail.
 - A recovery mail that the relay defers, or that's waiting for the disk, is dropped once another outage begins, so that it can't hold up that alert.
-- If the on-call file becomes unreadable, invalid or empty, or takes over 5 seconds to read, that's logged and the last good list is used. After a read that hangs, the next is in an hour, or before the next mail.
+- While the on-call file has bad lines, that's logged, and those on call are its good addresses together with the last wholly good list.
+- If the file is unreadable, has no good address, or takes over 5 seconds to read, that's logged and the same people stay on call. After a read that hangs, the next is in an hour, or before the next mail.
 - A disk that hangs under the state counts as one that's failing. A signal waits up to 30 seconds for the state to be saved.
-- The watchdog won't start if the on-call file is bad, if the state is damaged or can't be saved, or if another one is using the state. It can't tell that if the `lock` file there has been deleted.
+- The watchdog won't start if the on-call file can't be used or has a bad line, if the state is damaged or can't be saved, or if another one is using the state. It can't tell that if the `lock` file there has been deleted.

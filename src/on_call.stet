@@ -14,43 +14,69 @@ const check_interval = 1m
 // A read that's given up keeps a thread until the disk answers, so those have to be rare.
 const check_interval_after_hang = 1h
 
-// The last good list, which stays in force while the file can't be used.
+// The file's good addresses, and the number of its first bad line.
+data Listing { people: People, bad_line: Int? }
+
+// Who is on call. They stay so while the file can't be used.
 pub type Rota {
   file: Path,
+  last_good: People,  // from the last file that had no bad line
   pub readonly people: People,
   pub readonly time_to_next_check: Duration = check_interval,
 }
 
-pub fn Rota.load(file: Path) -> Rota { Rota { file, people: read(file) } }
+pub fn Rota.load(file: Path) -> Rota {
+  listing = read(file)
+  if listing.bad_line is some(number) { fail not_an_address(number) }
+  Rota { file, last_good: listing.people, people: listing.people }
+}
 
 pub fn Rota.refresh(edit self) {
   @time_to_next_check = check_interval
-  @people = read(@file) catch e {
+  listing = read(@file) catch e {
     if tasks.is_canceled() { return }
     if e is cores.Interrupted(_) { @time_to_next_check = check_interval_after_hang }
     Log.line("couldn't read who is on call, so using the last list: {e}")
     return
   }
+
+  match listing.bad_line {
+    some(number) => Log.line("the last good list stays on call too, since {not_an_address(number)}")
+    none => @last_good = listing.people
+  }
+
+  var people: List<Address> = @last_good
+  for person in listing.people { add_person(edit people, person) }
+  @people = people
 }
 
 // A plain read on a mount that has hung would stop every task, and no alert would go out.
-fn read(file: Path) -> People {
+fn read(file: Path) -> Listing {
   contents = tasks.limit_waits(read_timeout, () => cores.without_blocking(() => io.read(file)))
 
   // An address is ASCII, so it doesn't matter how the comments are encoded.
   parse(contents.utf8_lossy())
 }
 
-fn parse(text: Str) -> People {
-  var people = List<Address>()
+// Fails if there's no good address at all.
+fn parse(text: Str) -> Listing {
+  var addresses = List<Address>(), bad_line: Int? = none
   for index, line in text.lines() {
     entry = without_comment(line)
     if entry.is_empty() { continue }
-    address = Address.of(entry) else fail error.other("line {index + 1} isn't a mail address")
-    add_person(edit people, address)
+    match Address.of(entry) {
+      some(address) => add_person(edit addresses, address)
+      none => if bad_line is none { bad_line = index + 1 }
+    }
   }
 
-  People.of(people) else fail error.other("it lists nobody")
+  if People.of(addresses) is some(people) { return Listing { people, bad_line } }
+  if bad_line is some(number) { fail not_an_address(number) }
+  fail error.other("it lists nobody")
+}
+
+fn not_an_address(line_number: Int) -> error.Error {
+  error.other("line {line_number} isn't a mail address")
 }
 
 // A comment begins a word, since an address may have a # in it.
