@@ -742,6 +742,83 @@ test "a deferred person whose alert is accepted gets the recovery mail, though a
   })
 }
 
+// Returns the watchdog, during the third outage.
+fn refuse_first_of_three_alerts() -> HostProcess {
+  FakeRelay.answer_first_alert(:refuse)
+  watchdog = start_with_fake_relay()
+  begin_outage(watchdog)
+  wait(1m)
+  end_outage(watchdog)
+  begin_outage(watchdog)
+  expect FakeRelay.inbox(ann) == ["alert 2"]
+  end_outage(watchdog)
+  expect FakeRelay.inbox(ann) == ["alert 2", "recovery 2"]
+
+  watchdog.signal(each(:term, :kill))
+  wait(1s)
+  restarted = start_with_fake_relay()
+  begin_outage(restarted)
+  expect FakeRelay.inbox(ann) == ["alert 2", "recovery 2", "alert 3"]
+  tries = FakeRelay.first_alert_tries().size
+  wait(1m)
+  expect FakeRelay.first_alert_tries().size > tries
+  restarted
+}
+
+test "a refused alert holds up no later mail, and has no recovery mail during another outage" {
+  relay_scene(() => {
+    watchdog = refuse_first_of_three_alerts()
+    FakeRelay.answer_first_alert(:accept)
+    wait(10m)
+    expect FakeRelay.inbox(ann)[3..] == ["alert 1"]
+    end_outage(watchdog)
+    wait(10m)
+    expect FakeRelay.inbox(ann)[3..] == ["alert 1", "recovery 3"]
+  })
+}
+
+test "a refused alert that gets through while the feed is up is followed by its recovery mail" {
+  relay_scene(() => {
+    end_outage(refuse_first_of_three_alerts())
+    FakeRelay.answer_first_alert(:accept)
+    wait(10m)
+    expect FakeRelay.inbox(ann)[3..] == ["recovery 3", "alert 1", "recovery 1"]
+  })
+}
+
+// The fake relay checks each Message-ID.
+test "an unconfirmed alert doesn't hold up the next, and is repeated later" {
+  relay_scene(() => {
+    FakeRelay.answer_first_alert(:hang_up)
+    watchdog = start_with_fake_relay()
+    begin_outage(watchdog)
+    end_outage(watchdog)
+    expect FakeRelay.inbox(ann) == ["alert 1"]
+    expect becomes_true(1m, () => FakeRelay.inbox(ann) == ["alert 1", "alert 1"])
+    FakeRelay.answer_first_alert(:accept)
+    begin_outage(watchdog)
+    expect FakeRelay.inbox(ann)[2..] == ["alert 2"]
+    wait(10m)
+    expect FakeRelay.inbox(ann)[2..] == ["alert 2", "alert 1"]
+  })
+}
+
+test "the mails that waited for a relay that refused everything go in order" {
+  relay_scene(() => {
+    FakeRelay.answer_address(ann, 550)
+    watchdog = start_with_fake_relay()
+    for _ in 0..2 {
+      begin_outage(watchdog)
+      end_outage(watchdog)
+    }
+
+    wait(each(700ms, 10m))
+    FakeRelay.answer_address(ann, 250)
+    wait(31s)
+    expect FakeRelay.inbox(ann) == ["alert 1", "recovery 1", "alert 2", "recovery 2"]
+  })
+}
+
 // A crash just as the relay takes an alert makes the watchdog send it again (see NOTES.md), so this
 // counts alerts by their Message-ID. The fake feed checks each login's number throughout.
 test "whatever fails, an outage has one alert, and then at most one recovery mail" {
