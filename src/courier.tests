@@ -4,12 +4,36 @@ import system { Disks, FakeDisk }
 import ./on_call { Address }
 import ./outages { Outage }
 
-// It accepts everyone that it isn't deferring, and `answer_next` or a simulation adds other
-// trouble.
-shared type FakeRelay { mails: List<Text> = [], deferring: List<Address> = [] }
+type Trouble = refused | deferred | unconfirmed | down
+
+// It accepts everyone that it isn't deferring, unless it has trouble with all mail or with that
+// outage's alert. `answer_next` or a simulation adds other trouble.
+shared type FakeRelay {
+  mails: List<Text> = [],
+  deferring: List<Address> = [],
+  trouble: Trouble? = none,
+  stuck_alerts: Map<Text, Trouble> = Map(),
+}
+
+fn FakeRelay.trouble_with(self, letter: Letter) -> Trouble? {
+  if letter.kind is :alert and @stuck_alerts.get(letter.outage.id) is some(trouble) {
+    return trouble
+  }
+
+  @trouble
+}
 
 FakeRelay is Relay {
   fn send(edit self, letter: Letter) -> Relay.send {
+    if @trouble_with(letter) is some(trouble) {
+      return :done(match trouble {
+        :refused => :answered([], [])
+        :deferred => :answered([], letter.to)
+        :unconfirmed => :in_doubt
+        :down => :unavailable
+      })
+    }
+
     kind = if letter.kind is :alert { "alert" } else { "recovery" }
     accepted = letter.to.filter(person => not @deferring.has(person))
     if not accepted.is_empty() {
@@ -256,4 +280,104 @@ test "whoever is deferred, each person's alert comes first, and neither mail twi
         or (id < outages and (kinds == ["alert"] or kinds == []))
     }
   }
+}
+
+// Takes this long over each try that fails.
+type SlowToFail { time: Duration }
+
+SlowToFail is Relay {
+  fn send(self, letter: Letter) -> Relay.send {
+    :done(delivery) = Relay.send(letter) else panic("the fake answers at once")
+    if delivery is :in_doubt or delivery.reached_nobody() { _ = tasks.sleep(@time) }
+    :done(delivery)
+  }
+}
+
+fn with_slow_relay(time: Duration, story: fn()) {
+  with Relay = SlowToFail { time } { with_courier(story) }
+}
+
+// An outage, what the relay does with its alert, and how long the feed is down and then up.
+type AlertTrouble = Trouble where it is not :down
+type Episode { trouble: AlertTrouble?, down_seconds: u8, up_seconds: u8 }
+type Episodes = List<Episode> where it.size <= 6
+
+// Only a try that's under way may hold up a mail.
+test "whichever alerts are stuck, the other mails go at once, and those follow when they can" (
+  episodes: Episodes,
+  is_slow: Bool,
+  ends_down: Bool,
+) {
+  try_time = if is_slow { 10s } else { 0s }
+  at_once = try_time + 100ms
+  var expected = List<Text>(), stuck = List<Int>()
+  with_slow_relay(try_time, () => {
+    for id, episode in episodes {
+      if episode.trouble is some(trouble) {
+        Relay.stuck_alerts["{id}"] = trouble
+        stuck.push(id)
+      }
+
+      go_down("{id}", then_wait: at_once)
+      if episode.trouble is none { expected.push("alert {id} to {ann}") }
+      expect Relay.mails == expected
+      _ = tasks.sleep(1s * Int(episode.down_seconds))
+      come_up(then_wait: at_once)
+      if episode.trouble is none { expected.push("recovery {id} to {ann}") }
+      expect Relay.mails == expected
+      _ = tasks.sleep(1s * Int(episode.up_seconds))
+    }
+
+    if ends_down {
+      go_down("last", then_wait: at_once)
+      expected.push("alert last to {ann}")
+      expect Relay.mails == expected
+    }
+
+    Relay.stuck_alerts.clear()
+    _ = tasks.sleep(1h + at_once)
+  })
+
+  late = Relay.mails[expected.size..]
+  expect late.size == stuck.size * if ends_down { 1 } else { 2 }
+  for id in stuck {
+    at = late.find("alert {id} to {ann}") else panic("alert {id} was forgotten")
+    if not ends_down { expect late.get(at + 1) == "recovery {id} to {ann}" }
+  }
+}
+
+// The relay takes no mail for a while, at the start of which the feed goes down or comes up.
+type RelayTrouble = Trouble where it is not :unconfirmed
+type Stoppage { trouble: RelayTrouble, seconds: u8 }
+type Stoppages = List<Stoppage> where it.size <= 8
+
+test "however the relay takes no mail, the mails go in order within 30 seconds of its mending" (
+  stoppages: Stoppages,
+  flips_when_mended: Bool,
+) {
+  var expected = List<Text>()
+  with_courier(() => {
+    for stoppage in stoppages {
+      Relay.trouble = stoppage.trouble
+      expected.push(flip_feed(expected.size / 2))
+      _ = tasks.sleep(1s * Int(stoppage.seconds) + 10ms)
+    }
+
+    Relay.trouble = none
+    if flips_when_mended { expected.push(flip_feed(expected.size / 2)) }
+    _ = tasks.sleep(30s)
+  })
+
+  expect Relay.mails == expected
+}
+
+// Returns the mail that this calls for.
+fn flip_feed(id: Int) -> Text {
+  if Store.outages().is_ongoing() {
+    come_up(then_wait: 0s)
+    return "recovery {id} to {ann}"
+  }
+
+  go_down("{id}", then_wait: 0s)
+  "alert {id} to {ann}"
 }
