@@ -14,7 +14,7 @@ const recovery_save_timeout = 30s
 pub fn run(take rota: Rota) {
   // Each letter is taken, tried once and settled with what became of it, as proofs/story.stet has
   // it.
-  claim before Outages.take_letter(_, _) {
+  claim before Outages.take_letter(_, _, _) {
     Outages.take_letter.calls.size == Outages.settle.calls.size
   }
 
@@ -31,9 +31,9 @@ pub fn run(take rota: Rota) {
     store.wait_for_letter(rota.time_to_next_check)
     rota.refresh()
     if tasks.is_canceled() { return }
-    if not Store.outages().has_letter() { continue }
+    mail = copy Store.outages().in_line().first() else continue
 
-    letter = store.change_outages(outages => outages.take_letter(rota.people))
+    letter = store.change_outages(outages => outages.take_letter(mail.outage_id, rota.people))
       else panic("only this task takes letters")
     delivery = send(letter)
     if store.change_outages(outages => outages.settle(letter, delivery)) {

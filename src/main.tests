@@ -288,6 +288,18 @@ test "an outage goes on across a restart" {
   })
 }
 
+test "a state that was saved before alerts could be overtaken still opens" {
+  scene(() => {
+    times = `"began":"2027-01-01T00:00:00Z","ended":"2027-01-01T00:01:00Z"`
+    lists = `"alerted":[],"alert_deferred":[],"recovery_deferred":[]`
+    outage = `{"id":"outage-1","missed":3,"cause":"silence","attempts":1,` + "{times},{lists}}"
+    write_file("state/state.json", `{"reserved":70,"outages":{"list":[` + outage + "]}}")
+    _ = start_watchdog()
+    wait(1m)
+    expect Feed.login_numbers() == [71] and subjects() == [alert, recovery]
+  })
+}
+
 test "a second watchdog refuses to share the state" {
   scene(() => {
     _ = start_watchdog()

@@ -1,6 +1,7 @@
-// The outages that are still going on or still owe a mail, and which mail is next.
+// The outages that are still going on or still owe a mail, and which mails may be sent next.
 //
-// Mails go out strictly in order, so the last one that anybody got tells how the feed is now.
+// Only an alert can be overtaken. A recovery mail never follows the alert of an outage that's still
+// going on, so nobody is left thinking that the feed is up.
 part proofs/story
 
 import json { Json }
@@ -22,6 +23,9 @@ pub data Outage {
   recovery_deferred: List<Address> = [],
 }
 
+// A mail that's owed. It becomes a letter when it's tried.
+pub data Mail { outage_id: Text, is_alert: Bool }
+
 pub type Kind = alert | recovery(ended: Moment)
 pub data Letter { kind: Kind, outage: Outage, to: List<Address> }
 
@@ -42,6 +46,8 @@ pub fn Delivery.reached_nobody(self) -> Bool {
   self is :unavailable or (self is :answered(accepted, _) and accepted.is_empty())
 }
 
+fn Delivery.reached_somebody(self) -> Bool { self is :answered(accepted, _) and accepted.size > 0 }
+
 fn Delivery.deferred(self) -> List<Address> {
   if self is :answered(_, deferred) { deferred } else { [] }
 }
@@ -49,11 +55,18 @@ fn Delivery.deferred(self) -> List<Address> {
 // Whether nobody has the mail, and it's worth trying again.
 fn Delivery.is_put_off(self) -> Bool { @reached_nobody() and self != :answered([], []) }
 
-// The oldest is first.
-pub type Outages { pub readonly list: List<Outage> = [] }
-  // No outage is forgotten until its alert has been accepted.
-  claim every method {
-    every earlier in old @list {
+pub type Outages {
+  // In the order that their mails should go. One that's going on is last.
+  pub readonly list: List<Outage> = [],
+
+  // Those that nobody is known to have heard of, though a later one has been announced.
+  pub readonly overtaken: List<Outage> = [],
+}
+  claim every outage in @overtaken { outage.alerted.size == 0 }
+
+  // No outage is forgotten until its alert has been accepted, which only `settle` hears of.
+  claim every method except [settle, bring_forward] {
+    @overtaken == old @overtaken and every earlier in old @list {
       earlier.alerted.size > 0 or any later in @list { later.id == earlier.id }
     }
   }
@@ -85,21 +98,84 @@ pub fn Outages.end(edit self, at: Moment) {
   @list[@list.size - 1].ended = at
 }
 
-pub fn Outages.has_letter(self) -> Bool {
-  @list.first() is some(outage)
-    and (outage.alerted.is_empty() or outage.ended is not none or outage.still_to_alert().size > 0)
+// The mails in `list` that may be tried now, in order.
+pub fn Outages.in_line(self) -> List<Mail> {
+  // Only a recovery mail can keep an alert out of line.
+  claim every outage in @list {
+    if outage.alerted.is_empty() and not @owes_recovery() { result.has(outage.alert()) }
+  }
+
+  claim every mail in result {
+    (@is_first(mail.outage_id) and @list[0].has_letter())
+      or (not @owes_recovery()
+        and any outage in @list { outage.id == mail.outage_id and outage.alerted.is_empty() })
+  }
+
+  first = @list.first() else return []
+  var mails = List<Mail>()
+  if first.has_letter() {
+    mails.push(Mail { outage_id: first.id, is_alert: not first.owes_recovery() })
+  }
+
+  if @owes_recovery() { return mails }
+  mails + @list[1..].filter(outage => outage.alerted.is_empty()).map(outage => outage.alert())
+}
+
+fn Outages.owes_recovery(self) -> Bool { @list.any(outage => outage.owes_recovery()) }
+
+pub fn Outage.alert(self) -> Mail { Mail { outage_id: @id, is_alert: true } }
+
+fn Outage.has_letter(self) -> Bool {
+  @alerted.is_empty() or @ended is not none or @still_to_alert().size > 0
+}
+
+// Whether its next mail is the recovery mail.
+fn Outage.owes_recovery(self) -> Bool {
+  @alerted.size > 0
+    and @ended is not none
+    and (@recovery_deferred.is_empty()
+      or @recovery_deferred.any(person => not @still_to_alert().has(person)))
 }
 
 fn Outage.still_to_alert(self) -> List<Address> {
   @alert_deferred.filter(person => not @alerted.has(person))
 }
 
-// Returns the next mail to send, which has to be settled before another is taken.
+// Returns an outage's next mail, which has to be settled before another is taken.
 //
 // Taking a recovery mail removes its outage. If that's saved before the mail is sent, no crash can
 // make it go twice. An alert stays until it's settled, so no crash can lose it.
-pub fn Outages.take_letter(edit self, on_call: People) -> Letter? {
-  claim (result is not none) == (old self).has_letter()
+pub fn Outages.take_letter(edit self, id: Str, on_call: People) -> Letter? {
+  claim if result is some(letter) { letter.outage.id == id }
+
+  // Each mail that's in line or overtaken can be taken, unless two outages share its id.
+  claim if result is none and @entries(id) <= 1 {
+    (every mail in (old self).in_line() { mail.outage_id != id })
+      and every outage in @overtaken { outage.id != id }
+  }
+
+  // Only an alert that nobody has had goes out of turn, to whoever is on call.
+  claim if not (old self).is_first(id) {
+    self == old self
+      and if result is some(letter) {
+        letter.kind is :alert and letter.outage.alerted.is_empty() and letter.to == on_call
+      }
+  }
+
+  if @is_first(id) { return @take_first_letter(on_call) }
+  if @overtaken.first_where(outage => outage.id == id) is some(outage) {
+    return Letter { kind: :alert, outage, to: on_call }
+  }
+
+  if @owes_recovery() { return none }
+  outage = try @list.first_where(outage => outage.id == id and outage.alerted.is_empty())
+  Letter { kind: :alert, outage, to: on_call }
+}
+
+fn Outages.is_first(self, id: Str) -> Bool { @list.first() is some(outage) and outage.id == id }
+
+fn Outages.take_first_letter(edit self, on_call: People) -> Letter? {
+  claim (result is not none) == ((old @list).first() is some(oldest) and oldest.has_letter())
 
   // An outage that nobody has heard of is announced to whoever is on call.
   claim if (old @list).first() is some(oldest) and oldest.alerted.is_empty() {
@@ -135,6 +211,10 @@ pub fn Outages.take_letter(edit self, on_call: People) -> Letter? {
           or any person in oldest.recovery_deferred { not oldest.still_to_alert().has(person) }))
   }
 
+  claim if (old @list).first() is some(oldest) {
+    (result is some(letter) and letter.kind is :recovery(_)) == oldest.owes_recovery()
+  }
+
   outage = copy try @list.first()
   if outage.alerted.is_empty() { return Letter { kind: :alert, outage, to: on_call } }
   waiting = outage.still_to_alert()
@@ -168,6 +248,89 @@ fn Outage.recovery_recipients(self, on_call: People) -> List<Address> {
 
 // Records what became of a letter. Returns false if it has to be tried again.
 pub fn Outages.settle(edit self, letter: Letter, delivery: Delivery) -> Bool {
+  spec is_accepted_alert = letter.kind is :alert and delivery.reached_somebody()
+  spec was_overtaken = not (old self).is_first(letter.outage.id)
+    and any outage in old @overtaken { outage.id == letter.outage.id }
+
+  // No alert is forgotten, or counted as sent, until somebody has it.
+  claim every outage in old @list + old @overtaken {
+    if outage.alerted.size == 0 and not (is_accepted_alert and outage.id == letter.outage.id) {
+      any kept in @list + @overtaken { kept.id == outage.id and kept.alerted.size == 0 }
+    }
+  }
+
+  // An alert is only overtaken by one that got through.
+  claim if not is_accepted_alert { @overtaken == old @overtaken }
+
+  // Whoever has just been given an alert gets its recovery mail next, unless that would follow the
+  // alert of an outage that's going on.
+  claim if letter.kind is :alert and delivery is :answered(accepted, _) and accepted.size > 0 {
+    if was_overtaken and (old self).is_ongoing() {
+      @list == old @list and @overtaken.size == old @overtaken.size - 1
+    } else {
+      @is_first(letter.outage.id) and every person in accepted { @list[0].alerted.has(person) }
+    }
+  }
+
+  // No other outage's alert costs anybody a recovery mail that's due.
+  claim every outage in old @list {
+    if outage.owes_recovery() and outage.id != letter.outage.id { @list.has(outage) }
+  }
+
+  // Only the letter's own outage changes, and only a recovery mail's is ever put back.
+  claim every id: Text {
+    @entries(id)
+      <= (old self).entries(id) + Int(letter.kind is :recovery(_) and id == letter.outage.id)
+  }
+
+  claim every outage in @overtaken { (old self).has(outage) }
+  claim every index, outage in @list {
+    (old self).has(outage) or (index == 0 and outage.id == letter.outage.id)
+  }
+
+  if letter.kind is :alert and not @is_first(letter.outage.id) {
+    if not delivery.reached_somebody() { return false }
+    if not @bring_forward(letter.outage.id) { return true }
+  }
+
+  @settle_first(letter, delivery)
+}
+
+// Puts first an outage whose alert got through out of turn. Returns false if it's dropped instead.
+fn Outages.bring_forward(edit self, id: Str) -> Bool {
+  claim every name: Text { @entries(name) <= (old self).entries(name) }
+  claim every outage in @list { (old self).has(outage) }
+  claim every outage in @overtaken { (old self).has(outage) }
+  claim if result { @is_first(id) } else { @entries(id) < (old self).entries(id) }
+
+  if @overtaken.find_where(outage => outage.id == id) is some(index) {
+    outage = @overtaken.remove(index)
+
+    // Its recovery mail would say that the feed is up.
+    if @is_ongoing() { return false }
+    @list.insert(0, outage)
+    return true
+  }
+
+  index =
+    @list.find_where(outage => outage.id == id) else panic("an alert stays until it's settled")
+  if @list[..index].any(outage => outage.owes_recovery()) {
+    panic("no alert passes a recovery mail")
+  }
+
+  // Any other that it has passed was only owed to people who were deferred, and gives way.
+  @overtaken += @list[..index].filter(outage => outage.alerted.is_empty())
+  @list.remove_range(0, index)
+  true
+}
+
+spec fn Outages.has(self, outage: Outage) -> Bool { @list.has(outage) or @overtaken.has(outage) }
+
+spec fn Outages.entries(self, id: Str) -> Int {
+  @list.count(outage => outage.id == id) + @overtaken.count(outage => outage.id == id)
+}
+
+fn Outages.settle_first(edit self, letter: Letter, delivery: Delivery) -> Bool {
   require letter.kind is :recovery(_) or @list.first()?.id == letter.outage.id
 
   // An alert counts as sent to just those whom the relay accepted it for, and stays owed to those

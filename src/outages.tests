@@ -9,7 +9,12 @@ fn Outages.recover(edit self) { @end(Moment.epoch() + 1m) }
 
 // Takes the next letter and settles it, by default as accepted for everyone.
 fn Outages.post(edit self, on_call: People, delivery: Delivery? = none) -> Text {
-  letter = @take_letter(on_call) else return "nothing"
+  mail = copy @in_line().first() else return "nothing"
+  @post_for(mail.outage_id, on_call, delivery)
+}
+
+fn Outages.post_for(edit self, id: Str, on_call: People, delivery: Delivery? = none) -> Text {
+  letter = @take_letter(id, on_call) else return "nothing"
   _ = @settle(letter, delivery else :answered(letter.to, []))
   kind = if letter.kind is :alert { "alert" } else { "recovery" }
   "{kind} {letter.outage.id} to {letter.to.map(person => copy person.cut('@').0).join(" ")}"
@@ -124,8 +129,71 @@ test "a new spelling in the on-call file doesn't double a recovery mail" {
   expect outages.post(["Ann@OPS.test"]) == "recovery A to ann bo"
 }
 
+// A's alert hasn't got through, and B's has.
+fn with_alert_overtaken() -> Outages {
+  var outages = during_outage()
+  outages.recover()
+  outages.add("B")
+  expect outages.post_for("B", [ann]) == "alert B to ann"
+  expect outages.overtaken.map(outage => outage.id) == ["A"] and outages.in_line() == []
+  outages
+}
+
+test "an alert isn't overtaken by one that didn't get through either" {
+  var outages = during_outage()
+  outages.recover()
+  outages.add("B")
+  before = outages
+  delivery: Delivery = each(:unavailable, :in_doubt, :answered([], []), :answered([], [ann]))
+  expect outages.post_for("B", [ann], delivery) == "alert B to ann" and outages == before
+}
+
+test "an overtaken alert stays owed, and has no recovery mail while another outage is going on" {
+  var outages = with_alert_overtaken()
+  delivery: Delivery = each(:unavailable, :in_doubt, :answered([], []), :answered([], [ann]))
+  expect outages.post_for("A", [ann], delivery) == "alert A to ann"
+  expect outages.post_for("A", [bo]) == "alert A to bo"
+  outages.recover()
+  expect outages.post([ann]) == "recovery B to ann" and outages == Outages.new()
+}
+
+test "an outage that begins as an overtaken alert is being sent drops its recovery mail too" {
+  var outages = with_alert_overtaken()
+  outages.recover()
+  expect outages.post([ann]) == "recovery B to ann"
+  letter = outages.take_letter("A", [ann]) else panic("it's owed")
+  outages.add("C")
+  expect outages.settle(letter, :answered([ann], []))
+  expect outages.post([ann]) == "alert C to ann" and outages.post_for("A", [ann]) == "nothing"
+}
+
+test "an overtaken alert takes nothing from those who are deferred, for it or for a later outage" {
+  var outages = with_alert_overtaken()
+  outages.recover()
+  expect outages.post([ann, bo], :answered([ann], [bo])) == "recovery B to ann bo"
+  expect outages.post([ann, bo]) == "recovery B to bo"
+  expect outages.post_for("A", [ann, bo], :answered([ann], [bo])) == "alert A to ann bo"
+  for mail in ["recovery A to ann", "alert A to bo", "recovery A to bo", "nothing"] {
+    expect outages.post([ann, bo]) == mail
+  }
+}
+
+test "a later alert can go ahead of a deferred person's, but not of a recovery mail" {
+  var outages = with_bo_deferred()
+  outages.add("B")
+  expect outages.in_line() == [Mail { outage_id: "A", is_alert: false }]
+  expect outages.post_for("B", [ann, bo]) == "nothing"
+  expect outages.post([ann, bo], :unavailable) == "recovery A to ann"
+
+  outages = with_bo_deferred()
+  expect outages.post([ann, bo]) == "recovery A to ann"
+  outages.add("B")
+  expect outages.post_for("B", [ann, bo]) == "alert B to ann bo"
+  expect outages.in_line() == [] and outages.overtaken == []
+}
+
 fn Story.mail_ann(edit self) {
-  @take_letter([ann])
+  @take_letter("A", [ann])
   @save()
   @send(:answered([ann], []))
   @settle()

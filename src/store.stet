@@ -148,5 +148,5 @@ pub fn wait_until_saved(timeout: Duration) -> Bool {
 
 // Waits until a mail is owed, the time is up or the task is canceled.
 pub fn wait_for_letter(timeout: Duration) {
-  _ = news.wait_until(timeout, () => Store.outages().has_letter())
+  _ = news.wait_until(timeout, () => not Store.outages().in_line().is_empty())
 }

@@ -76,9 +76,9 @@ pub fn Story.end(edit self, at: Moment) {
   @memory.outages.end(at)
 }
 
-pub fn Story.take_letter(edit self, on_call: People) {
+pub fn Story.take_letter(edit self, id: Str, on_call: People) {
   :idle = @courier else return
-  if @memory.outages.take_letter(on_call) is some(letter) { @courier = :holding(letter, false) }
+  if @memory.outages.take_letter(id, on_call) is some(letter) { @courier = :holding(letter, false) }
 }
 
 pub fn Story.send(edit self, delivery: Delivery) {
@@ -115,6 +115,16 @@ pub fn Story.settle(edit self) {
   :sent(letter, delivery) = copy @courier else return
   @memory.knows_alert = @is_alert_remembered()
   _ = @memory.outages.settle(letter, delivery)
+  prove @entries(@memory) <= (if @has_begun { 1 } else { 0 })
+
+  // If its alert got through, the outage is now first, or gone.
+  prove if letter.kind is :alert and letter.outage.id == @id and delivery.reached_somebody() {
+    (every outage in @memory.outages.overtaken { outage.id != @id })
+      and every index, outage in @memory.outages.list { index == 0 or outage.id != @id }
+  }
+
+  prove @is_true_of_all(@memory.outages.overtaken, @memory)
+  prove @is_true_of_all(@memory.outages.list, @memory)
   @courier = :idle
 }
 
@@ -138,18 +148,23 @@ fn Story.is_alert_remembered(self) -> Bool {
       and accepted.has(@person))
 }
 
-spec fn Story.entries(self, version: Version) -> Int {
-  version.outages.list.count(outage => outage.id == @id)
-}
+spec fn Story.entries(self, version: Version) -> Int { version.outages.entries(@id) }
 
 spec fn Story.owes_alert(self, version: Version) -> Bool {
   if version.knows_outage and not @is_announced {
-    any outage in version.outages.list { outage.id == @id and outage.alerted.size == 0 }
+    (any outage in version.outages.list { outage.id == @id and outage.alerted.size == 0 })
+      or any outage in version.outages.overtaken { outage.id == @id }
   }
 }
 
 spec fn Story.is_sound(self, version: Version) -> Bool {
-  @entries(version) <= (if @has_begun { 1 } else { 0 }) and every outage in version.outages.list {
+  @entries(version) <= (if @has_begun { 1 } else { 0 })
+    and @is_true_of_all(version.outages.list, version)
+    and @is_true_of_all(version.outages.overtaken, version)
+}
+
+spec fn Story.is_true_of_all(self, outages: [Outage], version: Version) -> Bool {
+  every outage in outages {
     if outage.id == @id { @is_true_of(outage, version) and @spares_person(outage) }
   }
 }
@@ -177,10 +192,10 @@ spec fn Story.awaits_alert(self, outage: Outage) -> Bool {
 
 spec fn Story.could_hold(self, letter: Letter) -> Bool {
   match letter.kind {
-    :alert => @memory.outages.list.first()?.id == letter.outage.id
-      and if letter.outage.id == @id {
-        if @memory.knows_alert or @recoveries > 0 { not letter.to.has(@person) }
-      }
+    :alert => if letter.outage.id == @id {
+      @entries(@memory) == 1
+        and if @memory.knows_alert or @recoveries > 0 { not letter.to.has(@person) }
+    }
     :recovery(_) => if letter.outage.id == @id {
       @has_begun
         and @entries(@memory) == 0
