@@ -1,7 +1,6 @@
 # Notes
 
 ## Open questions
-- **Should one mail that can't be sent hold up the rest?** Mails go out in order. So if the relay refuses one alert for good, as a content filter might, no later outage is announced, even after a restart. One that it never confirms holds them up too, by up to an hour after it's mended. The alternative is to let a later alert go first.
 - **What if the relay never confirms a mail?** If the connection or the watchdog dies just as a mail is handed over, SMTP can't tell whether it arrived, so "exactly one" can't be kept. A lost alert is worse than a repeated one, so an alert is sent again, with the same Message-ID. A recovery mail is "at most one", so it isn't sent again.
 - **What if the disk is full or failing?** The alert is sent anyway, so a restart before the disk works again can announce that outage a second time. The recovery mail waits for the disk. A watchdog that can't save at startup doesn't start, so nothing is watched.
 - **Must it keep watching while its log or its disk is stuck?** It stops altogether, with no alert, while standard error is full and nobody reads it, or if the disk hangs just as a save renames its file. Only a check from outside would notice.
@@ -15,9 +14,10 @@
 1. Nobody is alerted until the configured number of heartbeats in a row have been missed, and then an outage always begins.
 2. An outage isn't over until the configured number of heartbeats in a row have been good, however much the session flaps.
 3. Each outage gets exactly one alert mail, even if the relay is down for a while or the watchdog restarts.
-4. Each outage gets at most one recovery mail, and it comes after the alert, even for someone whose alert was deferred.
+4. Each person gets at most one recovery mail for an outage, and never that outage's alert after it. It comes after the alert, even for someone whose alert was deferred.
 5. A login never uses a sequence number lower than the last one that the feed acknowledged, even after a restart.
 6. Trouble with the mail or the on-call file never holds up the heartbeats.
+7. Trouble with one outage's alert never keeps a later outage from being announced, and no alert is forgotten until somebody has it.
 
 ## Other rules that a user would notice
 - The first heartbeat is due one interval after startup. A feed that's down from the start is an outage like any other.
@@ -28,10 +28,13 @@
 - An outage lasts from the first missed heartbeat of its run to the first good one of the run that ends it, by the wall clock, including any time that the watchdog wasn't running.
 - Its reconnect attempts are all the connections that were tried from the last good heartbeat before it until it ended, including those that worked.
 - Sequence numbers jump by up to a million at a restart. If the state is lost, the feed's `REJECT` tells the watchdog where to go on from.
-- Mails go out in order, and are tried again after waits of up to 30 seconds while the relay is down. An outage that's over by then still gets both.
-- An alert that the relay never confirmed is sent again after 30 seconds, and then at doubling waits of up to an hour.
+- The waiting mails are tried in rounds, oldest first, with waits of up to 30 seconds between rounds. So they go in order if the relay was down or refused everything, and is mended between rounds. An outage that's over by then still gets both.
+- An alert that's refused, deferred or unconfirmed lets later outages' mails by. A new mail begins a round as soon as the try that's under way has finished. That round leaves out any alert whose last refusal took a second or more.
+- Once a later alert has got through ahead of it, an alert's waits double up to an hour. When it gets through, its recovery mail follows, unless another outage is going on at that moment. Then that mail is dropped, and so is the alert for anyone who was deferred.
+- A restart forgets the waits and how each try went. It tries the waiting mails in order, and then the alerts that were overtaken.
+- An alert that the relay never confirmed is sent again after 30 seconds, and then at doubling waits of up to an hour. Rounds leave it out.
 - An alert is tried until the relay accepts it for at least one person. An address that it refuses for good is logged.
-- Someone whose alert the relay defers gets it later, and only then the recovery mail. The others' recovery mail doesn't wait for that. Once another outage has begun, their first failed try is their last.
+- Someone whose alert the relay defers gets it later, and only then the recovery mail. The others' recovery mail doesn't wait for that. Once another outage has begun, their first failed try is their last, and they get no more once its alert has got through.
 - A crash while a recovery mail is being tried loses that mail, and any that the outage still owed to deferred people. A signal doesn't, and waits up to 30 seconds for the relay to confirm a mail.
 - A recovery mail that the relay defers, or that's waiting for the disk, is dropped once another outage begins, so that it can't hold up that alert.
 - While the on-call file has bad lines, that's logged, and those on call are its good addresses together with the last wholly good list.

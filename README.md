@@ -54,11 +54,20 @@ That a restart goes on from above that reservation is only tested.
 - The relay confirms its alert for each address at most once, and once more for each crash that comes before that confirmation is saved. Tries that it never confirmed aren't counted. The alert stays owed until it's confirmed for somebody, unless a crash comes before the outage itself is saved.
 - Each address gets at most one recovery mail, counting any that wasn't confirmed. It comes only after the outage has ended and its alert was confirmed for somebody, and no alert to that address follows it. It doesn't go to an address that the relay deferred on the alert's latest try.
 
-That proof is about a model of the tasks and the disk, which runs the real list's code. The real courier is proved to try each letter that it takes at most once, to settle it with the relay's answer, and to hold a recovery mail until the store says that the state is saved. The proof assumes that the store keeps each change and is right to say that it's saved, that outages have different ids, and that no letter lists an address twice. Those are only tested, and so are reading the relay's replies and that an owed mail is actually sent.
+For any list of outages:
+- No alert is dropped or counted as sent until the relay has confirmed it for somebody. It's only overtaken by an alert that was confirmed.
+- Any alert that nobody has had can be taken next, unless it's waiting behind a recovery mail.
+- When an alert is confirmed, its outage goes to the front, to have its recovery mail sent. The exception is an overtaken alert during another outage, whose recovery mail is dropped.
+- A try of an alert for a deferred person, or for another outage, never drops the first recovery mail to those who have the alert.
+- When a new mail joins the line, the schedule chooses a mail at once, and never an alert that's in doubt or was slow to be refused.
+
+That the courier wakes for a new mail, follows the schedule and so reaches each later alert is only tested, and so is the mails' order.
+
+The first proof is about a model of the tasks and the disk, which runs the real list's code. The real courier is proved to try each letter that it takes at most once, to settle it with the relay's answer, and to hold a recovery mail until the store says that the state is saved. The proof assumes that the store keeps each change and is right to say that it's saved, that outages have different ids, and that no letter lists an address twice. Those are only tested, and so are reading the relay's replies and that an owed mail is actually sent.
 
 ## What's only tested
 Besides the jobs named above: the backoff, the waits between tries of a mail, the mails' times, counts and wording, the on-call file, shutting down, and that trouble with the mail or the disk doesn't hold up the heartbeats. The tests run the whole program against a plain model, and under simulated crashes, power cuts, freezes, disk faults and network faults. Scripts run the built program with real sockets, TLS, signals and freezes.
 
-That an outage never begins during another, and only ends while it's going on, is checked at run time.
+That an outage never begins during another, that it only ends while it's going on, and that no alert passes a recovery mail, are checked at run time.
 
 An alert can arrive twice if its confirmation is lost, if the watchdog dies before it has saved that confirmation, or if it restarts while its disk is failing. NOTES.md says why.

@@ -1,9 +1,9 @@
 // Sends the mails that outages owe, one at a time, and tries again until each is settled.
-import backoff
 import tasks
 import ./on_call { Rota }
 import ./outages { Delivery, Letter, Outages }
 import ./relay { Relay }
+import ./schedule { Schedule }
 import ./store { Store }
 
 // How long a mail waits for the disk. After that, an alert goes anyway and a recovery mail doesn't.
@@ -25,33 +25,25 @@ pub fn run(take rota: Rota) {
   claim before Outages.settle(_, letter, delivery) { last send(letter) returned delivery }
   claim never uses Relay except [send]
 
-  var failures = 0, doubts = 0
+  var schedule = Schedule.new(Clock.monotonic())
   loop {
     // The file is read between mails too, since it may be unusable by the time of the next one.
-    store.wait_for_letter(rota.time_to_next_check)
+    time_left = schedule.time_to_next_try(Store.outages(), Clock.monotonic())
+    store.wait_for(min(time_left, rota.time_to_next_check), outages => schedule.has_news(outages))
+    began = Clock.monotonic()
     rota.refresh()
     if tasks.is_canceled() { return }
-    mail = copy Store.outages().in_line().first() else continue
+    mail = schedule.choose(Store.outages(), Clock.monotonic()) else continue
 
     letter = store.change_outages(outages => outages.take_letter(mail.outage_id, rota.people))
       else panic("only this task takes letters")
     delivery = send(letter)
+    now = Clock.monotonic()
     if store.change_outages(outages => outages.settle(letter, delivery)) {
-      failures = 0
-      doubts = 0
-      continue
-    }
-
-    // Each try after a doubt may be a duplicate, so those thin out much further.
-    delay = if delivery is :in_doubt {
-      doubts += 1
-      backoff.delay_after(doubts, 30s, 1h)
+      schedule.record_settled(mail, now)
     } else {
-      failures += 1
-      backoff.delay_after(failures, 1s, 30s)
+      schedule.record_failure(Store.outages(), mail, delivery, now - began, now)
     }
-
-    if tasks.sleep(delay) is not :woke { return }
   }
 }
 

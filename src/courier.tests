@@ -82,10 +82,13 @@ fn expect_each_recovery_after_its_alert() {
   }
 }
 
-test "an outage that ends while the relay fails still has its alert sent first" {
+test "an outage that ends while the relay fails still has its alert sent before its recovery" {
+  var answers = List<Delivery>()
   for _ in 0..4 {
-    Relay.send.answer_next(each(:done(:unavailable), :done(:in_doubt), :done(:answered([], []))))
+    answers.push(each<Delivery>(:unavailable, :in_doubt, :answered([], [])))
   }
+
+  for answer in answers { Relay.send.answer_next(:done(answer)) }
 
   with_courier(() => {
     go_down("A", then_wait: 1s)
@@ -95,8 +98,17 @@ test "an outage that ends while the relay fails still has its alert sent first" 
   })
 
   expect_each_recovery_after_its_alert()
-  expect Relay.mails
-    == ["alert A to {ann}", "recovery A to {ann}", "alert B to {ann}", "recovery B to {ann}"]
+  a: List<Text> = ["alert A to {ann}", "recovery A to {ann}"]
+  b: List<Text> = ["alert B to {ann}", "recovery B to {ann}"]
+
+  // B may only go first if A is in doubt, or was refused in the round that B gets through in.
+  if answers.has(:in_doubt) {
+    expect Relay.mails == a + b or Relay.mails == b + a
+  } else if answers[2..] == [:unavailable, :answered([], [])] {
+    expect Relay.mails == b + a
+  } else {
+    expect Relay.mails == a + b
+  }
 }
 
 test "whatever is lost or late, each outage is announced, and its recovery at most once after" {
@@ -208,6 +220,48 @@ test "an alert in doubt is sent again at doubling waits, from 30 seconds up to a
     Relay.send.answer_next(:done(:in_doubt))
     go_down("B", then_wait: 500ms)
     expect waits_between_tries(1) == [30]
+  })
+}
+
+test "once a later alert has got through, a stuck alert's waits double up to an hour" {
+  sim.set_max_delay(0ms)
+  trouble: Trouble = each(:refused, :deferred, :down)
+  with_courier(() => {
+    Relay.stuck_alerts["A"] = :refused
+    go_down("A", then_wait: 5m)
+    come_up(then_wait: 0s)
+    go_down("B", then_wait: 500ms)
+    expect Relay.mails == ["alert B to {ann}"]
+    Relay.stuck_alerts["A"] = trouble
+    expect waits_between_tries(9) == [30, 60, 120, 240, 480, 960, 1920, 3600, 3600]
+  })
+}
+
+test "a new alert that's put off is tried again as soon as ever, though another is stuck" {
+  with_courier(() => {
+    Relay.stuck_alerts["A"] = :refused
+    Relay.stuck_alerts["B"] = :deferred
+    go_down("A", then_wait: 5m)
+    come_up(then_wait: 0s)
+    go_down("B", then_wait: 500ms)
+    _ = Relay.stuck_alerts.swap_remove("B")
+    _ = tasks.sleep(1s)
+    expect Relay.mails == ["alert B to {ann}"]
+  })
+}
+
+test "someone else's alert holds up neither the recovery mail nor the next alert" {
+  trouble: Trouble = each(:deferred, :unconfirmed)
+  with_slow_relay(10s, () => {
+    io.save("on-call", "{ann}\n{bo}")
+    Relay.deferring = [bo]
+    go_down("A", then_wait: 500ms)
+    Relay.stuck_alerts["A"] = trouble
+    _ = tasks.sleep(1m + each(0s, 10s, 20s, 30s))
+    come_up(then_wait: 10100ms)
+    expect Relay.mails == ["alert A to {ann}", "recovery A to {ann}"]
+    go_down("B", then_wait: 10100ms)
+    expect Relay.mails[2..] == ["alert B to {ann}"]
   })
 }
 
@@ -355,6 +409,8 @@ test "however the relay takes no mail, the mails go in order within 30 seconds o
   stoppages: Stoppages,
   flips_when_mended: Bool,
 ) {
+  // Tries take no time, so the relay is always mended between rounds.
+  sim.set_max_delay(0ms)
   var expected = List<Text>()
   with_courier(() => {
     for stoppage in stoppages {

@@ -146,7 +146,7 @@ pub fn wait_until_saved(timeout: Duration) -> Bool {
   news.wait_until(timeout, () => Store.has_saved(version))
 }
 
-// Waits until a mail is owed, the time is up or the task is canceled.
-pub fn wait_for_letter(timeout: Duration) {
-  _ = news.wait_until(timeout, () => not Store.outages().in_line().is_empty())
+// Waits until the outages pass the test, the time is up or the task is canceled.
+pub fn wait_for(timeout: Duration, test: nonblocking fn(Outages) -> Bool) {
+  _ = news.wait_until(timeout, () => test(Store.outages()))
 }
