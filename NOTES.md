@@ -29,7 +29,7 @@
 - Its reconnect attempts are all the connections that were tried from the last good heartbeat before it until it ended, including those that worked.
 - Sequence numbers jump by up to a million at a restart. If the state is lost, the feed's `REJECT` tells the watchdog where to go on from.
 - The waiting mails are tried in rounds, oldest first, with waits of up to 30 seconds between rounds. So they go in order if the relay was down or refused everything, and is mended between rounds. An outage that's over by then still gets both.
-- An alert that's refused, deferred or unconfirmed lets later outages' mails by. A new mail begins a round as soon as the try that's under way has finished. That round leaves out any alert whose last refusal took a second or more.
+- An alert that's refused, deferred or unconfirmed lets later outages' mails by. A new mail begins a round as soon as the try that's under way has finished. That round leaves out the refused and deferred alerts, if their last tries took a second or more in all.
 - Once a later alert has got through ahead of it, an alert's waits double up to an hour. When it gets through, its recovery mail follows, unless another outage is going on at that moment. Then that mail is dropped, and so is the alert for anyone who was deferred.
 - A restart forgets the waits and how each try went. It tries the waiting mails in order, and then the alerts that were overtaken.
 - An alert that the relay never confirmed is sent again after 30 seconds, and then at doubling waits of up to an hour. Rounds leave it out.

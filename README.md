@@ -59,7 +59,7 @@ For any list of outages:
 - Any alert that nobody has had can be taken next, unless it's waiting behind a recovery mail.
 - When an alert is confirmed, its outage goes to the front, to have its recovery mail sent. The exception is an overtaken alert during another outage, whose recovery mail is dropped.
 - A try of an alert for a deferred person, or for another outage, never drops the first recovery mail to those who have the alert.
-- When a new mail joins the line, the schedule chooses a mail at once, and never an alert that's in doubt or was slow to be refused.
+- When a new mail joins the line, the schedule chooses a mail at once, and never an alert that's overtaken, or that it has recorded as in doubt.
 
 That the courier wakes for a new mail, follows the schedule and so reaches each later alert is only tested, and so is the mails' order.
 

@@ -250,6 +250,19 @@ test "a new alert that's put off is tried again as soon as ever, though another 
   })
 }
 
+test "many refusals that are each quick don't add up to hold up a new alert" {
+  with_slow_relay(400ms, () => {
+    for id in 0..10 {
+      Relay.stuck_alerts["{id}"] = :refused
+      go_down("{id}", then_wait: 1m)
+      come_up(then_wait: 0s)
+    }
+
+    go_down("last", then_wait: 500ms)
+    expect Relay.mails == ["alert last to {ann}"]
+  })
+}
+
 test "someone else's alert holds up neither the recovery mail nor the next alert" {
   trouble: Trouble = each(:deferred, :unconfirmed)
   with_slow_relay(10s, () => {

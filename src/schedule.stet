@@ -11,10 +11,12 @@ const longest_wait_in_line = 30s
 const first_wait_in_doubt = 30s
 const longest_wait_aside = 1h
 
-// An alert that took this long to be refused isn't tried again ahead of a new mail.
-const slow_refusal = 1s
+// Refused alerts are tried again ahead of a new mail, in case the relay has been mended, but only
+// if their last tries took less than this in all.
+const max_hold_up = 1s
 
-type LastTry = not_yet | failed | refused_slowly | in_doubt
+// A deferred alert counts as refused.
+type LastTry = not_yet | failed | refused(took: Duration) | in_doubt
 
 data Retry {
   last_try: LastTry = :not_yet,
@@ -48,17 +50,17 @@ pub fn Schedule.time_to_next_try(self, outages: Outages, now: MonotonicTime) -> 
 pub fn Schedule.choose(edit self, outages: Outages, now: MonotonicTime) -> Mail? {
   claim if result is some(mail) { outages.in_line().has(mail) or overtaken(outages).has(mail) }
 
-  // A new mail ends any wait, and is never kept behind an alert that's in doubt, overtaken or slow.
+  // A new mail ends any wait, and is never kept behind an alert that's in doubt or overtaken.
   claim if any mail in outages.in_line() { not (old @retries).has(mail) } {
-    result is some(next) and outages.in_line().has(next) and @last_try(next) is :not_yet | :failed
+    result is some(next) and outages.in_line().has(next) and @last_try(next) is not :in_doubt
   }
 
   has_news = @has_news(outages)
   @catch_up(outages, now)
   line = @line(outages)
   if has_news or (now >= @next_round and not line.any(mail => @round.has(mail))) {
-    is_urgent = line.any(mail => @last_try(mail) == :not_yet)
-    @round = Set.of(line.filter(mail => not is_urgent or @last_try(mail) != :refused_slowly))
+    is_urgent = line.any(mail => @last_try(mail) == :not_yet) and @refusal_time(line) >= max_hold_up
+    @round = Set.of(line.filter(mail => not is_urgent or @last_try(mail) is not :refused(_)))
   }
 
   if line.first_where(mail => @round.has(mail)) is some(mail) { return mail }
@@ -98,7 +100,7 @@ pub fn Schedule.record_failure(
   edit retry = @retries[mail]
   retry.last_try = match delivery {
     :in_doubt if mail.is_alert => :in_doubt
-    :answered(_, _) if mail.is_alert and took >= slow_refusal => :refused_slowly
+    :answered(_, _) if mail.is_alert => :refused(took)
     else => :failed
   }
 
@@ -127,6 +129,15 @@ fn Schedule.line(self, outages: Outages) -> List<Mail> {
 
 fn Schedule.aside(self, outages: Outages) -> List<Mail> {
   outages.in_line().filter(mail => @last_try(mail) == :in_doubt) + overtaken(outages)
+}
+
+fn Schedule.refusal_time(self, mails: [Mail]) -> Duration {
+  var total = 0s
+  for mail in mails {
+    if @last_try(mail) is :refused(took) { total += took }
+  }
+
+  total
 }
 
 fn Schedule.last_try(self, mail: Mail) -> LastTry { @retries.get(mail)?.last_try else :not_yet }
