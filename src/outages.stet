@@ -272,6 +272,14 @@ pub fn Outages.settle(edit self, letter: Letter, delivery: Delivery) -> Bool {
     }
   }
 
+  // Whatever becomes of someone else's alert, those who have it are still owed the recovery mail.
+  claim if letter.kind is :alert and (old self).is_first(letter.outage.id) {
+    if old @list[0].recovery_deferred.is_empty() {
+      @is_first(letter.outage.id)
+        and every person in old @list[0].alerted { @list[0].alerted.has(person) }
+    }
+  }
+
   // No other outage's alert costs anybody a recovery mail that's due.
   claim every outage in old @list {
     if outage.owes_recovery() and outage.id != letter.outage.id { @list.has(outage) }
@@ -347,13 +355,7 @@ fn Outages.settle_first(edit self, letter: Letter, delivery: Delivery) -> Bool {
     }
   }
 
-  // Whatever becomes of someone else's alert, those who have it are still owed the recovery mail.
-  claim if letter.kind is :alert and old @list[0].recovery_deferred.is_empty() {
-    @list.first()?.id == letter.outage.id
-      and every person in old @list[0].alerted { @list[0].alerted.has(person) }
-  }
-
-  // So is anyone who has just been given it.
+  // Anyone who has just been given the alert is still owed the recovery mail.
   claim if letter.kind is :alert and delivery is :answered(accepted, _) and accepted.size > 0 {
     @list.first()?.id == letter.outage.id
       and @list[0].recovery_deferred == old @list[0].recovery_deferred

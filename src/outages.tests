@@ -192,11 +192,25 @@ test "a later alert can go ahead of a deferred person's, but not of a recovery m
   expect outages.in_line() == [] and outages.overtaken == []
 }
 
-fn Story.mail_ann(edit self) {
-  @take_letter("A", [ann])
+fn Story.mail_ann(edit self, id: Str = "A") {
+  @take_letter(id, [ann])
   @save()
   @send(:answered([ann], []))
   @settle()
+}
+
+test "a story counts an overtaken alert, and no crash loses it" {
+  var story = Story.new("A", ann)
+  story.begin(during_outage().list[0])
+  story.end(Moment.epoch())
+  story.begin(Outage { ..during_outage().list[0], id: "B" })
+  story.mail_ann("B")
+  story.save()
+  story.crash()
+  is_b_over = each(false, true)
+  if is_b_over { story.end(Moment.epoch()) }
+  for _ in 0..3 { story.mail_ann() }
+  expect story.alerts == 1 and story.recoveries == Int(is_b_over)
 }
 
 // A story in which no mail was counted would keep its claims too.
