@@ -36,7 +36,7 @@
 - An alert is tried until the relay accepts it for at least one person. An address that it refuses for good is logged.
 - Someone whose alert the relay defers gets it later, and only then the recovery mail. The others' recovery mail doesn't wait for that. Once another outage has begun, their first failed try is their last, and they get no more once its alert has got through.
 - A crash while a recovery mail is being tried loses that mail, and any that the outage still owed to deferred people. A signal doesn't, and waits up to 30 seconds for the relay to confirm a mail.
-- A recovery mail that the relay defers, or that's waiting for the disk, is dropped once another outage begins, so that it can't hold up that alert.
+- A recovery mail that the relay defers, or that's waiting for the disk, is dropped once another outage begins, so that it can't hold up that alert. An overtaken alert's also gives way to a later outage's recovery mail.
 - While the on-call file has bad lines, that's logged, and those on call are its good addresses together with the last wholly good list.
 - If the file is unreadable, has no good address, or takes over 5 seconds to read, that's logged and the same people stay on call. After a read that hangs, the next is in an hour, or before the next mail.
 - A disk that hangs under the state counts as one that's failing. A signal waits up to 30 seconds for the state to be saved.

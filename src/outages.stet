@@ -414,10 +414,9 @@ fn Outages.settle_alert(edit self, delivery: Delivery) -> Bool {
 fn Outages.settle_recovery(edit self, outage: Outage, delivery: Delivery) -> Bool {
   still_owed = delivery.deferred() + outage.still_to_alert()
 
-  // One full mailbox mustn't hold up everyone's next alert.
-  if delivery is not :unavailable and (still_owed.is_empty() or not @list.is_empty()) {
-    return true
-  }
+  // One full mailbox mustn't hold up everyone's next mail.
+  is_in_the_way = @list.any(later => later.alerted.is_empty()) or @owes_recovery()
+  if delivery is not :unavailable and (still_owed.is_empty() or is_in_the_way) { return true }
 
   @list.insert(0, outage)
   if not delivery.is_put_off() { @list[0].recovery_deferred = still_owed }

@@ -178,6 +178,20 @@ test "an overtaken alert takes nothing from those who are deferred, for it or fo
   }
 }
 
+test "an overtaken alert's recovery mail is tried again, though someone is deferred for another" {
+  var outages = during_outage()
+  outages.recover()
+  outages.add("B")
+  _ = outages.post_for("B", [ann, bo], :answered([ann], [bo]))
+  outages.recover()
+  expect outages.post([ann]) == "recovery B to ann"
+  expect outages.post_for("A", [ann]) == "alert A to ann"
+  expect outages.post([ann], :answered([], [ann])) == "recovery A to ann"
+  for mail in ["recovery A to ann", "alert B to bo", "recovery B to bo", "nothing"] {
+    expect outages.post([ann]) == mail
+  }
+}
+
 test "a later alert can go ahead of a deferred person's, but not of a recovery mail" {
   var outages = with_bo_deferred()
   outages.add("B")
