@@ -53,8 +53,10 @@ const bo: Address = "bo@ops.test"
 const cy: Address = "cy@ops.test"
 
 // Runs the courier, and the task that saves the state, while the story plays.
-fn with_courier(story: fn()) {
-  Fs.files["on-call"] = copy ann.bytes
+fn with_courier(story: fn()) { with_courier_for([ann], story) }
+
+fn with_courier_for(on_call: [Address], story: fn()) {
+  Fs.files["on-call"] = on_call.join("\n").into_bytes()
   rota = Rota.load("on-call")
   tasks.cancel_when(story, () => {
     _ = tasks.all(() => run(rota), () => store.keep_saved("state.json"))
@@ -449,4 +451,59 @@ fn flip_feed(id: Int) -> Text {
 
   go_down("{id}", then_wait: 0s)
   "alert {id} to {ann}"
+}
+
+// A spell that may also mend the earlier alerts, or make the latest one stick.
+type Upset { spell: Spell, sticks: AlertTrouble?, mends: Bool }
+type Upsets = List<Upset> where it.size <= 12
+type Runs = List<Upsets> where it.size <= 3
+
+test "whatever is stuck, deferred or restarted, no alert is lost and no recovery mail misleads" (
+  runs: Runs,
+) {
+  team = [ann, bo, cy]
+  var outages = 0, refused = Set<Int>()
+  for upsets in runs {
+    with_courier_for(team, () => {
+      for upset in upsets {
+        Relay.deferring = []
+        for index, person in team {
+          if upset.spell.defers[index] { Relay.deferring.push(person) }
+        }
+
+        if not Store.outages().is_ongoing() and upset.spell.flips_feed { outages += 1 }
+        if upset.mends { Relay.stuck_alerts.clear() }
+        if upset.sticks is some(trouble) { Relay.stuck_alerts["{outages}"] = trouble }
+        if upset.sticks == :refused { refused.add(outages) }
+        if upset.spell.flips_feed { _ = flip_feed(outages) }
+        _ = tasks.sleep(1s * Int(upset.spell.seconds))
+
+        // Nothing says that the feed is up, after the alert of an outage that's going on.
+        alerted_at = Relay.mails.find_where(mail => mail.starts_with("alert {outages} "))
+        if Store.outages().is_ongoing() and alerted_at is some(at) {
+          expect Relay.mails[at..].all(mail => mail.starts_with("alert"))
+        }
+      }
+    })
+  }
+
+  Relay.deferring = []
+  Relay.stuck_alerts.clear()
+  with_courier_for(team, () => {
+    if Store.outages().is_ongoing() { come_up(then_wait: 0s) }
+    _ = tasks.sleep(1m)
+  })
+
+  expect Store.outages() == Outages.new()
+  for id in 1..=outages {
+    expect Relay.mails.any(mail => mail.starts_with("alert {id} "))
+    for person in team {
+      mails = Relay.mails.filter(mail => mail.contains(" {id} to ") and mail.contains(person))
+      kinds = mails.map(mail => copy mail.cut(' ').0)
+
+      // Someone whose alert is refused for good can get the recovery mail alone.
+      if refused.has(id) and kinds == ["recovery"] { continue }
+      expect kinds == ["alert", "recovery"] or kinds == ["alert"] or kinds == []
+    }
+  }
 }
