@@ -1,14 +1,9 @@
 # Notes
 
 ## Open questions
-- **What if the relay never confirms a mail?** If the connection or the watchdog dies just as a mail is handed over, SMTP can't tell whether it arrived, so "exactly one" can't be kept. A lost alert is worse than a repeated one, so an alert is sent again, with the same Message-ID. A recovery mail is "at most one", so it isn't sent again.
-- **What if the disk is full or failing?** The alert is sent anyway, so a restart before the disk works again can announce that outage a second time. The recovery mail waits for the disk. A watchdog that can't save at startup doesn't start, so nothing is watched.
-- **Must it keep watching while its log or its disk is stuck?** It stops altogether, with no alert, while standard error is full and nobody reads it, or if the disk hangs just as a save renames its file. Only a check from outside would notice.
-- **What if the feed acknowledges a number that the watchdog never reserved?** That happens after the state is lost. The watchdog saves the number before it logs in above it, but if it dies before that save, its next login is too low, and the feed has to reject it once more.
-- **Should a heartbeat be judged at all after a freeze?** It is. If the feed sent more meanwhile than the socket holds, which may be only 128 KB, the answer is held back and counts as missed. With `--down-after 1`, that's an alert.
-- **Who is on call?** The spec names no rota. The watchdog reads a file of addresses, and the team keeps that file up to date.
-- **Who gets the recovery mail after a handover?** Those who got the alert, and whoever is on call by then. So a person who came on call during the outage, or whose alert the relay refused for good, can get the recovery mail alone.
-- **What are the protocol's lines?** The spec gives none, so README.md defines them.
+- **What if every line of the on-call file is bad?** That counts as a file that can't be used at all, so the same people stay on call. The alternative is to fall back on the last wholly good list alone, which would mail fewer people.
+- **What if an outage begins just after a relay that refused everything is mended?** The watchdog can't tell that from a relay that refuses only the waiting alerts. It tries them first if their last tries took under a second in all, which keeps the order. Otherwise the new alert goes first.
+- **Should a restart remember which alerts were slow or unconfirmed?** It doesn't. So if a later alert is still waiting at a restart, one more try of each such alert goes ahead of it, which takes 10 minutes if the relay never answers.
 
 ## Rules that must always hold
 1. Nobody is alerted until the configured number of heartbeats in a row have been missed, and then an outage always begins.
@@ -41,3 +36,13 @@
 - If the file is unreadable, has no good address, or takes over 5 seconds to read, that's logged and the same people stay on call. After a read that hangs, the next is in an hour, or before the next mail.
 - A disk that hangs under the state counts as one that's failing. A signal waits up to 30 seconds for the state to be saved.
 - The watchdog won't start if the on-call file can't be used or has a bad line, if the state is damaged or can't be saved, or if another one is using the state. It can't tell that if the `lock` file there has been deleted.
+
+The owner has decided these:
+- If the connection or the watchdog dies just as a mail is handed over, SMTP can't tell whether it arrived. A lost alert is worse than a repeated one, so an alert is sent again, with the same Message-ID. A recovery mail is "at most one", so it isn't.
+- If the disk is full or failing, the alert is sent anyway, so a restart before the disk works again can announce that outage a second time. The recovery mail waits for the disk.
+- The three limits in README.md stay: a stuck log or disk, a full disk at startup, and a `REJECT` with the highest number.
+- A `REJECT` may have a number that the watchdog never reserved, as after the state is lost. It saves the number before it logs in above it. If it dies before that save, its next login is too low, and the feed has to reject it once more.
+- A heartbeat is judged even after a freeze. If the feed sent more meanwhile than the socket holds, which may be only 128 KB, the answer is held back and counts as missed. With `--down-after 1`, that's an alert.
+- Those on call are the addresses in a file, which the team keeps up to date.
+- The recovery mail goes to those who got the alert, and whoever is on call by then. So a person who came on call during the outage, or whose alert the relay refused for good, can get it alone.
+- The protocol's lines are those in README.md.

@@ -13,7 +13,7 @@ Build it with `stet release -o out/feedwatch`, and ship the whole of out/. This 
 | Option | Default | |
 |-|-|-|
 | `--feed HOST:PORT`, `--user NAME` | | The feed, and who to log in as |
-| `--on-call FILE` | | One address on each line. A `#` at the start of a line, or after a space, begins a comment. The file is read every minute and before each mail, so a handover needs no restart |
+| `--on-call FILE` | | One address on each line. A `#` at the start of a line, or after a space, begins a comment. The file is read every minute and before each mail, so a handover needs no restart. A bad line is refused at startup. Later on it's logged, and the mails go to both the file's good addresses and the last wholly good list |
 | `--from ADDRESS`, `--relay HOST:PORT` | | The mails' sender, and the SMTP relay |
 | `--relay-tls` | `starttls` | Or `implicit` for port 465, or `off`. For a private CA, set `SSL_CERT_FILE` |
 | `--relay-user NAME` | none | Signs in to the relay, with the password in `RELAY_PASSWORD` |
@@ -23,6 +23,11 @@ Build it with `stet release -o out/feedwatch`, and ship the whole of out/. This 
 | `--max-backoff` | `30s` | The wait before a reconnect starts at 1s, and doubles up to this |
 
 It stays in the foreground and logs to standard error, which suits a systemd service. SIGTERM, SIGINT or SIGHUP stops it with exit code 0, unless the relay or the disk keeps it waiting for 30 seconds, when the signal itself ends it. It exits with 2 for a wrong option, and with 1 if it can't start or can't save its state on the way out.
+
+## Limits
+- **A stuck log or disk can stop the watchdog without a mail.** It stops altogether while standard error is full and nobody reads it, or if the disk hangs just as a save renames its file. Send the log to something that keeps reading, such as the journal, and keep `--state` on a local disk. The process stays alive, so have a check from outside too, such as the feed noticing that this user's heartbeats have stopped. Then clear whatever is stuck.
+- **It won't start on a full disk,** since it has to save its sequence numbers first. It exits with 1, and nothing is watched. Monitor the free space under `--state`, and have the service manager report a failed start and try again. Free some space, but leave the state's own files alone.
+- **A `REJECT` with the highest number, 999999999999999999, uses up the sequence numbers.** The watchdog alerts that it "couldn't reserve a sequence number", and can't log in again, even after a restart. Stop it, have the feed's number for this user put right, set `reserved` to 0 in the state folder's `state.json`, and start it. Deleting that file works too, but forgets the outage and any unsent mails.
 
 ## The protocol
 Lines go over TCP, and end with LF or CR LF. `N` is a sequence number below 10^18. Each line that the watchdog sends has a higher one than the last, though there may be gaps.
@@ -54,16 +59,16 @@ That a restart goes on from above that reservation is only tested.
 - The relay confirms its alert for each address at most once, and once more for each crash that comes before that confirmation is saved. Tries that it never confirmed aren't counted. The alert stays owed until it's confirmed for somebody, unless a crash comes before the outage itself is saved.
 - Each address gets at most one recovery mail, counting any that wasn't confirmed. It comes only after the outage has ended and its alert was confirmed for somebody, and no alert to that address follows it. It doesn't go to an address that the relay deferred on the alert's latest try.
 
-For any list of outages:
-- No alert is dropped or counted as sent until the relay has confirmed it for somebody. It's only overtaken by an alert that was confirmed.
+That proof is about a model of the tasks and the disk, which runs the real list's code. The real courier is proved to try each letter that it takes at most once, to settle it with the relay's answer, and to hold a recovery mail until the store says that the state is saved. The proof assumes that the store keeps each change and is right to say that it's saved, that outages have different ids, and that no letter lists an address twice. Those are only tested, and so are reading the relay's replies and that an owed mail is actually sent.
+
+Other proofs are about single steps of the list, and of the schedule that chooses the next mail:
+- No alert is dropped or counted as sent until the relay has confirmed it for somebody, and only a confirmed alert overtakes another.
 - Any alert that nobody has had can be taken next, unless it's waiting behind a recovery mail.
-- When an alert is confirmed, its outage goes to the front, to have its recovery mail sent. The exception is an overtaken alert during another outage, whose recovery mail is dropped.
-- A try of an alert for a deferred person, or for another outage, never drops the first recovery mail to those who have the alert.
-- When a new mail joins the line, the schedule chooses a mail at once, and never an alert that's overtaken, or that it has recorded as in doubt.
+- When an alert is confirmed, its outage goes to the front of the line, and those people count as alerted. The exception is an overtaken alert during another outage, which doesn't rejoin the line.
+- However a deferred person's alert fares, it doesn't drop the others' first try at the recovery mail. Nor does another outage's alert drop one that's due.
+- When a new mail joins the line, the schedule chooses a mail from the line at once, and not one that it has recorded as in doubt.
 
-That the courier wakes for a new mail, follows the schedule and so reaches each later alert is only tested, and so is the mails' order.
-
-The first proof is about a model of the tasks and the disk, which runs the real list's code. The real courier is proved to try each letter that it takes at most once, to settle it with the relay's answer, and to hold a recovery mail until the store says that the state is saved. The proof assumes that the store keeps each change and is right to say that it's saved, that outages have different ids, and that no letter lists an address twice. Those are only tested, and so are reading the relay's replies and that an owed mail is actually sent.
+That the courier wakes for a new mail, gets past refused alerts to reach it, and keeps the mails in order is only tested.
 
 ## What's only tested
 Besides the jobs named above: the backoff, the waits between tries of a mail, the mails' times, counts and wording, the on-call file, shutting down, and that trouble with the mail or the disk doesn't hold up the heartbeats. The tests run the whole program against a plain model, and under simulated crashes, power cuts, freezes, disk faults and network faults. Scripts run the built program with real sockets, TLS, signals and freezes.
