@@ -1,17 +1,15 @@
 # Notes
 
 ## Open questions
-- **What if every line of the on-call file is bad?** That counts as a file that can't be used at all, so the same people stay on call. The alternative is to fall back on the last wholly good list alone, which would mail fewer people.
-- **What if an outage begins just after a relay that refused everything is mended?** The watchdog can't tell that from a relay that refuses only the waiting alerts. It tries them first if their last tries took under a second in all, which keeps the order. Otherwise the new alert goes first.
-- **Should a restart remember which alerts were slow or unconfirmed?** It doesn't. So if a later alert is still waiting at a restart, one more try of each such alert goes ahead of it, which takes 10 minutes if the relay never answers.
+- **What if a heartbeat falls due in the moment between an opening and the login?** There's no session, so it's missed, as during any reconnect. With `--down-after 1` that's an alert, though the feed was ready. The alternative is to send that heartbeat late, once the login is answered.
 
 ## Rules that must always hold
-1. Nobody is alerted until the configured number of heartbeats in a row have been missed, and then an outage always begins.
+1. Nobody is alerted until the configured number of heartbeats in a row have been missed, all of which fell due while the feed was open. Then an outage always begins, unless one is going on. Without `--hours`, the feed is always open.
 2. An outage isn't over until the configured number of heartbeats in a row have been good, however much the session flaps.
-3. Each outage gets exactly one alert mail, even if the relay is down for a while or the watchdog restarts.
+3. Each outage gets exactly one alert mail, even if the relay is down for a while, and however many openings, closings, edits of the hours and restarts it spans.
 4. Each person gets at most one recovery mail for an outage, and never that outage's alert after it. It comes after the alert, even for someone whose alert was deferred.
 5. A login never uses a sequence number lower than the last one that the feed acknowledged, even after a restart.
-6. Trouble with the mail or the on-call file never holds up the heartbeats.
+6. Trouble with the mail or the on-call file never holds up the heartbeats. Trouble with the hours file holds up neither the heartbeats nor the mails.
 7. Trouble with one outage's alert never keeps a later outage from being announced, and no alert is forgotten until somebody has it.
 
 ## Other rules that a user would notice
@@ -19,9 +17,14 @@
 - A login has 10 seconds to be answered. A session is given up after `--down-after` unanswered heartbeats in a row.
 - If the watchdog is frozen, only the heartbeat that was under way is judged for that time. An answer that reached its machine meanwhile counts.
 - A restart counts heartbeats in a row afresh, though an outage goes on.
-- Only an answered heartbeat resets the backoff, and a login alone doesn't. The connection at startup counts as a try, so if it fails, the first wait is 2 seconds.
+- Only an answered heartbeat or an opening resets the backoff, and a login alone doesn't. The connection at startup or at an opening counts as a try, so if it fails, the first wait is 2 seconds.
 - An outage lasts from the first missed heartbeat of its run to the first good one of the run that ends it, by the wall clock, including any time that the watchdog wasn't running.
-- Its reconnect attempts are all the connections that were tried from the last good heartbeat before it until it ended, including those that worked.
+- Its reconnect attempts are all the connections that were tried from the last good heartbeat before it until it ended, including those that worked. If the last opening before its first missed heartbeat is later, they count from there.
+- A heartbeat is open or closed by the hours in force as it falls due, and no edit changes that. One that's missed while the feed is closed breaks a run of either kind. A closing in which none falls due breaks nothing.
+- Closing doesn't end an outage, and opening doesn't announce it again. Heartbeats, logins and mails go on at any hour.
+- At each opening, a watchdog that isn't logged in gives up any wait or try, and connects at once.
+- Openings and closings that pass during a freeze, or a jump of the clock, count as one of each. A watchdog that starts while the feed is closed logs that as a closing.
+- "Within open hours" goes by the hours in force when the last of the good heartbeats is judged. It's saved then, so a mail that has to wait says the same.
 - Sequence numbers jump by up to a million at a restart. If the state is lost, the feed's `REJECT` tells the watchdog where to go on from.
 - The waiting mails are tried in rounds, oldest first, with waits of up to 30 seconds between rounds. So they go in order if the relay was down or refused everything, and is mended between rounds. An outage that's over by then still gets both.
 - An alert that's refused, deferred or unconfirmed lets later outages' mails by. A new mail begins a round as soon as the try that's under way has finished. That round leaves out the refused and deferred alerts, if their last tries took a second or more in all.
@@ -34,6 +37,8 @@
 - A recovery mail that the relay defers, or that's waiting for the disk, is dropped once another outage begins, so that it can't hold up that alert. An overtaken alert's also gives way to a later outage's recovery mail.
 - While the on-call file has bad lines, that's logged, and those on call are its good addresses together with the last wholly good list.
 - If the file is unreadable, has no good address, or takes over 5 seconds to read, that's logged and the same people stay on call. After a read that hangs, the next is in an hour, or before the next mail.
+- The hours file has to be a regular file, or a link to one. Only its first bad line is named. While it can't be used, the last good hours stay, and that's logged once for each new problem.
+- A read of the hours file that hangs is given up after 5 seconds. Each next one waits twice as long, up to an hour, but ends as soon as the disk answers.
 - A disk that hangs under the state counts as one that's failing. A signal waits up to 30 seconds for the state to be saved.
 - The watchdog won't start if the on-call file can't be used or has a bad line, if the state is damaged or can't be saved, or if another one is using the state. It can't tell that if the `lock` file there has been deleted.
 
@@ -46,3 +51,6 @@ The owner has decided these:
 - Those on call are the addresses in a file, which the team keeps up to date.
 - The recovery mail goes to those who got the alert, and whoever is on call by then. So a person who came on call during the outage, or whose alert the relay refused for good, can get it alone.
 - The protocol's lines are those in README.md.
+- An on-call file in which every line is bad can't be used at all, so the same people stay on call.
+- If an outage begins just after a relay that refused everything is mended, the waiting alerts go first if their last tries took under a second in all. Otherwise the new alert does.
+- A restart forgets which alerts were slow or unconfirmed. So if a later alert is still waiting, one more try of each goes ahead of it, which takes 10 minutes if the relay never answers.
