@@ -80,7 +80,7 @@ fn not_an_address(line_number: Int) -> error.Error {
 }
 
 // A comment begins a word, since an address may have a # in it.
-fn without_comment(line: Str) -> Text {
+pub fn without_comment(line: Str) -> Text {
   words = line.words().list()
   words[..words.find_where(word => word.starts_with("#")) else words.size].join(" ")
 }
