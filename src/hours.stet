@@ -18,9 +18,77 @@ pub type Hours {
   closed: Spans,  // since it showed the start of 1970
 }
 
+// It includes its start, but not its end.
+pub data Stretch { start: Moment, end: Moment }
+
 pub fn Hours.is_open(self, at: Moment) -> Bool {
+  claim result == @says_open(at)
+
   shown = @clock_shows(at)
   @open.has(time_of_week(shown)) and not @closed.has(shown)
+}
+
+// Whether the zone's clock shows a time that's in some open span and no closed one.
+pub spec fn Hours.says_open(self, at: Moment) -> Bool {
+  shown = at.micros() + 1_000_000 * @zone.offset_at(at).seconds
+  spans.covers(@open.list, (shown + 3 * day).floor_mod(week))
+    and not spans.covers(@closed.list, shown)
+}
+
+// Returns the next moment at which the feed might open or close.
+pub fn Hours.next_edge(self, at: Moment) -> Moment {
+  claim result >= at
+  claim every later: Moment {
+    if at <= later < result { @says_open(later) == @says_open(at) }
+  }
+
+  shown = @clock_shows(at)
+  in_week = time_of_week(shown)
+  var wait = min(@open.next_edge(in_week) else week, week) - in_week
+  if @closed.next_edge(shown) is some(edge) { wait = min(wait, edge - shown) }
+  edge = at + wait * 1us
+  if @zone.next_change(at) is some(change) { min(edge, change) } else { edge }
+}
+
+// Returns when the feed is open, from `start` until `end`.
+pub fn Hours.stretches(self, start: Moment, end: Moment) -> List<Stretch> {
+  claim every at: Moment {
+    includes(result, at) == (start <= at < end and @says_open(at))
+  }
+
+  claim are_apart(result)
+
+  var stretches = List<Stretch>(), done = start
+  while done < end {
+    invariant start <= done and (done <= end or done == start) and are_apart(stretches)
+    invariant every stretch in stretches { stretch.end <= done }
+    invariant every at: Moment {
+      includes(stretches, at) == (start <= at < done and @says_open(at))
+    }
+
+    next = min(@next_edge(done), end)
+    if @is_open(done) {
+      if stretches.last()?.end == done {
+        stretches[stretches.size - 1].end = next
+      } else {
+        stretches.push(Stretch { start: done, end: next })
+      }
+    }
+
+    done = next
+  }
+
+  stretches
+}
+
+spec fn includes(stretches: [Stretch], at: Moment) -> Bool {
+  any stretch in stretches { stretch.start <= at < stretch.end }
+}
+
+// Whether they're in order, and none is empty or touches the next.
+spec fn are_apart(stretches: [Stretch]) -> Bool {
+  (every stretch in stretches { stretch.start < stretch.end })
+    and every i in 1..stretches.size { stretches[i - 1].end < stretches[i].start }
 }
 
 fn Hours.clock_shows(self, at: Moment) -> Int {

@@ -90,3 +90,73 @@ test "no line makes the parser panic" (keyword: Bool, rest: Text) {
   _ = problem("zone UTC\n{if keyword { "open" } else { "closed" }} {rest}")
   _ = problem("zone {rest}")
 }
+
+// A line of the file. Its times count half-hours, and a closed line's day counts from the start of
+// the days that are compared.
+data Line { is_open: Bool, first: Day, last: Day, start: StartTime, end: EndTime }
+type Day = Int where 0 <= it < 7
+type StartTime = Int where 0 <= it < 48
+type EndTime = Int where 0 <= it <= 48
+type Lines = List<Line> where it.size <= 8
+
+fn Line.date(self, first_date: time.Date) -> time.Date {
+  first_date.plus_days(@first) else panic("a test's date is valid")
+}
+
+fn Line.written(self, first_date: time.Date) -> Text {
+  times = [@start, @end].map(half => "{(half / 2).zero_pad(2)}:{(half % 2 * 30).zero_pad(2)}")
+  days = "{Weekday.all[@first].name}-{Weekday.all[@last].name}"
+  if @is_open {
+    "open {days} {times.join("-")}"
+  } else {
+    "closed {@date(first_date)} {times.join("-")}"
+  }
+}
+
+fn Line.begins_on(self, date: time.Date, first_date: time.Date) -> Bool {
+  weekday = date.weekday() - 1
+  if not @is_open { return date == @date(first_date) }
+  if @first <= @last { @first <= weekday <= @last } else { weekday >= @first or weekday <= @last }
+}
+
+// This is worked out from the ticket's words.
+fn Line.has(self, shown: zone.LocalTime, first_date: time.Date) -> Bool {
+  half = shown.time.hour * 2 + shown.time.minute / 30
+  day_before = shown.date.plus_days(-1) else panic("a test's date is valid")
+  is_today = @begins_on(shown.date, first_date) and half >= @start
+  if @end > @start { return is_today and half < @end }
+  is_today or (@begins_on(day_before, first_date) and half < @end)
+}
+
+// The clocks change in each of these weeks: by an hour, at midnight, by half an hour and by a day.
+const odd_weeks: [(Str, Str); 6] = [
+  ("America/New_York", "2027-03-10"),
+  ("America/New_York", "2027-11-03"),
+  ("America/Santiago", "2027-03-31"),
+  ("America/Santiago", "2027-09-01"),
+  ("Australia/Lord_Howe", "2027-03-31"),
+  ("Pacific/Apia", "2011-12-26"),
+]
+
+test "the open stretches agree with a plain model" (opening: Line, others: Lines) {
+  (name, date) = each(odd_weeks)
+  feed_zone = tzdata.load(name) else panic("a test's zone is known")
+  first_date = time.Date.parse(date) else panic("a test's date is valid")
+  lines = others + [Line { ..opening, is_open: true }]
+  hours = parse("zone {name}\n{lines.map(line => line.written(first_date)).join("\n")}")
+
+  start = first_date.start_of_day()
+  var expected = List<Stretch>()
+  for half in 0..8 * 48 {
+    at = start + 30m * half
+    shown = feed_zone.to_local(at)
+    matching = lines.filter(line => line.has(shown, first_date))
+    is_open = matching.size > 0 and matching.all(line => line.is_open)
+    expect hours.is_open(at) == is_open
+    if not is_open { continue }
+    if expected.last()?.end != at { expected.push(Stretch { start: at, end: at }) }
+    expected[expected.size - 1].end += 30m
+  }
+
+  expect hours.stretches(start, start + 8 * 24h) == expected
+}
