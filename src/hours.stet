@@ -81,6 +81,17 @@ pub fn Hours.stretches(self, start: Moment, end: Moment) -> List<Stretch> {
   stretches
 }
 
+// The stretches in the seven local days that begin with `first`.
+pub fn Hours.week_from(self, first: FirstDay) -> List<Stretch> {
+  after = first.plus_days(7) else panic("a FirstDay has a week after it")
+  @stretches(@zone.start_of_day(first), @zone.start_of_day(after))
+}
+
+// In any zone, its week stays within the years that can be written.
+pub type FirstDay = time.Date
+  where it.plus_days(-1) is not none and it.plus_days(7) is not none,
+    "must be from 0000-01-02 to 9999-12-24"
+
 spec fn includes(stretches: [Stretch], at: Moment) -> Bool {
   any stretch in stretches { stretch.start <= at < stretch.end }
 }

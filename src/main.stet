@@ -8,6 +8,8 @@ import sockets
 import tasks
 import ./courier
 import ./detector { Detector, RunLength, Thresholds }
+import ./hours
+import ./hours_file
 import ./on_call
 import ./protocol
 import ./relay { Relay, SmtpRelay }
@@ -15,21 +17,23 @@ import ./sequence { Sequence }
 import ./session { Session }
 import ./store { Store }
 import ./watch
+import ./wording { clock_time }
 
 // Watches a feed's heartbeats, and mails whoever is on call about each outage.
 data Options {
-  feed: settings.Peer,                    // the feed to watch
-  user: protocol.User,                    // who to log in to the feed as
-  on_call: cli.File,                      // the addresses to mail, one on each line
-  from: on_call.Address,                  // the address that the mails come from
-  relay: settings.Peer,                   // the SMTP relay
+  feed: settings.Peer?,                   // the feed to watch (required)
+  user: protocol.User?,                   // who to log in to the feed as (required)
+  on_call: cli.File?,                     // the addresses to mail, one on each line (required)
+  from: on_call.Address?,                 // the address that the mails come from (required)
+  relay: settings.Peer?,                  // the SMTP relay (required)
   relay_tls: relay.Security = :starttls,  // how to encrypt the connection to it
   relay_user: Text?,                      // who to sign in to it as, with RELAY_PASSWORD
-  state: cli.File,                        // where to keep what has to outlast a restart
+  state: cli.File?,                       // where to keep what has to outlast a restart (required)
   interval: Period = 5s,                  // the time between heartbeats
   down_after: RunLength = 3,              // how many missed heartbeats in a row begin an outage
   up_after: RunLength = 3,                // how many good heartbeats in a row end it
   max_backoff: Period = 30s,              // the longest wait before a reconnect
+  command: Command?,
 }
   where relay_user is none or relay_tls is not :off,
     "--relay-user needs TLS, to protect the password"
@@ -43,6 +47,21 @@ Options is cli.Cli {
   relay_tls as "--relay-tls"
   relay_user as "--relay-user NAME"
   state as "--state FOLDER"
+  command as "COMMAND"
+}
+
+type Command =
+  // only print when the feed is open in the seven days from DATE, which needs no option
+  | hours(file: cli.File, date: hours.FirstDay)
+
+// The options that watching needs. `cli` would demand them of a command too, so `required` does.
+data Required {
+  feed: settings.Peer,
+  user: protocol.User,
+  on_call: Path,
+  from: on_call.Address,
+  relay: settings.Peer,
+  state: Path,
 }
 
 type Period = Duration where it > 0s, "must be more than 0s"
@@ -50,11 +69,24 @@ type Period = Duration where it > 0s, "must be more than 0s"
 // How long the work has to finish after a signal.
 const grace = 30s
 
-fn Options.watch_settings(self) -> watch.Settings {
+fn Options.required(self) -> Required {
+  Required {
+    feed: @feed else fail missing("--feed"),
+    user: @user else fail missing("--user"),
+    on_call: @on_call?.path() else fail missing("--on-call"),
+    from: @from else fail missing("--from"),
+    relay: @relay else fail missing("--relay"),
+    state: @state?.path() else fail missing("--state"),
+  }
+}
+
+fn missing(option: LogLine) -> cli.Error { cli.invalid("feedwatch", "{option} is needed") }
+
+fn Options.watch_settings(self, required: Required) -> watch.Settings {
   watch.Settings {
-    feed: @feed,
+    feed: required.feed,
     session: session.Settings {
-      user: @user,
+      user: required.user,
       interval: @interval,
       max_backoff: @max_backoff,
       max_unanswered: @down_after,
@@ -70,18 +102,18 @@ fn Options.relay_account(self) -> relay.Account? {
   relay.Account { user, password }
 }
 
-fn Options.smtp_relay(self) -> SmtpRelay {
+fn Options.smtp_relay(self, required: Required) -> SmtpRelay {
   SmtpRelay {
-    peer: @relay,
+    peer: required.relay,
     security: @relay_tls,
     account: @relay_account(),
-    sender: @from,
+    sender: required.from,
     host_name: relay.own_host_name(),
-    feed_name: "{@feed.host}:{@feed.port}",
+    feed_name: "{required.feed.host}:{required.feed.port}",
   }
 }
 
-fn run(options: Options) {
+fn run(options: Options, required: Required) {
   // Each option reaches the rule that it's for.
   claim before Detector.new(thresholds, _) {
     thresholds.down_after == options.down_after and thresholds.up_after == options.up_after
@@ -91,12 +123,12 @@ fn run(options: Options) {
     given.interval == options.interval and given.max_unanswered == options.down_after
   }
 
-  smtp_relay = options.smtp_relay()
-  rota = on_call.Rota.load(options.on_call.path()) catch e {
+  smtp_relay = options.smtp_relay(required)
+  rota = on_call.Rota.load(required.on_call) catch e {
     fail error.other("can't tell who is on call: {e}")
   }
 
-  folder = options.state.path()
+  folder = required.state
   io.make_folders(folder)
 
   // Two watchdogs would send every mail twice.
@@ -112,7 +144,7 @@ fn run(options: Options) {
 
     (problem, _) = sockets.until_signal([:int, :term, :hup], grace, () => {
       _ = tasks.all(
-        () => watch.run(options.watch_settings(), numbers),
+        () => watch.run(options.watch_settings(required), numbers),
         () => courier.run(rota),
         () => store.keep_saved(state_file),
       )
@@ -131,8 +163,22 @@ fn save_last_changes(state_file: Path) -> error.Error? {
   none
 }
 
+fn print_week(file: Path, date: hours.FirstDay) -> u8 {
+  claim never uses network
+
+  feed_hours = hours_file.load(file) catch e { return io.report(1, "feedwatch: {e}") }
+  for stretch in feed_hours.week_from(date) {
+    Console.print("{clock_time(stretch.start)} to {clock_time(stretch.end)}")
+  }
+
+  0
+}
+
 fn main() -> u8 {
   options = cli.read<Options>("feedwatch") catch e { return cli.report(e) }
-  run(options) catch e { return io.report(1, "feedwatch: {e}") }
+  if options.command is some(:hours(file, date)) { return print_week(file.path(), date) }
+
+  required = options.required() catch e { return cli.report(e) }
+  run(options, required) catch e { return io.report(1, "feedwatch: {e}") }
   0
 }

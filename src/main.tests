@@ -176,6 +176,17 @@ test "a wrong option is refused" {
   })
 }
 
+test "a required option that's left out is named" {
+  option = each("--feed", "--user", "--on-call", "--from", "--relay", "--state")
+  scene(() => {
+    all_options = arguments()
+    words = all_options.words().list()
+    at = words.find(option) else panic("every required option is given")
+    expect run_command("{words[..at].join(" ")} {words[at + 2..].join(" ")}")
+      == CommandResult { exit_code: 2, stderr: "feedwatch: {option} is needed (see --help)\n" }
+  })
+}
+
 // The fake feed checks each login's number.
 test "a login after a restart is above every number that the feed acknowledged" {
   scene(() => {
@@ -945,5 +956,84 @@ test "the mails agree with a plain model" (turns: Turns, down_after: ShortRun, u
     lines = mails().flat_map(mail => mail.body.lines().map(line => copy line))
     expect lines.filter(line => line.contains(" since: ") or line.contains(" attempts: "))
       == model_mails(turns, down_after, up_after)
+  })
+}
+
+const new_york = """
+  zone America/New_York
+  open mon-fri 09:30-16:00
+  closed 2027-03-11              # holiday
+  closed 2027-03-12 13:00-16:00  # early close
+
+  """
+
+const chicago = "zone America/Chicago\nopen sun-thu 17:00-17:00\n"
+
+fn expect_week(file: Str, date: Str, lines: [Str]) {
+  write_file("hours", file)
+  expect run_command("hours hours {date}")
+    == CommandResult { stdout: lines.map(line => "{line}\n").join("") }
+}
+
+test "the hours command prints a week, without its holiday" {
+  scene(() => {
+    expect_week(new_york, "2027-03-10", [
+      "2027-03-10 14:30:00 UTC to 2027-03-10 21:00:00 UTC",
+      "2027-03-12 14:30:00 UTC to 2027-03-12 18:00:00 UTC",
+      "2027-03-15 13:30:00 UTC to 2027-03-15 20:00:00 UTC",
+      "2027-03-16 13:30:00 UTC to 2027-03-16 20:00:00 UTC",
+    ])
+    expect read_file("state/lock") is none and Feed.login_numbers() == []
+  })
+}
+
+test "the hours command follows the clocks as they go forward and back" {
+  scene(() => {
+    file = "zone America/New_York\nopen sat 22:00-01:30\nopen sun 02:30-04:00\n"
+    expect_week(file, "2027-03-08", [
+      "2027-03-14 03:00:00 UTC to 2027-03-14 06:30:00 UTC",
+      "2027-03-14 07:00:00 UTC to 2027-03-14 08:00:00 UTC",
+    ])
+    expect_week(file, "2027-11-01", [
+      "2027-11-07 02:00:00 UTC to 2027-11-07 05:30:00 UTC",
+      "2027-11-07 06:00:00 UTC to 2027-11-07 06:30:00 UTC",
+      "2027-11-07 07:30:00 UTC to 2027-11-07 09:00:00 UTC",
+    ])
+  })
+}
+
+test "the hours command joins stretches that touch, and cuts them at the week's ends" {
+  scene(() => {
+    expect_week(chicago, "2027-01-11", [
+      "2027-01-11 06:00:00 UTC to 2027-01-15 23:00:00 UTC",
+      "2027-01-17 23:00:00 UTC to 2027-01-18 06:00:00 UTC",
+    ])
+    always = "open mon-sun 00:00-24:00\nzone Etc/GMT"
+    expect_week("{always}-14", "0000-01-02", ["0000-01-01 10:00:00 UTC to 0000-01-08 10:00:00 UTC"])
+    expect_week("{always}+12", "9999-12-24", ["9999-12-24 12:00:00 UTC to 9999-12-31 12:00:00 UTC"])
+  })
+}
+
+test "the hours command refuses a bad date" {
+  scene(() => {
+    write_file("hours", new_york)
+    outcome = run_command("hours hours {each("2027-02-30", "monday", "", "9999-12-25")}")
+    expect outcome.exit_code == 2 and outcome.stdout == ""
+  })
+}
+
+test "a bad hours file is refused, with the number of its bad line" {
+  scene(() => {
+    (file, problem) = each<(Text?, Str)>(
+      ("{chicago}open mon 9am-4pm", "line 3 "),
+      ("{chicago}closed 2027-02-30", "line 3 "),
+      ("{chicago}zone UTC", "line 3 "),
+      (chicago.replace("Chicago", "Chicgo"), "line 1 "),
+      ("", "no zone line"),
+      (none, "no such file"),
+    )
+    if file is some(text) { write_file("hours", text) }
+    outcome = run_command("hours hours 2027-01-11")
+    expect outcome.exit_code == 1 and outcome.stdout == "" and outcome.stderr.contains(problem)
   })
 }

@@ -34,7 +34,7 @@ pub fn body(letter: Letter, feed: Str) -> Text {
   }
 }
 
-fn clock_time(moment: Moment) -> Text {
+pub fn clock_time(moment: Moment) -> Text {
   at = time.time_of_day(moment)
   "{time.date(moment)} {at.hour.zero_pad(2)}:{at.minute.zero_pad(2)}:{at.second.zero_pad(2)} UTC"
 }
