@@ -3,5 +3,5 @@ stet 55 sha384:26ddffcae810c9e652173bd82c143449b901fbec22662ef3d37be99e9c436ea6b
 // All that this program may access.
 limits src/main.stet
   may connect to $--feed, $--relay
-  may read $--on-call, $1
+  may read $--on-call, $--hours, $1
   may edit $--state

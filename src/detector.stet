@@ -1,6 +1,10 @@
 // Decides when an outage begins and ends. It takes a run of heartbeats to change its mind either
 // way, so a flapping session stays in one outage.
-pub type Beat = good | missed
+pub type Beat =
+  | good
+  | missed
+  | excused  // It was missed, but fell due while the feed was closed.
+
 pub type RunLength = Int where it >= 1
 
 pub data Thresholds { down_after: RunLength, up_after: RunLength }
@@ -54,8 +58,11 @@ pub fn Detector.record(edit self, beat: Beat, due: Moment) -> Change? {
   claim if beat == :good { result is not some(:went_down(_)) }
   claim if beat == :missed { result is not some(:came_up(_)) }
 
+  // A feed that's closed neither wakes nor reassures anybody by its silence.
+  claim if beat == :excused { result is none }
+
   @history = proof_only(@history + [beat])
-  if @is_down == (beat == :missed) {
+  if beat != (if @is_down { Beat.good } else { Beat.missed }) {
     @run = 0
     return none
   }

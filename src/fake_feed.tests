@@ -13,6 +13,10 @@ pub type Mood =
   | resetting  // It resets the connection at the first heartbeat.
   | bunched    // It sends a huge line and a stale answer just ahead of each reply, in one write.
   | slow       // It takes two seconds to answer a heartbeat.
+  | shut       // Its port is closed, and so are the connections that it had.
+  | asleep     // It takes new connections, but never answers those, even once it has woken.
+
+const mood_changed = tasks.Notify.new()
 
 pub type FeedState {
   mood: Mood = :healthy,
@@ -34,7 +38,11 @@ pub shared port Feed = FeedState {
 
 pub fn new_feed() -> FeedState { FeedState {} }
 
-fn FeedState.set_mood(edit self, mood: Mood) { @mood = mood }
+fn FeedState.set_mood(edit self, mood: Mood) {
+  @mood = mood
+  mood_changed.wake_all()
+}
+
 fn FeedState.remember(edit self, number: Int) { @remembered = number }
 fn FeedState.add_to_next_answer(edit self, lines: Str) { @extra = lines }
 fn FeedState.last_acknowledged(self) -> Int { @acknowledged }
@@ -65,6 +73,18 @@ fn FeedState.answer(edit self, line: Str) -> Text? {
 }
 
 pub fn serve() {
+  while mood_changed.wait_until(forever, () => Feed.mood_now() is not :shut) {
+    tasks.cancel_when(
+      () => listen(),
+      () => {
+        _ = mood_changed.wait_until(forever, () => Feed.mood_now() is :shut)
+      },
+    )
+    if tasks.is_canceled() { return }
+  }
+}
+
+fn listen() {
   listener = net.listen("127.0.0.1", 7000) catch e { panic("the feed can't listen: {e}") }
   tasks.workers(
     () => listener.next_client(),
@@ -76,7 +96,9 @@ pub fn serve() {
 
 fn talk(client: net.Conn) {
   var lines = streams.LineReader.new(100)
+  is_ignored = Feed.mood_now() is :asleep
   while client.next_line(edit lines) {
+    if is_ignored { continue }
     reply = Feed.answer(lines.line().utf8_lossy()) else return
     is_heartbeat = reply.starts_with("HEARTBEAT")
     match Feed.mood_now() {

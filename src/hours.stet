@@ -50,6 +50,17 @@ pub fn Hours.next_edge(self, at: Moment) -> Moment {
   if @zone.next_change(at) is some(change) { min(edge, change) } else { edge }
 }
 
+// Whether the feed opens or closes after `start`, and no later than `end`.
+pub fn Hours.changes_between(self, start: Moment, end: Moment) -> Bool {
+  var at = start
+  while at < end {
+    at = min(@next_edge(at), end)
+    if @is_open(at) != @is_open(start) { return true }
+  }
+
+  false
+}
+
 // Returns when the feed is open, from `start` until `end`.
 pub fn Hours.stretches(self, start: Moment, end: Moment) -> List<Stretch> {
   claim every at: Moment {

@@ -29,6 +29,7 @@ data Options {
   relay_tls: relay.Security = :starttls,  // how to encrypt the connection to it
   relay_user: Text?,                      // who to sign in to it as, with RELAY_PASSWORD
   state: cli.File?,                       // where to keep what has to outlast a restart (required)
+  hours: cli.File?,                       // when the feed is open, if not always
   interval: Period = 5s,                  // the time between heartbeats
   down_after: RunLength = 3,              // how many missed heartbeats in a row begin an outage
   up_after: RunLength = 3,                // how many good heartbeats in a row end it
@@ -47,6 +48,7 @@ Options is cli.Cli {
   relay_tls as "--relay-tls"
   relay_user as "--relay-user NAME"
   state as "--state FOLDER"
+  hours as "--hours FILE"
   command as "COMMAND"
 }
 
@@ -128,6 +130,8 @@ fn run(options: Options, required: Required) {
     fail error.other("can't tell who is on call: {e}")
   }
 
+  feed_hours = options.hours.map(file => hours_file.load(file.path()))
+
   folder = required.state
   io.make_folders(folder)
 
@@ -144,7 +148,7 @@ fn run(options: Options, required: Required) {
 
     (problem, _) = sockets.until_signal([:int, :term, :hup], grace, () => {
       _ = tasks.all(
-        () => watch.run(options.watch_settings(required), numbers),
+        () => watch.run(options.watch_settings(required), numbers, feed_hours),
         () => courier.run(rota),
         () => store.keep_saved(state_file),
       )

@@ -1,5 +1,7 @@
 // These tests run the real main on a simulated machine, beside a fake feed.
 import sim
+import time
+import zone
 import server/scenarios {
   Checkpoint, CommandResult, DiskFault, HostProcess, OutgoingCall, becomes_true, checkpoint,
   move_clock, count_writes_containing, mail_relay_address, main_host, power_loss, read_file,
@@ -1033,7 +1035,107 @@ test "a bad hours file is refused, with the number of its bad line" {
       (none, "no such file"),
     )
     if file is some(text) { write_file("hours", text) }
-    outcome = run_command("hours hours 2027-01-11")
+    outcome = run_command(each("hours hours 2027-01-11", arguments("--hours hours")))
     expect outcome.exit_code == 1 and outcome.stdout == "" and outcome.stderr.contains(problem)
+  })
+}
+
+// A time in New York in the week of Monday 2027-03-15, such as "15 09:30:00".
+fn new_york_time(day_and_time: Str) -> Moment {
+  time.parse("2027-03-{day_and_time.replace(" ", "T")}-04:00") else panic("a test's time is valid")
+}
+
+fn now() -> Moment { Moment.from_ms(checkpoint().at) }
+
+// No heartbeat is skipped, however long the wait is.
+fn wait_until(day_and_time: Str) {
+  while now() < new_york_time(day_and_time) { wait(min(new_york_time(day_and_time) - now(), 10m)) }
+}
+
+fn feed_becomes(mood: Mood, day_and_time: Str) {
+  wait_until(day_and_time)
+  Feed.set_mood(mood)
+}
+
+// By default, heartbeats fall due at 2 and 7 seconds past each ten.
+fn start_with_hours(at: Str = "15 09:00:02", extra: Str = "") -> HostProcess {
+  move_clock(new_york_time(at) - now())
+  if read_file("hours") is none { write_file("hours", new_york) }
+  start_watchdog("--hours hours {extra}")
+}
+
+// The second in which each mail went.
+fn mail_times() -> List<Moment> {
+  mails().filter_map(mail => zone.parse_email_date(mail.header("date"))?.moment())
+}
+
+fn openings_and_closings(watchdog: HostProcess) -> List<Text> {
+  log = watchdog.stderr()
+  log.lines().filter_map(line => copy try line.strip_prefix("the feed is now "))
+}
+
+test "a feed that died overnight is announced soon after the opening, and dated from then" {
+  scene(() => {
+    Feed.set_mood(:shut)
+    watchdog = start_with_hours()
+    wait_until("15 09:29:59.999")
+    expect openings_and_closings(watchdog) == ["closed"]
+    wait_until("15 09:30:00.001")
+    expect openings_and_closings(watchdog) == ["closed", "open"]
+    wait_until("15 09:31:00")
+    expect subjects() == [alert] and mail_times() == [new_york_time("15 09:30:17")]
+    expect mails()[0].body.contains("Down since: 2027-03-15 13:30:02 UTC")
+  })
+}
+
+test "two heartbeats that are missed before the closing begin no outage" {
+  scene(() => {
+    _ = start_with_hours()
+    feed_becomes(:silent, "15 15:59:50")
+    feed_becomes(:healthy, "15 18:00:00")
+    wait(2m)
+    expect subjects() == []
+  })
+}
+
+test "three that are missed before the closing do, and its mails go while the feed is closed" {
+  is_relay_down = each(false, true)
+  scene(() => {
+    _ = start_with_hours()
+    if is_relay_down { set_peer("relay", :down) }
+    feed_becomes(:silent, "15 15:59:45")
+    wait_until("15 17:00:00")
+    if is_relay_down { set_peer("relay", :ok) }
+    feed_becomes(:healthy, "15 18:00:00")
+    wait(1m)
+    expect subjects() == [alert, recovery] and mail_times()[1] > new_york_time("15 18:00:00")
+    if is_relay_down {
+      expect new_york_time("15 17:00:00") <= mail_times()[0] <= new_york_time("15 17:00:30")
+    } else {
+      expect mail_times()[0] == new_york_time("15 16:00:02")
+    }
+  })
+}
+
+test "a closing and an opening that pass during a freeze are both logged" {
+  scene(() => {
+    watchdog = start_with_hours("15 15:59:02")
+    wait(10s)
+    freeze(watchdog, 18h)
+    wait(1m)
+    expect openings_and_closings(watchdog) == ["closed", "open"] and subjects() == []
+  })
+}
+
+test "a clock that's set is noticed between heartbeats" {
+  scene(() => {
+    watchdog = start_with_hours(extra: "--interval 1h")
+    wait(1s)
+    move_clock(1h)
+    wait(5s)
+    expect openings_and_closings(watchdog) == ["closed", "open"]
+    move_clock(-1h)
+    wait(5s)
+    expect openings_and_closings(watchdog) == ["closed", "open", "closed"]
   })
 }

@@ -21,7 +21,7 @@ pub data Settings {
   max_unanswered: RunLength,
 }
 
-pub type Event = time_passed | connected | replied(Reply) | lost(reason: Text)
+pub type Event = time_passed | opened | closed | connected | replied(Reply) | lost(reason: Text)
 
 pub type Action = connect | send(Request) | hang_up | logged_in | judge(Beat)
 
@@ -41,6 +41,10 @@ pub type Session {
   next_heartbeat: MonotonicTime,
   heartbeat: Heartbeat = :not_due_yet,
   unanswered: Int = 0,
+
+  // Whether the feed is open by its hours, and whether it was as the latest heartbeat fell due.
+  pub readonly is_open: Bool = true,
+  was_open_when_due: Bool = false,
 
   // How many connections have been tried since a heartbeat was last answered. A login alone doesn't
   // reset it, or a feed that drops each session at once would be called without any backoff.
@@ -84,6 +88,10 @@ pub fn Session.step(edit self, event: Event, now: MonotonicTime, reserved: Numbe
   match event {
     // An outage begins with `attempts`, so a :connect after its verdict would be counted again.
     :time_passed => @check_phase(now) + @check_heartbeat(now, reserved)
+    :opened | :closed => {
+      @is_open = event is :opened
+      []
+    }
     :connected => @log_in(now, reserved)
     :replied(reply) => @receive(reply, now)
 
@@ -113,20 +121,22 @@ fn Session.check_heartbeat(edit self, now: MonotonicTime, reserved: Number) -> L
 }
 
 fn Session.judge_heartbeat(edit self) -> List<Action> {
+  miss: Beat = if @was_open_when_due { :missed } else { :excused }
   match @heartbeat {
     :not_due_yet => []
     :answered => [:judge(:good)]
-    :no_session => [:judge(:missed)]
+    :no_session => [:judge(miss)]
     :awaited(_) => {
       @unanswered += 1
       @trouble = "the feed didn't answer a heartbeat in time"
-      [:judge(:missed)]
+      [:judge(miss)]
     }
   }
 }
 
 fn Session.send_heartbeat(edit self, now: MonotonicTime, reserved: Number) -> List<Action> {
   @heartbeat = :no_session
+  @was_open_when_due = @is_open
   if @phase is not :live { return [] }
   if @unanswered >= @settings.max_unanswered { return @hang_up("the feed went silent", now) }
 

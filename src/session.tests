@@ -55,6 +55,17 @@ test "heartbeats are missed while there's no session" {
   expect bench.wait(5s) == [:judge(:missed)]
 }
 
+test "a heartbeat is excused if the feed was closed as it fell due, and not as it's judged" {
+  var bench = Bench.new()
+  _ = bench.wait(0s)
+  _ = bench.wait(5s)
+  expect bench.play(:closed) == []
+  expect bench.wait(5s) == [:judge(:missed)]
+  _ = bench.play(:opened)
+  expect bench.wait(5s).has(:judge(:excused))
+  expect bench.wait(5s) == [:judge(:missed)]
+}
+
 test "time that the watchdog itself loses isn't held against the feed" {
   var bench = logged_in()
   _ = bench.wait(5s)

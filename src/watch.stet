@@ -7,6 +7,7 @@ import streams
 import tasks
 import uuid
 import ./detector { Beat, Detector, Thresholds }
+import ./hours { Hours }
 import ./outages { Outage, Outages }
 import ./protocol
 import ./sequence { Sequence }
@@ -31,6 +32,9 @@ const feed_key = 0
 // A read takes up to 64 KB, and Linux lets a socket hold up to 32 MB.
 const max_catch_up_reads = 512
 
+// The timers don't follow the wall clock when it's set, so the hours are checked this often too.
+const clock_check_interval = 5s
+
 // Connecting can take many seconds, so another task does it, and the timers keep running.
 type Dial = wanted
 type Dialed = connected(net.Conn) | failed(reason: Text)
@@ -48,14 +52,16 @@ type Watch {
   heartbeat_due: Moment,  // when the heartbeat that's judged next fell due, by the wall clock
   session: Session,
   detector: Detector,
+  hours: Hours?,
+  hours_checked: Moment,
   connections: Conns<Int> = Conns.new(connection_limits),
   lines: streams.LineReader = streams.LineReader.new(max_line_bytes),
 }
 
 // Runs until it's canceled.
-pub fn run(config: Settings, numbers: Sequence) {
+pub fn run(config: Settings, numbers: Sequence, take hours: Hours?) {
   with Dials = queue.Queue<Dial>.new(1), DialResults = queue.Queue<Dialed>.new(1) {
-    tasks.cancel_when(() => run_loop(config, numbers), () => run_dialer(config.feed))
+    tasks.cancel_when(() => run_loop(config, numbers, hours), () => run_dialer(config.feed))
   }
 }
 
@@ -69,7 +75,7 @@ fn dial(feed: settings.Peer) -> Dialed {
   :connected(connection)
 }
 
-fn run_loop(config: Settings, numbers: Sequence) {
+fn run_loop(config: Settings, numbers: Sequence, take hours: Hours?) {
   // Each event reaches the session, and each verdict the detector, by just one way.
   claim never uses Session.step except [Watch.handle]
   claim never uses Detector.record except [Watch.handle]
@@ -90,10 +96,12 @@ fn run_loop(config: Settings, numbers: Sequence) {
     heartbeat_due: Clock.now() + config.session.interval,
     session: Session.new(config.session, numbers, Clock.monotonic()),
     detector: Detector.new(config.thresholds, is_down: Store.outages().is_ongoing()),
+    hours,
+    hours_checked: Clock.now(),
   }
 
   loop {
-    time_left = watch.session.wake_time() - Clock.monotonic()
+    time_left = min(watch.session.wake_time() - Clock.monotonic(), watch.time_to_hours_check())
     (_, dialed) = tasks.race(
       () => tasks.limit_waits(time_left, () => watch.connections.wait()),
       () => queue.pop(dial_results),
@@ -103,13 +111,39 @@ fn run_loop(config: Settings, numbers: Sequence) {
 
     _ = watch.read_connection()
     if take dialed is :ok(result) { watch.finish_dial(result) }
+    watch.follow_hours()
 
     // The clock is read first, so that no deadline can pass unseen after the last read.
     if Clock.monotonic() >= watch.session.wake_time() {
       watch.catch_up()
+      watch.follow_hours()
       watch.handle(:time_passed)
     }
   }
+}
+
+fn Watch.time_to_hours_check(self) -> Duration {
+  hours = @hours else return forever
+  min(hours.next_edge(@hours_checked) - Clock.now(), clock_check_interval)
+}
+
+// Tells the session if the feed has opened or closed since the last check.
+fn Watch.follow_hours(edit self) {
+  hours = @hours else return
+  now = Clock.now()
+  is_open = hours.is_open(now)
+
+  // A freeze may have hidden both a closing and an opening.
+  has_changed = hours.changes_between(@hours_checked, now)
+  @hours_checked = now
+  if has_changed { @set_open(not is_open) }
+  @set_open(is_open)
+}
+
+fn Watch.set_open(edit self, is_open: Bool) {
+  if is_open == @session.is_open { return }
+  Log.line(if is_open { "the feed is now open" } else { "the feed is now closed" })
+  @handle(if is_open { :opened } else { :closed })
 }
 
 fn Watch.finish_dial(edit self, take dialed: Dialed) {

@@ -16,6 +16,10 @@ pub type Onlooker {
   has_fallen_due: Bool = false,
   is_logged_in: Bool = false,
 
+  // Whether the feed is open, and whether it was as the latest heartbeat fell due.
+  is_open: Bool = true,
+  was_open: Bool = false,
+
   // The latest heartbeat's number while an answer could still come, and whether one has.
   sent: Number? = none,
   is_answered: Bool = false,
@@ -25,6 +29,7 @@ pub type Onlooker {
 }
   claim @session.settings == @settings and @session.numbers.highest == @highest
   claim @session.next_heartbeat == @next_due and @session.unanswered == @silent_run
+  claim @session.is_open == @is_open and @session.was_open_when_due == @was_open
   claim (@session.phase is :live) == @is_logged_in
   claim if @session.phase is :logging_in(_) { @last_sent == @highest }
   claim @last_sent <= @highest and if @sent is some(number) { number <= @last_sent }
@@ -69,10 +74,19 @@ pub fn Onlooker.step(
     == (event is :connected and old @highest < reserved)
 
   // Each heartbeat is judged once, as the next falls due. It's good just if its own number came
-  // back by then, before its connection ended.
+  // back by then, before its connection ended. Otherwise it's excused just if the feed was closed
+  // as it fell due, whatever has happened since.
   claim verdicts(result)
     == if (old self).is_due(event, now) and old @has_fallen_due {
-      [if old @is_answered { Beat.good } else { Beat.missed }]
+      [
+        if old @is_answered {
+          Beat.good
+        } else if old @was_open {
+          Beat.missed
+        } else {
+          Beat.excused
+        },
+      ]
     } else {
       []
     }
@@ -93,10 +107,13 @@ pub fn Onlooker.step(
     if @sent is not none { @silent_run += 1 }
     @next_due = now + @settings.interval
     @has_fallen_due = true
+    @was_open = @is_open
     @sent = none
     @is_answered = false
   }
 
+  if event is :opened { @is_open = true }
+  if event is :closed { @is_open = false }
   if event is :replied(reply) {
     if reply.kind is :reject(_) or reply.number <= @last_sent {
       @highest = max(@highest, reply.number)
