@@ -1,4 +1,5 @@
 // These tests run the real main on a simulated machine, beside a fake feed.
+import net
 import sim
 import time
 import zone
@@ -6,7 +7,7 @@ import server/scenarios {
   Checkpoint, CommandResult, DiskFault, HostProcess, OutgoingCall, becomes_true, checkpoint,
   move_clock, count_writes_containing, mail_relay_address, main_host, power_loss, read_file,
   remove_file, run_command, set_certificate_problem, set_disk_fault, set_peer, start_command, wait,
-  write_file,
+  write_file, host,
 }
 import ./fake_feed { Feed, Mood }
 import ./fake_relay { FakeRelay }
@@ -1082,9 +1083,13 @@ test "a feed that died overnight is announced soon after the opening, and dated 
     expect openings_and_closings(watchdog) == ["closed"]
     wait_until("15 09:30:00.001")
     expect openings_and_closings(watchdog) == ["closed", "open"]
-    wait_until("15 09:31:00")
-    expect subjects() == [alert] and mail_times() == [new_york_time("15 09:30:17")]
+    wait_until("15 09:30:40")
+    Feed.set_mood(:healthy)
+    wait(1m)
+    expect subjects() == [alert, recovery]
+    expect mail_times() == [new_york_time("15 09:30:17"), new_york_time("15 09:31:17")]
     expect mails()[0].body.contains("Down since: 2027-03-15 13:30:02 UTC")
+    expect mails()[1].body.contains("Outage length: 1m0s\nReconnect attempts: 6\n")
   })
 }
 
@@ -1137,5 +1142,70 @@ test "a clock that's set is noticed between heartbeats" {
     move_clock(-1h)
     wait(5s)
     expect openings_and_closings(watchdog) == ["closed", "open", "closed"]
+  })
+}
+
+test "connections are tried at 0, 2, 6, 14, 30 and 60 seconds after the opening" {
+  scene(() => {
+    Feed.set_mood(:shut)
+    watchdog = start_with_hours()
+    wait_until("15 09:29:59.500")
+    var tries = List<Int>()
+    for second in 0..=60 {
+      before = watchdog.stderr().count("no session")
+      wait(1s)
+      for _ in before..watchdog.stderr().count("no session") { tries.push(second) }
+    }
+
+    expect tries == [0, 2, 6, 14, 30, 60]
+  })
+}
+
+test "a feed that only works in its hours gives no mail in three days" {
+  set_time_limit(120s)
+  by_night = each(Mood.shut, :asleep)
+  scene(() => {
+    Feed.set_mood(by_night)
+    watchdog = start_with_hours()
+    for day in 15..=17 {
+      feed_becomes(:healthy, "{day} 09:30:00")
+      feed_becomes(by_night, "{day} 16:00:00")
+    }
+
+    wait_until("18 09:00:00")
+    expect subjects() == [] and openings_and_closings(watchdog).count(it => it == "open") == 3
+  })
+}
+
+test "a login that's unanswered at the opening is given up for a new one" {
+  scene(() => {
+    Feed.set_mood(:asleep)
+    watchdog = start_with_hours("15 09:29:57", "--down-after 1")
+    feed_becomes(:healthy, "15 09:29:59")
+    wait_until("15 09:30:00.100")
+    expect watchdog.stderr().contains("logged in")
+    wait(1m)
+    expect subjects() == [] and Feed.login_numbers() == [2]
+  })
+}
+
+test "a connection that hangs at the opening is given up for a new one" {
+  scene(() => {
+    far = host("far")
+    _listener = far.run_function(() => net.listen("0.0.0.0", 7000))
+    main_host().block_port(far, 7000)
+    move_clock(new_york_time("15 09:29:57") - now())
+    write_file("hours", new_york)
+    watchdog =
+      start_command(arguments("--hours hours").replace("127.0.0.1:7000", "{far.address()}:7000"))
+    wait_until("15 09:29:59.900")
+    expect not watchdog.stderr().contains("no session")
+    wait_until("15 09:30:09.900")
+    expect watchdog.stderr().count("no session") == 1
+    expect watchdog.stderr().contains("the feed hadn't answered by its opening")
+
+    // A connection has ten seconds.
+    wait(200ms)
+    expect watchdog.stderr().count("no session") == 2
   })
 }

@@ -46,8 +46,12 @@ pub type Session {
   pub readonly is_open: Bool = true,
   was_open_when_due: Bool = false,
 
-  // How many connections have been tried since a heartbeat was last answered. A login alone doesn't
-  // reset it, or a feed that drops each session at once would be called without any backoff.
+  // How many connections have been tried since a heartbeat was last answered or the feed opened. A
+  // login alone doesn't reset it, or a feed that drops each session at once would be called without
+  // any backoff.
+  backoff_tries: Int = 0,
+
+  // The same, except that an opening among the missed heartbeats of one run doesn't reset it.
   pub readonly attempts: Int = 0,
 
   // The latest thing that went wrong.
@@ -88,8 +92,9 @@ pub fn Session.step(edit self, event: Event, now: MonotonicTime, reserved: Numbe
   match event {
     // An outage begins with `attempts`, so a :connect after its verdict would be counted again.
     :time_passed => @check_phase(now) + @check_heartbeat(now, reserved)
-    :opened | :closed => {
-      @is_open = event is :opened
+    :opened => @open(now)
+    :closed => {
+      @is_open = false
       []
     }
     :connected => @log_in(now, reserved)
@@ -100,10 +105,25 @@ pub fn Session.step(edit self, event: Event, now: MonotonicTime, reserved: Numbe
   }
 }
 
+fn Session.open(edit self, now: MonotonicTime) -> List<Action> {
+  @is_open = true
+  @backoff_tries = 0
+  is_in_missed_run = @was_open_when_due and @heartbeat is not :answered
+  if not is_in_missed_run { @attempts = 0 }
+  if @phase is :live { return [] }
+
+  // A try that was made while the feed was closed may never be answered.
+  is_trying = @phase is not :backing_off(_)
+  actions = if is_trying { @hang_up("the feed hadn't answered by its opening", now) } else { [] }
+  @phase = :backing_off(now)
+  actions
+}
+
 fn Session.check_phase(edit self, now: MonotonicTime) -> List<Action> {
   match @phase {
     :backing_off(until) if now >= until => {
       @phase = :connecting
+      @backoff_tries += 1
       @attempts += 1
       [:connect]
     }
@@ -165,6 +185,7 @@ fn Session.receive(edit self, reply: Reply, now: MonotonicTime) -> List<Action> 
     :heartbeat if @heartbeat == :awaited(reply.number) => {
       @heartbeat = :answered
       @unanswered = 0
+      @backoff_tries = 0
       @attempts = 0
       []
     }
@@ -176,7 +197,7 @@ fn Session.receive(edit self, reply: Reply, now: MonotonicTime) -> List<Action> 
 }
 
 fn Session.hang_up(edit self, reason: Str, now: MonotonicTime) -> List<Action> {
-  delay = backoff.delay_after(@attempts + 1, first_backoff, @settings.max_backoff)
+  delay = backoff.delay_after(@backoff_tries + 1, first_backoff, @settings.max_backoff)
   @phase = :backing_off(now + delay)
   @trouble = reason
   @unanswered = 0

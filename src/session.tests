@@ -90,6 +90,56 @@ test "the backoff doubles up to its limit, and only an answered heartbeat resets
   expect bench.wait_for_connect() == 1s and bench.session.attempts == 1
 }
 
+// Returns a session that's waiting to connect, with the longest backoff, while the feed is closed.
+fn down_overnight() -> Bench {
+  var bench = Bench.new()
+  _ = bench.play(:closed)
+  for _ in 0..5 {
+    _ = bench.wait_for_connect()
+    _ = bench.play(:lost("refused"))
+  }
+
+  bench
+}
+
+test "an opening ends any wait or try, and starts the backoff and the attempts afresh" {
+  var bench = down_overnight()
+  steps_into_try = each(0..3)
+  if steps_into_try >= 1 { _ = bench.wait_for_connect() }
+  if steps_into_try >= 2 { _ = bench.play(:connected) }
+  expect bench.play(:opened) == if steps_into_try == 0 { [] } else { [:hang_up] }
+  for delay in [0s, 2s, 4s] {
+    expect bench.wait_for_connect() == delay
+    _ = bench.play(:lost("refused"))
+  }
+
+  expect bench.session.attempts == 3
+}
+
+test "an opening keeps a session that's logged in, and starts its backoff afresh too" {
+  var bench = down_overnight()
+  _ = bench.wait_for_connect()
+  _ = bench.play(:connected)
+  _ = bench.reply(:welcome, 101)
+  expect bench.play(:opened) == [] and bench.wait(0s) == []
+  _ = bench.play(:lost("dropped"))
+  expect bench.wait_for_connect() == 1s and bench.session.attempts == 1
+}
+
+test "an opening in a run of missed heartbeats starts the backoff afresh, but not the attempts" {
+  var bench = Bench.new()
+  for _ in 0..3 {
+    _ = bench.wait_for_connect()
+    _ = bench.play(:lost("refused"))
+  }
+
+  _ = bench.play(:closed)
+  _ = bench.play(:opened)
+  expect bench.wait_for_connect() == 0s
+  _ = bench.play(:lost("refused"))
+  expect bench.wait_for_connect() == 2s and bench.session.attempts == 5
+}
+
 test "a login that gets no answer is given up after ten seconds" {
   var bench = Bench.new()
   _ = bench.wait(0s)

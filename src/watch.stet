@@ -36,8 +36,10 @@ const max_catch_up_reads = 512
 const clock_check_interval = 5s
 
 // Connecting can take many seconds, so another task does it, and the timers keep running.
-type Dial = wanted
-type Dialed = connected(net.Conn) | failed(reason: Text)
+// Each dial has the count of hang-ups before it, which tells a result that's no longer wanted.
+data Dial { hang_ups: Int }
+data Dialed { dial: Dial, outcome: Outcome }
+type Outcome = connected(net.Conn) | failed(reason: Text)
 
 shared port Dials = queue.Queue<Dial> { handle }
 shared port DialResults = queue.Queue<Dialed> { handle }
@@ -54,6 +56,7 @@ type Watch {
   detector: Detector,
   hours: Hours?,
   hours_checked: Moment,
+  hang_ups: Int = 0,
   connections: Conns<Int> = Conns.new(connection_limits),
   lines: streams.LineReader = streams.LineReader.new(max_line_bytes),
 }
@@ -66,10 +69,14 @@ pub fn run(config: Settings, numbers: Sequence, take hours: Hours?) {
 }
 
 fn run_dialer(feed: settings.Peer) {
-  while queue.pop(dials) is :ok(_) { _ = queue.put(dial_results, dial(feed)) }
+  while queue.pop(dials) is :ok(dial) {
+    // A newer dial cuts this one short.
+    outcome = tasks.cancel_when(() => connect(feed), () => { _ = queue.wait_for_item(dials) })
+    _ = queue.put(dial_results, Dialed { dial, outcome })
+  }
 }
 
-fn dial(feed: settings.Peer) -> Dialed {
+fn connect(feed: settings.Peer) -> Outcome {
   connection = net.connect(feed.host, feed.port) catch e { return :failed("{e}") }
   Net.keep_open(connection)
   :connected(connection)
@@ -147,7 +154,8 @@ fn Watch.set_open(edit self, is_open: Bool) {
 }
 
 fn Watch.finish_dial(edit self, take dialed: Dialed) {
-  match take dialed {
+  if dialed.dial.hang_ups != @hang_ups { return }
+  match take dialed.outcome {
     :connected(connection) => {
       if not @connections.add(feed_key, take connection) { panic("the last connection is open") }
       @lines = streams.LineReader.new(max_line_bytes)
@@ -215,7 +223,8 @@ fn Watch.perform(edit self, action: Action) {
   match action {
     :connect => {
       store.change_outages(outages => outages.count_attempt())
-      if not queue.try_put(dials, :wanted) { panic("a dial is already waiting") }
+      dial = Dial { hang_ups: @hang_ups }
+      if not queue.try_put(dials, dial) { panic("a dial is already waiting") }
     }
 
     // A request that can't be sent gets no answer, which the session's timers notice.
@@ -223,6 +232,8 @@ fn Watch.perform(edit self, action: Action) {
     :hang_up => {
       Log.line("no session: {@session.trouble}")
       @connections.abort(feed_key)
+      @hang_ups += 1
+      _ = queue.drain(dials)
     }
     :logged_in => Log.line("logged in")
     :judge(beat) => @judge(beat)

@@ -20,6 +20,9 @@ pub type Onlooker {
   is_open: Bool = true,
   was_open: Bool = false,
 
+  // Set if the last event was an opening that found no session.
+  opened_at: MonotonicTime? = none,
+
   // The latest heartbeat's number while an answer could still come, and whether one has.
   sent: Number? = none,
   is_answered: Bool = false,
@@ -30,6 +33,7 @@ pub type Onlooker {
   claim @session.settings == @settings and @session.numbers.highest == @highest
   claim @session.next_heartbeat == @next_due and @session.unanswered == @silent_run
   claim @session.is_open == @is_open and @session.was_open_when_due == @was_open
+  claim if @opened_at is some(opened) { @session.phase == :backing_off(opened) }
   claim (@session.phase is :live) == @is_logged_in
   claim if @session.phase is :logging_in(_) { @last_sent == @highest }
   claim @last_sent <= @highest and if @sent is some(number) { number <= @last_sent }
@@ -94,6 +98,16 @@ pub fn Onlooker.step(
   // The session asks to be woken for it.
   claim @session.wake_time() <= @next_due
 
+  // An opening leaves a session that's logged in alone. Any other asks to be woken at once, and
+  // then connects.
+  claim if event is :opened {
+    if old @is_logged_in { result == [] } else { @session.wake_time() <= now }
+  }
+
+  claim if event is :time_passed and old @opened_at is some(opened) and now >= opened {
+    result.has(:connect)
+  }
+
   // A feed that's logged in is sent each heartbeat, unless it has gone silent or no number is left.
   claim result.any(action => action is :send(:heartbeat(_)))
     == ((old self).is_due(event, now)
@@ -112,6 +126,7 @@ pub fn Onlooker.step(
     @is_answered = false
   }
 
+  @opened_at = if event is :opened and not @is_logged_in { now } else { none }
   if event is :opened { @is_open = true }
   if event is :closed { @is_open = false }
   if event is :replied(reply) {
