@@ -92,6 +92,10 @@ pub fn Hours.stretches(self, start: Moment, end: Moment) -> List<Stretch> {
   stretches
 }
 
+pub fn Hours.open_time(self, start: Moment, end: Moment) -> Duration {
+  @stretches(start, end).sum(stretch => stretch.end - stretch.start)
+}
+
 // The stretches in the seven local days that begin with `first`.
 pub fn Hours.week_from(self, first: FirstDay) -> List<Stretch> {
   after = first.plus_days(7) else panic("a FirstDay has a week after it")

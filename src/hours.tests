@@ -146,7 +146,7 @@ test "the open stretches agree with a plain model" (opening: Line, others: Lines
   hours = parse("zone {name}\n{lines.map(line => line.written(first_date)).join("\n")}")
 
   start = first_date.start_of_day()
-  var expected = List<Stretch>()
+  var expected = List<Stretch>(), open_halves = 0
   for half in 0..8 * 48 {
     at = start + 30m * half
     shown = feed_zone.to_local(at)
@@ -154,9 +154,11 @@ test "the open stretches agree with a plain model" (opening: Line, others: Lines
     is_open = matching.size > 0 and matching.all(line => line.is_open)
     expect hours.is_open(at) == is_open
     if not is_open { continue }
+    open_halves += 1
     if expected.last()?.end != at { expected.push(Stretch { start: at, end: at }) }
     expected[expected.size - 1].end += 30m
   }
 
   expect hours.stretches(start, start + 8 * 24h) == expected
+  expect hours.open_time(start, start + 8 * 24h) == 30m * open_halves
 }

@@ -1089,7 +1089,8 @@ test "a feed that died overnight is announced soon after the opening, and dated 
     expect subjects() == [alert, recovery]
     expect mail_times() == [new_york_time("15 09:30:17"), new_york_time("15 09:31:17")]
     expect mails()[0].body.contains("Down since: 2027-03-15 13:30:02 UTC")
-    expect mails()[1].body.contains("Outage length: 1m0s\nReconnect attempts: 6\n")
+    expect mails()[1].body
+      .contains("length: 1m0s\nWithin open hours: 1m0s\nReconnect attempts: 6\n")
   })
 }
 
@@ -1114,6 +1115,7 @@ test "three that are missed before the closing do, and its mails go while the fe
     feed_becomes(:healthy, "15 18:00:00")
     wait(1m)
     expect subjects() == [alert, recovery] and mail_times()[1] > new_york_time("15 18:00:00")
+    expect mails()[1].body.contains("Within open hours: 13s\n")
     if is_relay_down {
       expect new_york_time("15 17:00:00") <= mail_times()[0] <= new_york_time("15 17:00:30")
     } else {
@@ -1207,5 +1209,39 @@ test "a connection that hangs at the opening is given up for a new one" {
     // A connection has ten seconds.
     wait(200ms)
     expect watchdog.stderr().count("no session") == 2
+  })
+}
+
+test "an outage that spans a night and a restart has one alert, and counts its open hours" {
+  scene(() => {
+    watchdog = start_with_hours()
+    feed_becomes(:shut, "15 15:50:00")
+    wait_until("15 15:55:00")
+    watchdog.signal(:term)
+    wait_until("16 03:00:02")
+    _ = start_watchdog("--hours hours")
+    feed_becomes(:healthy, "16 09:30:00")
+    wait(10m)
+    expect subjects() == [alert, recovery]
+    expect mail_times() == [new_york_time("15 15:50:17"), new_york_time("16 09:30:17")]
+    expect mails()[1].body.contains("Outage length: 17h40m0s\nWithin open hours: 10m0s\n")
+  })
+}
+
+test "a recovery mail that has to wait keeps the open hours that it had when the outage ended" {
+  scene(() => {
+    watchdog = start_with_hours("15 10:00:02")
+    feed_becomes(:shut, "15 10:01:00")
+    wait(20s)
+    set_peer("relay", :down)
+    feed_becomes(:healthy, "15 10:01:30")
+    wait(1m)
+    watchdog.signal(:term)
+    write_file("hours", "{new_york}closed 2027-03-15")
+    set_peer("relay", :ok)
+    wait(1s)
+    _ = start_watchdog("--hours hours")
+    wait(1m)
+    expect mails()[1].body.contains("Outage length: 30s\nWithin open hours: 30s\n")
   })
 }

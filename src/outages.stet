@@ -5,6 +5,7 @@
 part proofs/story
 
 import json { Json }
+import time
 import ./on_call { Address, People, add_person }
 
 pub data Outage {
@@ -12,8 +13,9 @@ pub data Outage {
   began: Moment,
   missed: Int,  // how many missed heartbeats it took to declare it
   cause: Text,
-  attempts: Int,  // connections tried since the last good heartbeat before it
+  attempts: Int,  // connections tried since the last good heartbeat or opening before it
   ended: Moment? = none,
+  open_time: time.Seconds? = none,  // how much of it was in open hours, if it ended under --hours
 
   // Whom the relay has accepted the alert for, and whom it asked us to try again for.
   alerted: List<Address> = [],
@@ -88,14 +90,15 @@ pub fn Outages.count_attempt(edit self) {
   if @is_ongoing() { @list[@list.size - 1].attempts += 1 }
 }
 
-pub fn Outages.end(edit self, at: Moment) {
+pub fn Outages.end(edit self, at: Moment, open_time: Duration? = none) {
   require @is_ongoing()
   claim not @is_ongoing()
 
   // It still owes whatever it did.
-  claim @list.last() == Outage { ..(old @list)[old @list.size - 1], ended: at }
+  claim @list.last() == Outage { ..(old @list)[old @list.size - 1], ended: at, open_time }
 
   @list[@list.size - 1].ended = at
+  @list[@list.size - 1].open_time = open_time
 }
 
 // The mails in `list` that may be tried now, in order.

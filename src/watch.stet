@@ -246,7 +246,7 @@ fn Watch.judge(edit self, beat: Beat) {
     last Detector.record returned some(:went_down(since)) and outage.began == since
   }
 
-  claim before Outages.end(_, at) {
+  claim before Outages.end(_, at, _) {
     last Detector.record returned some(:came_up(since)) and at == since
   }
 
@@ -273,7 +273,9 @@ fn Watch.judge(edit self, beat: Beat) {
     }
     some(:came_up(since)) => {
       Log.line("the feed has been up since {since}")
-      store.change_outages(outages => outages.end(since))
+      outage = Store.outages().list.last() else panic("an outage is going on")
+      open_time = @hours.map(hours => hours.open_time(outage.began, since))
+      store.change_outages(outages => outages.end(since, open_time))
     }
     none => {}
   }

@@ -1,6 +1,8 @@
 // What the mails say.
 import time
-import ./outages { Letter }
+import ./outages { Letter, Outage }
+
+const unknown_length: Text = "unknown, because the clock was set back"
 
 pub fn subject(letter: Letter, feed: Str) -> Text {
   match letter.kind {
@@ -27,11 +29,16 @@ pub fn body(letter: Letter, feed: Str) -> Text {
 
       Down since: {clock_time(outage.began)}
       Up since: {clock_time(ended)}
-      Outage length: {length(ended - outage.began)}
+      Outage length: {length(ended - outage.began)}{open_hours_line(outage, ended)}
       Reconnect attempts: {outage.attempts}
 
       """
   }
+}
+
+fn open_hours_line(outage: Outage, ended: Moment) -> Text {
+  open_time = outage.open_time else return ""
+  "\nWithin open hours: {if ended < outage.began { unknown_length } else { length(open_time) }}"
 }
 
 pub fn clock_time(moment: Moment) -> Text {
@@ -40,7 +47,7 @@ pub fn clock_time(moment: Moment) -> Text {
 }
 
 fn length(outage: Duration) -> Text {
-  if outage < 0s { return "unknown, because the clock was set back" }
+  if outage < 0s { return unknown_length }
   step = if outage < 1s { 1ms } else { 1s }
   time.format_duration((outage + step / 2).round_down(step))
 }

@@ -1,4 +1,4 @@
-import ./outages { Kind, Outage }
+import ./outages { Kind }
 
 const began = Moment.from_ms(1_800_000_005_250)
 
@@ -32,6 +32,22 @@ test "a recovery mail gives the outage's length and the reconnect attempts" {
     Reconnect attempts: 7
 
     """
+}
+
+fn lengths(whole: Duration, open_time: Duration) -> Text {
+  var recovery = letter(:recovery(began + whole))
+  recovery.outage.open_time = open_time
+  text = body(recovery, "feed:7000")
+  text.lines()[4..6].join("; ")
+}
+
+test lengths {
+  17h, 10m => "Outage length: 17h0m0s; Within open hours: 10m0s"
+  1m, 0s   => "Outage length: 1m0s; Within open hours: 0s"
+}
+
+test "the time within open hours is unknown too if the clock was set back" {
+  expect lengths(-1s, 0s).count("unknown, because the clock was set back") == 2
 }
 
 test length {

@@ -69,11 +69,11 @@ pub fn Story.begin(edit self, outage: Outage) {
 
 pub fn Story.count_attempt(edit self) { @memory.outages.count_attempt() }
 
-pub fn Story.end(edit self, at: Moment) {
+pub fn Story.end(edit self, at: Moment, open_time: Duration? = none) {
   require @memory.outages.is_ongoing()
 
   if @memory.outages.list.last()?.id == @id { @has_ended = true }
-  @memory.outages.end(at)
+  @memory.outages.end(at, open_time)
 }
 
 pub fn Story.take_letter(edit self, id: Str, on_call: People) {
