@@ -130,7 +130,7 @@ fn run(options: Options, required: Required) {
     fail error.other("can't tell who is on call: {e}")
   }
 
-  feed_hours = options.hours.map(file => hours_file.load(file.path()))
+  hours_source = options.hours.map(file => hours_file.load(file.path()))
 
   folder = required.state
   io.make_folders(folder)
@@ -148,7 +148,7 @@ fn run(options: Options, required: Required) {
 
     (problem, _) = sockets.until_signal([:int, :term, :hup], grace, () => {
       _ = tasks.all(
-        () => watch.run(options.watch_settings(required), numbers, feed_hours),
+        () => watch.run(options.watch_settings(required), numbers, hours_source),
         () => courier.run(rota),
         () => store.keep_saved(state_file),
       )
@@ -170,8 +170,8 @@ fn save_last_changes(state_file: Path) -> error.Error? {
 fn print_week(file: Path, date: hours.FirstDay) -> u8 {
   claim never uses network
 
-  feed_hours = hours_file.load(file) catch e { return io.report(1, "feedwatch: {e}") }
-  for stretch in feed_hours.week_from(date) {
+  loaded = hours_file.load(file) catch e { return io.report(1, "feedwatch: {e}") }
+  for stretch in loaded.hours.week_from(date) {
     Console.print("{clock_time(stretch.start)} to {clock_time(stretch.end)}")
   }
 

@@ -1245,3 +1245,75 @@ test "a recovery mail that has to wait keeps the open hours that it had when the
     expect mails()[1].body.contains("Outage length: 30s\nWithin open hours: 30s\n")
   })
 }
+
+test "an edit plans a closing, which stays though the file is then spoiled, and lost or hung" {
+  does_hang = each(false, true)
+  scene(() => {
+    watchdog = start_with_hours()
+    wait_until("15 10:00:00")
+    planned = "{new_york}closed 2027-03-15 10:05-10:35\n"
+    write_file("hours", planned)
+    wait_until("15 10:02:00")
+    write_file("hours", "{planned}open all hours\n")
+    feed_becomes(:shut, "15 10:06:00")
+    expect watchdog.stderr().count("line 6 ") == 1
+    wait_until("15 10:10:00")
+    if does_hang { set_disk_fault(:stalled("hours")) } else { remove_file("hours") }
+    feed_becomes(:healthy, "15 10:35:00")
+    feed_becomes(:shut, "15 11:00:00")
+    wait(1m)
+    expect subjects() == [alert] and mail_times() == [new_york_time("15 11:00:17")]
+    expect openings_and_closings(watchdog) == ["closed", "open", "closed", "open"]
+
+    // Each read that hangs costs a thread. They wait 5s, 10s and so on, so nine fit in 51 minutes.
+    expect watchdog.stderr().count("couldn't read the hours file") == if does_hang { 9 } else { 1 }
+  })
+}
+
+test "an edit closes or opens the feed within ten seconds, even after a long hang" {
+  scene(() => {
+    watchdog = start_with_hours("15 10:00:02", "--interval 1h")
+    wait(1s)
+    write_file("hours", "{new_york}closed 2027-03-15\n")
+    wait(10s)
+    expect openings_and_closings(watchdog) == ["closed"]
+    set_disk_fault(:stalled("hours"))
+    wait_until("15 13:00:00")
+    set_disk_fault(:ok)
+    write_file("hours", new_york)
+    wait(10s)
+    expect openings_and_closings(watchdog) == ["closed", "open"]
+  })
+}
+
+// Heartbeats fall due at 2 seconds past each minute.
+test "an edit doesn't rejudge the heartbeats before it" {
+  was_open = each(true, false)
+  scene(() => {
+    closed = "{new_york}closed 2027-03-15\n"
+    write_file("hours", if was_open { new_york } else { closed })
+    Feed.set_mood(:shut)
+    _ = start_with_hours("15 10:00:02", "--interval 1m")
+    wait_until("15 10:03:10")
+    write_file("hours", if was_open { closed } else { new_york })
+    wait(10m)
+    expect mail_times() == [new_york_time(if was_open { "15 10:04:02" } else { "15 10:07:02" })]
+  })
+}
+
+test "edits during an outage neither end it nor repeat its alert, and the last one counts" {
+  scene(() => {
+    _ = start_with_hours("15 10:00:02")
+    feed_becomes(:shut, "15 10:01:00")
+    for extra in ["closed 2027-03-15", "", "closed 2027-03-15 10:00-10:03"] {
+      wait(1m)
+      write_file("hours", "{new_york}{extra}")
+    }
+
+    feed_becomes(:healthy, "15 10:05:00")
+    expect subjects() == [alert]
+    wait(1m)
+    expect subjects() == [alert, recovery]
+    expect mails()[1].body.contains("Outage length: 4m0s\nWithin open hours: 2m2s\n")
+  })
+}

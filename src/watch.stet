@@ -8,6 +8,7 @@ import tasks
 import uuid
 import ./detector { Beat, Detector, Thresholds }
 import ./hours { Hours }
+import ./hours_file { HoursFile }
 import ./outages { Outage, Outages }
 import ./protocol
 import ./sequence { Sequence }
@@ -43,11 +44,16 @@ type Outcome = connected(net.Conn) | failed(reason: Text)
 
 shared port Dials = queue.Queue<Dial> { handle }
 shared port DialResults = queue.Queue<Dialed> { handle }
+shared port HoursEdits = queue.Queue<Hours> { handle }
 
 fn dials(take request: queue.Request<Dial>) -> queue.Response<Dial> { Dials.handle(request) }
 
 fn dial_results(take request: queue.Request<Dialed>) -> queue.Response<Dialed> {
   DialResults.handle(request)
+}
+
+fn hours_edits(take request: queue.Request<Hours>) -> queue.Response<Hours> {
+  HoursEdits.handle(request)
 }
 
 type Watch {
@@ -62,9 +68,22 @@ type Watch {
 }
 
 // Runs until it's canceled.
-pub fn run(config: Settings, numbers: Sequence, take hours: Hours?) {
-  with Dials = queue.Queue<Dial>.new(1), DialResults = queue.Queue<Dialed>.new(1) {
-    tasks.cancel_when(() => run_loop(config, numbers, hours), () => run_dialer(config.feed))
+pub fn run(config: Settings, numbers: Sequence, file: HoursFile?) {
+  with Dials = queue.Queue<Dial>.new(1),
+      DialResults = queue.Queue<Dialed>.new(1),
+      HoursEdits = queue.Queue<Hours>.new(1) {
+    tasks.cancel_when(
+      () => run_loop(config, numbers, file?.hours),
+      () => {
+        _ = tasks.all(() => run_dialer(config.feed), () => run_hours_reader(file))
+      },
+    )
+  }
+}
+
+fn run_hours_reader(file: HoursFile?) {
+  if file is some(given) {
+    given.follow(hours => { _ = queue.put(hours_edits, hours) })
   }
 }
 
@@ -109,15 +128,19 @@ fn run_loop(config: Settings, numbers: Sequence, take hours: Hours?) {
 
   loop {
     time_left = min(watch.session.wake_time() - Clock.monotonic(), watch.time_to_hours_check())
-    (_, dialed) = tasks.race(
+    (_, news) = tasks.race(
       () => tasks.limit_waits(time_left, () => watch.connections.wait()),
-      () => queue.pop(dial_results),
+      () => queue.pop_either(dial_results, hours_edits),
     )
 
     if tasks.is_canceled() { return }
 
     _ = watch.read_connection()
-    if take dialed is :ok(result) { watch.finish_dial(result) }
+    if take news is :ok((dialed, edited)) {
+      if take dialed is some(result) { watch.finish_dial(result) }
+      if take edited is some(new_hours) { watch.change_hours(new_hours) }
+    }
+
     watch.follow_hours()
 
     // The clock is read first, so that no deadline can pass unseen after the last read.
@@ -145,6 +168,12 @@ fn Watch.follow_hours(edit self) {
   @hours_checked = now
   if has_changed { @set_open(not is_open) }
   @set_open(is_open)
+}
+
+// The old hours still decide what happened until now.
+fn Watch.change_hours(edit self, take hours: Hours) {
+  @follow_hours()
+  @hours = hours
 }
 
 fn Watch.set_open(edit self, is_open: Bool) {
