@@ -918,22 +918,41 @@ table Turn        | mood: Mood | is_good: Bool | needs_reconnect: Bool {
 type Turns = List<Turn> where it.size <= 30
 type ShortRun = Int where 1 <= it <= 3
 
-// The lines of the mails that these turns call for, worked out from SPEC.md and NOTES.md.
-fn model_mails(turns: [Turn], down_after: Int, up_after: Int) -> List<Text> {
+// The lines of the mails that these turns call for, worked out from SPEC.md and NOTES.md. With
+// hours, `closed` has the turns in which the feed is closed, from 2s before to 3s after they're
+// due.
+fn model_mails(
+  turns: [Turn],
+  down_after: Int,
+  up_after: Int,
+  closed: List<Int>? = none,
+) -> List<Text> {
+  closed_turns = closed else []
   var lines = List<Text>(), down_since: Int? = none
   for end in 1..=turns.size {
     needed = if down_since is none { down_after } else { up_after }
     if end < needed { continue }
     first = end - needed
     match down_since {
-      none => if turns[first..end].all(turn => not turn.is_good) {
+      none => if turns[first..end].all(turn => not turn.is_good)
+          and not closed_turns.any(index => first <= index < end) {
         lines.push("Down since: {turn_time(first)}")
         down_since = first
       }
       some(began) => if turns[first..end].all(turn => turn.is_good) {
-        reconnects = turns[max(began - 1, 0)..end].count(turn => turn.needs_reconnect)
+        counted_from = if closed_turns.has(began - 1) { began } else { max(began - 1, 0) }
+        reconnects = turns[counted_from..end].count(turn => turn.needs_reconnect)
         lines.push("Down since: {turn_time(began)}")
         lines.push("Up since: {turn_time(first)}")
+        if closed is not none {
+          var open_time = 0s
+          for second in 5 * began..5 * first {
+            if not closed_turns.has((second + 2) / 5) { open_time += 1s }
+          }
+
+          lines.push("Within open hours: {time.format_duration(open_time)}")
+        }
+
         lines.push("Reconnect attempts: {reconnects + if began == 0 { 1 } else { 0 }}")
         down_since = none
       }
@@ -943,22 +962,49 @@ fn model_mails(turns: [Turn], down_after: Int, up_after: Int) -> List<Text> {
   lines
 }
 
-fn turn_time(index: Int) -> Text {
-  seconds = 5 * (index + 1)
-  "2027-03-01 12:{(seconds / 60).zero_pad(2)}:{(seconds % 60).zero_pad(2)} UTC"
+fn turn_time(index: Int) -> Text { "2027-03-01 {after_noon(5 * (index + 1))} UTC" }
+
+fn after_noon(seconds: Int) -> Text {
+  "12:{(seconds / 60).zero_pad(2)}:{(seconds % 60).zero_pad(2)}"
+}
+
+// Returns the lines of the mails that the model knows about.
+fn play_turns(turns: [Turn], options: Str) -> List<Text> {
+  start_clock_at_noon()
+  _ = start_watchdog("{options} --max-backoff 1s")
+  wait(4s)
+  for turn in turns { feed_is(turn.mood, 5s) }
+  feed_is(:healthy, 2s)
+  lines = mails().flat_map(mail => mail.body.lines().map(line => copy line))
+  lines.filter(line => [" since: ", " hours: ", " attempts: "].any(label => line.contains(label)))
 }
 
 test "the mails agree with a plain model" (turns: Turns, down_after: ShortRun, up_after: ShortRun) {
   set_time_limit(120s)
   scene(() => {
-    start_clock_at_noon()
-    _ = start_watchdog("--down-after {down_after} --up-after {up_after} --max-backoff 1s")
-    wait(4s)
-    for turn in turns { feed_is(turn.mood, 5s) }
-    feed_is(:healthy, 2s)
-    lines = mails().flat_map(mail => mail.body.lines().map(line => copy line))
-    expect lines.filter(line => line.contains(" since: ") or line.contains(" attempts: "))
+    expect play_turns(turns, "--down-after {down_after} --up-after {up_after}")
       == model_mails(turns, down_after, up_after)
+  })
+}
+
+type TurnIndex = Int where 0 <= it < 30
+type TurnIndexes = List<TurnIndex> where it.size <= 30
+
+test "with hours, the mails agree with a plain model" (
+  turns: Turns,
+  indexes: TurnIndexes,
+  down_after: ShortRun,
+  up_after: ShortRun,
+) {
+  set_time_limit(120s)
+  closed = indexes.map(index => Int(index))
+  closings = closed.map(
+    index => "closed 2027-03-01 {after_noon(5 * index + 3)}-{after_noon(5 * index + 8)}\n"
+  )
+  scene(() => {
+    write_file("hours", "zone UTC\nopen mon 00:00-24:00\n{closings.join("")}")
+    expect play_turns(turns, "--hours hours --down-after {down_after} --up-after {up_after}")
+      == model_mails(turns, down_after, up_after, closed)
   })
 }
 
@@ -1315,5 +1361,41 @@ test "edits during an outage neither end it nor repeat its alert, and the last o
     wait(1m)
     expect subjects() == [alert, recovery]
     expect mails()[1].body.contains("Outage length: 4m0s\nWithin open hours: 2m2s\n")
+  })
+}
+
+test "whatever fails while the feed is closed, no outage begins" {
+  set_time_limit(120s)
+  scene(() => {
+    write_file("hours", new_york)
+    move_clock(new_york_time("20 12:00:00") - now())
+    main_host().start_service(arguments("--hours hours --down-after 1"))
+    simulate(() => feed_is(:dropping, 20s))
+    wait(1m)
+    expect subjects() == []
+  })
+}
+
+test "crashes and a bad disk among openings, closings and edits don't repeat a mail" {
+  set_time_limit(120s)
+  scene(() => {
+    Feed.set_mood(:dropping)
+    write_file(
+      "hours",
+      "zone America/New_York\nopen mon 10:00:30-10:00:40\nopen mon 10:00:45-10:00:55",
+    )
+    move_clock(new_york_time("15 10:00:02") - now())
+    main_host().start_service(arguments("--hours hours --down-after 1 --up-after 2"))
+    wait_until("15 10:00:42")
+    expect subjects() == [alert]
+    simulate(() => {
+      wait(15s)
+      write_file("hours", new_york)
+      wait(10s)
+    })
+
+    write_file("hours", "{new_york}closed 2027-03-15")
+    feed_is(:healthy, 5m)
+    expect subjects() == [alert, recovery]
   })
 }
