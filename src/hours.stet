@@ -52,8 +52,17 @@ pub fn Hours.next_edge(self, at: Moment) -> Moment {
 
 // Whether the feed opens or closes after `start`, and no later than `end`.
 pub fn Hours.changes_between(self, start: Moment, end: Moment) -> Bool {
+  claim result == any later: Moment {
+    start < later <= end and @says_open(later) != @says_open(start)
+  }
+
   var at = start
   while at < end {
+    invariant start <= at
+    invariant every earlier: Moment {
+      if start <= earlier <= at { @says_open(earlier) == @says_open(start) }
+    }
+
     at = min(@next_edge(at), end)
     if @is_open(at) != @is_open(start) { return true }
   }

@@ -159,6 +159,9 @@ fn Watch.time_to_hours_check(self) -> Duration {
 
 // Tells the session if the feed has opened or closed since the last check.
 fn Watch.follow_hours(edit self) {
+  claim Watch.handle(event: :time_passed) never called
+  claim if @hours is some(given) { @session.is_open == given.says_open(@hours_checked) }
+
   hours = @hours else return
   now = Clock.now()
   is_open = hours.is_open(now)
