@@ -37,7 +37,7 @@
 - A recovery mail that the relay defers, or that's waiting for the disk, is dropped once another outage begins, so that it can't hold up that alert. An overtaken alert's also gives way to a later outage's recovery mail.
 - While the on-call file has bad lines, that's logged, and those on call are its good addresses together with the last wholly good list.
 - If the file is unreadable, has no good address, or takes over 5 seconds to read, that's logged and the same people stay on call. After a read that hangs, the next is in an hour, or before the next mail.
-- The hours file has to be a regular file, or a link to one. Only its first bad line is named. While it can't be used, the last good hours stay, and that's logged once for each new problem.
+- The hours file has to be a regular file, or a link to one, that fits in memory. Only its first bad line is named. While it can't be used, the last good hours stay, and that's logged once for each new problem.
 - A read of the hours file that hangs is given up and logged after 5 seconds. Each next one waits twice as long, up to an hour, but ends as soon as the disk answers.
 - A disk that hangs under the state counts as one that's failing. A signal waits up to 30 seconds for the state to be saved.
 - The watchdog won't start if the on-call file can't be used or has a bad line, if the state is damaged or can't be saved, or if another one is using the state. It can't tell that if the `lock` file there has been deleted.

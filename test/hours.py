@@ -59,10 +59,17 @@ replace_hours(huge)
 wait_for_log("the feed is now open")
 wait_for("the alert", lambda: len(relay.mails) == 1)
 
+# A file that's larger than the memory, though it takes no room on the disk.
+with open("next", "w") as file:
+    file.truncate(1 << 42)
+atexit.register(os.remove, "hours")
+os.replace("next", "hours")
+wait_for_log("couldn't read the hours file")
+
 # Nobody ever writes to the pipe.
 os.mkfifo("next")
 os.replace("next", "hours")
-wait_for_log("couldn't read the hours file")
+wait_for_log("couldn't read the hours file", 2)
 feed.mood = "healthy"
 wait_for("the recovery mail", lambda: len(relay.mails) == 2)
 fields = dict(line.split(": ") for line in relay.mails[1].get_content().splitlines()[2:])
