@@ -1,5 +1,5 @@
 # feedwatch
-Holds a session open with a market-data feed, and mails whoever is on call when the feed goes down and again when it recovers. An outage begins after several missed heartbeats in a row and ends after several good ones, so a flapping session gives one alert. The recovery mail has the outage's length and the number of reconnect attempts.
+Holds a session open with a market-data feed, and mails whoever is on call when the feed goes down and again when it recovers. An outage begins after several missed heartbeats in a row and ends after several good ones, so a flapping session gives one alert. The recovery mail has the outage's length and the number of reconnect attempts. Given the feed's trading hours, it pages nobody for a night or for planned maintenance.
 
 ## Running it
 Build it with `stet release -o out/feedwatch`, and ship the whole of out/. This half-minute demo runs it against a pretend feed that goes silent for a while, and a relay that prints the two mails:
@@ -18,11 +18,32 @@ Build it with `stet release -o out/feedwatch`, and ship the whole of out/. This 
 | `--relay-tls` | `starttls` | Or `implicit` for port 465, or `off`. For a private CA, set `SSL_CERT_FILE` |
 | `--relay-user NAME` | none | Signs in to the relay, with the password in `RELAY_PASSWORD` |
 | `--state FOLDER` | | Keeps sequence numbers, outages and unsent mails across restarts. Each feed needs its own |
+| `--hours FILE` | always open | The feed's trading hours, as below |
 | `--interval` | `5s` | The time between heartbeats |
 | `--down-after`, `--up-after` | `3`, `3` | How many missed heartbeats begin an outage, and how many good ones end it |
 | `--max-backoff` | `30s` | The wait before a reconnect starts at 1s, and doubles up to this |
 
 It stays in the foreground and logs to standard error, which suits a systemd service. SIGTERM, SIGINT or SIGHUP stops it with exit code 0, unless the relay or the disk keeps it waiting for 30 seconds, when the signal itself ends it. It exits with 2 for a wrong option, and with 1 if it can't start or can't save its state on the way out.
+
+## Trading hours
+    zone America/New_York
+    open mon-fri 09:30-16:00
+    closed 2027-03-11              # holiday
+    closed 2027-03-12 13:00-16:00  # early close
+
+- The file needs exactly one `zone` line, with an IANA name, and at least one `open` line, in any order. Comments and blank lines are as in the on-call file.
+- Days are one of `mon` to `sun`, or a range, which may wrap, like `sun-thu`.
+- Times are `HH:MM` or `HH:MM:SS`, and an end may be `24:00`. A span includes its start but not its end. An end that isn't after its start is on the next day. A date alone means that whole day.
+- The feed is open whenever the zone's clock shows a time that's in some `open` span and no `closed` one. The zones' rules are built into the program, so build it again with a newer Stet if the feed's country changes them.
+- An edit takes effect within 10 seconds. A file that's bad or unreadable is refused at startup, with the number of its first bad line. Later on that's logged, and the last good hours stay.
+
+Logins and heartbeats go on while the feed is closed, but only heartbeats that fell due while it was open can begin an outage. Each opening and closing is logged, and at an opening a watchdog that isn't logged in connects at once. An outage goes on through a closing, and its recovery mail has a line such as `Within open hours: 10m0s`.
+
+To check a file, `feedwatch hours FILE 2027-03-10` prints when the feed is open in the seven local days from that date. It exits with 1 for a bad file, and with 2 for a bad date.
+
+    2027-03-10 14:30:00 UTC to 2027-03-10 21:00:00 UTC
+    2027-03-12 14:30:00 UTC to 2027-03-12 18:00:00 UTC
+    …
 
 ## Limits
 - **A stuck log or disk can stop the watchdog without a mail.** It stops altogether while standard error is full and nobody reads it, or if the disk hangs just as a save renames its file. Send the log to something that keeps reading, such as the journal, and keep `--state` on a local disk. The process stays alive, so have a check from outside too, such as the feed noticing that this user's heartbeats have stopped. Then clear whatever is stuck.
@@ -42,11 +63,19 @@ Other lines from the feed are ignored, and so is a `WELCOME` or `HEARTBEAT` whos
 
 ## What's proved
 **Heartbeats**
-- Whatever events the session is given, each heartbeat that falls due is judged once, as the next one does. It's good exactly when its own answer was read by then, on the connection that sent it. A session that's logged in sends each heartbeat, unless it's being given up as silent or has no number left.
+- Whatever events the session is given, each heartbeat that falls due is judged once, as the next one does. It's good exactly when its own answer was read by then, on the connection that sent it. Otherwise it's excused if the session had been told that the feed was closed as it fell due, and missed if not. A session that's logged in sends each heartbeat, unless it's being given up as silent or has no number left.
 - The detector is fed those verdicts and nothing else, with the thresholds from the command line.
-- Within one run, an outage begins exactly when the configured number of heartbeats in a row were missed, and ends exactly when the configured number in a row were good.
+- Within one run, an outage begins exactly when the configured number of heartbeats in a row were missed, with none excused among them, and ends exactly when the configured number in a row were good.
 
 Writing the session's lines, turning bytes into replies, waking on time, reading an answer that's waiting, when a session logs in or hangs up, and carrying an outage across a restart are only tested.
+
+**Trading hours**
+- Given the file's spans, the feed counts as open exactly when the zone's clock shows a time that's in an open one and no closed one. Joining the spans changes none of their times.
+- The open stretches between two moments have exactly the moments at which it's open, in order, and no two touch.
+- After each check of the hours, the session has been told what they say of the moment that was checked.
+- An opening sends nothing on a session that's logged in, and doesn't hang it up. Any other session asks to be woken at once, and connects if that's its next event.
+
+Turning the file's lines into spans, following its edits, checking the hours on time and just before each heartbeat, cutting short a connection that hangs, where the command's week begins and ends, and adding up the open hours are only tested.
 
 **Sequence numbers**
 - Within one run, each line that the session sends has a higher number than every earlier line and every `REJECT`, and none is above the reservation that the store reports as saved.
@@ -71,7 +100,7 @@ Other proofs are about single steps of the list, and of the schedule that choose
 That the courier wakes for a new mail, gets past refused alerts to reach it, and keeps the mails in order is only tested.
 
 ## What's only tested
-Besides the jobs named above: the backoff, the waits between tries of a mail, the mails' times, counts and wording, the on-call file, shutting down, and that trouble with the mail or the disk doesn't hold up the heartbeats. The tests run the whole program against a plain model, and under simulated crashes, power cuts, freezes, disk faults and network faults. Scripts run the built program with real sockets, TLS, signals and freezes.
+Besides the jobs named above: the backoff, the waits between tries of a mail, the mails' times, counts and wording, the on-call file, shutting down, and that trouble with the mail, the hours file or the disk doesn't hold up the heartbeats. The tests run the whole program against a plain model, and under simulated crashes, power cuts, freezes, disk faults and network faults. Scripts run the built program with real sockets, TLS, signals, freezes and huge hours files.
 
 That an outage never begins during another, that it only ends while it's going on, and that no alert passes a recovery mail, are checked at run time.
 
