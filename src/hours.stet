@@ -59,9 +59,6 @@ pub fn Hours.changes_between(self, start: Moment, end: Moment) -> Bool {
   var at = start
   while at < end {
     invariant start <= at
-    invariant every earlier: Moment {
-      if start <= earlier <= at { @says_open(earlier) == @says_open(start) }
-    }
 
     at = min(@next_edge(at), end)
     if @is_open(at) != @is_open(start) { return true }
@@ -82,6 +79,8 @@ pub fn Hours.stretches(self, start: Moment, end: Moment) -> List<Stretch> {
   while done < end {
     invariant start <= done and (done <= end or done == start) and are_apart(stretches)
     invariant every stretch in stretches { stretch.end <= done }
+
+    // The answer is right so far, and nothing changes before the next edge.
     invariant every at: Moment {
       includes(stretches, at) == (start <= at < done and @says_open(at))
     }

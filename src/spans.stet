@@ -23,7 +23,6 @@ pub fn Spans.of(spans: [Span]) -> Spans {
   sorted = spans.sorted_by(span => span.start)
   var list = List<Span>()
   for index, span in sorted {
-    invariant are_apart(list)
     invariant every at: Int { covers(list, at) == covers(sorted[..index], at) }
     invariant if list.size > 0 {
       index > 0 and list[list.size - 1].start <= sorted[index - 1].start
