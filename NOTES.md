@@ -1,16 +1,18 @@
 # Notes
 
 ## Open questions
-- **What if a heartbeat falls due in the moment between an opening and the login?** There's no session, so it's missed, as during any reconnect. With `--down-after 1` that's an alert, though the feed was ready. The alternative is to send that heartbeat late, once the login is answered.
+- **After a restart during an outage, should an address that was refused with the very first alert be tried again?** It is, like one that was refused at a handover, since that person is on call without the alert. If the relay now accepts it, that's a mail which didn't go before handovers were mailed, though those on call haven't changed. The alternative is to save those first refusals, and leave such a person with just the recovery mail.
 
 ## Rules that must always hold
 1. Nobody is alerted until the configured number of heartbeats in a row have been missed, all of which fell due while the feed was open. Then an outage always begins, unless one is going on. Without `--hours`, the feed is always open.
 2. An outage isn't over until the configured number of heartbeats in a row have been good, however much the session flaps.
-3. Each outage gets exactly one alert mail, even if the relay is down for a while, and however many openings, closings, edits of the hours and restarts it spans.
+3. Each outage gets exactly one alert mail, even if the relay is down for a while, and however many openings, closings, edits of the hours, handovers and restarts it spans. Whoever comes on call during it gets that same mail, unless they've had it.
 4. Each person gets at most one recovery mail for an outage, and never that outage's alert after it. It comes after the alert, even for someone whose alert was deferred.
 5. A login never uses a sequence number lower than the last one that the feed acknowledged, even after a restart.
 6. Trouble with the mail or the on-call file never holds up the heartbeats. Trouble with the hours file holds up neither the heartbeats nor the mails.
 7. Trouble with one outage's alert never keeps a later outage from being announced, and no alert is forgotten until somebody has it.
+8. While the relay and the on-call file work, nobody is on call for over 70 seconds of an outage that has been announced without having its alert. If the watchdog was stopped, they count from its start.
+9. If those on call don't change, nobody is mailed on account of a handover, except as in the open question. Nor is anybody for a handover while there's no outage.
 
 ## Other rules that a user would notice
 - The first heartbeat is due one interval after startup. A feed that's down from the start is an outage like any other.
@@ -31,12 +33,15 @@
 - Once a later alert has got through ahead of it, an alert's waits double up to an hour. When it gets through, its recovery mail follows, unless another outage is going on at that moment. Then that mail is dropped, and so is the alert for anyone who was deferred.
 - A restart forgets the waits and how each try went. It tries the waiting mails in order, and then the alerts that were overtaken.
 - An alert that the relay never confirmed is sent again after 30 seconds, and then at doubling waits of up to an hour. Rounds leave it out.
-- An alert is tried until the relay accepts it for at least one person. An address that it refuses for good is logged.
+- An alert is tried until the relay accepts it for at least one person. An address that it refuses for good is logged. Once somebody has the alert, that address isn't tried again for it until a restart, even if it goes off call and comes back.
+- A handover is noticed when the on-call file is read. A new spelling of an address, in other capitals, isn't one.
+- A handover that's noticed during an outage makes its alert a new mail, which ends any wait. It goes to the newcomers together with anyone who is still waiting for it.
+- Once somebody has the alert, it stays owed to a newcomer who goes off call again, or if the outage ends. While the relay is down it waits ahead of the recovery mail. If the relay defers it or doesn't confirm it, the newcomer is like anyone whose alert was deferred.
 - Someone whose alert the relay defers gets it later, and only then the recovery mail. The others' recovery mail doesn't wait for that. Once another outage has begun, their first failed try is their last, and they get no more once its alert has got through.
 - A crash while a recovery mail is being tried loses that mail, and any that the outage still owed to deferred people. A signal doesn't, and waits up to 30 seconds for the relay to confirm a mail.
 - A recovery mail that the relay defers, or that's waiting for the disk, is dropped once another outage begins, so that it can't hold up that alert. An overtaken alert's also gives way to a later outage's recovery mail.
 - While the on-call file has bad lines, that's logged, and those on call are its good addresses together with the last wholly good list.
-- If the file is unreadable, has no good address, or takes over 5 seconds to read, that's logged and the same people stay on call. After a read that hangs, the next is in an hour, or before the next mail.
+- If the file is unreadable, has no good address, or takes over 5 seconds to read, that's logged and the same people stay on call. After a read that hangs, the next is in an hour, or before the next mail. During an outage it's in a minute.
 - The hours file has to be a regular file, or a link to one, that fits in memory. Only its first bad line is named. While it can't be used, the last good hours stay, and that's logged once for each new problem.
 - A read of the hours file that hangs is given up and logged after 5 seconds. Each next one waits twice as long, up to an hour, but ends as soon as the disk answers.
 - A disk that hangs under the state counts as one that's failing. A signal waits up to 30 seconds for the state to be saved.
@@ -49,8 +54,9 @@ The owner has decided these:
 - A `REJECT` may have a number that the watchdog never reserved, as after the state is lost. It saves the number before it logs in above it. If it dies before that save, its next login is too low, and the feed has to reject it once more.
 - A heartbeat is judged even after a freeze. If the feed sent more meanwhile than the socket holds, which may be only 128 KB, the answer is held back and counts as missed. With `--down-after 1`, that's an alert.
 - Those on call are the addresses in a file, which the team keeps up to date.
-- The recovery mail goes to those who got the alert, and whoever is on call by then. So a person who came on call during the outage, or whose alert the relay refused for good, can get it alone.
+- The recovery mail goes to those who got the alert, and whoever is on call by then. So a person whose handover wasn't noticed until the outage was over, or whose alert the relay refused for good, can get it alone.
 - The protocol's lines are those in README.md.
 - An on-call file in which every line is bad can't be used at all, so the same people stay on call.
 - If an outage begins just after a relay that refused everything is mended, the waiting alerts go first if their last tries took under a second in all. Otherwise the new alert does.
 - A restart forgets which alerts were slow or unconfirmed. So if a later alert is still waiting, one more try of each goes ahead of it, which takes 10 minutes if the relay never answers.
+- A heartbeat that falls due between an opening and the login has no session, so it's missed, as during any reconnect. With `--down-after 1` that's an alert, though the feed was ready.
