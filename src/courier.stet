@@ -1,5 +1,6 @@
 // Sends the mails that outages owe, one at a time, and tries again until each is settled.
 import tasks
+import ./handovers { Handovers }
 import ./on_call { Rota }
 import ./outages { Delivery, Letter, Outages }
 import ./relay { Relay }
@@ -25,14 +26,16 @@ pub fn run(take rota: Rota) {
   claim before Outages.settle(_, letter, delivery) { last send(letter) returned delivery }
   claim never uses Relay except [send]
 
-  var schedule = Schedule.new(Clock.monotonic())
+  var schedule = Schedule.new(Clock.monotonic()), handovers = Handovers.new()
   loop {
-    // The file is read between mails too, since it may be unusable by the time of the next one.
+    // The file is read between mails too, to notice a handover, and since it may be unusable by the
+    // time of the next mail.
     time_left = schedule.time_to_next_try(Store.outages(), Clock.monotonic())
     store.wait_for(min(time_left, rota.time_to_next_check), outages => schedule.has_news(outages))
     began = Clock.monotonic()
     rota.refresh()
     if tasks.is_canceled() { return }
+    store.change_outages(outages => handovers.notice(edit outages, rota.people))
     mail = schedule.choose(Store.outages(), Clock.monotonic()) else continue
 
     letter = store.change_outages(outages => outages.take_letter(mail.outage_id, rota.people))

@@ -507,3 +507,57 @@ test "whatever is stuck, deferred or restarted, no alert is lost and no recovery
     }
   }
 }
+
+fn hand_over(to: [Address], then_wait: Duration) {
+  io.save("on-call", to.join("\n"))
+  _ = tasks.sleep(then_wait)
+}
+
+test "nobody gets the alert again for coming back on call, or for a new spelling" {
+  with_courier(() => {
+    go_down("A", then_wait: 1s)
+    hand_over([bo], then_wait: 5m)
+    hand_over(["Ann@OPS.test", "BO@ops.test"], then_wait: 5m)
+  })
+
+  with_courier_for(["ANN@ops.test", bo], () => { _ = tasks.sleep(5m) })
+  expect Relay.mails == ["alert A to {ann}", "alert A to {bo}"]
+}
+
+test "an outage that's over before the handover is noticed only has its recovery mail" {
+  with_courier(() => {
+    go_down("A", then_wait: 1s)
+    hand_over([bo], then_wait: 10s)
+    come_up(then_wait: 5m)
+  })
+
+  expect Relay.mails == ["alert A to {ann}", "recovery A to {ann} {bo}"]
+}
+
+test "someone who is refused as another gets the alert is left out of it, but not of the next" {
+  with_courier_for([ann, bo], () => {
+    Relay.send.answer_next(:done(:answered([ann], [])))
+    go_down("A", then_wait: 5m)
+    hand_over([cy], then_wait: 5m)
+    hand_over([bo], then_wait: 5m)
+    expect Relay.mails == ["alert A to {cy}"]
+    hand_over([ann], then_wait: 0s)
+    come_up(then_wait: 1s)
+    go_down("B", then_wait: 1s)
+    hand_over([bo], then_wait: 70s)
+  })
+
+  expect Relay.mails[2..] == ["alert B to {ann}", "alert B to {bo}"]
+}
+
+test "someone who was refused before anybody had the alert gets it on coming back" {
+  with_courier(() => {
+    Relay.trouble = :refused
+    go_down("A", then_wait: 5m)
+    Relay.trouble = none
+    hand_over([bo], then_wait: 5m)
+    hand_over([ann], then_wait: 70s)
+  })
+
+  expect Relay.mails == ["alert A to {bo}", "alert A to {ann}"]
+}

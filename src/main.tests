@@ -695,6 +695,8 @@ test "the alert waits while the relay's certificate isn't trusted" {
 
 const ann = "ann@ops.test"
 const bo = "bo@ops.test"
+const cy = "cy@ops.test"
+const di = "di@ops.test"
 
 // These scenes have a relay that can refuse or defer some mails, and take the rest.
 fn relay_scene(story: fn()) {
@@ -1095,9 +1097,11 @@ fn new_york_time(day_and_time: Str) -> Moment {
 fn now() -> Moment { Moment.from_ms(checkpoint().at) }
 
 // No heartbeat is skipped, however long the wait is.
-fn wait_until(day_and_time: Str) {
-  while now() < new_york_time(day_and_time) { wait(min(new_york_time(day_and_time) - now(), 10m)) }
+fn wait_for_moment(moment: Moment) {
+  while now() < moment { wait(min(moment - now(), 10m)) }
 }
+
+fn wait_until(day_and_time: Str) { wait_for_moment(new_york_time(day_and_time)) }
 
 fn feed_becomes(mood: Mood, day_and_time: Str) {
   wait_until(day_and_time)
@@ -1112,8 +1116,8 @@ fn start_with_hours(at: Str = "15 09:00:02", extra: Str = "") -> HostProcess {
 }
 
 // The second in which each mail went.
-fn mail_times() -> List<Moment> {
-  mails().filter_map(mail => zone.parse_email_date(mail.header("date"))?.moment())
+fn mail_times(to: Str = ann) -> List<Moment> {
+  mails(to).filter_map(mail => zone.parse_email_date(mail.header("date"))?.moment())
 }
 
 fn openings_and_closings(watchdog: HostProcess) -> List<Text> {
@@ -1397,5 +1401,155 @@ test "crashes and a bad disk among openings, closings and edits don't repeat a m
     write_file("hours", "{new_york}closed 2027-03-15")
     feed_is(:healthy, 5m)
     expect subjects() == [alert, recovery]
+  })
+}
+
+// A time on 2027-03-15, such as "10:30:00".
+fn utc(clock: Str) -> Moment {
+  time.parse("2027-03-15T{clock}Z") else panic("a test's time is valid")
+}
+
+fn wait_until_utc(clock: Str) { wait_for_moment(utc(clock)) }
+
+fn hand_over(to: [Str]) { write_file("on-call", to.join("\n")) }
+
+// Starts the watchdog at 09:00:02, and closes the feed's port at 10:00:00.
+fn start_morning_outage(command: Str) -> HostProcess {
+  move_clock(utc("09:00:02") - now())
+  watchdog = start_command(command)
+  wait_until_utc("10:00:00")
+  Feed.set_mood(:shut)
+  watchdog
+}
+
+fn end_morning_outage() {
+  wait_until_utc("11:00:00")
+  feed_is(:healthy, 5m)
+}
+
+fn expect_same_alert_as_ann(person: Str) {
+  expect subjects(person) == [alert] and message_ids(person) == message_ids()
+  expect mails(person)[0].body == mails()[0].body
+}
+
+fn expect_both_mails(people: [Str]) {
+  for person in people {
+    expect subjects(person) == [alert, recovery] and message_ids(person) == message_ids()
+  }
+}
+
+test "whoever comes on call during an outage gets the same alert, and then the recovery mail" {
+  scene(() => {
+    watchdog = start_morning_outage(arguments())
+    wait_until_utc("10:30:00")
+    expect mail_times() == [utc("10:00:17")]
+    expect mails()[0].body.contains("Down since: 2027-03-15 10:00:02 UTC")
+    hand_over([bo])
+    wait_until_utc("10:31:10")
+    expect_same_alert_as_ann(bo)
+    expect watchdog.stderr().count(`sent the alert to "bo@ops.test"`) == 1
+    end_morning_outage()
+    expect_both_mails([ann, bo])
+  })
+}
+
+test "each handover in an outage is mailed" {
+  scene(() => {
+    _ = start_morning_outage(arguments())
+    wait_until_utc("10:30:00")
+    hand_over([bo, cy])
+    wait_until_utc("10:31:10")
+    for person in [bo, cy] { expect_same_alert_as_ann(person) }
+    wait_until_utc("10:45:00")
+    hand_over([di])
+    wait_until_utc("10:46:10")
+    expect_same_alert_as_ann(di)
+    end_morning_outage()
+    expect_both_mails([ann, bo, cy, di])
+  })
+}
+
+test "a handover while the watchdog was stopped is mailed once it has started" {
+  scene(() => {
+    watchdog = start_morning_outage(arguments())
+    wait_until_utc("10:20:00")
+    watchdog.signal(:term)
+    hand_over([bo])
+    wait_until_utc("10:30:02")
+    _ = start_watchdog()
+    wait_until_utc("10:31:12")
+    expect_same_alert_as_ann(bo)
+    expect mails(bo)[0].body.contains("Down since: 2027-03-15 10:00:02 UTC")
+    end_morning_outage()
+    expect_both_mails([ann, bo])
+  })
+}
+
+test "a handover's alert waits while the relay is down" {
+  scene(() => {
+    _ = start_morning_outage(arguments())
+    wait_until_utc("10:20:00")
+    set_peer("relay", :down)
+    wait_until_utc("10:30:00")
+    hand_over([bo])
+    wait_until_utc("10:40:00")
+    set_peer("relay", :ok)
+    wait_until_utc("10:41:10")
+    expect_same_alert_as_ann(bo)
+    end_morning_outage()
+    expect_both_mails([ann, bo])
+  })
+}
+
+test "a newcomer who is refused for good is logged, and isn't tried again until a restart" {
+  relay_scene(() => {
+    command = "{arguments().replace(mail_relay_address("relay"), "127.0.0.1:2525")} --relay-tls off"
+    watchdog = start_morning_outage(command)
+    wait_until_utc("10:30:00")
+    FakeRelay.answer_address(cy, 550)
+    hand_over([bo, cy])
+    wait_until_utc("10:31:10")
+    expect FakeRelay.inbox(bo) == ["alert 1"]
+    wait_until_utc("10:50:00")
+    expect watchdog.stderr().count(`the relay refused "cy@ops.test": 550`) == 1
+
+    watchdog.signal(:term)
+    FakeRelay.answer_address(cy, 250)
+    wait(1s)
+    _ = start_command(command)
+    end_morning_outage()
+    for person in [ann, bo, cy] { expect FakeRelay.inbox(person) == ["alert 1", "recovery 1"] }
+  })
+}
+
+test "a handover while there's no outage sends nothing" {
+  scene(() => {
+    move_clock(utc("09:00:02") - now())
+    _ = start_watchdog()
+    wait_until_utc("10:30:00")
+    hand_over([bo])
+    wait_until_utc("12:00:00")
+    feed_is(:shut, 5m)
+    expect subjects() == [] and subjects(bo) == [alert] and mail_times(bo) == [utc("12:00:17")]
+  })
+}
+
+test "a handover is mailed while the feed is closed" {
+  set_time_limit(120s)
+  scene(() => {
+    write_file("hours", "zone UTC\nopen mon-fri 09:30-16:00\n")
+    move_clock(utc("09:00:02") - now())
+    _ = start_watchdog("--hours hours")
+    wait_until_utc("15:50:00")
+    Feed.set_mood(:shut)
+    wait_for_moment(utc("07:00:00") + 24h)
+    hand_over([bo])
+    wait(70s)
+    expect_same_alert_as_ann(bo)
+    wait_for_moment(utc("09:30:00") + 24h)
+    feed_is(:healthy, 5m)
+    expect_both_mails([ann, bo])
+    expect mail_times() == [utc("15:50:17"), utc("09:30:17") + 24h]
+    expect mails(bo)[1].body.contains("Within open hours: 10m0s\n")
   })
 }

@@ -17,7 +17,8 @@ pub data Outage {
   ended: Moment? = none,
   open_time: time.Seconds? = none,  // how much of it was in open hours, if it ended under --hours
 
-  // Whom the relay has accepted the alert for, and whom it asked us to try again for.
+  // Whom the relay has accepted the alert for, and who is still owed it, since the relay asked us
+  // to try again or they've come on call.
   alerted: List<Address> = [],
   alert_deferred: List<Address> = [],
 
@@ -88,6 +89,13 @@ pub fn Outages.begin(edit self, take outage: Outage) {
 
 pub fn Outages.count_attempt(edit self) {
   if @is_ongoing() { @list[@list.size - 1].attempts += 1 }
+}
+
+// Adds to those who are owed the alert of the outage that's going on.
+pub fn Outages.owe_alert(edit self, newcomers: [Address]) {
+  require @is_ongoing()
+
+  @list[@list.size - 1].alert_deferred.extend(newcomers)
 }
 
 pub fn Outages.end(edit self, at: Moment, open_time: Duration? = none) {
