@@ -27,14 +27,21 @@ pub fn run(take rota: Rota) {
   claim never uses Relay except [send]
 
   var schedule = Schedule.new(Clock.monotonic()), handovers = Handovers.new()
+
+  // The first check is at once, since there may have been a handover just before a restart.
+  var next_check = Clock.monotonic()
   loop {
     // The file is read between mails too, to notice a handover, and since it may be unusable by the
     // time of the next mail.
     time_left = schedule.time_to_next_try(Store.outages(), Clock.monotonic())
-    store.wait_for(min(time_left, rota.time_to_next_check), outages => schedule.has_news(outages))
+    store.wait_for(
+      min(time_left, next_check - Clock.monotonic()),
+      outages => schedule.has_news(outages),
+    )
     began = Clock.monotonic()
     rota.refresh()
     if tasks.is_canceled() { return }
+    next_check = began + rota.time_between_checks(during_outage: Store.outages().is_ongoing())
     store.change_outages(outages => handovers.notice(edit outages, rota.people))
     mail = schedule.choose(Store.outages(), Clock.monotonic()) else continue
 

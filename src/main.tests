@@ -1553,3 +1553,46 @@ test "a handover is mailed while the feed is closed" {
     expect mails(bo)[1].body.contains("Within open hours: 10m0s\n")
   })
 }
+
+// The file is read as the alert is taken, and is changed just after that.
+test "the time that the relay takes over one mail doesn't put off noticing a handover" {
+  scene(() => {
+    _ = start_watchdog()
+    set_peer("relay", :slow(30s))
+    feed_is(:silent, 21s)
+    hand_over([bo])
+    set_peer("relay", :ok)
+    wait(70s)
+    expect_same_alert_as_ann(bo)
+  })
+}
+
+test "a restart doesn't put off noticing a handover" {
+  scene(() => {
+    watchdog = start_watchdog()
+    feed_is(:silent, 21s)
+    hand_over([bo])
+    wait(50s)
+    watchdog.signal(:term)
+    wait(1s)
+    _ = start_watchdog()
+    wait(19s)
+    expect_same_alert_as_ann(bo)
+  })
+}
+
+test "a handover is noticed in time, though the on-call file hung before it" {
+  hangs_before_outage = each(false, true)
+  scene(() => {
+    _ = start_watchdog()
+    wait(1s)
+    if not hangs_before_outage { feed_is(:silent, 30s) }
+    set_disk_fault(:stalled("on-call"))
+    wait(2m)
+    feed_is(:silent, each(5m, 5m + 20s, 5m + 40s))
+    set_disk_fault(:ok)
+    hand_over([bo])
+    wait(70s)
+    expect_same_alert_as_ann(bo)
+  })
+}

@@ -11,7 +11,8 @@ pub type People = List<Address> where it.size > 0
 const read_timeout = 5s
 const check_interval = 1m
 
-// A read that's given up keeps a thread until the disk answers, so those have to be rare.
+// A read that's given up keeps a thread until the disk answers, so those have to be rare. But
+// during an outage, a handover can't wait for so long.
 const check_interval_after_hang = 1h
 
 // The file's good addresses, and the number of its first bad line.
@@ -22,7 +23,7 @@ pub type Rota {
   file: Path,
   last_good: People,  // from the last file that had no bad line
   pub readonly people: People,
-  pub readonly time_to_next_check: Duration = check_interval,
+  has_hung: Bool = false,  // whether the last read did
 }
 
 pub fn Rota.load(file: Path) -> Rota {
@@ -31,11 +32,15 @@ pub fn Rota.load(file: Path) -> Rota {
   Rota { file, last_good: listing.people, people: listing.people }
 }
 
+pub fn Rota.time_between_checks(self, during_outage: Bool) -> Duration {
+  if @has_hung and not during_outage { check_interval_after_hang } else { check_interval }
+}
+
 pub fn Rota.refresh(edit self) {
-  @time_to_next_check = check_interval
+  @has_hung = false
   listing = read(@file) catch e {
     if tasks.is_canceled() { return }
-    if e is cores.Interrupted(_) { @time_to_next_check = check_interval_after_hang }
+    @has_hung = e is cores.Interrupted(_)
     Log.line("couldn't read who is on call, so using the last list: {e}")
     return
   }
