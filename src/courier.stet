@@ -42,7 +42,9 @@ pub fn run(take rota: Rota) {
     rota.refresh()
     if tasks.is_canceled() { return }
     next_check = began + rota.time_between_checks(during_outage: Store.outages().is_ongoing())
-    store.change_outages(outages => handovers.notice(edit outages, rota.people))
+
+    renewed = store.change_outages(outages => handovers.notice(edit outages, rota.people))
+    if renewed is some(alert) { schedule.renew(alert) }
     mail = schedule.choose(Store.outages(), Clock.monotonic()) else continue
 
     letter = store.change_outages(outages => outages.take_letter(mail.outage_id, rota.people))

@@ -561,3 +561,30 @@ test "someone who was refused before anybody had the alert gets it on coming bac
 
   expect Relay.mails == ["alert A to {bo}", "alert A to {ann}"]
 }
+
+test "a newcomer doesn't wait for the next try of an alert that's in doubt" {
+  is_announced = each(false, true)
+  with_courier(() => {
+    if not is_announced { Relay.trouble = :unconfirmed }
+    go_down("A", then_wait: 1s)
+    Relay.trouble = :unconfirmed
+    hand_over([bo], then_wait: 70m)
+    Relay.trouble = none
+    hand_over([cy], then_wait: 70s)
+  })
+
+  expect Relay.mails
+    == if is_announced { ["alert A to {ann}", "alert A to {bo} {cy}"] } else { ["alert A to {cy}"] }
+}
+
+test "a newcomer's alert that's put off or in doubt has the same waits as any other" {
+  sim.set_max_delay(0ms)
+  trouble: Trouble = each(:down, :deferred, :unconfirmed)
+  with_courier(() => {
+    go_down("A", then_wait: 500ms)
+    Relay.trouble = trouble
+    hand_over([bo], then_wait: 1m)
+    expect waits_between_tries(6)
+      == if trouble is :unconfirmed { [30, 60, 120, 240, 480, 960] } else { [1, 2, 4, 8, 16, 30] }
+  })
+}

@@ -1,6 +1,6 @@
 // Notices who comes on call during an outage. It does no I/O, and a restart begins it afresh.
 import ./on_call { Address, People }
-import ./outages { Outages }
+import ./outages { Mail, Outages }
 
 pub type Handovers {
   outage_id: Text? = none,
@@ -12,23 +12,27 @@ pub type Handovers {
 
 pub fn Handovers.new() -> Handovers { Handovers {} }
 
-// Makes the alert of the outage that's going on owed to whoever has come on call. This has to be
-// told of each list that a letter is taken with.
-pub fn Handovers.notice(edit self, edit outages: Outages, on_call: People) {
-  if not outages.is_ongoing() { return }
+// Makes the alert of the outage that's going on owed to whoever has come on call, and returns it
+// if anybody has. This has to be told of each list that a letter is taken with.
+pub fn Handovers.notice(edit self, edit outages: Outages, on_call: People) -> Mail? {
+  if not outages.is_ongoing() { return none }
   outage = outages.list[outages.list.size - 1]
   if outage.id != @outage_id { self = Handovers { outage_id: outage.id } }
 
-  // Until somebody has the alert, each try goes to whoever is on call, and no refusal is final.
-  if outage.alerted.is_empty() {
-    @known = Set.of(lower_case(on_call))
-    return
+  is_announced = not outage.alerted.is_empty()
+  if is_announced {
+    @known.extend(lower_case(outage.alerted + outage.alert_deferred))
   }
 
-  @known.extend(lower_case(outage.alerted + outage.alert_deferred))
   newcomers = on_call.filter(person => not @known.has(person.lower_ascii()))
-  @known.extend(lower_case(newcomers))
-  outages.owe_alert(newcomers)
+
+  // Until somebody has the alert, each try goes to whoever is on call, and no refusal is final.
+  if not is_announced { @known.clear() }
+  @known.extend(lower_case(on_call))
+
+  if newcomers.is_empty() { return none }
+  if is_announced { outages.owe_alert(newcomers) }
+  outage.alert()
 }
 
 fn lower_case(people: [Address]) -> List<Text> { people.map(person => person.lower_ascii()) }

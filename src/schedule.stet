@@ -80,6 +80,9 @@ fn Schedule.catch_up(edit self, outages: Outages, now: MonotonicTime) {
   for mail in mails { _ = @retries.get_or_insert(mail, Retry { due: now }) }
 }
 
+// Makes a mail new again, so that someone who has just come on call doesn't inherit its wait.
+pub fn Schedule.renew(edit self, mail: Mail) { _ = @retries.swap_remove(mail) }
+
 // The relay may have been mended, so whatever is left in line is tried at once.
 pub fn Schedule.record_settled(edit self, mail: Mail, now: MonotonicTime) {
   _ = @retries.swap_remove(mail)
