@@ -11,7 +11,7 @@
 5. A login never uses a sequence number lower than the last one that the feed acknowledged, even after a restart.
 6. Trouble with the mail or the on-call file never holds up the heartbeats. Trouble with the hours file holds up neither the heartbeats nor the mails.
 7. Trouble with one outage's alert never keeps a later outage from being announced, and no alert is forgotten until somebody has it.
-8. While the relay and the on-call file work, nobody is on call for over 70 seconds of an outage that has been announced without having its alert. If the watchdog was stopped, they count from its start.
+8. While the relay and the on-call file work, nobody is on call for over 70 seconds of an outage that has been announced without having its alert. If the watchdog was stopped, they count from its start. An alert that the relay never confirmed keeps its own waits, below.
 9. If those on call don't change, nobody is mailed on account of a handover, except as in the open question. Nor is anybody for a handover while there's no outage.
 
 ## Other rules that a user would notice
@@ -36,7 +36,7 @@
 - An alert is tried until the relay accepts it for at least one person. An address that it refuses for good is logged. Once somebody has the alert, that address isn't tried again for it until a restart, even if it goes off call and comes back.
 - A handover is noticed when the on-call file is read. A new spelling of an address, in other capitals, isn't one.
 - A handover that's noticed during an outage makes its alert a new mail, which ends any wait. It goes to the newcomers together with anyone who is still waiting for it.
-- Once somebody has the alert, it stays owed to a newcomer who goes off call again, or if the outage ends. While the relay is down it waits ahead of the recovery mail. If the relay defers it or doesn't confirm it, the newcomer is like anyone whose alert was deferred.
+- Once somebody has the alert, it stays owed to a newcomer who goes off call again, or if the outage ends. Until it gets through, the newcomer is like anyone whose alert was deferred, so the others' recovery mail doesn't wait. If it was only waiting for the relay, it gets one try ahead of a later outage's alert, unless the relay defers that recovery mail.
 - Someone whose alert the relay defers gets it later, and only then the recovery mail. The others' recovery mail doesn't wait for that. Once another outage has begun, their first failed try is their last, and they get no more once its alert has got through.
 - A crash while a recovery mail is being tried loses that mail, and any that the outage still owed to deferred people. A signal doesn't, and waits up to 30 seconds for the relay to confirm a mail.
 - A recovery mail that the relay defers, or that's waiting for the disk, is dropped once another outage begins, so that it can't hold up that alert. An overtaken alert's also gives way to a later outage's recovery mail.

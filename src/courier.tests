@@ -588,3 +588,43 @@ test "a newcomer's alert that's put off or in doubt has the same waits as any ot
       == if trouble is :unconfirmed { [30, 60, 120, 240, 480, 960] } else { [1, 2, 4, 8, 16, 30] }
   })
 }
+
+test "a newcomer's alert waits for the relay past the outage's end, the next one and a restart" {
+  is_down_again = each(false, true)
+  is_restarted = each(false, true)
+  with_courier(() => {
+    go_down("A", then_wait: 1s)
+    Relay.trouble = :down
+    hand_over([bo], then_wait: 5m)
+    come_up(then_wait: 5m)
+    if is_down_again { go_down("B", then_wait: 5m) }
+    Relay.trouble = none
+
+    // One round has the others' recovery mail, and the next has the alert.
+    if not is_restarted { _ = tasks.sleep(61s) }
+  })
+
+  if is_restarted {
+    with_courier_for([bo], () => { _ = tasks.sleep(1s) })
+  }
+
+  expect Relay.mails[..4]
+    == ["alert A to {ann}", "recovery A to {ann}", "alert A to {bo}", "recovery A to {bo}"]
+  expect Relay.mails[4..] == if is_down_again { ["alert B to {bo}"] } else { [] }
+}
+
+test "a newcomer's alert that's stuck holds up neither the recovery mail nor the next alert" {
+  trouble = each(Trouble.all)
+  with_courier(() => {
+    go_down("A", then_wait: 1s)
+    Relay.trouble = :down
+    hand_over([bo], then_wait: 5m)
+    come_up(then_wait: 1s)
+    go_down("B", then_wait: 1m)
+    Relay.trouble = none
+    Relay.stuck_alerts["A"] = trouble
+    _ = tasks.sleep(31s)
+  })
+
+  expect Relay.mails == ["alert A to {ann}", "recovery A to {ann}", "alert B to {bo}"]
+}

@@ -314,6 +314,18 @@ test "a state that was saved before alerts could be overtaken still opens" {
   })
 }
 
+test "an outage that was saved before handovers were mailed is mailed to whoever is now on call" {
+  scene(() => {
+    facts =
+      `"id":"outage-1","began":"2027-01-01T00:00:00Z","missed":3,"cause":"silence","attempts":1`
+    lists = `"alerted":["bo@ops.test"],"alert_deferred":[],"recovery_deferred":[]`
+    write_file("state/state.json", `{"reserved":70,"outages":{"list":[{` + "{facts},{lists}}]}}")
+    _ = start_watchdog()
+    wait(1m)
+    expect subjects() == [alert, recovery] and subjects("bo@ops.test") == [recovery]
+  })
+}
+
 test "a second watchdog refuses to share the state" {
   scene(() => {
     _ = start_watchdog()

@@ -21,6 +21,7 @@ pub data Outage {
   // to try again or they've come on call.
   alerted: List<Address> = [],
   alert_deferred: List<Address> = [],
+  has_newcomers: Bool = false,  // whether any have come on call since the relay last answered it
 
   // Who is still owed the recovery mail, once it has gone out to the others.
   recovery_deferred: List<Address> = [],
@@ -95,7 +96,9 @@ pub fn Outages.count_attempt(edit self) {
 pub fn Outages.owe_alert(edit self, newcomers: [Address]) {
   require @is_ongoing()
 
-  @list[@list.size - 1].alert_deferred.extend(newcomers)
+  edit outage = @list[@list.size - 1]
+  outage.alert_deferred.extend(newcomers)
+  outage.has_newcomers = true
 }
 
 pub fn Outages.end(edit self, at: Moment, open_time: Duration? = none) {
@@ -419,14 +422,18 @@ fn Outages.settle_alert(edit self, delivery: Delivery) -> Bool {
   edit outage = @list[0]
   outage.alerted += accepted
   outage.alert_deferred = deferred
+  outage.has_newcomers = false
   not outage.alerted.is_empty() and deferred.is_empty()
 }
 
 fn Outages.settle_recovery(edit self, outage: Outage, delivery: Delivery) -> Bool {
   still_owed = delivery.deferred() + outage.still_to_alert()
 
-  // One full mailbox mustn't hold up everyone's next mail.
-  is_in_the_way = @list.any(later => later.alerted.is_empty()) or @owes_recovery()
+  // One full mailbox mustn't hold up everyone's next mail. But a newcomer's alert that has only
+  // been waiting for the relay gets a try before it gives way.
+  is_owed_a_try = outage.has_newcomers and delivery.deferred().is_empty()
+  is_in_the_way =
+    not is_owed_a_try and (@list.any(later => later.alerted.is_empty()) or @owes_recovery())
   if delivery is not :unavailable and (still_owed.is_empty() or is_in_the_way) { return true }
 
   @list.insert(0, outage)
