@@ -26,6 +26,15 @@ pub fn run(take rota: Rota) {
   claim before Outages.settle(_, letter, delivery) { last send(letter) returned delivery }
   claim never uses Relay except [send]
 
+  // A handover is looked for before each letter, with the same people, and never while one is out.
+  claim before Outages.take_letter(_, _, people) {
+    last Handovers.notice(on_call: people) returned _
+  }
+
+  claim before Handovers.notice(_, _, _) {
+    Outages.take_letter.calls.size == Outages.settle.calls.size
+  }
+
   var schedule = Schedule.new(Clock.monotonic()), handovers = Handovers.new()
 
   // The first check is at once, since there may have been a handover just before a restart.

@@ -96,6 +96,15 @@ pub fn Outages.count_attempt(edit self) {
 pub fn Outages.owe_alert(edit self, newcomers: [Address]) {
   require @is_ongoing()
 
+  // Nothing else changes, so it's the same mail, and whoever was owed it still is.
+  spec last = (old @list).size - 1
+  claim @list.size == old @list.size and @list[..last] == (old @list)[..last]
+  claim @list[last] == Outage {
+    ..(old @list)[last],
+    alert_deferred: (old @list)[last].alert_deferred + newcomers,
+    has_newcomers: true,
+  }
+
   edit outage = @list[@list.size - 1]
   outage.alert_deferred.extend(newcomers)
   outage.has_newcomers = true
@@ -199,6 +208,19 @@ fn Outages.take_first_letter(edit self, on_call: People) -> Letter? {
   // After that, its alert only goes to people who haven't had it.
   claim if result is some(letter) and letter.kind is :alert {
     every person in letter.to { not letter.outage.alerted.has(person) }
+  }
+
+  // While the outage goes on, that's everyone who is still owed it.
+  claim if (old @list).first() is some(oldest)
+      and oldest.alerted.size > 0
+      and oldest.ended is none {
+    every person in oldest.alert_deferred {
+      oldest.alerted.has(person)
+        or (result is some(letter)
+          and letter.kind is :alert
+          and letter.outage == oldest
+          and letter.to.has(person))
+    }
   }
 
   // A recovery mail is for an outage that has ended and been announced, and is only taken once.

@@ -69,6 +69,12 @@ pub fn Story.begin(edit self, outage: Outage) {
 
 pub fn Story.count_attempt(edit self) { @memory.outages.count_attempt() }
 
+pub fn Story.owe_alert(edit self, newcomers: [Address]) {
+  require @memory.outages.is_ongoing()
+
+  @memory.outages.owe_alert(newcomers)
+}
+
 pub fn Story.end(edit self, at: Moment, open_time: Duration? = none) {
   require @memory.outages.is_ongoing()
 
