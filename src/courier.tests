@@ -6,11 +6,12 @@ import ./outages { Outage }
 
 type Trouble = refused | deferred | unconfirmed | down
 
-// It accepts everyone that it isn't deferring, unless it has trouble with all mail or with that
-// outage's alert. `answer_next` or a simulation adds other trouble.
+// It accepts everyone that it isn't deferring or refusing, unless it has trouble with all mail or
+// with that outage's alert. `answer_next` or a simulation adds other trouble.
 shared type FakeRelay {
   mails: List<Text> = [],
   deferring: List<Address> = [],
+  refusing: List<Address> = [],
   trouble: Trouble? = none,
   stuck_alerts: Map<Text, Trouble> = Map(),
 }
@@ -35,7 +36,7 @@ FakeRelay is Relay {
     }
 
     kind = if letter.kind is :alert { "alert" } else { "recovery" }
-    accepted = letter.to.filter(person => not @deferring.has(person))
+    accepted = letter.to.filter(person => not @deferring.has(person) and not @refusing.has(person))
     if not accepted.is_empty() {
       @mails.push("{kind} {letter.outage.id} to {accepted.join(" ")}")
     }
@@ -627,4 +628,134 @@ test "a newcomer's alert that's stuck holds up neither the recovery mail nor the
   })
 
   expect Relay.mails == ["alert A to {ann}", "recovery A to {ann}", "alert B to {bo}"]
+}
+
+fn chosen(seats: [Bool; 3]) -> List<Address> {
+  var people = List<Address>()
+  for seat, person in [ann, bo, cy] {
+    if seats[seat] { people.push(person) }
+  }
+
+  people
+}
+
+// The first word of each mail about an outage that has reached a person.
+fn kinds_of_mail(id: Int, person: Address) -> List<Text> {
+  mails = Relay.mails.filter(mail => mail.contains(" {id} to ") and mail.contains(person))
+  mails.map(mail => copy mail.cut(' ').0)
+}
+
+// Who is on call for at least 70 seconds, and whom the relay refuses for good meanwhile. The feed
+// may go down or come up at the end.
+type Stint { listed: [Bool; 3], refuses: [Bool; 3], extra_seconds: u8, flips_feed: Bool }
+type Stints = List<Stint> where it.size <= 8
+type StintsByRun = List<Stints> where it.size <= 3
+
+// The mails that handovers call for, worked out from the ticket.
+type Model {
+  outages: Int = 0,
+  is_down: Bool = false,
+  alerted: List<Address> = [],
+  refused: List<Address> = [],
+  mails: List<Text> = [],
+}
+
+fn Model.alert(edit self, on_call: [Address], refusing: [Address]) {
+  if not @is_down { return }
+  tried = on_call.filter(person => not @alerted.has(person) and not @refused.has(person))
+  accepted = tried.filter(person => not refusing.has(person))
+  if accepted.size > 0 { @mails.push("alert {@outages} to {accepted.join(" ")}") }
+  @alerted += accepted
+  if @alerted.size > 0 { @refused += tried.filter(person => refusing.has(person)) }
+}
+
+fn Model.recover(edit self, on_call: [Address]) {
+  everyone = Set.of(@alerted + on_call).keys()
+  @mails.push("recovery {@outages} to {everyone.join(" ")}")
+  self = Model { outages: @outages + 1, mails: @mails }
+}
+
+test "with handovers, refusals and restarts, the mails agree with a plain model" (
+  runs: StintsByRun,
+) {
+  var model = Model {}, on_call: List<Address> = [ann]
+  for stints in runs {
+    with_courier_for(copy on_call, () => {
+      model.refused = []
+      model.alert(on_call, Relay.refusing)
+      _ = tasks.sleep(1s)
+      for stint in stints {
+        // A file that lists nobody leaves the same people on call.
+        if stint.listed.has(true) { on_call = chosen(stint.listed) }
+        Relay.refusing = chosen(stint.refuses)
+        hand_over(chosen(stint.listed), then_wait: 70s)
+        model.alert(on_call, Relay.refusing)
+        expect Relay.mails == model.mails
+        _ = tasks.sleep(1s * Int(stint.extra_seconds))
+        if not stint.flips_feed { continue }
+
+        if model.is_down {
+          // An alert that everybody has refused gets through in the next round.
+          Relay.refusing = []
+          _ = tasks.sleep(31s)
+          model.alert(on_call, Relay.refusing)
+          model.recover(on_call)
+          come_up(then_wait: 1s)
+        } else {
+          model.is_down = true
+          model.alert(on_call, Relay.refusing)
+          go_down("{model.outages}", then_wait: 1s)
+        }
+      }
+    })
+  }
+
+  expect Relay.mails == model.mails
+}
+
+// For a while, these people are on call, and the relay is down or defers some people.
+type Rough { listed: [Bool; 3], is_relay_down: Bool, spell: Spell }
+type Roughs = List<Rough> where it.size <= 10
+type RoughsByRun = List<Roughs> where it.size <= 3
+
+test "whatever came before, whoever is on call has the alert in time, and nobody has a mail twice" (
+  runs: RoughsByRun,
+) {
+  var outages = 0, on_call: List<Address> = [ann]
+  for roughs in runs {
+    with_courier_for(copy on_call, () => {
+      for rough in roughs {
+        if rough.listed.has(true) { on_call = chosen(rough.listed) }
+        hand_over(on_call, then_wait: 0s)
+        Relay.trouble = if rough.is_relay_down { :down } else { none }
+        Relay.deferring = chosen(rough.spell.defers)
+        if rough.spell.flips_feed {
+          if not Store.outages().is_ongoing() { outages += 1 }
+          _ = flip_feed(outages)
+        }
+
+        _ = tasks.sleep(1s * Int(rough.spell.seconds))
+        if Store.outages().is_ongoing() and not rough.is_relay_down and rough.spell.seconds >= 70 {
+          for person in on_call {
+            expect Relay.deferring.has(person) or kinds_of_mail(outages, person) == ["alert"]
+          }
+        }
+      }
+    })
+  }
+
+  Relay.trouble = none
+  Relay.deferring = []
+  with_courier_for(on_call, () => {
+    if Store.outages().is_ongoing() { come_up(then_wait: 0s) }
+    _ = tasks.sleep(5m)
+  })
+
+  expect Store.outages() == Outages.new()
+  for id in 1..=outages {
+    for person in [ann, bo, cy] {
+      kinds = kinds_of_mail(id, person)
+      expect kinds.size <= 1 or kinds == ["alert", "recovery"]
+    }
+  }
 }

@@ -1608,3 +1608,22 @@ test "a handover is noticed in time, though the on-call file hung before it" {
     expect_same_alert_as_ann(bo)
   })
 }
+
+// A crash just as the relay takes an alert makes the watchdog send it again, with its Message-ID.
+test "whatever fails around a handover, the newcomer gets the alert, and nobody else does again" {
+  set_time_limit(120s)
+  scene(() => {
+    main_host().start_service(arguments("--down-after 1"))
+    feed_is(:shut, 65s)
+    expect subjects() == [alert]
+    hand_over([bo])
+    simulate(() => wait(10s))
+    expect becomes_true(15m, () => mails(bo).size > 0)
+    wait(1m)
+    expect subjects() == [alert] and Set.of(message_ids(bo)).keys() == message_ids()
+
+    alerts = mails(bo).size
+    feed_is(:healthy, 2m)
+    expect subjects() == [alert, recovery] and subjects(bo)[alerts..] == [recovery]
+  })
+}

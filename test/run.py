@@ -87,6 +87,20 @@ expect_mails(relay, [alert, recovery])
 assert [mail["to"] for mail in relay.mails] == ["ann@ops.test", "ann@ops.test, bo@ops.test"]
 assert "Reconnect attempts: " in relay.mails[1].get_content()
 assert relay.sign_ins == [b"\0mailer\0hunter2"] * 2
+
+# Whoever came on call while the watchdog was stopped gets the same alert as the last shift.
+feed.mood = "silent"
+expect_mails(relay, [alert, recovery, alert])
+watchdog.terminate()
+assert watchdog.wait(10) == 0
+Path("on-call").write_text("ann@ops.test\n")
+watchdog = start(port + 1)
+expect_mails(relay, [alert, recovery, alert, alert])
+feed.mood = "healthy"
+expect_mails(relay, [alert, recovery, alert, alert, recovery])
+first, second, last = relay.mails[2:]
+assert (second["message-id"], second.get_content()) == (first["message-id"], first.get_content())
+assert (second["to"], last["to"]) == ("ann@ops.test", "bo@ops.test, ann@ops.test")
 watchdog.terminate()
 assert watchdog.wait(10) == 0
 
