@@ -12,7 +12,7 @@
 6. Trouble with the mail or the on-call file never holds up the heartbeats. Trouble with the hours file holds up neither the heartbeats nor the mails.
 7. Trouble with one outage's alert never keeps a later outage from being announced, and no alert is forgotten until somebody has it.
 8. While the relay and the on-call file work, nobody is on call for over 70 seconds of an outage that has been announced without having its alert. If the watchdog was stopped, they count from its start. An alert that the relay never confirmed keeps its own waits, below.
-9. If those on call don't change, nobody is mailed on account of a handover, except as in the open question. Nor is anybody for a handover while there's no outage.
+9. If those on call don't change, an alert that somebody has only goes on to those who were deferred, except as in the open question. A handover while there's no outage sends nothing.
 
 ## Other rules that a user would notice
 - The first heartbeat is due one interval after startup. A feed that's down from the start is an outage like any other.
@@ -41,7 +41,7 @@
 - A crash while a recovery mail is being tried loses that mail, and any that the outage still owed to deferred people. A signal doesn't, and waits up to 30 seconds for the relay to confirm a mail.
 - A recovery mail that the relay defers, or that's waiting for the disk, is dropped once another outage begins, so that it can't hold up that alert. An overtaken alert's also gives way to a later outage's recovery mail.
 - While the on-call file has bad lines, that's logged, and those on call are its good addresses together with the last wholly good list.
-- If the file is unreadable, has no good address, or takes over 5 seconds to read, that's logged and the same people stay on call. After a read that hangs, the next is in an hour, or before the next mail. During an outage it's in a minute.
+- If the file is unreadable, has no good address, or takes over 5 seconds to read, that's logged and the same people stay on call. After a read that hangs, the next is in an hour, or before the next mail. During an outage it's in a minute, though each read that hangs keeps a thread until the disk answers.
 - The hours file has to be a regular file, or a link to one, that fits in memory. Only its first bad line is named. While it can't be used, the last good hours stay, and that's logged once for each new problem.
 - A read of the hours file that hangs is given up and logged after 5 seconds. Each next one waits twice as long, up to an hour, but ends as soon as the disk answers.
 - A disk that hangs under the state counts as one that's failing. A signal waits up to 30 seconds for the state to be saved.

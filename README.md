@@ -1,5 +1,5 @@
 # feedwatch
-Holds a session open with a market-data feed, and mails whoever is on call when the feed goes down and again when it recovers. An outage begins after several missed heartbeats in a row and ends after several good ones, so a flapping session gives one alert. The recovery mail has the outage's length and the number of reconnect attempts. Given the feed's trading hours, it pages nobody for a night or for planned maintenance.
+Holds a session open with a market-data feed, and mails whoever is on call when the feed goes down and again when it recovers. An outage begins after several missed heartbeats in a row and ends after several good ones, so a flapping session gives one alert. Whoever comes on call during an outage gets that alert too. The recovery mail has the outage's length and the number of reconnect attempts. Given the feed's trading hours, it pages nobody for a night or for planned maintenance.
 
 ## Running it
 Build it with `stet release -o out/feedwatch`, and ship the whole of out/. This half-minute demo runs it against a pretend feed that goes silent for a while, and a relay that prints the two mails:
@@ -24,6 +24,13 @@ Build it with `stet release -o out/feedwatch`, and ship the whole of out/. This 
 | `--max-backoff` | `30s` | The wait before a reconnect starts at 1s, and doubles up to this |
 
 It stays in the foreground and logs to standard error, which suits a systemd service. SIGTERM, SIGINT or SIGHUP stops it with exit code 0, unless the relay or the disk keeps it waiting for 30 seconds, when the signal itself ends it. It exits with 2 for a wrong option, and with 1 if it can't start or can't save its state on the way out.
+
+## Handovers
+Whoever comes on call while an outage is going on gets its alert within 70 seconds, with no restart, whether the feed is open or closed. If the on-call file was edited while the watchdog was stopped, the 70 seconds count from its start. It's the same mail, with the same subject, text and Message-ID, and those who already have it don't get it again.
+
+- The mail waits while the relay is down, and is tried again like any alert. Once somebody has the alert, an address that the relay refuses for good is logged, and isn't tried again for that outage until a restart.
+- The recovery mail goes to those who got the alert, and whoever is on call by then. Someone whose alert is still waiting gets that first.
+- A handover while there's no outage sends nothing. If the outage is over before the handover is noticed, the newcomer only gets the recovery mail.
 
 ## Trading hours
     zone America/New_York
@@ -84,7 +91,7 @@ Turning the file's lines into spans, following its edits, checking the hours on 
 
 That a restart goes on from above that reservation is only tested.
 
-**Mails.** One proof follows an outage through the list of outages, with saves, crashes, other outages and the relay's answers in any order:
+**Mails.** One proof follows an outage through the list of outages, with saves, crashes, handovers, other outages and the relay's answers in any order:
 - The relay confirms its alert for each address at most once, and once more for each crash that comes before that confirmation is saved. Tries that it never confirmed aren't counted. The alert stays owed until it's confirmed for somebody, unless a crash comes before the outage itself is saved.
 - Each address gets at most one recovery mail, counting any that wasn't confirmed. It comes only after the outage has ended and its alert was confirmed for somebody, and no alert to that address follows it. It doesn't go to an address that the relay deferred on the alert's latest try.
 
@@ -98,6 +105,13 @@ Other proofs are about single steps of the list, and of the schedule that choose
 - When a new mail joins the line, the schedule chooses a mail from the line at once, and not one that it has recorded as in doubt.
 
 That the courier wakes for a new mail, gets past refused alerts to reach it, and keeps the mails in order is only tested.
+
+**Handovers**
+- When the people on call are checked during an outage that has been announced, each of them has its alert or is then owed it, unless an earlier check in this run already found them on call or owed it. Nobody is added who is off call, or has the alert in other capitals.
+- While there's no outage, or if everyone on call has been found before, the check changes no outage. There's a check before each mail.
+- While an announced outage is going on and first in line, its next letter is the alert, to everyone who is still owed it.
+
+The 70 seconds, that such an outage is first in line, and that a refused address is left alone until a restart, are only tested.
 
 ## What's only tested
 Besides the jobs named above: the backoff, the waits between tries of a mail, the mails' times, counts and wording, the on-call file, shutting down, and that trouble with the mail, the hours file or the disk doesn't hold up the heartbeats. The tests run the whole program against a plain model, and under simulated crashes, power cuts, freezes, disk faults and network faults. Scripts run the built program with real sockets, TLS, signals, freezes and huge hours files.
