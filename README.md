@@ -108,7 +108,7 @@ That the courier wakes for a new mail, gets past refused alerts to reach it, and
 
 **Handovers**
 - When the people on call are checked during an outage that has been announced, each of them has its alert or is then owed it, unless an earlier check in this run already found them on call or owed it. Nobody is added who is off call, or has the alert in other capitals.
-- While there's no outage, or if everyone on call has been found before, the check changes no outage. There's a check before each mail.
+- A check changes nothing while there's no outage, or if everyone on call was also on call at this run's last check in that outage. There's a check before each mail.
 - While an announced outage is going on and first in line, its next letter is the alert, to everyone who is still owed it.
 
 The 70 seconds, that such an outage is first in line, and that a refused address is left alone until a restart, are only tested.
