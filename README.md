@@ -70,48 +70,49 @@ Other lines from the feed are ignored, and so is a `WELCOME` or `HEARTBEAT` whos
 
 ## What's proved
 **Heartbeats**
-- Whatever events the session is given, each heartbeat that falls due is judged once, as the next one does. It's good exactly when its own answer was read by then, on the connection that sent it. Otherwise it's excused if the session had been told that the feed was closed as it fell due, and missed if not. A session that's logged in sends each heartbeat, unless it's being given up as silent or has no number left.
-- The detector is fed those verdicts and nothing else, with the thresholds from the command line.
-- Within one run, an outage begins exactly when the configured number of heartbeats in a row were missed, with none excused among them, and ends exactly when the configured number in a row were good.
+- Each heartbeat is judged once, as the next one falls due. It's good exactly when its own answer was read by then, on the connection that sent it. Otherwise it's missed, or excused if the feed was known to be closed as it fell due.
+- A session that's logged in sends each heartbeat, unless it's being given up as silent or has no sequence number left.
+- Within one run, an outage begins exactly when `--down-after` heartbeats in a row were missed, with none excused among them, and ends exactly when `--up-after` in a row were good. Nothing else begins or ends one.
 
-Writing the session's lines, turning bytes into replies, waking on time, reading an answer that's waiting, when a session logs in or hangs up, and carrying an outage across a restart are only tested.
+Writing and reading the feed's lines, waking on time, reading an answer that's waiting, when a session logs in or hangs up, and carrying an outage across a restart are only tested.
 
 **Trading hours**
-- Given the file's spans, the feed counts as open exactly when the zone's clock shows a time that's in an open one and no closed one. Joining the spans changes none of their times.
-- The open stretches between two moments have exactly the moments at which it's open, in order, and no two touch.
-- After each check of the hours, the session has been told what they say of the moment that was checked.
-- An opening sends nothing on a session that's logged in, and doesn't hang it up. Any other session asks to be woken at once, and connects if that's its next event.
+- Given the file's spans, the feed counts as open exactly when the zone's clock shows a time that's in an open one and no closed one.
+- The open stretches that `feedwatch hours` prints, and that the recovery mail adds up, have exactly those times. They're in order, and no two touch.
+- After each check of the hours, the watchdog knows whether the feed was open at the moment that it checked.
+- An opening leaves a session that's logged in alone. Otherwise the next connection is due at once.
 
-Turning the file's lines into spans, following its edits, checking the hours on time and just before each heartbeat, cutting short a connection that hangs, where the command's week begins and ends, and adding up the open hours are only tested.
+Turning the file's lines into spans, following its edits, checking the hours on time and just before each heartbeat, cutting short a connection that hangs, where the command's week begins and ends, and adding up and printing the stretches are only tested.
 
 **Sequence numbers**
-- Within one run, each line that the session sends has a higher number than every earlier line and every `REJECT`, and none is above the reservation that the store reports as saved.
-- A `WELCOME` or `HEARTBEAT` whose number is above all that this run has sent changes nothing in the session.
-- A save only counts once it has succeeded, and only for the state that it began with. Only a missing state file gives a fresh start.
+- Within one run, each line that the watchdog sends has a higher number than every earlier line and every `REJECT`.
+- It only sends numbers that it has reserved in the saved state. A reservation counts once the save that began with it has succeeded. Only a missing state file gives a fresh start.
+- A `WELCOME` or `HEARTBEAT` whose number is above all that this run has sent changes nothing.
 
-That a restart goes on from above that reservation is only tested.
+That a restart goes on from above the reserved numbers is only tested.
 
-**Mails.** One proof follows an outage through the list of outages, with saves, crashes, handovers, other outages and the relay's answers in any order:
-- The relay confirms its alert for each address at most once, and once more for each crash that comes before that confirmation is saved. Tries that it never confirmed aren't counted. The alert stays owed until it's confirmed for somebody, unless a crash comes before the outage itself is saved.
-- Each address gets at most one recovery mail, counting any that wasn't confirmed. It comes only after the outage has ended and its alert was confirmed for somebody, and no alert to that address follows it. It doesn't go to an address that the relay deferred on the alert's latest try.
+**Mails.** These hold for each outage, with saves, crashes, handovers, other outages and the relay's answers in any order:
+- The relay confirms the alert at most once for each address, and once more for each crash that comes before that confirmation is saved. Tries that it never confirmed aren't counted.
+- The alert stays owed until the relay has confirmed it for at least one person, unless a crash comes before the outage itself is saved.
+- Each address gets at most one recovery mail, counting any that wasn't confirmed, and never the alert after it.
+- The recovery mail only goes once the outage has ended and somebody has its alert. It doesn't go to an address that the relay deferred on the alert's latest try.
 
-That proof is about a model of the tasks and the disk, which runs the real list's code. The real courier is proved to try each letter that it takes at most once, to settle it with the relay's answer, and to hold a recovery mail until the store says that the state is saved. The proof assumes that the store keeps each change and is right to say that it's saved, that outages have different ids, and that no letter lists an address twice. Those are only tested, and so are reading the relay's replies and that an owed mail is actually sent.
+That proof runs the real list of outages inside a model of the rest of the program. The real sender is proved to hand each try to the relay at most once, to record the relay's answer, and to hold a recovery mail until it's told that the state is saved. The proof assumes, and only tests show, that each change is kept and is on the disk when it's said to be, that outages have different ids, that no mail lists an address twice, and that the relay's replies are read correctly.
 
-Other proofs are about single steps of the list, and of the schedule that chooses the next mail:
-- No alert is dropped or counted as sent until the relay has confirmed it for somebody, and only a confirmed alert overtakes another.
-- Any alert that nobody has had can be taken next, unless it's waiting behind a recovery mail.
-- When an alert is confirmed, its outage goes to the front of the line, and those people count as alerted. The exception is an overtaken alert during another outage, which doesn't rejoin the line.
-- However a deferred person's alert fares, it doesn't drop the others' first try at the recovery mail. Nor does another outage's alert drop one that's due.
-- When a new mail joins the line, the schedule chooses a mail from the line at once, and not one that it has recorded as in doubt.
-
-That the courier wakes for a new mail, gets past refused alerts to reach it, and keeps the mails in order is only tested.
+These are proved of single steps, as the next mail is chosen or the relay's answer is recorded:
+- An alert that nobody has had may be tried, unless a recovery mail is waiting ahead of it. When a new mail may be tried, a try is chosen at once, and not of an alert that was left unconfirmed or that a later one has passed.
+- A later outage only passes an earlier one once the relay has confirmed its own alert.
+- When an alert is confirmed, those people count as having it, and that outage's mails come first. But if a later alert had passed it and another outage is going on, the old outage is dropped, with its recovery mail.
+- Whatever happens to a deferred person's alert, the others keep their first try at the recovery mail. Another outage's alert never drops a recovery mail that's due.
 
 **Handovers**
-- When the people on call are checked during an outage that has been announced, each of them has its alert or is then owed it, unless an earlier check in this run already found them on call or owed it. Nobody is added who is off call, or has the alert in other capitals.
-- A check changes nothing while there's no outage, or if everyone on call was also on call at this run's last check in that outage. There's a check before each mail.
-- While an announced outage is going on and first in line, its next letter is the alert, to everyone who is still owed it.
+- Whoever is newly found on call during an announced outage is owed its alert, unless they have it, even in other capitals. Nobody else is added. "Newly" leaves out anyone whom this run has already found on call, or owed that alert.
+- Finding the same people on call again adds no mail, and nor does a handover while there's no outage.
+- The next mail of an announced outage that's going on is the alert, to everyone who is still owed it, if no other outage is ahead of it.
 
-The 70 seconds, that such an outage is first in line, and that a refused address is left alone until a restart, are only tested.
+Reading the on-call file every minute and before each mail, that no other outage is ahead, how long a newcomer stays owed the alert, and leaving a refused address alone until a restart are only tested.
+
+**It isn't proved that any mail is actually sent,** or how soon, or that different outages' mails keep their order. So the 70 seconds are only tested, and so is that one stuck mail or address doesn't hold up another. REVIEWS.md has cases in which those fail.
 
 ## What's only tested
 Besides the jobs named above: the backoff, the waits between tries of a mail, the mails' times, counts and wording, the on-call file, shutting down, and that trouble with the mail, the hours file or the disk doesn't hold up the heartbeats. The tests run the whole program against a plain model, and under simulated crashes, power cuts, freezes, disk faults and network faults. Scripts run the built program with real sockets, TLS, signals, freezes and huge hours files.
