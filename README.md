@@ -72,7 +72,7 @@ Other lines from the feed are ignored, and so is a `WELCOME` or `HEARTBEAT` whos
 **Heartbeats**
 - Each heartbeat is judged once, as the next one falls due. It's good exactly when its own answer was read by then, on the connection that sent it. Otherwise it's missed, or excused if the feed was known to be closed as it fell due.
 - A session that's logged in sends each heartbeat, unless it's being given up as silent or has no sequence number left.
-- Within one run, an outage begins exactly when `--down-after` heartbeats in a row were missed, with none excused among them, and ends exactly when `--up-after` in a row were good. Nothing else begins or ends one.
+- Within one run, an outage begins exactly when `--down-after` heartbeats in a row were missed, with none excused among them, and ends exactly when `--up-after` in a row were good. Only the verdicts above are counted.
 
 Writing and reading the feed's lines, waking on time, reading an answer that's waiting, when a session logs in or hangs up, and carrying an outage across a restart are only tested.
 
@@ -106,7 +106,7 @@ These are proved of single steps, as the next mail is chosen or the relay's answ
 - Whatever happens to a deferred person's alert, the others keep their first try at the recovery mail. Another outage's alert never drops a recovery mail that's due.
 
 **Handovers**
-- Whoever is newly found on call during an announced outage is owed its alert, unless they have it, even in other capitals. Nobody else is added. "Newly" leaves out anyone whom this run has already found on call, or owed that alert.
+- Whoever is newly found on call during an announced outage is owed its alert, unless they have it, even in other capitals. Nobody else is added. "Newly" leaves out anyone whom this run has already found on call in that outage, or owed its alert.
 - Finding the same people on call again adds no mail, and nor does a handover while there's no outage.
 - The next mail of an announced outage that's going on is the alert, to everyone who is still owed it, if no other outage is ahead of it.
 
