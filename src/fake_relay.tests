@@ -6,6 +6,9 @@ import tasks
 // What the relay does once it has been sent a message.
 pub type Answer = accept | defer | refuse | hang_up
 
+// What it does when it's given an address. It closes the connection after a 421.
+pub type Reaction = reply(Int) | reply_and_close(Int) | close | silence | nonsense
+
 data Message {
   id: Text,
   is_alert: Bool,
@@ -16,7 +19,7 @@ data Message {
 }
 
 pub type RelayState {
-  address_codes: Map<Text, Int> = Map(),
+  reactions: Map<Text, Reaction> = Map(),
   first_alert: Answer = :accept,
   is_holding: Bool = false,
   held: Int = 0,
@@ -25,19 +28,23 @@ pub type RelayState {
 
 pub shared port FakeRelay = RelayState {
   answer_address,
+  react_to,
   answer_first_alert,
   hold_replies,
   held_replies,
   inbox,
   first_alert_tries,
-  address_code,
+  reaction,
   must_hold,
   receive,
 }
 
 pub fn new_relay() -> RelayState { RelayState {} }
 
-fn RelayState.answer_address(edit self, address: Str, code: Int) { @address_codes[address] = code }
+fn RelayState.answer_address(edit self, address: Str, code: Int) { @react_to(address, :reply(code)) }
+
+fn RelayState.react_to(edit self, address: Str, reaction: Reaction) { @reactions[address] = reaction }
+
 fn RelayState.answer_first_alert(edit self, answer: Answer) { @first_alert = answer }
 
 // While this is on, a try stays under way.
@@ -60,7 +67,7 @@ fn RelayState.first_alert_tries(self) -> List<MonotonicTime> {
   @messages.filter(message => message.id == @messages[0].id).map(message => message.at)
 }
 
-fn RelayState.address_code(self, address: Str) -> Int { @address_codes.get(address) else 250 }
+fn RelayState.reaction(self, address: Str) -> Reaction { @reactions.get(address) else :reply(250) }
 
 fn RelayState.must_hold(edit self) -> Bool {
   if @is_holding { @held += 1 }
@@ -106,7 +113,18 @@ fn talk(client: net.Conn) {
     var code = 250
     if command.strip_prefix("RCPT TO:<") is some(rest) {
       address = rest.trim_suffix(">")
-      code = FakeRelay.address_code(address)
+      code = match FakeRelay.reaction(address) {
+        :reply(421) => return client.add("421 closing\r\n")
+        :reply(given) => given
+        :reply_and_close(given) => return client.add("{given} and goodbye\r\n")
+        :close => return
+        :nonsense => return client.add("what\r\n")
+        :silence => {
+          while client.next() is some(_) {}
+          return
+        }
+      }
+
       if code == 250 { to.push(address) }
       while FakeRelay.must_hold() and tasks.sleep(100ms) is :woke {}
     } else if command == "DATA" {

@@ -10,7 +10,7 @@ import server/scenarios {
   write_file, host,
 }
 import ./fake_feed { Feed, Mood }
-import ./fake_relay { FakeRelay }
+import ./fake_relay { FakeRelay, Reaction }
 
 with scenarios, Feed = fake_feed.new_feed(), FakeRelay = fake_relay.new_relay()
 
@@ -720,10 +720,12 @@ fn serve_feed_and_relay() {
   _ = tasks.all(() => fake_feed.serve(), () => fake_relay.serve())
 }
 
+fn fake_relay_arguments() -> Text {
+  "{arguments().replace(mail_relay_address("relay"), "127.0.0.1:2525")} --relay-tls off"
+}
+
 fn start_with_fake_relay() -> HostProcess {
-  mail = "--on-call on-call --from watchdog@ops.test --relay 127.0.0.1:2525 --relay-tls off"
-  pace = "--down-after 1 --up-after 1 --max-backoff 1s"
-  start_command("--feed 127.0.0.1:7000 --user ops --state state {mail} {pace}")
+  start_command("{fake_relay_arguments()} --down-after 1 --up-after 1 --max-backoff 1s")
 }
 
 // Returns within half a second of when the watchdog notices.
@@ -1515,8 +1517,7 @@ test "a handover's alert waits while the relay is down" {
 
 test "a newcomer who is refused for good is logged, and isn't tried again until a restart" {
   relay_scene(() => {
-    command = "{arguments().replace(mail_relay_address("relay"), "127.0.0.1:2525")} --relay-tls off"
-    watchdog = start_morning_outage(command)
+    watchdog = start_morning_outage(fake_relay_arguments())
     wait_until_utc("10:30:00")
     FakeRelay.answer_address(cy, 550)
     hand_over([bo, cy])
@@ -1528,7 +1529,7 @@ test "a newcomer who is refused for good is logged, and isn't tried again until 
     watchdog.signal(:term)
     FakeRelay.answer_address(cy, 250)
     wait(1s)
-    _ = start_command(command)
+    _ = start_command(fake_relay_arguments())
     end_morning_outage()
     for person in [ann, bo, cy] { expect FakeRelay.inbox(person) == ["alert 1", "recovery 1"] }
   })
@@ -1625,5 +1626,76 @@ test "whatever fails around a handover, the newcomer gets the alert, and nobody 
     alerts = mails(bo).size
     feed_is(:healthy, 2m)
     expect subjects() == [alert, recovery] and subjects(bo)[alerts..] == [recovery]
+  })
+}
+
+// Returns the watchdog, which has the default options, just as its first outage begins.
+fn start_outage(on_call: [Str]) -> HostProcess {
+  hand_over(on_call)
+  watchdog = start_command(fake_relay_arguments())
+  begin_outage(watchdog)
+  watchdog
+}
+
+fn expect_inboxes(people: [Str], inbox: [Text]) {
+  for person in people { expect FakeRelay.inbox(person) == inbox }
+}
+
+// The fake relay checks each Message-ID.
+test "an address at which the relay breaks off is deferred, and the others get the alert" {
+  (reaction, in_time) = each<(Reaction, Duration)>((:close, 4s), (:reply(421), 4s), (:silence, 69s))
+  relay_scene(() => {
+    FakeRelay.react_to(bo, reaction)
+    watchdog = start_outage([ann, bo, cy])
+    wait(in_time)
+    expect_inboxes([ann, cy], ["alert 1"])
+    expect FakeRelay.inbox(bo) == [] and watchdog.stderr().contains(bo)
+    wait(2m)
+    FakeRelay.answer_address(bo, 250)
+    wait(90s)
+    expect_inboxes([ann, bo, cy], ["alert 1"])
+    end_outage(watchdog)
+    wait(5m)
+    expect_inboxes([ann, bo, cy], ["alert 1", "recovery 1"])
+  })
+}
+
+test "a newcomer at whose address the relay breaks off doesn't keep the alert from the next" {
+  relay_scene(() => {
+    FakeRelay.answer_address(bo, 421)
+    watchdog = start_outage([ann])
+    hand_over([bo])
+    wait(70s)
+    hand_over([cy])
+    wait(70s)
+    expect FakeRelay.inbox(cy) == ["alert 1"]
+    end_outage(watchdog)
+    wait(5m)
+    expect_inboxes([ann, cy], ["alert 1", "recovery 1"])
+    expect FakeRelay.inbox(bo) == []
+  })
+}
+
+// Returns the watchdog just as an outage ends, whose alert Ann and then Bo have had.
+fn end_outage_with_ann_off_call(reaction: Reaction) -> HostProcess {
+  watchdog = start_outage([ann])
+  hand_over([bo])
+  wait(70s)
+  expect_inboxes([ann, bo], ["alert 1"])
+  FakeRelay.react_to(ann, reaction)
+  end_outage(watchdog)
+  watchdog
+}
+
+test "an address at which the relay hangs up stops neither a recovery mail nor the next alert" {
+  relay_scene(() => {
+    watchdog = end_outage_with_ann_off_call(:close)
+    wait(4s)
+    expect FakeRelay.inbox(bo) == ["alert 1", "recovery 1"]
+    watchdog.signal(:term)
+    wait(1s)
+    begin_outage(start_command(fake_relay_arguments()))
+    wait(1m)
+    expect FakeRelay.inbox(bo) == ["alert 1", "recovery 1", "alert 2"]
   })
 }
