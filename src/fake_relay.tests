@@ -21,6 +21,7 @@ data Message {
 pub type RelayState {
   reactions: Map<Text, Reaction> = Map(),
   first_alert: Answer = :accept,
+  is_pipelining: Bool = false,
   is_holding: Bool = false,
   held: Int = 0,
   messages: List<Message> = [],
@@ -30,11 +31,13 @@ pub shared port FakeRelay = RelayState {
   answer_address,
   react_to,
   answer_first_alert,
+  offer_pipelining,
   hold_replies,
   held_replies,
   inbox,
   first_alert_tries,
   reaction,
+  pipelines,
   must_hold,
   receive,
 }
@@ -46,6 +49,9 @@ fn RelayState.answer_address(edit self, address: Str, code: Int) { @react_to(add
 fn RelayState.react_to(edit self, address: Str, reaction: Reaction) { @reactions[address] = reaction }
 
 fn RelayState.answer_first_alert(edit self, answer: Answer) { @first_alert = answer }
+
+fn RelayState.offer_pipelining(edit self) { @is_pipelining = true }
+fn RelayState.pipelines(self) -> Bool { @is_pipelining }
 
 // While this is on, a try stays under way.
 fn RelayState.hold_replies(edit self, is_holding: Bool) { @is_holding = is_holding }
@@ -105,20 +111,41 @@ pub fn serve() {
   )
 }
 
+// As RFC 2920 has it, the replies to commands that come together are sent together.
 fn talk(client: net.Conn) {
   var lines = streams.LineReader.new(1000), to = List<Text>()
-  client.add("220 relay\r\n")
-  while client.next_line(edit lines) {
-    command = lines.line().utf8_lossy()
+  var input = List<u8>(), replies = "220 relay\r\n", text: Text? = none
+  loop {
+    if not lines.next_from_buffer(edit input, ended: false) {
+      client.add(replace(edit replies, ""))
+      input = client.next() else return
+      continue
+    }
+
+    line = lines.line().utf8_lossy()
     var code = 250
-    if command.strip_prefix("RCPT TO:<") is some(rest) {
+    if edit text is some(so_far) {
+      if line != "." {
+        so_far.add("{line}\n")
+        continue
+      }
+
+      code = match FakeRelay.receive(to, so_far, Clock.monotonic()) {
+        :accept => 250
+        :defer => 451
+        :refuse => 554
+        :hang_up => return
+      }
+
+      text = none
+    } else if line.strip_prefix("RCPT TO:<") is some(rest) {
       address = rest.trim_suffix(">")
       code = match FakeRelay.reaction(address) {
-        :reply(421) => return client.add("421 closing\r\n")
+        :reply(421) => return client.add("{replies}421 closing\r\n")
         :reply(given) => given
-        :reply_and_close(given) => return client.add("{given} and goodbye\r\n")
+        :reply_and_close(given) => return client.add("{replies}{given} and goodbye\r\n")
         :close => return
-        :nonsense => return client.add("what\r\n")
+        :nonsense => return client.add("{replies}what\r\n")
         :silence => {
           while client.next() is some(_) {}
           return
@@ -127,21 +154,14 @@ fn talk(client: net.Conn) {
 
       if code == 250 { to.push(address) }
       while FakeRelay.must_hold() and tasks.sleep(100ms) is :woke {}
-    } else if command == "DATA" {
-      client.add("354 go on\r\n")
-      var text = ""
-      while client.next_line(edit lines) and lines.line() != "." {
-        text.add("{lines.line().utf8_lossy()}\n")
-      }
-
-      code = match FakeRelay.receive(to, text, Clock.monotonic()) {
-        :accept => 250
-        :defer => 451
-        :refuse => 554
-        :hang_up => return
-      }
+    } else if line == "DATA" {
+      code = if to.is_empty() { 554 } else { 354 }
+      if code == 354 { text = "" }
+    } else if line.starts_with("EHLO") and FakeRelay.pipelines() {
+      replies.add("250-relay\r\n250 PIPELINING\r\n")
+      continue
     }
 
-    client.add("{code} said the relay\r\n")
+    replies.add("{code} said the relay\r\n")
   }
 }

@@ -1,15 +1,17 @@
 import fake_net
 import streams
+import ./fake_relay { FakeRelay, Reaction }
 import ./outages { Outage }
 
-with fake_net
+with fake_net, FakeRelay = fake_relay.new_relay()
 
 const ann: Address = "ann@ops.test"
 const bo: Address = "bo@ops.test"
+const cy: Address = "cy@ops.test"
 
 fn test_relay(security: Security) -> SmtpRelay {
   SmtpRelay {
-    peer: settings.parse_peer("127.0.0.1:25") else panic("it's an address"),
+    peer: settings.parse_peer("127.0.0.1:2525") else panic("it's an address"),
     security,
     account: none,
     sender: "watchdog@ops.test",
@@ -47,7 +49,7 @@ fn play_relay(listener: net.Conn, replies: Str) -> List<Text> {
 
 fn exchange(replies: Str, security: Security = :off) -> (Delivery, List<Text>) {
   relay = test_relay(security)
-  listener = net.listen("127.0.0.1", 25)
+  listener = net.listen("127.0.0.1", 2525)
   tasks.all(() => relay.deliver(alert()), () => play_relay(listener, replies))
 }
 
@@ -79,7 +81,7 @@ test "a relay that isn't listening is unavailable" {
 
 test "a mail that's canceled before the relay asks for it can be sent again" {
   relay = test_relay(:off)
-  listener = net.listen("127.0.0.1", 25)
+  listener = net.listen("127.0.0.1", 2525)
   (outcome, _) = tasks.all(
     () => tasks.race(() => relay.deliver(alert()), () => tasks.sleep(1s)).0,
     () => play_relay(listener, "220 250 250 250 250 stall"),
@@ -104,4 +106,43 @@ test "the mail names its sender and recipients, and its Message-ID comes from th
   ]
   expect heard.has("Message-ID: <outage-1-alert@ops.test>")
   expect heard.has("Subject: Feed DOWN: feed:7000") and heard.last() == "QUIT"
+}
+
+fn deliver_to_fake(letter: Letter) -> Delivery {
+  tasks.cancel_when(() => test_relay(:off).deliver(letter), () => fake_relay.serve())
+}
+
+const reactions: List<Reaction> = [
+  :reply(250),
+  :reply(450),
+  :reply(550),
+  :reply(421),
+  :reply_and_close(450),
+  :reply_and_close(550),
+  :close,
+  :silence,
+  :nonsense,
+]
+
+test "what becomes of each person's mail depends on their own address alone" {
+  if each(false, true) { FakeRelay.offer_pipelining() }
+  var accepted = List<Address>(), deferred = List<Address>(), silences = 0
+  for person in [ann, bo, cy] {
+    reaction = each(reactions)
+    FakeRelay.react_to(person, reaction)
+    if reaction is :silence { silences += 1 }
+    match reaction {
+      :reply(250) => accepted.push(person)
+      :reply(550) | :reply_and_close(550) => {}
+      else => deferred.push(person)
+    }
+  }
+
+  began = Clock.monotonic()
+  outcome = deliver_to_fake(Letter { ..alert(), to: [ann, bo, cy] })
+  expect outcome is :answered(got, put_off) and got == accepted and put_off.sorted() == deferred
+  expect 1m * silences <= Clock.monotonic() - began < 1m * silences + 1s
+  for person in [ann, bo, cy] {
+    expect FakeRelay.inbox(person) == if accepted.has(person) { ["alert 1"] } else { [] }
+  }
 }
