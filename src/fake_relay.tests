@@ -44,9 +44,13 @@ pub shared port FakeRelay = RelayState {
 
 pub fn new_relay() -> RelayState { RelayState {} }
 
-fn RelayState.answer_address(edit self, address: Str, code: Int) { @react_to(address, :reply(code)) }
+fn RelayState.answer_address(edit self, address: Str, code: Int) {
+  @react_to(address, :reply(code))
+}
 
-fn RelayState.react_to(edit self, address: Str, reaction: Reaction) { @reactions[address] = reaction }
+fn RelayState.react_to(edit self, address: Str, reaction: Reaction) {
+  @reactions[address] = reaction
+}
 
 fn RelayState.answer_first_alert(edit self, answer: Answer) { @first_alert = answer }
 
@@ -147,7 +151,7 @@ fn talk(client: net.Conn) {
         :close => return
         :nonsense => return client.add("{replies}what\r\n")
         :silence => {
-          while client.next() is some(_) {}
+          while client.next() is not none {}
           return
         }
       }

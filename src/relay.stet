@@ -53,6 +53,23 @@ spec fn has_no_repeats(to: [Address]) -> Bool {
   }
 }
 
+// What came of one connection.
+type Attempt =
+  | over(Delivery)
+
+  // Nothing was sent, because of some addresses. Those that are in neither list are refused.
+  | broken_off(others: List<Address>, deferred: List<Address>)
+
+spec fn Attempt.fits(self, to: [Address]) -> Bool {
+  match self {
+    :over(delivery) => delivery.fits(to)
+    :broken_off(others, deferred) => has_no_repeats(others)
+      and (every person in others { to.has(person) })
+      and every person in deferred { to.has(person) and not others.has(person) }
+  }
+}
+
+// If the relay breaks off because of an address, the others get the mail on a new connection.
 fn SmtpRelay.deliver(self, letter: Letter) -> Delivery {
   claim if has_no_repeats(letter.to) { result.fits(letter.to) }
 
@@ -60,13 +77,47 @@ fn SmtpRelay.deliver(self, letter: Letter) -> Delivery {
   claim Exchange.send_body.calls.size <= 1
   claim if Exchange.send_body failed { result is :in_doubt }
 
+  var to = letter.to, deferred = List<Address>()
+  while not to.is_empty() {
+    invariant if has_no_repeats(letter.to) { Attempt.broken_off(to, deferred).fits(letter.to) }
+
+    match @attempt(letter, to) {
+      :broken_off(others, more) => {
+        to = others
+        deferred += more
+      }
+      :over(:answered(accepted, more)) => return :answered(accepted, deferred + more)
+
+      // An address may be what brought the relay down, so another mail might do better.
+      :over(:unavailable) if not deferred.is_empty() and not tasks.is_canceled() => {
+        return :answered([], deferred + to)
+      }
+      :over(delivery) => return delivery
+    }
+  }
+
+  :answered([], deferred)
+}
+
+fn SmtpRelay.attempt(self, letter: Letter, to: [Address]) -> Attempt {
+  claim if has_no_repeats(to) { result.fits(to) }
+
   var message = ""
-  var (exchange, step) = {
+  var exchange = {
     @mail(letter).write(Clock.now(), message_id(letter), edit message)
-    tasks.limit_waits(envelope_timeout, () => @send_envelope(letter.to))
+    @connect(to)
   } catch e {
-    Log.line("couldn't reach the relay: {e}")
-    return :unavailable
+    return unreachable("{e}")
+  }
+
+  var step = tasks.limit_waits(envelope_timeout, () => @send_envelope(edit exchange)) catch e {
+    return blame_addresses(exchange.client, to, e) else unreachable("{e}")
+  }
+
+  // With a 421, the relay says that it's hanging up.
+  if step is :failed(failure) and (failure is :malformed or exchange.client.code == 421) {
+    problem = exchange.client.to_error(failure, body_ended: false)
+    if blame_addresses(exchange.client, to, problem) is some(broken_off) { return broken_off }
   }
 
   is_handed_over = step is :send_body
@@ -74,12 +125,50 @@ fn SmtpRelay.deliver(self, letter: Letter) -> Delivery {
     // A shutdown waits for this reply, or the next run wouldn't know whether the mail went.
     step = tasks.uncanceled(confirmation_timeout, () => exchange.send_body(message)) catch e {
       Log.line("the relay didn't confirm the mail: {e}")
-      return :in_doubt
+      return :over(:in_doubt)
     }
   }
 
   exchange.say_goodbye()
-  read_outcome(exchange.client, step, letter.to, is_handed_over)
+  :over(read_outcome(exchange.client, step, to, is_handed_over))
+}
+
+fn unreachable(problem: LogLine) -> Attempt {
+  Log.line("couldn't reach the relay: {problem}")
+  :over(:unavailable)
+}
+
+// Picks out the addresses that may have made the relay break off, if there are any.
+fn blame_addresses(client: smtp.Client, to: [Address], problem: error.Error) -> Attempt? {
+  claim if result is some(attempt) and has_no_repeats(to) { attempt.fits(to) }
+
+  // Each new connection has fewer addresses.
+  claim if result is some(attempt) { attempt is :broken_off(others, _) and others.size < to.size }
+
+  if tasks.is_canceled() or not client.is_sender_accepted() { return none }
+
+  // A relay may hang up just after a refusal, and then the next address isn't to blame. But finding
+  // that out mustn't cost a second silence.
+  var may_blame = problem.cause is :timed_out or client.refusals.all(refusal => refusal.code == 421)
+  var others = List<Address>(), deferred = List<Address>()
+  for index, person in to {
+    invariant others.size <= index
+    invariant if has_no_repeats(to) { Attempt.broken_off(others, deferred).fits(to[..index]) }
+
+    match client.recipient_status(index) {
+      :no_reply | :refused(_, 421) if may_blame => {
+        Log.line("the relay broke off at {person}: {problem}")
+        deferred.push(person)
+        may_blame = false
+      }
+      :no_reply | :refused(_, 421) | :accepted => others.push(person)
+      :refused(_, code) => if is_temporary(code) { deferred.push(person) }
+    }
+  }
+
+  if others.size == to.size { return none }
+  log_refusals(client, to)
+  Attempt.broken_off(others, deferred)
 }
 
 fn message_id(letter: Letter) -> Text {
@@ -102,18 +191,24 @@ fn SmtpRelay.mail(self, letter: Letter) -> smtp.Mail {
   }
 }
 
-// Goes as far as the relay asking for the message, or refusing it.
-fn SmtpRelay.send_envelope(self, to: [Address]) -> (Exchange, smtp.Step) {
+fn SmtpRelay.connect(self, to: [Address]) -> Exchange {
   options = smtp.Options {
     start_tls: if @security is :off { :never } else { :required },
     implicit_tls: @security is :implicit,
     sign_in: if @account is none { :never } else { :password },
+
+    // Otherwise there would be no telling at which address the relay broke off.
+    disable_pipelining: true,
   }
 
   client = smtp.Client.new(@host_name, smtp_address(@sender), to.map(smtp_address), options)
     else fail error.other("{@host_name} isn't a valid host name")
 
-  var exchange = Exchange { connection: net.connect(@peer.host, @peer.port), client }
+  Exchange { connection: net.connect(@peer.host, @peer.port), client }
+}
+
+// Goes as far as the relay asking for the message, or refusing it.
+fn SmtpRelay.send_envelope(self, edit exchange: Exchange) -> smtp.Step {
   if @security is :implicit { @secure(exchange.connection) }
 
   var step = smtp.Step.need_input
@@ -127,7 +222,7 @@ fn SmtpRelay.send_envelope(self, to: [Address]) -> (Exchange, smtp.Step) {
         account = @account else panic("the client only signs in if there's an account")
         exchange.client.sign_in(account.user, account.password.expose(), edit exchange.output)
       }
-      last => return (exchange, last)
+      last => return last
     }
   }
 }
@@ -174,10 +269,7 @@ fn read_outcome(
   // Nobody counts as having a mail that the relay didn't confirm.
   claim if result is :answered(accepted, _) and accepted.size > 0 { step is :sent | :partly_sent }
 
-  for refusal in client.refusals {
-    Log.line("the relay refused {to[refusal.index]}: {refusal.raw_code} {refusal.text}")
-  }
-
+  log_refusals(client, to)
   if step is :failed(failure) {
     problem = client.to_error(failure, is_handed_over)
     Log.line("{problem}")
@@ -198,6 +290,12 @@ fn read_outcome(
   }
 
   :answered(accepted, deferred)
+}
+
+fn log_refusals(client: smtp.Client, to: [Address]) {
+  for refusal in client.refusals {
+    Log.line("the relay refused {to[refusal.index]}: {refusal.raw_code} {refusal.text}")
+  }
 }
 
 fn is_temporary(code: Int) -> Bool { code is 400..=499 }

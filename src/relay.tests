@@ -80,11 +80,12 @@ test "a relay that isn't listening is unavailable" {
 }
 
 test "a mail that's canceled before the relay asks for it can be sent again" {
+  replies = each("220 250 250 250 250 stall", "220 250 250 250 stall", "220 250 250 450 stall")
   relay = test_relay(:off)
   listener = net.listen("127.0.0.1", 2525)
   (outcome, _) = tasks.all(
     () => tasks.race(() => relay.deliver(alert()), () => tasks.sleep(1s)).0,
-    () => play_relay(listener, "220 250 250 250 250 stall"),
+    () => play_relay(listener, replies),
   )
 
   expect outcome == :unavailable
@@ -145,4 +146,15 @@ test "what becomes of each person's mail depends on their own address alone" {
   for person in [ann, bo, cy] {
     expect FakeRelay.inbox(person) == if accepted.has(person) { ["alert 1"] } else { [] }
   }
+}
+
+test "once an address is deferred, a relay that's gone defers the others" {
+  relay = test_relay(:off)
+  listener = net.listen("127.0.0.1", 2525)
+  (outcome, _) = tasks.all(
+    () => relay.deliver(alert()),
+    () => play_relay(listener, "220 250 250 250") + play_relay(listener, "421"),
+  )
+
+  expect outcome == :answered([], [bo, ann])
 }
