@@ -759,3 +759,34 @@ test "whatever came before, whoever is on call has the alert in time, and nobody
     }
   }
 }
+
+test "someone's deferred recovery mail keeps neither mail from a newcomer" {
+  is_down_again = each(false, true)
+  with_courier(() => {
+    go_down("A", then_wait: 1s)
+    Relay.trouble = :down
+    hand_over([bo], then_wait: 75s)
+    come_up(then_wait: 1s)
+    if is_down_again { go_down("B", then_wait: 1s) }
+    Relay.deferring = [ann]
+    Relay.trouble = none
+    _ = tasks.sleep(31s)
+  })
+
+  expect Relay.mails
+    == ["alert A to {ann}", "alert A to {bo}", "recovery A to {bo}"]
+      + if is_down_again { ["alert B to {bo}"] } else { [] }
+}
+
+test "nor from someone whose alert was deferred, even if a third person's still is" {
+  with_courier_for([ann, bo, cy], () => {
+    Relay.deferring = [bo, cy]
+    go_down("1", then_wait: 1m)
+    Relay.deferring = [ann, bo, cy]
+    come_up(then_wait: 5m)
+    Relay.deferring = each<List<Address>>([ann], [ann, cy])
+    _ = tasks.sleep(31s)
+  })
+
+  expect kinds_of_mail(1, bo) == ["alert", "recovery"]
+}

@@ -192,6 +192,22 @@ test "an overtaken alert's recovery mail is tried again, though someone is defer
   }
 }
 
+test "an overtaken alert's deferred recovery mail keeps no later outage's mail from anybody" {
+  var outages = during_outage()
+  outages.recover()
+  outages.add("B")
+  _ = outages.post_for("B", [ann, bo], :answered([ann], [bo]))
+  outages.recover()
+  expect outages.post([ann]) == "recovery B to ann"
+  expect outages.post_for("A", [ann]) == "alert A to ann"
+  expect outages.post([ann], :answered([], [ann])) == "recovery A to ann"
+  expect outages.post_for("B", [ann], :answered([], [bo])) == "alert B to bo"
+  expect outages.post_for("B", [ann]) == "alert B to bo"
+  for mail in ["recovery B to bo", "recovery A to ann", "nothing"] {
+    expect outages.post([ann]) == mail
+  }
+}
+
 test "a later alert can go ahead of a deferred person's, but not of a recovery mail" {
   var outages = with_bo_deferred()
   outages.add("B")
