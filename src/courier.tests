@@ -790,3 +790,37 @@ test "nor from someone whose alert was deferred, even if a third person's still 
 
   expect kinds_of_mail(1, bo) == ["alert", "recovery"]
 }
+
+test "whatever came before, no mail is kept from anybody by someone who is still deferred" (
+  roughs: Roughs,
+) {
+  var outages = 0, on_call: List<Address> = [ann]
+  with_courier(() => {
+    for rough in roughs {
+      if rough.listed.has(true) { on_call = chosen(rough.listed) }
+      hand_over(on_call, then_wait: 0s)
+      Relay.trouble = if rough.is_relay_down { :down } else { none }
+      Relay.deferring = chosen(rough.spell.defers)
+      if rough.spell.flips_feed {
+        if not Store.outages().is_ongoing() { outages += 1 }
+        _ = flip_feed(outages)
+      }
+
+      _ = tasks.sleep(1s * Int(rough.spell.seconds))
+    }
+
+    if Store.outages().is_ongoing() { come_up(then_wait: 0s) }
+  })
+
+  // A restart ends the long waits.
+  stuck = each(ann, bo, cy)
+  Relay.trouble = none
+  Relay.deferring = [stuck]
+  with_courier_for(on_call, () => { _ = tasks.sleep(1m) })
+
+  sent = Relay.mails.size
+  Relay.deferring = []
+  with_courier_for(on_call, () => { _ = tasks.sleep(1s) })
+  expect Store.outages() == Outages.new()
+  for mail in Relay.mails[sent..] { expect mail.ends_with(" to {stuck}") }
+}

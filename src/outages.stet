@@ -128,6 +128,14 @@ pub fn Outages.in_line(self) -> List<Mail> {
     if outage.alerted.is_empty() and not @owes_recovery() { result.has(outage.alert()) }
   }
 
+  // Nothing keeps out one that others have had.
+  claim every outage in @list {
+    if outage.alerted.size > 0
+        and any person in outage.alert_deferred { not outage.alerted.has(person) } {
+      result.has(outage.alert())
+    }
+  }
+
   claim every mail in result {
     (@is_first(mail.outage_id) and @list[0].has_letter())
       or (not @owes_recovery()
