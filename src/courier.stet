@@ -56,7 +56,7 @@ pub fn run(take rota: Rota) {
     if renewed is some(alert) { schedule.renew(alert) }
     mail = schedule.choose(Store.outages(), Clock.monotonic()) else continue
 
-    letter = store.change_outages(outages => outages.take_letter(mail.outage_id, rota.people))
+    letter = store.change_outages(outages => outages.take_letter(mail, rota.people))
       else panic("only this task takes letters")
     delivery = send(letter)
     now = Clock.monotonic()

@@ -601,8 +601,7 @@ test "a newcomer's alert waits for the relay past the outage's end, the next one
     if is_down_again { go_down("B", then_wait: 5m) }
     Relay.trouble = none
 
-    // One round has the others' recovery mail, and the next has the alert.
-    if not is_restarted { _ = tasks.sleep(61s) }
+    if not is_restarted { _ = tasks.sleep(31s) }
   })
 
   if is_restarted {

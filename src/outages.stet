@@ -50,7 +50,9 @@ pub fn Delivery.reached_nobody(self) -> Bool {
   self is :unavailable or (self is :answered(accepted, _) and accepted.is_empty())
 }
 
-fn Delivery.reached_somebody(self) -> Bool { self is :answered(accepted, _) and accepted.size > 0 }
+pub fn Delivery.reached_somebody(self) -> Bool {
+  self is :answered(accepted, _) and accepted.size > 0
+}
 
 fn Delivery.deferred(self) -> List<Address> {
   if self is :answered(_, deferred) { deferred } else { [] }
@@ -137,30 +139,32 @@ pub fn Outages.in_line(self) -> List<Mail> {
   }
 
   claim every mail in result {
-    (@is_first(mail.outage_id) and @list[0].has_letter())
-      or (not @owes_recovery()
-        and any outage in @list { outage.id == mail.outage_id and outage.alerted.is_empty() })
+    if mail.is_alert {
+      any outage in @list { outage.id == mail.outage_id and @may_alert(outage) }
+    } else {
+      @is_first(mail.outage_id) and @list[0].owes_recovery()
+    }
   }
 
   first = @list.first() else return []
-  var mails = List<Mail>()
-  if first.has_letter() {
-    mails.push(Mail { outage_id: first.id, is_alert: not first.owes_recovery() })
-  }
+  alerts = @list.filter(outage => @may_alert(outage)).map(outage => outage.alert())
+  if first.owes_recovery() { [first.recovery()] + alerts } else { alerts }
+}
 
-  if @owes_recovery() { return mails }
-  mails + @list[1..].filter(outage => outage.alerted.is_empty()).map(outage => outage.alert())
+fn Outages.may_alert(self, outage: Outage) -> Bool {
+  if outage.alerted.is_empty() {
+    @is_first(outage.id) or not @owes_recovery()
+  } else {
+    outage.still_to_alert().size > 0
+  }
 }
 
 fn Outages.owes_recovery(self) -> Bool { @list.any(outage => outage.owes_recovery()) }
 
 pub fn Outage.alert(self) -> Mail { Mail { outage_id: @id, is_alert: true } }
+fn Outage.recovery(self) -> Mail { Mail { outage_id: @id, is_alert: false } }
 
-fn Outage.has_letter(self) -> Bool {
-  @alerted.is_empty() or @ended is not none or @still_to_alert().size > 0
-}
-
-// Whether its next mail is the recovery mail.
+// Whether its recovery mail is due to anybody.
 fn Outage.owes_recovery(self) -> Bool {
   @alerted.size > 0
     and @ended is not none
@@ -172,106 +176,89 @@ fn Outage.still_to_alert(self) -> List<Address> {
   @alert_deferred.filter(person => not @alerted.has(person))
 }
 
-// Returns an outage's next mail, which has to be settled before another is taken.
+// Returns the letter for a mail that's owed. It has to be settled before another is taken.
 //
 // Taking a recovery mail removes its outage. If that's saved before the mail is sent, no crash can
 // make it go twice. An alert stays until it's settled, so no crash can lose it.
-pub fn Outages.take_letter(edit self, id: Str, on_call: People) -> Letter? {
-  claim if result is some(letter) { letter.outage.id == id }
+pub fn Outages.take_letter(edit self, mail: Mail, on_call: People) -> Letter? {
+  spec id = mail.outage_id
+  claim if result is some(letter) {
+    letter.outage.id == id and (letter.kind is :alert) == mail.is_alert
+  }
 
   // Each mail that's in line or overtaken can be taken, unless two outages share its id.
   claim if result is none and @entries(id) <= 1 {
-    (every mail in (old self).in_line() { mail.outage_id != id })
-      and every outage in @overtaken { outage.id != id }
+    not (old self).in_line().has(mail) and every outage in @overtaken { outage.alert() != mail }
   }
 
-  // Only an alert that nobody has had goes out of turn, to whoever is on call.
-  claim if not (old self).is_first(id) {
-    self == old self
-      and if result is some(letter) {
-        letter.kind is :alert and letter.outage.alerted.is_empty() and letter.to == on_call
-      }
-  }
+  // Only an alert goes out of turn.
+  claim if mail.is_alert or result is none { self == old self } else { (old self).is_first(id) }
 
-  if @is_first(id) { return @take_first_letter(on_call) }
-  if @overtaken.first_where(outage => outage.id == id) is some(outage) {
-    return Letter { kind: :alert, outage, to: on_call }
-  }
-
-  if @owes_recovery() { return none }
-  outage = try @list.first_where(outage => outage.id == id and outage.alerted.is_empty())
-  Letter { kind: :alert, outage, to: on_call }
+  if mail.is_alert { return @alert_letter(mail.outage_id, on_call) }
+  if @is_first(mail.outage_id) { @take_recovery_letter(on_call) } else { none }
 }
 
 fn Outages.is_first(self, id: Str) -> Bool { @list.first() is some(outage) and outage.id == id }
 
-fn Outages.take_first_letter(edit self, on_call: People) -> Letter? {
-  claim (result is not none) == ((old @list).first() is some(oldest) and oldest.has_letter())
-
-  // An outage that nobody has heard of is announced to whoever is on call.
-  claim if (old @list).first() is some(oldest) and oldest.alerted.is_empty() {
-    result == Letter { kind: :alert, outage: oldest, to: on_call }
+fn Outages.alert_letter(self, id: Str, on_call: People) -> Letter? {
+  claim if result is some(letter) {
+    letter.kind is :alert and letter.outage.id == id and @has(letter.outage)
   }
 
-  // After that, its alert only goes to people who haven't had it.
-  claim if result is some(letter) and letter.kind is :alert {
-    every person in letter.to { not letter.outage.alerted.has(person) }
-  }
-
-  // While the outage goes on, that's everyone who is still owed it.
-  claim if (old @list).first() is some(oldest)
-      and oldest.alerted.size > 0
-      and oldest.ended is none {
-    every person in oldest.alert_deferred {
-      oldest.alerted.has(person)
-        or (result is some(letter)
-          and letter.kind is :alert
-          and letter.outage == oldest
-          and letter.to.has(person))
+  // An outage that nobody has heard of is announced to whoever is on call. After that, its alert
+  // goes to everyone who is still owed it, and to nobody who has had it.
+  claim if result is some(letter) {
+    if letter.outage.alerted.is_empty() {
+      letter.to == on_call
+    } else {
+      every person: Address {
+        letter.to.has(person)
+          == (letter.outage.alert_deferred.has(person) and not letter.outage.alerted.has(person))
+      }
     }
   }
 
+  in_line = @list.first_where(outage => outage.id == id and @may_alert(outage))
+  outage = try (in_line else @overtaken.first_where(outage => outage.id == id))
+  to: List<Address> = if outage.alerted.is_empty() { on_call } else { outage.still_to_alert() }
+  Letter { kind: :alert, outage, to }
+}
+
+fn Outages.take_recovery_letter(edit self, on_call: People) -> Letter? {
   // A recovery mail is for an outage that has ended and been announced, and is only taken once.
-  claim if result is some(letter) and letter.kind is :recovery(ended) {
-    letter.outage.alerted.size > 0
+  claim if result is some(letter) {
+    letter.kind is :recovery(ended)
+      and letter.outage.alerted.size > 0
       and letter.outage.ended == ended
       and old @list == [letter.outage] + @list
   } else {
     @list == old @list
   }
 
-  // It goes to nobody who is still waiting for the alert.
-  claim if result is some(letter) and letter.kind is :recovery(_) {
-    every person in letter.to {
+  // It goes to somebody, and to nobody who is still waiting for the alert.
+  claim if result is some(letter) {
+    letter.to.size > 0 and every person in letter.to {
       letter.outage.alerted.has(person) or not letter.outage.alert_deferred.has(person)
     }
   }
 
   // Every such outage has its recovery mail taken, unless only those people are still owed it.
   claim if (old @list).first() is some(oldest) and oldest.alerted.size > 0 {
-    (result is some(letter) and letter.kind is :recovery(_))
+    (result is not none)
       == (oldest.ended is not none
         and (oldest.recovery_deferred.is_empty()
           or any person in oldest.recovery_deferred { not oldest.still_to_alert().has(person) }))
   }
 
-  claim if (old @list).first() is some(oldest) {
-    (result is some(letter) and letter.kind is :recovery(_)) == oldest.owes_recovery()
-  }
+  claim if (old @list).first() is some(oldest) { (result is not none) == oldest.owes_recovery() }
 
-  outage = copy try @list.first()
-  if outage.alerted.is_empty() { return Letter { kind: :alert, outage, to: on_call } }
+  if not (try @list.first()).owes_recovery() { return none }
+  outage = @list.remove(0)
+  ended = outage.ended else panic("only an outage that's over owes a recovery mail")
   waiting = outage.still_to_alert()
-  if outage.ended is some(ended) {
-    to = outage.recovery_recipients(on_call).filter(person => not waiting.has(person))
-    prove outage.recovery_deferred.size > 0 or to.has(outage.alerted[0])
-    if not to.is_empty() {
-      _ = @list.remove(0)
-      return Letter { kind: :recovery(ended), outage, to }
-    }
-  }
-
-  if waiting.is_empty() { none } else { Letter { kind: :alert, outage, to: waiting } }
+  to = outage.recovery_recipients(on_call).filter(person => not waiting.has(person))
+  prove outage.recovery_deferred.size > 0 or to.has(outage.alerted[0])
+  Letter { kind: :recovery(ended), outage, to }
 }
 
 fn Outage.recovery_recipients(self, on_call: People) -> List<Address> {
@@ -318,7 +305,7 @@ pub fn Outages.settle(edit self, letter: Letter, delivery: Delivery) -> Bool {
 
   // Whatever becomes of someone else's alert, those who have it are still owed the recovery mail.
   claim if letter.kind is :alert and (old self).is_first(letter.outage.id) {
-    if old @list[0].recovery_deferred.is_empty() {
+    if old @list[0].recovery_deferred.is_empty() or old @list[0].owes_recovery() {
       @is_first(letter.outage.id)
         and every person in old @list[0].alerted { @list[0].alerted.has(person) }
     }
@@ -366,8 +353,16 @@ fn Outages.bring_forward(edit self, id: Str) -> Bool {
 
   index =
     @list.find_where(outage => outage.id == id) else panic("an alert stays until it's settled")
+
+  // It was announced in its turn, so it takes nothing from the others.
+  if not @list[index].alerted.is_empty() {
+    outage = @list.remove(index)
+    @list.insert(0, outage)
+    return true
+  }
+
   if @list[..index].any(outage => outage.owes_recovery()) {
-    panic("no alert passes a recovery mail")
+    panic("no new alert passes a recovery mail")
   }
 
   // Any other that it has passed was only owed to people who were deferred, and gives way.
@@ -439,6 +434,7 @@ fn Outages.gives_way(self, delivery: Delivery) -> Bool {
   @list.size > 1
     and not @list[0].alerted.is_empty()
     and not @list[0].recovery_deferred.is_empty()
+    and not @list[0].owes_recovery()
     and (delivery is :in_doubt or delivery.reached_nobody())
 }
 
@@ -457,16 +453,19 @@ fn Outages.settle_alert(edit self, delivery: Delivery) -> Bool {
 }
 
 fn Outages.settle_recovery(edit self, outage: Outage, delivery: Delivery) -> Bool {
-  still_owed = delivery.deferred() + outage.still_to_alert()
+  var still_owed = delivery.deferred() + outage.still_to_alert()
 
   // One full mailbox mustn't hold up everyone's next mail. But a newcomer's alert that has only
   // been waiting for the relay gets a try before it gives way.
-  is_owed_a_try = outage.has_newcomers and delivery.deferred().is_empty()
-  is_in_the_way =
-    not is_owed_a_try and (@list.any(later => later.alerted.is_empty()) or @owes_recovery())
-  if delivery is not :unavailable and (still_owed.is_empty() or is_in_the_way) { return true }
+  is_in_the_way = @list.any(later => later.alerted.is_empty()) or @owes_recovery()
+  gives_way = is_in_the_way and delivery is not :unavailable
+  if gives_way {
+    still_owed = if outage.has_newcomers { outage.still_to_alert() } else { [] }
+  }
+
+  if delivery is not :unavailable and still_owed.is_empty() { return true }
 
   @list.insert(0, outage)
-  if not delivery.is_put_off() { @list[0].recovery_deferred = still_owed }
+  if gives_way or not delivery.is_put_off() { @list[0].recovery_deferred = still_owed }
   false
 }

@@ -10,11 +10,16 @@ fn Outages.recover(edit self) { @end(Moment.epoch() + 1m) }
 // Takes the next letter and settles it, by default as accepted for everyone.
 fn Outages.post(edit self, on_call: People, delivery: Delivery? = none) -> Text {
   mail = copy @in_line().first() else return "nothing"
-  @post_for(mail.outage_id, on_call, delivery)
+  @post_mail(mail, on_call, delivery)
 }
 
+// Takes an outage's alert, whether or not it's next.
 fn Outages.post_for(edit self, id: Str, on_call: People, delivery: Delivery? = none) -> Text {
-  letter = @take_letter(id, on_call) else return "nothing"
+  @post_mail(Mail { outage_id: id, is_alert: true }, on_call, delivery)
+}
+
+fn Outages.post_mail(edit self, mail: Mail, on_call: People, delivery: Delivery?) -> Text {
+  letter = @take_letter(mail, on_call) else return "nothing"
   _ = @settle(letter, delivery else :answered(letter.to, []))
   kind = if letter.kind is :alert { "alert" } else { "recovery" }
   "{kind} {letter.outage.id} to {letter.to.map(person => copy person.cut('@').0).join(" ")}"
@@ -161,7 +166,8 @@ test "an outage that begins as an overtaken alert is being sent drops its recove
   var outages = with_alert_overtaken()
   outages.recover()
   expect outages.post([ann]) == "recovery B to ann"
-  letter = outages.take_letter("A", [ann]) else panic("it's owed")
+  letter =
+    outages.take_letter(Mail { outage_id: "A", is_alert: true }, [ann]) else panic("it's owed")
   outages.add("C")
   expect outages.settle(letter, :answered([ann], []))
   expect outages.post([ann]) == "alert C to ann" and outages.post_for("A", [ann]) == "nothing"
@@ -211,7 +217,7 @@ test "an overtaken alert's deferred recovery mail keeps no later outage's mail f
 test "a later alert can go ahead of a deferred person's, but not of a recovery mail" {
   var outages = with_bo_deferred()
   outages.add("B")
-  expect outages.in_line() == [Mail { outage_id: "A", is_alert: false }]
+  expect outages.in_line() == [outages.list[0].recovery(), outages.list[0].alert()]
   expect outages.post_for("B", [ann, bo]) == "nothing"
   expect outages.post([ann, bo], :unavailable) == "recovery A to ann"
 
@@ -223,7 +229,8 @@ test "a later alert can go ahead of a deferred person's, but not of a recovery m
 }
 
 fn Story.mail_ann(edit self, id: Str = "A") {
-  @take_letter(id, [ann])
+  // At most one of these is owed.
+  for is_alert in [true, false] { @take_letter(Mail { outage_id: id, is_alert }, [ann]) }
   @save()
   @send(:answered([ann], []))
   @settle()

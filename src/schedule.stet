@@ -120,6 +120,9 @@ pub fn Schedule.record_failure(
   retry.due = now + retry.wait
   if not is_overtaken and retry.last_try is not :in_doubt { @next_round = retry.due }
   if delivery is :unavailable { @round.clear() } else { _ = @round.swap_remove(mail) }
+
+  // Whoever has just had the alert doesn't inherit the wait of someone else's recovery mail.
+  if mail.is_alert and delivery.reached_somebody() { @renew(Mail { ..mail, is_alert: false }) }
 }
 
 fn owed(outages: Outages) -> List<Mail> { outages.in_line() + overtaken(outages) }

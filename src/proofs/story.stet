@@ -82,9 +82,11 @@ pub fn Story.end(edit self, at: Moment, open_time: Duration? = none) {
   @memory.outages.end(at, open_time)
 }
 
-pub fn Story.take_letter(edit self, id: Str, on_call: People) {
+pub fn Story.take_letter(edit self, mail: Mail, on_call: People) {
   :idle = @courier else return
-  if @memory.outages.take_letter(id, on_call) is some(letter) { @courier = :holding(letter, false) }
+  if @memory.outages.take_letter(mail, on_call) is some(letter) {
+    @courier = :holding(letter, false)
+  }
 }
 
 pub fn Story.send(edit self, delivery: Delivery) {
