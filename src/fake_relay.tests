@@ -7,7 +7,7 @@ import tasks
 pub type Answer = accept | defer | refuse | hang_up
 
 // What it does when it's given an address. It closes the connection after a 421.
-pub type Reaction = reply(Int) | reply_and_close(Int) | close | silence | nonsense
+pub type Reaction = reply(Int) | accept_after(Duration) | reply_and_close(Int) | close | silence | nonsense
 
 data Message {
   id: Text,
@@ -147,6 +147,10 @@ fn talk(client: net.Conn) {
       code = match FakeRelay.reaction(address) {
         :reply(421) => return client.add("{replies}421 closing\r\n")
         :reply(given) => given
+        :accept_after(time) => {
+          _ = tasks.sleep(time)
+          250
+        }
         :reply_and_close(given) => return client.add("{replies}{given} and goodbye\r\n")
         :close => return
         :nonsense => return client.add("{replies}what\r\n")

@@ -1699,3 +1699,31 @@ test "an address at which the relay hangs up stops neither a recovery mail nor t
     expect FakeRelay.inbox(bo) == ["alert 1", "recovery 1", "alert 2"]
   })
 }
+
+// Call this just as an outage ends.
+fn begin_next_outage_40s_later(watchdog: HostProcess) {
+  ended = now()
+  wait(22s)
+  begin_outage(watchdog)
+  expect 39500ms <= now() - ended <= 40500ms
+}
+
+test "a relay that's slow over each of many addresses gets the recovery mail and the next alert" {
+  shifts = [1, 2, 3].map(shift => [1, 2, 3].map(seat => "shift{shift}.{seat}@ops.test"))
+  everyone = shifts.flat_map(shift => shift)
+  relay_scene(() => {
+    for person in everyone { FakeRelay.react_to(person, :accept_after(7s)) }
+    watchdog = start_outage([shifts[0].join("\n")])
+    for shift in shifts {
+      hand_over([shift.join("\n")])
+      wait(2m)
+    }
+
+    end_outage(watchdog)
+    begin_next_outage_40s_later(watchdog)
+    wait(29s)
+    for person in everyone { expect FakeRelay.inbox(person) == ["alert 1", "recovery 1"] }
+    wait(20s)
+    for person in shifts[2] { expect FakeRelay.inbox(person)[2..] == ["alert 2"] }
+  })
+}
