@@ -26,15 +26,20 @@ fn alert() -> Letter {
 }
 
 // Gives each reply in turn, the first as a greeting, and then hangs up. A reply of "stall" is never
-// given, and "pause" holds up the next one for nine minutes. Returns the lines that it was sent.
+// given, "pause" holds up the next one for nine minutes and "lag" for 59 seconds, and "drip" never
+// ends. Returns the lines that it was sent.
 fn play_relay(listener: net.Conn, replies: Str) -> List<Text> {
   :ok(client) = listener.next_client() else return []
   var lines = streams.LineReader.new(1000), heard = List<Text>()
   for reply in replies.words() {
     if reply == "stall" { _ = tasks.sleep(1h) }
-    if reply == "pause" {
-      _ = tasks.sleep(9m)
+    if reply == "pause" or reply == "lag" {
+      _ = tasks.sleep(if reply == "lag" { 59s } else { 9m })
       continue
+    }
+
+    while reply == "drip" and tasks.sleep(10s) is :woke {
+      client.add("250-more\r\n") catch _ { return heard }
     }
 
     client.add("{reply} said the relay\r\n") catch _ { break }
@@ -157,4 +162,41 @@ test "once an address is deferred, a relay that's gone defers the others" {
   )
 
   expect outcome == :answered([], [bo, ann])
+}
+
+type Crowd = Int where 1 <= it <= 40
+
+// This goes through the port, which could have a limit of its own.
+test "the relay has a minute for each reply, however many there are" (crowd: Crowd) {
+  to = List.filled_by(crowd, seat => Address("seat{seat}@ops.test"))
+  replies = "220 250 250 {"250 ".repeat(crowd)}354 250".words().map(reply => "lag {reply}")
+  listener = net.listen("127.0.0.1", 2525)
+  with Relay = test_relay(:off) {
+    (answer, _) = tasks.all(
+      () => Relay.send(Letter { ..alert(), to }),
+      () => play_relay(listener, replies.join(" ")),
+    )
+
+    expect answer == :done(:answered(to, []))
+  }
+}
+
+test "and no more, even for a reply that keeps coming" {
+  answered = each(0..=5)
+  replies = "220 250 250 250 250".first_bytes(4 * answered) + " " + each("stall", "drip")
+  relay = test_relay(:off)
+  listener = net.listen("127.0.0.1", 2525)
+  began = Clock.monotonic()
+  outcome = tasks.cancel_when(
+    () => relay.deliver(alert()),
+    () => {
+      _ = play_relay(listener, replies)
+      _ = tasks.sleep(1h)
+    },
+  )
+
+  // After a silence at an address, the next connection isn't greeted.
+  is_at_address = answered is 3 | 4
+  expect outcome.reached_nobody() and (outcome is :unavailable) != is_at_address
+  expect (Clock.monotonic() - began).seconds() == if is_at_address { 120 } else { 60 }
 }
