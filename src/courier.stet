@@ -75,11 +75,7 @@ fn send(letter: Letter) -> Delivery {
   // Only the relay can say that a mail arrived, or that one which it was given didn't.
   claim if Relay.send never called { result.reached_nobody() and result.fits(letter.to) }
   claim every Relay.send(_) returned answer {
-    if answer is :done(outcome) | :cut_short(:done(outcome)) {
-      result == outcome
-    } else {
-      result is :in_doubt
-    }
+    if answer is :done(outcome) { result == outcome } else { result is :in_doubt }
   }
 
   // Otherwise a restart could send the recovery mail again.
@@ -98,7 +94,7 @@ fn send(letter: Letter) -> Delivery {
   }
 
   delivery: Delivery = match Relay.send(letter) {
-    :done(outcome) | :cut_short(:done(outcome)) => outcome
+    :done(outcome) => outcome
     else => :in_doubt
   }
 

@@ -7,7 +7,13 @@ import tasks
 pub type Answer = accept | defer | refuse | hang_up
 
 // What it does when it's given an address. It closes the connection after a 421.
-pub type Reaction = reply(Int) | accept_after(Duration) | reply_and_close(Int) | close | silence | nonsense
+pub type Reaction =
+  | reply(Int)
+  | accept_after(Duration)
+  | reply_and_close(Int)
+  | close
+  | silence
+  | nonsense
 
 data Message {
   id: Text,

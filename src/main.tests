@@ -480,6 +480,19 @@ test "a signal doesn't lose a recovery mail that's waiting for the relay" {
   })
 }
 
+test "a signal doesn't lose a recovery mail while the relay is silent at an address" {
+  relay_scene(() => {
+    watchdog = end_outage_with_ann_off_call(:silence)
+    wait(10s)
+    watchdog.signal(:term)
+    expect watchdog.wait_for_exit(1s) == 0
+    FakeRelay.answer_address(ann, 250)
+    _ = start_command(fake_relay_arguments())
+    wait(1m)
+    expect_inboxes([ann, bo], ["alert 1", "recovery 1"])
+  })
+}
+
 test "a signal waits for a save that has hung, and then saves the alert that went meanwhile" {
   scene(() => {
     watchdog = start_watchdog()

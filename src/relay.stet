@@ -10,13 +10,14 @@ import ./on_call { Address }
 import ./outages { Delivery, Letter }
 import ./wording
 
-const envelope_timeout = 1m
+const reply_timeout = 1m
 
 // Giving up on the last reply risks a duplicate, so RFC 5321 (4.5.3.2.6) allows this long for it.
 const confirmation_timeout = 10m
 
 pub port Relay {
-  send(letter: Letter) within 15m -> done(Delivery)
+  // Each reply has a limit, and there's one for each address.
+  send(letter: Letter) within forever -> done(Delivery)
 }
 
 pub type Security = starttls | implicit | off
@@ -110,7 +111,7 @@ fn SmtpRelay.attempt(self, letter: Letter, to: [Address]) -> Attempt {
     return unreachable("{e}")
   }
 
-  var step = tasks.limit_waits(envelope_timeout, () => @send_envelope(edit exchange)) catch e {
+  var step = @send_envelope(edit exchange) catch e {
     return blame_addresses(exchange.client, to, e) else unreachable("{e}")
   }
 
@@ -213,7 +214,8 @@ fn SmtpRelay.send_envelope(self, edit exchange: Exchange) -> smtp.Step {
 
   var step = smtp.Step.need_input
   loop {
-    step = match exchange.next_step(step) {
+    step = match step {
+      :need_input => tasks.limit_waits(reply_timeout, () => exchange.next_reply())
       :start_tls => {
         @secure(exchange.connection)
         exchange.client.confirm_tls(edit exchange.output)
@@ -237,20 +239,19 @@ fn SmtpRelay.secure(self, connection: net.Conn) {
 
 fn Exchange.send_body(edit self, message: Str) -> smtp.Step {
   if not @client.write_data(message, edit @output) { panic("the relay asked for the message") }
-  step = @client.end_data(edit @output)
-  @next_step(step)
+  var step = @client.end_data(edit @output)
+  while step is :need_input { step = @next_reply() }
+  step
 }
 
-// Trades commands and replies until the client needs something other than input.
-fn Exchange.next_step(edit self, first: smtp.Step) -> smtp.Step {
-  var step = first
-  while step is :need_input {
-    if not @output.is_empty() { @connection.add(replace(edit @output, [])) }
+// Sends the client's command, and reads until the client has another one or needs something else.
+fn Exchange.next_reply(edit self) -> smtp.Step {
+  if not @output.is_empty() { @connection.add(replace(edit @output, [])) }
+  loop {
     input = @connection.next() else fail error.other("it closed the connection")
     step = @client.read(input, edit @output)
+    if step is not :need_input or not @output.is_empty() { return step }
   }
-
-  step
 }
 
 // Sends the client's QUIT. The mail's fate is known by now, so a failure changes nothing.
