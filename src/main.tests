@@ -1740,3 +1740,27 @@ test "a relay that's slow over each of many addresses gets the recovery mail and
     for person in shifts[2] { expect FakeRelay.inbox(person)[2..] == ["alert 2"] }
   })
 }
+
+fn bo_and_comments(bytes: Int) -> Text { "{bo}\n".pad_end(bytes, '#') }
+
+test "an on-call file may have 1,000,000 bytes, and with more the same people stay on call" {
+  (bytes, on_call, off_call) = each((1_000_000, bo, ann), (1_000_001, ann, bo))
+  scene(() => {
+    watchdog = start_watchdog()
+    wait(1s)
+    write_file("on-call", bo_and_comments(bytes))
+    wait(70s)
+    expect watchdog.stderr().contains("the on-call file is too large") == (on_call == ann)
+    feed_is(:silent, 30s)
+    expect subjects(on_call) == [alert] and subjects(off_call) == []
+  })
+}
+
+test "it won't start with an on-call file that's too large" {
+  scene(() => {
+    write_file("on-call", bo_and_comments(1_000_001))
+    watchdog = start_watchdog()
+    expect watchdog.wait_for_exit(1s) == 1
+    expect watchdog.stderr().contains("the on-call file is too large")
+  })
+}
