@@ -29,21 +29,23 @@ def serve(port, talk):
 
 
 class Feed:
-    """`mood` is healthy, silent, dropping or flooding."""
+    """`mood` is healthy, silent, dropping, flooding, or deaf, which only answers logins."""
 
     def __init__(self, port, acknowledged=0):
         self.mood, self.acknowledged = "healthy", acknowledged
         self.heartbeats = self.rejections = 0
+        self.heard_at = []
         serve(port, self.talk)
 
     def talk(self, connection):
         for line in connection.makefile():
             verb, *_, number = line.split()
+            self.heard_at.append(time.monotonic())
             while self.mood == "flooding":
                 connection.sendall(b"QUOTE ACME 12.5\n" * 50_000 + b"x" * 5_000_000 + b"\n")
             if self.mood == "dropping":
                 return
-            if self.mood == "silent":
+            if self.mood == "silent" or (self.mood == "deaf" and verb == "HEARTBEAT"):
                 continue
             if int(number) <= self.acknowledged:
                 self.rejections += 1
