@@ -1,5 +1,5 @@
 // Notices who comes on call during an outage. It does no I/O, and a restart begins it afresh.
-import ./on_call { Address, People }
+import ./on_call { Address, People, lower_case }
 import ./outages { Mail, Outage, Outages }
 
 pub type Handovers {
@@ -80,5 +80,3 @@ pub fn Handovers.notice(edit self, edit outages: Outages, on_call: People) -> Ma
 spec fn Handovers.knows(self, outage: Outage, person: Address) -> Bool {
   @outage_id == outage.id and @known.has(person.lower_ascii())
 }
-
-fn lower_case(people: [Address]) -> List<Text> { people.map(person => person.lower_ascii()) }

@@ -8,6 +8,7 @@ import tasks
 pub type Address = Text where smtp.Address.parse(it) is not none, "must be a mail address"
 pub type People = List<Address> where it.size > 0
 
+const max_bytes = 1_000_000
 const read_timeout = 5s
 const check_interval = 1m
 
@@ -50,14 +51,17 @@ pub fn Rota.refresh(edit self) {
     none => @last_good = listing.people
   }
 
-  var people: List<Address> = @last_good
-  for person in listing.people { add_person(edit people, person) }
-  @people = people
+  @people = joined(@last_good, listing.people)
 }
 
 // A plain read on a mount that has hung would stop every task, and no alert would go out.
 fn read(file: Path) -> Listing {
-  contents = tasks.limit_waits(read_timeout, () => cores.without_blocking(() => io.read(file)))
+  contents = tasks.limit_waits(
+    read_timeout,
+    () => cores.without_blocking(() => io.read(file, max_bytes)),
+  ) catch io.Error { reason: :too_large, .. } {
+    fail error.other("the on-call file is too large, at over {max_bytes.with_commas()} bytes")
+  }
 
   // An address is ASCII, so it doesn't matter how the comments are encoded.
   parse(contents.utf8_lossy())
@@ -70,12 +74,12 @@ fn parse(text: Str) -> Listing {
     entry = without_comment(line)
     if entry.is_empty() { continue }
     match Address.of(entry) {
-      some(address) => add_person(edit addresses, address)
+      some(address) => addresses.push(address)
       none => if bad_line is none { bad_line = index + 1 }
     }
   }
 
-  if People.of(addresses) is some(people) { return Listing { people, bad_line } }
+  if People.of(joined([], addresses)) is some(people) { return Listing { people, bad_line } }
   if bad_line is some(number) { fail not_an_address(number) }
   fail error.other("it lists nobody")
 }
@@ -90,7 +94,30 @@ pub fn without_comment(line: Str) -> Text {
   words[..words.find_where(word => word.starts_with("#")) else words.size].join(" ")
 }
 
+// A file can hold 100,000 addresses, so these two use sets, or the heartbeats would stop.
+
 // Leaves out a second spelling of an address, or its owner would get each mail twice.
-pub fn add_person(edit people: List<Address>, address: Address) {
-  if not people.any(person => person.equals_no_case_ascii(address)) { people.push(address) }
+pub fn joined(people: [Address], others: [Address]) -> List<Address> {
+  claim every person in people { result.has(person) }
+  claim every person in others { lower_case(result).has(person.lower_ascii()) }
+
+  var all = copy people, known = Set.of(lower_case(people))
+  for index, person in others {
+    invariant every name in known { lower_case(all).has(name) }
+    invariant every other in others[..index] { known.has(other.lower_ascii()) }
+
+    if known.add(person.lower_ascii()) { all.push(person) }
+  }
+
+  all
 }
+
+pub fn without(people: [Address], others: [Address]) -> List<Address> {
+  claim result == people.filter(person => not others.has(person))
+
+  if people.is_empty() { return [] }
+  left_out = Set.of(others)
+  people.filter(person => not left_out.has(person))
+}
+
+pub fn lower_case(people: [Address]) -> List<Text> { people.map(person => person.lower_ascii()) }

@@ -6,7 +6,7 @@ part proofs/story
 
 import json { Json }
 import time
-import ./on_call { Address, People, add_person }
+import ./on_call { Address, People, joined, lower_case, without }
 
 pub data Outage {
   id: Text,
@@ -168,13 +168,10 @@ fn Outage.recovery(self) -> Mail { Mail { outage_id: @id, is_alert: false } }
 fn Outage.owes_recovery(self) -> Bool {
   @alerted.size > 0
     and @ended is not none
-    and (@recovery_deferred.is_empty()
-      or @recovery_deferred.any(person => not @still_to_alert().has(person)))
+    and (@recovery_deferred.is_empty() or without(@recovery_deferred, @still_to_alert()).size > 0)
 }
 
-fn Outage.still_to_alert(self) -> List<Address> {
-  @alert_deferred.filter(person => not @alerted.has(person))
-}
+fn Outage.still_to_alert(self) -> List<Address> { without(@alert_deferred, @alerted) }
 
 // Returns the letter for a mail that's owed. It has to be settled before another is taken.
 //
@@ -255,8 +252,7 @@ fn Outages.take_recovery_letter(edit self, on_call: People) -> Letter? {
   if not (try @list.first()).owes_recovery() { return none }
   outage = @list.remove(0)
   ended = outage.ended else panic("only an outage that's over owes a recovery mail")
-  waiting = outage.still_to_alert()
-  to = outage.recovery_recipients(on_call).filter(person => not waiting.has(person))
+  to = without(outage.recovery_recipients(on_call), outage.still_to_alert())
   prove outage.recovery_deferred.size > 0 or to.has(outage.alerted[0])
   Letter { kind: :recovery(ended), outage, to }
 }
@@ -266,15 +262,13 @@ fn Outage.recovery_recipients(self, on_call: People) -> List<Address> {
     result == @recovery_deferred
   } else {
     (every person in @alerted { result.has(person) })
-      and every person in on_call { result.any(other => other.equals_no_case_ascii(person)) }
+      and every person in on_call { lower_case(result).has(person.lower_ascii()) }
   }
 
   if not @recovery_deferred.is_empty() { return @recovery_deferred }
 
   // Those who are waiting keep the spelling that their alert has, so that they can be left out.
-  var people = @alerted + @still_to_alert()
-  for person in on_call { add_person(edit people, person) }
-  people
+  joined(@alerted + @still_to_alert(), on_call)
 }
 
 // Records what became of a letter. Returns false if it has to be tried again.
