@@ -15,6 +15,9 @@ pub type Reaction =
   | silence
   | nonsense
 
+// How it turns down every mail, once it has answered the addresses.
+pub data Refusal { code: Int, is_after_text: Bool }
+
 data Message {
   id: Text,
   is_alert: Bool,
@@ -27,6 +30,7 @@ data Message {
 pub type RelayState {
   reactions: Map<Text, Reaction> = Map(),
   first_alert: Answer = :accept,
+  refusal: Refusal? = none,
   is_pipelining: Bool = false,
   is_holding: Bool = false,
   held: Int = 0,
@@ -37,12 +41,14 @@ pub shared port FakeRelay = RelayState {
   answer_address,
   react_to,
   answer_first_alert,
+  refuse_mails,
   offer_pipelining,
   hold_replies,
   held_replies,
   inbox,
   first_alert_tries,
   reaction,
+  refusal_code,
   pipelines,
   must_hold,
   receive,
@@ -59,6 +65,13 @@ fn RelayState.react_to(edit self, address: Str, reaction: Reaction) {
 }
 
 fn RelayState.answer_first_alert(edit self, answer: Answer) { @first_alert = answer }
+
+fn RelayState.refuse_mails(edit self, refusal: Refusal?) { @refusal = refusal }
+
+fn RelayState.refusal_code(self, is_after_text: Bool) -> Int? {
+  refusal = try @refusal
+  if refusal.is_after_text == is_after_text { refusal.code } else { none }
+}
 
 fn RelayState.offer_pipelining(edit self) { @is_pipelining = true }
 fn RelayState.pipelines(self) -> Bool { @is_pipelining }
@@ -140,7 +153,7 @@ fn talk(client: net.Conn) {
         continue
       }
 
-      code = match FakeRelay.receive(to, so_far, Clock.monotonic()) {
+      code = FakeRelay.refusal_code(is_after_text: true) else match FakeRelay.receive(to, so_far, Clock.monotonic()) {
         :accept => 250
         :defer => 451
         :refuse => 554
@@ -169,7 +182,7 @@ fn talk(client: net.Conn) {
       if code == 250 { to.push(address) }
       while FakeRelay.must_hold() and tasks.sleep(100ms) is :woke {}
     } else if line == "DATA" {
-      code = if to.is_empty() { 554 } else { 354 }
+      code = FakeRelay.refusal_code(is_after_text: false) else if to.is_empty() { 554 } else { 354 }
       if code == 354 { text = "" }
     } else if line.starts_with("EHLO") and FakeRelay.pipelines() {
       replies.add("250-relay\r\n250 PIPELINING\r\n")

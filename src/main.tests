@@ -10,7 +10,7 @@ import server/scenarios {
   write_file, host,
 }
 import ./fake_feed { Feed, Mood }
-import ./fake_relay { FakeRelay, Reaction }
+import ./fake_relay { FakeRelay, Reaction, Refusal }
 
 with scenarios, Feed = fake_feed.new_feed(), FakeRelay = fake_relay.new_relay()
 
@@ -1762,5 +1762,36 @@ test "it won't start with an on-call file that's too large" {
     watchdog = start_watchdog()
     expect watchdog.wait_for_exit(1s) == 1
     expect watchdog.stderr().contains("the on-call file is too large")
+  })
+}
+
+test "a newcomer, or someone who was deferred, stays owed an alert whose mail is refused" {
+  was_deferred = each(false, true)
+  refusal = Refusal { code: 554, is_after_text: each(false, true) }
+  relay_scene(() => {
+    FakeRelay.answer_address(bo, 450)
+    watchdog = start_outage(if was_deferred { [ann, bo][..] } else { [ann][..] })
+    logged = watchdog.stderr().count(bo)
+    FakeRelay.answer_address(bo, 250)
+    FakeRelay.refuse_mails(refusal)
+    hand_over([bo])
+    wait(70s)
+    expect FakeRelay.inbox(bo) == [] and watchdog.stderr().count(bo) > logged
+    FakeRelay.refuse_mails(none)
+    wait(35s)
+    expect_inboxes([ann, bo], ["alert 1"])
+    end_outage(watchdog)
+    expect_inboxes([ann, bo], ["alert 1", "recovery 1"])
+  })
+}
+
+test "a recovery mail that's refused isn't tried again" {
+  relay_scene(() => {
+    watchdog = start_outage([ann])
+    FakeRelay.refuse_mails(Refusal { code: 554, is_after_text: each(false, true) })
+    end_outage(watchdog)
+    FakeRelay.refuse_mails(none)
+    wait(5m)
+    expect FakeRelay.inbox(ann) == ["alert 1"]
   })
 }
