@@ -1,6 +1,6 @@
 import io
 import sim
-import system { Disks, FakeDisk }
+import system { Disks, FakeDisk, FakeLog }
 import ./on_call { Address }
 import ./outages { Outage }
 
@@ -822,4 +822,17 @@ test "whatever came before, no mail is kept from anybody by someone who is still
   with_courier_for(on_call, () => { _ = tasks.sleep(1s) })
   expect Store.outages() == Outages.new()
   for mail in Relay.mails[sent..] { expect mail.ends_with(" to {stuck}") }
+}
+
+test "the log names whoever is still owed the alert after a try" with Log = FakeLog.new() {
+  (delivery, owed) = each<(Delivery, List<Address>)>(
+    (:unavailable, [ann, bo]),
+    (:answered([], [ann, bo]), [ann, bo]),
+    (:answered([ann], [bo]), [bo]),
+    (:answered([], [ann]), [ann]),
+  )
+  Relay.send.answer_next(:done(delivery))
+  with_courier_for([ann, bo], () => go_down("A", then_wait: 500ms))
+  expect Log.lines.filter(line => not line.starts_with("sent"))
+    == owed.map(person => `couldn't send the alert to "` + person + `"`)
 }

@@ -1,6 +1,6 @@
 import fake_net
 import streams
-import ./fake_relay { FakeRelay, Reaction }
+import ./fake_relay { FakeRelay, Reaction, Refusal }
 import ./outages { Outage }
 
 with fake_net, FakeRelay = fake_relay.new_relay()
@@ -162,6 +162,19 @@ test "once an address is deferred, a relay that's gone defers the others" {
   )
 
   expect outcome == :answered([], [bo, ann])
+}
+
+test "however a mail is turned down, only the refusal of their own address ends someone's alert" {
+  code = each(421, 451, 550, 552, 554)
+  FakeRelay.refuse_mails(Refusal { code, is_after_text: each(false, true) })
+  var owed = List<Address>()
+  for person in [ann, bo] {
+    reaction = each(reactions)
+    FakeRelay.react_to(person, reaction)
+    if reaction is not :reply(550) | :reply_and_close(550) { owed.push(person) }
+  }
+
+  expect deliver_to_fake(alert()) is :answered([], deferred) and deferred.sorted() == owed
 }
 
 type Crowd = Int where 1 <= it <= 40
