@@ -102,5 +102,9 @@ fn send(letter: Letter) -> Delivery {
     for person in accepted { Log.line("sent {name} to {person}") }
   }
 
+  for person in if delivery is :unavailable { letter.to } else { delivery.deferred() } {
+    Log.line("couldn't send {name} to {person}")
+  }
+
   delivery
 }

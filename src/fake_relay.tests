@@ -153,12 +153,13 @@ fn talk(client: net.Conn) {
         continue
       }
 
-      code = FakeRelay.refusal_code(is_after_text: true) else match FakeRelay.receive(to, so_far, Clock.monotonic()) {
-        :accept => 250
-        :defer => 451
-        :refuse => 554
-        :hang_up => return
-      }
+      code = FakeRelay.refusal_code(is_after_text: true)
+        else match FakeRelay.receive(to, so_far, Clock.monotonic()) {
+          :accept => 250
+          :defer => 451
+          :refuse => 554
+          :hang_up => return
+        }
 
       text = none
     } else if line.strip_prefix("RCPT TO:<") is some(rest) {

@@ -17,8 +17,8 @@ pub data Outage {
   ended: Moment? = none,
   open_time: time.Seconds? = none,  // how much of it was in open hours, if it ended under --hours
 
-  // Whom the relay has accepted the alert for, and who is still owed it, since the relay asked us
-  // to try again or they've come on call.
+  // Whom the relay has accepted the alert for, and who is still owed it, since the relay didn't
+  // take it or they've come on call.
   alerted: List<Address> = [],
   alert_deferred: List<Address> = [],
   has_newcomers: Bool = false,  // whether any have come on call since the relay last answered it
@@ -34,7 +34,7 @@ pub type Kind = alert | recovery(ended: Moment)
 pub data Letter { kind: Kind, outage: Outage, to: List<Address> }
 
 pub type Delivery =
-  // Anyone who is in neither list was refused for good.
+  // Anyone who is in neither list was refused for good. For an alert, only their address can be.
   | answered(accepted: List<Address>, deferred: List<Address>)
   | unavailable  // Nothing was sent, and no other mail would have done better.
   | in_doubt     // The mail was handed over, and the relay didn't say what became of it.
@@ -54,7 +54,7 @@ pub fn Delivery.reached_somebody(self) -> Bool {
   self is :answered(accepted, _) and accepted.size > 0
 }
 
-fn Delivery.deferred(self) -> List<Address> {
+pub fn Delivery.deferred(self) -> List<Address> {
   if self is :answered(_, deferred) { deferred } else { [] }
 }
 

@@ -7,7 +7,7 @@ import tasks
 import tls
 import unix
 import ./on_call { Address }
-import ./outages { Delivery, Letter }
+import ./outages { Delivery, Kind, Letter }
 import ./wording
 
 const reply_timeout = 1m
@@ -131,7 +131,7 @@ fn SmtpRelay.attempt(self, letter: Letter, to: [Address]) -> Attempt {
   }
 
   exchange.say_goodbye()
-  :over(read_outcome(exchange.client, step, to, is_handed_over))
+  :over(read_outcome(exchange.client, step, letter.kind, to, is_handed_over))
 }
 
 fn unreachable(problem: LogLine) -> Attempt {
@@ -262,6 +262,7 @@ fn Exchange.say_goodbye(self) {
 fn read_outcome(
   client: smtp.Client,
   step: smtp.Step,
+  kind: Kind,
   to: [Address],
   is_handed_over: Bool,
 ) -> Delivery {
@@ -286,7 +287,11 @@ fn read_outcome(
     match client.recipient_status(index) {
       :refused(_, code) => if is_temporary(code) { deferred.push(person) }
       :accepted if step is :sent | :partly_sent => accepted.push(person)
-      :accepted | :no_reply => if is_temporary(client.code) { deferred.push(person) }
+
+      // It's the mail that was turned down, which is only final for a recovery mail.
+      :accepted | :no_reply => if kind is :alert or is_temporary(client.code) {
+        deferred.push(person)
+      }
     }
   }
 

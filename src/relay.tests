@@ -68,7 +68,7 @@ test delivery {
   "220 250 250 550 450"               => :answered([], [bo])
   "220 250 250 250 550 451"           => :answered([], [ann])
   "220 250 250 250 250 354 451"       => :answered([], [ann, bo])
-  "220 250 250 250 250 354 554"       => :answered([], [])
+  "220 250 250 250 250 354 554"       => :answered([], [ann, bo])
   "220 250 250 250 250 354 pause 250" => :answered([ann, bo], [])
   "220 250 250 250 250 354"           => :in_doubt
   "220 250 250 250 250 354 stall"     => :in_doubt
