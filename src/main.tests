@@ -1795,3 +1795,44 @@ test "a recovery mail that's refused isn't tried again" {
     expect FakeRelay.inbox(ann) == ["alert 1"]
   })
 }
+
+test "a recovery mail that has been deferred is dropped as the next outage begins" {
+  reaction = each<Reaction>(:close, :reply(450))
+  relay_scene(() => {
+    watchdog = end_outage_with_ann_off_call(reaction)
+    expect FakeRelay.inbox(bo) == ["alert 1", "recovery 1"]
+    begin_next_outage_40s_later(watchdog)
+    wait(1s)
+    expect FakeRelay.inbox(bo) == ["alert 1", "recovery 1", "alert 2"]
+    FakeRelay.answer_address(ann, 250)
+    wait(5m)
+    expect FakeRelay.inbox(ann) == ["alert 1"]
+  })
+}
+
+test "five earlier outages' recovery mails only give way to the alerts if the disk is failing" {
+  is_disk_full = each(false, true)
+  scene(() => {
+    watchdog = start_watchdog()
+    set_peer("relay", :down)
+    for _ in 0..5 {
+      begin_outage(watchdog)
+      end_outage(watchdog)
+    }
+
+    begin_outage(watchdog)
+    if is_disk_full { set_disk_fault(:full) }
+    set_peer("relay", :ok)
+    expect becomes_true(1m, () => mails().size > 0)
+    wait(5m)
+    alerts = mails().filter(mail => mail.header("subject") == alert)
+    expect alerts.size == 6
+      and alerts.map(mail => mail.body.cut_text("since").1 else "").is_sorted()
+    expect subjects()
+      == List.filled_by(
+        if is_disk_full { 6 } else { 11 },
+        index => if is_disk_full or index % 2 == 0 { alert } else { recovery },
+      )
+    expect mail_times()[mails().size - 1] - mail_times()[0] < 1m
+  })
+}
