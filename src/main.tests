@@ -1836,3 +1836,53 @@ test "five earlier outages' recovery mails only give way to the alerts if the di
     expect mail_times()[mails().size - 1] - mail_times()[0] < 1m
   })
 }
+
+test "however and whenever a recovery mail was deferred, the next alert goes at once" (
+  seconds: u8,
+) {
+  set_time_limit(120s)
+  reaction = each<Reaction>(:reply(450), :reply(421), :close, :silence)
+  relay_scene(() => {
+    watchdog = start_with_fake_relay()
+    begin_outage(watchdog)
+    hand_over([bo])
+    FakeRelay.react_to(ann, reaction)
+    end_outage(watchdog)
+    expect becomes_true(61s, () => FakeRelay.inbox(bo) == ["recovery 1"])
+    wait(1s * Int(seconds))
+    begin_outage(watchdog)
+    expect FakeRelay.inbox(bo) == ["recovery 1", "alert 2"]
+    FakeRelay.answer_address(ann, 250)
+    wait(2m)
+    expect FakeRelay.inbox(ann) == ["alert 1"]
+  })
+}
+
+// The alert itself waits 5 seconds for the disk too.
+test "however long a recovery mail has waited for the disk, it gets 5 more seconds at most" (
+  seconds: u8,
+) {
+  set_time_limit(120s)
+  fault = each<DiskFault>(:full, :stalled("state"))
+  is_mended = each(false, true)
+  relay_scene(() => {
+    watchdog = start_with_fake_relay()
+    begin_outage(watchdog)
+    set_disk_fault(fault)
+    end_outage(watchdog)
+    wait(1s * Int(seconds))
+    if is_mended { set_disk_fault(:ok) }
+    begin_outage(watchdog)
+    wait(10s)
+    inbox: List<Text> = if is_mended {
+      ["alert 1", "recovery 1", "alert 2"]
+    } else {
+      ["alert 1", "alert 2"]
+    }
+
+    expect FakeRelay.inbox(ann) == inbox
+    set_disk_fault(:ok)
+    wait(2m)
+    expect FakeRelay.inbox(ann) == inbox
+  })
+}
