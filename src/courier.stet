@@ -35,6 +35,8 @@ pub fn run(take rota: Rota) {
     Outages.take_letter.calls.size == Outages.settle.calls.size
   }
 
+  claim before Outages.make_way(_) { Outages.take_letter.calls.size == Outages.settle.calls.size }
+
   var schedule = Schedule.new(Clock.monotonic()), handovers = Handovers.new()
 
   // The first check is at once, since there may have been a handover just before a restart.
@@ -45,12 +47,17 @@ pub fn run(take rota: Rota) {
     time_left = schedule.time_to_next_try(Store.outages(), Clock.monotonic())
     store.wait_for(
       min(time_left, next_check - Clock.monotonic()),
-      outages => schedule.has_news(outages),
+      outages => schedule.has_news(outages) or outages.is_held_up(),
     )
     began = Clock.monotonic()
     rota.refresh()
     if tasks.is_canceled() { return }
     next_check = began + rota.time_between_checks(during_outage: Store.outages().is_ongoing())
+
+    if store.change_outages(outages => outages.make_way()) is some(dropped) {
+      Log.line("dropped a deferred recovery mail, since another outage has begun")
+      schedule.record_settled(dropped, Clock.monotonic())
+    }
 
     renewed = store.change_outages(outages => handovers.notice(edit outages, rota.people))
     if renewed is some(alert) { schedule.renew(alert) }
@@ -58,7 +65,14 @@ pub fn run(take rota: Rota) {
 
     letter = store.change_outages(outages => outages.take_letter(mail, rota.people))
       else panic("only this task takes letters")
-    delivery = send(letter)
+
+    // A try can take minutes, so one of a mail that's about to be dropped is cut short.
+    is_deferred = not mail.is_alert and not letter.outage.recovery_tried.is_empty()
+    delivery = tasks.cancel_when(
+      () => send(letter),
+      () => store.wait_for(forever, outages => is_deferred and outages.has_waiting_alert()),
+    )
+
     now = Clock.monotonic()
     if store.change_outages(outages => outages.settle(letter, delivery)) {
       schedule.record_settled(mail, now)

@@ -25,6 +25,9 @@ pub data Outage {
 
   // Who is still owed the recovery mail, once it has gone out to the others.
   recovery_deferred: List<Address> = [],
+
+  // Whom the recovery mail was last tried for, if it was deferred for any of them.
+  recovery_tried: List<Address> = [],
 }
 
 // A mail that's owed. It becomes a letter when it's tried.
@@ -121,6 +124,43 @@ pub fn Outages.end(edit self, at: Moment, open_time: Duration? = none) {
 
   @list[@list.size - 1].ended = at
   @list[@list.size - 1].open_time = open_time
+}
+
+// Whether there's an outage in `list` that nobody has heard of.
+pub fn Outages.has_waiting_alert(self) -> Bool { @list.any(outage => outage.alerted.is_empty()) }
+
+// Whether another outage has begun since the relay deferred a recovery mail.
+pub fn Outages.is_held_up(self) -> Bool {
+  @has_waiting_alert() and @list[0].owes_recovery() and @list[0].recovery_tried.size > 0
+}
+
+// Drops that mail for those whom it was tried for, and returns it. Don't call this while a letter
+// is out.
+pub fn Outages.make_way(edit self) -> Mail? {
+  claim (result is not none) == (old self).is_held_up()
+  claim if result is none { self == old self }
+
+  // The other outages stay as they were. This one stays if anybody else is still owed a mail.
+  claim if result is not none {
+    spec first = (old @list)[0]
+    spec others =
+      first.recovery_recipients([]).filter(person => not first.recovery_tried.has(person))
+    if others.size == 0 {
+      old @list == [first] + @list
+    } else {
+      @list
+        == [Outage { ..first, recovery_deferred: others, recovery_tried: [] }] + (old @list)[1..]
+    }
+  }
+
+  if not @is_held_up() { return none }
+  outage = @list.remove(0)
+  others = without(outage.recovery_recipients([]), outage.recovery_tried)
+  if not others.is_empty() {
+    @list.insert(0, Outage { ..outage, recovery_deferred: others, recovery_tried: [] })
+  }
+
+  outage.recovery()
 }
 
 // The mails in `list` that may be tried now, in order.
@@ -257,7 +297,7 @@ fn Outages.take_recovery_letter(edit self, on_call: People) -> Letter? {
   Letter { kind: :recovery(ended), outage, to }
 }
 
-fn Outage.recovery_recipients(self, on_call: People) -> List<Address> {
+fn Outage.recovery_recipients(self, on_call: [Address]) -> List<Address> {
   claim if @recovery_deferred.size > 0 {
     result == @recovery_deferred
   } else {
@@ -408,17 +448,28 @@ fn Outages.settle_first(edit self, letter: Letter, delivery: Delivery) -> Bool {
       and @list[0] == Outage {
         ..letter.outage,
         recovery_deferred: delivery.deferred() + letter.outage.still_to_alert(),
+        recovery_tried: @list[0].recovery_tried,
       }
   }
 
-  // A try that's put off leaves no trace, so it can't keep anybody from the next one.
+  // A try that's put off can't keep anybody from the next one.
   claim if letter.kind is :recovery(_) and @list != old @list and delivery.is_put_off() {
-    @list[0] == letter.outage
+    @list[0] == Outage { ..letter.outage, recovery_tried: @list[0].recovery_tried }
+  }
+
+  // A recovery mail that's deferred gives way to the next outage, and one that has only been
+  // waiting for the relay doesn't.
+  claim if letter.kind is :recovery(_) {
+    if delivery is :unavailable {
+      @list == [letter.outage] + old @list
+    } else if @list != old @list {
+      @list[0].recovery_tried == if delivery.deferred().size > 0 { letter.to } else { [] }
+    }
   }
 
   match letter.kind {
     :alert => @settle_alert(delivery)
-    :recovery(_) => @settle_recovery(letter.outage, delivery)
+    :recovery(_) => @settle_recovery(letter, delivery)
   }
 }
 
@@ -446,20 +497,20 @@ fn Outages.settle_alert(edit self, delivery: Delivery) -> Bool {
   not outage.alerted.is_empty() and deferred.is_empty()
 }
 
-fn Outages.settle_recovery(edit self, outage: Outage, delivery: Delivery) -> Bool {
-  var still_owed = delivery.deferred() + outage.still_to_alert()
+fn Outages.settle_recovery(edit self, letter: Letter, delivery: Delivery) -> Bool {
+  var outage = letter.outage
+  if delivery is not :unavailable {
+    still_owed = delivery.deferred() + outage.still_to_alert()
 
-  // One full mailbox mustn't hold up everyone's next mail. But a newcomer's alert that has only
-  // been waiting for the relay gets a try before it gives way.
-  is_in_the_way = @list.any(later => later.alerted.is_empty()) or @owes_recovery()
-  gives_way = is_in_the_way and delivery is not :unavailable
-  if gives_way {
-    still_owed = if outage.has_newcomers { outage.still_to_alert() } else { [] }
+    // One full mailbox mustn't hold up everyone's next mail. But a newcomer's alert that has only
+    // been waiting for the relay gets a try before it gives way.
+    is_in_the_way = not outage.has_newcomers and (@has_waiting_alert() or @owes_recovery())
+    if still_owed.is_empty() or is_in_the_way { return true }
+
+    if not delivery.is_put_off() { outage.recovery_deferred = still_owed }
+    outage.recovery_tried = if delivery.deferred().is_empty() { [] } else { letter.to }
   }
 
-  if delivery is not :unavailable and still_owed.is_empty() { return true }
-
   @list.insert(0, outage)
-  if gives_way or not delivery.is_put_off() { @list[0].recovery_deferred = still_owed }
   false
 }

@@ -9,6 +9,7 @@ fn Outages.recover(edit self) { @end(Moment.epoch() + 1m) }
 
 // Takes the next letter and settles it, by default as accepted for everyone.
 fn Outages.post(edit self, on_call: People, delivery: Delivery? = none) -> Text {
+  _ = @make_way()
   mail = copy @in_line().first() else return "nothing"
   @post_mail(mail, on_call, delivery)
 }
@@ -109,9 +110,26 @@ test "a recovery mail that may have arrived, or was refused, isn't sent again" {
 test "a deferred recovery mail is tried again, but gives way to the next alert" {
   var outages = after_outage()
   _ = outages.post([ann], :answered([ann], [bo]))
-  outages.add("B")
   expect outages.post([ann], :answered([], [bo])) == "recovery A to bo"
+  expect outages.post([ann], :unavailable) == "recovery A to bo"
+  outages.add("B")
   expect outages.post([ann]) == "alert B to ann"
+}
+
+test "a recovery mail that's deferred on its first try gives way to an alert that's waiting" {
+  var outages = after_outage()
+  outages.add("B")
+  expect outages.post([ann], :answered([], [ann, bo])) == "recovery A to ann bo"
+  expect outages.post([ann]) == "alert B to ann"
+}
+
+test "a recovery mail that's dropped for one person still goes to another who has just been alerted" {
+  var outages = with_bo_deferred()
+  expect outages.post([ann, bo], :answered([], [ann])) == "recovery A to ann"
+  expect outages.post_for("A", [ann, bo]) == "alert A to bo"
+  outages.add("B")
+  expect outages.post([ann, bo]) == "recovery A to bo"
+  expect outages.post([ann, bo]) == "alert B to ann bo"
 }
 
 test "only attempts during an outage are counted" {

@@ -82,6 +82,11 @@ pub fn Story.end(edit self, at: Moment, open_time: Duration? = none) {
   @memory.outages.end(at, open_time)
 }
 
+pub fn Story.make_way(edit self) {
+  :idle = @courier else return
+  _ = @memory.outages.make_way()
+}
+
 pub fn Story.take_letter(edit self, mail: Mail, on_call: People) {
   :idle = @courier else return
   if @memory.outages.take_letter(mail, on_call) is some(letter) {
