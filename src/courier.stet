@@ -11,6 +11,9 @@ import ./store { Store }
 const alert_save_timeout = 5s
 const recovery_save_timeout = 30s
 
+// How much of that a recovery mail gets while a later alert is waiting.
+const last_save_timeout = 5s
+
 // Runs until it's canceled.
 pub fn run(take rota: Rota) {
   // Each letter is taken, tried once and settled with what became of it, as proofs/story.stet has
@@ -99,11 +102,21 @@ fn send(letter: Letter) -> Delivery {
 
   is_alert = letter.kind is :alert
   name: LogLine = if is_alert { "the alert" } else { "the recovery mail" }
-  is_saved =
-    store.wait_until_saved(if is_alert { alert_save_timeout } else { recovery_save_timeout })
+  is_saved = if is_alert {
+    store.wait_until_saved(alert_save_timeout)
+  } else {
+    wait_to_send_recovery()
+  }
+
   if tasks.is_canceled() { return :unavailable }
   if not is_alert and not is_saved {
-    Log.line("{name} has to wait until the state can be saved")
+    if not Store.outages().has_waiting_alert() {
+      Log.line("{name} has to wait until the state can be saved")
+      return :unavailable
+    }
+
+    // Once it counts as deferred, it gives way.
+    Log.line("dropped {name}, since the state can't be saved and another outage has begun")
     return :answered(accepted: [], deferred: letter.to)
   }
 
@@ -121,4 +134,17 @@ fn send(letter: Letter) -> Delivery {
   }
 
   delivery
+}
+
+// Returns whether the state is saved.
+fn wait_to_send_recovery() -> Bool {
+  claim if result { store.wait_until_saved returned true }
+
+  tasks.cancel_when(
+    () => store.wait_until_saved(recovery_save_timeout),
+    () => {
+      store.wait_for(forever, outages => outages.has_waiting_alert())
+      _ = tasks.sleep(last_save_timeout)
+    },
+  )
 }

@@ -39,7 +39,7 @@ pub data Letter { kind: Kind, outage: Outage, to: List<Address> }
 pub type Delivery =
   // Anyone who is in neither list was refused for good. For an alert, only their address can be.
   | answered(accepted: List<Address>, deferred: List<Address>)
-  | unavailable  // Nothing was sent, and no other mail would have done better.
+  | unavailable  // Nothing was sent, through no fault of this mail or its addresses.
   | in_doubt     // The mail was handed over, and the relay didn't say what became of it.
 
 // Whether the delivery only names people in `to`, and nobody as both accepted and deferred.

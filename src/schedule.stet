@@ -29,13 +29,16 @@ pub type Schedule {
   retries: Map<Mail, Retry> = Map(),
   round: Set<Mail> = Set(),  // those whose turn is still to come
   next_round: MonotonicTime,
+  newest_alert: Mail? = none,
 }
 
 pub fn Schedule.new(now: MonotonicTime) -> Schedule { Schedule { next_round: now } }
 
-// Whether a mail is owed that `choose` hasn't seen.
+// Whether a mail is owed that `choose` hasn't seen, even one that a recovery mail keeps out of
+// line.
 pub fn Schedule.has_news(self, outages: Outages) -> Bool {
   owed(outages).any(mail => not @retries.has(mail))
+    or (newest_alert(outages) is some(alert) and alert != @newest_alert)
 }
 
 // Returns how long it is until `choose` has a mail, if no news comes.
@@ -74,6 +77,7 @@ fn Schedule.catch_up(edit self, outages: Outages, now: MonotonicTime) {
     if not (old @retries).has(mail) { @last_try(mail) is :not_yet }
   }
 
+  @newest_alert = newest_alert(outages)
   mails = owed(outages)
   kept = Set.of(mails + outages.list.map(outage => outage.alert()))
   @retries.retain((mail, _) => kept.has(mail))
@@ -126,6 +130,10 @@ pub fn Schedule.record_failure(
 }
 
 fn owed(outages: Outages) -> List<Mail> { outages.in_line() + overtaken(outages) }
+
+fn newest_alert(outages: Outages) -> Mail? {
+  outages.list.last_where(outage => outage.alerted.is_empty())?.alert()
+}
 
 fn overtaken(outages: Outages) -> List<Mail> { outages.overtaken.map(outage => outage.alert()) }
 
