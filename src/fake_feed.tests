@@ -15,6 +15,7 @@ pub type Mood =
   | slow       // It takes two seconds to answer a heartbeat.
   | shut       // Its port is closed, and so are the connections that it had.
   | asleep     // It takes new connections, but never answers those, even once it has woken.
+  | drowsy     // The same, except that it welcomes their logins.
 
 const mood_changed = tasks.Notify.new()
 
@@ -96,9 +97,10 @@ fn listen() {
 
 fn talk(client: net.Conn) {
   var lines = streams.LineReader.new(100)
-  is_ignored = Feed.mood_now() is :asleep
+  first_mood = Feed.mood_now()
   while client.next_line(edit lines) {
-    if is_ignored { continue }
+    is_login = lines.line().starts_with("LOGIN")
+    if first_mood is :asleep or (first_mood is :drowsy and not is_login) { continue }
     reply = Feed.answer(lines.line().utf8_lossy()) else return
     is_heartbeat = reply.starts_with("HEARTBEAT")
     match Feed.mood_now() {

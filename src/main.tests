@@ -1886,3 +1886,24 @@ test "however long a recovery mail has waited for the disk, it gets 5 more secon
     expect FakeRelay.inbox(ann) == inbox
   })
 }
+
+fn start_before_opening(clock: Str) -> HostProcess {
+  write_file("hours", "zone UTC\nopen mon-fri 09:30-16:00\n")
+  move_clock(utc(clock) - now())
+  start_watchdog("--hours hours")
+}
+
+test "an opening gives up a session that has had no heartbeat answered, and no other" {
+  (mood, start, logins) =
+    each<(Mood, Str, Int)>((:drowsy, "09:29:57", 2), (:healthy, "09:29:02", 1))
+  scene(() => {
+    Feed.set_mood(mood)
+    _ = start_before_opening(start)
+    wait_until_utc("09:29:59.900")
+    expect Feed.login_numbers().size == 1
+    feed_is(:healthy, 200ms)
+    expect Feed.login_numbers().size == logins
+    wait(2m)
+    expect subjects() == [] and Feed.login_numbers().size == logins
+  })
+}
