@@ -1887,23 +1887,34 @@ test "however long a recovery mail has waited for the disk, it gets 5 more secon
   })
 }
 
-fn start_before_opening(clock: Str) -> HostProcess {
+fn start_before_opening(early: Duration) -> HostProcess {
   write_file("hours", "zone UTC\nopen mon-fri 09:30-16:00\n")
-  move_clock(utc(clock) - now())
+  move_clock(utc("09:30:00") - early - now())
   start_watchdog("--hours hours")
 }
 
 test "an opening gives up a session that has had no heartbeat answered, and no other" {
-  (mood, start, logins) =
-    each<(Mood, Str, Int)>((:drowsy, "09:29:57", 2), (:healthy, "09:29:02", 1))
+  (mood, early, logins) = each<(Mood, Duration, Int)>((:drowsy, 3s, 2), (:healthy, 58s, 1))
   scene(() => {
     Feed.set_mood(mood)
-    _ = start_before_opening(start)
+    _ = start_before_opening(early)
     wait_until_utc("09:29:59.900")
     expect Feed.login_numbers().size == 1
     feed_is(:healthy, 200ms)
     expect Feed.login_numbers().size == logins
     wait(2m)
     expect subjects() == [] and Feed.login_numbers().size == logins
+  })
+}
+
+test "whatever the feed did before, a healthy opening pages nobody" (seconds_early: u8) {
+  set_time_limit(120s)
+  by_night = each(Mood.all)
+  scene(() => {
+    Feed.set_mood(by_night)
+    _ = start_before_opening(1s + 1s * Int(seconds_early))
+    wait_until_utc("09:29:59.900")
+    feed_is(:healthy, 1m)
+    expect subjects() == []
   })
 }

@@ -15,12 +15,13 @@ pub type Onlooker {
   next_due: MonotonicTime,
   has_fallen_due: Bool = false,
   is_logged_in: Bool = false,
+  has_had_answer: Bool = false,  // to any heartbeat since the last login
 
   // Whether the feed is open, and whether it was as the latest heartbeat fell due.
   is_open: Bool = true,
   was_open: Bool = false,
 
-  // Set if the last event was an opening that found no session.
+  // Set if the last event was an opening that found no session that had been answered.
   opened_at: MonotonicTime? = none,
 
   // The latest heartbeat's number while an answer could still come, and whether one has.
@@ -98,10 +99,14 @@ pub fn Onlooker.step(
   // The session asks to be woken for it.
   claim @session.wake_time() <= @next_due
 
-  // An opening leaves a session that's logged in alone. Any other asks to be woken at once, and
-  // then connects.
+  // An opening leaves a session alone if it's logged in and has had a heartbeat answered. Any other
+  // asks to be woken at once, and then connects.
   claim if event is :opened {
-    if old @is_logged_in { result == [] } else { @session.wake_time() <= now }
+    if old @is_logged_in and old @has_had_answer {
+      result == [] and @is_logged_in
+    } else {
+      not @is_logged_in and @session.wake_time() <= now
+    }
   }
 
   claim if event is :time_passed and old @opened_at is some(opened) and now >= opened {
@@ -126,7 +131,7 @@ pub fn Onlooker.step(
     @is_answered = false
   }
 
-  @opened_at = if event is :opened and not @is_logged_in { now } else { none }
+  @opened_at = if event is :opened and not (@is_logged_in and @has_had_answer) { now } else { none }
   if event is :opened { @is_open = true }
   if event is :closed { @is_open = false }
   if event is :replied(reply) {
@@ -137,6 +142,7 @@ pub fn Onlooker.step(
     if reply.kind is :heartbeat and @sent == reply.number {
       @sent = none
       @is_answered = true
+      @has_had_answer = true
       @silent_run = 0
     }
   }
@@ -156,7 +162,11 @@ pub fn Onlooker.step(
     }
   }
 
-  if actions.has(:logged_in) { @is_logged_in = true }
+  if actions.has(:logged_in) {
+    @is_logged_in = true
+    @has_had_answer = false
+  }
+
   if actions.has(:hang_up) {
     @is_logged_in = false
     @sent = none
