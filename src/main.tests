@@ -970,7 +970,14 @@ fn model_mails(
       }
       some(began) => if turns[first..end].all(turn => turn.is_good) {
         counted_from = if closed_turns.has(began - 1) { began } else { max(began - 1, 0) }
-        reconnects = turns[counted_from..end].count(turn => turn.needs_reconnect)
+        var reconnects = turns[counted_from..end].count(turn => turn.needs_reconnect)
+
+        // An opening gives up a session that's too new to have had a heartbeat answered.
+        for index in max(began - 1, 0)..end {
+          opens_next = closed_turns.has(index) and not closed_turns.has(index + 1)
+          if opens_next and turns[index].needs_reconnect { reconnects += 1 }
+        }
+
         lines.push("Down since: {turn_time(began)}")
         lines.push("Up since: {turn_time(first)}")
         if closed is not none {

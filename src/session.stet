@@ -41,6 +41,7 @@ pub type Session {
   next_heartbeat: MonotonicTime,
   heartbeat: Heartbeat = :not_due_yet,
   unanswered: Int = 0,
+  has_had_answer: Bool = false,  // to any heartbeat since the last login
 
   // Whether the feed is open by its hours, and whether it was as the latest heartbeat fell due.
   pub readonly is_open: Bool = true,
@@ -110,9 +111,9 @@ fn Session.open(edit self, now: MonotonicTime) -> List<Action> {
   @backoff_tries = 0
   is_in_missed_run = @was_open_when_due and @heartbeat is not :answered
   if not is_in_missed_run { @attempts = 0 }
-  if @phase is :live { return [] }
+  if @phase is :live and @has_had_answer { return [] }
 
-  // A try that was made while the feed was closed may never be answered.
+  // A try that was made while the feed was closed may never be answered, even after a welcome.
   is_trying = @phase is not :backing_off(_)
   actions = if is_trying { @hang_up("the feed hadn't answered by its opening", now) } else { [] }
   @phase = :backing_off(now)
@@ -180,10 +181,12 @@ fn Session.receive(edit self, reply: Reply, now: MonotonicTime) -> List<Action> 
   match reply.kind {
     :welcome if @phase is :logging_in(_) and reply.number <= @numbers.highest => {
       @phase = :live
+      @has_had_answer = false
       [:logged_in]
     }
     :heartbeat if @heartbeat == :awaited(reply.number) => {
       @heartbeat = :answered
+      @has_had_answer = true
       @unanswered = 0
       @backoff_tries = 0
       @attempts = 0

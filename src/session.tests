@@ -104,9 +104,10 @@ fn down_overnight() -> Bench {
 
 test "an opening ends any wait or try, and starts the backoff and the attempts afresh" {
   var bench = down_overnight()
-  steps_into_try = each(0..3)
+  steps_into_try = each(0..4)
   if steps_into_try >= 1 { _ = bench.wait_for_connect() }
   if steps_into_try >= 2 { _ = bench.play(:connected) }
+  if steps_into_try >= 3 { _ = bench.reply(:welcome, 101) }
   expect bench.play(:opened) == if steps_into_try == 0 { [] } else { [:hang_up] }
   for delay in [0s, 2s, 4s] {
     expect bench.wait_for_connect() == delay
@@ -116,14 +117,23 @@ test "an opening ends any wait or try, and starts the backoff and the attempts a
   expect bench.session.attempts == 3
 }
 
-test "an opening keeps a session that's logged in, and starts its backoff afresh too" {
+test "an opening keeps a session that has had a heartbeat answered, but not the one after it" {
   var bench = down_overnight()
   _ = bench.wait_for_connect()
   _ = bench.play(:connected)
   _ = bench.reply(:welcome, 101)
+  _ = bench.wait(5s)
+  _ = bench.reply(:heartbeat, 102)
+  _ = bench.wait(5s)
+  _ = bench.wait(5s)
   expect bench.play(:opened) == [] and bench.wait(0s) == []
   _ = bench.play(:lost("dropped"))
   expect bench.wait_for_connect() == 1s and bench.session.attempts == 1
+
+  _ = bench.play(:connected)
+  expect bench.reply(:welcome, bench.session.numbers.highest) == [:logged_in]
+  _ = bench.play(:closed)
+  expect bench.play(:opened) == [:hang_up]
 }
 
 test "an opening in a run of missed heartbeats starts the backoff afresh, but not the attempts" {

@@ -35,7 +35,7 @@ pub type Onlooker {
   claim @session.next_heartbeat == @next_due and @session.unanswered == @silent_run
   claim @session.is_open == @is_open and @session.was_open_when_due == @was_open
   claim if @opened_at is some(opened) { @session.phase == :backing_off(opened) }
-  claim (@session.phase is :live) == @is_logged_in
+  claim (@session.phase is :live) == @is_logged_in and @session.has_had_answer == @has_had_answer
   claim if @session.phase is :logging_in(_) { @last_sent == @highest }
   claim @last_sent <= @highest and if @sent is some(number) { number <= @last_sent }
   claim match @session.heartbeat {
