@@ -11,6 +11,7 @@ pub type Reaction =
   | reply(Int)
   | accept_after(Duration)
   | reply_and_close(Int)
+  | accept_and_close_at_data
   | close
   | silence
   | nonsense
@@ -172,6 +173,7 @@ fn talk(client: net.Conn) {
           250
         }
         :reply_and_close(given) => return client.add("{replies}{given} and goodbye\r\n")
+        :accept_and_close_at_data => 250
         :close => return
         :nonsense => return client.add("{replies}what\r\n")
         :silence => {
@@ -183,6 +185,7 @@ fn talk(client: net.Conn) {
       if code == 250 { to.push(address) }
       while FakeRelay.must_hold() and tasks.sleep(100ms) is :woke {}
     } else if line == "DATA" {
+      if to.any(address => FakeRelay.reaction(address) is :accept_and_close_at_data) { return }
       code = FakeRelay.refusal_code(is_after_text: false) else if to.is_empty() { 554 } else { 354 }
       if code == 354 { text = "" }
     } else if line.starts_with("EHLO") and FakeRelay.pipelines() {

@@ -1925,3 +1925,23 @@ test "whatever the feed did before, a healthy opening pages nobody" (seconds_ear
     expect subjects() == []
   })
 }
+
+test "a relay that hangs up on a whole mail over someone who is off call keeps none from the rest" {
+  relay_scene(() => {
+    watchdog = end_outage_with_ann_off_call(:accept_and_close_at_data)
+    begin_outage(watchdog)
+    expect FakeRelay.inbox(bo) == ["alert 1", "recovery 1", "alert 2"]
+  })
+}
+
+test "the mails that waited for a relay that hung up on every one go in order" {
+  relay_scene(() => {
+    watchdog = start_outage([ann])
+    FakeRelay.react_to(ann, :accept_and_close_at_data)
+    end_outage(watchdog)
+    begin_outage(watchdog)
+    FakeRelay.answer_address(ann, 250)
+    wait(31s)
+    expect FakeRelay.inbox(ann) == ["alert 1", "recovery 1", "alert 2"]
+  })
+}
