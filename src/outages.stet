@@ -34,7 +34,13 @@ pub data Outage {
 pub data Mail { outage_id: Text, is_alert: Bool }
 
 pub type Kind = alert | recovery(ended: Moment)
-pub data Letter { kind: Kind, outage: Outage, to: List<Address> }
+
+pub data Letter {
+  kind: Kind,
+  outage: Outage,
+  to: List<Address>,
+  off_call: List<Address> = [],  // those of them who aren't on call
+}
 
 pub type Delivery =
   // Anyone who is in neither list was refused for good. For an alert, only their address can be.
@@ -258,7 +264,7 @@ fn Outages.alert_letter(self, id: Str, on_call: People) -> Letter? {
   in_line = @list.first_where(outage => outage.id == id and @may_alert(outage))
   outage = try (in_line else @overtaken.first_where(outage => outage.id == id))
   to: List<Address> = if outage.alerted.is_empty() { on_call } else { outage.still_to_alert() }
-  Letter { kind: :alert, outage, to }
+  Letter { kind: :alert, outage, to, off_call: without(to, on_call) }
 }
 
 fn Outages.take_recovery_letter(edit self, on_call: People) -> Letter? {
@@ -294,7 +300,7 @@ fn Outages.take_recovery_letter(edit self, on_call: People) -> Letter? {
   ended = outage.ended else panic("only an outage that's over owes a recovery mail")
   to = without(outage.recovery_recipients(on_call), outage.still_to_alert())
   prove outage.recovery_deferred.size > 0 or to.has(outage.alerted[0])
-  Letter { kind: :recovery(ended), outage, to }
+  Letter { kind: :recovery(ended), outage, to, off_call: without(to, on_call) }
 }
 
 fn Outage.recovery_recipients(self, on_call: [Address]) -> List<Address> {

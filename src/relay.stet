@@ -6,7 +6,7 @@ import smtp
 import tasks
 import tls
 import unix
-import ./on_call { Address }
+import ./on_call { Address, without }
 import ./outages { Delivery, Kind, Letter }
 import ./wording
 
@@ -112,13 +112,15 @@ fn SmtpRelay.attempt(self, letter: Letter, to: [Address]) -> Attempt {
   }
 
   var step = @send_envelope(edit exchange) catch e {
-    return blame_addresses(exchange.client, to, e) else unreachable("{e}")
+    return blame_addresses(exchange.client, to, letter.off_call, e) else unreachable("{e}")
   }
 
   // With a 421, the relay says that it's hanging up.
   if step is :failed(failure) and (failure is :malformed or exchange.client.code == 421) {
     problem = exchange.client.to_error(failure, body_ended: false)
-    if blame_addresses(exchange.client, to, problem) is some(broken_off) { return broken_off }
+    if blame_addresses(exchange.client, to, letter.off_call, problem) is some(broken_off) {
+      return broken_off
+    }
   }
 
   is_handed_over = step is :send_body
@@ -140,7 +142,12 @@ fn unreachable(problem: LogLine) -> Attempt {
 }
 
 // Picks out the addresses that may have made the relay break off, if there are any.
-fn blame_addresses(client: smtp.Client, to: [Address], problem: error.Error) -> Attempt? {
+fn blame_addresses(
+  client: smtp.Client,
+  to: [Address],
+  off_call: [Address],
+  problem: error.Error,
+) -> Attempt? {
   claim if result is some(attempt) and has_no_repeats(to) { attempt.fits(to) }
 
   // Each new connection has fewer addresses.
@@ -167,9 +174,17 @@ fn blame_addresses(client: smtp.Client, to: [Address], problem: error.Error) -> 
     }
   }
 
-  if others.size == to.size { return none }
-  log_refusals(client, to)
-  Attempt.broken_off(others, deferred)
+  if others.size < to.size {
+    log_refusals(client, to)
+    return Attempt.broken_off(others, deferred)
+  }
+
+  // It took every address, so any of them may be the cause. A later alert would only do better
+  // without those who are off call.
+  on_call = without(to, off_call)
+  if on_call.size == to.size { return none }
+  Log.line("the relay broke off, perhaps because of someone who is off call: {problem}")
+  Attempt.broken_off(on_call, without(to, on_call))
 }
 
 fn message_id(letter: Letter) -> Text {
