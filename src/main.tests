@@ -1945,3 +1945,62 @@ test "the mails that waited for a relay that hung up on every one go in order" {
     expect FakeRelay.inbox(ann) == ["alert 1", "recovery 1", "alert 2"]
   })
 }
+
+table AddressTrouble | reaction: Reaction {
+  accepted           | :reply(250)
+  deferred           | :reply(450)
+  refused            | :reply(550)
+  closing            | :reply(421)
+  refused_and_closed | :reply_and_close(550)
+  closed             | :close
+  silent             | :silence
+}
+
+// For a while the relay treats Ann and Cy like this, and each may be on call along with Bo.
+type Patch {
+  troubles: [AddressTrouble; 2],
+  listed: [Bool; 2],
+  flips_feed: Bool,
+  restarts: Bool,
+  seconds: u8,
+}
+
+type Patches = List<Patch> where it.size <= 8
+
+test "whatever becomes of the others, someone whose address works gets every mail, in order" (
+  patches: Patches,
+) {
+  set_time_limit(120s)
+  relay_scene(() => {
+    hand_over([bo])
+    var watchdog = start_with_fake_relay(), expected = List<Text>()
+    for patch in patches {
+      FakeRelay.react_to(ann, patch.troubles[0].reaction)
+      FakeRelay.react_to(cy, patch.troubles[1].reaction)
+      hand_over([if patch.listed[0] { ann } else { "" }, bo, if patch.listed[1] { cy } else { "" }])
+      if patch.flips_feed {
+        is_down = expected.size % 2 == 1
+        expected.push("{if is_down { "recovery" } else { "alert" }} {expected.size / 2 + 1}")
+        if is_down { end_outage(watchdog) } else { begin_outage(watchdog) }
+      }
+
+      // The extra second lets it start, since it only catches signals from then on.
+      wait(1s + 1s * Int(patch.seconds))
+      if patch.restarts {
+        watchdog.signal(:term)
+        expect watchdog.wait_for_exit(1s) == 0
+        watchdog = start_with_fake_relay()
+      }
+    }
+
+    // Each mail can meet two silences, and so can one try ahead of it.
+    expect becomes_true(4m * expected.size + 1s, () => FakeRelay.inbox(bo) == expected)
+    for person in [ann, cy] {
+      inbox = FakeRelay.inbox(person)
+      expect Set.of(inbox).size == inbox.size
+      for index, mail in inbox {
+        expect not inbox[index + 1..].has(mail.replace("recovery", "alert"))
+      }
+    }
+  })
+}
