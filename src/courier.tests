@@ -60,8 +60,17 @@ fn with_courier_for(on_call: [Address], story: fn()) {
   Fs.files["on-call"] = on_call.join("\n").into_bytes()
   rota = Rota.load("on-call")
   tasks.cancel_when(story, () => {
-    _ = tasks.all(() => run(rota), () => store.keep_saved("state.json"))
+    with Relay = Unhurried {} {
+      _ = tasks.all(() => run(rota), () => store.keep_saved("state.json"))
+    }
   })
+}
+
+// Like the real one, it waits for the answer to a mail that's been handed over when it's stopped.
+type Unhurried {}
+
+Unhurried is Relay {
+  fn send(self, letter: Letter) -> Relay.send { tasks.uncanceled(10m, () => Relay.send(letter)) }
 }
 
 fn go_down(id: Str, then_wait: Duration) {
@@ -835,4 +844,16 @@ test "the log names whoever is still owed the alert after a try" with Log = Fake
   with_courier_for([ann, bo], () => go_down("A", then_wait: 500ms))
   expect Log.lines.filter(line => not line.starts_with("sent"))
     == owed.map(person => `couldn't send the alert to "` + person + `"`)
+}
+
+test "an alert isn't repeated for a stop that comes just as the relay takes it" {
+  with_courier(() => {
+    Relay.deferring = [ann]
+    go_down("A", then_wait: 500ms)
+    Relay.deferring = []
+    _ = tasks.sleep(500ms + 1ms * each(0..40))
+  })
+
+  with_courier(() => { _ = tasks.sleep(1s) })
+  expect Relay.mails == ["alert A to {ann}"]
 }
