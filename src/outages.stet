@@ -172,8 +172,10 @@ pub fn Outages.make_way(edit self) -> Mail? {
 // The mails in `list` that may be tried now, in order.
 pub fn Outages.in_line(self) -> List<Mail> {
   // Only a recovery mail can keep an alert out of line.
-  claim every outage in @list {
-    if outage.alerted.is_empty() and not @owes_recovery() { result.has(outage.alert()) }
+  claim every index, outage in @list {
+    if outage.alerted.is_empty() and (index == 0 or not @owes_recovery()) {
+      result.has(outage.alert())
+    }
   }
 
   // Nothing keeps out one that others have had.
@@ -184,9 +186,22 @@ pub fn Outages.in_line(self) -> List<Mail> {
     }
   }
 
+  // A recovery mail that's due is first.
+  claim if @list.first() is some(first) and first.owes_recovery() {
+    result.first() == first.recovery()
+  }
+
+  // Nothing else is in line.
   claim every mail in result {
     if mail.is_alert {
-      any outage in @list { outage.id == mail.outage_id and @may_alert(outage) }
+      any outage in @list {
+        outage.id == mail.outage_id
+          and if outage.alerted.is_empty() {
+            @is_first(outage.id) or not @owes_recovery()
+          } else {
+            any person in outage.alert_deferred { not outage.alerted.has(person) }
+          }
+      }
     } else {
       @is_first(mail.outage_id) and @list[0].owes_recovery()
     }
