@@ -13,7 +13,7 @@ Build it with `stet release -o out/feedwatch`, and ship the whole of out/. This 
 | Option | Default | |
 |-|-|-|
 | `--feed HOST:PORT`, `--user NAME` | | The feed, and who to log in as |
-| `--on-call FILE` | | One address on each line. A `#` at the start of a line, or after a space, begins a comment. The file is read every minute and before each mail, so a handover needs no restart. A bad line is refused at startup. Later on it's logged, and the mails go to both the file's good addresses and the last wholly good list |
+| `--on-call FILE` | | One address on each line. A `#` at the start of a line, or after a space, begins a comment. The file is read every minute and before each mail, so a handover needs no restart. A bad line is refused at startup. Later on it's logged, and the mails go to both the file's good addresses and the last wholly good list. A file of over 1,000,000 bytes, or one that never ends, is refused at startup too. Later on it's logged, and the same people stay on call |
 | `--from ADDRESS`, `--relay HOST:PORT` | | The mails' sender, and the SMTP relay |
 | `--relay-tls` | `starttls` | Or `implicit` for port 465, or `off`. For a private CA, set `SSL_CERT_FILE` |
 | `--relay-user NAME` | none | Signs in to the relay, with the password in `RELAY_PASSWORD` |
@@ -25,11 +25,16 @@ Build it with `stet release -o out/feedwatch`, and ship the whole of out/. This 
 
 It stays in the foreground and logs to standard error, which suits a systemd service. SIGTERM, SIGINT or SIGHUP stops it with exit code 0, unless the relay or the disk keeps it waiting for 30 seconds, when the signal itself ends it. It exits with 2 for a wrong option, and with 1 if it can't start or can't save its state on the way out.
 
+## Trouble with the relay
+The relay has a minute for each reply, and ten to confirm a mail. An address at which it answers 4xx, hangs up or is silent for that minute is deferred. That's logged, the others get the mail straight afterwards, and that person is tried again. Only the refusal of their own address ends someone's alert, so it stays owed if the relay refuses the mail itself. After each try, the log names those whom it's known not to have reached.
+
+A recovery mail that has been deferred is dropped when the next outage begins, so that its alert goes at once. Mails that were only waiting for the relay go in order.
+
 ## Handovers
-Whoever comes on call while an outage is going on gets its alert within 70 seconds, with no restart, whether the feed is open or closed. If the on-call file was edited while the watchdog was stopped, the 70 seconds count from its start. It's the same mail, with the same subject, text and Message-ID, and those who already have it don't get it again.
+While the relay is prompt, whoever comes on call during an outage gets its alert within 70 seconds, with no restart, whether the feed is open or closed. If the on-call file was edited while the watchdog was stopped, the 70 seconds count from its start. It's the same mail, with the same subject, text and Message-ID, and those who already have it don't get it again.
 
 - The mail waits while the relay is down, and is tried again like any alert. Once somebody has the alert, an address that the relay refuses for good is logged, and isn't tried again for that outage until a restart.
-- The recovery mail goes to those who got the alert, and whoever is on call by then. Someone whose alert is still waiting gets that first.
+- The recovery mail goes to those whose alert the relay confirmed, and whoever is on call by then. Someone whose alert is still waiting gets that first, though they may lose both once another outage begins.
 - A handover while there's no outage sends nothing. If the outage is over before the handover is noticed, the newcomer only gets the recovery mail.
 
 ## Trading hours
@@ -44,7 +49,7 @@ Whoever comes on call while an outage is going on gets its alert within 70 secon
 - The feed is open whenever the zone's clock shows a time that's in some `open` span and no `closed` one. The zones' rules are built into the program, so build it again with a newer Stet if the feed's country changes them.
 - An edit takes effect within 10 seconds. A file that's bad or unreadable is refused at startup, with the number of its first bad line. Later on that's logged, and the last good hours stay.
 
-Logins and heartbeats go on while the feed is closed, but only heartbeats that fell due while it was open can begin an outage. Each opening and closing is logged, and at an opening a watchdog that isn't logged in connects at once. An outage goes on through a closing, and its recovery mail has a line such as `Within open hours: 10m0s`.
+Logins and heartbeats go on while the feed is closed, but only heartbeats that fell due while it was open can begin an outage. Each opening and closing is logged, and at an opening the watchdog connects afresh at once, unless its session has had a heartbeat answered. An outage goes on through a closing, and its recovery mail has a line such as `Within open hours: 10m0s`.
 
 To check a file, `feedwatch hours FILE 2027-03-10` prints when the feed is open in the seven local days from that date. It exits with 1 for a bad file, and with 2 for a bad date.
 
@@ -56,6 +61,12 @@ To check a file, `feedwatch hours FILE 2027-03-10` prints when the feed is open 
 - **A stuck log or disk can stop the watchdog without a mail.** It stops altogether while standard error is full and nobody reads it, or if the disk hangs just as a save renames its file. Send the log to something that keeps reading, such as the journal, and keep `--state` on a local disk. The process stays alive, so have a check from outside too, such as the feed noticing that this user's heartbeats have stopped. Then clear whatever is stuck.
 - **It won't start on a full disk,** since it has to save its sequence numbers first. It exits with 1, and nothing is watched. Monitor the free space under `--state`, and have the service manager report a failed start and try again. Free some space, but leave the state's own files alone.
 - **A `REJECT` with the highest number, 999999999999999999, uses up the sequence numbers.** The watchdog alerts that it "couldn't reserve a sequence number", and can't log in again, even after a restart. Stop it, have the feed's number for this user put right, set `reserved` to 0 in the state folder's `state.json`, and start it. Deleting that file works too, but forgets the outage and any unsent mails.
+- **A slow relay stretches the 70 seconds.** Mails go one at a time, so a newcomer also waits for a try that's under way, which can take over 10 minutes. If the relay takes few addresses for each mail, there's a wait of up to 30 seconds before each next few.
+- **A recovery mail can be lost, which leaves people thinking that the feed is down.** That happens if the relay refuses it, or if the watchdog crashes while it's being tried, or is stopped then while its disk is failing. Those last two also lose any alert that the outage still owed. Someone who goes off call with an alert that was never confirmed gets no recovery mail. Nor does an old alert that only gets through during a later outage.
+- **Changing the capitals of an address that was refused doesn't get it that outage's alert,** until a restart.
+- **It won't restart with a bad line in the on-call file,** though a running watchdog puts up with one. Mend the file when that's logged.
+- **A wrong relay password isn't noticed until the first outage,** since the relay isn't called before then. To try it, run the watchdog against a closed port with a state folder of its own.
+- **Don't delete the state's `lock` file.** A second watchdog could then start, and each would send its own mails.
 
 ## The protocol
 Lines go over TCP, and end with LF or CR LF. `N` is a sequence number below 10^18. Each line that the watchdog sends has a higher one than the last, though there may be gaps.
@@ -80,7 +91,7 @@ Writing and reading the feed's lines, waking on time, reading an answer that's w
 - Given the file's spans, the feed counts as open exactly when the zone's clock shows a time that's in an open one and no closed one.
 - The open stretches that `feedwatch hours` prints, and that the recovery mail adds up, have exactly those times. They're in order, and no two touch.
 - After each check of the hours, the watchdog knows whether the feed was open at the moment that it checked.
-- An opening leaves a session that's logged in alone. Otherwise the next connection is due at once.
+- An opening leaves a session alone if it's logged in and has had a heartbeat answered. Any other is given up, and the next connection is due at once.
 
 Turning the file's lines into spans, following its edits, checking the hours on time and just before each heartbeat, cutting short a connection that hangs, where the command's week begins and ends, and adding up and printing the stretches are only tested.
 
@@ -100,23 +111,24 @@ That a restart goes on from above the reserved numbers is only tested.
 That proof runs the real list of outages inside a model of the rest of the program. The real sender is proved to hand each try to the relay at most once, to record the relay's answer, and to hold a recovery mail until it's told that the state is saved. The proof assumes, and only tests show, that each change is kept and is on the disk when it's said to be, that outages have different ids, that no mail lists an address twice, and that the relay's replies are read correctly.
 
 These are proved of single steps, as the next mail is chosen or the relay's answer is recorded:
-- An alert that nobody has had may be tried, unless a recovery mail is waiting ahead of it. When a new mail may be tried, a try is chosen at once, and not of an alert that was left unconfirmed or that a later one has passed.
-- A later outage only passes an earlier one once the relay has confirmed its own alert.
+- An alert that nobody has had may be tried, unless a recovery mail is waiting ahead of it. One that others have had may always be tried for those who are still owed it. When a new mail may be tried, a try is chosen at once, and not of an alert that was left unconfirmed or that a later one has passed.
+- A later outage only overtakes an earlier one's alert once the relay has confirmed its own.
 - When an alert is confirmed, those people count as having it, and that outage's mails come first. But if a later alert had passed it and another outage is going on, the old outage is dropped, with its recovery mail.
-- Whatever happens to a deferred person's alert, the others keep their first try at the recovery mail. Another outage's alert never drops a recovery mail that's due.
+- Whatever happens to a deferred person's alert, the others keep their first try at the recovery mail. A try of another outage's alert never drops a recovery mail that's due.
+- A recovery mail that found the relay unavailable is put back as it was. One that was deferred records whom it was tried for. When it makes way for a later outage, only they lose it, and no other outage changes.
 
 **Handovers**
 - Whoever is newly found on call during an announced outage is owed its alert, unless they have it, even in other capitals. Nobody else is added. "Newly" leaves out anyone whom this run has already found on call in that outage, or owed its alert.
 - Finding the same people on call again adds no mail, and nor does a handover while there's no outage.
-- The next mail of an announced outage that's going on is the alert, to everyone who is still owed it, if no other outage is ahead of it.
+- Each try of an announced outage's alert goes to just those who are still owed it.
 
-Reading the on-call file every minute and before each mail, that no other outage is ahead, how long a newcomer stays owed the alert, and leaving a refused address alone until a restart are only tested.
+Reading the on-call file every minute and before each mail, how long a newcomer stays owed the alert, and leaving a refused address alone until a restart are only tested.
 
-**It isn't proved that any mail is actually sent,** or how soon, or that different outages' mails keep their order. So the 70 seconds are only tested, and so is that one stuck mail or address doesn't hold up another. REVIEWS.md has cases in which those fail.
+**It isn't proved that any mail is actually sent,** or how soon, or that different outages' mails keep their order. So the 70 seconds are only tested. So is that one stuck mail or address doesn't hold up another, which includes telling which address the relay broke off at, keeping an alert owed when its mail is refused, and how soon a recovery mail makes way.
 
 ## What's only tested
-Besides the jobs named above: the backoff, the waits between tries of a mail, the mails' times, counts and wording, the on-call file, shutting down, and that trouble with the mail, the hours file or the disk doesn't hold up the heartbeats. The tests run the whole program against a plain model, and under simulated crashes, power cuts, freezes, disk faults and network faults. Scripts run the built program with real sockets, TLS, signals, freezes and huge hours files.
+Besides the jobs named above: the backoff, the waits between tries of a mail, the mails' times, counts and wording, the on-call file, shutting down, and that trouble with the mail, the hours file or the disk doesn't hold up the heartbeats. The tests run the whole program against a plain model, and under simulated crashes, power cuts, freezes, disk faults and network faults. Scripts run the built program with real sockets, TLS, signals, freezes, and huge hours and on-call files.
 
-That an outage never begins during another, that it only ends while it's going on, and that no alert passes a recovery mail, are checked at run time.
+That an outage never begins during another, that it only ends while it's going on, and that no outage is first announced ahead of an earlier one's recovery mail that's due, are checked at run time.
 
 An alert can arrive twice if its confirmation is lost, if the watchdog dies before it has saved that confirmation, or if it restarts while its disk is failing. NOTES.md says why.

@@ -1,4 +1,5 @@
 # Reviews
+The six bugs below have since been fixed. The owner has decided that the gaps stay, and README.md or NOTES.md has each of them.
 
 ## 2027-01-07, at 4ea1205
 I ran the built program in real time, with `--interval 500ms`, against a scripted feed and relay. Only Ann is on call at first, unless a case says otherwise. Three bugs turned up. Each needs a relay that's slow or misbehaves, and the log shows failed tries, but nobody is mailed about them.
