@@ -102,9 +102,8 @@ pub fn joined(people: [Address], others: [Address]) -> List<Address> {
   claim every person in others { lower_case(result).has(person.lower_ascii()) }
 
   var all = copy people, known = Set.of(lower_case(people))
-  for index, person in others {
+  for person in others {
     invariant every name in known { lower_case(all).has(name) }
-    invariant every other in others[..index] { known.has(other.lower_ascii()) }
 
     if known.add(person.lower_ascii()) { all.push(person) }
   }

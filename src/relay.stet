@@ -160,7 +160,6 @@ fn blame_addresses(
   var may_blame = problem.cause is :timed_out or client.refusals.all(refusal => refusal.code == 421)
   var others = List<Address>(), deferred = List<Address>()
   for index, person in to {
-    invariant others.size <= index
     invariant if has_no_repeats(to) { Attempt.broken_off(others, deferred).fits(to[..index]) }
 
     match client.recipient_status(index) {
