@@ -46,7 +46,7 @@ The owner's decisions at the end are their only exceptions.
 - Once somebody has the alert, it stays owed to a newcomer who goes off call again, or if the outage ends. Until it gets through, the newcomer is like anyone whose alert was deferred, so the others' recovery mail doesn't wait. If it was only waiting for the relay, it gets one try ahead of a later outage's alert.
 - Someone whose alert the relay defers gets it later, and only then the recovery mail. The others' recovery mail doesn't wait for that, nor that for theirs. Once another outage has begun, their first failed try is their last, and they get no more once its alert has got through.
 - A crash while a recovery mail is being tried loses that mail, and any that the outage still owed to deferred people. A signal only does if the disk fails or hangs meanwhile. It waits up to 30 seconds for the relay to confirm a mail.
-- A recovery mail that has been deferred is dropped as soon as another outage begins, even in the middle of a try, unless it has been handed over. Anyone whom it hasn't been tried for keeps their try. An overtaken alert's also gives way to a later outage's recovery mail.
+- A recovery mail that has been deferred is dropped as soon as another outage begins, even in the middle of a try, unless it has been handed over. Someone who has only just had the alert, or is still owed it, keeps their try. An overtaken alert's also gives way to a later outage's recovery mail.
 - A recovery mail that's waiting for the disk gets 5 seconds at most while a later alert is waiting, and is then dropped. Until it goes or is dropped, any alert that its own outage still owes waits too.
 - While the on-call file has bad lines, that's logged, and those on call are its good addresses together with the last wholly good list.
 - If the file is unreadable or too large, has no good address, or takes over 5 seconds to read, that's logged and the same people stay on call. After a read that hangs, the next is in an hour, or before the next mail. During an outage it's in a minute, though each read that hangs keeps a thread until the disk answers.

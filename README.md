@@ -115,7 +115,7 @@ These are proved of single steps, as the next mail is chosen or the relay's answ
 - A later outage only overtakes an earlier one's alert once the relay has confirmed its own.
 - When an alert is confirmed, those people count as having it, and that outage's mails come first. But if a later alert had passed it and another outage is going on, the old outage is dropped, with its recovery mail.
 - Whatever happens to a deferred person's alert, the others keep their first try at the recovery mail. A try of another outage's alert never drops a recovery mail that's due.
-- A recovery mail that found the relay unavailable is put back as it was. One that was deferred records whom it was tried for. When it makes way for a later outage, only they lose it, and no other outage changes.
+- A recovery mail that found the relay unavailable is put back as it was. One that was deferred records whom it was tried for. When it makes way for a later outage, anyone else who has the alert or is owed it keeps their mails, and no other outage changes.
 
 **Handovers**
 - Whoever is newly found on call during an announced outage is owed its alert, unless they have it, even in other capitals. Nobody else is added. "Newly" leaves out anyone whom this run has already found on call in that outage, or owed its alert.
