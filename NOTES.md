@@ -1,8 +1,5 @@
 # Notes
 
-## Open questions
-- **What if the relay accepts the address of someone on call, and then fails the whole mail because of it?** That can't be told from a relay that fails every mail, so the others wait too, or lose a recovery mail that's refused. Rule 10 only covers what the relay does at the address itself. The alternative is a separate mail for each person.
-
 ## Rules that must always hold
 The owner's decisions at the end are their only exceptions.
 
@@ -15,7 +12,7 @@ The owner's decisions at the end are their only exceptions.
 7. Trouble with one outage's alert never keeps a later outage from being announced, and no alert is forgotten until somebody has it.
 8. While the on-call file works and the relay takes each mail promptly, nobody is on call for over 70 seconds of an outage that has been announced without having its alert. If the watchdog was stopped, they count from its start. An alert that the relay never confirmed keeps its own waits, below.
 9. If those on call don't change, an alert that somebody has only goes on to those who were deferred, or after a restart to those who were refused. A handover while there's no outage sends nothing.
-10. Trouble with one person's address never keeps a mail from anybody else. Each silence at an address may add its minute to their wait.
+10. Trouble with one person's address never keeps a mail from anybody else, unless the relay accepts the address and then fails the whole mail because of it. Each silence at an address may add its minute to their wait.
 11. Trouble with a recovery mail never keeps a later outage from being announced.
 
 ## Other rules that a user would notice
@@ -62,6 +59,7 @@ The owner has decided these:
 - A restart during an outage tries again an address that was refused with the very first alert, like one that was refused at a handover.
 - A `REJECT` may have a number that the watchdog never reserved, as after the state is lost. It saves the number before it logs in above it. If it dies before that save, its next login is too low, and the feed has to reject it once more.
 - A heartbeat is judged even after a freeze. If the feed sent more meanwhile than the socket holds, which may be only 128 KB, the answer is held back and counts as missed. With `--down-after 1`, that's an alert.
+- There's no separate mail for each person.
 - Those on call are the addresses in a file, which the team keeps up to date.
 - The recovery mail goes to those whose alert the relay confirmed, and whoever is on call by then. So a person whose handover wasn't noticed until the outage was over, or whose alert the relay refused for good, can get it alone.
 - The protocol's lines are those in README.md.

@@ -61,6 +61,7 @@ To check a file, `feedwatch hours FILE 2027-03-10` prints when the feed is open 
 - **A stuck log or disk can stop the watchdog without a mail.** It stops altogether while standard error is full and nobody reads it, or if the disk hangs just as a save renames its file. Send the log to something that keeps reading, such as the journal, and keep `--state` on a local disk. The process stays alive, so have a check from outside too, such as the feed noticing that this user's heartbeats have stopped. Then clear whatever is stuck.
 - **It won't start on a full disk,** since it has to save its sequence numbers first. It exits with 1, and nothing is watched. Monitor the free space under `--state`, and have the service manager report a failed start and try again. Free some space, but leave the state's own files alone.
 - **A `REJECT` with the highest number, 999999999999999999, uses up the sequence numbers.** The watchdog alerts that it "couldn't reserve a sequence number", and can't log in again, even after a restart. Stop it, have the feed's number for this user put right, set `reserved` to 0 in the state folder's `state.json`, and start it. Deleting that file works too, but forgets the outage and any unsent mails.
+- **One address can keep a mail from everybody,** if the relay accepts it and then fails the whole mail because of it, since there's no separate mail for each person. Nobody gets the alert while that person is on call, and the log names them all. Find the address in the relay's own log, and take it out of the on-call file. The others then have the alert within 35 seconds.
 - **A slow relay stretches the 70 seconds.** Mails go one at a time, so a newcomer also waits for a try that's under way, which can take over 10 minutes. If the relay takes few addresses for each mail, there's a wait of up to 30 seconds before each next few.
 - **A recovery mail can be lost, which leaves people thinking that the feed is down.** That happens if the relay refuses it, or if the watchdog crashes while it's being tried, or is stopped then while its disk is failing. Those last two also lose any alert that the outage still owed. Someone who goes off call with an alert that was never confirmed gets no recovery mail. Nor does an old alert that only gets through during a later outage.
 - **Changing the capitals of an address that was refused doesn't get it that outage's alert,** until a restart.
