@@ -30,6 +30,7 @@ pub type FeedState {
 pub shared port Feed = FeedState {
   set_mood,
   remember,
+  forget_numbers,
   add_to_next_answer,
   mood_now,
   login_numbers,
@@ -42,6 +43,11 @@ pub fn new_feed() -> FeedState { FeedState {} }
 fn FeedState.set_mood(edit self, mood: Mood) {
   @mood = mood
   mood_changed.wake_all()
+}
+
+fn FeedState.forget_numbers(edit self) {
+  @remembered = 0
+  @acknowledged = 0
 }
 
 fn FeedState.remember(edit self, number: Int) { @remembered = number }

@@ -28,10 +28,17 @@ data Message {
   at: MonotonicTime,
 }
 
+fn Message.has_arrived(self) -> Bool { @answer is :accept | :hang_up }
+
+fn Message.kind(self) -> Str {
+  if @is_alert { "alert" } else { "recovery" }
+}
+
 pub type RelayState {
   reactions: Map<Text, Reaction> = Map(),
   first_alert: Answer = :accept,
   refusal: Refusal? = none,
+  is_down: Bool = false,
   is_pipelining: Bool = false,
   is_holding: Bool = false,
   held: Int = 0,
@@ -43,13 +50,16 @@ pub shared port FakeRelay = RelayState {
   react_to,
   answer_first_alert,
   refuse_mails,
+  set_down,
   offer_pipelining,
   hold_replies,
   held_replies,
   inbox,
+  arrivals,
   first_alert_tries,
   reaction,
   refusal_code,
+  greets,
   pipelines,
   must_hold,
   receive,
@@ -74,6 +84,10 @@ fn RelayState.refusal_code(self, is_after_text: Bool) -> Int? {
   if refusal.is_after_text == is_after_text { refusal.code } else { none }
 }
 
+// While it's down, it closes each connection without a word.
+fn RelayState.set_down(edit self, is_down: Bool) { @is_down = is_down }
+fn RelayState.greets(self) -> Bool { not @is_down }
+
 fn RelayState.offer_pipelining(edit self) { @is_pipelining = true }
 fn RelayState.pipelines(self) -> Bool { @is_pipelining }
 
@@ -84,11 +98,15 @@ fn RelayState.held_replies(self) -> Int { @held }
 // What has reached a person, confirmed or not, such as "alert 2" for the second outage's.
 fn RelayState.inbox(self, address: Str) -> List<Text> {
   dates = Set.of(@messages.map(message => message.down_since)).keys()
-  arrived =
-    @messages.filter(message => message.answer is :accept | :hang_up and message.to.has(address))
-  arrived.map(message => {
-    kind = if message.is_alert { "alert" } else { "recovery" }
-    "{kind} {dates.count(date => date <= message.down_since)}"
+  arrived = @messages.filter(message => message.has_arrived() and message.to.has(address))
+  arrived.map(message => "{message.kind()} {dates.count(date => date <= message.down_since)}")
+}
+
+// Every mail that has arrived, with its outage's id, such as "alert outage-2 to bo@ops.test".
+fn RelayState.arrivals(self) -> List<Text> {
+  @messages.filter(message => message.has_arrived()).map(message => {
+    outage_id = message.id.trim_prefix("<").cut_last('-').0
+    "{message.kind()} {outage_id} to {message.to.join(" ")}"
   })
 }
 
@@ -137,6 +155,7 @@ pub fn serve() {
 
 // As RFC 2920 has it, the replies to commands that come together are sent together.
 fn talk(client: net.Conn) {
+  if not FakeRelay.greets() { return }
   var lines = streams.LineReader.new(1000), to = List<Text>()
   var input = List<u8>(), replies = "220 relay\r\n", text: Text? = none
   loop {

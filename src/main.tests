@@ -2004,3 +2004,165 @@ test "whatever becomes of the others, someone whose address works gets every mai
     }
   })
 }
+
+// Ann has had the alert of an outage that's over, and nobody has had that of the next one. `owed`
+// has the first outage's other fields.
+fn save_two_outages(owed: Str) {
+  write_file(
+    "state/state.json",
+    """
+      \{"reserved":70,"outages":\{"list":[
+       \{"id":"outage-1","began":"2027-01-01T00:00:00Z","ended":"2027-01-01T00:01:00Z",
+        "missed":3,"cause":"silence","attempts":1,"alerted":["ann@ops.test"],
+        {owed}},
+       \{"id":"outage-2","began":"2027-01-01T00:02:00Z",
+        "missed":3,"cause":"silence","attempts":1,"alerted":[],
+        "alert_deferred":[],"recovery_deferred":[]}]}}
+      """,
+  )
+}
+
+test "a saved recovery mail gives way to the next alert only if it had been deferred" {
+  was_deferred = each(true, false)
+  relay_scene(() => {
+    tried = if was_deferred { `,"recovery_tried":["ann@ops.test"]` } else { "" }
+    save_two_outages(`"alert_deferred":[],"recovery_deferred":[]` + tried)
+    hand_over([bo])
+    Feed.set_mood(:silent)
+    _ = start_command(fake_relay_arguments())
+    wait(5m)
+    expect FakeRelay.arrivals()
+      == if was_deferred {
+        ["alert outage-2 to {bo}"]
+      } else {
+        ["recovery outage-1 to {ann} {bo}", "alert outage-2 to {bo}"]
+      }
+  })
+}
+
+test "a saved alert that's still owed gets a try before the next only if it's for a newcomer" {
+  is_newcomer = each(true, false)
+  relay_scene(() => {
+    lists = `"alert_deferred":["bo@ops.test"],"recovery_deferred":[]`
+    save_two_outages("{lists},\"has_newcomers\":{is_newcomer}")
+    hand_over([bo])
+    Feed.set_mood(:silent)
+    _ = start_command(fake_relay_arguments())
+    wait(5m)
+    var expected: List<Text> = ["recovery outage-1 to {ann}"]
+    if is_newcomer {
+      expected += ["alert outage-1 to {bo}", "recovery outage-1 to {bo}"]
+    }
+
+    expect FakeRelay.arrivals() == expected + ["alert outage-2 to {bo}"]
+  })
+}
+
+test "a newcomer whose alert has been deferred gets no more tries ahead of the next alert" {
+  relay_scene(() => {
+    watchdog = start_outage([ann])
+    FakeRelay.answer_address(bo, 450)
+    hand_over([bo])
+    wait(70s)
+    FakeRelay.set_down(true)
+    end_outage(watchdog)
+    begin_outage(watchdog)
+    FakeRelay.answer_address(bo, 250)
+    FakeRelay.set_down(false)
+    wait(5m)
+    expect FakeRelay.inbox(ann) == ["alert 1", "recovery 1"] and FakeRelay.inbox(bo) == ["alert 2"]
+  })
+}
+
+test "a relay that hangs up on an alert over someone who is off call doesn't keep it from the next" {
+  relay_scene(() => {
+    FakeRelay.react_to(bo, :accept_and_close_at_data)
+    _ = start_outage([ann])
+    hand_over([bo])
+    wait(70s)
+    hand_over([cy])
+    for time in [70s, 5m] {
+      wait(time)
+      expect_inboxes([ann, cy], ["alert 1"])
+      expect FakeRelay.inbox(bo) == []
+    }
+  })
+}
+
+test "whoever has just had the alert doesn't wait for the next try of another's recovery mail" {
+  relay_scene(() => {
+    for person in [bo, cy] { FakeRelay.answer_address(person, 450) }
+    watchdog = start_outage([ann, bo, cy])
+    wait(1m)
+    FakeRelay.answer_address(ann, 450)
+    end_outage(watchdog)
+    wait(2m)
+    FakeRelay.answer_address(bo, 250)
+    expect becomes_true(35s, () => FakeRelay.inbox(bo).has("alert 1"))
+    for time in [2s, 5m] {
+      wait(time)
+      expect FakeRelay.inbox(bo) == ["alert 1", "recovery 1"]
+      expect FakeRelay.inbox(ann) == ["alert 1"] and FakeRelay.inbox(cy) == []
+    }
+  })
+}
+
+test "a relay that hangs up on an alert over someone on call holds it until they're taken off" {
+  relay_scene(() => {
+    FakeRelay.react_to(bo, :accept_and_close_at_data)
+    watchdog = start_outage([ann, bo])
+    wait(1m)
+    expect FakeRelay.arrivals() == []
+    for person in [ann, bo] {
+      expect watchdog.stderr().contains("couldn't send the alert to \"{person}\"")
+    }
+
+    hand_over([ann])
+    for time in [35s, 5m] {
+      wait(time)
+      expect FakeRelay.inbox(ann) == ["alert 1"] and FakeRelay.inbox(bo) == []
+    }
+  })
+}
+
+test "a refused address whose capitals are mended only gets the alert after a restart" {
+  misspelled = "Bo@ops.test"
+  relay_scene(() => {
+    FakeRelay.answer_address(misspelled, 550)
+    watchdog = start_outage([ann, misspelled])
+    hand_over([ann, bo])
+    wait(80s)
+    expect FakeRelay.inbox(ann) == ["alert 1"] and FakeRelay.inbox(bo) == []
+    watchdog.signal(:term)
+    expect watchdog.wait_for_exit(1s) == 0
+    restarted = start_command(fake_relay_arguments())
+    wait(70s)
+    expect_inboxes([ann, bo], ["alert 1"])
+    end_outage(restarted)
+    wait(5m)
+    expect_inboxes([ann, bo], ["alert 1", "recovery 1"])
+    expect FakeRelay.inbox(misspelled) == []
+  })
+}
+
+test "a rejection with the highest number stops the logins until the state is mended by hand" {
+  highest = 999_999_999_999_999_999
+  scene(() => {
+    Feed.remember(highest)
+    for _ in 0..2 {
+      watchdog = start_watchdog()
+      wait(2m)
+      expect Feed.login_numbers() == [1] and subjects() == [alert]
+      watchdog.signal(:term)
+      expect watchdog.wait_for_exit(1s) == 0
+    }
+
+    expect mails()[0].body.contains("couldn't reserve a sequence number")
+    Feed.forget_numbers()
+    state = read_file("state/state.json") else panic("the state has been saved")
+    write_file("state/state.json", state.replace("\"reserved\":{highest}", `"reserved":0`))
+    _ = start_watchdog()
+    wait(2m)
+    expect Feed.login_numbers() == [1, 1] and subjects() == [alert, recovery]
+  })
+}
