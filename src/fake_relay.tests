@@ -38,6 +38,7 @@ pub type RelayState {
   reactions: Map<Text, Reaction> = Map(),
   first_alert: Answer = :accept,
   refusal: Refusal? = none,
+  is_in_use: Bool = false,
   is_down: Bool = false,
   is_pipelining: Bool = false,
   is_holding: Bool = false,
@@ -46,6 +47,8 @@ pub type RelayState {
 }
 
 pub shared port FakeRelay = RelayState {
+  put_in_use,
+  in_use,
   answer_address,
   react_to,
   answer_first_alert,
@@ -66,6 +69,10 @@ pub shared port FakeRelay = RelayState {
 }
 
 pub fn new_relay() -> RelayState { RelayState {} }
+
+// Whether a scene's watchdogs are told to send their mails here.
+fn RelayState.put_in_use(edit self) { @is_in_use = true }
+fn RelayState.in_use(self) -> Bool { @is_in_use }
 
 fn RelayState.answer_address(edit self, address: Str, code: Int) {
   @react_to(address, :reply(code))

@@ -14,30 +14,53 @@ import ./fake_relay { FakeRelay, Reaction, Refusal }
 
 with scenarios, Feed = fake_feed.new_feed(), FakeRelay = fake_relay.new_relay()
 
-fn scene(story: fn()) {
-  files: [(Str, [u8])] = [("on-call", "ann@ops.test\n")]
-  scenarios.run(main, autostart: false, files: files, beside: fake_feed.serve, story)
+// Ann is on call at first. The mails go to the simulation's own relay, which has TLS and which
+// `mails` reads, or else to FakeRelay, which can treat some people or mails worse than the rest.
+fn scene(with_fake_relay: Bool = false, story: fn()) {
+  if with_fake_relay { FakeRelay.put_in_use() }
+  files: [(Str, [u8])] = [("on-call", "{ann}\n")]
+  scenarios.run(main, autostart: false, files: files, beside: serve_fakes, story)
 }
 
-fn arguments(extra: Str = "") -> Text {
-  mail = "--on-call on-call --from watchdog@ops.test --relay {mail_relay_address("relay")}"
-  "--feed 127.0.0.1:7000 --user ops --state state {mail} {extra}"
+fn serve_fakes() {
+  if not FakeRelay.in_use() { return fake_feed.serve() }
+  _ = tasks.all(() => fake_feed.serve(), () => fake_relay.serve())
 }
 
-fn start_watchdog(extra: Str = "") -> HostProcess { start_command(arguments(extra)) }
+const feed_address = "127.0.0.1:7000"
+
+fn arguments(options: Str = "", feed: Str = feed_address) -> Text {
+  smtp: Text = if FakeRelay.in_use() {
+    "127.0.0.1:2525 --relay-tls off"
+  } else {
+    mail_relay_address("relay")
+  }
+
+  mail = "--on-call on-call --from watchdog@ops.test --relay {smtp}"
+  "--feed {feed} --user ops --state state {mail} {options}"
+}
+
+const quick_to_judge = "--down-after 1 --up-after 1 --max-backoff 1s"
+
+// `hours` is the text of its hours file, and `at` is what the clock is set to first.
+fn start_watchdog(
+  options: Str = "",
+  hours: Str? = none,
+  at: Moment? = none,
+  feed: Str = feed_address,
+) -> HostProcess {
+  if at is some(moment) { move_clock(moment - now()) }
+  text = hours else return start_command(arguments(options, feed))
+  write_file("hours", text)
+  start_command(arguments("--hours hours {options}", feed))
+}
 
 // What has reached the relay so far.
-fn mails(to: Str = "ann@ops.test") -> List<OutgoingCall> {
-  Checkpoint {}.outgoing_calls("MAIL {to}")
-}
+fn mails(to: Str = ann) -> List<OutgoingCall> { Checkpoint {}.outgoing_calls("MAIL {to}") }
 
-fn subjects(to: Str = "ann@ops.test") -> List<Text> {
-  mails(to).map(mail => mail.header("subject"))
-}
+fn subjects(to: Str = ann) -> List<Text> { mails(to).map(mail => mail.header("subject")) }
 
-fn message_ids(to: Str = "ann@ops.test") -> List<Text> {
-  mails(to).map(mail => mail.header("message-id"))
-}
+fn message_ids(to: Str = ann) -> List<Text> { mails(to).map(mail => mail.header("message-id")) }
 
 const alert: Text = "Feed DOWN: 127.0.0.1:7000"
 const recovery: Text = "Feed recovered: 127.0.0.1:7000"
@@ -54,8 +77,6 @@ fn freeze(watchdog: HostProcess, time: Duration) {
 }
 
 const noon = Moment.from_seconds(1_803_902_400)  // on 2027-03-01
-
-fn start_clock_at_noon() { move_clock(noon - Moment.from_ms(checkpoint().at)) }
 
 test "a healthy feed keeps one session, and a signal ends it" {
   scene(() => {
@@ -152,7 +173,7 @@ test "a connection that's reset is replaced without waiting for missed heartbeat
 // The waits are 2s, 4s, 8s and 16s.
 test "the wait before a reconnect stops growing at 30s" {
   scene(() => {
-    watchdog = start_command(arguments().replace("7000", "7001"))
+    watchdog = start_watchdog(feed: "127.0.0.1:7001")
     wait(31s)
     expect watchdog.stderr().count("no session") == 5
     wait(28s)
@@ -164,8 +185,7 @@ test "the wait before a reconnect stops growing at 30s" {
 
 test "a feed that can't be reached from the start is down" {
   scene(() => {
-    start_clock_at_noon()
-    watchdog = start_command(arguments().replace("7000", "7001"))
+    watchdog = start_watchdog(at: noon, feed: "127.0.0.1:7001")
     wait(1m)
     expect watchdog.stderr().count("down") == 1 and subjects() == ["Feed DOWN: 127.0.0.1:7001"]
     expect mails()[0].body.contains("Down since: 2027-03-01 12:00:05 UTC")
@@ -322,7 +342,7 @@ test "an outage that was saved before handovers were mailed is mailed to whoever
     write_file("state/state.json", `{"reserved":70,"outages":{"list":[{` + "{facts},{lists}}]}}")
     _ = start_watchdog()
     wait(1m)
-    expect subjects() == [alert, recovery] and subjects("bo@ops.test") == [recovery]
+    expect subjects() == [alert, recovery] and subjects(bo) == [recovery]
   })
 }
 
@@ -397,8 +417,7 @@ test "a reconnect that falls due just as an outage begins is counted once" {
 
 test "the mails date an outage from its first missed heartbeat to the first good one after it" {
   scene(() => {
-    start_clock_at_noon()
-    _ = start_watchdog("--max-backoff 1s")
+    _ = start_watchdog("--max-backoff 1s", at: noon)
     feed_is(:healthy, 12s)
     feed_is(:dropping, 30s)
     feed_is(:healthy, 1m)
@@ -409,8 +428,7 @@ test "the mails date an outage from its first missed heartbeat to the first good
 
 test "a freeze doesn't move the date of the heartbeat that was missed before it" {
   scene(() => {
-    start_clock_at_noon()
-    watchdog = start_watchdog("--down-after 1")
+    watchdog = start_watchdog("--down-after 1", at: noon)
     feed_is(:healthy, 7s)
     feed_is(:silent, 5s)
     freeze(watchdog, 5m)
@@ -481,13 +499,13 @@ test "a signal doesn't lose a recovery mail that's waiting for the relay" {
 }
 
 test "a signal doesn't lose a recovery mail while the relay is silent at an address" {
-  relay_scene(() => {
+  scene(with_fake_relay: true, () => {
     watchdog = end_outage_with_ann_off_call(:silence)
     wait(10s)
     watchdog.signal(:term)
     expect watchdog.wait_for_exit(1s) == 0
     FakeRelay.answer_address(ann, 250)
-    _ = start_command(fake_relay_arguments())
+    _ = start_watchdog()
     wait(1m)
     expect_inboxes([ann, bo], ["alert 1", "recovery 1"])
   })
@@ -601,11 +619,11 @@ test "a recovery mail that had to wait also goes to whoever is on call by then" 
     feed_is(:silent, 30s)
     set_disk_fault(:full)
     feed_is(:healthy, 5m)
-    write_file("on-call", "bo@ops.test\n")
+    hand_over([bo])
     wait(5m)
     set_disk_fault(:ok)
     wait(2m)
-    expect subjects() == [alert, recovery] and subjects("bo@ops.test") == [recovery]
+    expect subjects() == [alert, recovery] and subjects(bo) == [recovery]
   })
 }
 
@@ -629,11 +647,11 @@ test "a handover from before the on-call file was lost still counts" {
   scene(() => {
     _ = start_watchdog()
     wait(1m)
-    write_file("on-call", "bo@ops.test\n")
+    hand_over([bo])
     wait(10m)
     set_disk_fault(:stalled("on-call"))
     feed_is(:silent, 1m)
-    expect subjects("bo@ops.test") == [alert] and subjects() == []
+    expect subjects(bo) == [alert] and subjects() == []
   })
 }
 
@@ -667,9 +685,9 @@ test "a bad line in the on-call file hides neither the new shift nor the old one
 
     ids = message_ids()
     expect subjects() == [alert, recovery, alert, recovery, alert, recovery]
-    expect message_ids("bo@ops.test") == ids[..2] and message_ids("di@ops.test") == ids[2..]
-    expect subjects("cy@ops.test") == [alert, recovery]
-    expect not message_ids("cy@ops.test").any(id => ids.has(id))
+    expect message_ids(bo) == ids[..2] and message_ids(di) == ids[2..]
+    expect subjects(cy) == [alert, recovery]
+    expect not message_ids(cy).any(id => ids.has(id))
     expect watchdog.stderr().contains("line 2 isn't a mail address")
   })
 }
@@ -723,24 +741,6 @@ const bo = "bo@ops.test"
 const cy = "cy@ops.test"
 const di = "di@ops.test"
 
-// These scenes have a relay that can refuse or defer some mails, and take the rest.
-fn relay_scene(story: fn()) {
-  files: [(Str, [u8])] = [("on-call", "{ann}\n")]
-  scenarios.run(main, autostart: false, files: files, beside: serve_feed_and_relay, story)
-}
-
-fn serve_feed_and_relay() {
-  _ = tasks.all(() => fake_feed.serve(), () => fake_relay.serve())
-}
-
-fn fake_relay_arguments() -> Text {
-  "{arguments().replace(mail_relay_address("relay"), "127.0.0.1:2525")} --relay-tls off"
-}
-
-fn start_with_fake_relay() -> HostProcess {
-  start_command("{fake_relay_arguments()} --down-after 1 --up-after 1 --max-backoff 1s")
-}
-
 // Returns within half a second of when the watchdog notices.
 fn feed_turns(watchdog: HostProcess, mood: Mood, news: Str) {
   count = watchdog.stderr().count(news)
@@ -762,10 +762,10 @@ fn during_next_try(meanwhile: fn()) {
 }
 
 test "those who got the alert get the recovery mail, though someone else's alert gives way" {
-  relay_scene(() => {
-    write_file("on-call", "{ann}\n{bo}\n")
+  scene(with_fake_relay: true, () => {
+    hand_over([ann, bo])
     FakeRelay.answer_address(bo, 450)
-    watchdog = start_with_fake_relay()
+    watchdog = start_watchdog(quick_to_judge)
     begin_outage(watchdog)
     during_next_try(() => {
       end_outage(watchdog)
@@ -780,10 +780,10 @@ test "those who got the alert get the recovery mail, though someone else's alert
 }
 
 test "a deferred person whose alert is accepted gets the recovery mail, though another outage began" {
-  relay_scene(() => {
-    write_file("on-call", "{ann}\n{bo}\n")
+  scene(with_fake_relay: true, () => {
+    hand_over([ann, bo])
     FakeRelay.answer_address(bo, 450)
-    watchdog = start_with_fake_relay()
+    watchdog = start_watchdog(quick_to_judge)
     begin_outage(watchdog)
     end_outage(watchdog)
     wait(1m)
@@ -800,7 +800,7 @@ test "a deferred person whose alert is accepted gets the recovery mail, though a
 // Returns the watchdog, during the third outage.
 fn refuse_first_of_three_alerts() -> HostProcess {
   FakeRelay.answer_first_alert(:refuse)
-  watchdog = start_with_fake_relay()
+  watchdog = start_watchdog(quick_to_judge)
   begin_outage(watchdog)
   wait(1m)
   end_outage(watchdog)
@@ -811,7 +811,7 @@ fn refuse_first_of_three_alerts() -> HostProcess {
 
   watchdog.signal(each(:term, :kill))
   wait(1s)
-  restarted = start_with_fake_relay()
+  restarted = start_watchdog(quick_to_judge)
   begin_outage(restarted)
   expect FakeRelay.inbox(ann) == ["alert 2", "recovery 2", "alert 3"]
   tries = FakeRelay.first_alert_tries().size
@@ -821,7 +821,7 @@ fn refuse_first_of_three_alerts() -> HostProcess {
 }
 
 test "a refused alert holds up no later mail, and has no recovery mail during another outage" {
-  relay_scene(() => {
+  scene(with_fake_relay: true, () => {
     watchdog = refuse_first_of_three_alerts()
     FakeRelay.answer_first_alert(:accept)
     wait(10m)
@@ -833,7 +833,7 @@ test "a refused alert holds up no later mail, and has no recovery mail during an
 }
 
 test "a refused alert that gets through while the feed is up is followed by its recovery mail" {
-  relay_scene(() => {
+  scene(with_fake_relay: true, () => {
     end_outage(refuse_first_of_three_alerts())
     FakeRelay.answer_first_alert(:accept)
     wait(10m)
@@ -843,9 +843,9 @@ test "a refused alert that gets through while the feed is up is followed by its 
 
 // The fake relay checks each Message-ID.
 test "an unconfirmed alert doesn't hold up the next, and is repeated later" {
-  relay_scene(() => {
+  scene(with_fake_relay: true, () => {
     FakeRelay.answer_first_alert(:hang_up)
-    watchdog = start_with_fake_relay()
+    watchdog = start_watchdog(quick_to_judge)
     begin_outage(watchdog)
     end_outage(watchdog)
     expect FakeRelay.inbox(ann) == ["alert 1"]
@@ -859,9 +859,9 @@ test "an unconfirmed alert doesn't hold up the next, and is repeated later" {
 }
 
 test "the mails that waited for a relay that refused everything go in order" {
-  relay_scene(() => {
+  scene(with_fake_relay: true, () => {
     FakeRelay.answer_address(ann, 550)
-    watchdog = start_with_fake_relay()
+    watchdog = start_watchdog(quick_to_judge)
     for _ in 0..2 {
       begin_outage(watchdog)
       end_outage(watchdog)
@@ -1006,8 +1006,7 @@ fn after_noon(seconds: Int) -> Text {
 
 // Returns the lines of the mails that the model knows about.
 fn play_turns(turns: [Turn], options: Str) -> List<Text> {
-  start_clock_at_noon()
-  _ = start_watchdog("{options} --max-backoff 1s")
+  _ = start_watchdog("{options} --max-backoff 1s", at: noon)
   wait(4s)
   for turn in turns { feed_is(turn.mood, 5s) }
   feed_is(:healthy, 2s)
@@ -1044,7 +1043,7 @@ test "with hours, the mails agree with a plain model" (
   })
 }
 
-const new_york = """
+const new_york_hours = """
   zone America/New_York
   open mon-fri 09:30-16:00
   closed 2027-03-11              # holiday
@@ -1052,7 +1051,9 @@ const new_york = """
 
   """
 
-const chicago = "zone America/Chicago\nopen sun-thu 17:00-17:00\n"
+const utc_hours = "zone UTC\nopen mon-fri 09:30-16:00\n"
+
+const chicago_hours = "zone America/Chicago\nopen sun-thu 17:00-17:00\n"
 
 fn expect_week(file: Str, date: Str, lines: [Str]) {
   write_file("hours", file)
@@ -1062,7 +1063,7 @@ fn expect_week(file: Str, date: Str, lines: [Str]) {
 
 test "the hours command prints a week, without its holiday" {
   scene(() => {
-    expect_week(new_york, "2027-03-10", [
+    expect_week(new_york_hours, "2027-03-10", [
       "2027-03-10 14:30:00 UTC to 2027-03-10 21:00:00 UTC",
       "2027-03-12 14:30:00 UTC to 2027-03-12 18:00:00 UTC",
       "2027-03-15 13:30:00 UTC to 2027-03-15 20:00:00 UTC",
@@ -1089,7 +1090,7 @@ test "the hours command follows the clocks as they go forward and back" {
 
 test "the hours command joins stretches that touch, and cuts them at the week's ends" {
   scene(() => {
-    expect_week(chicago, "2027-01-11", [
+    expect_week(chicago_hours, "2027-01-11", [
       "2027-01-11 06:00:00 UTC to 2027-01-15 23:00:00 UTC",
       "2027-01-17 23:00:00 UTC to 2027-01-18 06:00:00 UTC",
     ])
@@ -1101,7 +1102,7 @@ test "the hours command joins stretches that touch, and cuts them at the week's 
 
 test "the hours command refuses a bad date" {
   scene(() => {
-    write_file("hours", new_york)
+    write_file("hours", new_york_hours)
     outcome = run_command("hours hours {each("2027-02-30", "monday", "", "9999-12-25")}")
     expect outcome.exit_code == 2 and outcome.stdout == ""
   })
@@ -1110,10 +1111,10 @@ test "the hours command refuses a bad date" {
 test "a bad hours file is refused, with the number of its bad line" {
   scene(() => {
     (file, problem) = each<(Text?, Str)>(
-      ("{chicago}open mon 9am-4pm", "line 3 "),
-      ("{chicago}closed 2027-02-30", "line 3 "),
-      ("{chicago}zone UTC", "line 3 "),
-      (chicago.replace("Chicago", "Chicgo"), "line 1 "),
+      ("{chicago_hours}open mon 9am-4pm", "line 3 "),
+      ("{chicago_hours}closed 2027-02-30", "line 3 "),
+      ("{chicago_hours}zone UTC", "line 3 "),
+      (chicago_hours.replace("Chicago", "Chicgo"), "line 1 "),
       ("", "no zone line"),
       (none, "no such file"),
     )
@@ -1142,13 +1143,6 @@ fn feed_becomes(mood: Mood, day_and_time: Str) {
   Feed.set_mood(mood)
 }
 
-// By default, heartbeats fall due at 2 and 7 seconds past each ten.
-fn start_with_hours(at: Str = "15 09:00:02", extra: Str = "") -> HostProcess {
-  move_clock(new_york_time(at) - now())
-  if read_file("hours") is none { write_file("hours", new_york) }
-  start_watchdog("--hours hours {extra}")
-}
-
 // The second in which each mail went.
 fn mail_times(to: Str = ann) -> List<Moment> {
   mails(to).filter_map(mail => zone.parse_email_date(mail.header("date"))?.moment())
@@ -1162,7 +1156,7 @@ fn openings_and_closings(watchdog: HostProcess) -> List<Text> {
 test "a feed that died overnight is announced soon after the opening, and dated from then" {
   scene(() => {
     Feed.set_mood(:shut)
-    watchdog = start_with_hours()
+    watchdog = start_watchdog(hours: new_york_hours, at: new_york_time("15 09:00:02"))
     wait_until("15 09:29:59.999")
     expect openings_and_closings(watchdog) == ["closed"]
     wait_until("15 09:30:00.001")
@@ -1180,7 +1174,7 @@ test "a feed that died overnight is announced soon after the opening, and dated 
 
 test "two heartbeats that are missed before the closing begin no outage" {
   scene(() => {
-    _ = start_with_hours()
+    _ = start_watchdog(hours: new_york_hours, at: new_york_time("15 09:00:02"))
     feed_becomes(:silent, "15 15:59:50")
     feed_becomes(:healthy, "15 18:00:00")
     wait(2m)
@@ -1191,7 +1185,7 @@ test "two heartbeats that are missed before the closing begin no outage" {
 test "three that are missed before the closing do, and its mails go while the feed is closed" {
   is_relay_down = each(false, true)
   scene(() => {
-    _ = start_with_hours()
+    _ = start_watchdog(hours: new_york_hours, at: new_york_time("15 09:00:02"))
     if is_relay_down { set_peer("relay", :down) }
     feed_becomes(:silent, "15 15:59:45")
     wait_until("15 17:00:00")
@@ -1210,7 +1204,7 @@ test "three that are missed before the closing do, and its mails go while the fe
 
 test "a closing and an opening that pass during a freeze are both logged" {
   scene(() => {
-    watchdog = start_with_hours("15 15:59:02")
+    watchdog = start_watchdog(hours: new_york_hours, at: new_york_time("15 15:59:02"))
     wait(10s)
     freeze(watchdog, 18h)
     wait(1m)
@@ -1220,7 +1214,8 @@ test "a closing and an opening that pass during a freeze are both logged" {
 
 test "a clock that's set is noticed between heartbeats" {
   scene(() => {
-    watchdog = start_with_hours(extra: "--interval 1h")
+    watchdog =
+      start_watchdog("--interval 1h", hours: new_york_hours, at: new_york_time("15 09:00:02"))
     wait(1s)
     move_clock(1h)
     wait(5s)
@@ -1234,7 +1229,7 @@ test "a clock that's set is noticed between heartbeats" {
 test "connections are tried at 0, 2, 6, 14, 30 and 60 seconds after the opening" {
   scene(() => {
     Feed.set_mood(:shut)
-    watchdog = start_with_hours()
+    watchdog = start_watchdog(hours: new_york_hours, at: new_york_time("15 09:00:02"))
     wait_until("15 09:29:59.500")
     var tries = List<Int>()
     for second in 0..=60 {
@@ -1252,7 +1247,7 @@ test "a feed that only works in its hours gives no mail in three days" {
   by_night = each(Mood.shut, :asleep)
   scene(() => {
     Feed.set_mood(by_night)
-    watchdog = start_with_hours()
+    watchdog = start_watchdog(hours: new_york_hours, at: new_york_time("15 09:00:02"))
     for day in 15..=17 {
       feed_becomes(:healthy, "{day} 09:30:00")
       feed_becomes(by_night, "{day} 16:00:00")
@@ -1266,7 +1261,8 @@ test "a feed that only works in its hours gives no mail in three days" {
 test "a login that's unanswered at the opening is given up for a new one" {
   scene(() => {
     Feed.set_mood(:asleep)
-    watchdog = start_with_hours("15 09:29:57", "--down-after 1")
+    watchdog =
+      start_watchdog("--down-after 1", hours: new_york_hours, at: new_york_time("15 09:29:57"))
     feed_becomes(:healthy, "15 09:29:59")
     wait_until("15 09:30:00.100")
     expect watchdog.stderr().contains("logged in")
@@ -1280,10 +1276,11 @@ test "a connection that hangs at the opening is given up for a new one" {
     far = host("far")
     _listener = far.run_function(() => net.listen("0.0.0.0", 7000))
     main_host().block_port(far, 7000)
-    move_clock(new_york_time("15 09:29:57") - now())
-    write_file("hours", new_york)
-    watchdog =
-      start_command(arguments("--hours hours").replace("127.0.0.1:7000", "{far.address()}:7000"))
+    watchdog = start_watchdog(
+      hours: new_york_hours,
+      at: new_york_time("15 09:29:57"),
+      feed: "{far.address()}:7000",
+    )
     wait_until("15 09:29:59.900")
     expect not watchdog.stderr().contains("no session")
     wait_until("15 09:30:09.900")
@@ -1298,7 +1295,7 @@ test "a connection that hangs at the opening is given up for a new one" {
 
 test "an outage that spans a night and a restart has one alert, and counts its open hours" {
   scene(() => {
-    watchdog = start_with_hours()
+    watchdog = start_watchdog(hours: new_york_hours, at: new_york_time("15 09:00:02"))
     feed_becomes(:shut, "15 15:50:00")
     wait_until("15 15:55:00")
     watchdog.signal(:term)
@@ -1314,14 +1311,14 @@ test "an outage that spans a night and a restart has one alert, and counts its o
 
 test "a recovery mail that has to wait keeps the open hours that it had when the outage ended" {
   scene(() => {
-    watchdog = start_with_hours("15 10:00:02")
+    watchdog = start_watchdog(hours: new_york_hours, at: new_york_time("15 10:00:02"))
     feed_becomes(:shut, "15 10:01:00")
     wait(20s)
     set_peer("relay", :down)
     feed_becomes(:healthy, "15 10:01:30")
     wait(1m)
     watchdog.signal(:term)
-    write_file("hours", "{new_york}closed 2027-03-15")
+    write_file("hours", "{new_york_hours}closed 2027-03-15")
     set_peer("relay", :ok)
     wait(1s)
     _ = start_watchdog("--hours hours")
@@ -1333,9 +1330,9 @@ test "a recovery mail that has to wait keeps the open hours that it had when the
 test "an edit plans a closing, which stays though the file is then spoiled, and lost or hung" {
   does_hang = each(false, true)
   scene(() => {
-    watchdog = start_with_hours()
+    watchdog = start_watchdog(hours: new_york_hours, at: new_york_time("15 09:00:02"))
     wait_until("15 10:00:00")
-    planned = "{new_york}closed 2027-03-15 10:05-10:35\n"
+    planned = "{new_york_hours}closed 2027-03-15 10:05-10:35\n"
     write_file("hours", planned)
     wait_until("15 10:02:00")
     write_file("hours", "{planned}open all hours\n")
@@ -1356,15 +1353,16 @@ test "an edit plans a closing, which stays though the file is then spoiled, and 
 
 test "an edit closes or opens the feed within ten seconds, even after a long hang" {
   scene(() => {
-    watchdog = start_with_hours("15 10:00:02", "--interval 1h")
+    watchdog =
+      start_watchdog("--interval 1h", hours: new_york_hours, at: new_york_time("15 10:00:02"))
     wait(1s)
-    write_file("hours", "{new_york}closed 2027-03-15\n")
+    write_file("hours", "{new_york_hours}closed 2027-03-15\n")
     wait(10s)
     expect openings_and_closings(watchdog) == ["closed"]
     set_disk_fault(:stalled("hours"))
     wait_until("15 13:00:00")
     set_disk_fault(:ok)
-    write_file("hours", new_york)
+    write_file("hours", new_york_hours)
     wait(10s)
     expect openings_and_closings(watchdog) == ["closed", "open"]
   })
@@ -1374,12 +1372,12 @@ test "an edit closes or opens the feed within ten seconds, even after a long han
 test "an edit doesn't rejudge the heartbeats before it" {
   was_open = each(true, false)
   scene(() => {
-    closed = "{new_york}closed 2027-03-15\n"
-    write_file("hours", if was_open { new_york } else { closed })
+    closed = "{new_york_hours}closed 2027-03-15\n"
+    hours = if was_open { new_york_hours } else { closed }
     Feed.set_mood(:shut)
-    _ = start_with_hours("15 10:00:02", "--interval 1m")
+    _ = start_watchdog("--interval 1m", hours: hours, at: new_york_time("15 10:00:02"))
     wait_until("15 10:03:10")
-    write_file("hours", if was_open { closed } else { new_york })
+    write_file("hours", if was_open { closed } else { new_york_hours })
     wait(10m)
     expect mail_times() == [new_york_time(if was_open { "15 10:04:02" } else { "15 10:07:02" })]
   })
@@ -1387,11 +1385,11 @@ test "an edit doesn't rejudge the heartbeats before it" {
 
 test "edits during an outage neither end it nor repeat its alert, and the last one counts" {
   scene(() => {
-    _ = start_with_hours("15 10:00:02")
+    _ = start_watchdog(hours: new_york_hours, at: new_york_time("15 10:00:02"))
     feed_becomes(:shut, "15 10:01:00")
     for extra in ["closed 2027-03-15", "", "closed 2027-03-15 10:00-10:03"] {
       wait(1m)
-      write_file("hours", "{new_york}{extra}")
+      write_file("hours", "{new_york_hours}{extra}")
     }
 
     feed_becomes(:healthy, "15 10:05:00")
@@ -1405,7 +1403,7 @@ test "edits during an outage neither end it nor repeat its alert, and the last o
 test "whatever fails while the feed is closed, no outage begins" {
   set_time_limit(120s)
   scene(() => {
-    write_file("hours", new_york)
+    write_file("hours", new_york_hours)
     move_clock(new_york_time("20 12:00:00") - now())
     main_host().start_service(arguments("--hours hours --down-after 1"))
     simulate(() => feed_is(:dropping, 20s))
@@ -1428,11 +1426,11 @@ test "crashes and a bad disk among openings, closings and edits don't repeat a m
     expect subjects() == [alert]
     simulate(() => {
       wait(15s)
-      write_file("hours", new_york)
+      write_file("hours", new_york_hours)
       wait(10s)
     })
 
-    write_file("hours", "{new_york}closed 2027-03-15")
+    write_file("hours", "{new_york_hours}closed 2027-03-15")
     feed_is(:healthy, 5m)
     expect subjects() == [alert, recovery]
   })
@@ -1447,13 +1445,9 @@ fn wait_until_utc(clock: Str) { wait_for_moment(utc(clock)) }
 
 fn hand_over(to: [Str]) { write_file("on-call", to.join("\n")) }
 
-// Starts the watchdog at 09:00:02, and closes the feed's port at 10:00:00.
-fn start_morning_outage(command: Str) -> HostProcess {
-  move_clock(utc("09:00:02") - now())
-  watchdog = start_command(command)
+fn begin_morning_outage() {
   wait_until_utc("10:00:00")
   Feed.set_mood(:shut)
-  watchdog
 }
 
 fn end_morning_outage() {
@@ -1474,7 +1468,8 @@ fn expect_both_mails(people: [Str]) {
 
 test "whoever comes on call during an outage gets the same alert, and then the recovery mail" {
   scene(() => {
-    watchdog = start_morning_outage(arguments())
+    watchdog = start_watchdog(at: utc("09:00:02"))
+    begin_morning_outage()
     wait_until_utc("10:30:00")
     expect mail_times() == [utc("10:00:17")]
     expect mails()[0].body.contains("Down since: 2027-03-15 10:00:02 UTC")
@@ -1489,7 +1484,8 @@ test "whoever comes on call during an outage gets the same alert, and then the r
 
 test "each handover in an outage is mailed" {
   scene(() => {
-    _ = start_morning_outage(arguments())
+    _ = start_watchdog(at: utc("09:00:02"))
+    begin_morning_outage()
     wait_until_utc("10:30:00")
     hand_over([bo, cy])
     wait_until_utc("10:31:10")
@@ -1505,7 +1501,8 @@ test "each handover in an outage is mailed" {
 
 test "a handover while the watchdog was stopped is mailed once it has started" {
   scene(() => {
-    watchdog = start_morning_outage(arguments())
+    watchdog = start_watchdog(at: utc("09:00:02"))
+    begin_morning_outage()
     wait_until_utc("10:20:00")
     watchdog.signal(:term)
     hand_over([bo])
@@ -1521,7 +1518,8 @@ test "a handover while the watchdog was stopped is mailed once it has started" {
 
 test "a handover's alert waits while the relay is down" {
   scene(() => {
-    _ = start_morning_outage(arguments())
+    _ = start_watchdog(at: utc("09:00:02"))
+    begin_morning_outage()
     wait_until_utc("10:20:00")
     set_peer("relay", :down)
     wait_until_utc("10:30:00")
@@ -1536,8 +1534,9 @@ test "a handover's alert waits while the relay is down" {
 }
 
 test "a newcomer who is refused for good is logged, and isn't tried again until a restart" {
-  relay_scene(() => {
-    watchdog = start_morning_outage(fake_relay_arguments())
+  scene(with_fake_relay: true, () => {
+    watchdog = start_watchdog(at: utc("09:00:02"))
+    begin_morning_outage()
     wait_until_utc("10:30:00")
     FakeRelay.answer_address(cy, 550)
     hand_over([bo, cy])
@@ -1549,7 +1548,7 @@ test "a newcomer who is refused for good is logged, and isn't tried again until 
     watchdog.signal(:term)
     FakeRelay.answer_address(cy, 250)
     wait(1s)
-    _ = start_command(fake_relay_arguments())
+    _ = start_watchdog()
     end_morning_outage()
     for person in [ann, bo, cy] { expect FakeRelay.inbox(person) == ["alert 1", "recovery 1"] }
   })
@@ -1557,8 +1556,7 @@ test "a newcomer who is refused for good is logged, and isn't tried again until 
 
 test "a handover while there's no outage sends nothing" {
   scene(() => {
-    move_clock(utc("09:00:02") - now())
-    _ = start_watchdog()
+    _ = start_watchdog(at: utc("09:00:02"))
     wait_until_utc("10:30:00")
     hand_over([bo])
     wait_until_utc("12:00:00")
@@ -1570,9 +1568,7 @@ test "a handover while there's no outage sends nothing" {
 test "a handover is mailed while the feed is closed" {
   set_time_limit(120s)
   scene(() => {
-    write_file("hours", "zone UTC\nopen mon-fri 09:30-16:00\n")
-    move_clock(utc("09:00:02") - now())
-    _ = start_watchdog("--hours hours")
+    _ = start_watchdog(hours: utc_hours, at: utc("09:00:02"))
     wait_until_utc("15:50:00")
     Feed.set_mood(:shut)
     wait_for_moment(utc("07:00:00") + 24h)
@@ -1649,14 +1645,6 @@ test "whatever fails around a handover, the newcomer gets the alert, and nobody 
   })
 }
 
-// Returns the watchdog, which has the default options, just as its first outage begins.
-fn start_outage(on_call: [Str]) -> HostProcess {
-  hand_over(on_call)
-  watchdog = start_command(fake_relay_arguments())
-  begin_outage(watchdog)
-  watchdog
-}
-
 fn expect_inboxes(people: [Str], inbox: [Text]) {
   for person in people { expect FakeRelay.inbox(person) == inbox }
 }
@@ -1664,9 +1652,11 @@ fn expect_inboxes(people: [Str], inbox: [Text]) {
 // The fake relay checks each Message-ID.
 test "an address at which the relay breaks off is deferred, and the others get the alert" {
   (reaction, in_time) = each<(Reaction, Duration)>((:close, 4s), (:reply(421), 4s), (:silence, 69s))
-  relay_scene(() => {
+  scene(with_fake_relay: true, () => {
     FakeRelay.react_to(bo, reaction)
-    watchdog = start_outage([ann, bo, cy])
+    hand_over([ann, bo, cy])
+    watchdog = start_watchdog()
+    begin_outage(watchdog)
     wait(in_time)
     expect_inboxes([ann, cy], ["alert 1"])
     expect FakeRelay.inbox(bo) == [] and watchdog.stderr().contains(bo)
@@ -1681,9 +1671,10 @@ test "an address at which the relay breaks off is deferred, and the others get t
 }
 
 test "a newcomer at whose address the relay breaks off doesn't keep the alert from the next" {
-  relay_scene(() => {
+  scene(with_fake_relay: true, () => {
     FakeRelay.answer_address(bo, 421)
-    watchdog = start_outage([ann])
+    watchdog = start_watchdog()
+    begin_outage(watchdog)
     hand_over([bo])
     wait(70s)
     hand_over([cy])
@@ -1698,7 +1689,8 @@ test "a newcomer at whose address the relay breaks off doesn't keep the alert fr
 
 // Returns the watchdog just as an outage ends, whose alert Ann and then Bo have had.
 fn end_outage_with_ann_off_call(reaction: Reaction) -> HostProcess {
-  watchdog = start_outage([ann])
+  watchdog = start_watchdog()
+  begin_outage(watchdog)
   hand_over([bo])
   wait(70s)
   expect_inboxes([ann, bo], ["alert 1"])
@@ -1708,13 +1700,13 @@ fn end_outage_with_ann_off_call(reaction: Reaction) -> HostProcess {
 }
 
 test "an address at which the relay hangs up stops neither a recovery mail nor the next alert" {
-  relay_scene(() => {
+  scene(with_fake_relay: true, () => {
     watchdog = end_outage_with_ann_off_call(:close)
     wait(4s)
     expect FakeRelay.inbox(bo) == ["alert 1", "recovery 1"]
     watchdog.signal(:term)
     wait(1s)
-    begin_outage(start_command(fake_relay_arguments()))
+    begin_outage(start_watchdog())
     wait(1m)
     expect FakeRelay.inbox(bo) == ["alert 1", "recovery 1", "alert 2"]
   })
@@ -1731,9 +1723,11 @@ fn begin_next_outage_40s_later(watchdog: HostProcess) {
 test "a relay that's slow over each of many addresses gets the recovery mail and the next alert" {
   shifts = [1, 2, 3].map(shift => [1, 2, 3].map(seat => "shift{shift}.{seat}@ops.test"))
   everyone = shifts.flat_map(shift => shift)
-  relay_scene(() => {
+  scene(with_fake_relay: true, () => {
     for person in everyone { FakeRelay.react_to(person, :accept_after(7s)) }
-    watchdog = start_outage([shifts[0].join("\n")])
+    hand_over([shifts[0].join("\n")])
+    watchdog = start_watchdog()
+    begin_outage(watchdog)
     for shift in shifts {
       hand_over([shift.join("\n")])
       wait(2m)
@@ -1775,9 +1769,11 @@ test "it won't start with an on-call file that's too large" {
 test "a newcomer, or someone who was deferred, stays owed an alert whose mail is refused" {
   was_deferred = each(false, true)
   refusal = Refusal { code: 554, is_after_text: each(false, true) }
-  relay_scene(() => {
+  scene(with_fake_relay: true, () => {
     FakeRelay.answer_address(bo, 450)
-    watchdog = start_outage(if was_deferred { [ann, bo][..] } else { [ann][..] })
+    hand_over(if was_deferred { [ann, bo][..] } else { [ann][..] })
+    watchdog = start_watchdog()
+    begin_outage(watchdog)
     logged = watchdog.stderr().count(bo)
     FakeRelay.answer_address(bo, 250)
     FakeRelay.refuse_mails(refusal)
@@ -1793,8 +1789,9 @@ test "a newcomer, or someone who was deferred, stays owed an alert whose mail is
 }
 
 test "a recovery mail that's refused isn't tried again" {
-  relay_scene(() => {
-    watchdog = start_outage([ann])
+  scene(with_fake_relay: true, () => {
+    watchdog = start_watchdog()
+    begin_outage(watchdog)
     FakeRelay.refuse_mails(Refusal { code: 554, is_after_text: each(false, true) })
     end_outage(watchdog)
     FakeRelay.refuse_mails(none)
@@ -1805,7 +1802,7 @@ test "a recovery mail that's refused isn't tried again" {
 
 test "a recovery mail that has been deferred is dropped as the next outage begins" {
   reaction = each<Reaction>(:close, :reply(450))
-  relay_scene(() => {
+  scene(with_fake_relay: true, () => {
     watchdog = end_outage_with_ann_off_call(reaction)
     expect FakeRelay.inbox(bo) == ["alert 1", "recovery 1"]
     begin_next_outage_40s_later(watchdog)
@@ -1849,8 +1846,8 @@ test "however and whenever a recovery mail was deferred, the next alert goes at 
 ) {
   set_time_limit(120s)
   reaction = each<Reaction>(:reply(450), :reply(421), :close, :silence)
-  relay_scene(() => {
-    watchdog = start_with_fake_relay()
+  scene(with_fake_relay: true, () => {
+    watchdog = start_watchdog(quick_to_judge)
     begin_outage(watchdog)
     hand_over([bo])
     FakeRelay.react_to(ann, reaction)
@@ -1872,8 +1869,8 @@ test "however long a recovery mail has waited for the disk, it gets 5 more secon
   set_time_limit(120s)
   fault = each<DiskFault>(:full, :stalled("state"))
   is_mended = each(false, true)
-  relay_scene(() => {
-    watchdog = start_with_fake_relay()
+  scene(with_fake_relay: true, () => {
+    watchdog = start_watchdog(quick_to_judge)
     begin_outage(watchdog)
     set_disk_fault(fault)
     end_outage(watchdog)
@@ -1894,17 +1891,11 @@ test "however long a recovery mail has waited for the disk, it gets 5 more secon
   })
 }
 
-fn start_before_opening(early: Duration) -> HostProcess {
-  write_file("hours", "zone UTC\nopen mon-fri 09:30-16:00\n")
-  move_clock(utc("09:30:00") - early - now())
-  start_watchdog("--hours hours")
-}
-
 test "an opening gives up a session that has had no heartbeat answered, and no other" {
   (mood, early, logins) = each<(Mood, Duration, Int)>((:drowsy, 3s, 2), (:healthy, 58s, 1))
   scene(() => {
     Feed.set_mood(mood)
-    _ = start_before_opening(early)
+    _ = start_watchdog(hours: utc_hours, at: utc("09:30:00") - early)
     wait_until_utc("09:29:59.900")
     expect Feed.login_numbers().size == 1
     feed_is(:healthy, 200ms)
@@ -1919,7 +1910,7 @@ test "whatever the feed did before, a healthy opening pages nobody" (seconds_ear
   by_night = each(Mood.all)
   scene(() => {
     Feed.set_mood(by_night)
-    _ = start_before_opening(1s + 1s * Int(seconds_early))
+    _ = start_watchdog(hours: utc_hours, at: utc("09:29:59") - 1s * Int(seconds_early))
     wait_until_utc("09:29:59.900")
     feed_is(:healthy, 1m)
     expect subjects() == []
@@ -1927,7 +1918,7 @@ test "whatever the feed did before, a healthy opening pages nobody" (seconds_ear
 }
 
 test "a relay that hangs up on a whole mail over someone who is off call keeps none from the rest" {
-  relay_scene(() => {
+  scene(with_fake_relay: true, () => {
     watchdog = end_outage_with_ann_off_call(:accept_and_close_at_data)
     begin_outage(watchdog)
     expect FakeRelay.inbox(bo) == ["alert 1", "recovery 1", "alert 2"]
@@ -1935,8 +1926,9 @@ test "a relay that hangs up on a whole mail over someone who is off call keeps n
 }
 
 test "the mails that waited for a relay that hung up on every one go in order" {
-  relay_scene(() => {
-    watchdog = start_outage([ann])
+  scene(with_fake_relay: true, () => {
+    watchdog = start_watchdog()
+    begin_outage(watchdog)
     FakeRelay.react_to(ann, :accept_and_close_at_data)
     end_outage(watchdog)
     begin_outage(watchdog)
@@ -1971,9 +1963,9 @@ test "whatever becomes of the others, someone whose address works gets every mai
   patches: Patches,
 ) {
   set_time_limit(120s)
-  relay_scene(() => {
+  scene(with_fake_relay: true, () => {
     hand_over([bo])
-    var watchdog = start_with_fake_relay(), expected = List<Text>()
+    var watchdog = start_watchdog(quick_to_judge), expected = List<Text>()
     for patch in patches {
       FakeRelay.react_to(ann, patch.troubles[0].reaction)
       FakeRelay.react_to(cy, patch.troubles[1].reaction)
@@ -1989,7 +1981,7 @@ test "whatever becomes of the others, someone whose address works gets every mai
       if patch.restarts {
         watchdog.signal(:term)
         expect watchdog.wait_for_exit(1s) == 0
-        watchdog = start_with_fake_relay()
+        watchdog = start_watchdog(quick_to_judge)
       }
     }
 
@@ -2024,12 +2016,12 @@ fn save_two_outages(owed: Str) {
 
 test "a saved recovery mail gives way to the next alert only if it had been deferred" {
   was_deferred = each(true, false)
-  relay_scene(() => {
+  scene(with_fake_relay: true, () => {
     tried = if was_deferred { `,"recovery_tried":["ann@ops.test"]` } else { "" }
     save_two_outages(`"alert_deferred":[],"recovery_deferred":[]` + tried)
     hand_over([bo])
     Feed.set_mood(:silent)
-    _ = start_command(fake_relay_arguments())
+    _ = start_watchdog()
     wait(5m)
     expect FakeRelay.arrivals()
       == if was_deferred {
@@ -2042,12 +2034,12 @@ test "a saved recovery mail gives way to the next alert only if it had been defe
 
 test "a saved alert that's still owed gets a try before the next only if it's for a newcomer" {
   is_newcomer = each(true, false)
-  relay_scene(() => {
+  scene(with_fake_relay: true, () => {
     lists = `"alert_deferred":["bo@ops.test"],"recovery_deferred":[]`
     save_two_outages("{lists},\"has_newcomers\":{is_newcomer}")
     hand_over([bo])
     Feed.set_mood(:silent)
-    _ = start_command(fake_relay_arguments())
+    _ = start_watchdog()
     wait(5m)
     var expected: List<Text> = ["recovery outage-1 to {ann}"]
     if is_newcomer {
@@ -2059,8 +2051,9 @@ test "a saved alert that's still owed gets a try before the next only if it's fo
 }
 
 test "a newcomer whose alert has been deferred gets no more tries ahead of the next alert" {
-  relay_scene(() => {
-    watchdog = start_outage([ann])
+  scene(with_fake_relay: true, () => {
+    watchdog = start_watchdog()
+    begin_outage(watchdog)
     FakeRelay.answer_address(bo, 450)
     hand_over([bo])
     wait(70s)
@@ -2075,9 +2068,9 @@ test "a newcomer whose alert has been deferred gets no more tries ahead of the n
 }
 
 test "a relay that hangs up on an alert over someone who is off call doesn't keep it from the next" {
-  relay_scene(() => {
+  scene(with_fake_relay: true, () => {
     FakeRelay.react_to(bo, :accept_and_close_at_data)
-    _ = start_outage([ann])
+    begin_outage(start_watchdog())
     hand_over([bo])
     wait(70s)
     hand_over([cy])
@@ -2090,9 +2083,11 @@ test "a relay that hangs up on an alert over someone who is off call doesn't kee
 }
 
 test "whoever has just had the alert doesn't wait for the next try of another's recovery mail" {
-  relay_scene(() => {
+  scene(with_fake_relay: true, () => {
     for person in [bo, cy] { FakeRelay.answer_address(person, 450) }
-    watchdog = start_outage([ann, bo, cy])
+    hand_over([ann, bo, cy])
+    watchdog = start_watchdog()
+    begin_outage(watchdog)
     wait(1m)
     FakeRelay.answer_address(ann, 450)
     end_outage(watchdog)
@@ -2108,9 +2103,11 @@ test "whoever has just had the alert doesn't wait for the next try of another's 
 }
 
 test "a relay that hangs up on an alert over someone on call holds it until they're taken off" {
-  relay_scene(() => {
+  scene(with_fake_relay: true, () => {
     FakeRelay.react_to(bo, :accept_and_close_at_data)
-    watchdog = start_outage([ann, bo])
+    hand_over([ann, bo])
+    watchdog = start_watchdog()
+    begin_outage(watchdog)
     wait(1m)
     expect FakeRelay.arrivals() == []
     for person in [ann, bo] {
@@ -2127,15 +2124,17 @@ test "a relay that hangs up on an alert over someone on call holds it until they
 
 test "a refused address whose capitals are mended only gets the alert after a restart" {
   misspelled = "Bo@ops.test"
-  relay_scene(() => {
+  scene(with_fake_relay: true, () => {
     FakeRelay.answer_address(misspelled, 550)
-    watchdog = start_outage([ann, misspelled])
+    hand_over([ann, misspelled])
+    watchdog = start_watchdog()
+    begin_outage(watchdog)
     hand_over([ann, bo])
     wait(80s)
     expect FakeRelay.inbox(ann) == ["alert 1"] and FakeRelay.inbox(bo) == []
     watchdog.signal(:term)
     expect watchdog.wait_for_exit(1s) == 0
-    restarted = start_command(fake_relay_arguments())
+    restarted = start_watchdog()
     wait(70s)
     expect_inboxes([ann, bo], ["alert 1"])
     end_outage(restarted)
