@@ -49,7 +49,7 @@ fn start_watchdog(
   at: Moment? = none,
   feed: Str = feed_address,
 ) -> HostProcess {
-  if at is some(moment) { move_clock(moment - now()) }
+  if at is some(moment) { set_clock(moment) }
   text = hours else return start_command(arguments(options, feed))
   write_file("hours", text)
   start_command(arguments("--hours hours {options}", feed))
@@ -75,8 +75,6 @@ fn freeze(watchdog: HostProcess, time: Duration) {
   wait(time)
   watchdog.signal(:cont)
 }
-
-const noon = Moment.from_seconds(1_803_902_400)  // on 2027-03-01
 
 test "a healthy feed keeps one session, and a signal ends it" {
   scene(() => {
@@ -185,10 +183,10 @@ test "the wait before a reconnect stops growing at 30s" {
 
 test "a feed that can't be reached from the start is down" {
   scene(() => {
-    watchdog = start_watchdog(at: noon, feed: "127.0.0.1:7001")
+    watchdog = start_watchdog(at: utc("12:00:00"), feed: "127.0.0.1:7001")
     wait(1m)
     expect watchdog.stderr().count("down") == 1 and subjects() == ["Feed DOWN: 127.0.0.1:7001"]
-    expect mails()[0].body.contains("Down since: 2027-03-01 12:00:05 UTC")
+    expect mails()[0].body.contains("Down since: 2027-03-15 12:00:05 UTC")
   })
 }
 
@@ -417,23 +415,23 @@ test "a reconnect that falls due just as an outage begins is counted once" {
 
 test "the mails date an outage from its first missed heartbeat to the first good one after it" {
   scene(() => {
-    _ = start_watchdog("--max-backoff 1s", at: noon)
+    _ = start_watchdog("--max-backoff 1s", at: utc("12:00:00"))
     feed_is(:healthy, 12s)
     feed_is(:dropping, 30s)
     feed_is(:healthy, 1m)
-    expect mails().all(mail => mail.body.contains("Down since: 2027-03-01 12:00:15 UTC"))
-    expect mails()[1].body.contains("Up since: 2027-03-01 12:00:45 UTC")
+    expect mails().all(mail => mail.body.contains("Down since: 2027-03-15 12:00:15 UTC"))
+    expect mails()[1].body.contains("Up since: 2027-03-15 12:00:45 UTC")
   })
 }
 
 test "a freeze doesn't move the date of the heartbeat that was missed before it" {
   scene(() => {
-    watchdog = start_watchdog("--down-after 1", at: noon)
+    watchdog = start_watchdog("--down-after 1", at: utc("12:00:00"))
     feed_is(:healthy, 7s)
     feed_is(:silent, 5s)
     freeze(watchdog, 5m)
     wait(1s)
-    expect mails()[0].body.contains("Down since: 2027-03-01 12:00:10 UTC")
+    expect mails()[0].body.contains("Down since: 2027-03-15 12:00:10 UTC")
   })
 }
 
@@ -998,7 +996,7 @@ fn model_mails(
   lines
 }
 
-fn turn_time(index: Int) -> Text { "2027-03-01 {after_noon(5 * (index + 1))} UTC" }
+fn turn_time(index: Int) -> Text { "2027-03-15 {after_noon(5 * (index + 1))} UTC" }
 
 fn after_noon(seconds: Int) -> Text {
   "12:{(seconds / 60).zero_pad(2)}:{(seconds % 60).zero_pad(2)}"
@@ -1006,7 +1004,7 @@ fn after_noon(seconds: Int) -> Text {
 
 // Returns the lines of the mails that the model knows about.
 fn play_turns(turns: [Turn], options: Str) -> List<Text> {
-  _ = start_watchdog("{options} --max-backoff 1s", at: noon)
+  _ = start_watchdog("{options} --max-backoff 1s", at: utc("12:00:00"))
   wait(4s)
   for turn in turns { feed_is(turn.mood, 5s) }
   feed_is(:healthy, 2s)
@@ -1034,7 +1032,7 @@ test "with hours, the mails agree with a plain model" (
   set_time_limit(120s)
   closed = indexes.map(index => Int(index))
   closings = closed.map(
-    index => "closed 2027-03-01 {after_noon(5 * index + 3)}-{after_noon(5 * index + 8)}\n"
+    index => "closed 2027-03-15 {after_noon(5 * index + 3)}-{after_noon(5 * index + 8)}\n"
   )
   scene(() => {
     write_file("hours", "zone UTC\nopen mon 00:00-24:00\n{closings.join("")}")
@@ -1125,22 +1123,17 @@ test "a bad hours file is refused, with the number of its bad line" {
 }
 
 // A time in New York in the week of Monday 2027-03-15, such as "15 09:30:00".
-fn new_york_time(day_and_time: Str) -> Moment {
+fn new_york(day_and_time: Str) -> Moment {
   time.parse("2027-03-{day_and_time.replace(" ", "T")}-04:00") else panic("a test's time is valid")
 }
 
 fn now() -> Moment { Moment.from_ms(checkpoint().at) }
 
+fn set_clock(moment: Moment) { move_clock(moment - now()) }
+
 // No heartbeat is skipped, however long the wait is.
-fn wait_for_moment(moment: Moment) {
+fn wait_until(moment: Moment) {
   while now() < moment { wait(min(moment - now(), 10m)) }
-}
-
-fn wait_until(day_and_time: Str) { wait_for_moment(new_york_time(day_and_time)) }
-
-fn feed_becomes(mood: Mood, day_and_time: Str) {
-  wait_until(day_and_time)
-  Feed.set_mood(mood)
 }
 
 // The second in which each mail went.
@@ -1156,16 +1149,16 @@ fn openings_and_closings(watchdog: HostProcess) -> List<Text> {
 test "a feed that died overnight is announced soon after the opening, and dated from then" {
   scene(() => {
     Feed.set_mood(:shut)
-    watchdog = start_watchdog(hours: new_york_hours, at: new_york_time("15 09:00:02"))
-    wait_until("15 09:29:59.999")
+    watchdog = start_watchdog(hours: new_york_hours, at: new_york("15 09:00:02"))
+    wait_until(new_york("15 09:29:59.999"))
     expect openings_and_closings(watchdog) == ["closed"]
-    wait_until("15 09:30:00.001")
+    wait_until(new_york("15 09:30:00.001"))
     expect openings_and_closings(watchdog) == ["closed", "open"]
-    wait_until("15 09:30:40")
+    wait_until(new_york("15 09:30:40"))
     Feed.set_mood(:healthy)
     wait(1m)
     expect subjects() == [alert, recovery]
-    expect mail_times() == [new_york_time("15 09:30:17"), new_york_time("15 09:31:17")]
+    expect mail_times() == [new_york("15 09:30:17"), new_york("15 09:31:17")]
     expect mails()[0].body.contains("Down since: 2027-03-15 13:30:02 UTC")
     expect mails()[1].body
       .contains("length: 1m0s\nWithin open hours: 1m0s\nReconnect attempts: 6\n")
@@ -1174,9 +1167,11 @@ test "a feed that died overnight is announced soon after the opening, and dated 
 
 test "two heartbeats that are missed before the closing begin no outage" {
   scene(() => {
-    _ = start_watchdog(hours: new_york_hours, at: new_york_time("15 09:00:02"))
-    feed_becomes(:silent, "15 15:59:50")
-    feed_becomes(:healthy, "15 18:00:00")
+    _ = start_watchdog(hours: new_york_hours, at: new_york("15 09:00:02"))
+    wait_until(new_york("15 15:59:50"))
+    Feed.set_mood(:silent)
+    wait_until(new_york("15 18:00:00"))
+    Feed.set_mood(:healthy)
     wait(2m)
     expect subjects() == []
   })
@@ -1185,26 +1180,28 @@ test "two heartbeats that are missed before the closing begin no outage" {
 test "three that are missed before the closing do, and its mails go while the feed is closed" {
   is_relay_down = each(false, true)
   scene(() => {
-    _ = start_watchdog(hours: new_york_hours, at: new_york_time("15 09:00:02"))
+    _ = start_watchdog(hours: new_york_hours, at: new_york("15 09:00:02"))
     if is_relay_down { set_peer("relay", :down) }
-    feed_becomes(:silent, "15 15:59:45")
-    wait_until("15 17:00:00")
+    wait_until(new_york("15 15:59:45"))
+    Feed.set_mood(:silent)
+    wait_until(new_york("15 17:00:00"))
     if is_relay_down { set_peer("relay", :ok) }
-    feed_becomes(:healthy, "15 18:00:00")
+    wait_until(new_york("15 18:00:00"))
+    Feed.set_mood(:healthy)
     wait(1m)
-    expect subjects() == [alert, recovery] and mail_times()[1] > new_york_time("15 18:00:00")
+    expect subjects() == [alert, recovery] and mail_times()[1] > new_york("15 18:00:00")
     expect mails()[1].body.contains("Within open hours: 13s\n")
     if is_relay_down {
-      expect new_york_time("15 17:00:00") <= mail_times()[0] <= new_york_time("15 17:00:30")
+      expect new_york("15 17:00:00") <= mail_times()[0] <= new_york("15 17:00:30")
     } else {
-      expect mail_times()[0] == new_york_time("15 16:00:02")
+      expect mail_times()[0] == new_york("15 16:00:02")
     }
   })
 }
 
 test "a closing and an opening that pass during a freeze are both logged" {
   scene(() => {
-    watchdog = start_watchdog(hours: new_york_hours, at: new_york_time("15 15:59:02"))
+    watchdog = start_watchdog(hours: new_york_hours, at: new_york("15 15:59:02"))
     wait(10s)
     freeze(watchdog, 18h)
     wait(1m)
@@ -1214,8 +1211,7 @@ test "a closing and an opening that pass during a freeze are both logged" {
 
 test "a clock that's set is noticed between heartbeats" {
   scene(() => {
-    watchdog =
-      start_watchdog("--interval 1h", hours: new_york_hours, at: new_york_time("15 09:00:02"))
+    watchdog = start_watchdog("--interval 1h", hours: new_york_hours, at: new_york("15 09:00:02"))
     wait(1s)
     move_clock(1h)
     wait(5s)
@@ -1229,8 +1225,8 @@ test "a clock that's set is noticed between heartbeats" {
 test "connections are tried at 0, 2, 6, 14, 30 and 60 seconds after the opening" {
   scene(() => {
     Feed.set_mood(:shut)
-    watchdog = start_watchdog(hours: new_york_hours, at: new_york_time("15 09:00:02"))
-    wait_until("15 09:29:59.500")
+    watchdog = start_watchdog(hours: new_york_hours, at: new_york("15 09:00:02"))
+    wait_until(new_york("15 09:29:59.500"))
     var tries = List<Int>()
     for second in 0..=60 {
       before = watchdog.stderr().count("no session")
@@ -1247,13 +1243,15 @@ test "a feed that only works in its hours gives no mail in three days" {
   by_night = each(Mood.shut, :asleep)
   scene(() => {
     Feed.set_mood(by_night)
-    watchdog = start_watchdog(hours: new_york_hours, at: new_york_time("15 09:00:02"))
+    watchdog = start_watchdog(hours: new_york_hours, at: new_york("15 09:00:02"))
     for day in 15..=17 {
-      feed_becomes(:healthy, "{day} 09:30:00")
-      feed_becomes(by_night, "{day} 16:00:00")
+      wait_until(new_york("{day} 09:30:00"))
+      Feed.set_mood(:healthy)
+      wait_until(new_york("{day} 16:00:00"))
+      Feed.set_mood(by_night)
     }
 
-    wait_until("18 09:00:00")
+    wait_until(new_york("18 09:00:00"))
     expect subjects() == [] and openings_and_closings(watchdog).count(it => it == "open") == 3
   })
 }
@@ -1261,10 +1259,10 @@ test "a feed that only works in its hours gives no mail in three days" {
 test "a login that's unanswered at the opening is given up for a new one" {
   scene(() => {
     Feed.set_mood(:asleep)
-    watchdog =
-      start_watchdog("--down-after 1", hours: new_york_hours, at: new_york_time("15 09:29:57"))
-    feed_becomes(:healthy, "15 09:29:59")
-    wait_until("15 09:30:00.100")
+    watchdog = start_watchdog("--down-after 1", hours: new_york_hours, at: new_york("15 09:29:57"))
+    wait_until(new_york("15 09:29:59"))
+    Feed.set_mood(:healthy)
+    wait_until(new_york("15 09:30:00.100"))
     expect watchdog.stderr().contains("logged in")
     wait(1m)
     expect subjects() == [] and Feed.login_numbers() == [2]
@@ -1278,12 +1276,12 @@ test "a connection that hangs at the opening is given up for a new one" {
     main_host().block_port(far, 7000)
     watchdog = start_watchdog(
       hours: new_york_hours,
-      at: new_york_time("15 09:29:57"),
+      at: new_york("15 09:29:57"),
       feed: "{far.address()}:7000",
     )
-    wait_until("15 09:29:59.900")
+    wait_until(new_york("15 09:29:59.900"))
     expect not watchdog.stderr().contains("no session")
-    wait_until("15 09:30:09.900")
+    wait_until(new_york("15 09:30:09.900"))
     expect watchdog.stderr().count("no session") == 1
     expect watchdog.stderr().contains("the feed hadn't answered by its opening")
 
@@ -1295,27 +1293,31 @@ test "a connection that hangs at the opening is given up for a new one" {
 
 test "an outage that spans a night and a restart has one alert, and counts its open hours" {
   scene(() => {
-    watchdog = start_watchdog(hours: new_york_hours, at: new_york_time("15 09:00:02"))
-    feed_becomes(:shut, "15 15:50:00")
-    wait_until("15 15:55:00")
+    watchdog = start_watchdog(hours: new_york_hours, at: new_york("15 09:00:02"))
+    wait_until(new_york("15 15:50:00"))
+    Feed.set_mood(:shut)
+    wait_until(new_york("15 15:55:00"))
     watchdog.signal(:term)
-    wait_until("16 03:00:02")
+    wait_until(new_york("16 03:00:02"))
     _ = start_watchdog("--hours hours")
-    feed_becomes(:healthy, "16 09:30:00")
+    wait_until(new_york("16 09:30:00"))
+    Feed.set_mood(:healthy)
     wait(10m)
     expect subjects() == [alert, recovery]
-    expect mail_times() == [new_york_time("15 15:50:17"), new_york_time("16 09:30:17")]
+    expect mail_times() == [new_york("15 15:50:17"), new_york("16 09:30:17")]
     expect mails()[1].body.contains("Outage length: 17h40m0s\nWithin open hours: 10m0s\n")
   })
 }
 
 test "a recovery mail that has to wait keeps the open hours that it had when the outage ended" {
   scene(() => {
-    watchdog = start_watchdog(hours: new_york_hours, at: new_york_time("15 10:00:02"))
-    feed_becomes(:shut, "15 10:01:00")
+    watchdog = start_watchdog(hours: new_york_hours, at: new_york("15 10:00:02"))
+    wait_until(new_york("15 10:01:00"))
+    Feed.set_mood(:shut)
     wait(20s)
     set_peer("relay", :down)
-    feed_becomes(:healthy, "15 10:01:30")
+    wait_until(new_york("15 10:01:30"))
+    Feed.set_mood(:healthy)
     wait(1m)
     watchdog.signal(:term)
     write_file("hours", "{new_york_hours}closed 2027-03-15")
@@ -1330,20 +1332,23 @@ test "a recovery mail that has to wait keeps the open hours that it had when the
 test "an edit plans a closing, which stays though the file is then spoiled, and lost or hung" {
   does_hang = each(false, true)
   scene(() => {
-    watchdog = start_watchdog(hours: new_york_hours, at: new_york_time("15 09:00:02"))
-    wait_until("15 10:00:00")
+    watchdog = start_watchdog(hours: new_york_hours, at: new_york("15 09:00:02"))
+    wait_until(new_york("15 10:00:00"))
     planned = "{new_york_hours}closed 2027-03-15 10:05-10:35\n"
     write_file("hours", planned)
-    wait_until("15 10:02:00")
+    wait_until(new_york("15 10:02:00"))
     write_file("hours", "{planned}open all hours\n")
-    feed_becomes(:shut, "15 10:06:00")
+    wait_until(new_york("15 10:06:00"))
+    Feed.set_mood(:shut)
     expect watchdog.stderr().count("line 6 ") == 1
-    wait_until("15 10:10:00")
+    wait_until(new_york("15 10:10:00"))
     if does_hang { set_disk_fault(:stalled("hours")) } else { remove_file("hours") }
-    feed_becomes(:healthy, "15 10:35:00")
-    feed_becomes(:shut, "15 11:00:00")
+    wait_until(new_york("15 10:35:00"))
+    Feed.set_mood(:healthy)
+    wait_until(new_york("15 11:00:00"))
+    Feed.set_mood(:shut)
     wait(1m)
-    expect subjects() == [alert] and mail_times() == [new_york_time("15 11:00:17")]
+    expect subjects() == [alert] and mail_times() == [new_york("15 11:00:17")]
     expect openings_and_closings(watchdog) == ["closed", "open", "closed", "open"]
 
     // Each read that hangs costs a thread. They wait 5s, 10s and so on, so nine fit in 51 minutes.
@@ -1353,14 +1358,13 @@ test "an edit plans a closing, which stays though the file is then spoiled, and 
 
 test "an edit closes or opens the feed within ten seconds, even after a long hang" {
   scene(() => {
-    watchdog =
-      start_watchdog("--interval 1h", hours: new_york_hours, at: new_york_time("15 10:00:02"))
+    watchdog = start_watchdog("--interval 1h", hours: new_york_hours, at: new_york("15 10:00:02"))
     wait(1s)
     write_file("hours", "{new_york_hours}closed 2027-03-15\n")
     wait(10s)
     expect openings_and_closings(watchdog) == ["closed"]
     set_disk_fault(:stalled("hours"))
-    wait_until("15 13:00:00")
+    wait_until(new_york("15 13:00:00"))
     set_disk_fault(:ok)
     write_file("hours", new_york_hours)
     wait(10s)
@@ -1375,24 +1379,26 @@ test "an edit doesn't rejudge the heartbeats before it" {
     closed = "{new_york_hours}closed 2027-03-15\n"
     hours = if was_open { new_york_hours } else { closed }
     Feed.set_mood(:shut)
-    _ = start_watchdog("--interval 1m", hours: hours, at: new_york_time("15 10:00:02"))
-    wait_until("15 10:03:10")
+    _ = start_watchdog("--interval 1m", hours: hours, at: new_york("15 10:00:02"))
+    wait_until(new_york("15 10:03:10"))
     write_file("hours", if was_open { closed } else { new_york_hours })
     wait(10m)
-    expect mail_times() == [new_york_time(if was_open { "15 10:04:02" } else { "15 10:07:02" })]
+    expect mail_times() == [new_york(if was_open { "15 10:04:02" } else { "15 10:07:02" })]
   })
 }
 
 test "edits during an outage neither end it nor repeat its alert, and the last one counts" {
   scene(() => {
-    _ = start_watchdog(hours: new_york_hours, at: new_york_time("15 10:00:02"))
-    feed_becomes(:shut, "15 10:01:00")
+    _ = start_watchdog(hours: new_york_hours, at: new_york("15 10:00:02"))
+    wait_until(new_york("15 10:01:00"))
+    Feed.set_mood(:shut)
     for extra in ["closed 2027-03-15", "", "closed 2027-03-15 10:00-10:03"] {
       wait(1m)
       write_file("hours", "{new_york_hours}{extra}")
     }
 
-    feed_becomes(:healthy, "15 10:05:00")
+    wait_until(new_york("15 10:05:00"))
+    Feed.set_mood(:healthy)
     expect subjects() == [alert]
     wait(1m)
     expect subjects() == [alert, recovery]
@@ -1404,7 +1410,7 @@ test "whatever fails while the feed is closed, no outage begins" {
   set_time_limit(120s)
   scene(() => {
     write_file("hours", new_york_hours)
-    move_clock(new_york_time("20 12:00:00") - now())
+    set_clock(new_york("20 12:00:00"))
     main_host().start_service(arguments("--hours hours --down-after 1"))
     simulate(() => feed_is(:dropping, 20s))
     wait(1m)
@@ -1420,9 +1426,9 @@ test "crashes and a bad disk among openings, closings and edits don't repeat a m
       "hours",
       "zone America/New_York\nopen mon 10:00:30-10:00:40\nopen mon 10:00:45-10:00:55",
     )
-    move_clock(new_york_time("15 10:00:02") - now())
+    set_clock(new_york("15 10:00:02"))
     main_host().start_service(arguments("--hours hours --down-after 1 --up-after 2"))
-    wait_until("15 10:00:42")
+    wait_until(new_york("15 10:00:42"))
     expect subjects() == [alert]
     simulate(() => {
       wait(15s)
@@ -1436,22 +1442,20 @@ test "crashes and a bad disk among openings, closings and edits don't repeat a m
   })
 }
 
-// A time on 2027-03-15, such as "10:30:00".
+// A time on Monday 2027-03-15, such as "10:30:00".
 fn utc(clock: Str) -> Moment {
   time.parse("2027-03-15T{clock}Z") else panic("a test's time is valid")
 }
 
-fn wait_until_utc(clock: Str) { wait_for_moment(utc(clock)) }
-
 fn hand_over(to: [Str]) { write_file("on-call", to.join("\n")) }
 
 fn begin_morning_outage() {
-  wait_until_utc("10:00:00")
+  wait_until(utc("10:00:00"))
   Feed.set_mood(:shut)
 }
 
 fn end_morning_outage() {
-  wait_until_utc("11:00:00")
+  wait_until(utc("11:00:00"))
   feed_is(:healthy, 5m)
 }
 
@@ -1470,11 +1474,11 @@ test "whoever comes on call during an outage gets the same alert, and then the r
   scene(() => {
     watchdog = start_watchdog(at: utc("09:00:02"))
     begin_morning_outage()
-    wait_until_utc("10:30:00")
+    wait_until(utc("10:30:00"))
     expect mail_times() == [utc("10:00:17")]
     expect mails()[0].body.contains("Down since: 2027-03-15 10:00:02 UTC")
     hand_over([bo])
-    wait_until_utc("10:31:10")
+    wait_until(utc("10:31:10"))
     expect_same_alert_as_ann(bo)
     expect watchdog.stderr().count(`sent the alert to "bo@ops.test"`) == 1
     end_morning_outage()
@@ -1486,13 +1490,13 @@ test "each handover in an outage is mailed" {
   scene(() => {
     _ = start_watchdog(at: utc("09:00:02"))
     begin_morning_outage()
-    wait_until_utc("10:30:00")
+    wait_until(utc("10:30:00"))
     hand_over([bo, cy])
-    wait_until_utc("10:31:10")
+    wait_until(utc("10:31:10"))
     for person in [bo, cy] { expect_same_alert_as_ann(person) }
-    wait_until_utc("10:45:00")
+    wait_until(utc("10:45:00"))
     hand_over([di])
-    wait_until_utc("10:46:10")
+    wait_until(utc("10:46:10"))
     expect_same_alert_as_ann(di)
     end_morning_outage()
     expect_both_mails([ann, bo, cy, di])
@@ -1503,12 +1507,12 @@ test "a handover while the watchdog was stopped is mailed once it has started" {
   scene(() => {
     watchdog = start_watchdog(at: utc("09:00:02"))
     begin_morning_outage()
-    wait_until_utc("10:20:00")
+    wait_until(utc("10:20:00"))
     watchdog.signal(:term)
     hand_over([bo])
-    wait_until_utc("10:30:02")
+    wait_until(utc("10:30:02"))
     _ = start_watchdog()
-    wait_until_utc("10:31:12")
+    wait_until(utc("10:31:12"))
     expect_same_alert_as_ann(bo)
     expect mails(bo)[0].body.contains("Down since: 2027-03-15 10:00:02 UTC")
     end_morning_outage()
@@ -1520,13 +1524,13 @@ test "a handover's alert waits while the relay is down" {
   scene(() => {
     _ = start_watchdog(at: utc("09:00:02"))
     begin_morning_outage()
-    wait_until_utc("10:20:00")
+    wait_until(utc("10:20:00"))
     set_peer("relay", :down)
-    wait_until_utc("10:30:00")
+    wait_until(utc("10:30:00"))
     hand_over([bo])
-    wait_until_utc("10:40:00")
+    wait_until(utc("10:40:00"))
     set_peer("relay", :ok)
-    wait_until_utc("10:41:10")
+    wait_until(utc("10:41:10"))
     expect_same_alert_as_ann(bo)
     end_morning_outage()
     expect_both_mails([ann, bo])
@@ -1537,12 +1541,12 @@ test "a newcomer who is refused for good is logged, and isn't tried again until 
   scene(with_fake_relay: true, () => {
     watchdog = start_watchdog(at: utc("09:00:02"))
     begin_morning_outage()
-    wait_until_utc("10:30:00")
+    wait_until(utc("10:30:00"))
     FakeRelay.answer_address(cy, 550)
     hand_over([bo, cy])
-    wait_until_utc("10:31:10")
+    wait_until(utc("10:31:10"))
     expect FakeRelay.inbox(bo) == ["alert 1"]
-    wait_until_utc("10:50:00")
+    wait_until(utc("10:50:00"))
     expect watchdog.stderr().count(`the relay refused "cy@ops.test": 550`) == 1
 
     watchdog.signal(:term)
@@ -1557,9 +1561,9 @@ test "a newcomer who is refused for good is logged, and isn't tried again until 
 test "a handover while there's no outage sends nothing" {
   scene(() => {
     _ = start_watchdog(at: utc("09:00:02"))
-    wait_until_utc("10:30:00")
+    wait_until(utc("10:30:00"))
     hand_over([bo])
-    wait_until_utc("12:00:00")
+    wait_until(utc("12:00:00"))
     feed_is(:shut, 5m)
     expect subjects() == [] and subjects(bo) == [alert] and mail_times(bo) == [utc("12:00:17")]
   })
@@ -1569,13 +1573,13 @@ test "a handover is mailed while the feed is closed" {
   set_time_limit(120s)
   scene(() => {
     _ = start_watchdog(hours: utc_hours, at: utc("09:00:02"))
-    wait_until_utc("15:50:00")
+    wait_until(utc("15:50:00"))
     Feed.set_mood(:shut)
-    wait_for_moment(utc("07:00:00") + 24h)
+    wait_until(utc("07:00:00") + 24h)
     hand_over([bo])
     wait(70s)
     expect_same_alert_as_ann(bo)
-    wait_for_moment(utc("09:30:00") + 24h)
+    wait_until(utc("09:30:00") + 24h)
     feed_is(:healthy, 5m)
     expect_both_mails([ann, bo])
     expect mail_times() == [utc("15:50:17"), utc("09:30:17") + 24h]
@@ -1896,7 +1900,7 @@ test "an opening gives up a session that has had no heartbeat answered, and no o
   scene(() => {
     Feed.set_mood(mood)
     _ = start_watchdog(hours: utc_hours, at: utc("09:30:00") - early)
-    wait_until_utc("09:29:59.900")
+    wait_until(utc("09:29:59.900"))
     expect Feed.login_numbers().size == 1
     feed_is(:healthy, 200ms)
     expect Feed.login_numbers().size == logins
@@ -1911,7 +1915,7 @@ test "whatever the feed did before, a healthy opening pages nobody" (seconds_ear
   scene(() => {
     Feed.set_mood(by_night)
     _ = start_watchdog(hours: utc_hours, at: utc("09:29:59") - 1s * Int(seconds_early))
-    wait_until_utc("09:29:59.900")
+    wait_until(utc("09:29:59.900"))
     feed_is(:healthy, 1m)
     expect subjects() == []
   })
