@@ -178,7 +178,7 @@ fn print_week(file: Path, date: hours.FirstDay) -> u8 {
   0
 }
 
-fn main() -> u8 {
+pub fn main() -> u8 {
   options = cli.read<Options>("feedwatch") catch e { return cli.report(e) }
   if options.command is some(:hours(file, date)) { return print_week(file.path(), date) }
 

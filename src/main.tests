@@ -2,79 +2,21 @@
 import net
 import sim
 import time
-import zone
 import server/scenarios {
-  Checkpoint, CommandResult, DiskFault, HostProcess, OutgoingCall, becomes_true, checkpoint,
-  move_clock, count_writes_containing, mail_relay_address, main_host, power_loss, read_file,
-  remove_file, run_command, set_certificate_problem, set_disk_fault, set_peer, start_command, wait,
-  write_file, host,
+  Checkpoint, CommandResult, DiskFault, HostProcess, becomes_true, count_writes_containing, host,
+  main_host, move_clock, power_loss, read_file, remove_file, run_command, set_certificate_problem,
+  set_disk_fault, set_peer, start_command, wait, write_file,
 }
 import ./fake_feed { Feed, Mood }
 import ./fake_relay { FakeRelay, Reaction, Refusal }
+import ./scenes/helpers {
+  alert, ann, arguments, begin_next_outage_40s_later, begin_outage, bo, cy, di, end_outage,
+  end_outage_with_ann_off_call, expect_inboxes, feed_is, freeze, hand_over, mail_times, mails,
+  message_ids, new_york, new_york_hours, openings_and_closings, quick_to_judge, recovery, scene,
+  set_clock, start_watchdog, subjects, utc, utc_hours, wait_until,
+}
 
 with scenarios, Feed = fake_feed.new_feed(), FakeRelay = fake_relay.new_relay()
-
-// Ann is on call at first. The mails go to the simulation's own relay, which has TLS and which
-// `mails` reads, or else to FakeRelay, which can treat some people or mails worse than the rest.
-fn scene(with_fake_relay: Bool = false, story: fn()) {
-  if with_fake_relay { FakeRelay.put_in_use() }
-  files: [(Str, [u8])] = [("on-call", "{ann}\n")]
-  scenarios.run(main, autostart: false, files: files, beside: serve_fakes, story)
-}
-
-fn serve_fakes() {
-  if not FakeRelay.in_use() { return fake_feed.serve() }
-  _ = tasks.all(() => fake_feed.serve(), () => fake_relay.serve())
-}
-
-const feed_address = "127.0.0.1:7000"
-
-fn arguments(options: Str = "", feed: Str = feed_address) -> Text {
-  smtp: Text = if FakeRelay.in_use() {
-    "127.0.0.1:2525 --relay-tls off"
-  } else {
-    mail_relay_address("relay")
-  }
-
-  mail = "--on-call on-call --from watchdog@ops.test --relay {smtp}"
-  "--feed {feed} --user ops --state state {mail} {options}"
-}
-
-const quick_to_judge = "--down-after 1 --up-after 1 --max-backoff 1s"
-
-// `hours` is the text of its hours file, and `at` is what the clock is set to first.
-fn start_watchdog(
-  options: Str = "",
-  hours: Str? = none,
-  at: Moment? = none,
-  feed: Str = feed_address,
-) -> HostProcess {
-  if at is some(moment) { set_clock(moment) }
-  text = hours else return start_command(arguments(options, feed))
-  write_file("hours", text)
-  start_command(arguments("--hours hours {options}", feed))
-}
-
-// What has reached the relay so far.
-fn mails(to: Str = ann) -> List<OutgoingCall> { Checkpoint {}.outgoing_calls("MAIL {to}") }
-
-fn subjects(to: Str = ann) -> List<Text> { mails(to).map(mail => mail.header("subject")) }
-
-fn message_ids(to: Str = ann) -> List<Text> { mails(to).map(mail => mail.header("message-id")) }
-
-const alert: Text = "Feed DOWN: 127.0.0.1:7000"
-const recovery: Text = "Feed recovered: 127.0.0.1:7000"
-
-fn feed_is(mood: Mood, time: Duration) {
-  Feed.set_mood(mood)
-  wait(time)
-}
-
-fn freeze(watchdog: HostProcess, time: Duration) {
-  watchdog.signal(:stop)
-  wait(time)
-  watchdog.signal(:cont)
-}
 
 test "a healthy feed keeps one session, and a signal ends it" {
   scene(() => {
@@ -734,22 +676,6 @@ test "the alert waits while the relay's certificate isn't trusted" {
   })
 }
 
-const ann = "ann@ops.test"
-const bo = "bo@ops.test"
-const cy = "cy@ops.test"
-const di = "di@ops.test"
-
-// Returns within half a second of when the watchdog notices.
-fn feed_turns(watchdog: HostProcess, mood: Mood, news: Str) {
-  count = watchdog.stderr().count(news)
-  Feed.set_mood(mood)
-  while watchdog.stderr().count(news) == count { wait(250ms) }
-  wait(250ms)
-}
-
-fn begin_outage(watchdog: HostProcess) { feed_turns(watchdog, :dropping, "down since") }
-fn end_outage(watchdog: HostProcess) { feed_turns(watchdog, :healthy, "up since") }
-
 // The relay answers the next try as it would now, but only once `meanwhile` is over.
 fn during_next_try(meanwhile: fn()) {
   held = FakeRelay.held_replies()
@@ -1041,16 +967,6 @@ test "with hours, the mails agree with a plain model" (
   })
 }
 
-const new_york_hours = """
-  zone America/New_York
-  open mon-fri 09:30-16:00
-  closed 2027-03-11              # holiday
-  closed 2027-03-12 13:00-16:00  # early close
-
-  """
-
-const utc_hours = "zone UTC\nopen mon-fri 09:30-16:00\n"
-
 const chicago_hours = "zone America/Chicago\nopen sun-thu 17:00-17:00\n"
 
 fn expect_week(file: Str, date: Str, lines: [Str]) {
@@ -1120,30 +1036,6 @@ test "a bad hours file is refused, with the number of its bad line" {
     outcome = run_command(each("hours hours 2027-01-11", arguments("--hours hours")))
     expect outcome.exit_code == 1 and outcome.stdout == "" and outcome.stderr.contains(problem)
   })
-}
-
-// A time in New York in the week of Monday 2027-03-15, such as "15 09:30:00".
-fn new_york(day_and_time: Str) -> Moment {
-  time.parse("2027-03-{day_and_time.replace(" ", "T")}-04:00") else panic("a test's time is valid")
-}
-
-fn now() -> Moment { Moment.from_ms(checkpoint().at) }
-
-fn set_clock(moment: Moment) { move_clock(moment - now()) }
-
-// No heartbeat is skipped, however long the wait is.
-fn wait_until(moment: Moment) {
-  while now() < moment { wait(min(moment - now(), 10m)) }
-}
-
-// The second in which each mail went.
-fn mail_times(to: Str = ann) -> List<Moment> {
-  mails(to).filter_map(mail => zone.parse_email_date(mail.header("date"))?.moment())
-}
-
-fn openings_and_closings(watchdog: HostProcess) -> List<Text> {
-  log = watchdog.stderr()
-  log.lines().filter_map(line => copy try line.strip_prefix("the feed is now "))
 }
 
 test "a feed that died overnight is announced soon after the opening, and dated from then" {
@@ -1442,13 +1334,6 @@ test "crashes and a bad disk among openings, closings and edits don't repeat a m
   })
 }
 
-// A time on Monday 2027-03-15, such as "10:30:00".
-fn utc(clock: Str) -> Moment {
-  time.parse("2027-03-15T{clock}Z") else panic("a test's time is valid")
-}
-
-fn hand_over(to: [Str]) { write_file("on-call", to.join("\n")) }
-
 fn begin_morning_outage() {
   wait_until(utc("10:00:00"))
   Feed.set_mood(:shut)
@@ -1649,10 +1534,6 @@ test "whatever fails around a handover, the newcomer gets the alert, and nobody 
   })
 }
 
-fn expect_inboxes(people: [Str], inbox: [Text]) {
-  for person in people { expect FakeRelay.inbox(person) == inbox }
-}
-
 // The fake relay checks each Message-ID.
 test "an address at which the relay breaks off is deferred, and the others get the alert" {
   (reaction, in_time) = each<(Reaction, Duration)>((:close, 4s), (:reply(421), 4s), (:silence, 69s))
@@ -1691,18 +1572,6 @@ test "a newcomer at whose address the relay breaks off doesn't keep the alert fr
   })
 }
 
-// Returns the watchdog just as an outage ends, whose alert Ann and then Bo have had.
-fn end_outage_with_ann_off_call(reaction: Reaction) -> HostProcess {
-  watchdog = start_watchdog()
-  begin_outage(watchdog)
-  hand_over([bo])
-  wait(70s)
-  expect_inboxes([ann, bo], ["alert 1"])
-  FakeRelay.react_to(ann, reaction)
-  end_outage(watchdog)
-  watchdog
-}
-
 test "an address at which the relay hangs up stops neither a recovery mail nor the next alert" {
   scene(with_fake_relay: true, () => {
     watchdog = end_outage_with_ann_off_call(:close)
@@ -1714,14 +1583,6 @@ test "an address at which the relay hangs up stops neither a recovery mail nor t
     wait(1m)
     expect FakeRelay.inbox(bo) == ["alert 1", "recovery 1", "alert 2"]
   })
-}
-
-// Call this just as an outage ends.
-fn begin_next_outage_40s_later(watchdog: HostProcess) {
-  ended = now()
-  wait(22s)
-  begin_outage(watchdog)
-  expect 39500ms <= now() - ended <= 40500ms
 }
 
 test "a relay that's slow over each of many addresses gets the recovery mail and the next alert" {
