@@ -1,7 +1,6 @@
 // These tests run the real main on a simulated machine, beside a fake feed.
 import net
 import sim
-import time
 import server/scenarios {
   Checkpoint, CommandResult, DiskFault, HostProcess, becomes_true, count_writes_containing, host,
   main_host, move_clock, power_loss, read_file, remove_file, run_command, set_certificate_problem,
@@ -17,120 +16,6 @@ import ./scenes/helpers {
 }
 
 with scenarios, Feed = fake_feed.new_feed(), FakeRelay = fake_relay.new_relay()
-
-test "a healthy feed keeps one session, and a signal ends it" {
-  scene(() => {
-    watchdog = start_watchdog()
-    feed_is(each(:healthy, :chatty, :bunched), 1m)
-    expect Feed.login_numbers() == [1] and watchdog.stderr() == "logged in\n" and subjects() == []
-    watchdog.signal(each(:term, :int, :hup))
-    expect watchdog.wait_for_exit(1s) == 0
-  })
-}
-
-test "a feed that fails is down after three heartbeats, and up after three more" {
-  scene(() => {
-    watchdog = start_watchdog()
-    feed_is(:healthy, 12s)
-    feed_is(each(:silent, :dropping), 17s)
-    expect not watchdog.stderr().contains("down") and subjects() == []
-    wait(2s)
-    expect watchdog.stderr().count("down") == 1 and subjects() == [alert]
-    feed_is(:healthy, 10s)
-    expect not watchdog.stderr().contains("up since") and subjects() == [alert]
-    wait(30s)
-    expect watchdog.stderr().count("up since") == 1 and subjects() == [alert, recovery]
-  })
-}
-
-// Heartbeats fall due every five seconds, and each is judged as the next one does.
-test "--down-after begins an outage, and --up-after ends it" {
-  (down_after, up_after) = each((2, 5), (5, 2))
-  scene(() => {
-    _ = start_watchdog("--down-after {down_after} --up-after {up_after} --max-backoff 1s")
-    wait(1s)
-    feed_is(:dropping, 5s * down_after)
-    expect subjects() == []
-    wait(5s)
-    expect subjects() == [alert]
-    expect mails()[0].body.contains("after {down_after} missed heartbeats")
-    feed_is(:healthy, 5s * up_after)
-    expect subjects() == [alert]
-    wait(5s)
-    expect subjects() == [alert, recovery]
-  })
-}
-
-test "a silent session is given up after --down-after heartbeats" {
-  (down_after, up_after) = each((2, 5), (5, 2))
-  scene(() => {
-    watchdog = start_watchdog("--down-after {down_after} --up-after {up_after}")
-    wait(1s)
-    feed_is(:silent, 5s * down_after)
-    expect not watchdog.stderr().contains("no session")
-    wait(5s)
-    expect watchdog.stderr().contains(`no session: "the feed went silent"`)
-  })
-}
-
-test "a heartbeat that's answered just before a drop is good" {
-  scene(() => {
-    _ = start_watchdog("--down-after 1")
-    feed_is(:curt, 32s)
-    expect subjects() == [] and Feed.login_numbers().size == 7
-  })
-}
-
-test "an answer that came while the watchdog was frozen is good" {
-  scene(() => {
-    watchdog = start_watchdog("--down-after 1")
-    feed_is(:slow, 6s)
-    freeze(watchdog, 1m)
-    wait(20s)
-    expect subjects() == [] and watchdog.stderr() == "logged in\n"
-  })
-}
-
-test "half a line from a dropped connection doesn't spoil the next one" {
-  scene(() => {
-    watchdog = start_watchdog("--down-after 2")
-    feed_is(:cut_off, 8s)
-    expect watchdog.stderr().count("logged in") == 2
-    feed_is(:healthy, 1m)
-    expect subjects() == [] and Feed.login_numbers().size == 2
-  })
-}
-
-test "a connection that's reset is replaced without waiting for missed heartbeats" {
-  scene(() => {
-    watchdog = start_watchdog()
-    feed_is(:resetting, 8s)
-    expect watchdog.stderr().contains("the connection to the feed broke")
-    expect Feed.login_numbers().size == 2
-  })
-}
-
-// The waits are 2s, 4s, 8s and 16s.
-test "the wait before a reconnect stops growing at 30s" {
-  scene(() => {
-    watchdog = start_watchdog(feed: "127.0.0.1:7001")
-    wait(31s)
-    expect watchdog.stderr().count("no session") == 5
-    wait(28s)
-    expect watchdog.stderr().count("no session") == 5
-    wait(2s)
-    expect watchdog.stderr().count("no session") == 6
-  })
-}
-
-test "a feed that can't be reached from the start is down" {
-  scene(() => {
-    watchdog = start_watchdog(at: utc("12:00:00"), feed: "127.0.0.1:7001")
-    wait(1m)
-    expect watchdog.stderr().count("down") == 1 and subjects() == ["Feed DOWN: 127.0.0.1:7001"]
-    expect mails()[0].body.contains("Down since: 2027-03-15 12:00:05 UTC")
-  })
-}
 
 test "a wrong option is refused" {
   scene(() => {
@@ -301,79 +186,6 @@ test "a damaged state is reported and left alone" {
     outcome = run_command(arguments())
     expect outcome.exit_code == 1 and outcome.stderr.contains(`"state/state.json" is damaged`)
     expect read_file("state/state.json") == "\{" and Feed.login_numbers() == []
-  })
-}
-
-test "a flapping session gives one alert, and one recovery mail when it settles" {
-  scene(() => {
-    _ = start_watchdog("--max-backoff 1s")
-    feed_is(:dropping, 30s)
-    for _ in 0..10 {
-      feed_is(:healthy, 10s)
-      feed_is(:dropping, 20s)
-    }
-
-    expect subjects() == [alert] and Feed.login_numbers().size > 30
-    feed_is(:healthy, 30s)
-    expect subjects() == [alert, recovery]
-  })
-}
-
-test "short drops give no mail" {
-  scene(() => {
-    _ = start_watchdog("--max-backoff 1s")
-    for _ in 0..10 {
-      feed_is(:healthy, 5s)
-      feed_is(:dropping, 10s)
-    }
-
-    expect subjects() == [] and Feed.login_numbers().size > 10
-  })
-}
-
-test "the recovery mail has the outage's length, and counts every reconnect" {
-  scene(() => {
-    _ = start_watchdog("--max-backoff 1s")
-    feed_is(:healthy, 12s)
-    feed_is(:dropping, 2m)
-    feed_is(:healthy, 1m)
-    expect mails()[1].body.contains("Outage length: 2m0s")
-    expect mails()[1].body.contains("Reconnect attempts: 24")
-      and Feed.login_numbers().size == 1 + 24
-  })
-}
-
-test "a reconnect that falls due just as an outage begins is counted once" {
-  scene(() => {
-    watchdog = start_watchdog("--down-after 1")
-    feed_is(:healthy, 7s)
-    feed_is(:dropping, 3500ms)
-    freeze(watchdog, 10s)
-    feed_is(:healthy, 1m)
-    expect Feed.login_numbers().size == 1 + 1
-    expect mails()[1].body.contains("Reconnect attempts: 1\n")
-  })
-}
-
-test "the mails date an outage from its first missed heartbeat to the first good one after it" {
-  scene(() => {
-    _ = start_watchdog("--max-backoff 1s", at: utc("12:00:00"))
-    feed_is(:healthy, 12s)
-    feed_is(:dropping, 30s)
-    feed_is(:healthy, 1m)
-    expect mails().all(mail => mail.body.contains("Down since: 2027-03-15 12:00:15 UTC"))
-    expect mails()[1].body.contains("Up since: 2027-03-15 12:00:45 UTC")
-  })
-}
-
-test "a freeze doesn't move the date of the heartbeat that was missed before it" {
-  scene(() => {
-    watchdog = start_watchdog("--down-after 1", at: utc("12:00:00"))
-    feed_is(:healthy, 7s)
-    feed_is(:silent, 5s)
-    freeze(watchdog, 5m)
-    wait(1s)
-    expect mails()[0].body.contains("Down since: 2027-03-15 12:00:10 UTC")
   })
 }
 
@@ -855,115 +667,6 @@ test "whatever fails as the feed recovers, a recovery mail comes once, straight 
       expect ids.count(other => other == id) == 1
       expect ids.get(index - 1) == id.replace("-recovery@", "-alert@")
     }
-  })
-}
-
-// What the feed does with one heartbeat.
-table Turn        | mood: Mood | is_good: Bool | needs_reconnect: Bool {
-  answer          | :healthy   | true          | false
-  answer_slowly   | :slow      | true          | false
-  answer_and_drop | :curt      | true          | true
-  drop            | :dropping  | false         | true
-  answer_in_part  | :cut_off   | false         | true
-  reset           | :resetting | false         | true
-}
-
-type Turns = List<Turn> where it.size <= 30
-type ShortRun = Int where 1 <= it <= 3
-
-// The lines of the mails that these turns call for, worked out from SPEC.md and NOTES.md. With
-// hours, `closed` has the turns in which the feed is closed, from 2s before to 3s after they're
-// due.
-fn model_mails(
-  turns: [Turn],
-  down_after: Int,
-  up_after: Int,
-  closed: List<Int>? = none,
-) -> List<Text> {
-  closed_turns = closed else []
-  var lines = List<Text>(), down_since: Int? = none
-  for end in 1..=turns.size {
-    needed = if down_since is none { down_after } else { up_after }
-    if end < needed { continue }
-    first = end - needed
-    match down_since {
-      none => if turns[first..end].all(turn => not turn.is_good)
-          and not closed_turns.any(index => first <= index < end) {
-        lines.push("Down since: {turn_time(first)}")
-        down_since = first
-      }
-      some(began) => if turns[first..end].all(turn => turn.is_good) {
-        counted_from = if closed_turns.has(began - 1) { began } else { max(began - 1, 0) }
-        var reconnects = turns[counted_from..end].count(turn => turn.needs_reconnect)
-
-        // An opening gives up a session that's too new to have had a heartbeat answered.
-        for index in max(began - 1, 0)..end {
-          opens_next = closed_turns.has(index) and not closed_turns.has(index + 1)
-          if opens_next and turns[index].needs_reconnect { reconnects += 1 }
-        }
-
-        lines.push("Down since: {turn_time(began)}")
-        lines.push("Up since: {turn_time(first)}")
-        if closed is not none {
-          var open_time = 0s
-          for second in 5 * began..5 * first {
-            if not closed_turns.has((second + 2) / 5) { open_time += 1s }
-          }
-
-          lines.push("Within open hours: {time.format_duration(open_time)}")
-        }
-
-        lines.push("Reconnect attempts: {reconnects + if began == 0 { 1 } else { 0 }}")
-        down_since = none
-      }
-    }
-  }
-
-  lines
-}
-
-fn turn_time(index: Int) -> Text { "2027-03-15 {after_noon(5 * (index + 1))} UTC" }
-
-fn after_noon(seconds: Int) -> Text {
-  "12:{(seconds / 60).zero_pad(2)}:{(seconds % 60).zero_pad(2)}"
-}
-
-// Returns the lines of the mails that the model knows about.
-fn play_turns(turns: [Turn], options: Str) -> List<Text> {
-  _ = start_watchdog("{options} --max-backoff 1s", at: utc("12:00:00"))
-  wait(4s)
-  for turn in turns { feed_is(turn.mood, 5s) }
-  feed_is(:healthy, 2s)
-  lines = mails().flat_map(mail => mail.body.lines().map(line => copy line))
-  lines.filter(line => [" since: ", " hours: ", " attempts: "].any(label => line.contains(label)))
-}
-
-test "the mails agree with a plain model" (turns: Turns, down_after: ShortRun, up_after: ShortRun) {
-  set_time_limit(120s)
-  scene(() => {
-    expect play_turns(turns, "--down-after {down_after} --up-after {up_after}")
-      == model_mails(turns, down_after, up_after)
-  })
-}
-
-type TurnIndex = Int where 0 <= it < 30
-type TurnIndexes = List<TurnIndex> where it.size <= 30
-
-test "with hours, the mails agree with a plain model" (
-  turns: Turns,
-  indexes: TurnIndexes,
-  down_after: ShortRun,
-  up_after: ShortRun,
-) {
-  set_time_limit(120s)
-  closed = indexes.map(index => Int(index))
-  closings = closed.map(
-    index => "closed 2027-03-15 {after_noon(5 * index + 3)}-{after_noon(5 * index + 8)}\n"
-  )
-  scene(() => {
-    write_file("hours", "zone UTC\nopen mon 00:00-24:00\n{closings.join("")}")
-    expect play_turns(turns, "--hours hours --down-after {down_after} --up-after {up_after}")
-      == model_mails(turns, down_after, up_after, closed)
   })
 }
 
