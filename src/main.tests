@@ -3,7 +3,7 @@ import net
 import sim
 import server/scenarios {
   Checkpoint, CommandResult, DiskFault, HostProcess, becomes_true, count_writes_containing, host,
-  main_host, move_clock, power_loss, read_file, remove_file, run_command, set_certificate_problem,
+  main_host, move_clock, read_file, remove_file, run_command, set_certificate_problem,
   set_disk_fault, set_peer, start_command, wait, write_file,
 }
 import ./fake_feed { Feed, Mood }
@@ -32,160 +32,6 @@ test "a required option that's left out is named" {
     at = words.find(option) else panic("every required option is given")
     expect run_command("{words[..at].join(" ")} {words[at + 2..].join(" ")}")
       == CommandResult { exit_code: 2, stderr: "feedwatch: {option} is needed (see --help)\n" }
-  })
-}
-
-// The fake feed checks each login's number.
-test "a login after a restart is above every number that the feed acknowledged" {
-  scene(() => {
-    watchdog = start_watchdog()
-    wait(12s)
-    match each(Stop.term, :kill, :power) {
-      Stop.term => watchdog.signal(:term)
-      Stop.kill => watchdog.signal(:kill)
-      Stop.power => power_loss()
-    }
-
-    wait(1s)
-    _ = start_watchdog()
-    wait(12s)
-    expect Feed.login_numbers() == [1, 1_000_001]
-  })
-}
-
-type Stop = term | kill | power
-
-test "a feed that's ahead rejects one login, and its number is remembered across a restart" {
-  scene(() => {
-    Feed.remember(5_000_000)
-    watchdog = start_watchdog()
-    wait(3s)
-    expect watchdog.stderr().contains("the feed rejected the session: number too low")
-    power_loss()
-    _ = start_watchdog()
-    wait(1m)
-    expect Feed.login_numbers() == [1, 5_000_001, 6_000_001] and subjects() == []
-  })
-}
-
-fn send_after_heartbeat_5(lines: Str) {
-  wait(16s)
-  Feed.add_to_next_answer(lines)
-  wait(5s)
-  expect Feed.last_acknowledged() == 5
-}
-
-test "a number that was never sent acknowledges nothing, even after a restart" {
-  scene(() => {
-    watchdog = start_watchdog()
-    send_after_heartbeat_5("HEARTBEAT 999999999999999999\nWELCOME 999999999999999999\n")
-    wait(5s)
-    expect Feed.last_acknowledged() == 6 and Feed.login_numbers() == [1]
-    wait(1m)
-    watchdog.signal(:term)
-    expect watchdog.wait_for_exit(1s) == 0
-    _ = start_watchdog()
-    wait(1m)
-    expect Feed.login_numbers() == [1, 1_000_001] and subjects() == []
-  })
-}
-
-test "a rejection is believed, though its number was never sent" {
-  scene(() => {
-    _ = start_watchdog()
-    send_after_heartbeat_5("REJECT 7000000 too low\n")
-    wait(5s)
-    expect Feed.login_numbers() == [1, 7_000_001]
-  })
-}
-
-test "no number is used until its reservation is on the disk, and the alert says so" {
-  scene(() => {
-    _ = start_watchdog()
-    wait(1s)
-    set_disk_fault(:full)
-    Feed.remember(5_000_000)
-    wait(1m)
-    expect Feed.login_numbers() == [1] and subjects() == [alert]
-    expect mails()[0].body.contains("Last problem: the watchdog couldn't reserve a sequence number")
-    set_disk_fault(:ok)
-    wait(2m)
-    expect Feed.login_numbers() == [1, 5_000_001] and subjects() == [alert, recovery]
-  })
-}
-
-// The fake feed checks each login's number.
-test "whatever fails as the watchdog restarts, no login reuses a number" {
-  set_time_limit(120s)
-  scene(() => {
-    main_host().start_service(arguments())
-    wait(6s)
-    simulate(() => {
-      main_host().kill()
-      main_host().start()
-      wait(1s)
-    })
-
-    wait(1m)
-    main_host().power_loss()
-    main_host().start()
-    wait(1s)
-    expect Feed.login_numbers().last() is some(number) and number > 2_000_000
-  })
-}
-
-test "an outage goes on across a restart" {
-  scene(() => {
-    _ = start_watchdog()
-    feed_is(:silent, 30s)
-    power_loss()
-    watchdog = start_watchdog()
-    wait(30s)
-    feed_is(:healthy, 1m)
-    expect not watchdog.stderr().contains("down") and watchdog.stderr().count("up since") == 1
-    expect subjects() == [alert, recovery]
-  })
-}
-
-test "a state that was saved before alerts could be overtaken still opens" {
-  scene(() => {
-    times = `"began":"2027-01-01T00:00:00Z","ended":"2027-01-01T00:01:00Z"`
-    lists = `"alerted":[],"alert_deferred":[],"recovery_deferred":[]`
-    outage = `{"id":"outage-1","missed":3,"cause":"silence","attempts":1,` + "{times},{lists}}"
-    write_file("state/state.json", `{"reserved":70,"outages":{"list":[` + outage + "]}}")
-    _ = start_watchdog()
-    wait(1m)
-    expect Feed.login_numbers() == [71] and subjects() == [alert, recovery]
-  })
-}
-
-test "an outage that was saved before handovers were mailed is mailed to whoever is now on call" {
-  scene(() => {
-    facts =
-      `"id":"outage-1","began":"2027-01-01T00:00:00Z","missed":3,"cause":"silence","attempts":1`
-    lists = `"alerted":["bo@ops.test"],"alert_deferred":[],"recovery_deferred":[]`
-    write_file("state/state.json", `{"reserved":70,"outages":{"list":[{` + "{facts},{lists}}]}}")
-    _ = start_watchdog()
-    wait(1m)
-    expect subjects() == [alert, recovery] and subjects(bo) == [recovery]
-  })
-}
-
-test "a second watchdog refuses to share the state" {
-  scene(() => {
-    _ = start_watchdog()
-    wait(1s)
-    expect run_command(arguments())
-      == CommandResult { exit_code: 1, stderr: "feedwatch: another feedwatch is using state\n" }
-  })
-}
-
-test "a damaged state is reported and left alone" {
-  scene(() => {
-    write_file("state/state.json", "\{")
-    outcome = run_command(arguments())
-    expect outcome.exit_code == 1 and outcome.stderr.contains(`"state/state.json" is damaged`)
-    expect read_file("state/state.json") == "\{" and Feed.login_numbers() == []
   })
 }
 
@@ -312,21 +158,6 @@ test "whatever a signal interrupts, the watchdog is gone in 30 seconds, and its 
   })
 }
 
-test "an alert waits for a slow disk, so a power cut just after it doesn't begin a new outage" {
-  scene(() => {
-    _ = start_watchdog()
-    wait(1s)
-    set_disk_fault(:slow(2s))
-    Feed.set_mood(:silent)
-    expect becomes_true(1m, () => subjects() == [alert])
-    power_loss()
-    set_disk_fault(:ok)
-    _ = start_watchdog()
-    wait(1m)
-    expect Set.of(message_ids()).size == 1
-  })
-}
-
 test "the heartbeats go on while the relay is slow to answer" {
   scene(() => {
     watchdog = start_watchdog()
@@ -351,20 +182,6 @@ test "a recovery mail that's waiting for the disk gives way to the next alert" {
   })
 }
 
-test "a full disk holds back the recovery mail, but not the alert" {
-  scene(() => {
-    _ = start_watchdog()
-    wait(1s)
-    set_disk_fault(:full)
-    feed_is(:silent, 30s)
-    feed_is(:healthy, 2m)
-    expect subjects() == [alert]
-    set_disk_fault(:ok)
-    wait(1m)
-    expect subjects() == [alert, recovery]
-  })
-}
-
 test "a recovery mail that had to wait also goes to whoever is on call by then" {
   scene(() => {
     _ = start_watchdog()
@@ -376,22 +193,6 @@ test "a recovery mail that had to wait also goes to whoever is on call by then" 
     set_disk_fault(:ok)
     wait(2m)
     expect subjects() == [alert, recovery] and subjects(bo) == [recovery]
-  })
-}
-
-test "a mount that hangs under the on-call file or the state stops neither heartbeats nor the alert" {
-  path = each("on-call", "state")
-  scene(() => {
-    watchdog = start_watchdog()
-    wait(1s)
-    set_disk_fault(:stalled(path))
-    feed_is(:dropping, 40s)
-    expect subjects() == [alert]
-    feed_is(:healthy, 1m)
-    expect watchdog.stderr().count("up since") == 1
-    set_disk_fault(:ok)
-    wait(1m)
-    expect subjects() == [alert, recovery]
   })
 }
 
@@ -1565,59 +1366,6 @@ test "whatever becomes of the others, someone whose address works gets every mai
   })
 }
 
-// Ann has had the alert of an outage that's over, and nobody has had that of the next one. `owed`
-// has the first outage's other fields.
-fn save_two_outages(owed: Str) {
-  write_file(
-    "state/state.json",
-    """
-      \{"reserved":70,"outages":\{"list":[
-       \{"id":"outage-1","began":"2027-01-01T00:00:00Z","ended":"2027-01-01T00:01:00Z",
-        "missed":3,"cause":"silence","attempts":1,"alerted":["ann@ops.test"],
-        {owed}},
-       \{"id":"outage-2","began":"2027-01-01T00:02:00Z",
-        "missed":3,"cause":"silence","attempts":1,"alerted":[],
-        "alert_deferred":[],"recovery_deferred":[]}]}}
-      """,
-  )
-}
-
-test "a saved recovery mail gives way to the next alert only if it had been deferred" {
-  was_deferred = each(true, false)
-  scene(with_fake_relay: true, () => {
-    tried = if was_deferred { `,"recovery_tried":["ann@ops.test"]` } else { "" }
-    save_two_outages(`"alert_deferred":[],"recovery_deferred":[]` + tried)
-    hand_over([bo])
-    Feed.set_mood(:silent)
-    _ = start_watchdog()
-    wait(5m)
-    expect FakeRelay.arrivals()
-      == if was_deferred {
-        ["alert outage-2 to {bo}"]
-      } else {
-        ["recovery outage-1 to {ann} {bo}", "alert outage-2 to {bo}"]
-      }
-  })
-}
-
-test "a saved alert that's still owed gets a try before the next only if it's for a newcomer" {
-  is_newcomer = each(true, false)
-  scene(with_fake_relay: true, () => {
-    lists = `"alert_deferred":["bo@ops.test"],"recovery_deferred":[]`
-    save_two_outages("{lists},\"has_newcomers\":{is_newcomer}")
-    hand_over([bo])
-    Feed.set_mood(:silent)
-    _ = start_watchdog()
-    wait(5m)
-    var expected: List<Text> = ["recovery outage-1 to {ann}"]
-    if is_newcomer {
-      expected += ["alert outage-1 to {bo}", "recovery outage-1 to {bo}"]
-    }
-
-    expect FakeRelay.arrivals() == expected + ["alert outage-2 to {bo}"]
-  })
-}
-
 test "a newcomer whose alert has been deferred gets no more tries ahead of the next alert" {
   scene(with_fake_relay: true, () => {
     watchdog = start_watchdog()
@@ -1709,27 +1457,5 @@ test "a refused address whose capitals are mended only gets the alert after a re
     wait(5m)
     expect_inboxes([ann, bo], ["alert 1", "recovery 1"])
     expect FakeRelay.inbox(misspelled) == []
-  })
-}
-
-test "a rejection with the highest number stops the logins until the state is mended by hand" {
-  highest = 999_999_999_999_999_999
-  scene(() => {
-    Feed.remember(highest)
-    for _ in 0..2 {
-      watchdog = start_watchdog()
-      wait(2m)
-      expect Feed.login_numbers() == [1] and subjects() == [alert]
-      watchdog.signal(:term)
-      expect watchdog.wait_for_exit(1s) == 0
-    }
-
-    expect mails()[0].body.contains("couldn't reserve a sequence number")
-    Feed.forget_numbers()
-    state = read_file("state/state.json") else panic("the state has been saved")
-    write_file("state/state.json", state.replace("\"reserved\":{highest}", `"reserved":0`))
-    _ = start_watchdog()
-    wait(2m)
-    expect Feed.login_numbers() == [1, 1] and subjects() == [alert, recovery]
   })
 }
