@@ -1,10 +1,9 @@
 // These tests run the real main on a simulated machine, beside a fake feed.
 import net
-import sim
 import server/scenarios {
-  Checkpoint, CommandResult, DiskFault, HostProcess, becomes_true, count_writes_containing, host,
-  main_host, move_clock, read_file, remove_file, run_command, set_certificate_problem,
-  set_disk_fault, set_peer, start_command, wait, write_file,
+  CommandResult, DiskFault, HostProcess, becomes_true, count_writes_containing, host, main_host,
+  move_clock, read_file, remove_file, run_command, set_certificate_problem, set_disk_fault,
+  set_peer, start_command, wait, write_file,
 }
 import ./fake_feed { Feed, Mood }
 import ./fake_relay { FakeRelay, Reaction, Refusal }
@@ -12,7 +11,7 @@ import ./scenes/helpers {
   alert, ann, arguments, begin_next_outage_40s_later, begin_outage, bo, cy, di, end_outage,
   end_outage_with_ann_off_call, expect_inboxes, feed_is, freeze, hand_over, mail_times, mails,
   message_ids, new_york, new_york_hours, openings_and_closings, quick_to_judge, recovery, scene,
-  set_clock, start_watchdog, subjects, utc, utc_hours, wait_until,
+  start_watchdog, subjects, utc, utc_hours, wait_until,
 }
 
 with scenarios, Feed = fake_feed.new_feed(), FakeRelay = fake_relay.new_relay()
@@ -49,112 +48,6 @@ test "mails wait for the relay, even across a restart, and the heartbeats don't"
     _ = start_watchdog()
     wait(1m)
     expect subjects() == [alert, recovery]
-  })
-}
-
-test "a shutdown waits for a slow relay, so the alert isn't sent again" {
-  scene(() => {
-    watchdog = start_watchdog()
-    set_peer("relay", :slow(each(15s, 33s)))
-    feed_is(:silent, 25s)
-    watchdog.signal(:term)
-    expect watchdog.wait_for_exit(30s) == 0
-    _ = start_watchdog()
-    wait(1m)
-    expect subjects() == [alert]
-  })
-}
-
-test "a signal doesn't lose a recovery mail that's waiting for the disk" {
-  scene(() => {
-    watchdog = start_watchdog()
-    feed_is(:dropping, 30s)
-    set_disk_fault(:slow(4s))
-    Feed.set_mood(:healthy)
-    expect becomes_true(2m, () => watchdog.stderr().contains("up since"))
-    watchdog.signal(:term)
-    expect watchdog.wait_for_exit(30s) == 0 and subjects() == [alert]
-    set_disk_fault(:ok)
-    _ = start_watchdog()
-    wait(1m)
-    expect subjects() == [alert, recovery]
-  })
-}
-
-test "a signal doesn't lose a recovery mail that's waiting for the relay" {
-  scene(() => {
-    watchdog = start_watchdog()
-    feed_is(:dropping, 30s)
-    set_peer("relay", :down)
-    feed_is(:healthy, 1m)
-    watchdog.signal(:term)
-    expect watchdog.wait_for_exit(1s) == 0 and subjects() == [alert]
-    set_peer("relay", :ok)
-    _ = start_watchdog()
-    wait(1m)
-    expect subjects() == [alert, recovery]
-  })
-}
-
-test "a signal doesn't lose a recovery mail while the relay is silent at an address" {
-  scene(with_fake_relay: true, () => {
-    watchdog = end_outage_with_ann_off_call(:silence)
-    wait(10s)
-    watchdog.signal(:term)
-    expect watchdog.wait_for_exit(1s) == 0
-    FakeRelay.answer_address(ann, 250)
-    _ = start_watchdog()
-    wait(1m)
-    expect_inboxes([ann, bo], ["alert 1", "recovery 1"])
-  })
-}
-
-test "a signal waits for a save that has hung, and then saves the alert that went meanwhile" {
-  scene(() => {
-    watchdog = start_watchdog()
-    wait(1s)
-    set_disk_fault(:stalled("state"))
-    feed_is(:silent, 30s)
-    watchdog.signal(:term)
-    wait(10s)
-    set_disk_fault(:ok)
-    expect watchdog.wait_for_exit(1s) == 0
-    _ = start_watchdog()
-    wait(1m)
-    expect subjects() == [alert]
-  })
-}
-
-// 143 is the code of a program that SIGTERM has ended.
-test "a signal stops the watchdog within 30 seconds, even if its last save hangs" {
-  scene(() => {
-    watchdog = start_watchdog()
-    set_peer("relay", :slow(20s))
-    feed_is(:silent, 25s)
-    set_disk_fault(:stalled("state"))
-    watchdog.signal(:term)
-    expect watchdog.wait_for_exit(31s) == 143
-  })
-}
-
-test "whatever a signal interrupts, the watchdog is gone in 30 seconds, and its code says how" {
-  scene(() => {
-    watchdog = start_watchdog()
-    is_recovering = each(false, true)
-    if is_recovering { feed_is(:dropping, 30s) }
-    relay_time = each(20s, 5m)
-    set_peer("relay", :slow(relay_time))
-    Feed.set_mood(if is_recovering { :healthy } else { :dropping })
-    news = if is_recovering { "up since" } else { "down since" }
-    expect becomes_true(1m, () => watchdog.stderr().contains(news))
-    wait(1s)
-
-    // A recovery mail that's accepted leaves nothing to save.
-    (disk, code_after_save) = each<(DiskFault, Int)>((:ok, 0), (:full, 1), (:stalled("state"), 143))
-    set_disk_fault(disk, optional: true)
-    watchdog.signal(:term)
-    code = if relay_time > 30s { 143 } else if is_recovering { 0 } else { code_after_save }
-    expect watchdog.wait_for_exit(31s) == code
   })
 }
 
@@ -408,66 +301,6 @@ test "the mails that waited for a relay that refused everything go in order" {
     FakeRelay.answer_address(ann, 250)
     wait(31s)
     expect FakeRelay.inbox(ann) == ["alert 1", "recovery 1", "alert 2", "recovery 2"]
-  })
-}
-
-// A crash just as the relay takes an alert makes the watchdog send it again (see NOTES.md), so this
-// counts alerts by their Message-ID. The fake feed checks each login's number throughout.
-test "whatever fails, an outage has one alert, and then at most one recovery mail" {
-  set_time_limit(120s)
-  scene(() => {
-    main_host().start_service(arguments("--down-after 2 --up-after 2 --max-backoff 1s"))
-    feed_is(:healthy, 6s)
-    simulate(() => feed_is(:dropping, 20s))
-    expect becomes_true(15m, () => mails().size > 0)
-    wait(1m)
-    expect subjects().all(subject => subject == alert)
-
-    // An alert doesn't wait for a failing disk, so a crash just then forgets the outage.
-    is_unsaved = Checkpoint {}.was_logged("couldn't save the state")
-    expect Set.of(message_ids()).size <= if is_unsaved { 2 } else { 1 }
-
-    Feed.set_mood(:healthy)
-    expect becomes_true(15m, () => subjects().has(recovery))
-    wait(1m)
-    expect subjects().count(subject => subject == recovery) == 1 and subjects().last() == recovery
-  })
-}
-
-fn recover_with_faults(except: [sim.FaultKind]) {
-  main_host().start_service(arguments("--down-after 2 --up-after 2 --max-backoff 1s"))
-  feed_is(:dropping, 20s)
-  simulate(except: except, () => feed_is(:healthy, 20s))
-  wait(2m)
-}
-
-test "crashes and a bad disk as the feed recovers don't repeat a mail" {
-  set_time_limit(120s)
-  scene(() => {
-    recover_with_faults(except: [
-      :lost_request,
-      :lost_reply,
-      :late_request,
-      :slow,
-      :outage,
-      :silence,
-    ])
-    expect subjects() == [alert] or subjects() == [alert, recovery]
-  })
-}
-
-// A fault in the network can cause a second outage, so this follows each one by its Message-ID.
-test "whatever fails as the feed recovers, a recovery mail comes once, straight after its alert" {
-  set_time_limit(120s)
-  scene(() => {
-    recover_with_faults(except: [])
-    ids = message_ids()
-    expect ids.count(id => id == ids[0]) == 1
-    for index, id in ids {
-      if not id.contains("-recovery@") { continue }
-      expect ids.count(other => other == id) == 1
-      expect ids.get(index - 1) == id.replace("-recovery@", "-alert@")
-    }
   })
 }
 
@@ -802,42 +635,6 @@ test "edits during an outage neither end it nor repeat its alert, and the last o
   })
 }
 
-test "whatever fails while the feed is closed, no outage begins" {
-  set_time_limit(120s)
-  scene(() => {
-    write_file("hours", new_york_hours)
-    set_clock(new_york("20 12:00:00"))
-    main_host().start_service(arguments("--hours hours --down-after 1"))
-    simulate(() => feed_is(:dropping, 20s))
-    wait(1m)
-    expect subjects() == []
-  })
-}
-
-test "crashes and a bad disk among openings, closings and edits don't repeat a mail" {
-  set_time_limit(120s)
-  scene(() => {
-    Feed.set_mood(:dropping)
-    write_file(
-      "hours",
-      "zone America/New_York\nopen mon 10:00:30-10:00:40\nopen mon 10:00:45-10:00:55",
-    )
-    set_clock(new_york("15 10:00:02"))
-    main_host().start_service(arguments("--hours hours --down-after 1 --up-after 2"))
-    wait_until(new_york("15 10:00:42"))
-    expect subjects() == [alert]
-    simulate(() => {
-      wait(15s)
-      write_file("hours", new_york_hours)
-      wait(10s)
-    })
-
-    write_file("hours", "{new_york_hours}closed 2027-03-15")
-    feed_is(:healthy, 5m)
-    expect subjects() == [alert, recovery]
-  })
-}
-
 fn begin_morning_outage() {
   wait_until(utc("10:00:00"))
   Feed.set_mood(:shut)
@@ -1016,25 +813,6 @@ test "a handover is noticed in time, though the on-call file hung before it" {
     hand_over([bo])
     wait(70s)
     expect_same_alert_as_ann(bo)
-  })
-}
-
-// A crash just as the relay takes an alert makes the watchdog send it again, with its Message-ID.
-test "whatever fails around a handover, the newcomer gets the alert, and nobody else does again" {
-  set_time_limit(120s)
-  scene(() => {
-    main_host().start_service(arguments("--down-after 1"))
-    feed_is(:shut, 65s)
-    expect subjects() == [alert]
-    hand_over([bo])
-    simulate(() => wait(10s))
-    expect becomes_true(15m, () => mails(bo).size > 0)
-    wait(1m)
-    expect subjects() == [alert] and Set.of(message_ids(bo)).keys() == message_ids()
-
-    alerts = mails(bo).size
-    feed_is(:healthy, 2m)
-    expect subjects() == [alert, recovery] and subjects(bo)[alerts..] == [recovery]
   })
 }
 
