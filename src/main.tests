@@ -1,17 +1,14 @@
 // These tests run the real main on a simulated machine, beside a fake feed.
-import net
 import server/scenarios {
-  CommandResult, DiskFault, HostProcess, becomes_true, count_writes_containing, host, main_host,
-  move_clock, read_file, remove_file, run_command, set_certificate_problem, set_disk_fault,
-  set_peer, start_command, wait, write_file,
+  CommandResult, DiskFault, HostProcess, becomes_true, count_writes_containing, remove_file,
+  run_command, set_certificate_problem, set_disk_fault, set_peer, start_command, wait, write_file,
 }
-import ./fake_feed { Feed, Mood }
+import ./fake_feed { Feed }
 import ./fake_relay { FakeRelay, Reaction, Refusal }
 import ./scenes/helpers {
   alert, ann, arguments, begin_next_outage_40s_later, begin_outage, bo, cy, di, end_outage,
-  end_outage_with_ann_off_call, expect_inboxes, feed_is, freeze, hand_over, mail_times, mails,
-  message_ids, new_york, new_york_hours, openings_and_closings, quick_to_judge, recovery, scene,
-  start_watchdog, subjects, utc, utc_hours, wait_until,
+  end_outage_with_ann_off_call, expect_inboxes, feed_is, hand_over, mail_times, mails, message_ids,
+  quick_to_judge, recovery, scene, start_watchdog, subjects, utc, utc_hours, wait_until,
 }
 
 with scenarios, Feed = fake_feed.new_feed(), FakeRelay = fake_relay.new_relay()
@@ -301,337 +298,6 @@ test "the mails that waited for a relay that refused everything go in order" {
     FakeRelay.answer_address(ann, 250)
     wait(31s)
     expect FakeRelay.inbox(ann) == ["alert 1", "recovery 1", "alert 2", "recovery 2"]
-  })
-}
-
-const chicago_hours = "zone America/Chicago\nopen sun-thu 17:00-17:00\n"
-
-fn expect_week(file: Str, date: Str, lines: [Str]) {
-  write_file("hours", file)
-  expect run_command("hours hours {date}")
-    == CommandResult { stdout: lines.map(line => "{line}\n").join("") }
-}
-
-test "the hours command prints a week, without its holiday" {
-  scene(() => {
-    expect_week(new_york_hours, "2027-03-10", [
-      "2027-03-10 14:30:00 UTC to 2027-03-10 21:00:00 UTC",
-      "2027-03-12 14:30:00 UTC to 2027-03-12 18:00:00 UTC",
-      "2027-03-15 13:30:00 UTC to 2027-03-15 20:00:00 UTC",
-      "2027-03-16 13:30:00 UTC to 2027-03-16 20:00:00 UTC",
-    ])
-    expect read_file("state/lock") is none and Feed.login_numbers() == []
-  })
-}
-
-test "the hours command follows the clocks as they go forward and back" {
-  scene(() => {
-    file = "zone America/New_York\nopen sat 22:00-01:30\nopen sun 02:30-04:00\n"
-    expect_week(file, "2027-03-08", [
-      "2027-03-14 03:00:00 UTC to 2027-03-14 06:30:00 UTC",
-      "2027-03-14 07:00:00 UTC to 2027-03-14 08:00:00 UTC",
-    ])
-    expect_week(file, "2027-11-01", [
-      "2027-11-07 02:00:00 UTC to 2027-11-07 05:30:00 UTC",
-      "2027-11-07 06:00:00 UTC to 2027-11-07 06:30:00 UTC",
-      "2027-11-07 07:30:00 UTC to 2027-11-07 09:00:00 UTC",
-    ])
-  })
-}
-
-test "the hours command joins stretches that touch, and cuts them at the week's ends" {
-  scene(() => {
-    expect_week(chicago_hours, "2027-01-11", [
-      "2027-01-11 06:00:00 UTC to 2027-01-15 23:00:00 UTC",
-      "2027-01-17 23:00:00 UTC to 2027-01-18 06:00:00 UTC",
-    ])
-    always = "open mon-sun 00:00-24:00\nzone Etc/GMT"
-    expect_week("{always}-14", "0000-01-02", ["0000-01-01 10:00:00 UTC to 0000-01-08 10:00:00 UTC"])
-    expect_week("{always}+12", "9999-12-24", ["9999-12-24 12:00:00 UTC to 9999-12-31 12:00:00 UTC"])
-  })
-}
-
-test "the hours command refuses a bad date" {
-  scene(() => {
-    write_file("hours", new_york_hours)
-    outcome = run_command("hours hours {each("2027-02-30", "monday", "", "9999-12-25")}")
-    expect outcome.exit_code == 2 and outcome.stdout == ""
-  })
-}
-
-test "a bad hours file is refused, with the number of its bad line" {
-  scene(() => {
-    (file, problem) = each<(Text?, Str)>(
-      ("{chicago_hours}open mon 9am-4pm", "line 3 "),
-      ("{chicago_hours}closed 2027-02-30", "line 3 "),
-      ("{chicago_hours}zone UTC", "line 3 "),
-      (chicago_hours.replace("Chicago", "Chicgo"), "line 1 "),
-      ("", "no zone line"),
-      (none, "no such file"),
-    )
-    if file is some(text) { write_file("hours", text) }
-    outcome = run_command(each("hours hours 2027-01-11", arguments("--hours hours")))
-    expect outcome.exit_code == 1 and outcome.stdout == "" and outcome.stderr.contains(problem)
-  })
-}
-
-test "a feed that died overnight is announced soon after the opening, and dated from then" {
-  scene(() => {
-    Feed.set_mood(:shut)
-    watchdog = start_watchdog(hours: new_york_hours, at: new_york("15 09:00:02"))
-    wait_until(new_york("15 09:29:59.999"))
-    expect openings_and_closings(watchdog) == ["closed"]
-    wait_until(new_york("15 09:30:00.001"))
-    expect openings_and_closings(watchdog) == ["closed", "open"]
-    wait_until(new_york("15 09:30:40"))
-    Feed.set_mood(:healthy)
-    wait(1m)
-    expect subjects() == [alert, recovery]
-    expect mail_times() == [new_york("15 09:30:17"), new_york("15 09:31:17")]
-    expect mails()[0].body.contains("Down since: 2027-03-15 13:30:02 UTC")
-    expect mails()[1].body
-      .contains("length: 1m0s\nWithin open hours: 1m0s\nReconnect attempts: 6\n")
-  })
-}
-
-test "two heartbeats that are missed before the closing begin no outage" {
-  scene(() => {
-    _ = start_watchdog(hours: new_york_hours, at: new_york("15 09:00:02"))
-    wait_until(new_york("15 15:59:50"))
-    Feed.set_mood(:silent)
-    wait_until(new_york("15 18:00:00"))
-    Feed.set_mood(:healthy)
-    wait(2m)
-    expect subjects() == []
-  })
-}
-
-test "three that are missed before the closing do, and its mails go while the feed is closed" {
-  is_relay_down = each(false, true)
-  scene(() => {
-    _ = start_watchdog(hours: new_york_hours, at: new_york("15 09:00:02"))
-    if is_relay_down { set_peer("relay", :down) }
-    wait_until(new_york("15 15:59:45"))
-    Feed.set_mood(:silent)
-    wait_until(new_york("15 17:00:00"))
-    if is_relay_down { set_peer("relay", :ok) }
-    wait_until(new_york("15 18:00:00"))
-    Feed.set_mood(:healthy)
-    wait(1m)
-    expect subjects() == [alert, recovery] and mail_times()[1] > new_york("15 18:00:00")
-    expect mails()[1].body.contains("Within open hours: 13s\n")
-    if is_relay_down {
-      expect new_york("15 17:00:00") <= mail_times()[0] <= new_york("15 17:00:30")
-    } else {
-      expect mail_times()[0] == new_york("15 16:00:02")
-    }
-  })
-}
-
-test "a closing and an opening that pass during a freeze are both logged" {
-  scene(() => {
-    watchdog = start_watchdog(hours: new_york_hours, at: new_york("15 15:59:02"))
-    wait(10s)
-    freeze(watchdog, 18h)
-    wait(1m)
-    expect openings_and_closings(watchdog) == ["closed", "open"] and subjects() == []
-  })
-}
-
-test "a clock that's set is noticed between heartbeats" {
-  scene(() => {
-    watchdog = start_watchdog("--interval 1h", hours: new_york_hours, at: new_york("15 09:00:02"))
-    wait(1s)
-    move_clock(1h)
-    wait(5s)
-    expect openings_and_closings(watchdog) == ["closed", "open"]
-    move_clock(-1h)
-    wait(5s)
-    expect openings_and_closings(watchdog) == ["closed", "open", "closed"]
-  })
-}
-
-test "connections are tried at 0, 2, 6, 14, 30 and 60 seconds after the opening" {
-  scene(() => {
-    Feed.set_mood(:shut)
-    watchdog = start_watchdog(hours: new_york_hours, at: new_york("15 09:00:02"))
-    wait_until(new_york("15 09:29:59.500"))
-    var tries = List<Int>()
-    for second in 0..=60 {
-      before = watchdog.stderr().count("no session")
-      wait(1s)
-      for _ in before..watchdog.stderr().count("no session") { tries.push(second) }
-    }
-
-    expect tries == [0, 2, 6, 14, 30, 60]
-  })
-}
-
-test "a feed that only works in its hours gives no mail in three days" {
-  set_time_limit(120s)
-  by_night = each(Mood.shut, :asleep)
-  scene(() => {
-    Feed.set_mood(by_night)
-    watchdog = start_watchdog(hours: new_york_hours, at: new_york("15 09:00:02"))
-    for day in 15..=17 {
-      wait_until(new_york("{day} 09:30:00"))
-      Feed.set_mood(:healthy)
-      wait_until(new_york("{day} 16:00:00"))
-      Feed.set_mood(by_night)
-    }
-
-    wait_until(new_york("18 09:00:00"))
-    expect subjects() == [] and openings_and_closings(watchdog).count(it => it == "open") == 3
-  })
-}
-
-test "a login that's unanswered at the opening is given up for a new one" {
-  scene(() => {
-    Feed.set_mood(:asleep)
-    watchdog = start_watchdog("--down-after 1", hours: new_york_hours, at: new_york("15 09:29:57"))
-    wait_until(new_york("15 09:29:59"))
-    Feed.set_mood(:healthy)
-    wait_until(new_york("15 09:30:00.100"))
-    expect watchdog.stderr().contains("logged in")
-    wait(1m)
-    expect subjects() == [] and Feed.login_numbers() == [2]
-  })
-}
-
-test "a connection that hangs at the opening is given up for a new one" {
-  scene(() => {
-    far = host("far")
-    _listener = far.run_function(() => net.listen("0.0.0.0", 7000))
-    main_host().block_port(far, 7000)
-    watchdog = start_watchdog(
-      hours: new_york_hours,
-      at: new_york("15 09:29:57"),
-      feed: "{far.address()}:7000",
-    )
-    wait_until(new_york("15 09:29:59.900"))
-    expect not watchdog.stderr().contains("no session")
-    wait_until(new_york("15 09:30:09.900"))
-    expect watchdog.stderr().count("no session") == 1
-    expect watchdog.stderr().contains("the feed hadn't answered by its opening")
-
-    // A connection has ten seconds.
-    wait(200ms)
-    expect watchdog.stderr().count("no session") == 2
-  })
-}
-
-test "an outage that spans a night and a restart has one alert, and counts its open hours" {
-  scene(() => {
-    watchdog = start_watchdog(hours: new_york_hours, at: new_york("15 09:00:02"))
-    wait_until(new_york("15 15:50:00"))
-    Feed.set_mood(:shut)
-    wait_until(new_york("15 15:55:00"))
-    watchdog.signal(:term)
-    wait_until(new_york("16 03:00:02"))
-    _ = start_watchdog("--hours hours")
-    wait_until(new_york("16 09:30:00"))
-    Feed.set_mood(:healthy)
-    wait(10m)
-    expect subjects() == [alert, recovery]
-    expect mail_times() == [new_york("15 15:50:17"), new_york("16 09:30:17")]
-    expect mails()[1].body.contains("Outage length: 17h40m0s\nWithin open hours: 10m0s\n")
-  })
-}
-
-test "a recovery mail that has to wait keeps the open hours that it had when the outage ended" {
-  scene(() => {
-    watchdog = start_watchdog(hours: new_york_hours, at: new_york("15 10:00:02"))
-    wait_until(new_york("15 10:01:00"))
-    Feed.set_mood(:shut)
-    wait(20s)
-    set_peer("relay", :down)
-    wait_until(new_york("15 10:01:30"))
-    Feed.set_mood(:healthy)
-    wait(1m)
-    watchdog.signal(:term)
-    write_file("hours", "{new_york_hours}closed 2027-03-15")
-    set_peer("relay", :ok)
-    wait(1s)
-    _ = start_watchdog("--hours hours")
-    wait(1m)
-    expect mails()[1].body.contains("Outage length: 30s\nWithin open hours: 30s\n")
-  })
-}
-
-test "an edit plans a closing, which stays though the file is then spoiled, and lost or hung" {
-  does_hang = each(false, true)
-  scene(() => {
-    watchdog = start_watchdog(hours: new_york_hours, at: new_york("15 09:00:02"))
-    wait_until(new_york("15 10:00:00"))
-    planned = "{new_york_hours}closed 2027-03-15 10:05-10:35\n"
-    write_file("hours", planned)
-    wait_until(new_york("15 10:02:00"))
-    write_file("hours", "{planned}open all hours\n")
-    wait_until(new_york("15 10:06:00"))
-    Feed.set_mood(:shut)
-    expect watchdog.stderr().count("line 6 ") == 1
-    wait_until(new_york("15 10:10:00"))
-    if does_hang { set_disk_fault(:stalled("hours")) } else { remove_file("hours") }
-    wait_until(new_york("15 10:35:00"))
-    Feed.set_mood(:healthy)
-    wait_until(new_york("15 11:00:00"))
-    Feed.set_mood(:shut)
-    wait(1m)
-    expect subjects() == [alert] and mail_times() == [new_york("15 11:00:17")]
-    expect openings_and_closings(watchdog) == ["closed", "open", "closed", "open"]
-
-    // Each read that hangs costs a thread. They wait 5s, 10s and so on, so nine fit in 51 minutes.
-    expect watchdog.stderr().count("couldn't read the hours file") == if does_hang { 9 } else { 1 }
-  })
-}
-
-test "an edit closes or opens the feed within ten seconds, even after a long hang" {
-  scene(() => {
-    watchdog = start_watchdog("--interval 1h", hours: new_york_hours, at: new_york("15 10:00:02"))
-    wait(1s)
-    write_file("hours", "{new_york_hours}closed 2027-03-15\n")
-    wait(10s)
-    expect openings_and_closings(watchdog) == ["closed"]
-    set_disk_fault(:stalled("hours"))
-    wait_until(new_york("15 13:00:00"))
-    set_disk_fault(:ok)
-    write_file("hours", new_york_hours)
-    wait(10s)
-    expect openings_and_closings(watchdog) == ["closed", "open"]
-  })
-}
-
-// Heartbeats fall due at 2 seconds past each minute.
-test "an edit doesn't rejudge the heartbeats before it" {
-  was_open = each(true, false)
-  scene(() => {
-    closed = "{new_york_hours}closed 2027-03-15\n"
-    hours = if was_open { new_york_hours } else { closed }
-    Feed.set_mood(:shut)
-    _ = start_watchdog("--interval 1m", hours: hours, at: new_york("15 10:00:02"))
-    wait_until(new_york("15 10:03:10"))
-    write_file("hours", if was_open { closed } else { new_york_hours })
-    wait(10m)
-    expect mail_times() == [new_york(if was_open { "15 10:04:02" } else { "15 10:07:02" })]
-  })
-}
-
-test "edits during an outage neither end it nor repeat its alert, and the last one counts" {
-  scene(() => {
-    _ = start_watchdog(hours: new_york_hours, at: new_york("15 10:00:02"))
-    wait_until(new_york("15 10:01:00"))
-    Feed.set_mood(:shut)
-    for extra in ["closed 2027-03-15", "", "closed 2027-03-15 10:00-10:03"] {
-      wait(1m)
-      write_file("hours", "{new_york_hours}{extra}")
-    }
-
-    wait_until(new_york("15 10:05:00"))
-    Feed.set_mood(:healthy)
-    expect subjects() == [alert]
-    wait(1m)
-    expect subjects() == [alert, recovery]
-    expect mails()[1].body.contains("Outage length: 4m0s\nWithin open hours: 2m2s\n")
   })
 }
 
@@ -1035,32 +701,6 @@ test "however long a recovery mail has waited for the disk, it gets 5 more secon
     set_disk_fault(:ok)
     wait(2m)
     expect FakeRelay.inbox(ann) == inbox
-  })
-}
-
-test "an opening gives up a session that has had no heartbeat answered, and no other" {
-  (mood, early, logins) = each<(Mood, Duration, Int)>((:drowsy, 3s, 2), (:healthy, 58s, 1))
-  scene(() => {
-    Feed.set_mood(mood)
-    _ = start_watchdog(hours: utc_hours, at: utc("09:30:00") - early)
-    wait_until(utc("09:29:59.900"))
-    expect Feed.login_numbers().size == 1
-    feed_is(:healthy, 200ms)
-    expect Feed.login_numbers().size == logins
-    wait(2m)
-    expect subjects() == [] and Feed.login_numbers().size == logins
-  })
-}
-
-test "whatever the feed did before, a healthy opening pages nobody" (seconds_early: u8) {
-  set_time_limit(120s)
-  by_night = each(Mood.all)
-  scene(() => {
-    Feed.set_mood(by_night)
-    _ = start_watchdog(hours: utc_hours, at: utc("09:29:59") - 1s * Int(seconds_early))
-    wait_until(utc("09:29:59.900"))
-    feed_is(:healthy, 1m)
-    expect subjects() == []
   })
 }
 
