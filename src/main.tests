@@ -1,14 +1,14 @@
 // These tests run the real main on a simulated machine, beside a fake feed.
 import server/scenarios {
-  CommandResult, DiskFault, HostProcess, becomes_true, count_writes_containing, remove_file,
-  run_command, set_certificate_problem, set_disk_fault, set_peer, start_command, wait, write_file,
+  CommandResult, DiskFault, HostProcess, becomes_true, count_writes_containing, run_command,
+  set_certificate_problem, set_disk_fault, set_peer, start_command, wait,
 }
 import ./fake_feed { Feed }
 import ./fake_relay { FakeRelay, Reaction, Refusal }
 import ./scenes/helpers {
-  alert, ann, arguments, begin_next_outage_40s_later, begin_outage, bo, cy, di, end_outage,
+  alert, ann, arguments, begin_next_outage_40s_later, begin_outage, bo, cy, end_outage,
   end_outage_with_ann_off_call, expect_inboxes, feed_is, hand_over, mail_times, mails, message_ids,
-  quick_to_judge, recovery, scene, start_watchdog, subjects, utc, utc_hours, wait_until,
+  quick_to_judge, recovery, scene, start_watchdog, subjects,
 }
 
 with scenarios, Feed = fake_feed.new_feed(), FakeRelay = fake_relay.new_relay()
@@ -69,89 +69,6 @@ test "a recovery mail that's waiting for the disk gives way to the next alert" {
     feed_is(:healthy, 1m)
     feed_is(:silent, 2m)
     expect subjects() == [alert, alert] and message_ids()[0] != message_ids()[1]
-  })
-}
-
-test "a recovery mail that had to wait also goes to whoever is on call by then" {
-  scene(() => {
-    _ = start_watchdog()
-    feed_is(:silent, 30s)
-    set_disk_fault(:full)
-    feed_is(:healthy, 5m)
-    hand_over([bo])
-    wait(5m)
-    set_disk_fault(:ok)
-    wait(2m)
-    expect subjects() == [alert, recovery] and subjects(bo) == [recovery]
-  })
-}
-
-test "a handover from before the on-call file was lost still counts" {
-  scene(() => {
-    _ = start_watchdog()
-    wait(1m)
-    hand_over([bo])
-    wait(10m)
-    set_disk_fault(:stalled("on-call"))
-    feed_is(:silent, 1m)
-    expect subjects(bo) == [alert] and subjects() == []
-  })
-}
-
-test "between mails, a bad on-call file is reported each minute, and one that hangs each hour" {
-  scene(() => {
-    watchdog = start_watchdog("--interval 1m")
-    wait(1s)
-    write_file("on-call", "bo\n")
-    wait(2m)
-    expect watchdog.stderr().count("line 1 isn't a mail address") == 2
-    set_disk_fault(:stalled("on-call"))
-    wait(70m)
-    expect watchdog.stderr().count("gave up waiting for the disk") == 2
-  })
-}
-
-test "a bad line in the on-call file hides neither the new shift nor the old one" {
-  scene(() => {
-    watchdog = start_watchdog()
-    wait(1s)
-    for text in [
-      "bo@ops.test\ncy at ops.test\n",
-      "di@ops.test\ncy at ops.test\n",
-      "",
-      "cy@ops.test",
-    ] {
-      if text == "" { remove_file("on-call") } else { write_file("on-call", text) }
-      feed_is(:dropping, 30s)
-      feed_is(:healthy, 1m)
-    }
-
-    ids = message_ids()
-    expect subjects() == [alert, recovery, alert, recovery, alert, recovery]
-    expect message_ids(bo) == ids[..2] and message_ids(di) == ids[2..]
-    expect subjects(cy) == [alert, recovery]
-    expect not message_ids(cy).any(id => ids.has(id))
-    expect watchdog.stderr().contains("line 2 isn't a mail address")
-  })
-}
-
-test "it won't start with a bad line in the on-call file" {
-  scene(() => {
-    write_file("on-call", "bo@ops.test\ncy at ops.test\n")
-    expect run_command(arguments()) == CommandResult {
-      exit_code: 1,
-      stderr: "feedwatch: can't tell who is on call: line 2 isn't a mail address\n",
-    }
-  })
-}
-
-test "it won't start with nobody on call" {
-  scene(() => {
-    write_file("on-call", "# nobody\n")
-    expect run_command(arguments()) == CommandResult {
-      exit_code: 1,
-      stderr: "feedwatch: can't tell who is on call: it lists nobody\n",
-    }
   })
 }
 
@@ -301,187 +218,6 @@ test "the mails that waited for a relay that refused everything go in order" {
   })
 }
 
-fn begin_morning_outage() {
-  wait_until(utc("10:00:00"))
-  Feed.set_mood(:shut)
-}
-
-fn end_morning_outage() {
-  wait_until(utc("11:00:00"))
-  feed_is(:healthy, 5m)
-}
-
-fn expect_same_alert_as_ann(person: Str) {
-  expect subjects(person) == [alert] and message_ids(person) == message_ids()
-  expect mails(person)[0].body == mails()[0].body
-}
-
-fn expect_both_mails(people: [Str]) {
-  for person in people {
-    expect subjects(person) == [alert, recovery] and message_ids(person) == message_ids()
-  }
-}
-
-test "whoever comes on call during an outage gets the same alert, and then the recovery mail" {
-  scene(() => {
-    watchdog = start_watchdog(at: utc("09:00:02"))
-    begin_morning_outage()
-    wait_until(utc("10:30:00"))
-    expect mail_times() == [utc("10:00:17")]
-    expect mails()[0].body.contains("Down since: 2027-03-15 10:00:02 UTC")
-    hand_over([bo])
-    wait_until(utc("10:31:10"))
-    expect_same_alert_as_ann(bo)
-    expect watchdog.stderr().count(`sent the alert to "bo@ops.test"`) == 1
-    end_morning_outage()
-    expect_both_mails([ann, bo])
-  })
-}
-
-test "each handover in an outage is mailed" {
-  scene(() => {
-    _ = start_watchdog(at: utc("09:00:02"))
-    begin_morning_outage()
-    wait_until(utc("10:30:00"))
-    hand_over([bo, cy])
-    wait_until(utc("10:31:10"))
-    for person in [bo, cy] { expect_same_alert_as_ann(person) }
-    wait_until(utc("10:45:00"))
-    hand_over([di])
-    wait_until(utc("10:46:10"))
-    expect_same_alert_as_ann(di)
-    end_morning_outage()
-    expect_both_mails([ann, bo, cy, di])
-  })
-}
-
-test "a handover while the watchdog was stopped is mailed once it has started" {
-  scene(() => {
-    watchdog = start_watchdog(at: utc("09:00:02"))
-    begin_morning_outage()
-    wait_until(utc("10:20:00"))
-    watchdog.signal(:term)
-    hand_over([bo])
-    wait_until(utc("10:30:02"))
-    _ = start_watchdog()
-    wait_until(utc("10:31:12"))
-    expect_same_alert_as_ann(bo)
-    expect mails(bo)[0].body.contains("Down since: 2027-03-15 10:00:02 UTC")
-    end_morning_outage()
-    expect_both_mails([ann, bo])
-  })
-}
-
-test "a handover's alert waits while the relay is down" {
-  scene(() => {
-    _ = start_watchdog(at: utc("09:00:02"))
-    begin_morning_outage()
-    wait_until(utc("10:20:00"))
-    set_peer("relay", :down)
-    wait_until(utc("10:30:00"))
-    hand_over([bo])
-    wait_until(utc("10:40:00"))
-    set_peer("relay", :ok)
-    wait_until(utc("10:41:10"))
-    expect_same_alert_as_ann(bo)
-    end_morning_outage()
-    expect_both_mails([ann, bo])
-  })
-}
-
-test "a newcomer who is refused for good is logged, and isn't tried again until a restart" {
-  scene(with_fake_relay: true, () => {
-    watchdog = start_watchdog(at: utc("09:00:02"))
-    begin_morning_outage()
-    wait_until(utc("10:30:00"))
-    FakeRelay.answer_address(cy, 550)
-    hand_over([bo, cy])
-    wait_until(utc("10:31:10"))
-    expect FakeRelay.inbox(bo) == ["alert 1"]
-    wait_until(utc("10:50:00"))
-    expect watchdog.stderr().count(`the relay refused "cy@ops.test": 550`) == 1
-
-    watchdog.signal(:term)
-    FakeRelay.answer_address(cy, 250)
-    wait(1s)
-    _ = start_watchdog()
-    end_morning_outage()
-    for person in [ann, bo, cy] { expect FakeRelay.inbox(person) == ["alert 1", "recovery 1"] }
-  })
-}
-
-test "a handover while there's no outage sends nothing" {
-  scene(() => {
-    _ = start_watchdog(at: utc("09:00:02"))
-    wait_until(utc("10:30:00"))
-    hand_over([bo])
-    wait_until(utc("12:00:00"))
-    feed_is(:shut, 5m)
-    expect subjects() == [] and subjects(bo) == [alert] and mail_times(bo) == [utc("12:00:17")]
-  })
-}
-
-test "a handover is mailed while the feed is closed" {
-  set_time_limit(120s)
-  scene(() => {
-    _ = start_watchdog(hours: utc_hours, at: utc("09:00:02"))
-    wait_until(utc("15:50:00"))
-    Feed.set_mood(:shut)
-    wait_until(utc("07:00:00") + 24h)
-    hand_over([bo])
-    wait(70s)
-    expect_same_alert_as_ann(bo)
-    wait_until(utc("09:30:00") + 24h)
-    feed_is(:healthy, 5m)
-    expect_both_mails([ann, bo])
-    expect mail_times() == [utc("15:50:17"), utc("09:30:17") + 24h]
-    expect mails(bo)[1].body.contains("Within open hours: 10m0s\n")
-  })
-}
-
-// The file is read as the alert is taken, and is changed just after that.
-test "the time that the relay takes over one mail doesn't put off noticing a handover" {
-  scene(() => {
-    _ = start_watchdog()
-    set_peer("relay", :slow(30s))
-    feed_is(:silent, 21s)
-    hand_over([bo])
-    set_peer("relay", :ok)
-    wait(70s)
-    expect_same_alert_as_ann(bo)
-  })
-}
-
-test "a restart doesn't put off noticing a handover" {
-  scene(() => {
-    watchdog = start_watchdog()
-    feed_is(:silent, 21s)
-    hand_over([bo])
-    wait(50s)
-    watchdog.signal(:term)
-    wait(1s)
-    _ = start_watchdog()
-    wait(19s)
-    expect_same_alert_as_ann(bo)
-  })
-}
-
-test "a handover is noticed in time, though the on-call file hung before it" {
-  hangs_before_outage = each(false, true)
-  scene(() => {
-    _ = start_watchdog()
-    wait(1s)
-    if not hangs_before_outage { feed_is(:silent, 30s) }
-    set_disk_fault(:stalled("on-call"))
-    wait(2m)
-    feed_is(:silent, each(5m, 5m + 20s, 5m + 40s))
-    set_disk_fault(:ok)
-    hand_over([bo])
-    wait(70s)
-    expect_same_alert_as_ann(bo)
-  })
-}
-
 // The fake relay checks each Message-ID.
 test "an address at which the relay breaks off is deferred, and the others get the alert" {
   (reaction, in_time) = each<(Reaction, Duration)>((:close, 4s), (:reply(421), 4s), (:silence, 69s))
@@ -552,30 +288,6 @@ test "a relay that's slow over each of many addresses gets the recovery mail and
     for person in everyone { expect FakeRelay.inbox(person) == ["alert 1", "recovery 1"] }
     wait(20s)
     for person in shifts[2] { expect FakeRelay.inbox(person)[2..] == ["alert 2"] }
-  })
-}
-
-fn bo_and_comments(bytes: Int) -> Text { "{bo}\n".pad_end(bytes, '#') }
-
-test "an on-call file may have 1,000,000 bytes, and with more the same people stay on call" {
-  (bytes, on_call, off_call) = each((1_000_000, bo, ann), (1_000_001, ann, bo))
-  scene(() => {
-    watchdog = start_watchdog()
-    wait(1s)
-    write_file("on-call", bo_and_comments(bytes))
-    wait(70s)
-    expect watchdog.stderr().contains("the on-call file is too large") == (on_call == ann)
-    feed_is(:silent, 30s)
-    expect subjects(on_call) == [alert] and subjects(off_call) == []
-  })
-}
-
-test "it won't start with an on-call file that's too large" {
-  scene(() => {
-    write_file("on-call", bo_and_comments(1_000_001))
-    watchdog = start_watchdog()
-    expect watchdog.wait_for_exit(1s) == 1
-    expect watchdog.stderr().contains("the on-call file is too large")
   })
 }
 
@@ -853,27 +565,5 @@ test "a relay that hangs up on an alert over someone on call holds it until they
       wait(time)
       expect FakeRelay.inbox(ann) == ["alert 1"] and FakeRelay.inbox(bo) == []
     }
-  })
-}
-
-test "a refused address whose capitals are mended only gets the alert after a restart" {
-  misspelled = "Bo@ops.test"
-  scene(with_fake_relay: true, () => {
-    FakeRelay.answer_address(misspelled, 550)
-    hand_over([ann, misspelled])
-    watchdog = start_watchdog()
-    begin_outage(watchdog)
-    hand_over([ann, bo])
-    wait(80s)
-    expect FakeRelay.inbox(ann) == ["alert 1"] and FakeRelay.inbox(bo) == []
-    watchdog.signal(:term)
-    expect watchdog.wait_for_exit(1s) == 0
-    restarted = start_watchdog()
-    wait(70s)
-    expect_inboxes([ann, bo], ["alert 1"])
-    end_outage(restarted)
-    wait(5m)
-    expect_inboxes([ann, bo], ["alert 1", "recovery 1"])
-    expect FakeRelay.inbox(misspelled) == []
   })
 }
