@@ -6,9 +6,10 @@ import ./outages { Outage }
 
 type Trouble = refused | deferred | unconfirmed | down
 
-// It accepts everyone that it isn't deferring or refusing, unless it has trouble with all mail or
-// with that outage's alert. `answer_next` or a simulation adds other trouble.
-shared type FakeRelay {
+// It stands in for the Relay port, with no SMTP. It accepts everyone that it isn't deferring or
+// refusing, unless it has trouble with all mail or with that outage's alert. `answer_next` or a
+// simulation adds other trouble.
+shared type InstantRelay {
   mails: List<Text> = [],
   deferring: List<Address> = [],
   refusing: List<Address> = [],
@@ -16,7 +17,7 @@ shared type FakeRelay {
   stuck_alerts: Map<Text, Trouble> = Map(),
 }
 
-fn FakeRelay.trouble_with(self, letter: Letter) -> Trouble? {
+fn InstantRelay.trouble_with(self, letter: Letter) -> Trouble? {
   if letter.kind is :alert and @stuck_alerts.get(letter.outage.id) is some(trouble) {
     return trouble
   }
@@ -24,7 +25,7 @@ fn FakeRelay.trouble_with(self, letter: Letter) -> Trouble? {
   @trouble
 }
 
-FakeRelay is Relay {
+InstantRelay is Relay {
   fn send(edit self, letter: Letter) -> Relay.send {
     if @trouble_with(letter) is some(trouble) {
       return :done(match trouble {
@@ -45,7 +46,7 @@ FakeRelay is Relay {
   }
 }
 
-with Relay = FakeRelay {},
+with Relay = InstantRelay {},
   Store = store.empty(),
   Fs, Disk, Disks, FileInfo, FileControl = FakeDisk.new()
 
@@ -73,6 +74,21 @@ Unhurried is Relay {
   fn send(self, letter: Letter) -> Relay.send { tasks.uncanceled(10m, () => Relay.send(letter)) }
 }
 
+// Takes this long over each try that fails.
+type SlowToFail { time: Duration }
+
+SlowToFail is Relay {
+  fn send(self, letter: Letter) -> Relay.send {
+    :done(delivery) = Relay.send(letter) else panic("the fake answers at once")
+    if delivery is :in_doubt or delivery.reached_nobody() { _ = tasks.sleep(@time) }
+    :done(delivery)
+  }
+}
+
+fn with_slow_relay(time: Duration, story: fn()) {
+  with Relay = SlowToFail { time } { with_courier(story) }
+}
+
 fn go_down(id: Str, then_wait: Duration) {
   outage = Outage { id, began: Clock.now(), missed: 3, cause: "silence", attempts: 1 }
   store.change_outages(outages => outages.begin(outage))
@@ -83,6 +99,38 @@ fn come_up(then_wait: Duration) {
   now = Clock.now()
   store.change_outages(outages => outages.end(now))
   _ = tasks.sleep(then_wait)
+}
+
+// Returns the mail that this calls for.
+fn flip_feed(id: Int) -> Text {
+  if Store.outages().is_ongoing() {
+    come_up(then_wait: 0s)
+    return "recovery {id} to {ann}"
+  }
+
+  go_down("{id}", then_wait: 0s)
+  "alert {id} to {ann}"
+}
+
+fn hand_over(to: [Address], then_wait: Duration) {
+  io.save("on-call", to.join("\n"))
+  _ = tasks.sleep(then_wait)
+}
+
+// Those of Ann, Bo and Cy whose seats are true.
+fn chosen(seats: [Bool; 3]) -> List<Address> {
+  var people = List<Address>()
+  for seat, person in [ann, bo, cy] {
+    if seats[seat] { people.push(person) }
+  }
+
+  people
+}
+
+// The first word of each mail about an outage that has reached a person.
+fn kinds_of_mail(id: Int, person: Address) -> List<Text> {
+  mails = Relay.mails.filter(mail => mail.contains(" {id} to ") and mail.contains(person))
+  mails.map(mail => copy mail.cut(' ').0)
 }
 
 fn expect_each_recovery_after_its_alert() {
@@ -157,20 +205,16 @@ test "the on-call file is read for each mail, and a broken one leaves the last l
 }
 
 // What the on-call file holds for a minute, at the start of which there may be an outage.
-type Shift { listed: [Bool; 3], typo_at: u8?, is_removed: Bool, has_outage: Bool }
-type Shifts = List<Shift> where it.size <= 12
+type ShiftWithTypos { listed: [Bool; 3], typo_at: u8?, is_removed: Bool, has_outage: Bool }
+type ShiftsWithTypos = List<ShiftWithTypos> where it.size <= 12
 
 test "each mail goes to the last good list, and to the good addresses of a later file" (
-  shifts: Shifts,
+  shifts: ShiftsWithTypos,
 ) {
   var expected = List<Text>(), last_good: List<Text> = [ann], latest = List<Text>()
   with_courier(() => {
     for index, shift in shifts {
-      var lines = List<Text>()
-      for seat, person in [ann, bo, cy] {
-        if shift.listed[seat] { lines.push(person) }
-      }
-
+      var lines = chosen(shift.listed).map(person => "{person}")
       if not shift.is_removed and not lines.is_empty() {
         latest = lines
         if shift.typo_at is none { last_good = lines }
@@ -317,31 +361,28 @@ test "someone who is deferred until after the outage gets the alert before the r
 }
 
 // The relay defers some people for a while, at the start of which the feed may go down or come up.
-type Spell { defers: [Bool; 3], flips_feed: Bool, seconds: u8 }
-type Spells = List<Spell> where it.size <= 8
+type DeferralPeriod { defers: [Bool; 3], flips_feed: Bool, seconds: u8 }
+type DeferralPeriods = List<DeferralPeriod> where it.size <= 8
+
+// `outages` counts those that have begun.
+fn DeferralPeriod.play(self, edit outages: Int) {
+  Relay.deferring = chosen(@defers)
+  if @flips_feed {
+    if not Store.outages().is_ongoing() { outages += 1 }
+    _ = flip_feed(outages)
+  }
+
+  _ = tasks.sleep(1s * Int(@seconds))
+}
 
 test "whoever is deferred, each person's alert comes first, and neither mail twice" (
-  spells: Spells,
+  periods: DeferralPeriods,
 ) {
   team = [ann, bo, cy]
   var outages = 0
   with_courier(() => {
     io.save("on-call", team.join("\n"))
-    for spell in spells {
-      Relay.deferring = []
-      for index, person in team {
-        if spell.defers[index] { Relay.deferring.push(person) }
-      }
-
-      if spell.flips_feed and Store.outages().is_ongoing() {
-        come_up(then_wait: 0s)
-      } else if spell.flips_feed {
-        outages += 1
-        go_down("{outages}", then_wait: 0s)
-      }
-
-      _ = tasks.sleep(1s * Int(spell.seconds))
-    }
+    for period in periods { period.play(edit outages) }
 
     if Store.outages().is_ongoing() { come_up(then_wait: 1m) }
     Relay.deferring = []
@@ -351,29 +392,13 @@ test "whoever is deferred, each person's alert comes first, and neither mail twi
   for id in 1..=outages {
     expect Relay.mails.any(mail => mail.starts_with("alert {id} "))
     for person in team {
-      mails = Relay.mails.filter(mail => mail.contains(" {id} to ") and mail.contains(person))
-      kinds = mails.map(mail => copy mail.cut(' ').0)
+      kinds = kinds_of_mail(id, person)
 
       // Only a later outage can take the place of mails that a person is still owed.
       expect kinds == ["alert", "recovery"]
         or (id < outages and (kinds == ["alert"] or kinds == []))
     }
   }
-}
-
-// Takes this long over each try that fails.
-type SlowToFail { time: Duration }
-
-SlowToFail is Relay {
-  fn send(self, letter: Letter) -> Relay.send {
-    :done(delivery) = Relay.send(letter) else panic("the fake answers at once")
-    if delivery is :in_doubt or delivery.reached_nobody() { _ = tasks.sleep(@time) }
-    :done(delivery)
-  }
-}
-
-fn with_slow_relay(time: Duration, story: fn()) {
-  with Relay = SlowToFail { time } { with_courier(story) }
 }
 
 // An outage, what the relay does with its alert, and how long the feed is down and then up.
@@ -452,41 +477,26 @@ test "however the relay takes no mail, the mails go in order within 30 seconds o
   expect Relay.mails == expected
 }
 
-// Returns the mail that this calls for.
-fn flip_feed(id: Int) -> Text {
-  if Store.outages().is_ongoing() {
-    come_up(then_wait: 0s)
-    return "recovery {id} to {ann}"
-  }
-
-  go_down("{id}", then_wait: 0s)
-  "alert {id} to {ann}"
-}
-
-// A spell that may also mend the earlier alerts, or make the latest one stick.
-type Upset { spell: Spell, sticks: AlertTrouble?, mends: Bool }
-type Upsets = List<Upset> where it.size <= 12
-type Runs = List<Upsets> where it.size <= 3
+// A period of deferrals that may also mend the earlier alerts, or make the latest one stick.
+type StuckAlertPeriod { deferrals: DeferralPeriod, sticks: AlertTrouble?, mends: Bool }
+type StuckAlertPeriods = List<StuckAlertPeriod> where it.size <= 12
+type StuckAlertPeriodsByRun = List<StuckAlertPeriods> where it.size <= 3
 
 test "whatever is stuck, deferred or restarted, no alert is lost and no recovery mail misleads" (
-  runs: Runs,
+  runs: StuckAlertPeriodsByRun,
 ) {
   team = [ann, bo, cy]
   var outages = 0, refused = Set<Int>()
-  for upsets in runs {
+  for periods in runs {
     with_courier_for(team, () => {
-      for upset in upsets {
-        Relay.deferring = []
-        for index, person in team {
-          if upset.spell.defers[index] { Relay.deferring.push(person) }
-        }
-
-        if not Store.outages().is_ongoing() and upset.spell.flips_feed { outages += 1 }
-        if upset.mends { Relay.stuck_alerts.clear() }
-        if upset.sticks is some(trouble) { Relay.stuck_alerts["{outages}"] = trouble }
-        if upset.sticks == :refused { refused.add(outages) }
-        if upset.spell.flips_feed { _ = flip_feed(outages) }
-        _ = tasks.sleep(1s * Int(upset.spell.seconds))
+      for period in periods {
+        Relay.deferring = chosen(period.deferrals.defers)
+        if not Store.outages().is_ongoing() and period.deferrals.flips_feed { outages += 1 }
+        if period.mends { Relay.stuck_alerts.clear() }
+        if period.sticks is some(trouble) { Relay.stuck_alerts["{outages}"] = trouble }
+        if period.sticks == :refused { refused.add(outages) }
+        if period.deferrals.flips_feed { _ = flip_feed(outages) }
+        _ = tasks.sleep(1s * Int(period.deferrals.seconds))
 
         // Nothing says that the feed is up, after the alert of an outage that's going on.
         alerted_at = Relay.mails.find_where(mail => mail.starts_with("alert {outages} "))
@@ -508,19 +518,13 @@ test "whatever is stuck, deferred or restarted, no alert is lost and no recovery
   for id in 1..=outages {
     expect Relay.mails.any(mail => mail.starts_with("alert {id} "))
     for person in team {
-      mails = Relay.mails.filter(mail => mail.contains(" {id} to ") and mail.contains(person))
-      kinds = mails.map(mail => copy mail.cut(' ').0)
+      kinds = kinds_of_mail(id, person)
 
       // Someone whose alert is refused for good can get the recovery mail alone.
       if refused.has(id) and kinds == ["recovery"] { continue }
       expect kinds == ["alert", "recovery"] or kinds == ["alert"] or kinds == []
     }
   }
-}
-
-fn hand_over(to: [Address], then_wait: Duration) {
-  io.save("on-call", to.join("\n"))
-  _ = tasks.sleep(then_wait)
 }
 
 test "nobody gets the alert again for coming back on call, or for a new spelling" {
@@ -638,28 +642,21 @@ test "a newcomer's alert that's stuck holds up neither the recovery mail nor the
   expect Relay.mails == ["alert A to {ann}", "recovery A to {ann}", "alert B to {bo}"]
 }
 
-fn chosen(seats: [Bool; 3]) -> List<Address> {
-  var people = List<Address>()
-  for seat, person in [ann, bo, cy] {
-    if seats[seat] { people.push(person) }
-  }
-
-  people
-}
-
-// The first word of each mail about an outage that has reached a person.
-fn kinds_of_mail(id: Int, person: Address) -> List<Text> {
-  mails = Relay.mails.filter(mail => mail.contains(" {id} to ") and mail.contains(person))
-  mails.map(mail => copy mail.cut(' ').0)
-}
-
 // Who is on call for at least 70 seconds, and whom the relay refuses for good meanwhile. The feed
 // may go down or come up at the end.
-type Stint { listed: [Bool; 3], refuses: [Bool; 3], extra_seconds: u8, flips_feed: Bool }
-type Stints = List<Stint> where it.size <= 8
-type StintsByRun = List<Stints> where it.size <= 3
+type ShiftWithRefusals {
+  listed: [Bool; 3],
+  refuses: [Bool; 3],
+  extra_seconds: u8,
+  flips_feed: Bool,
+}
 
-// The mails that handovers call for, worked out from the ticket.
+type ShiftsWithRefusals = List<ShiftWithRefusals> where it.size <= 8
+type ShiftsWithRefusalsByRun = List<ShiftsWithRefusals> where it.size <= 3
+
+// The mails that README.md's "Handovers" calls for. Whoever is on call during an outage gets its
+// alert once, but once somebody has it, a refused address is left alone until a restart. The
+// recovery mail goes to those who have the alert, and to whoever is on call by then.
 type Model {
   outages: Int = 0,
   is_down: Bool = false,
@@ -684,23 +681,23 @@ fn Model.recover(edit self, on_call: [Address]) {
 }
 
 test "with handovers, refusals and restarts, the mails agree with a plain model" (
-  runs: StintsByRun,
+  runs: ShiftsWithRefusalsByRun,
 ) {
   var model = Model {}, on_call: List<Address> = [ann]
-  for stints in runs {
+  for shifts in runs {
     with_courier_for(copy on_call, () => {
       model.refused = []
       model.alert(on_call, Relay.refusing)
       _ = tasks.sleep(1s)
-      for stint in stints {
+      for shift in shifts {
         // A file that lists nobody leaves the same people on call.
-        if stint.listed.has(true) { on_call = chosen(stint.listed) }
-        Relay.refusing = chosen(stint.refuses)
-        hand_over(chosen(stint.listed), then_wait: 70s)
+        if shift.listed.has(true) { on_call = chosen(shift.listed) }
+        Relay.refusing = chosen(shift.refuses)
+        hand_over(chosen(shift.listed), then_wait: 70s)
         model.alert(on_call, Relay.refusing)
         expect Relay.mails == model.mails
-        _ = tasks.sleep(1s * Int(stint.extra_seconds))
-        if not stint.flips_feed { continue }
+        _ = tasks.sleep(1s * Int(shift.extra_seconds))
+        if not shift.flips_feed { continue }
 
         if model.is_down {
           // An alert that everybody has refused gets through in the next round.
@@ -722,28 +719,28 @@ test "with handovers, refusals and restarts, the mails agree with a plain model"
 }
 
 // For a while, these people are on call, and the relay is down or defers some people.
-type Rough { listed: [Bool; 3], is_relay_down: Bool, spell: Spell }
-type Roughs = List<Rough> where it.size <= 10
-type RoughsByRun = List<Roughs> where it.size <= 3
+type ShiftWithDeferrals { listed: [Bool; 3], is_relay_down: Bool, deferrals: DeferralPeriod }
+type ShiftsWithDeferrals = List<ShiftWithDeferrals> where it.size <= 10
+type ShiftsWithDeferralsByRun = List<ShiftsWithDeferrals> where it.size <= 3
+
+fn ShiftWithDeferrals.play(self, edit on_call: List<Address>, edit outages: Int) {
+  if @listed.has(true) { on_call = chosen(@listed) }
+  hand_over(on_call, then_wait: 0s)
+  Relay.trouble = if @is_relay_down { :down } else { none }
+  @deferrals.play(edit outages)
+}
 
 test "whatever came before, whoever is on call has the alert in time, and nobody has a mail twice" (
-  runs: RoughsByRun,
+  runs: ShiftsWithDeferralsByRun,
 ) {
   var outages = 0, on_call: List<Address> = [ann]
-  for roughs in runs {
+  for shifts in runs {
     with_courier_for(copy on_call, () => {
-      for rough in roughs {
-        if rough.listed.has(true) { on_call = chosen(rough.listed) }
-        hand_over(on_call, then_wait: 0s)
-        Relay.trouble = if rough.is_relay_down { :down } else { none }
-        Relay.deferring = chosen(rough.spell.defers)
-        if rough.spell.flips_feed {
-          if not Store.outages().is_ongoing() { outages += 1 }
-          _ = flip_feed(outages)
-        }
-
-        _ = tasks.sleep(1s * Int(rough.spell.seconds))
-        if Store.outages().is_ongoing() and not rough.is_relay_down and rough.spell.seconds >= 70 {
+      for shift in shifts {
+        shift.play(edit on_call, edit outages)
+        if Store.outages().is_ongoing()
+            and not shift.is_relay_down
+            and shift.deferrals.seconds >= 70 {
           for person in on_call {
             expect Relay.deferring.has(person) or kinds_of_mail(outages, person) == ["alert"]
           }
@@ -786,7 +783,7 @@ test "someone's deferred recovery mail keeps neither mail from a newcomer" {
       + if is_down_again { ["alert B to {bo}"] } else { [] }
 }
 
-test "nor from someone whose alert was deferred, even if a third person's still is" {
+test "someone's deferred recovery mail keeps neither mail from another whose alert was deferred" {
   with_courier_for([ann, bo, cy], () => {
     Relay.deferring = [bo, cy]
     go_down("1", then_wait: 1m)
@@ -800,22 +797,11 @@ test "nor from someone whose alert was deferred, even if a third person's still 
 }
 
 test "whatever came before, no mail is kept from anybody by someone who is still deferred" (
-  roughs: Roughs,
+  shifts: ShiftsWithDeferrals,
 ) {
   var outages = 0, on_call: List<Address> = [ann]
   with_courier(() => {
-    for rough in roughs {
-      if rough.listed.has(true) { on_call = chosen(rough.listed) }
-      hand_over(on_call, then_wait: 0s)
-      Relay.trouble = if rough.is_relay_down { :down } else { none }
-      Relay.deferring = chosen(rough.spell.defers)
-      if rough.spell.flips_feed {
-        if not Store.outages().is_ongoing() { outages += 1 }
-        _ = flip_feed(outages)
-      }
-
-      _ = tasks.sleep(1s * Int(rough.spell.seconds))
-    }
+    for shift in shifts { shift.play(edit on_call, edit outages) }
 
     if Store.outages().is_ongoing() { come_up(then_wait: 0s) }
   })
