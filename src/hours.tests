@@ -119,7 +119,8 @@ fn Line.begins_on(self, date: time.Date, first_date: time.Date) -> Bool {
   if @first <= @last { @first <= weekday <= @last } else { weekday >= @first or weekday <= @last }
 }
 
-// This is worked out from the ticket's words.
+// As README.md's "Trading hours" has it, a span includes its start but not its end, and an end that
+// isn't after its start is on the next day.
 fn Line.has(self, shown: zone.LocalTime, first_date: time.Date) -> Bool {
   half = shown.time.hour * 2 + shown.time.minute / 30
   day_before = shown.date.plus_days(-1) else panic("a test's date is valid")

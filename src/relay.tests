@@ -194,7 +194,7 @@ test "the relay has a minute for each reply, however many there are" (crowd: Cro
   }
 }
 
-test "and no more, even for a reply that keeps coming" {
+test "the relay has no more than a minute for a reply, even one that keeps coming" {
   answered = each(0..=5)
   replies = "220 250 250 250 250".first_bytes(4 * answered) + " " + each("stall", "drip")
   relay = test_relay(:off)
