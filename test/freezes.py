@@ -3,27 +3,21 @@
 
 A simulated freeze only comes while the program waits, and a simulated socket only holds 64 KB.
 """
-import atexit
 import os
 import signal
 import socket
-import subprocess
 import time
 from pathlib import Path
 
 from peers import Relay
+from watchdog import command, feed_port, relay_port, start
 
-port = int(os.environ["PORT"])
 interval = 1
 
-listener, relay = socket.create_server(("127.0.0.1", port)), Relay(port + 1)
+listener, relay = socket.create_server(("127.0.0.1", feed_port)), Relay(relay_port)
 listener.settimeout(30)
 Path("on-call").write_text("ann@ops.test\n")
-options = f"""--feed 127.0.0.1:{port} --user ops --state state --on-call on-call
-    --from watchdog@ops.test --relay 127.0.0.1:{port + 1} --relay-tls off
-    --interval {interval}s --down-after 1""".split()
-watchdog = subprocess.Popen([os.environ["PROGRAM"], *options])
-atexit.register(watchdog.kill)
+watchdog = start(command(f"--interval {interval}s --down-after 1"))
 
 feed = listener.accept()[0]
 feed.settimeout(30)

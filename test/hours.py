@@ -3,23 +3,15 @@
 import atexit
 import os
 import subprocess
-import time
 from datetime import datetime, timedelta, timezone
 from pathlib import Path
 
 from peers import Feed, Relay
+from watchdog import command, feed_port, program, relay_port, start, wait_for
 
-program, port = os.environ["PROGRAM"], int(os.environ["PORT"])
 always = "zone UTC\nopen mon-sun 00:00-24:00\n"
 today = datetime.now(timezone.utc).date()
 closed_now = "".join(f"closed {today + timedelta(days)}\n" for days in (0, 1))
-
-
-def wait_for(what, test):
-    deadline = time.monotonic() + 30
-    while not test():
-        assert time.monotonic() < deadline, f"still waiting for {what}"
-        time.sleep(0.02)
 
 
 def wait_for_log(text, count=1):
@@ -43,15 +35,12 @@ week = subprocess.check_output([program, "hours", "hours", "2020-03-02"], timeou
 assert len(week) == 7 * 43200
 assert week[-1] == b"2020-03-08 23:59:59 UTC to 2020-03-09 00:00:00 UTC"
 
-feed, relay = Feed(port), Relay(port + 1)
+feed, relay = Feed(feed_port), Relay(relay_port)
 feed.mood = "dropping"
 replace_hours(always + closed_now)
 Path("on-call").write_text("ann@ops.test\n")
-options = f"""--feed 127.0.0.1:{port} --user ops --state state --on-call on-call --hours hours
-    --from watchdog@ops.test --relay 127.0.0.1:{port + 1} --relay-tls off
-    --interval 200ms --down-after 5 --up-after 2 --max-backoff 100ms""".split()
-watchdog = subprocess.Popen([program, *options], stderr=open("log", "w"))
-atexit.register(watchdog.kill)
+options = "--hours hours --interval 200ms --down-after 5 --up-after 2 --max-backoff 100ms"
+watchdog = start(command(options), stderr=open("log", "w"))
 wait_for_log("no session", 15)
 assert relay.mails == []
 

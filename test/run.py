@@ -1,6 +1,5 @@
 #!/usr/bin/env python3
 """Runs the built program, $PROGRAM, with real sockets, TLS, files and signals."""
-import atexit
 import os
 import signal
 import ssl
@@ -9,16 +8,10 @@ import time
 from pathlib import Path
 
 from peers import Feed, Relay
+from watchdog import command, feed_port, relay_port, start, wait_for
 
-port = int(os.environ["PORT"])
-alert, recovery = f"Feed DOWN: 127.0.0.1:{port}", f"Feed recovered: 127.0.0.1:{port}"
-
-
-def wait_for(what, test):
-    deadline = time.monotonic() + 30
-    while not test():
-        assert time.monotonic() < deadline, f"still waiting for {what}"
-        time.sleep(0.02)
+implicit_port = relay_port + 1
+alert, recovery = f"Feed DOWN: 127.0.0.1:{feed_port}", f"Feed recovered: 127.0.0.1:{feed_port}"
 
 
 def wait_for_heartbeats(count):
@@ -31,14 +24,10 @@ def expect_mails(relay, subjects):
     assert [mail["subject"] for mail in relay.mails] == subjects, relay.mails
 
 
-def start(relay_port, *extra):
-    options = f"""--feed 127.0.0.1:{port} --user ops --state state --on-call on-call
-        --from watchdog@ops.test --relay localhost:{relay_port} --relay-user mailer
-        --interval 200ms --down-after 5 --up-after 4 --max-backoff 100ms""".split()
+def start_with_tls(relay=f"localhost:{relay_port}"):
+    options = "--relay-user mailer --interval 200ms --down-after 5 --up-after 4 --max-backoff 100ms"
     variables = {**os.environ, "RELAY_PASSWORD": "hunter2", "SSL_CERT_FILE": "relay.pem"}
-    process = subprocess.Popen([os.environ["PROGRAM"], *options, *extra], env=variables)
-    atexit.register(process.kill)
-    return process
+    return start(command(options, relay), env=variables)
 
 
 subprocess.run(
@@ -50,13 +39,13 @@ subprocess.run(
 tls = ssl.SSLContext(ssl.PROTOCOL_TLS_SERVER)
 tls.load_cert_chain("relay.pem", "relay.key")
 Path("on-call").write_text("ann@ops.test\n")
-relay, implicit_relay = Relay(port + 1, tls), Relay(port + 2, tls, implicit=True)
+relay, implicit_relay = Relay(relay_port, tls), Relay(implicit_port, tls, implicit=True)
 
 # The feed remembers an earlier watchdog, whose state has been lost. One rejection puts that right.
-feed = Feed(port, acknowledged=5_000_000)
-watchdog = start(port + 1)
+feed = Feed(feed_port, acknowledged=5_000_000)
+watchdog = start_with_tls()
 wait_for_heartbeats(3)
-assert start(port + 1).wait(10) == 1, "a second copy started"
+assert start_with_tls().wait(10) == 1, "a second copy started"
 
 # A watchdog that was frozen doesn't blame the feed.
 watchdog.send_signal(signal.SIGSTOP)
@@ -77,7 +66,7 @@ for flap in range(4):
     if flap == 1:
         watchdog.kill()
         watchdog.wait()
-        watchdog = start(port + 1)
+        watchdog = start_with_tls()
 
 # The rota hands over by renaming a new file into place.
 Path("next").write_text("bo@ops.test\n")
@@ -94,7 +83,7 @@ expect_mails(relay, [alert, recovery, alert])
 watchdog.terminate()
 assert watchdog.wait(10) == 0
 Path("on-call").write_text("ann@ops.test\n")
-watchdog = start(port + 1)
+watchdog = start_with_tls()
 expect_mails(relay, [alert, recovery, alert, alert])
 feed.mood = "healthy"
 expect_mails(relay, [alert, recovery, alert, alert, recovery])
@@ -110,7 +99,7 @@ Path("week-1").write_text("cy@ops.test\n")
 Path("week-2").write_text("di@ops.test\n")
 os.remove("on-call")
 os.symlink("week-1", "on-call")
-watchdog = start(port + 2, "--relay-tls", "implicit")
+watchdog = start_with_tls(f"localhost:{implicit_port} --relay-tls implicit")
 wait_for_heartbeats(2)
 os.remove("on-call")
 os.symlink("week-2", "on-call")
