@@ -1,8 +1,8 @@
 import io
 import sim
 import system { Disks, FakeDisk, FakeLog }
-import ./on_call { Address }
 import ./outages { Outage }
+import ./people { Address }
 
 type Trouble = refused | deferred | unconfirmed | down
 

@@ -1,6 +1,6 @@
 // Notices who comes on call during an outage. It does no I/O, and a restart begins it afresh.
-import ./on_call { Address, People, lower_case }
 import ./outages { Mail, Outage, Outages }
+import ./people { Address, People, lower_case }
 
 pub type Handovers {
   outage_id: Text? = none,

@@ -3,7 +3,7 @@ import error
 import time
 import tzdata
 import zone { Zone }
-import ./on_call { without_comment }
+import ./comments { without_comment }
 import ./spans { Span, Spans }
 
 // Times on the zone's clock are counted in microseconds.

@@ -11,6 +11,7 @@ import ./detector { Detector, RunLength, Thresholds }
 import ./hours
 import ./hours_file
 import ./on_call
+import ./people
 import ./protocol
 import ./relay { Relay, SmtpRelay }
 import ./sequence { Sequence }
@@ -24,7 +25,7 @@ data Options {
   feed: settings.Peer?,                   // the feed to watch (required)
   user: protocol.User?,                   // who to log in to the feed as (required)
   on_call: cli.File?,                     // the addresses to mail, one on each line (required)
-  from: on_call.Address?,                 // the address that the mails come from (required)
+  from: people.Address?,                  // the address that the mails come from (required)
   relay: settings.Peer?,                  // the SMTP relay (required)
   relay_tls: relay.Security = :starttls,  // how to encrypt the connection to it
   relay_user: Text?,                      // who to sign in to it as, with RELAY_PASSWORD
@@ -61,7 +62,7 @@ data Required {
   feed: settings.Peer,
   user: protocol.User,
   on_call: Path,
-  from: on_call.Address,
+  from: people.Address,
   relay: settings.Peer,
   state: Path,
 }

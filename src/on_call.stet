@@ -2,11 +2,9 @@
 import cores
 import error
 import io
-import smtp
 import tasks
-
-pub type Address = Text where smtp.Address.parse(it) is not none, "must be a mail address"
-pub type People = List<Address> where it.size > 0
+import ./comments { without_comment }
+import ./people { Address, People, joined }
 
 const max_bytes = 1_000_000
 const read_timeout = 5s
@@ -87,36 +85,3 @@ fn parse(text: Str) -> Listing {
 fn not_an_address(line_number: Int) -> error.Error {
   error.other("line {line_number} isn't a mail address")
 }
-
-// A comment begins a word, since an address may have a # in it.
-pub fn without_comment(line: Str) -> Text {
-  words = line.words().list()
-  words[..words.find_where(word => word.starts_with("#")) else words.size].join(" ")
-}
-
-// A file can hold 100,000 addresses, so these two use sets, or the heartbeats would stop.
-
-// Leaves out a second spelling of an address, or its owner would get each mail twice.
-pub fn joined(people: [Address], others: [Address]) -> List<Address> {
-  claim every person in people { result.has(person) }
-  claim every person in others { lower_case(result).has(person.lower_ascii()) }
-
-  var all = copy people, known = Set.of(lower_case(people))
-  for person in others {
-    invariant every name in known { lower_case(all).has(name) }
-
-    if known.add(person.lower_ascii()) { all.push(person) }
-  }
-
-  all
-}
-
-pub fn without(people: [Address], others: [Address]) -> List<Address> {
-  claim result == people.filter(person => not others.has(person))
-
-  if people.is_empty() { return [] }
-  left_out = Set.of(others)
-  people.filter(person => not left_out.has(person))
-}
-
-pub fn lower_case(people: [Address]) -> List<Text> { people.map(person => person.lower_ascii()) }

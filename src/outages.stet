@@ -6,7 +6,7 @@ part proofs/story
 
 import json { Json }
 import time
-import ./on_call { Address, People, joined, lower_case, without }
+import ./people { Address, People, joined, lower_case, without }
 
 pub data Outage {
   id: Text,

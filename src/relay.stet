@@ -6,8 +6,8 @@ import smtp
 import tasks
 import tls
 import unix
-import ./on_call { Address, without }
 import ./outages { Delivery, Kind, Letter }
+import ./people { Address, without }
 import ./wording
 
 const reply_timeout = 1m
