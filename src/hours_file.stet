@@ -6,6 +6,7 @@ import io
 import sha256
 import tasks
 import ./hours { Hours }
+import ./hours_parser
 
 const check_interval = 2s
 
@@ -78,7 +79,7 @@ fn finding_for(contents: [u8], known: Digest?) -> Finding {
   if digest == known { return :unchanged }
 
   // Only a comment can have more than ASCII, so its encoding doesn't matter.
-  found = hours.parse(contents.utf8_lossy()) catch e { return :bad(digest, "{e}") }
+  found = hours_parser.parse(contents.utf8_lossy()) catch e { return :bad(digest, "{e}") }
   :good(digest, found)
 }
 
