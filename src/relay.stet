@@ -15,6 +15,9 @@ const reply_timeout = 1m
 // Giving up on the last reply risks a duplicate, so RFC 5321 (4.5.3.2.6) allows this long for it.
 const confirmation_timeout = 10m
 
+// With this reply, the relay says that it's hanging up.
+const closing_code = 421
+
 pub port Relay {
   // Each reply has a limit, and there's one for each address.
   send(letter: Letter) within forever -> done(Delivery)
@@ -54,14 +57,14 @@ spec fn has_no_repeats(to: [Address]) -> Bool {
   }
 }
 
-// What came of one connection.
-type Attempt =
+// How one connection ended.
+type Ending =
   | over(Delivery)
 
   // Nothing was sent, because of some addresses. Those that are in neither list are refused.
   | broken_off(others: List<Address>, deferred: List<Address>)
 
-spec fn Attempt.fits(self, to: [Address]) -> Bool {
+spec fn Ending.fits(self, to: [Address]) -> Bool {
   match self {
     :over(delivery) => delivery.fits(to)
     :broken_off(others, deferred) => has_no_repeats(others)
@@ -80,9 +83,9 @@ fn SmtpRelay.deliver(self, letter: Letter) -> Delivery {
 
   var to = letter.to, deferred = List<Address>()
   while not to.is_empty() {
-    invariant if has_no_repeats(letter.to) { Attempt.broken_off(to, deferred).fits(letter.to) }
+    invariant if has_no_repeats(letter.to) { Ending.broken_off(to, deferred).fits(letter.to) }
 
-    match @attempt(letter, to) {
+    match @call(letter, to) {
       :broken_off(others, more) => {
         to = others
         deferred += more
@@ -100,7 +103,8 @@ fn SmtpRelay.deliver(self, letter: Letter) -> Delivery {
   :answered([], deferred)
 }
 
-fn SmtpRelay.attempt(self, letter: Letter, to: [Address]) -> Attempt {
+// Offers the letter to these of its addresses, on one connection.
+fn SmtpRelay.call(self, letter: Letter, to: [Address]) -> Ending {
   claim if has_no_repeats(to) { result.fits(to) }
 
   var message = ""
@@ -111,16 +115,15 @@ fn SmtpRelay.attempt(self, letter: Letter, to: [Address]) -> Attempt {
     return unreachable("{e}")
   }
 
-  var step = @send_envelope(edit exchange) catch e {
-    return blame_addresses(exchange.client, to, letter.off_call, e) else unreachable("{e}")
+  envelope = Envelope.answered(@send_envelope(edit exchange)) catch e { :lost(e) }
+  if envelope.why_broken_off(exchange.client) is some(problem)
+      and blame_addresses(exchange.client, to, letter.off_call, problem) is some(broken_off) {
+    return broken_off
   }
 
-  // With a 421, the relay says that it's hanging up.
-  if step is :failed(failure) and (failure is :malformed or exchange.client.code == 421) {
-    problem = exchange.client.to_error(failure, body_ended: false)
-    if blame_addresses(exchange.client, to, letter.off_call, problem) is some(broken_off) {
-      return broken_off
-    }
+  var step = match envelope {
+    :answered(last) => last
+    :lost(problem) => return unreachable("{problem}")
   }
 
   is_handed_over = step is :send_body
@@ -136,7 +139,20 @@ fn SmtpRelay.attempt(self, letter: Letter, to: [Address]) -> Attempt {
   :over(read_outcome(exchange.client, step, letter.kind, to, is_handed_over))
 }
 
-fn unreachable(problem: LogLine) -> Attempt {
+// What came of giving the relay the sender and the addresses.
+type Envelope = answered(smtp.Step) | lost(error.Error)
+
+// The relay breaks off if it hangs up, says that it will, goes silent or makes no sense.
+fn Envelope.why_broken_off(self, client: smtp.Client) -> error.Error? {
+  match self {
+    :lost(problem) => problem
+    :answered(:failed(failure)) if failure is :malformed or client.code == closing_code =>
+      client.to_error(failure, body_ended: false)
+    :answered(_) => none
+  }
+}
+
+fn unreachable(problem: LogLine) -> Ending {
   Log.line("couldn't reach the relay: {problem}")
   :over(:unavailable)
 }
@@ -147,35 +163,36 @@ fn blame_addresses(
   to: [Address],
   off_call: [Address],
   problem: error.Error,
-) -> Attempt? {
-  claim if result is some(attempt) and has_no_repeats(to) { attempt.fits(to) }
+) -> Ending? {
+  claim if result is some(ending) and has_no_repeats(to) { ending.fits(to) }
 
   // Each new connection has fewer addresses.
-  claim if result is some(attempt) { attempt is :broken_off(others, _) and others.size < to.size }
+  claim if result is some(ending) { ending is :broken_off(others, _) and others.size < to.size }
 
   if tasks.is_canceled() or not client.is_sender_accepted() { return none }
 
   // A relay may hang up just after a refusal, and then the next address isn't to blame. But finding
   // that out mustn't cost a second silence.
-  var may_blame = problem.cause is :timed_out or client.refusals.all(refusal => refusal.code == 421)
+  var may_blame =
+    problem.cause is :timed_out or client.refusals.all(refusal => refusal.code == closing_code)
   var others = List<Address>(), deferred = List<Address>()
   for index, person in to {
-    invariant if has_no_repeats(to) { Attempt.broken_off(others, deferred).fits(to[..index]) }
+    invariant if has_no_repeats(to) { Ending.broken_off(others, deferred).fits(to[..index]) }
 
     match client.recipient_status(index) {
-      :no_reply | :refused(_, 421) if may_blame => {
+      :no_reply | :refused(_, relay.closing_code) if may_blame => {
         Log.line("the relay broke off at {person}: {problem}")
         deferred.push(person)
         may_blame = false
       }
-      :no_reply | :refused(_, 421) | :accepted => others.push(person)
+      :no_reply | :refused(_, relay.closing_code) | :accepted => others.push(person)
       :refused(_, code) => if is_temporary(code) { deferred.push(person) }
     }
   }
 
   if others.size < to.size {
     log_refusals(client, to)
-    return Attempt.broken_off(others, deferred)
+    return Ending.broken_off(others, deferred)
   }
 
   // It took every address, so any of them may be the cause. A later alert would only do better
@@ -183,7 +200,7 @@ fn blame_addresses(
   on_call = without(to, off_call)
   if on_call.size == to.size { return none }
   Log.line("the relay broke off, perhaps because of someone who is off call: {problem}")
-  Attempt.broken_off(on_call, without(to, on_call))
+  Ending.broken_off(on_call, without(to, on_call))
 }
 
 fn message_id(letter: Letter) -> Text {
