@@ -73,6 +73,11 @@ spec fn Ending.fits(self, to: [Address]) -> Bool {
   }
 }
 
+// Whether it calls for a new connection, which has fewer addresses.
+spec fn Ending.narrows(self, to: [Address]) -> Bool {
+  self is :broken_off(others, _) and others.size < to.size and if has_no_repeats(to) { @fits(to) }
+}
+
 // If the relay breaks off because of an address, the others get the mail on a new connection.
 fn SmtpRelay.deliver(self, letter: Letter) -> Delivery {
   claim if has_no_repeats(letter.to) { result.fits(letter.to) }
@@ -117,8 +122,11 @@ fn SmtpRelay.call(self, letter: Letter, to: [Address]) -> Ending {
 
   envelope = Envelope.answered(@send_envelope(edit exchange)) catch e { :lost(e) }
   if envelope.why_broken_off(exchange.client) is some(problem)
-      and blame_addresses(exchange.client, to, letter.off_call, problem) is some(broken_off) {
-    return broken_off
+      and exchange.client.is_sender_accepted()
+      and not tasks.is_canceled() {
+    blamed =
+      blame_address(exchange.client, to, problem) else blame_off_call(to, letter.off_call, problem)
+    if blamed is some(broken_off) { return broken_off }
   }
 
   var step = match envelope {
@@ -157,50 +165,70 @@ fn unreachable(problem: LogLine) -> Ending {
   :over(:unavailable)
 }
 
-// Picks out the addresses that may have made the relay break off, if there are any.
-fn blame_addresses(
-  client: smtp.Client,
-  to: [Address],
-  off_call: [Address],
-  problem: error.Error,
-) -> Ending? {
-  claim if result is some(ending) and has_no_repeats(to) { ending.fits(to) }
+// Leaves out the address at which the relay broke off, and any that it had turned down. Returns
+// none if it took them all.
+fn blame_address(client: smtp.Client, to: [Address], problem: error.Error) -> Ending? {
+  claim if result is some(ending) { ending.narrows(to) }
 
-  // Each new connection has fewer addresses.
-  claim if result is some(ending) { ending is :broken_off(others, _) and others.size < to.size }
-
-  if tasks.is_canceled() or not client.is_sender_accepted() { return none }
+  var verdicts = address_verdicts(client, to)
 
   // A relay may hang up just after a refusal, and then the next address isn't to blame. But finding
   // that out mustn't cost a second silence.
-  var may_blame =
+  may_blame =
     problem.cause is :timed_out or client.refusals.all(refusal => refusal.code == closing_code)
-  var others = List<Address>(), deferred = List<Address>()
-  for index, person in to {
-    invariant if has_no_repeats(to) { Ending.broken_off(others, deferred).fits(to[..index]) }
-
-    match client.recipient_status(index) {
-      :no_reply | :refused(_, relay.closing_code) if may_blame => {
-        Log.line("the relay broke off at {person}: {problem}")
-        deferred.push(person)
-        may_blame = false
-      }
-      :no_reply | :refused(_, relay.closing_code) | :accepted => others.push(person)
-      :refused(_, code) => if is_temporary(code) { deferred.push(person) }
-    }
+  if may_blame and verdicts.find(:cut_off) is some(index) {
+    Log.line("the relay broke off at {to[index]}: {problem}")
+    verdicts[index] = :deferred
   }
 
-  if others.size < to.size {
-    log_refusals(client, to)
-    return Ending.broken_off(others, deferred)
-  }
+  (others, deferred) = sort_addresses(to, verdicts)
+  if others.size == to.size { return none }
+  log_refusals(client, to)
+  Ending.broken_off(others, deferred)
+}
 
-  // It took every address, so any of them may be the cause. A later alert would only do better
-  // without those who are off call.
+// If the relay took every address before it broke off, any of them may be the cause. A later alert
+// would only do better without those who are off call. Returns none if nobody is.
+fn blame_off_call(to: [Address], off_call: [Address], problem: error.Error) -> Ending? {
+  claim if result is some(ending) { ending.narrows(to) }
+
   on_call = without(to, off_call)
   if on_call.size == to.size { return none }
   Log.line("the relay broke off, perhaps because of someone who is off call: {problem}")
   Ending.broken_off(on_call, without(to, on_call))
+}
+
+// What the relay made of one address. It's cut off if the relay broke off there, or before it.
+type Verdict = accepted | deferred | refused | cut_off
+
+fn address_verdicts(client: smtp.Client, to: [Address]) -> List<Verdict> {
+  List.filled_by(to.size, index => match client.recipient_status(index) {
+    :accepted => :accepted
+    :no_reply | :refused(_, relay.closing_code) => :cut_off
+    :refused(_, code) => if is_temporary(code) { :deferred } else { :refused }
+  })
+}
+
+// Returns those who are neither deferred nor refused, and those who are deferred.
+fn sort_addresses(to: [Address], verdicts: [Verdict]) -> (List<Address>, List<Address>) {
+  claim if has_no_repeats(to) { Ending.broken_off(result.0, result.1).fits(to) }
+  claim result.0.size <= to.size
+  claim if result.0.size > 0 {
+    any verdict in verdicts { verdict is :accepted | :cut_off }
+  }
+
+  var others = List<Address>(), deferred = List<Address>()
+  for index, person in to {
+    invariant if has_no_repeats(to) { Ending.broken_off(others, deferred).fits(to[..index]) }
+
+    match verdicts[index] {
+      :accepted | :cut_off => others.push(person)
+      :deferred => deferred.push(person)
+      :refused => {}
+    }
+  }
+
+  (others, deferred)
 }
 
 fn message_id(letter: Letter) -> Text {
@@ -310,22 +338,22 @@ fn read_outcome(
     if failure is not :refused or not client.is_sender_accepted() { return :unavailable }
   }
 
-  var accepted = List<Address>(), deferred = List<Address>()
-  for index, person in to {
-    invariant every other in accepted { to[..index].has(other) and step is :sent | :partly_sent }
-    invariant every other in deferred { to[..index].has(other) }
-
-    match client.recipient_status(index) {
-      :refused(_, code) => if is_temporary(code) { deferred.push(person) }
-      :accepted if step is :sent | :partly_sent => accepted.push(person)
-
-      // It's the mail that was turned down, which is only final for a recovery mail.
-      :accepted | :no_reply => if kind is :alert or is_temporary(client.code) {
-        deferred.push(person)
-      }
-    }
+  // Those whose own address wasn't turned down share the mail's fate. Its refusal is only final for
+  // a recovery mail.
+  is_sent = step is :sent | :partly_sent
+  if_unsent: Verdict = if kind is :alert or is_temporary(client.code) {
+    :deferred
+  } else {
+    :refused
   }
 
+  verdicts = address_verdicts(client, to).map(verdict => match verdict {
+    :accepted if is_sent => verdict
+    :accepted | :cut_off => if_unsent
+    :deferred | :refused => verdict
+  })
+
+  (accepted, deferred) = sort_addresses(to, verdicts)
   :answered(accepted, deferred)
 }
 
