@@ -1,8 +1,9 @@
 // Sends the mails that outages owe, one at a time, and tries again until each is settled.
 import tasks
 import ./handovers { Handovers }
+import ./letters { Delivery, Letter }
 import ./on_call { Rota }
-import ./outages { Delivery, Letter, Outages }
+import ./outages { Outages }
 import ./relay { Relay }
 import ./schedule { Schedule }
 import ./store { Store }

@@ -1,7 +1,7 @@
 import io
 import sim
 import system { Disks, FakeDisk, FakeLog }
-import ./outages { Outage }
+import ./outage { Outage }
 import ./people { Address }
 
 type Trouble = refused | deferred | unconfirmed | down

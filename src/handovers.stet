@@ -1,5 +1,7 @@
 // Notices who comes on call during an outage. It does no I/O, and a restart begins it afresh.
-import ./outages { Mail, Outage, Outages }
+import ./letters { Mail }
+import ./outage { Outage }
+import ./outages { Outages }
 import ./people { Address, People, lower_case }
 
 pub type Handovers {

@@ -5,70 +5,9 @@
 part proofs/story
 
 import json { Json }
-import time
-import ./people { Address, People, joined, lower_case, without }
-
-pub data Outage {
-  id: Text,
-  began: Moment,
-  missed: Int,  // how many missed heartbeats it took to declare it
-  cause: Text,
-  attempts: Int,  // connections tried since the last good heartbeat or opening before it
-  ended: Moment? = none,
-  open_time: time.Seconds? = none,  // how much of it was in open hours, if it ended under --hours
-
-  // Whom the relay has accepted the alert for, and who is still owed it, since the relay didn't
-  // take it or they've come on call.
-  alerted: List<Address> = [],
-  alert_deferred: List<Address> = [],
-  has_newcomers: Bool = false,  // whether any have come on call since the relay last answered it
-
-  // Who is still owed the recovery mail, once it has gone out to the others.
-  recovery_deferred: List<Address> = [],
-
-  // Whom the recovery mail was last tried for, if it was deferred for any of them.
-  recovery_tried: List<Address> = [],
-}
-
-// A mail that's owed. It becomes a letter when it's tried.
-pub data Mail { outage_id: Text, is_alert: Bool }
-
-pub type Kind = alert | recovery(ended: Moment)
-
-pub data Letter {
-  kind: Kind,
-  outage: Outage,
-  to: List<Address>,
-  off_call: List<Address> = [],  // those of them who aren't on call
-}
-
-pub type Delivery =
-  // Anyone who is in neither list was refused for good. For an alert, only their address can be.
-  | answered(accepted: List<Address>, deferred: List<Address>)
-  | unavailable  // Nothing was sent, through no fault of this mail or its addresses.
-  | in_doubt     // The mail was handed over, and the relay didn't say what became of it.
-
-// Whether the delivery only names people in `to`, and nobody as both accepted and deferred.
-pub fn Delivery.fits(self, to: [Address]) -> Bool {
-  :answered(accepted, deferred) = self else return true
-  accepted.all(person => to.has(person))
-    and deferred.all(person => to.has(person) and not accepted.has(person))
-}
-
-pub fn Delivery.reached_nobody(self) -> Bool {
-  self is :unavailable or (self is :answered(accepted, _) and accepted.is_empty())
-}
-
-pub fn Delivery.reached_somebody(self) -> Bool {
-  self is :answered(accepted, _) and accepted.size > 0
-}
-
-pub fn Delivery.deferred(self) -> List<Address> {
-  if self is :answered(_, deferred) { deferred } else { [] }
-}
-
-// Whether nobody has the mail, and it's worth trying again.
-fn Delivery.is_put_off(self) -> Bool { @reached_nobody() and self != :answered([], []) }
+import ./letters { Delivery, Letter, Mail }
+import ./outage { Outage }
+import ./people { Address, People, without }
 
 pub type Outages {
   // In the order that their mails should go. One that's going on is last.
@@ -222,18 +161,6 @@ fn Outages.may_alert(self, outage: Outage) -> Bool {
 
 fn Outages.owes_recovery(self) -> Bool { @list.any(outage => outage.owes_recovery()) }
 
-pub fn Outage.alert(self) -> Mail { Mail { outage_id: @id, is_alert: true } }
-fn Outage.recovery(self) -> Mail { Mail { outage_id: @id, is_alert: false } }
-
-// Whether its recovery mail is due to anybody.
-fn Outage.owes_recovery(self) -> Bool {
-  @alerted.size > 0
-    and @ended is not none
-    and (@recovery_deferred.is_empty() or without(@recovery_deferred, @still_to_alert()).size > 0)
-}
-
-fn Outage.still_to_alert(self) -> List<Address> { without(@alert_deferred, @alerted) }
-
 // Returns the letter for a mail that's owed. It has to be settled before another is taken.
 //
 // Taking a recovery mail removes its outage. If that's saved before the mail is sent, no crash can
@@ -316,20 +243,6 @@ fn Outages.take_recovery_letter(edit self, on_call: People) -> Letter? {
   to = without(outage.recovery_recipients(on_call), outage.still_to_alert())
   prove outage.recovery_deferred.size > 0 or to.has(outage.alerted[0])
   Letter { kind: :recovery(ended), outage, to, off_call: without(to, on_call) }
-}
-
-fn Outage.recovery_recipients(self, on_call: [Address]) -> List<Address> {
-  claim if @recovery_deferred.size > 0 {
-    result == @recovery_deferred
-  } else {
-    (every person in @alerted { result.has(person) })
-      and every person in on_call { lower_case(result).has(person.lower_ascii()) }
-  }
-
-  if not @recovery_deferred.is_empty() { return @recovery_deferred }
-
-  // Those who are waiting keep the spelling that their alert has, so that they can be left out.
-  joined(@alerted + @still_to_alert(), on_call)
 }
 
 // Records what became of a letter. Returns false if it has to be tried again.

@@ -6,7 +6,7 @@ import smtp
 import tasks
 import tls
 import unix
-import ./outages { Delivery, Kind, Letter }
+import ./letters { Delivery, Kind, Letter }
 import ./people { Address, without }
 import ./wording
 

@@ -1,7 +1,7 @@
 import fake_net
 import streams
 import ./fake_relay { FakeRelay, Reaction, Refusal }
-import ./outages { Outage }
+import ./outage { Outage }
 
 with fake_net, FakeRelay = fake_relay.new_relay()
 

@@ -4,7 +4,8 @@
 // So an alert that's refused lets the next one by, and a relay that refused everything gets them in
 // order. An alert that's in doubt or overtaken is set aside, and tried between rounds.
 import backoff
-import ./outages { Delivery, Mail, Outages }
+import ./letters { Delivery, Mail }
+import ./outages { Outages }
 
 const first_wait = 1s
 const longest_wait_in_line = 30s

@@ -9,7 +9,8 @@ import uuid
 import ./detector { Beat, Detector, Thresholds }
 import ./hours { Hours }
 import ./hours_file { HoursFile }
-import ./outages { Outage, Outages }
+import ./outage { Outage }
+import ./outages { Outages }
 import ./protocol
 import ./sequence { Sequence }
 import ./session { Action, Event, Session }

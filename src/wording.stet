@@ -1,6 +1,7 @@
 // What the mails say.
 import time
-import ./outages { Letter, Outage }
+import ./letters { Letter }
+import ./outage { Outage }
 
 const unknown_length: Text = "unknown, because the clock was set back"
 

@@ -1,4 +1,4 @@
-import ./outages { Kind }
+import ./letters { Kind }
 
 const began = Moment.from_ms(1_800_000_005_250)
 
