@@ -1,7 +1,7 @@
 // Sends the mails that outages owe, one at a time, and tries again until each is settled.
 import tasks
 import ./handovers { Handovers }
-import ./letters { Delivery, Letter }
+import ./letters { Delivery, Kind, Letter }
 import ./on_call { Rota }
 import ./outages { Outages }
 import ./relay { Relay }
@@ -71,7 +71,7 @@ pub fn run(take rota: Rota) {
       else panic("only this task takes letters")
 
     // A try can take minutes, so one of a mail that's about to be dropped is cut short.
-    is_deferred = not mail.is_alert and not letter.outage.recovery_tried.is_empty()
+    is_deferred = mail.kind is :recovery and not letter.outage.recovery_tried.is_empty()
     delivery = tasks.cancel_when(
       () => send(letter),
       () => store.wait_for(forever, outages => is_deferred and outages.has_waiting_alert()),
@@ -101,16 +101,14 @@ fn send(letter: Letter) -> Delivery {
     letter.kind is :alert or store.wait_until_saved returned true
   }
 
-  is_alert = letter.kind is :alert
-  name: LogLine = if is_alert { "the alert" } else { "the recovery mail" }
-  is_saved = if is_alert {
-    store.wait_until_saved(alert_save_timeout)
-  } else {
-    wait_to_send_recovery()
+  name = log_name(letter.kind)
+  is_saved = match letter.kind {
+    :alert => store.wait_until_saved(alert_save_timeout)
+    :recovery => wait_to_send_recovery()
   }
 
   if tasks.is_canceled() { return :unavailable }
-  if not is_alert and not is_saved {
+  if letter.kind is :recovery and not is_saved {
     if not Store.outages().has_waiting_alert() {
       Log.line("{name} has to wait until the state can be saved")
       return :unavailable
@@ -135,6 +133,11 @@ fn send(letter: Letter) -> Delivery {
   }
 
   delivery
+}
+
+table log_name(kind: Kind) -> LogLine {
+  :alert    => "the alert"
+  :recovery => "the recovery mail"
 }
 
 // Returns whether the state is saved.

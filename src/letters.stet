@@ -2,17 +2,17 @@
 import ./outage { Outage }
 import ./people { Address }
 
-// A mail that's owed. It becomes a letter when it's tried.
-pub data Mail { outage_id: Text, is_alert: Bool }
+pub type Kind = alert | recovery
 
-pub type Kind = alert | recovery(ended: Moment)
+// A mail that's owed. It becomes a letter when it's tried.
+pub data Mail { outage_id: Text, kind: Kind }
 
 pub data Letter {
   kind: Kind,
   outage: Outage,
   to: List<Address>,
   off_call: List<Address> = [],  // those of them who aren't on call
-}
+} where kind is :alert or outage.ended is not none
 
 pub type Delivery =
   // Anyone who is in neither list was refused for good. For an alert, only their address can be.

@@ -25,8 +25,8 @@ pub data Outage {
   recovery_tried: List<Address> = [],
 }
 
-pub fn Outage.alert(self) -> Mail { Mail { outage_id: @id, is_alert: true } }
-pub fn Outage.recovery(self) -> Mail { Mail { outage_id: @id, is_alert: false } }
+pub fn Outage.alert(self) -> Mail { Mail { outage_id: @id, kind: :alert } }
+pub fn Outage.recovery(self) -> Mail { Mail { outage_id: @id, kind: :recovery } }
 
 // Whether its recovery mail is due to anybody.
 pub fn Outage.owes_recovery(self) -> Bool {

@@ -132,7 +132,7 @@ pub fn Outages.in_line(self) -> List<Mail> {
 
   // Nothing else is in line.
   claim every mail in result {
-    if mail.is_alert {
+    if mail.kind is :alert {
       any outage in @list {
         outage.id == mail.outage_id
           and if outage.alerted.is_empty() {
@@ -167,9 +167,7 @@ fn Outages.owes_recovery(self) -> Bool { @list.any(outage => outage.owes_recover
 // make it go twice. An alert stays until it's settled, so no crash can lose it.
 pub fn Outages.take_letter(edit self, mail: Mail, on_call: People) -> Letter? {
   spec id = mail.outage_id
-  claim if result is some(letter) {
-    letter.outage.id == id and (letter.kind is :alert) == mail.is_alert
-  }
+  claim if result is some(letter) { letter.outage.id == id and letter.kind == mail.kind }
 
   // Each mail that's in line or overtaken can be taken, unless two outages share its id.
   claim if result is none and @entries(id) <= 1 {
@@ -177,9 +175,13 @@ pub fn Outages.take_letter(edit self, mail: Mail, on_call: People) -> Letter? {
   }
 
   // Only an alert goes out of turn.
-  claim if mail.is_alert or result is none { self == old self } else { (old self).is_first(id) }
+  claim if mail.kind is :alert or result is none {
+    self == old self
+  } else {
+    (old self).is_first(id)
+  }
 
-  if mail.is_alert { return @alert_letter(mail.outage_id, on_call) }
+  if mail.kind is :alert { return @alert_letter(mail.outage_id, on_call) }
   if @is_first(mail.outage_id) { @take_recovery_letter(on_call) } else { none }
 }
 
@@ -212,9 +214,9 @@ fn Outages.alert_letter(self, id: Str, on_call: People) -> Letter? {
 fn Outages.take_recovery_letter(edit self, on_call: People) -> Letter? {
   // A recovery mail is for an outage that has ended and been announced, and is only taken once.
   claim if result is some(letter) {
-    letter.kind is :recovery(ended)
+    letter.kind is :recovery
       and letter.outage.alerted.size > 0
-      and letter.outage.ended == ended
+      and letter.outage.ended is not none
       and old @list == [letter.outage] + @list
   } else {
     @list == old @list
@@ -239,10 +241,9 @@ fn Outages.take_recovery_letter(edit self, on_call: People) -> Letter? {
 
   if not (try @list.first()).owes_recovery() { return none }
   outage = @list.remove(0)
-  ended = outage.ended else panic("only an outage that's over owes a recovery mail")
   to = without(outage.recovery_recipients(on_call), outage.still_to_alert())
   prove outage.recovery_deferred.size > 0 or to.has(outage.alerted[0])
-  Letter { kind: :recovery(ended), outage, to, off_call: without(to, on_call) }
+  Letter { kind: :recovery, outage, to, off_call: without(to, on_call) }
 }
 
 // Records what became of a letter. Returns false if it has to be tried again.
@@ -287,7 +288,7 @@ pub fn Outages.settle(edit self, letter: Letter, delivery: Delivery) -> Bool {
   // Only the letter's own outage changes, and only a recovery mail's is ever put back.
   claim every id: Text {
     @entries(id)
-      <= (old self).entries(id) + Int(letter.kind is :recovery(_) and id == letter.outage.id)
+      <= (old self).entries(id) + Int(letter.kind is :recovery and id == letter.outage.id)
   }
 
   claim every outage in @overtaken { (old self).has(outage) }
@@ -346,7 +347,7 @@ spec fn Outages.entries(self, id: Str) -> Int {
 }
 
 fn Outages.settle_first(edit self, letter: Letter, delivery: Delivery) -> Bool {
-  require letter.kind is :recovery(_) or @list.first()?.id == letter.outage.id
+  require letter.kind is :recovery or @list.first()?.id == letter.outage.id
 
   // An alert counts as sent to just those whom the relay accepted it for, and stays owed to those
   // whom it deferred.
@@ -371,13 +372,13 @@ fn Outages.settle_first(edit self, letter: Letter, delivery: Delivery) -> Bool {
 
   // No other outage's alert is dropped, or counted as sent.
   claim every index, earlier in old @list {
-    if earlier.alerted.size == 0 and (index > 0 or letter.kind is :recovery(_)) {
+    if earlier.alerted.size == 0 and (index > 0 or letter.kind is :recovery) {
       @list.get(index + @list.size - old @list.size) == earlier
     }
   }
 
   // A recovery mail is only tried again for people who certainly didn't get it.
-  claim if letter.kind is :recovery(_) and @list != old @list and not delivery.is_put_off() {
+  claim if letter.kind is :recovery and @list != old @list and not delivery.is_put_off() {
     @list[0].recovery_deferred.size > 0
       and @list[0] == Outage {
         ..letter.outage,
@@ -387,13 +388,13 @@ fn Outages.settle_first(edit self, letter: Letter, delivery: Delivery) -> Bool {
   }
 
   // A try that's put off can't keep anybody from the next one.
-  claim if letter.kind is :recovery(_) and @list != old @list and delivery.is_put_off() {
+  claim if letter.kind is :recovery and @list != old @list and delivery.is_put_off() {
     @list[0] == Outage { ..letter.outage, recovery_tried: @list[0].recovery_tried }
   }
 
   // A recovery mail that's deferred gives way to the next outage, and one that has only been
   // waiting for the relay doesn't.
-  claim if letter.kind is :recovery(_) {
+  claim if letter.kind is :recovery {
     if delivery is :unavailable {
       @list == [letter.outage] + old @list
     } else if @list != old @list {
@@ -403,7 +404,7 @@ fn Outages.settle_first(edit self, letter: Letter, delivery: Delivery) -> Bool {
 
   match letter.kind {
     :alert => @settle_alert(delivery)
-    :recovery(_) => @settle_recovery(letter, delivery)
+    :recovery => @settle_recovery(letter, delivery)
   }
 }
 

@@ -1,3 +1,5 @@
+import ./letters { Kind }
+
 const ann: Address = "ann@ops.test"
 const bo: Address = "bo@ops.test"
 
@@ -16,7 +18,7 @@ fn Outages.post(edit self, on_call: People, delivery: Delivery? = none) -> Text 
 
 // Takes an outage's alert, whether or not it's next.
 fn Outages.post_for(edit self, id: Str, on_call: People, delivery: Delivery? = none) -> Text {
-  @post_mail(Mail { outage_id: id, is_alert: true }, on_call, delivery)
+  @post_mail(Mail { outage_id: id, kind: :alert }, on_call, delivery)
 }
 
 fn Outages.post_mail(edit self, mail: Mail, on_call: People, delivery: Delivery?) -> Text {
@@ -184,8 +186,7 @@ test "an outage that begins as an overtaken alert is being sent drops its recove
   var outages = with_alert_overtaken()
   outages.recover()
   expect outages.post([ann]) == "recovery B to ann"
-  letter =
-    outages.take_letter(Mail { outage_id: "A", is_alert: true }, [ann]) else panic("it's owed")
+  letter = outages.take_letter(Mail { outage_id: "A", kind: :alert }, [ann]) else panic("it's owed")
   outages.add("C")
   expect outages.settle(letter, :answered([ann], []))
   expect outages.post([ann]) == "alert C to ann" and outages.post_for("A", [ann]) == "nothing"
@@ -248,7 +249,7 @@ test "a later alert can go ahead of a deferred person's, but not of a recovery m
 
 fn Story.mail_ann(edit self, id: Str = "A") {
   // At most one of these is owed.
-  for is_alert in [true, false] { @take_letter(Mail { outage_id: id, is_alert }, [ann]) }
+  for kind in Kind.all { @take_letter(Mail { outage_id: id, kind }, [ann]) }
   @save()
   @send(:answered([ann], []))
   @settle()

@@ -107,8 +107,8 @@ pub fn Schedule.record_failure(
   is_overtaken = outages.overtaken.any(outage => outage.alert() == mail)
   edit retry = @retries[mail]
   retry.last_try = match delivery {
-    :in_doubt if mail.is_alert => :in_doubt
-    :answered(_, _) if mail.is_alert => :refused(took)
+    :in_doubt if mail.kind is :alert => :in_doubt
+    :answered(_, _) if mail.kind is :alert => :refused(took)
     else => :failed
   }
 
@@ -127,7 +127,9 @@ pub fn Schedule.record_failure(
   if delivery is :unavailable { @round.clear() } else { _ = @round.swap_remove(mail) }
 
   // Whoever has just had the alert doesn't inherit the wait of someone else's recovery mail.
-  if mail.is_alert and delivery.reached_somebody() { @renew(Mail { ..mail, is_alert: false }) }
+  if mail.kind is :alert and delivery.reached_somebody() {
+    @renew(Mail { ..mail, kind: :recovery })
+  }
 }
 
 fn owed(outages: Outages) -> List<Mail> { outages.in_line() + overtaken(outages) }

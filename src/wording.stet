@@ -8,33 +8,41 @@ const unknown_length: Text = "unknown, because the clock was set back"
 pub fn subject(letter: Letter, feed: Str) -> Text {
   match letter.kind {
     :alert => "Feed DOWN: {feed}"
-    :recovery(_) => "Feed recovered: {feed}"
+    :recovery => "Feed recovered: {feed}"
+  }
+}
+
+pub fn body(letter: Letter, feed: Str) -> Text {
+  match letter.kind {
+    :alert => alert_body(letter.outage, feed)
+    :recovery => recovery_body(letter.outage, feed)
   }
 }
 
 // An alert only has facts that don't change, since it may be sent again under the same Message-ID.
-pub fn body(letter: Letter, feed: Str) -> Text {
-  outage = letter.outage
-  match letter.kind {
-    :alert => """
-      The feed at {feed} is down, after {outage.missed.with_noun("missed heartbeat", "missed heartbeats")} in a row.
+fn alert_body(outage: Outage, feed: Str) -> Text {
+  """
+    The feed at {feed} is down, after {outage.missed.with_noun("missed heartbeat", "missed heartbeats")} in a row.
 
-      Down since: {clock_time(outage.began)}
-      Last problem: {outage.cause}
+    Down since: {clock_time(outage.began)}
+    Last problem: {outage.cause}
 
-      The watchdog keeps reconnecting, and will write again when the feed recovers.
+    The watchdog keeps reconnecting, and will write again when the feed recovers.
 
-      """
-    :recovery(ended) => """
-      The feed at {feed} has recovered.
+    """
+}
 
-      Down since: {clock_time(outage.began)}
-      Up since: {clock_time(ended)}
-      Outage length: {length(ended - outage.began)}{open_hours_line(outage, ended)}
-      Reconnect attempts: {outage.attempts}
+fn recovery_body(outage: Outage, feed: Str) -> Text {
+  ended = outage.ended else panic("only an outage that's over has a recovery mail")
+  """
+    The feed at {feed} has recovered.
 
-      """
-  }
+    Down since: {clock_time(outage.began)}
+    Up since: {clock_time(ended)}
+    Outage length: {length(ended - outage.began)}{open_hours_line(outage, ended)}
+    Reconnect attempts: {outage.attempts}
+
+    """
 }
 
 fn open_hours_line(outage: Outage, ended: Moment) -> Text {

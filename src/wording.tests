@@ -2,8 +2,8 @@ import ./letters { Kind }
 
 const began = Moment.from_ms(1_800_000_005_250)
 
-fn letter(kind: Kind) -> Letter {
-  outage = Outage { id: "A", began, missed: 3, cause: "the feed went silent", attempts: 7 }
+fn letter(kind: Kind, ended: Moment? = none) -> Letter {
+  outage = Outage { id: "A", began, ended, missed: 3, cause: "the feed went silent", attempts: 7 }
   Letter { kind, outage, to: ["ann@ops.test"] }
 }
 
@@ -21,7 +21,7 @@ test "an alert says since when, and why" {
 }
 
 test "a recovery mail gives the outage's length and the reconnect attempts" {
-  recovery = letter(:recovery(began + 125s))
+  recovery = letter(:recovery, began + 125s)
   expect subject(recovery, "feed:7000") == "Feed recovered: feed:7000"
   expect body(recovery, "feed:7000") == """
     The feed at feed:7000 has recovered.
@@ -35,7 +35,7 @@ test "a recovery mail gives the outage's length and the reconnect attempts" {
 }
 
 fn lengths(whole: Duration, open_time: Duration) -> Text {
-  var recovery = letter(:recovery(began + whole))
+  var recovery = letter(:recovery, began + whole)
   recovery.outage.open_time = open_time
   text = body(recovery, "feed:7000")
   text.lines()[4..6].join("; ")

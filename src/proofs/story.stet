@@ -117,7 +117,7 @@ pub fn Story.send(edit self, delivery: Delivery) {
       if delivery is :answered(_, _) { @is_announced = true }
       if is_accepted { @alerts += 1 }
     }
-    :recovery(_) => {
+    :recovery => {
       @is_closed = true
       if is_accepted or (delivery is :in_doubt and letter.to.has(@person)) { @recoveries += 1 }
     }
@@ -209,7 +209,7 @@ spec fn Story.could_hold(self, letter: Letter) -> Bool {
       @entries(@memory) == 1
         and if @memory.knows_alert or @recoveries > 0 { not letter.to.has(@person) }
     }
-    :recovery(_) => if letter.outage.id == @id {
+    :recovery => if letter.outage.id == @id {
       @has_begun
         and @entries(@memory) == 0
         and @is_true_of(letter.outage, @memory)
@@ -221,7 +221,7 @@ spec fn Story.could_hold(self, letter: Letter) -> Bool {
 }
 
 spec fn Story.could_send(self, letter: Letter, is_saved: Bool) -> Bool {
-  if letter.kind is :recovery(_) and letter.outage.id == @id {
+  if letter.kind is :recovery and letter.outage.id == @id {
     @spares_person(letter.outage)
       and (if @recoveries > 0 { not letter.to.has(@person) })
       and (if is_saved { @entries(@disk) == 0 })
@@ -230,7 +230,7 @@ spec fn Story.could_send(self, letter: Letter, is_saved: Bool) -> Bool {
 
 spec fn Story.could_settle(self, letter: Letter, delivery: Delivery) -> Bool {
   if letter.outage.id == @id {
-    (if letter.kind is :recovery(_) and delivery.reached_nobody() { @spares_person(letter.outage) })
+    (if letter.kind is :recovery and delivery.reached_nobody() { @spares_person(letter.outage) })
       and if delivery is :answered(accepted, deferred) {
         (if accepted.size > 0 { @is_announced })
           and (if @recoveries > 0 { not deferred.has(@person) })
