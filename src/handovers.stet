@@ -30,7 +30,7 @@ pub fn Handovers.notice(edit self, edit outages: Outages, on_call: People) -> Ma
   // unless they were known already.
   claim if (old outages).list.last() is some(before)
       and before.ended is none
-      and before.alerted.size > 0 {
+      and before.is_announced() {
     every person in on_call {
       (old self).knows(before, person)
         or lower_case(before.alerted + before.alert_deferred).has(person.lower_ascii())
@@ -53,7 +53,7 @@ pub fn Handovers.notice(edit self, edit outages: Outages, on_call: People) -> Ma
     every person: Address {
       @knows(before, person)
         == (lower_case(on_call).has(person.lower_ascii())
-          or (before.alerted.size > 0
+          or (before.is_announced()
             and ((old self).knows(before, person)
               or lower_case(before.alerted + before.alert_deferred).has(person.lower_ascii()))))
     }
@@ -63,19 +63,18 @@ pub fn Handovers.notice(edit self, edit outages: Outages, on_call: People) -> Ma
   outage = outages.list[outages.list.size - 1]
   if outage.id != @outage_id { self = Handovers { outage_id: outage.id } }
 
-  is_announced = not outage.alerted.is_empty()
-  if is_announced {
+  if outage.is_announced() {
     @known.extend(lower_case(outage.alerted + outage.alert_deferred))
   }
 
   newcomers = on_call.filter(person => not @known.has(person.lower_ascii()))
 
   // Until somebody has the alert, each try goes to whoever is on call, and no refusal is final.
-  if not is_announced { @known.clear() }
+  if not outage.is_announced() { @known.clear() }
   @known.extend(lower_case(on_call))
 
   if newcomers.is_empty() { return none }
-  if is_announced { outages.owe_alert(newcomers) }
+  if outage.is_announced() { outages.owe_alert(newcomers) }
   outage.alert()
 }
 

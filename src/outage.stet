@@ -28,9 +28,16 @@ pub data Outage {
 pub fn Outage.alert(self) -> Mail { Mail { outage_id: @id, kind: :alert } }
 pub fn Outage.recovery(self) -> Mail { Mail { outage_id: @id, kind: :recovery } }
 
+// Whether the relay has accepted its alert for anybody.
+pub fn Outage.is_announced(self) -> Bool {
+  claim result == (@alerted.size > 0)  // Many other claims rest on this.
+
+  not @alerted.is_empty()
+}
+
 // Whether its recovery mail is due to anybody.
 pub fn Outage.owes_recovery(self) -> Bool {
-  @alerted.size > 0
+  @is_announced()
     and @ended is not none
     and (@recovery_deferred.is_empty() or without(@recovery_deferred, @still_to_alert()).size > 0)
 }

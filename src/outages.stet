@@ -16,12 +16,12 @@ pub type Outages {
   // Those that nobody is known to have heard of, though a later one has been announced.
   pub readonly overtaken: List<Outage> = [],
 }
-  claim every outage in @overtaken { outage.alerted.size == 0 }
+  claim every outage in @overtaken { not outage.is_announced() }
 
   // No outage is forgotten until its alert has been accepted, which only `settle` hears of.
   claim every method except [settle, bring_forward] {
     @overtaken == old @overtaken and every earlier in old @list {
-      earlier.alerted.size > 0 or any later in @list { later.id == earlier.id }
+      earlier.is_announced() or any later in @list { later.id == earlier.id }
     }
   }
 
@@ -72,7 +72,7 @@ pub fn Outages.end(edit self, at: Moment, open_time: Duration? = none) {
 }
 
 // Whether there's an outage in `list` that nobody has heard of.
-pub fn Outages.has_waiting_alert(self) -> Bool { @list.any(outage => outage.alerted.is_empty()) }
+pub fn Outages.has_waiting_alert(self) -> Bool { @list.any(outage => not outage.is_announced()) }
 
 // Whether another outage has begun since the relay deferred a recovery mail.
 pub fn Outages.is_held_up(self) -> Bool {
@@ -112,14 +112,14 @@ pub fn Outages.make_way(edit self) -> Mail? {
 pub fn Outages.in_line(self) -> List<Mail> {
   // Only a recovery mail can keep an alert out of line.
   claim every index, outage in @list {
-    if outage.alerted.is_empty() and (index == 0 or not @owes_recovery()) {
+    if not outage.is_announced() and (index == 0 or not @owes_recovery()) {
       result.has(outage.alert())
     }
   }
 
   // Nothing keeps out one that others have had.
   claim every outage in @list {
-    if outage.alerted.size > 0
+    if outage.is_announced()
         and any person in outage.alert_deferred { not outage.alerted.has(person) } {
       result.has(outage.alert())
     }
@@ -135,10 +135,10 @@ pub fn Outages.in_line(self) -> List<Mail> {
     if mail.kind is :alert {
       any outage in @list {
         outage.id == mail.outage_id
-          and if outage.alerted.is_empty() {
-            @is_first(outage.id) or not @owes_recovery()
-          } else {
+          and if outage.is_announced() {
             any person in outage.alert_deferred { not outage.alerted.has(person) }
+          } else {
+            @is_first(outage.id) or not @owes_recovery()
           }
       }
     } else {
@@ -152,10 +152,10 @@ pub fn Outages.in_line(self) -> List<Mail> {
 }
 
 fn Outages.may_alert(self, outage: Outage) -> Bool {
-  if outage.alerted.is_empty() {
-    @is_first(outage.id) or not @owes_recovery()
-  } else {
+  if outage.is_announced() {
     outage.still_to_alert().size > 0
+  } else {
+    @is_first(outage.id) or not @owes_recovery()
   }
 }
 
@@ -195,19 +195,19 @@ fn Outages.alert_letter(self, id: Str, on_call: People) -> Letter? {
   // An outage that nobody has heard of is announced to whoever is on call. After that, its alert
   // goes to everyone who is still owed it, and to nobody who has had it.
   claim if result is some(letter) {
-    if letter.outage.alerted.is_empty() {
-      letter.to == on_call
-    } else {
+    if letter.outage.is_announced() {
       every person: Address {
         letter.to.has(person)
           == (letter.outage.alert_deferred.has(person) and not letter.outage.alerted.has(person))
       }
+    } else {
+      letter.to == on_call
     }
   }
 
   in_line = @list.first_where(outage => outage.id == id and @may_alert(outage))
   outage = try (in_line else @overtaken.first_where(outage => outage.id == id))
-  to: List<Address> = if outage.alerted.is_empty() { on_call } else { outage.still_to_alert() }
+  to: List<Address> = if outage.is_announced() { outage.still_to_alert() } else { on_call }
   Letter { kind: :alert, outage, to, off_call: without(to, on_call) }
 }
 
@@ -215,7 +215,7 @@ fn Outages.take_recovery_letter(edit self, on_call: People) -> Letter? {
   // A recovery mail is for an outage that has ended and been announced, and is only taken once.
   claim if result is some(letter) {
     letter.kind is :recovery
-      and letter.outage.alerted.size > 0
+      and letter.outage.is_announced()
       and letter.outage.ended is not none
       and old @list == [letter.outage] + @list
   } else {
@@ -230,7 +230,7 @@ fn Outages.take_recovery_letter(edit self, on_call: People) -> Letter? {
   }
 
   // Every such outage has its recovery mail taken, unless only those people are still owed it.
-  claim if (old @list).first() is some(oldest) and oldest.alerted.size > 0 {
+  claim if (old @list).first() is some(oldest) and oldest.is_announced() {
     (result is not none)
       == (oldest.ended is not none
         and (oldest.recovery_deferred.is_empty()
@@ -254,8 +254,8 @@ pub fn Outages.settle(edit self, letter: Letter, delivery: Delivery) -> Bool {
 
   // No alert is forgotten, or counted as sent, until somebody has it.
   claim every outage in old @list + old @overtaken {
-    if outage.alerted.size == 0 and not (is_accepted_alert and outage.id == letter.outage.id) {
-      any kept in @list + @overtaken { kept.id == outage.id and kept.alerted.size == 0 }
+    if not outage.is_announced() and not (is_accepted_alert and outage.id == letter.outage.id) {
+      any kept in @list + @overtaken { kept.id == outage.id and not kept.is_announced() }
     }
   }
 
@@ -324,7 +324,7 @@ fn Outages.bring_forward(edit self, id: Str) -> Bool {
     @list.find_where(outage => outage.id == id) else panic("an alert stays until it's settled")
 
   // It was announced in its turn, so it takes nothing from the others.
-  if not @list[index].alerted.is_empty() {
+  if @list[index].is_announced() {
     outage = @list.remove(index)
     @list.insert(0, outage)
     return true
@@ -335,7 +335,7 @@ fn Outages.bring_forward(edit self, id: Str) -> Bool {
   }
 
   // Any other that it has passed was only owed to people who were deferred, and gives way.
-  @overtaken += @list[..index].filter(outage => outage.alerted.is_empty())
+  @overtaken += @list[..index].filter(outage => not outage.is_announced())
   @list.remove_range(0, index)
   true
 }
@@ -353,7 +353,7 @@ fn Outages.settle_first(edit self, letter: Letter, delivery: Delivery) -> Bool {
   // whom it deferred.
   claim if letter.kind is :alert {
     if (old self).gives_way(delivery) {
-      old @list == [old @list[0]] + @list and old @list[0].alerted.size > 0
+      old @list == [old @list[0]] + @list and old @list[0].is_announced()
     } else if delivery is :answered(accepted, deferred) {
       @list.size == old @list.size
         and @list[0].alerted == old @list[0].alerted + accepted
@@ -372,7 +372,7 @@ fn Outages.settle_first(edit self, letter: Letter, delivery: Delivery) -> Bool {
 
   // No other outage's alert is dropped, or counted as sent.
   claim every index, earlier in old @list {
-    if earlier.alerted.size == 0 and (index > 0 or letter.kind is :recovery) {
+    if not earlier.is_announced() and (index > 0 or letter.kind is :recovery) {
       @list.get(index + @list.size - old @list.size) == earlier
     }
   }
@@ -412,7 +412,7 @@ fn Outages.settle_first(edit self, letter: Letter, delivery: Delivery) -> Bool {
 // deferred mustn't hold up the next outage's alert.
 fn Outages.gives_way(self, delivery: Delivery) -> Bool {
   @list.size > 1
-    and not @list[0].alerted.is_empty()
+    and @list[0].is_announced()
     and not @list[0].recovery_deferred.is_empty()
     and not @list[0].owes_recovery()
     and (delivery is :in_doubt or delivery.reached_nobody())
@@ -429,7 +429,7 @@ fn Outages.settle_alert(edit self, delivery: Delivery) -> Bool {
   outage.alerted += accepted
   outage.alert_deferred = deferred
   outage.has_newcomers = false
-  not outage.alerted.is_empty() and deferred.is_empty()
+  outage.is_announced() and deferred.is_empty()
 }
 
 fn Outages.settle_recovery(edit self, letter: Letter, delivery: Delivery) -> Bool {

@@ -1,8 +1,8 @@
 // Which of the owed mails to try next, and when. It does no I/O, and a restart begins it afresh.
 //
 // The mails in line are tried in rounds, each from the front, with a wait after a round that fails.
-// So an alert that's refused lets the next one by, and a relay that refused everything gets them in
-// order. An alert that's in doubt or overtaken is set aside, and tried between rounds.
+// So an alert that's turned down lets the next one by, and a relay that turned down everything gets
+// them in order. An alert that's in doubt or overtaken is set aside, and tried between rounds.
 import backoff
 import ./letters { Delivery, Mail }
 import ./outages { Outages }
@@ -12,12 +12,15 @@ const longest_wait_in_line = 30s
 const first_wait_in_doubt = 30s
 const longest_wait_aside = 1h
 
-// Refused alerts are tried again ahead of a new mail, in case the relay has been mended, but only
-// if their last tries took less than this in all.
+// Alerts that were turned down are tried again ahead of a new mail, in case the relay has been
+// mended, but only if their last tries took less than this in all.
 const max_hold_up = 1s
 
-// A deferred alert counts as refused.
-type LastTry = not_yet | failed | refused(took: Duration) | in_doubt
+type LastTry =
+  | not_yet
+  | turned_down(took: Duration)  // The relay refused or deferred an alert.
+  | in_doubt                     // It never confirmed an alert.
+  | failed                       // The mail is still owed for any other reason.
 
 data Retry {
   last_try: LastTry = :not_yet,
@@ -63,8 +66,9 @@ pub fn Schedule.choose(edit self, outages: Outages, now: MonotonicTime) -> Mail?
   @catch_up(outages, now)
   line = @line(outages)
   if has_news or (now >= @next_round and not line.any(mail => @round.has(mail))) {
-    is_urgent = line.any(mail => @last_try(mail) == :not_yet) and @refusal_time(line) >= max_hold_up
-    @round = Set.of(line.filter(mail => not is_urgent or @last_try(mail) is not :refused(_)))
+    is_urgent =
+      line.any(mail => @last_try(mail) == :not_yet) and @time_to_turn_down(line) >= max_hold_up
+    @round = Set.of(line.filter(mail => not is_urgent or @last_try(mail) is not :turned_down(_)))
   }
 
   if line.first_where(mail => @round.has(mail)) is some(mail) { return mail }
@@ -108,7 +112,7 @@ pub fn Schedule.record_failure(
   edit retry = @retries[mail]
   retry.last_try = match delivery {
     :in_doubt if mail.kind is :alert => :in_doubt
-    :answered(_, _) if mail.kind is :alert => :refused(took)
+    :answered(_, _) if mail.kind is :alert => :turned_down(took)
     else => :failed
   }
 
@@ -135,7 +139,7 @@ pub fn Schedule.record_failure(
 fn owed(outages: Outages) -> List<Mail> { outages.in_line() + overtaken(outages) }
 
 fn newest_alert(outages: Outages) -> Mail? {
-  outages.list.last_where(outage => outage.alerted.is_empty())?.alert()
+  outages.list.last_where(outage => not outage.is_announced())?.alert()
 }
 
 fn overtaken(outages: Outages) -> List<Mail> { outages.overtaken.map(outage => outage.alert()) }
@@ -148,10 +152,10 @@ fn Schedule.aside(self, outages: Outages) -> List<Mail> {
   outages.in_line().filter(mail => @last_try(mail) == :in_doubt) + overtaken(outages)
 }
 
-fn Schedule.refusal_time(self, mails: [Mail]) -> Duration {
+fn Schedule.time_to_turn_down(self, mails: [Mail]) -> Duration {
   var total = 0s
   for mail in mails {
-    if @last_try(mail) is :refused(took) { total += took }
+    if @last_try(mail) is :turned_down(took) { total += took }
   }
 
   total

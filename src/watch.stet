@@ -287,7 +287,7 @@ fn Watch.judge(edit self, beat: Beat) {
   claim after Detector.record returned some(:came_up(_)) { Outages.end called }
 
   // A new outage owes both of its mails.
-  claim before Outages.begin(_, outage) { outage.ended is none and outage.alerted.is_empty() }
+  claim before Outages.begin(_, outage) { outage.ended is none and not outage.is_announced() }
 
   // The next heartbeat falls due as this one is judged.
   due = replace(edit @heartbeat_due, Clock.now())
