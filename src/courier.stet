@@ -71,7 +71,7 @@ pub fn run(take rota: Rota) {
       else panic("only this task takes letters")
 
     // A try can take minutes, so one of a mail that's about to be dropped is cut short.
-    is_deferred = mail.kind is :recovery and not letter.outage.recovery_tried.is_empty()
+    is_deferred = mail.kind is :recovery and letter.outage.recovery_progress is :stuck(_)
     delivery = tasks.cancel_when(
       () => send(letter),
       () => store.wait_for(forever, outages => is_deferred and outages.has_waiting_alert()),

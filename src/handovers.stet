@@ -33,15 +33,15 @@ pub fn Handovers.notice(edit self, edit outages: Outages, on_call: People) -> Ma
       and before.is_announced() {
     every person in on_call {
       (old self).knows(before, person)
-        or lower_case(before.alerted + before.alert_deferred).has(person.lower_ascii())
-        or (outages.list.last() is some(after) and after.alert_deferred.has(person))
+        or lower_case(before.alerted + before.alert_owed_to).has(person.lower_ascii())
+        or (outages.list.last() is some(after) and after.alert_owed_to.has(person))
     }
   }
 
   // It isn't newly owed to anyone who is off call, is known, or has it under any spelling.
   claim if (old outages).list.last() is some(before) and outages.list.last() is some(after) {
-    every person in after.alert_deferred {
-      before.alert_deferred.has(person)
+    every person in after.alert_owed_to {
+      before.alert_owed_to.has(person)
         or (on_call.has(person)
           and not (old self).knows(before, person)
           and every other in before.alerted { other.lower_ascii() != person.lower_ascii() })
@@ -55,7 +55,7 @@ pub fn Handovers.notice(edit self, edit outages: Outages, on_call: People) -> Ma
         == (lower_case(on_call).has(person.lower_ascii())
           or (before.is_announced()
             and ((old self).knows(before, person)
-              or lower_case(before.alerted + before.alert_deferred).has(person.lower_ascii()))))
+              or lower_case(before.alerted + before.alert_owed_to).has(person.lower_ascii()))))
     }
   }
 
@@ -64,7 +64,7 @@ pub fn Handovers.notice(edit self, edit outages: Outages, on_call: People) -> Ma
   if outage.id != @outage_id { self = Handovers { outage_id: outage.id } }
 
   if outage.is_announced() {
-    @known.extend(lower_case(outage.alerted + outage.alert_deferred))
+    @known.extend(lower_case(outage.alerted + outage.alert_owed_to))
   }
 
   newcomers = on_call.filter(person => not @known.has(person.lower_ascii()))

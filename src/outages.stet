@@ -51,12 +51,12 @@ pub fn Outages.owe_alert(edit self, newcomers: [Address]) {
   claim @list.size == old @list.size and @list[..last] == (old @list)[..last]
   claim @list[last] == Outage {
     ..(old @list)[last],
-    alert_deferred: (old @list)[last].alert_deferred + newcomers,
+    alert_owed_to: (old @list)[last].alert_owed_to + newcomers,
     has_newcomers: true,
   }
 
   edit outage = @list[@list.size - 1]
-  outage.alert_deferred.extend(newcomers)
+  outage.alert_owed_to.extend(newcomers)
   outage.has_newcomers = true
 }
 
@@ -76,7 +76,7 @@ pub fn Outages.has_waiting_alert(self) -> Bool { @list.any(outage => not outage.
 
 // Whether another outage has begun since the relay deferred a recovery mail.
 pub fn Outages.is_held_up(self) -> Bool {
-  @has_waiting_alert() and @list[0].owes_recovery() and @list[0].recovery_tried.size > 0
+  @has_waiting_alert() and @list[0].owes_recovery() and @list[0].recovery_progress is :stuck(_)
 }
 
 // Drops that mail for those whom it was tried for, and returns it. Don't call this while a letter
@@ -88,21 +88,27 @@ pub fn Outages.make_way(edit self) -> Mail? {
   // The other outages stay as they were. This one stays if anybody else is still owed a mail.
   claim if result is not none {
     spec first = (old @list)[0]
-    spec others =
-      first.recovery_recipients([]).filter(person => not first.recovery_tried.has(person))
+    spec others = first.recovery_recipients([])
+      .filter(person => not (first.recovery_progress is :stuck(tried) and tried.has(person)))
     if others.size == 0 {
       old @list == [first] + @list
     } else {
       @list
-        == [Outage { ..first, recovery_deferred: others, recovery_tried: [] }] + (old @list)[1..]
+        == [Outage { ..first, recovery_owed_to: :only(others), recovery_progress: :in_turn }]
+          + (old @list)[1..]
     }
   }
 
   if not @is_held_up() { return none }
   outage = @list.remove(0)
-  others = without(outage.recovery_recipients([]), outage.recovery_tried)
+  :stuck(tried_for) = outage.recovery_progress else panic("only a stuck mail is dropped")
+  others = without(outage.recovery_recipients([]), tried_for)
   if not others.is_empty() {
-    @list.insert(0, Outage { ..outage, recovery_deferred: others, recovery_tried: [] })
+    @list.insert(0, Outage {
+      ..outage,
+      recovery_owed_to: :only(others),
+      recovery_progress: :in_turn,
+    })
   }
 
   outage.recovery()
@@ -120,7 +126,7 @@ pub fn Outages.in_line(self) -> List<Mail> {
   // Nothing keeps out one that others have had.
   claim every outage in @list {
     if outage.is_announced()
-        and any person in outage.alert_deferred { not outage.alerted.has(person) } {
+        and any person in outage.alert_owed_to { not outage.alerted.has(person) } {
       result.has(outage.alert())
     }
   }
@@ -136,7 +142,7 @@ pub fn Outages.in_line(self) -> List<Mail> {
       any outage in @list {
         outage.id == mail.outage_id
           and if outage.is_announced() {
-            any person in outage.alert_deferred { not outage.alerted.has(person) }
+            any person in outage.alert_owed_to { not outage.alerted.has(person) }
           } else {
             @is_first(outage.id) or not @owes_recovery()
           }
@@ -198,7 +204,7 @@ fn Outages.alert_letter(self, id: Str, on_call: People) -> Letter? {
     if letter.outage.is_announced() {
       every person: Address {
         letter.to.has(person)
-          == (letter.outage.alert_deferred.has(person) and not letter.outage.alerted.has(person))
+          == (letter.outage.alert_owed_to.has(person) and not letter.outage.alerted.has(person))
       }
     } else {
       letter.to == on_call
@@ -225,7 +231,7 @@ fn Outages.take_recovery_letter(edit self, on_call: People) -> Letter? {
   // It goes to somebody, and to nobody who is still waiting for the alert.
   claim if result is some(letter) {
     letter.to.size > 0 and every person in letter.to {
-      letter.outage.alerted.has(person) or not letter.outage.alert_deferred.has(person)
+      letter.outage.alerted.has(person) or not letter.outage.alert_owed_to.has(person)
     }
   }
 
@@ -233,8 +239,9 @@ fn Outages.take_recovery_letter(edit self, on_call: People) -> Letter? {
   claim if (old @list).first() is some(oldest) and oldest.is_announced() {
     (result is not none)
       == (oldest.ended is not none
-        and (oldest.recovery_deferred.is_empty()
-          or any person in oldest.recovery_deferred { not oldest.still_to_alert().has(person) }))
+        and if oldest.recovery_owed_to is :only(owed) {
+          any person in owed { not oldest.still_to_alert().has(person) }
+        })
   }
 
   claim if (old @list).first() is some(oldest) { (result is not none) == oldest.owes_recovery() }
@@ -242,7 +249,7 @@ fn Outages.take_recovery_letter(edit self, on_call: People) -> Letter? {
   if not (try @list.first()).owes_recovery() { return none }
   outage = @list.remove(0)
   to = without(outage.recovery_recipients(on_call), outage.still_to_alert())
-  prove outage.recovery_deferred.size > 0 or to.has(outage.alerted[0])
+  prove outage.recovery_owed_to is :only(_) or to.has(outage.alerted[0])
   Letter { kind: :recovery, outage, to, off_call: without(to, on_call) }
 }
 
@@ -274,7 +281,7 @@ pub fn Outages.settle(edit self, letter: Letter, delivery: Delivery) -> Bool {
 
   // Whatever becomes of someone else's alert, those who have it are still owed the recovery mail.
   claim if letter.kind is :alert and (old self).is_first(letter.outage.id) {
-    if old @list[0].recovery_deferred.is_empty() or old @list[0].owes_recovery() {
+    if old @list[0].recovery_owed_to is :everybody or old @list[0].owes_recovery() {
       @is_first(letter.outage.id)
         and every person in old @list[0].alerted { @list[0].alerted.has(person) }
     }
@@ -357,7 +364,7 @@ fn Outages.settle_first(edit self, letter: Letter, delivery: Delivery) -> Bool {
     } else if delivery is :answered(accepted, deferred) {
       @list.size == old @list.size
         and @list[0].alerted == old @list[0].alerted + accepted
-        and @list[0].alert_deferred == deferred
+        and @list[0].alert_owed_to == deferred
     } else {
       @list == old @list
     }
@@ -366,7 +373,7 @@ fn Outages.settle_first(edit self, letter: Letter, delivery: Delivery) -> Bool {
   // Anyone who has just been given the alert is still owed the recovery mail.
   claim if letter.kind is :alert and delivery is :answered(accepted, _) and accepted.size > 0 {
     @list.first()?.id == letter.outage.id
-      and @list[0].recovery_deferred == old @list[0].recovery_deferred
+      and @list[0].recovery_owed_to == old @list[0].recovery_owed_to
       and every person in accepted { @list[0].alerted.has(person) }
   }
 
@@ -379,17 +386,18 @@ fn Outages.settle_first(edit self, letter: Letter, delivery: Delivery) -> Bool {
 
   // A recovery mail is only tried again for people who certainly didn't get it.
   claim if letter.kind is :recovery and @list != old @list and not delivery.is_put_off() {
-    @list[0].recovery_deferred.size > 0
+    spec rest = delivery.deferred() + letter.outage.still_to_alert()
+    rest.size > 0
       and @list[0] == Outage {
         ..letter.outage,
-        recovery_deferred: delivery.deferred() + letter.outage.still_to_alert(),
-        recovery_tried: @list[0].recovery_tried,
+        recovery_owed_to: :only(rest),
+        recovery_progress: @list[0].recovery_progress,
       }
   }
 
   // A try that's put off can't keep anybody from the next one.
   claim if letter.kind is :recovery and @list != old @list and delivery.is_put_off() {
-    @list[0] == Outage { ..letter.outage, recovery_tried: @list[0].recovery_tried }
+    @list[0] == Outage { ..letter.outage, recovery_progress: @list[0].recovery_progress }
   }
 
   // A recovery mail that's deferred gives way to the next outage, and one that has only been
@@ -398,7 +406,8 @@ fn Outages.settle_first(edit self, letter: Letter, delivery: Delivery) -> Bool {
     if delivery is :unavailable {
       @list == [letter.outage] + old @list
     } else if @list != old @list {
-      @list[0].recovery_tried == if delivery.deferred().size > 0 { letter.to } else { [] }
+      @list[0].recovery_progress
+        == if delivery.deferred().size > 0 { :stuck(letter.to) } else { :in_turn }
     }
   }
 
@@ -413,7 +422,7 @@ fn Outages.settle_first(edit self, letter: Letter, delivery: Delivery) -> Bool {
 fn Outages.gives_way(self, delivery: Delivery) -> Bool {
   @list.size > 1
     and @list[0].is_announced()
-    and not @list[0].recovery_deferred.is_empty()
+    and @list[0].recovery_owed_to is :only(_)
     and not @list[0].owes_recovery()
     and (delivery is :in_doubt or delivery.reached_nobody())
 }
@@ -427,7 +436,7 @@ fn Outages.settle_alert(edit self, delivery: Delivery) -> Bool {
   :answered(accepted, deferred) = delivery else return false
   edit outage = @list[0]
   outage.alerted += accepted
-  outage.alert_deferred = deferred
+  outage.alert_owed_to = deferred
   outage.has_newcomers = false
   outage.is_announced() and deferred.is_empty()
 }
@@ -442,8 +451,12 @@ fn Outages.settle_recovery(edit self, letter: Letter, delivery: Delivery) -> Boo
     is_in_the_way = not outage.has_newcomers and (@has_waiting_alert() or @owes_recovery())
     if still_owed.is_empty() or is_in_the_way { return true }
 
-    if not delivery.is_put_off() { outage.recovery_deferred = still_owed }
-    outage.recovery_tried = if delivery.deferred().is_empty() { [] } else { letter.to }
+    if not delivery.is_put_off() { outage.recovery_owed_to = :only(still_owed) }
+    outage.recovery_progress = if delivery.deferred().is_empty() {
+      :in_turn
+    } else {
+      :stuck(letter.to)
+    }
   }
 
   @list.insert(0, outage)

@@ -193,14 +193,12 @@ spec fn Story.is_true_of(self, outage: Outage, version: Version) -> Bool {
 // mail.
 spec fn Story.spares_person(self, outage: Outage) -> Bool {
   if @recoveries > 0 {
-    outage.recovery_deferred.size > 0
-      and not outage.recovery_deferred.has(@person)
-      and not @awaits_alert(outage)
+    outage.recovery_owed_to is :only(owed) and not owed.has(@person) and not @awaits_alert(outage)
   }
 }
 
 spec fn Story.awaits_alert(self, outage: Outage) -> Bool {
-  outage.alert_deferred.has(@person) and not outage.alerted.has(@person)
+  outage.alert_owed_to.has(@person) and not outage.alerted.has(@person)
 }
 
 spec fn Story.could_hold(self, letter: Letter) -> Bool {
