@@ -1,5 +1,6 @@
 // Sends the mails that outages owe, one at a time, and tries again until each is settled.
 import tasks
+import ./giving_way
 import ./handovers { Handovers }
 import ./letters { Delivery, Kind, Letter }
 import ./on_call { Rota }
@@ -39,7 +40,9 @@ pub fn run(take rota: Rota) {
     Outages.take_letter.calls.size == Outages.settle.calls.size
   }
 
-  claim before Outages.make_way(_) { Outages.take_letter.calls.size == Outages.settle.calls.size }
+  claim before Outages.drop_stuck_recovery(_) {
+    Outages.take_letter.calls.size == Outages.settle.calls.size
+  }
 
   var schedule = Schedule.new(Clock.monotonic()), handovers = Handovers.new()
 
@@ -51,14 +54,14 @@ pub fn run(take rota: Rota) {
     time_left = schedule.time_to_next_try(Store.outages(), Clock.monotonic())
     store.wait_for(
       min(time_left, next_check - Clock.monotonic()),
-      outages => schedule.has_news(outages) or outages.is_held_up(),
+      outages => schedule.has_news(outages) or outages.must_drop_stuck_recovery(),
     )
     began = Clock.monotonic()
     rota.refresh()
     if tasks.is_canceled() { return }
     next_check = began + rota.time_between_checks(during_outage: Store.outages().is_ongoing())
 
-    if store.change_outages(outages => outages.make_way()) is some(dropped) {
+    if store.change_outages(outages => outages.drop_stuck_recovery()) is some(dropped) {
       Log.line("dropped a deferred recovery mail, since another outage has begun")
       schedule.record_settled(dropped, Clock.monotonic())
     }
@@ -70,11 +73,9 @@ pub fn run(take rota: Rota) {
     letter = store.change_outages(outages => outages.take_letter(mail, rota.people))
       else panic("only this task takes letters")
 
-    // A try can take minutes, so one of a mail that's about to be dropped is cut short.
-    is_deferred = mail.kind is :recovery and letter.outage.recovery_progress is :stuck(_)
     delivery = tasks.cancel_when(
       () => send(letter),
-      () => store.wait_for(forever, outages => is_deferred and outages.has_waiting_alert()),
+      () => store.wait_for(forever, outages => giving_way.cuts_try_short(letter, outages.list)),
     )
 
     now = Clock.monotonic()
@@ -109,7 +110,7 @@ fn send(letter: Letter) -> Delivery {
 
   if tasks.is_canceled() { return :unavailable }
   if letter.kind is :recovery and not is_saved {
-    if not Store.outages().has_waiting_alert() {
+    if not giving_way.drops_unsaved_recovery(Store.outages().list) {
       Log.line("{name} has to wait until the state can be saved")
       return :unavailable
     }
@@ -147,7 +148,7 @@ fn wait_to_send_recovery() -> Bool {
   tasks.cancel_when(
     () => store.wait_until_saved(recovery_save_timeout),
     () => {
-      store.wait_for(forever, outages => outages.has_waiting_alert())
+      store.wait_for(forever, outages => giving_way.drops_unsaved_recovery(outages.list))
       _ = tasks.sleep(last_save_timeout)
     },
   )

@@ -5,6 +5,7 @@
 part proofs/story
 
 import json { Json }
+import ./giving_way
 import ./letters { Delivery, Letter, Mail }
 import ./outage { Outage }
 import ./people { Address, People, without }
@@ -71,18 +72,15 @@ pub fn Outages.end(edit self, at: Moment, open_time: Duration? = none) {
   @list[@list.size - 1].open_time = open_time
 }
 
-// Whether there's an outage in `list` that nobody has heard of.
-pub fn Outages.has_waiting_alert(self) -> Bool { @list.any(outage => not outage.is_announced()) }
-
-// Whether another outage has begun since the relay deferred a recovery mail.
-pub fn Outages.is_held_up(self) -> Bool {
-  @has_waiting_alert() and @list[0].owes_recovery() and @list[0].recovery_progress is :stuck(_)
+// Whether the first outage's recovery mail is stuck, and has to give way now.
+pub fn Outages.must_drop_stuck_recovery(self) -> Bool {
+  @list.first() is some(first) and giving_way.drops_stuck_recovery(first, @list[1..])
 }
 
 // Drops that mail for those whom it was tried for, and returns it. Don't call this while a letter
 // is out.
-pub fn Outages.make_way(edit self) -> Mail? {
-  claim (result is not none) == (old self).is_held_up()
+pub fn Outages.drop_stuck_recovery(edit self) -> Mail? {
+  claim (result is not none) == (old self).must_drop_stuck_recovery()
   claim if result is none { self == old self }
 
   // The other outages stay as they were. This one stays if anybody else is still owed a mail.
@@ -99,7 +97,7 @@ pub fn Outages.make_way(edit self) -> Mail? {
     }
   }
 
-  if not @is_held_up() { return none }
+  if not @must_drop_stuck_recovery() { return none }
   outage = @list.remove(0)
   :stuck(tried_for) = outage.recovery_progress else panic("only a stuck mail is dropped")
   others = without(outage.recovery_recipients([]), tried_for)
@@ -320,9 +318,7 @@ fn Outages.bring_forward(edit self, id: Str) -> Bool {
 
   if @overtaken.find_where(outage => outage.id == id) is some(index) {
     outage = @overtaken.remove(index)
-
-    // Its recovery mail would say that the feed is up.
-    if @is_ongoing() { return false }
+    if giving_way.drops_overtaken_outage(@list) { return false }
     @list.insert(0, outage)
     return true
   }
@@ -341,8 +337,7 @@ fn Outages.bring_forward(edit self, id: Str) -> Bool {
     panic("no new alert passes a recovery mail")
   }
 
-  // Any other that it has passed was only owed to people who were deferred, and gives way.
-  @overtaken += @list[..index].filter(outage => not outage.is_announced())
+  @overtaken += @list[..index].filter(passed => not giving_way.drops_passed_outage(passed))
   @list.remove_range(0, index)
   true
 }
@@ -359,7 +354,7 @@ fn Outages.settle_first(edit self, letter: Letter, delivery: Delivery) -> Bool {
   // An alert counts as sent to just those whom the relay accepted it for, and stays owed to those
   // whom it deferred.
   claim if letter.kind is :alert {
-    if (old self).gives_way(delivery) {
+    if giving_way.drops_leftover_alert(old @list[0], delivery, (old @list)[1..]) {
       old @list == [old @list[0]] + @list and old @list[0].is_announced()
     } else if delivery is :answered(accepted, deferred) {
       @list.size == old @list.size
@@ -417,18 +412,8 @@ fn Outages.settle_first(edit self, letter: Letter, delivery: Delivery) -> Bool {
   }
 }
 
-// Whether a failed alert is given up. Once the others have had the recovery mail, those who were
-// deferred mustn't hold up the next outage's alert.
-fn Outages.gives_way(self, delivery: Delivery) -> Bool {
-  @list.size > 1
-    and @list[0].is_announced()
-    and @list[0].recovery_owed_to is :only(_)
-    and not @list[0].owes_recovery()
-    and (delivery is :in_doubt or delivery.reached_nobody())
-}
-
 fn Outages.settle_alert(edit self, delivery: Delivery) -> Bool {
-  if @gives_way(delivery) {
+  if giving_way.drops_leftover_alert(@list[0], delivery, @list[1..]) {
     _ = @list.remove(0)
     return true
   }
@@ -445,11 +430,7 @@ fn Outages.settle_recovery(edit self, letter: Letter, delivery: Delivery) -> Boo
   var outage = letter.outage
   if delivery is not :unavailable {
     still_owed = delivery.deferred() + outage.still_to_alert()
-
-    // One full mailbox mustn't hold up everyone's next mail. But a newcomer's alert that has only
-    // been waiting for the relay gets a try before it gives way.
-    is_in_the_way = not outage.has_newcomers and (@has_waiting_alert() or @owes_recovery())
-    if still_owed.is_empty() or is_in_the_way { return true }
+    if still_owed.is_empty() or giving_way.drops_rest_after_recovery(outage, @list) { return true }
 
     if not delivery.is_put_off() { outage.recovery_owed_to = :only(still_owed) }
     outage.recovery_progress = if delivery.deferred().is_empty() {

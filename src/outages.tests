@@ -11,7 +11,7 @@ fn Outages.recover(edit self) { @end(Moment.epoch() + 1m) }
 
 // Takes the next letter and settles it, by default as accepted for everyone.
 fn Outages.post(edit self, on_call: People, delivery: Delivery? = none) -> Text {
-  _ = @make_way()
+  _ = @drop_stuck_recovery()
   mail = copy @in_line().first() else return "nothing"
   @post_mail(mail, on_call, delivery)
 }

@@ -82,9 +82,9 @@ pub fn Story.end(edit self, at: Moment, open_time: Duration? = none) {
   @memory.outages.end(at, open_time)
 }
 
-pub fn Story.make_way(edit self) {
+pub fn Story.drop_stuck_recovery(edit self) {
   :idle = @courier else return
-  _ = @memory.outages.make_way()
+  _ = @memory.outages.drop_stuck_recovery()
 }
 
 pub fn Story.take_letter(edit self, mail: Mail, on_call: People) {
