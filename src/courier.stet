@@ -79,10 +79,9 @@ pub fn run(take rota: Rota) {
     )
 
     now = Clock.monotonic()
-    if store.change_outages(outages => outages.settle(letter, delivery)) {
-      schedule.record_settled(mail, now)
-    } else {
-      schedule.record_failure(Store.outages(), mail, delivery, now - began, now)
+    match store.change_outages(outages => outages.settle(letter, delivery)) {
+      :finished | :gave_way => schedule.record_settled(mail, now)
+      :still_owed => schedule.record_failure(Store.outages(), mail, delivery, now - began, now)
     }
   }
 }

@@ -20,7 +20,7 @@ pub type Outages {
   claim every outage in @overtaken { not outage.is_announced() }
 
   // No outage is forgotten until its alert has been accepted, which only `settle` hears of.
-  claim every method except [settle, bring_forward] {
+  claim every method except [settle] {
     @overtaken == old @overtaken and every earlier in old @list {
       earlier.is_announced() or any later in @list { later.id == earlier.id }
     }
@@ -251,8 +251,14 @@ fn Outages.take_recovery_letter(edit self, on_call: People) -> Letter? {
   Letter { kind: :recovery, outage, to, off_call: without(to, on_call) }
 }
 
-// Records what became of a letter. Returns false if it has to be tried again.
-pub fn Outages.settle(edit self, letter: Letter, delivery: Delivery) -> Bool {
+// Where a try leaves a mail.
+pub type Fate =
+  | still_owed
+  | finished  // Nobody is owed it any more, since they have it, may have it or were refused.
+  | gave_way  // Its outage was dropped for a later one, with all that it still owed.
+
+// Records what became of a letter.
+pub fn Outages.settle(edit self, letter: Letter, delivery: Delivery) -> Fate {
   spec is_accepted_alert = letter.kind is :alert and delivery.reached_somebody()
   spec was_overtaken = not (old self).is_first(letter.outage.id)
     and any outage in old @overtaken { outage.id == letter.outage.id }
@@ -301,27 +307,29 @@ pub fn Outages.settle(edit self, letter: Letter, delivery: Delivery) -> Bool {
     (old self).has(outage) or (index == 0 and outage.id == letter.outage.id)
   }
 
-  if letter.kind is :alert and not @is_first(letter.outage.id) {
-    if not delivery.reached_somebody() { return false }
-    if not @bring_forward(letter.outage.id) { return true }
+  if letter.kind is :recovery { return @record_recovery(letter, delivery) }
+
+  // An alert that gets through out of turn puts its outage first.
+  if not @is_first(letter.outage.id) {
+    if not delivery.reached_somebody() { return :still_owed }
+    if @overtaken.find_where(outage => outage.id == letter.outage.id) is some(index) {
+      outage = @overtaken.remove(index)
+      if giving_way.drops_overtaken_outage(@list) { return :gave_way }
+      @list.insert(0, outage)
+    } else {
+      @bring_forward(letter.outage.id)
+    }
   }
 
-  @settle_first(letter, delivery)
+  @record_alert(delivery)
 }
 
-// Puts first an outage whose alert got through out of turn. Returns false if it's dropped instead.
-fn Outages.bring_forward(edit self, id: Str) -> Bool {
+// Moves an outage in `list` to its front.
+fn Outages.bring_forward(edit self, id: Str) {
   claim every name: Text { @entries(name) <= (old self).entries(name) }
   claim every outage in @list { (old self).has(outage) }
   claim every outage in @overtaken { (old self).has(outage) }
-  claim if result { @is_first(id) } else { @entries(id) < (old self).entries(id) }
-
-  if @overtaken.find_where(outage => outage.id == id) is some(index) {
-    outage = @overtaken.remove(index)
-    if giving_way.drops_overtaken_outage(@list) { return false }
-    @list.insert(0, outage)
-    return true
-  }
+  claim @is_first(id)
 
   index =
     @list.find_where(outage => outage.id == id) else panic("an alert stays until it's settled")
@@ -330,7 +338,7 @@ fn Outages.bring_forward(edit self, id: Str) -> Bool {
   if @list[index].is_announced() {
     outage = @list.remove(index)
     @list.insert(0, outage)
-    return true
+    return
   }
 
   if @list[..index].any(outage => outage.owes_recovery()) {
@@ -339,48 +347,57 @@ fn Outages.bring_forward(edit self, id: Str) -> Bool {
 
   @overtaken += @list[..index].filter(passed => not giving_way.drops_passed_outage(passed))
   @list.remove_range(0, index)
-  true
 }
 
-spec fn Outages.has(self, outage: Outage) -> Bool { @list.has(outage) or @overtaken.has(outage) }
+// Records a try of the first outage's alert.
+fn Outages.record_alert(edit self, delivery: Delivery) -> Fate {
+  require not @list.is_empty()
 
-spec fn Outages.entries(self, id: Str) -> Int {
-  @list.count(outage => outage.id == id) + @overtaken.count(outage => outage.id == id)
-}
+  spec first = (old @list)[0]
+  claim (result is :gave_way) == giving_way.drops_leftover_alert(first, delivery, (old @list)[1..])
 
-fn Outages.settle_first(edit self, letter: Letter, delivery: Delivery) -> Bool {
-  require letter.kind is :recovery or @list.first()?.id == letter.outage.id
-
-  // An alert counts as sent to just those whom the relay accepted it for, and stays owed to those
-  // whom it deferred.
-  claim if letter.kind is :alert {
-    if giving_way.drops_leftover_alert(old @list[0], delivery, (old @list)[1..]) {
-      old @list == [old @list[0]] + @list and old @list[0].is_announced()
-    } else if delivery is :answered(accepted, deferred) {
-      @list.size == old @list.size
-        and @list[0].alerted == old @list[0].alerted + accepted
-        and @list[0].alert_owed_to == deferred
-    } else {
-      @list == old @list
-    }
+  // It counts as sent to just those whom the relay accepted it for, and stays owed to those whom it
+  // deferred.
+  claim if result is :gave_way {
+    old @list == [first] + @list and first.is_announced()
+  } else if delivery is :answered(accepted, deferred) {
+    @list.size == old @list.size
+      and @list[0].alerted == first.alerted + accepted
+      and @list[0].alert_owed_to == deferred
+  } else {
+    @list == old @list
   }
 
-  // Anyone who has just been given the alert is still owed the recovery mail.
-  claim if letter.kind is :alert and delivery is :answered(accepted, _) and accepted.size > 0 {
-    @list.first()?.id == letter.outage.id
-      and @list[0].recovery_owed_to == old @list[0].recovery_owed_to
+  // Anyone who has just been given it is still owed the recovery mail.
+  claim if delivery is :answered(accepted, _) and accepted.size > 0 {
+    @is_first(first.id)
+      and @list[0].recovery_owed_to == first.recovery_owed_to
       and every person in accepted { @list[0].alerted.has(person) }
   }
 
   // No other outage's alert is dropped, or counted as sent.
-  claim every index, earlier in old @list {
-    if not earlier.is_announced() and (index > 0 or letter.kind is :recovery) {
-      @list.get(index + @list.size - old @list.size) == earlier
-    }
+  claim result is :gave_way or @list[1..] == (old @list)[1..]
+
+  if giving_way.drops_leftover_alert(@list[0], delivery, @list[1..]) {
+    _ = @list.remove(0)
+    return :gave_way
   }
 
-  // A recovery mail is only tried again for people who certainly didn't get it.
-  claim if letter.kind is :recovery and @list != old @list and not delivery.is_put_off() {
+  :answered(accepted, deferred) = delivery else return :still_owed
+  edit outage = @list[0]
+  outage.alerted += accepted
+  outage.alert_owed_to = deferred
+  outage.has_newcomers = false
+  if outage.is_announced() and deferred.is_empty() { :finished } else { :still_owed }
+}
+
+// Records a try of a recovery mail, and puts its outage back if that still owes a mail.
+fn Outages.record_recovery(edit self, letter: Letter, delivery: Delivery) -> Fate {
+  // No other outage's alert is dropped, or counted as sent.
+  claim if result is :still_owed { @list == [@list[0]] + old @list } else { @list == old @list }
+
+  // It's only tried again for people who certainly didn't get it.
+  claim if result is :still_owed and not delivery.is_put_off() {
     spec rest = delivery.deferred() + letter.outage.still_to_alert()
     rest.size > 0
       and @list[0] == Outage {
@@ -391,55 +408,35 @@ fn Outages.settle_first(edit self, letter: Letter, delivery: Delivery) -> Bool {
   }
 
   // A try that's put off can't keep anybody from the next one.
-  claim if letter.kind is :recovery and @list != old @list and delivery.is_put_off() {
+  claim if result is :still_owed and delivery.is_put_off() {
     @list[0] == Outage { ..letter.outage, recovery_progress: @list[0].recovery_progress }
   }
 
-  // A recovery mail that's deferred gives way to the next outage, and one that has only been
-  // waiting for the relay doesn't.
-  claim if letter.kind is :recovery {
-    if delivery is :unavailable {
-      @list == [letter.outage] + old @list
-    } else if @list != old @list {
-      @list[0].recovery_progress
-        == if delivery.deferred().size > 0 { :stuck(letter.to) } else { :in_turn }
-    }
+  // One that's deferred is stuck, and one that has only been waiting for the relay isn't.
+  claim if delivery is :unavailable {
+    @list == [letter.outage] + old @list
+  } else if result is :still_owed {
+    @list[0].recovery_progress
+      == if delivery.deferred().size > 0 { :stuck(letter.to) } else { :in_turn }
   }
 
-  match letter.kind {
-    :alert => @settle_alert(delivery)
-    :recovery => @settle_recovery(letter, delivery)
-  }
-}
-
-fn Outages.settle_alert(edit self, delivery: Delivery) -> Bool {
-  if giving_way.drops_leftover_alert(@list[0], delivery, @list[1..]) {
-    _ = @list.remove(0)
-    return true
-  }
-
-  :answered(accepted, deferred) = delivery else return false
-  edit outage = @list[0]
-  outage.alerted += accepted
-  outage.alert_owed_to = deferred
-  outage.has_newcomers = false
-  outage.is_announced() and deferred.is_empty()
-}
-
-fn Outages.settle_recovery(edit self, letter: Letter, delivery: Delivery) -> Bool {
   var outage = letter.outage
   if delivery is not :unavailable {
-    still_owed = delivery.deferred() + outage.still_to_alert()
-    if still_owed.is_empty() or giving_way.drops_rest_after_recovery(outage, @list) { return true }
+    deferred = delivery.deferred()
+    still_owed = deferred + outage.still_to_alert()
+    if still_owed.is_empty() { return :finished }
+    if giving_way.drops_rest_after_recovery(outage, @list) { return :gave_way }
 
     if not delivery.is_put_off() { outage.recovery_owed_to = :only(still_owed) }
-    outage.recovery_progress = if delivery.deferred().is_empty() {
-      :in_turn
-    } else {
-      :stuck(letter.to)
-    }
+    outage.recovery_progress = if deferred.is_empty() { :in_turn } else { :stuck(letter.to) }
   }
 
   @list.insert(0, outage)
-  false
+  :still_owed
+}
+
+spec fn Outages.has(self, outage: Outage) -> Bool { @list.has(outage) or @overtaken.has(outage) }
+
+spec fn Outages.entries(self, id: Str) -> Int {
+  @list.count(outage => outage.id == id) + @overtaken.count(outage => outage.id == id)
 }

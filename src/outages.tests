@@ -134,6 +134,19 @@ test "a recovery mail that's dropped for one person still goes to another who ha
   expect outages.post([ann, bo]) == "alert B to ann bo"
 }
 
+test "a mail that's deferred for somebody stays owed or gives way, and any other is finished" {
+  kind = each(Kind.all)
+  is_deferred = each(false, true)
+  is_down_again = each(false, true)
+  var outages = with_bo_deferred()
+  expect outages.post([ann]) == "recovery A to ann"
+  if kind is :recovery { expect outages.post([ann]) == "alert A to bo" }
+  if is_down_again { outages.add("B") }
+  letter = outages.take_letter(Mail { outage_id: "A", kind }, [ann]) else panic("it's owed")
+  expect outages.settle(letter, if is_deferred { :answered([], [bo]) } else { :answered([bo], []) })
+    == if not is_deferred { :finished } else if is_down_again { :gave_way } else { :still_owed }
+}
+
 test "only attempts during an outage are counted" {
   var outages = during_outage()
   outages.count_attempt()
@@ -188,7 +201,7 @@ test "an outage that begins as an overtaken alert is being sent drops its recove
   expect outages.post([ann]) == "recovery B to ann"
   letter = outages.take_letter(Mail { outage_id: "A", kind: :alert }, [ann]) else panic("it's owed")
   outages.add("C")
-  expect outages.settle(letter, :answered([ann], []))
+  expect outages.settle(letter, :answered([ann], [])) == :gave_way
   expect outages.post([ann]) == "alert C to ann" and outages.post_for("A", [ann]) == "nothing"
 }
 
