@@ -18,17 +18,20 @@ const last_save_timeout = 5s
 
 // Runs until it's canceled.
 pub fn run(take rota: Rota) {
-  // Each letter is taken, tried once and settled with what became of it, as proofs/story.stet has
-  // it.
+  // Each letter is taken, tried once, and then settled with what became of it or dropped, as
+  // proofs/story.stet has it.
   claim before Outages.take_letter(_, _, _) {
-    Outages.take_letter.calls.size == Outages.settle.calls.size
+    Outages.take_letter.calls.size
+      == Outages.settle.calls.size + Outages.drop_unsaved_recovery.calls.size
   }
 
   claim before send(letter) {
-    last Outages.take_letter returned some(letter) and send.calls.size == Outages.settle.calls.size
+    last Outages.take_letter returned some(letter)
+      and send.calls.size == Outages.settle.calls.size + Outages.drop_unsaved_recovery.calls.size
   }
 
-  claim before Outages.settle(_, letter, delivery) { last send(letter) returned delivery }
+  claim before Outages.settle(_, letter, delivery) { last send(letter) returned :tried(delivery) }
+  claim before Outages.drop_unsaved_recovery(_, letter) { last send(letter) returned :unsaved }
   claim never uses Relay except [send]
 
   // A handover is looked for before each letter, with the same people, and never while one is out.
@@ -37,11 +40,13 @@ pub fn run(take rota: Rota) {
   }
 
   claim before Handovers.notice(_, _, _) {
-    Outages.take_letter.calls.size == Outages.settle.calls.size
+    Outages.take_letter.calls.size
+      == Outages.settle.calls.size + Outages.drop_unsaved_recovery.calls.size
   }
 
   claim before Outages.drop_stuck_recovery(_) {
-    Outages.take_letter.calls.size == Outages.settle.calls.size
+    Outages.take_letter.calls.size
+      == Outages.settle.calls.size + Outages.drop_unsaved_recovery.calls.size
   }
 
   var schedule = Schedule.new(Clock.monotonic()), handovers = Handovers.new()
@@ -73,27 +78,40 @@ pub fn run(take rota: Rota) {
     letter = store.change_outages(outages => outages.take_letter(mail, rota.people))
       else panic("only this task takes letters")
 
-    delivery = tasks.cancel_when(
+    outcome = tasks.cancel_when(
       () => send(letter),
       () => store.wait_for(forever, outages => giving_way.cuts_try_short(letter, outages.list)),
     )
 
     now = Clock.monotonic()
-    match store.change_outages(outages => outages.settle(letter, delivery)) {
-      :finished | :gave_way => schedule.record_settled(mail, now)
-      :still_owed => schedule.record_failure(Store.outages(), mail, delivery, now - began, now)
+    match outcome {
+      :tried(delivery) => match store.change_outages(outages => outages.settle(letter, delivery)) {
+        :finished | :gave_way => schedule.record_settled(mail, now)
+        :still_owed => schedule.record_failure(Store.outages(), mail, delivery, now - began, now)
+      }
+      :unsaved => {
+        store.change_outages(outages => outages.drop_unsaved_recovery(letter))
+        schedule.record_settled(mail, now)
+      }
     }
   }
 }
 
-fn send(letter: Letter) -> Delivery {
+type Outcome =
+  | tried(Delivery)
+  | unsaved  // A recovery mail never got to the relay, and can't wait for the disk any longer.
+
+fn send(letter: Letter) -> Outcome {
   claim Relay.send.calls.size <= 1
   claim before Relay.send(given) { given == letter }
 
   // Only the relay can say that a mail arrived, or that one which it was given didn't.
-  claim if Relay.send never called { result.reached_nobody() and result.fits(letter.to) }
+  claim if Relay.send never called {
+    result is :tried(:unavailable) or (result is :unsaved and letter.kind is :recovery)
+  }
+
   claim every Relay.send(_) returned answer {
-    if answer is :done(outcome) { result == outcome } else { result is :in_doubt }
+    result == :tried(if answer is :done(given) { given } else { :in_doubt })
   }
 
   // Otherwise a restart could send the recovery mail again.
@@ -107,20 +125,19 @@ fn send(letter: Letter) -> Delivery {
     :recovery => wait_to_send_recovery()
   }
 
-  if tasks.is_canceled() { return :unavailable }
+  if tasks.is_canceled() { return :tried(:unavailable) }
   if letter.kind is :recovery and not is_saved {
     if not giving_way.drops_unsaved_recovery(Store.outages().list) {
       Log.line("{name} has to wait until the state can be saved")
-      return :unavailable
+      return :tried(:unavailable)
     }
 
-    // Once it counts as deferred, it gives way.
     Log.line("dropped {name}, since the state can't be saved and another outage has begun")
-    return :answered(accepted: [], deferred: letter.to)
+    return :unsaved
   }
 
   delivery: Delivery = match Relay.send(letter) {
-    :done(outcome) => outcome
+    :done(given) => given
     else => :in_doubt
   }
 
@@ -132,7 +149,7 @@ fn send(letter: Letter) -> Delivery {
     Log.line("couldn't send {name} to {person}")
   }
 
-  delivery
+  :tried(delivery)
 }
 
 table log_name(kind: Kind) -> LogLine {

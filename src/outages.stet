@@ -165,7 +165,8 @@ fn Outages.may_alert(self, outage: Outage) -> Bool {
 
 fn Outages.owes_recovery(self) -> Bool { @list.any(outage => outage.owes_recovery()) }
 
-// Returns the letter for a mail that's owed. It has to be settled before another is taken.
+// Returns the letter for a mail that's owed. It has to be settled or dropped before another is
+// taken.
 //
 // Taking a recovery mail removes its outage. If that's saved before the mail is sent, no crash can
 // make it go twice. An alert stays until it's settled, so no crash can lose it.
@@ -433,6 +434,18 @@ fn Outages.record_recovery(edit self, letter: Letter, delivery: Delivery) -> Fat
 
   @list.insert(0, outage)
   :still_owed
+}
+
+// Drops a recovery mail that has been taken, and that the disk kept from the relay.
+pub fn Outages.drop_unsaved_recovery(edit self, letter: Letter) {
+  require letter.kind is :recovery
+  claim @list == old @list
+    or @list == [Outage { ..letter.outage, recovery_progress: :stuck(letter.to) }] + old @list
+
+  if giving_way.drops_rest_after_recovery(letter.outage, @list) { return }
+
+  // A newcomer keeps their mails, and `drop_stuck_recovery` takes it from the others.
+  @list.insert(0, Outage { ..letter.outage, recovery_progress: :stuck(letter.to) })
 }
 
 spec fn Outages.has(self, outage: Outage) -> Bool { @list.has(outage) or @overtaken.has(outage) }

@@ -141,6 +141,14 @@ pub fn Story.settle(edit self) {
   @courier = :idle
 }
 
+pub fn Story.drop_unsaved_recovery(edit self) {
+  require if @courier is :holding(letter, _) { letter.kind is :recovery }
+
+  :holding(letter, _) = copy @courier else return
+  @memory.outages.drop_unsaved_recovery(letter)
+  @courier = :idle
+}
+
 pub fn Story.save(edit self) {
   @disk = @memory
   if copy @courier is :holding(letter, _) { @courier = :holding(letter, true) }

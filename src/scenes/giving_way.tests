@@ -86,6 +86,24 @@ test "however long a recovery mail has waited for the disk, it gets 5 more secon
   })
 }
 
+test "a newcomer keeps their alert when the others' recovery mail is dropped for the disk" {
+  scene(with_fake_relay: true, () => {
+    watchdog = start_watchdog()
+    begin_outage(watchdog)
+    FakeRelay.set_down(true)
+    hand_over([bo])
+    wait(70s)
+    end_outage(watchdog)
+    set_disk_fault(:full)
+    wait(1m)
+    begin_outage(watchdog)
+    FakeRelay.set_down(false)
+    wait(2m)
+    expect FakeRelay.inbox(ann) == ["alert 1"] and FakeRelay.inbox(bo) == ["alert 1", "alert 2"]
+    expect watchdog.stderr().count("dropped the recovery mail, since the state can't be saved") == 2
+  })
+}
+
 test "five earlier outages' recovery mails only give way to the alerts if the disk is failing" {
   is_disk_full = each(false, true)
   scene(() => {
