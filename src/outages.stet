@@ -20,7 +20,7 @@ pub type Outages {
   claim every outage in @overtaken { not outage.is_announced() }
 
   // No outage is forgotten until its alert has been accepted, which only `settle` hears of.
-  claim every method except [settle] {
+  claim every method except [settle, bring_forward] {
     @overtaken == old @overtaken and every earlier in old @list {
       earlier.is_announced() or any later in @list { later.id == earlier.id }
     }
