@@ -75,6 +75,8 @@ pub fn Hours.stretches(self, start: Moment, end: Moment) -> List<Stretch> {
   var stretches = List<Stretch>(), done = start
   while done < end {
     invariant start <= done and (done <= end or done == start) and are_apart(stretches)
+
+    // So the next stretch comes after them all.
     invariant every stretch in stretches { stretch.end <= done }
 
     // The answer is right so far, and nothing changes before the next edge.
