@@ -34,7 +34,8 @@ pub type Progress =
   // The relay deferred it for some of these people, or the disk held it back for too long.
   | stuck(tried_for: People)
 
-// state.json has older names for these fields, and an empty list for `everybody` and `in_turn`.
+// state.json has older names for these fields, and an empty list for `everybody` and `in_turn`. So
+// earlier builds read it as ever, though a release warns that they may not.
 pub Outage is Json {
   alert_owed_to as "alert_deferred"
   recovery_owed_to as "recovery_deferred"

@@ -88,7 +88,7 @@ test "a relay that hangs up on a whole mail over someone who is off call keeps n
   })
 }
 
-test "a relay that hangs up on an alert over someone who is off call doesn't keep it from the next" {
+test "a relay that hangs up on an alert over someone off call doesn't keep it from the next" {
   scene(with_fake_relay: true, () => {
     FakeRelay.react_to(bo, :accept_and_close_at_data)
     begin_outage(start_watchdog())

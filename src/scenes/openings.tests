@@ -60,7 +60,7 @@ test "two heartbeats that are missed before the closing begin no outage" {
   })
 }
 
-test "three heartbeats missed before the closing begin an outage, whose mails go while it's closed" {
+test "three heartbeats missed before the closing begin an outage, whose mails go after it" {
   is_relay_down = each(false, true)
   scene(() => {
     _ = start_watchdog(hours: new_york_hours, at: new_york("15 09:00:02"))
