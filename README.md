@@ -83,59 +83,6 @@ Logins and heartbeats go on while the feed is closed, but only heartbeats that f
 - **A wrong relay password isn't noticed until the first outage,** since the relay isn't called before then, and there's no test mail. To try it, run the watchdog against a closed port with a state folder of its own.
 - **Don't delete the state's `lock` file.** A second watchdog could then start, and each would send its own mails.
 
-## What's proved
-**Heartbeats**
-- Each heartbeat is judged once, as the next one falls due. It's good exactly when its own answer was read by then, on the connection that sent it. Otherwise it's missed, or excused if the feed was known to be closed as it fell due.
-- A session that's logged in sends each heartbeat, unless it's being given up as silent or has no sequence number left.
-- Within one run, an outage begins exactly when `--down-after` heartbeats in a row were missed, with none excused among them, and ends exactly when `--up-after` in a row were good. Only the verdicts above are counted.
-
-Writing and reading the feed's lines, waking on time, reading an answer that's waiting, when a session logs in or hangs up, and carrying an outage across a restart are only tested.
-
-**Trading hours**
-- Given the file's spans, the feed counts as open exactly when the zone's clock shows a time that's in an open one and no closed one.
-- The open stretches that `feedwatch hours` prints, and that the recovery mail adds up, have exactly those times. They're in order, and no two touch.
-- After each check of the hours, the watchdog knows whether the feed was open at the moment that it checked.
-- An opening leaves a session alone if it's logged in and has had a heartbeat answered. Any other is given up, and the next connection is due at once.
-
-Turning the file's lines into spans, following its edits, checking the hours on time and just before each heartbeat, cutting short a connection that hangs, where the command's week begins and ends, and adding up and printing the stretches are only tested.
-
-**Sequence numbers**
-- Within one run, each line that the watchdog sends has a higher number than every earlier line and every `REJECT`.
-- It only sends numbers that it has reserved in the saved state. A reservation counts once the save that began with it has succeeded. Only a missing state file gives a fresh start.
-- A `WELCOME` or `HEARTBEAT` whose number is above all that this run has sent changes nothing.
-
-That a restart goes on from above the reserved numbers is only tested.
-
-**Mails.** These hold for each outage, with saves, crashes, handovers, other outages and the relay's answers in any order:
-- The relay confirms the alert at most once for each address, and once more for each crash that comes before that confirmation is saved. Tries that it never confirmed aren't counted.
-- The alert stays owed until the relay has confirmed it for at least one person, unless a crash comes before the outage itself is saved.
-- Each address gets at most one recovery mail, counting any that wasn't confirmed, and never the alert after it.
-- The recovery mail only goes once the outage has ended and somebody has its alert. It doesn't go to an address that the relay deferred on the alert's latest try.
-
-That proof runs the real list of outages inside a model of the rest of the program. The real sender is proved to hand each try to the relay at most once, to record the relay's answer, and to hold a recovery mail until it's told that the state is saved. The proof assumes, and only tests show, that each change is kept and is on the disk when it's said to be, that outages have different ids, that no mail lists an address twice, and that the relay's replies are read correctly.
-
-These are proved of single steps, as the next mail is chosen or the relay's answer is recorded:
-- An alert that nobody has had may be tried, unless a recovery mail is waiting ahead of it. One that others have had may always be tried for those who are still owed it. When a new mail may be tried, a try is chosen at once, and not of an alert that was left unconfirmed or that a later one has passed.
-- A later outage only overtakes an earlier one's alert once the relay has confirmed its own.
-- When an alert is confirmed, those people count as having it, and that outage's mails come first. But if a later alert had passed it and another outage is going on, the old outage is dropped, with its recovery mail.
-- Whatever happens to a deferred person's alert, the others keep their first try at the recovery mail. A try of another outage's alert never drops a recovery mail that's due.
-- A recovery mail that found the relay unavailable is put back as it was. One that was deferred records whom it was tried for. When it makes way for a later outage, anyone else who has the alert or is owed it keeps their mails, and no other outage changes.
-
-**Handovers**
-- Whoever is found on call during an announced outage, and is new to it, becomes owed its alert. An alert that nobody has had may always be tried, unless a recovery mail is waiting to go.
-- Finding the same people on call again adds no mail, and nor does a handover while there's no outage.
-- Each try of an announced outage's alert goes to just those who are still owed it.
-
-Reading the on-call file every minute and before each mail, how long a newcomer stays owed the alert, and leaving a refused address alone until a restart are only tested.
-
-**It isn't proved that any mail is actually sent,** or how soon, or that different outages' mails keep their order. So the 70 seconds are only tested. So is that one stuck mail or address doesn't hold up another, which includes telling which address the relay broke off at, keeping an alert owed when its mail is refused, and how soon a recovery mail makes way.
-
-## What's only tested
-Besides the jobs named above: the backoff, the waits between tries of a mail, the mails' times, counts and wording, the on-call file, shutting down, and that trouble with the mail, the hours file or the disk doesn't hold up the heartbeats. The tests run the whole program against a plain model, and under simulated crashes, power cuts, freezes, disk faults and network faults. Scripts run the built program with real sockets, TLS, signals, freezes, and huge hours and on-call files.
-
-That an outage never begins during another, that it only ends while it's going on, and that no outage is first announced ahead of an earlier one's recovery mail that's due, are checked at run time.
-
-An alert can arrive twice if its confirmation is lost, if the watchdog dies before it has saved that confirmation, or if it restarts while its disk is failing. NOTES.md says why.
 ## The protocol
 Lines go over TCP, and end with LF or CR LF. `N` is a sequence number below 10^18. Each line that the watchdog sends has a higher one than the last, though there may be gaps.
 
