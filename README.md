@@ -98,7 +98,7 @@ Other lines from the feed are ignored, and so is a `WELCOME` or `HEARTBEAT` whos
 SPEC.md has three rules, and this is how much of each is proved.
 
 1. **An outage begins only after enough missed heartbeats, and ends only after enough good ones.** Within one run, it begins exactly when `--down-after` in a row were missed while the feed was open, and ends exactly when `--up-after` in a row were good. Each heartbeat is judged once, and is good exactly when its own answer was read before the next fell due.
-2. **Each outage has one alert, and then at most one recovery mail.** Once the outage is saved, its alert stays owed until the relay confirms it for somebody. The relay confirms it at most once for each address, and once more for each crash before that's saved. The recovery mail only goes once the outage has ended and somebody has its alert. No address gets it twice, or gets the alert after it. **This proof is of a model,** which runs the real list of outages among saves, crashes, handovers and the relay's answers in any order.
+2. **Each outage has one alert, and then at most one recovery mail.** Once the outage is saved, its alert stays owed until the relay confirms it for somebody. The relay confirms it at most once for each address, and once more for each crash before that's saved. Tries that it never confirmed aren't counted, though they may have arrived. The recovery mail only goes once the outage has ended and somebody has its alert. No address gets it twice, or gets the alert after it. **This proof is of a model,** which runs the real list of outages among saves, crashes, handovers and the relay's answers in any order.
 3. **A login never reuses a sequence number.** Within one run, each line has a higher number than every earlier line and every `REJECT`. Only numbers that have been reserved on the disk are sent.
 
 Some other rules are proved too. The feed counts as open at just the times that the hours file's spans give, and an opening only keeps a session that has had a heartbeat answered. Whoever is newly found on call during an announced outage becomes owed its alert, unless they have it or were refused. When a recovery mail is due, it's all that can keep a later outage's alert from being in line.
@@ -106,9 +106,9 @@ Some other rules are proved too. The feed counts as open at just the times that 
 ## What's only tested
 Everything else is only tested. These are the parts that matter most.
 
-- **It isn't proved that any mail is actually sent,** how soon, or that different outages' mails keep their order. So the 70 seconds, the waits between tries, and that one stuck mail or address doesn't hold up another are only tested.
+- **It isn't proved that any mail is actually sent,** how soon, or that different outages' mails keep their order. So the 70 seconds, the waits between tries, and that one stuck mail or address doesn't hold up another are only tested. So are how long a newcomer stays owed the alert, and what follows when the relay refuses an address or a mail.
 - **The mails' model takes some things for granted.** It assumes that each change is kept and is on the disk when it's said to be, that outages have different ids, that no mail lists an address twice, and that the relay's replies are read correctly.
 - **Restarts are only tested for the first and third rules.** That covers carrying on an outage, and going on from above the reserved numbers.
-- **So is the work around the rules.** That's reading and writing the feed's lines, logging in, the backoff, waking on time, reading the two files and following their edits, the mails' wording, times and counts, what `feedwatch hours` prints, and shutting down. It also covers that trouble with the mail, the files or the disk doesn't hold up the heartbeats.
+- **So is the work around the rules.** That's reading and writing the feed's lines, logging in and hanging up, cutting short a connection that hangs, the backoff, waking on time, reading an answer that's waiting, checking the hours on time and before each heartbeat, reading the two files and following their edits, the mails' wording, times and counts, what `feedwatch hours` prints, and shutting down. It also covers that trouble with the mail, the files or the disk doesn't hold up the heartbeats.
 
 The tests run the whole program against a plain model, and under simulated crashes, power cuts, freezes, disk faults and network faults. Scripts run the built program with real sockets, TLS, signals, freezes and huge files. As it runs, the program also checks that outages begin and end by turns, and that none is first announced ahead of an earlier one's recovery mail that's due.
