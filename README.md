@@ -101,7 +101,7 @@ SPEC.md has three rules, and this is how much of each is proved.
 2. **Each outage has one alert, and then at most one recovery mail.** Once the outage is saved, its alert stays owed until the relay confirms it for somebody. The relay confirms it at most once for each address, and once more for each crash before that's saved. Tries that it never confirmed aren't counted, though they may have arrived. The recovery mail only goes once the outage has ended and somebody has its alert. No address gets it twice, or gets the alert after it. **This proof is of a model,** which runs the real list of outages among saves, crashes, handovers and the relay's answers in any order.
 3. **A login never reuses a sequence number.** Within one run, each line has a higher number than every earlier line and every `REJECT`. Only numbers that have been reserved on the disk are sent.
 
-Some other rules are proved too. The feed counts as open at just the times that the hours file's spans give, and an opening only keeps a session that has had a heartbeat answered. Whoever is newly found on call during an announced outage becomes owed its alert, unless they have it or were refused. When a recovery mail is due, it's all that can keep a later outage's alert from being in line.
+Some other rules are proved too. The feed counts as open at just the times that the hours file's spans give, and an opening only keeps a session that has had a heartbeat answered. Whoever is found on call during an announced outage, and is new to it, becomes owed its alert. When a recovery mail is due, it's all that can keep a later outage's alert from being in line.
 
 ## What's only tested
 Everything else is only tested. These are the parts that matter most.
