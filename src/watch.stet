@@ -203,6 +203,9 @@ fn Watch.finish_dial(edit self, take dialed: Dialed) {
 fn Watch.catch_up(edit self) {
   claim Watch.handle(event: :time_passed) never called
 
+  // A wait of 0s goes by the runtime's last look at the sockets, which may be from before a freeze.
+  // Any sleep above 0s has it look again, but delays the heartbeats, so only sleep if we're late.
+  if Clock.monotonic() > @session.wake_time() { _ = tasks.sleep(1us) }
   for _ in 0..max_catch_up_reads {
     tasks.limit_waits(0s, () => @connections.wait())
     if not @read_connection() { return }
